@@ -1,0 +1,100 @@
+// The prepared ranking: what may be sacrificed, mildest first, and what never may.
+import glob
+import settings
+
+// The plan is kept in the folder that it governs, so that it can't be applied to the wrong one.
+pub const file_name = "relief.plan"
+
+pub type Action = delete | move | shorten(keep: Size)
+
+// A pattern for paths below the plan's folder, and the way that the plan spells it.
+pub data Files { spelling: Text, pattern: glob.Pattern }
+
+pub data Rung { action: Action, files: Files }
+
+pub data Plan {
+  loggers: List<Text> = [],
+  protected: List<Files> = [],
+  rungs: List<Rung> = [],  // The mildest is first.
+}
+
+pub table Problem | message: Str {
+  unknown_word    | "a line has to begin with logger, protect, delete, move or shorten"
+  bad_logger      | "expected the name of the logger's program, without its folder"
+  bad_size        | "expected the size to keep and then a pattern, as in: shorten 1MB logs/*.log"
+  no_pattern      | "expected a pattern"
+  outside_folder  | "a pattern is relative to the plan's folder, with no .., // or leading /"
+  comment         | "a comment needs a line of its own"
+}
+
+pub type Error = bad_line(number: Int, message: Text) | no_logger | no_rungs
+
+Error is Shown {
+  fn text(self) -> Text {
+    match self {
+      :bad_line(number, message) => "line {number}: {message}"
+      :no_logger => "it needs a logger line, which names the logger's program"
+      :no_rungs => "it needs at least one delete, move or shorten line"
+    }
+  }
+}
+
+// Reads a size such as 4096, 500MB or 2GiB.
+pub fn parse_size(text: Str) -> Size? { Size.of(try settings.SizeBase.decimal.parse_size(text)) }
+
+// Any line that isn't understood fails the whole plan, since it may have been meant to protect.
+pub fn parse(text: Str) -> Plan {
+  var plan = Plan {}
+  for index, line in text.lines() {
+    plan.add_line(line.trim()) catch e {
+      fail Error.bad_line(index + 1, match e {
+        Problem(problem) => problem.message
+        glob.Error(error) => error.kind.message
+      })
+    }
+  }
+
+  if plan.loggers.is_empty() { fail Error.no_logger }
+  if plan.rungs.is_empty() { fail Error.no_rungs }
+  plan
+}
+
+const blank = ascii_set(" \t")
+
+fn Plan.add_line(edit self, line: Str) {
+  if line.is_empty() or line.starts_with("#") { return }
+  if line.contains(" #") or line.contains("\t#") { fail Problem.comment }
+
+  (word, rest) = cut_word(line)
+  match word {
+    "logger" => {
+      if rest.is_empty() or rest.has('/') { fail Problem.bad_logger }
+      @loggers.push(rest)
+    }
+    "protect" => @protected.push(parse_files(rest, ignore_case: true))
+    "delete" => @rungs.push(Rung { action: :delete, files: parse_files(rest) })
+    "move" => @rungs.push(Rung { action: :move, files: parse_files(rest) })
+    "shorten" => {
+      (size, pattern) = cut_word(rest)
+      keep = parse_size(size) else fail Problem.bad_size
+      @rungs.push(Rung { action: :shorten(keep), files: parse_files(pattern) })
+    }
+    else => fail Problem.unknown_word
+  }
+}
+
+fn cut_word(text: Str) -> (Str, Str) {
+  end = text.find_in(blank) else text.size
+  (text[..end], text[end..].trim())
+}
+
+// A pattern that could never match is refused, since a `protect` line with one protects nothing.
+fn parse_files(spelling: Str, ignore_case: Bool = false) -> Files {
+  if spelling.is_empty() { fail Problem.no_pattern }
+  pattern = glob.Pattern.read(spelling, glob.Options { ignore_case })
+  if spelling.trim_prefix("./").split('/').any(name => name is "" | "." | "..") {
+    fail Problem.outside_folder
+  }
+
+  Files { spelling, pattern }
+}

@@ -1,0 +1,49 @@
+test "reads each kind of line, and keeps the rungs in order" {
+  plan = parse("""
+    # The oxygen plant
+    logger oxylog
+
+    protect readings
+    delete  *.tmp
+    move\told reports/**
+      shorten 2KiB logs/*.log
+    """)
+
+  expect plan.loggers == ["oxylog"]
+  expect plan.protected.map(files => files.spelling) == ["readings"]
+  expect plan.rungs.map(rung => rung.action) == [:delete, :move, :shorten(2048)]
+  expect plan.rungs.map(rung => rung.files.spelling) == ["*.tmp", "old reports/**", "logs/*.log"]
+}
+
+test "a plan that was saved on Windows reads the same" {
+  plan = parse("\u{feff}logger oxylog\r\ndelete *.tmp\r\n")
+  expect plan.loggers == ["oxylog"] and plan.rungs[0].files.spelling == "*.tmp"
+}
+
+table BadLine     | line: Str                 | problem: Problem {
+  misspelled      | "protetc readings"        | :unknown_word
+  nameless_logger | "logger"                  | :bad_logger
+  logger_path     | "logger /bin/oxylog"      | :bad_logger
+  no_size         | "shorten logs/*.log"      | :bad_size
+  negative_size   | "shorten -1 a"            | :bad_size
+  only_size       | "shorten 1MB"             | :no_pattern
+  only_word       | "protect"                 | :no_pattern
+  absolute        | "protect /var/readings"   | :outside_folder
+  parent          | "delete ../*"             | :outside_folder
+  double_slash    | "protect readings//*"     | :outside_folder
+  late_comment    | "protect readings # keep" | :comment
+}
+
+test "a bad line fails the whole plan" {
+  bad = each(BadLine.all)
+  expect parse("logger oxylog\n{bad.line}\ndelete *.tmp") fails :bad_line(2, bad.problem.message)
+}
+
+expect parse("logger oxylog\nprotect readings/") fails :bad_line(2, _)
+expect parse("delete *.tmp") fails :no_logger
+expect parse("logger oxylog") fails :no_rungs
+
+test "no line makes it panic" (line: Text) {
+  plan = parse("logger oxylog\ndelete *.tmp\n{line}") catch _ { return }
+  expect plan.rungs[0].action == :delete
+}
