@@ -1,0 +1,76 @@
+// One action on one file, and the rule for how much space it would really release.
+import system { FileTime }
+import ./plan { Action }
+
+// `rank` is the position of its rung in the plan, so a higher one is more painful.
+pub data Step { rank: Int, action: Action, path: Text }
+
+pub data FileId { device: Int, inode: Int }
+
+// What's known about a file at one moment.
+pub data Facts {
+  id: FileId,
+  size: Int,
+  allocated: Size,  // what it takes on the disk, which is less than `size` if it has holes
+  block_size: BlockSize = 4096,
+  links: Int = 1,
+  modified: FileTime = FileTime.from_seconds(0),
+  is_protected: Bool = false,
+  is_held_by_logger: Bool = false,
+  is_being_written: Bool = false,  // by any program, as far as the system can tell
+}
+
+pub type BlockSize = Size where it > 0
+
+// Why a file is left alone.
+pub table Reason | message: Str {
+  protected      | "it's protected"
+  linked         | "it has other hard links"
+  held           | "the logger holds it open"
+  being_written  | "a program is writing to it"
+  too_small      | "it's too small to release anything"
+  changed        | "it has just been changed or removed"
+  no_room        | "the spare drive has no room for it"
+}
+
+pub type Verdict = releases(Size) | leave(Reason)
+
+// Whether the file is the ladder's to touch at all.
+pub spec fn is_expendable(file: Facts) -> Bool {
+  not file.is_protected
+    and file.links == 1
+    and not file.is_held_by_logger
+    and not file.is_being_written
+}
+
+pub fn assess(action: Action, file: Facts) -> Verdict {
+  // Nothing is sacrificed for nothing, and no file is counted for more than it takes.
+  claim if result is :releases(bytes) { is_expendable(file) and 0 < bytes <= file.allocated }
+  claim if action is :delete | :move and is_expendable(file) and file.allocated > 0 {
+    result == :releases(file.allocated)
+  }
+
+  claim if action is :shorten(keep) and result is :releases(bytes) {
+    file.size > 2 * keep and bytes + keep <= file.allocated
+  }
+
+  if file.is_protected { return :leave(:protected) }
+  if file.links != 1 { return :leave(:linked) }
+  if file.is_held_by_logger { return :leave(:held) }
+  if file.is_being_written { return :leave(:being_written) }
+
+  released = match action {
+    :delete | :move => file.allocated
+    :shorten(keep) => if can_shorten(file.size, keep) {
+      file.allocated - Int(keep).round_up(file.block_size)
+    } else {
+      0
+    }
+  }
+
+  if released > 0 { :releases(released) } else { :leave(:too_small) }
+}
+
+// With no free space, the part that's kept has to be copied over the part that's dropped. Unless it
+// fits there, a crash during the copy would damage it.
+pub fn can_shorten(size: Int, keep: Size) -> Bool { size > 2 * keep }
