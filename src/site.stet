@@ -1,0 +1,16 @@
+// The full disk as the ladder sees it. It's either the real one or a rehearsal.
+import io
+import ./steps { Facts, Reason, Step }
+
+// `available` is what an ordinary user can write. `free` includes root's reserve, so it shows a
+// gain even while `available` is still 0.
+pub data Space { available: Size, free: Size }
+
+pub port Site {
+  space() readonly -> Space fails io.Error
+  look(step: Step) within forever -> found(Facts) | gone | failed(Text)
+
+  // It leaves the file alone unless that's still as `file` describes it. `note` is for the report.
+  carry_out(step: Step, file: Facts) keeps within forever
+    -> done(note: Text) | left(Reason) | failed(Text)
+}
