@@ -1,0 +1,106 @@
+// Finds the files that the named loggers hold open, by reading /proc.
+import file_details
+import io
+import system
+import unix { Process }
+import ./steps { FileId }
+
+pub data Holdings {
+  running: Set<Text> = Set(),  // the names that were found
+  files: Set<FileId> = Set(),
+  deleted: Map<FileId, Int> = Map(),  // the bytes taken by each open file that has no name left
+}
+
+// Reading every process's name before every step would take far longer than the steps do. So one
+// that isn't a logger is passed over until `forget_at`, though it could still turn into one.
+pub type Loggers { names: List<Text>, others: Set<Text>, forget_at: MonotonicTime }
+
+pub fn Loggers.new(take names: List<Text>) -> Loggers {
+  Loggers { names, others: Set(), forget_at: Clock.monotonic() }
+}
+
+// Fails if a logger is running and this user may not see its files.
+pub fn Loggers.holdings(edit self) -> Holdings {
+  if Clock.monotonic() >= @forget_at {
+    @others = Set.of(["{Process.pid()}"])
+    @forget_at = Clock.monotonic() + 1s
+  }
+
+  var holdings = Holdings {}
+  for pid in io.list_names("/proc") {
+    if pid.to_u64() is none or @others.has(pid) { continue }
+
+    programs = program_names(pid)
+    found = @names.filter(name => programs.has(name))
+    if found.is_empty() {
+      @others.add(pid)
+      continue
+    }
+
+    holdings.running.extend(found)
+    holdings.add_files_of(pid) catch e {
+      if not has_exited(pid) { fail e }
+    }
+  }
+
+  holdings
+}
+
+// A process that has exited has no command line, even before its parent has collected it.
+fn has_exited(pid: Str) -> Bool { read_process_file(pid, "cmdline").is_empty() }
+
+// It's empty if the process is gone, which Linux reports in more than one way.
+fn read_process_file(pid: Str, name: Str) -> Text {
+  bytes = io.read("/proc/{pid}/{name}") catch e {
+    if e.reason is not :missing and io.exists("/proc/{pid}/{name}") { fail e }
+    []
+  }
+
+  system.decode_file_name(bytes)
+}
+
+// The names that a process goes by: its own, its program's, and its script's if it's an
+// interpreter, as in `python3 -u /opt/oxylog.py`.
+fn program_names(pid: Str) -> List<Text> {
+  command = read_process_file(pid, "cmdline")
+  if command.is_empty() { return [] }
+
+  operands = command.split(0).filter(word => not word.starts_with("-"))
+  var names = operands.first_items(2).map(word => copy base_name(word))
+  names.push(read_process_file(pid, "comm").trim_suffix("\n"))
+  names
+}
+
+fn base_name(path: Str) -> Str {
+  if path.find_last('/') is some(slash) { path[slash + 1..] } else { path }
+}
+
+fn Holdings.add_files_of(edit self, pid: Str) {
+  for descriptor in io.list_names("/proc/{pid}/fd") {
+    // Following the link reaches the open file itself, whatever has become of its name.
+    link: Path = "/proc/{pid}/fd/{descriptor}"
+    file = file_details.metadata(link.any_links(), follow: true) else continue
+    id = FileId { device: file.device, inode: file.inode }
+    @files.add(id)
+    if file.kind is :file and file.links == 0 { @deleted[id] = file.blocks * 512 }
+  }
+
+  // A file that's mapped into memory keeps its blocks too, even once it has been closed.
+  @files.extend(read_process_file(pid, "maps").lines().filter_map(mapped_file))
+}
+
+// Reads a line such as `7f00-7f01 rw-s 00000000 fe:01 1234 /var/oxygen/ring`.
+fn mapped_file(line: Str) -> FileId? {
+  [_, _, _, device, inode, ..] = line.words().list() else return none
+  FileId { device: try parse_device(device, radix: 16), inode: try inode.to_int() }
+}
+
+// Turns MAJOR:MINOR, as /proc writes it, into the number that a file's metadata has.
+pub fn parse_device(text: Str, radix: Int) -> Int? {
+  require radix == 10 or radix == 16
+
+  (major_digits, some(minor_digits)) = text.cut(':') else return none
+  major = Int(try u16.of(try major_digits.parse_digits(radix)))
+  minor = Int(try u32.of(try minor_digits.parse_digits(radix)))
+  (minor & 0xff) | (major << 8) | ((minor >> 8) << 20)
+}

@@ -1,0 +1,65 @@
+import system { FakeDisk }
+import tasks
+import unix { FakeProcess }
+
+with Fs, Disk, FileInfo, FileControl = FakeDisk.new(), Process = FakeProcess.new()
+
+// Makes a process that has the file /here/PID.log open.
+fn start(pid: Int, command: Str, own_name: Str = "other") -> FileId {
+  io.save("./{pid}.log", "a line\n")
+  io.make_folders("/proc/{pid}/fd")
+  io.save("/proc/{pid}/cmdline", "{command} ".replace(" ", "\0"))
+  io.save("/proc/{pid}/comm", "{own_name}\n")
+  file_details.make_symlink(system.any_path("/here/{pid}.log"), "/proc/{pid}/fd/3")
+  file = io.stat("./{pid}.log") else panic("it was just saved")
+  FileId { device: file.device, inode: file.inode }
+}
+
+fn holdings() -> Holdings {
+  var loggers = Loggers.new(["oxylog"])
+  loggers.holdings()
+}
+
+test "a logger is known by its program, its script or its own name" {
+  files = [
+    start(10, "/usr/bin/oxylog --port 3"),
+    start(11, "python3 -u /opt/oxylog"),
+    start(12, "java", own_name: "oxylog"),
+  ]
+  _ = start(13, "/usr/bin/oxylog2")
+  _ = start(14, "sudo relief /var/oxylog")
+  _ = start(Process.pid(), "relief /var/oxylog")
+
+  expect holdings() == Holdings { running: Set.of(["oxylog"]), files: Set.of(files) }
+}
+
+test "a logger that has exited holds nothing" {
+  _ = start(10, "oxylog", own_name: "oxylog")
+  io.save("/proc/10/cmdline", "")
+  expect holdings() == Holdings {}
+}
+
+test "a file that's only mapped is held" {
+  _ = start(10, "oxylog")
+  io.save("/proc/10/maps", "7f00-7f01 rw-s 00000000 fe:101 1234    /var/a ring\n")
+  expect holdings().files.has(FileId { device: 0x10fe01, inode: 1234 })
+}
+
+test "a logger whose files can't be seen is a failure, and not one that holds nothing" {
+  _ = start(10, "oxylog")
+  file_details.chmod("/proc/10/fd", 0)
+  expect holdings() fails io.Error { reason: :denied, .. }
+}
+
+test "a new logger is seen at once, and a process that turns into one within a second" {
+  var loggers = Loggers.new(["oxylog"])
+  first = start(10, "sh")
+  expect loggers.holdings().files.is_empty()
+
+  second = start(11, "oxylog")
+  expect loggers.holdings().files.has(second)
+
+  io.save("/proc/10/cmdline", "oxylog\0")
+  _ = tasks.sleep(1s)
+  expect loggers.holdings().files.has(first)
+}
