@@ -1,0 +1,110 @@
+// Walks the plan's folder once, and lists the steps that the plan allows.
+import file_details
+import file_trees
+import io
+import system { FileTime }
+import ./ladder { is_mildest_first }
+import ./plan { Plan }
+import ./protection { Link, Protection, is_covered_by }
+import ./steps { FileId, Step }
+
+pub type Survey {
+  pub readonly steps: List<Step>,  // Within a rung, the file that was changed longest ago is first.
+  pub readonly device: Int,
+  pub readonly warnings: List<Text>,
+  protection: Protection,
+  protected_ids: Set<FileId>,  // A bind mount can give a protected file a second path.
+}
+  claim is_mildest_first(@steps)
+
+pub fn Survey.is_protected(self, path: Str, id: FileId) -> Bool {
+  @protected_ids.has(id) or @protection.covers(path)
+}
+
+pub fn survey(root: Path, plan: Plan) -> Survey {
+  var tree = walk(root)
+  tree.files.sort_by(file => (file.modified.seconds, file.modified.subsecond_nanos))
+
+  var steps = List<Step>()
+  for rank, rung in plan.rungs {
+    invariant is_mildest_first(steps) and every step in steps { step.rank < rank }
+
+    for file in tree.files {
+      invariant is_mildest_first(steps) and every step in steps { step.rank <= rank }
+
+      if rung.files.pattern.matches(file.path) {
+        steps.push(Step { rank, action: rung.action, path: file.path })
+      }
+    }
+  }
+
+  for rule in plan.protected {
+    if not tree.files.any(file => is_covered_by(rule, file.path)) {
+      tree.warnings.push("no file matches the line: protect {rule.spelling}")
+    }
+  }
+
+  protection = Protection.new(plan.protected, tree.links)
+  protected_ids = Set.of(tree.files.filter_map(file => {
+    if protection.covers(file.path) { file.id } else { none }
+  }))
+
+  Survey { steps, device: tree.device, warnings: tree.warnings, protection, protected_ids }
+}
+
+data File { path: Text, id: FileId, modified: FileTime }
+
+data Tree { device: Int, files: List<File> = [], links: List<Link> = [], warnings: List<Text> = [] }
+
+// It stays on one disk, since nothing on another would help this one.
+fn walk(root: Path) -> Tree {
+  folder = io.Folder.open_to_read(root)
+  top = io.real_path(root)
+  var tree = Tree { device: file_details.metadata_of(folder).device }
+  file_trees.walk_in(folder, entry => {
+    tree.visit(entry, root, top) catch e {
+      tree.warnings.push("passed over {e.unquoted()}")
+      :skip
+    }
+  })
+
+  tree
+}
+
+fn Tree.visit(
+  edit self,
+  entry: file_trees.WalkEntry,
+  root: Path,
+  top: Str,
+) -> file_trees.WalkAction {
+  path = system.decode_file_name(entry.relative_path)
+  if entry.event is :failed(reason) { fail io.Error { path, reason } }
+  if entry.event is not :found(_) { return :skip }
+
+  found = file_trees.metadata_of(entry) else return :skip
+  if found.device != @device {
+    @warnings.push("passed over {path}: it's on another disk")
+    return :skip
+  }
+
+  if found.kind is :file {
+    id = FileId { device: found.device, inode: found.inode }
+    @files.push(File { path, id, modified: found.modified })
+  } else if found.kind is :link and link_target(root, top, path) is some(target) {
+    @links.push(Link { path, target })
+  }
+
+  :enter
+}
+
+// Returns none if the link leads nowhere, or away from the folder whose real path is `top`.
+fn link_target(root: Path, top: Str, path: Str) -> Text? {
+  link = root.inside(path) else fail io.Error { path, reason: :invalid }
+  target = io.real_path(link.any_links()) catch io.Error { reason: :missing | :not_folder, .. } {
+    return none
+  }
+
+  inside = "{top.trim_suffix("/")}/"
+  if inside.starts_with("{target.trim_suffix("/")}/") { return "" }
+  copy target.strip_prefix(inside)
+}

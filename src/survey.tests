@@ -1,0 +1,62 @@
+import system { FakeDisk }
+
+with Fs, Disk, FileInfo, FileControl = FakeDisk.new()
+
+fn add_file(name: Str, day: Int = 0) -> FileId {
+  folder = io.Folder.open_or_create("plant")
+  if name.cut_last('/') is (parent, some(_)) { folder.make_folders(parent) }
+  folder.save(name, "contents")
+  file_details.set_metadata(folder, name, modified: FileTime.from_seconds(day * 86_400))
+  file = folder.stat(name) else panic("it was just saved")
+  FileId { device: file.device, inode: file.inode }
+}
+
+fn survey_with(lines: Str) -> Survey { survey("plant", plan.parse("logger oxylog\n{lines}")) }
+
+fn paths(found: Survey) -> List<Text> { found.steps.map(step => step.path) }
+
+test "steps go by rung, then by age and then by name, and a file may be on several rungs" {
+  for (name, day) in [("a.log", 1), ("b.tmp", 900_000), ("d/e.tmp", 2), ("c.tmp", 2), ("f", 0)] {
+    _ = add_file(name, day)
+  }
+
+  found = survey_with("delete *.tmp\nshorten 1 *.log\ndelete a.*")
+  expect paths(found) == ["c.tmp", "d/e.tmp", "b.tmp", "a.log", "a.log"]
+  expect found.steps.map(step => step.rank) == [0, 0, 0, 1, 2]
+  expect found.warnings.is_empty()
+}
+
+test "links aren't steps, and aren't followed" {
+  _ = add_file("keep/a")
+  file_details.make_symlink("keep", "plant/cache")
+  file_details.make_symlink("keep/a", "plant/b.tmp")
+  file_details.make_symlink("nowhere", "plant/c.tmp")
+  found = survey_with("delete cache/*\ndelete *.tmp")
+  expect found.steps.is_empty() and found.warnings.is_empty()
+}
+
+test "what it can't search, and a protect line that matches nothing, are warned of" {
+  for name in ["locked/a.tmp", "usb/b.tmp", "c.tmp"] { _ = add_file(name) }
+  file_details.chmod("plant/locked", 0)
+  Fs.mount("plant/usb")
+
+  found = survey_with("protect raedings\ndelete *.tmp")
+  expect paths(found) == ["c.tmp"]
+  expect found.warnings == [
+    "passed over locked: access is denied",
+    "passed over usb: it's on another disk",
+    "no file matches the line: protect raedings",
+  ]
+}
+
+test "a protected file is protected by any path" {
+  reading = add_file("readings/a.csv")
+  linked = add_file("spool/b.tmp")
+  other = add_file("spool/c.tmp")
+  file_details.make_symlink("../spool/b.tmp", "plant/readings/b.csv")
+
+  found = survey_with("protect readings\ndelete *")
+  expect found.is_protected("mounted/a.csv", reading)
+  expect found.is_protected("spool/b.tmp", linked)
+  expect not found.is_protected("spool/c.tmp", other)
+}
