@@ -1,15 +1,111 @@
 // These tests run the real main on a simulated machine.
-import server/scenarios { CommandResult, run_command, write_file }
+import file_details
+import sim
+import server/scenarios {
+  CommandResult, check_concurrent, main_host, read_file, run_command, start_command, write_file,
+}
+
+// Runs a test on a machine whose logger is running, and whose disk has no free space at all.
+fn with_full_disk(rungs: Str, files: [(Str, Int)], scene: fn()) {
+  scenarios.run(main, autostart: false, () => {
+    write_file("plant/relief.plan", "logger oxylog\nprotect readings\n{rungs}")
+    write_file("plant/readings/today.tmp", reading)
+    for (name, bytes) in files { write_file("plant/{name}", "x".repeat(bytes)) }
+    write_file("/proc/7/cmdline", "/usr/bin/oxylog\0")
+    on_machine(() => io.make_folders("/proc/7/fd"))
+    main_host().edit_disk(machine => machine.free_bytes = 0)
+
+    scene()
+    expect read_file("plant/readings/today.tmp") == reading
+  })
+}
+
+const reading = "93.1% oxygen\n"
+
+fn on_machine(change: fn() fails io.Error) {
+  main_host().run_function(() => change() catch e { panic("{e}") })
+}
+
+fn logger_opens(name: Str) {
+  on_machine(() => file_details.make_symlink(system.any_path("/here/plant/{name}"), "/proc/7/fd/3"))
+}
+
+fn exists(name: Str) -> Bool { read_file("plant/{name}") is not none }
 
 fn refusal(message: Str) -> CommandResult {
   CommandResult { exit_code: 2, stderr: "relief: {message}\n" }
 }
 
-test "a plan that's missing or wrong is refused" with scenarios {
-  scenarios.run(main, autostart: false, files: [("plant/a.tmp", "a")], () => {
-    expect run_command("plant") == refusal("plant/relief.plan: no such file or folder")
+test "a wrong plan or amount is refused" with scenarios {
+  with_full_disk("delete *.tmp\nprotect", [("a.tmp", 512)], () => {
+    expect run_command("plant --need 1") == refusal("relief.plan: line 4: expected a pattern")
+    expect run_command("plant --need lots") == refusal("--need has to be a size, such as 500MB")
+    expect run_command("plant/readings --need 1")
+      == refusal("plant/readings/relief.plan: no such file or folder")
+    expect exists("a.tmp")
+  })
+}
 
-    write_file("plant/relief.plan", "logger oxylog\ndelete *.tmp\nprotect\n")
-    expect run_command("plant") == refusal("relief.plan: line 3: expected a pattern")
+test "it deletes the mildest files, stops at the target, and a second run does nothing"
+    with scenarios {
+  files = [("a.old", 2048), ("b.old", 2048), ("c.tmp", 1024)]
+  with_full_disk("delete *.tmp\ndelete *.old", files, () => {
+    expect run_command("plant --need 3kB") == CommandResult {
+      stdout: """
+        The disk has 0 B, and needs 3.0 kB.
+        delete c.tmp, 1.0 kB: gained 1.0 kB, now 1.0 kB
+        delete a.old, 2.0 kB: gained 2.0 kB, now 3.1 kB
+        Files sacrificed: 2 deleted, 0 moved, 0 shortened.
+        There is enough space: 3.1 kB.
+
+        """,
+    }
+
+    expect run_command("plant --need 3kB").exit_code == 0
+    expect exists("b.old") and not exists("a.old") and not exists("c.tmp")
+  })
+}
+
+test "linked and held files are left alone, even when the plan runs out" with scenarios {
+  with_full_disk("delete *", [("held", 2048), ("linked", 2048), ("plain", 1024)], () => {
+    logger_opens("held")
+    on_machine(() => file_details.make_hard_link("plant/linked", "elsewhere"))
+    expect run_command("plant --need 3kB --anyway") == CommandResult {
+      exit_code: 1,
+      stdout: """
+        The disk has 0 B, and needs 3.0 kB.
+        leave held, 2.0 kB: the logger holds it open
+        leave linked, 2.0 kB: it has other hard links
+        delete plain, 1.0 kB: gained 1.0 kB, now 1.0 kB
+        Files sacrificed: 1 deleted, 0 moved, 0 shortened.
+        NOT ENOUGH SPACE: 1.0 kB, which is 2.0 kB short. The plan allows nothing more.
+
+        """,
+    }
+
+    expect exists("held") and exists("linked") and exists("relief.plan")
+  })
+}
+
+test "it doesn't start if the logger's files can't be seen" with scenarios {
+  with_full_disk("delete *.tmp", [("a.tmp", 512)], () => {
+    on_machine(() => file_details.chmod("/proc/7/fd", 0))
+    result = run_command("plant --need 1")
+    expect result.exit_code == 2 and result.stderr.contains("try sudo") and exists("a.tmp")
+  })
+}
+
+test "a report that can't be printed goes to standard error, and the work goes on" with scenarios {
+  with_full_disk("delete *.tmp", [("a.tmp", 512)], () => {
+    process = start_command("plant --need 1")
+    process.close_output()
+    expect process.wait_for_exit(1m) == 3
+    expect process.stderr().contains("delete a.tmp, 512 B: gained 512 B") and not exists("a.tmp")
+  })
+}
+
+test "two runs at once sacrifice no more than one" with scenarios {
+  with_full_disk("delete *.tmp", [("a.tmp", 512), ("b.tmp", 512)], () => {
+    check_concurrent("plant --need 512", "plant --need 512", busy: ["already at work"])
   })
 }

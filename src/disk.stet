@@ -1,0 +1,91 @@
+// The real disk. Every change that's made to it is made here.
+import file_details
+import io
+import unix { FileInfo }
+import ./loggers { Loggers }
+import ./site { Site, Space }
+import ./steps { BlockSize, Facts, FileId, Reason, Step }
+import ./survey { Survey }
+
+// A Folder follows no link, so one that's swapped in can't lead a step to another file.
+pub data FullDisk { root: Path, folder: io.Folder, survey: Survey, loggers: Loggers }
+
+pub FullDisk is Site {
+  fn space(self) -> Space { measure(@root) }
+
+  fn look(edit self, step: Step) -> Site.look {
+    facts = @facts(step.path) catch e { return :failed(e.unquoted()) }
+    if facts is some(file) { :found(file) } else { :gone }
+  }
+
+  fn carry_out(edit self, step: Step, file: Facts) -> Site.carry_out {
+    note = @act(step, file) catch e {
+      return match e {
+        Reason(reason) => :left(reason)
+        io.Error(error) => :failed(error.unquoted())
+      }
+    }
+
+    :done(note)
+  }
+}
+
+pub fn measure(place: Path) -> Space {
+  space = match FileInfo.disk_space(place) {
+    :ok(answer) => answer
+    :failed(reason) => fail io.error(place, reason)
+  }
+
+  if space.total == 0 { fail io.error(place, :unsupported) }
+  Space {
+    available: Size.of(space.available) else fail io.error(place, :too_large),
+    free: Size.of(space.free) else fail io.error(place, :too_large),
+  }
+}
+
+fn FullDisk.facts(edit self, path: Str) -> Facts? {
+  held = @loggers.holdings().files
+  file = try file_details.metadata_in(@folder, path)
+  if file.kind is not :file or file.device != @survey.device { return none }
+
+  id = FileId { device: file.device, inode: file.inode }
+  is_protected = @survey.is_protected(path, id)
+  Facts {
+    id,
+    size: file.size,
+    allocated: Size.of(file.blocks * 512) else fail @folder.error(path, :too_large),
+    block_size: BlockSize.of(file.block_size) else fail @folder.error(path, :invalid),
+    links: file.links,
+    modified: file.modified,
+    is_protected,
+    is_held_by_logger: held.has(id),
+
+    // To ask opens the file, and a protected one isn't even opened.
+    is_being_written: not is_protected and @folder.is_open_for_writing(path) == true,
+  }
+}
+
+// Time has passed since the ladder looked, if only while a slow terminal took its report.
+fn FullDisk.confirm(edit self, path: Str, file: Facts) {
+  claim if succeeds { last FullDisk.facts(path: path) returned now and now == file }
+
+  if @facts(path) != file { fail Reason.changed }
+}
+
+fn FullDisk.act(edit self, step: Step, file: Facts) -> Text {
+  match step.action {
+    :delete => @delete(step.path, file)
+    :move | :shorten(_) => fail @folder.error(step.path, :unsupported)
+  }
+
+  ""
+}
+
+fn FullDisk.delete(edit self, path: Str, file: Facts) {
+  claim before io.Folder.remove(_, removed, _) {
+    removed == path and FullDisk.confirm(path: path, file: file) returned _
+  }
+
+  @confirm(path, file)
+  @folder.remove(path)
+}

@@ -1,0 +1,99 @@
+// Tells the operator what happens, as it happens.
+import io
+import printf
+import unix { Stderr }
+import ./ladder { Event, Goal, Outcome }
+import ./steps { Step }
+
+pub type Report {
+  deleted: Int = 0,
+  moved: Int = 0,
+  shortened: Int = 0,
+  is_line_open: Bool = false,  // a step has been announced, and its result hasn't
+  unwritten: Text = "",
+}
+
+pub fn Report.new() -> Report { Report {} }
+
+pub fn size(bytes: Int) -> Text { printf.format_size(bytes, :decimal) }
+
+pub fn Report.line(edit self, text: Str) {
+  @write("{printf.replace_control_chars(text)}\n")
+  @is_line_open = false
+}
+
+// Standard output may be a file on the full disk, which is no reason to stop. From the first
+// failure on, the report goes to standard error, and is kept for `finish` to try again.
+fn Report.write(edit self, text: Str) {
+  if @unwritten.is_empty() and try_to_print(text) { return }
+  @unwritten.add(text)
+  _ = Stderr.write(text)
+}
+
+// Returns false if part of the report never reached standard output.
+pub fn Report.finish(take self) -> Bool { @unwritten.is_empty() or try_to_print(@unwritten) }
+
+fn try_to_print(text: Str) -> Bool {
+  io.write_stdout(text) catch _ { return false }
+  true
+}
+
+pub fn Report.tell(edit self, event: Event) {
+  match event {
+    // The file is named first, so that even a run that's killed has said what it may have cost.
+    :starting(step, file) => {
+      @write(printf.replace_control_chars("{describe(step)}, {size(file.size)}: "))
+      @is_line_open = true
+    }
+    :done(step, gain, note) => {
+      @count(step)
+      @line("{note}gained {size(gain.measured)}, now {size(gain.available)}")
+    }
+    :left(_, :protected | :too_small, _) => {}  // These are as planned, and there may be very many.
+    :left(step, reason, allocated) => {
+      subject = if @is_line_open { "left alone" } else { "leave {step.path}, {size(allocated)}" }
+      @line("{subject}: {reason.message}")
+    }
+    :failed(step, message) => {
+      @line(if @is_line_open { "FAILED: {message}" } else { "{describe(step)}: FAILED: {message}" })
+    }
+  }
+}
+
+fn describe(step: Step) -> Text {
+  match step.action {
+    :delete => "delete {step.path}"
+    :move => "move {step.path}"
+    :shorten(keep) => "shorten to its last {size(keep)} {step.path}"
+  }
+}
+
+fn Report.count(edit self, step: Step) {
+  match step.action {
+    :delete => @deleted += 1
+    :move => @moved += 1
+    :shorten(_) => @shortened += 1
+  }
+}
+
+pub fn Report.conclude(edit self, outcome: Outcome, goal: Goal) {
+  if @is_line_open { @line("") }
+  @line("Files sacrificed: {@deleted} deleted, {@moved} moved, {@shortened} shortened.")
+  @line(
+    if outcome.ending is :met {
+      "There is enough space: {size(outcome.available)}."
+    } else {
+      "NOT ENOUGH SPACE: {shortfall(outcome, goal)}"
+    }
+  )
+}
+
+fn shortfall(outcome: Outcome, goal: Goal) -> Text {
+  why = match outcome.ending {
+    :met => panic("there's no shortfall")
+    :exhausted => "The plan allows nothing more."
+    :blocked => "Mend what FAILED, or add --anyway to go on to more painful steps."
+  }
+
+  "{size(outcome.available)}, which is {size(goal.need - outcome.available)} short. {why}"
+}

@@ -1,0 +1,104 @@
+#!/usr/bin/env python3
+"""Tries the built program, $PROGRAM, on real files, with real processes holding them.
+
+/dev/shm stands in for the full disk, since little else changes its free space. It isn't filled:
+each run asks for so much more than it has.
+"""
+import os
+import subprocess
+import sys
+import tempfile
+import unittest
+from pathlib import Path
+
+MB = 1 << 20
+READING = b"93.1% oxygen\n" * 100_000
+LOGGER = f"oxylog-{os.getpid()}.py"
+
+
+def available():
+    disk = os.statvfs("/dev/shm")
+    return disk.f_bavail * disk.f_frsize
+
+
+class RealDisk(unittest.TestCase):
+    def setUp(self):
+        folder = tempfile.TemporaryDirectory(dir="/dev/shm")
+        self.addCleanup(folder.cleanup)
+        self.plant = Path(folder.name)
+        self.reading = self.add("readings/today.tmp", READING)
+
+    def tearDown(self):
+        self.assertEqual(self.reading.read_bytes(), READING)
+
+    def add(self, name, contents=bytes(2 * MB)):
+        path = self.plant / name
+        path.parent.mkdir(parents=True, exist_ok=True)
+        path.write_bytes(contents)
+        return path
+
+    def start(self, name, code):
+        """Runs a script that opens files in the plant's folder, until the test ends."""
+        Path(name).write_text(f"{code}\nprint(flush=True)\nimport sys\nsys.stdin.read()\n")
+        process = subprocess.Popen(
+            [sys.executable, Path(name).resolve()],
+            cwd=self.plant, stdin=subprocess.PIPE, stdout=subprocess.PIPE)
+        self.addCleanup(process.communicate)
+        self.assertEqual(process.stdout.readline(), b"\n")
+
+    def relieve(self, rungs, more, *options, code=0, stdout=subprocess.PIPE, env=None):
+        self.add("relief.plan", f"logger {LOGGER}\nprotect readings\n{rungs}\n".encode())
+        result = subprocess.run(
+            [os.environ["PROGRAM"], self.plant, "--need", str(available() + more), *options],
+            stdout=stdout, stderr=subprocess.PIPE, text=True, timeout=50, env=env)
+        self.assertEqual(result.returncode, code, f"{result.stdout}\n{result.stderr}")
+        return result
+
+    def test_only_what_releases_space_is_deleted(self):
+        kept = [self.add(f"a-{name}.tmp") for name in ["read", "mapped", "written", "linked"]]
+        os.link(self.plant / "a-linked.tmp", self.plant / "other-name")
+        kept.append(self.add("a-holes.tmp", b""))
+        os.truncate(kept[-1], 1 << 40)
+        self.add("gone")
+        self.start(LOGGER, """
+import ctypes, mmap, os
+held, gone = open("a-read.tmp"), open("gone")
+os.remove("gone")
+with open("a-mapped.tmp") as file:
+    ctypes.CDLL(None).mmap(None, ctypes.c_size_t(4096), mmap.PROT_READ, mmap.MAP_SHARED,
+                           file.fileno(), ctypes.c_long(0))
+""")
+        self.start("editor.py", "file = open('a-written.tmp', 'a')")
+        deleted = [self.add("b.tmp"), self.add("c.old")]
+        kept.append(self.add("d.old"))
+
+        output = self.relieve("delete *.tmp\ndelete *.old", 3 * MB).stdout
+        self.assertEqual([path for path in kept + deleted if path.exists()], kept)
+        for line in [
+            "restarting the logger would release 2.1 MB",
+            "a-read.tmp, 2.1 MB: the logger holds it open",
+            "a-mapped.tmp, 2.1 MB: the logger holds it open",
+            "a-written.tmp, 2.1 MB: a program is writing to it",
+            "a-linked.tmp, 2.1 MB: it has other hard links",
+        ]:
+            self.assertIn(line, output)
+
+    def test_odd_names_and_pipes(self):
+        odd = self.add(os.fsdecode(b"-\xff\n\x1b[2J.tmp"))
+        os.mkfifo(self.plant / "pipe.tmp")
+        output = self.relieve("delete *.tmp", MB).stdout
+        self.assertFalse(odd.exists())
+        self.assertIn("delete -\ufffd\ufffd\ufffd[2J.tmp", output)
+
+    def test_no_room_for_the_report(self):
+        file = self.add("a.tmp")
+        with open("/dev/full", "w") as full:
+            result = self.relieve("delete *.tmp", MB, code=3, stdout=full)
+        self.assertFalse(file.exists())
+        self.assertIn("delete a.tmp", result.stderr)
+
+
+if not os.access("/dev/shm", os.W_OK) or available() < 1024 * MB:
+    Path(os.environ["SKIP_FILE"]).write_text("it needs 1 GiB free in /dev/shm")
+else:
+    unittest.main()
