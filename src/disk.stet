@@ -3,6 +3,7 @@ import file_details
 import io
 import unix { FileInfo }
 import ./loggers { Loggers }
+import ./shorten
 import ./site { Site, Space }
 import ./steps { BlockSize, Facts, FileId, Reason, Step }
 import ./survey { Survey }
@@ -23,6 +24,7 @@ pub FullDisk is Site {
       return match e {
         Reason(reason) => :left(reason)
         io.Error(error) => :failed(error.unquoted())
+        PartlyShortened(part) => :failed("{part.cause.unquoted()} (its start may be overwritten)")
       }
     }
 
@@ -75,7 +77,8 @@ fn FullDisk.confirm(edit self, path: Str, file: Facts) {
 fn FullDisk.act(edit self, step: Step, file: Facts) -> Text {
   match step.action {
     :delete => @delete(step.path, file)
-    :move | :shorten(_) => fail @folder.error(step.path, :unsupported)
+    :shorten(keep) => @shorten(step.path, file, keep)
+    :move => fail @folder.error(step.path, :unsupported)
   }
 
   ""
@@ -88,4 +91,26 @@ fn FullDisk.delete(edit self, path: Str, file: Facts) {
 
   @confirm(path, file)
   @folder.remove(path)
+}
+
+type PartlyShortened { cause: io.Error }
+
+fn FullDisk.shorten(edit self, path: Str, file: Facts, keep: Size) {
+  claim before io.Folder.open_to_write(_, opened, _, _, _) {
+    opened == path and FullDisk.confirm(path: path, file: file) returned _
+  }
+
+  @confirm(path, file)
+  log = @folder.open_to_write(path, create: false)
+  if not is_file(log, file) { fail Reason.changed }
+  size = Size.of(file.size) else fail log.error(:too_large)
+  shorten.keep_end(log, size, keep) catch cause { fail PartlyShortened { cause } }
+}
+
+// Whether what was opened by name is the file that was looked at.
+fn is_file(opened: io.File, file: Facts) -> Bool {
+  stat = opened.stat()
+  FileId { device: stat.device, inode: stat.inode } == file.id
+    and stat.size == file.size
+    and stat.modified == file.modified
 }

@@ -2,7 +2,8 @@
 import file_details
 import sim
 import server/scenarios {
-  CommandResult, check_concurrent, main_host, read_file, run_command, start_command, write_file,
+  CommandResult, check_concurrent, main_host, power_loss, read_file, read_file_bytes, run_command,
+  start_command, write_file,
 }
 
 // Runs a test on a machine whose logger is running, and whose disk has no free space at all.
@@ -53,8 +54,8 @@ test "it deletes the mildest files, stops at the target, and a second run does n
     expect run_command("plant --need 3kB") == CommandResult {
       stdout: """
         The disk has 0 B, and needs 3.0 kB.
-        delete c.tmp, 1.0 kB: gained 1.0 kB, now 1.0 kB
-        delete a.old, 2.0 kB: gained 2.0 kB, now 3.1 kB
+        delete c.tmp (was 1.0 kB): gained 1.0 kB, now 1.0 kB
+        delete a.old (was 2.0 kB): gained 2.0 kB, now 3.1 kB
         Files sacrificed: 2 deleted, 0 moved, 0 shortened.
         There is enough space: 3.1 kB.
 
@@ -76,7 +77,7 @@ test "linked and held files are left alone, even when the plan runs out" with sc
         The disk has 0 B, and needs 3.0 kB.
         leave held, 2.0 kB: the logger holds it open
         leave linked, 2.0 kB: it has other hard links
-        delete plain, 1.0 kB: gained 1.0 kB, now 1.0 kB
+        delete plain (was 1.0 kB): gained 1.0 kB, now 1.0 kB
         Files sacrificed: 1 deleted, 0 moved, 0 shortened.
         NOT ENOUGH SPACE: 1.0 kB, which is 2.0 kB short. The plan allows nothing more.
 
@@ -100,12 +101,43 @@ test "a report that can't be printed goes to standard error, and the work goes o
     process = start_command("plant --need 1")
     process.close_output()
     expect process.wait_for_exit(1m) == 3
-    expect process.stderr().contains("delete a.tmp, 512 B: gained 512 B") and not exists("a.tmp")
+    expect process.stderr().contains("delete a.tmp (was 512 B): gained 512 B")
+      and not exists("a.tmp")
   })
 }
 
 test "two runs at once sacrifice no more than one" with scenarios {
   with_full_disk("delete *.tmp", [("a.tmp", 512), ("b.tmp", 512)], () => {
     check_concurrent("plant --need 512", "plant --need 512", busy: ["already at work"])
+  })
+}
+
+fn numbered_lines(from: Int, to: Int) -> Text {
+  List.filled_by(to - from, at => "line {(from + at).zero_pad(4)}\n").join("")
+}
+
+test "a log is shortened before it's deleted, and only if that isn't enough" with scenarios {
+  with_full_disk("shorten 1005 *.log\ndelete *.log", [], () => {
+    write_file("plant/a.log", numbered_lines(0, 2000))
+    expect run_command("plant --need 10kB").stdout
+      .contains("shorten a.log to 1.0 kB (was 20.0 kB): gained 19.0 kB")
+    expect read_file("plant/a.log") == numbered_lines(1900, 2000)
+
+    expect run_command("plant --need 20kB").exit_code == 0
+    expect not exists("a.log")
+  })
+}
+
+test "whatever fails, a shortened log keeps its newest lines" with scenarios {
+  with_full_disk("shorten 5000 *.log", [], () => {
+    write_file("plant/a.log", numbered_lines(0, 2000))
+    simulate(() => _ = run_command("plant --need 10kB"))
+    power_loss()  // This undoes a cut whose sync failed, so that the next run has it to do again.
+    newest = numbered_lines(1500, 2000)
+    expect read_file_bytes("plant/a.log") is some(log) and log.ends_with(newest)
+
+    main_host().edit_disk(machine => machine.free_bytes = 0)
+    _ = run_command("plant --need 10kB")
+    expect read_file("plant/a.log") == newest
   })
 }

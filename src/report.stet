@@ -42,7 +42,7 @@ pub fn Report.tell(edit self, event: Event) {
   match event {
     // The file is named first, so that even a run that's killed has said what it may have cost.
     :starting(step, file) => {
-      @write(printf.replace_control_chars("{describe(step)}, {size(file.size)}: "))
+      @write(printf.replace_control_chars("{describe(step)} (was {size(file.size)}): "))
       @is_line_open = true
     }
     :done(step, gain, note) => {
@@ -64,7 +64,7 @@ fn describe(step: Step) -> Text {
   match step.action {
     :delete => "delete {step.path}"
     :move => "move {step.path}"
-    :shorten(keep) => "shorten to its last {size(keep)} {step.path}"
+    :shorten(keep) => "shorten {step.path} to {size(keep)}"
   }
 }
 

@@ -83,6 +83,12 @@ with open("a-mapped.tmp") as file:
         ]:
             self.assertIn(line, output)
 
+    def test_a_large_log_keeps_its_newest_lines(self):
+        lines = [b"%09d\n" % number for number in range(2_000_000)]
+        log = self.add("a.log", b"".join(lines))
+        self.relieve("shorten 3000005 *.log", 10 * MB)
+        self.assertTrue(log.read_bytes() == b"".join(lines[-300_000:]))
+
     def test_odd_names_and_pipes(self):
         odd = self.add(os.fsdecode(b"-\xff\n\x1b[2J.tmp"))
         os.mkfifo(self.plant / "pipe.tmp")
