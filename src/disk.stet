@@ -1,10 +1,9 @@
 // The real disk. Every change that's made to it is made here.
 import file_details
 import io
-import unix { FileInfo }
 import ./loggers { Loggers }
 import ./shorten
-import ./site { Site, Space }
+import ./site { Site, Space, measure }
 import ./steps { BlockSize, Facts, FileId, Reason, Step }
 import ./survey { Survey }
 
@@ -29,19 +28,6 @@ pub FullDisk is Site {
     }
 
     :done(note)
-  }
-}
-
-pub fn measure(place: Path) -> Space {
-  space = match FileInfo.disk_space(place) {
-    :ok(answer) => answer
-    :failed(reason) => fail io.error(place, reason)
-  }
-
-  if space.total == 0 { fail io.error(place, :unsupported) }
-  Space {
-    available: Size.of(space.available) else fail io.error(place, :too_large),
-    free: Size.of(space.free) else fail io.error(place, :too_large),
   }
 }
 

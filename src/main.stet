@@ -69,7 +69,7 @@ fn relieve(options: Options, edit report: Report) -> u8 {
   _lock = lock(folder)
   ranking = read_plan(folder)
 
-  report.line("The disk has {size(disk.measure(root).available)}, and needs {size(need)}.")
+  report.line("The disk has {size(site.measure(root).available)}, and needs {size(need)}.")
   found = survey.survey(root, ranking)
   for warning in found.warnings { report.line("Note: {warning}") }
   loggers = check_loggers(ranking.loggers, found.device, edit report)

@@ -1,5 +1,6 @@
 // The full disk as the ladder sees it. It's either the real one or a rehearsal.
 import io
+import unix { FileInfo }
 import ./steps { Facts, Reason, Step }
 
 // `available` is what an ordinary user can write. `free` includes root's reserve, so it shows a
@@ -13,4 +14,17 @@ pub port Site {
   // It leaves the file alone unless that's still as `file` describes it. `note` is for the report.
   carry_out(step: Step, file: Facts) keeps within forever
     -> done(note: Text) | left(Reason) | failed(Text)
+}
+
+pub fn measure(place: Path) -> Space {
+  space = match FileInfo.disk_space(place) {
+    :ok(answer) => answer
+    :failed(reason) => fail io.error(place, reason)
+  }
+
+  if space.total == 0 { fail io.error(place, :unsupported) }
+  Space {
+    available: Size.of(space.available) else fail io.error(place, :too_large),
+    free: Size.of(space.free) else fail io.error(place, :too_large),
+  }
 }

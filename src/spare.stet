@@ -1,0 +1,116 @@
+// The spare drive, where moved files go. Nothing that's already on it is ever replaced.
+import file_details
+import io
+import system
+import ./loggers { parse_device }
+import ./site { measure }
+import ./steps { Reason }
+import ./verify
+
+const moved_folder = "moved"
+const partial_file = ".relief-partial"
+
+// The likeliest cause of either is a mount point whose drive isn't plugged in.
+pub table Unsuitable | message: Str {
+  same_disk          | "it's on the full disk itself"
+  in_memory          | "it's in memory, which a restart would empty"
+}
+
+pub fn check(root: Path, full_device: Int) {
+  device = file_details.metadata_of(io.Folder.open_to_read(root)).device
+  if device == full_device { fail Unsuitable.same_disk }
+
+  mounts = system.decode_file_name(io.read("/proc/self/mountinfo"))
+  if mounts.lines().any(mount => memory_device(mount) == device) { fail Unsuitable.in_memory }
+}
+
+// Reads a line such as `31 25 0:27 / /dev/shm rw shared:4 - tmpfs tmpfs rw`.
+fn memory_device(mount: Str) -> Int? {
+  (place, file_system) = mount.cut_text(" - ")
+  if try (try file_system).words().first() is not "tmpfs" | "ramfs" | "devtmpfs" { return none }
+  parse_device(try place.words().get(2), radix: 10)
+}
+
+pub type Spare { root: Path, folder: io.Folder, lock: io.Lock }
+
+pub fn Spare.open(root: Path) -> Spare {
+  folder = io.Folder.open_to_edit(root)
+  lock = folder.lock(wait: 0s)
+  folder.remove(partial_file)  // A run that was killed may have left it.
+  Spare { root, folder, lock }
+}
+
+pub data Stored { name: Text, was_read_from_drive: Bool }
+
+// The failure for a new copy that didn't read back as it was written.
+pub data Mismatch { name: Text }
+
+// Succeeds only once the drive durably holds a copy that has been compared with the original. One
+// that an interrupted run left will do. If another file has the name, a number is added to it.
+pub fn Spare.store(self, original: io.File, path: Str) -> Stored {
+  claim if succeeds {
+    last verify.have_same_bytes(original: original) returned true
+  }
+
+  @make_parents("{moved_folder}/{path}")
+  var name = "{moved_folder}/{path}", number = 0
+  while @folder.stat(name) is some(taken) {
+    if taken.kind is :file
+        and taken.size == original.size()
+        and @verified(original, name) is some(stored) {
+      return stored
+    }
+
+    number += 1
+    name = "{moved_folder}/{path}.{number}"
+  }
+
+  if original.size() > measure(@root).available { fail Reason.no_room }
+  @write_copy(original, name) catch e {
+    @folder.remove(partial_file)
+    if e.reason is :full { fail Reason.no_room }
+    fail e
+  }
+
+  if @verified(original, name) is some(stored) { return stored }
+  @folder.remove(name)
+  fail Mismatch { name: @folder.name_of(name) }
+}
+
+// Each is made by itself, since that syncs its name even if a run that was killed made it.
+fn Spare.make_parents(self, name: Str) {
+  for at, byte in name.bytes {
+    if byte == '/' { @folder.make_folders(name[..at]) }
+  }
+}
+
+fn Spare.write_copy(self, original: io.File, name: Str) {
+  details = file_details.metadata_of(original)
+  duplicate = @folder.create_new(partial_file, replacing: none, mode: 0o600)
+  original.read_with(chunk => duplicate.add(chunk))
+
+  // A USB stick often can't hold an owner or a mode, and only root can give a file away.
+  if_allowed(() => file_details.set_metadata(duplicate, modified: details.modified))
+  if_allowed(() => file_details.set_metadata(duplicate, user: details.user, group: details.group))
+  if_allowed(() => file_details.set_metadata(duplicate, mode: details.mode & 0o777))
+
+  duplicate.sync()
+  duplicate.close()
+  @folder.rename_new(partial_file, name)
+}
+
+fn if_allowed(change: fn() fails io.Error) {
+  change() catch io.Error { reason: :denied | :unsupported, .. } {}
+}
+
+// Returns none if the file called `name` differs from the original.
+fn Spare.verified(self, original: io.File, name: Str) -> Stored? {
+  claim before verify.have_same_bytes(_, _) { io.Folder.sync(path: name) returned _ }
+
+  @folder.sync(name)
+  @folder.sync(name.cut_last('/').0)
+  duplicate = @folder.open(name)
+  was_read_from_drive = verify.evict_from_memory(duplicate)
+  if not verify.have_same_bytes(original, duplicate) { return none }
+  Stored { name: @folder.name_of(name), was_read_from_drive }
+}
