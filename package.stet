@@ -4,4 +4,5 @@ stet 55 sha384:26ddffcae810c9e652173bd82c143449b901fbec22662ef3d37be99e9c436ea6b
 limits src/main.stet
   // The logger's links in /proc may lead anywhere.
   may read anything
-  may edit $1
+  may edit $1, $--spare
+  may run /bin/dd iflag=nocache count=0 status=none *

@@ -3,12 +3,14 @@ import file_details
 import io
 import ./loggers { Loggers }
 import ./shorten
-import ./site { Site, Space, measure }
+import ./site { Site, Space, measure, no_spare }
+import ./spare { Mismatch, Spare, Stored }
 import ./steps { BlockSize, Facts, FileId, Reason, Step }
 import ./survey { Survey }
+import ./verify
 
 // A Folder follows no link, so one that's swapped in can't lead a step to another file.
-pub data FullDisk { root: Path, folder: io.Folder, survey: Survey, loggers: Loggers }
+pub data FullDisk { root: Path, folder: io.Folder, survey: Survey, loggers: Loggers, spare: Spare? }
 
 pub FullDisk is Site {
   fn space(self) -> Space { measure(@root) }
@@ -23,6 +25,10 @@ pub FullDisk is Site {
       return match e {
         Reason(reason) => :left(reason)
         io.Error(error) => :failed(error.unquoted())
+        NoSpare(_) => :failed(no_spare)
+        Mismatch(bad) => :failed("{bad.name} didn't read back correctly, so the original stays")
+        LateChangeLost(lost) =>
+          :failed("it's moved, but {lost.copy_name} lacks a last-moment change")
         PartlyShortened(part) => :failed("{part.cause.unquoted()} (its start may be overwritten)")
       }
     }
@@ -57,14 +63,14 @@ fn FullDisk.facts(edit self, path: Str) -> Facts? {
 fn FullDisk.confirm(edit self, path: Str, file: Facts) {
   claim if succeeds { last FullDisk.facts(path: path) returned now and now == file }
 
-  if @facts(path) != file { fail Reason.changed }
+  if @facts(path) != file { fail @folder.error(path, :changed) }
 }
 
 fn FullDisk.act(edit self, step: Step, file: Facts) -> Text {
   match step.action {
     :delete => @delete(step.path, file)
     :shorten(keep) => @shorten(step.path, file, keep)
-    :move => fail @folder.error(step.path, :unsupported)
+    :move => return @move(step.path, file)
   }
 
   ""
@@ -79,6 +85,36 @@ fn FullDisk.delete(edit self, path: Str, file: Facts) {
   @folder.remove(path)
 }
 
+type NoSpare {}
+type LateChangeLost { copy_name: Text }
+
+// Returns a note of where the file went.
+fn FullDisk.move(edit self, path: Str, file: Facts) -> Text {
+  // The original goes only once its copy has been stored and found equal to it.
+  claim before FullDisk.delete(_, _, _) {
+    Spare.store(path: path) returned _ and last verify.have_same_bytes returned true
+  }
+
+  claim never uses io.Folder.remove except [FullDisk.delete, Spare.store]
+
+  original = @folder.open(path)
+  if not is_file(original, file) { fail @folder.error(path, :changed) }
+  var stored = @store(original, path)
+  @delete(path, file)
+
+  // A write may have come just between the last look and the removal. The open file still has it.
+  if not is_file(original, file) {
+    stored = @store(original, path) catch _ { fail LateChangeLost { copy_name: stored.name } }
+  }
+
+  caveat = if stored.was_read_from_drive { "" } else { " (perhaps from memory, as dd failed)" }
+  "verified{caveat} at {stored.name}, "
+}
+
+fn FullDisk.store(self, original: io.File, path: Str) -> Stored {
+  (@spare else fail NoSpare {}).store(original, path)
+}
+
 type PartlyShortened { cause: io.Error }
 
 fn FullDisk.shorten(edit self, path: Str, file: Facts, keep: Size) {
@@ -88,7 +124,7 @@ fn FullDisk.shorten(edit self, path: Str, file: Facts, keep: Size) {
 
   @confirm(path, file)
   log = @folder.open_to_write(path, create: false)
-  if not is_file(log, file) { fail Reason.changed }
+  if not is_file(log, file) { fail @folder.error(path, :changed) }
   size = Size.of(file.size) else fail log.error(:too_large)
   shorten.keep_end(log, size, keep) catch cause { fail PartlyShortened { cause } }
 }

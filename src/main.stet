@@ -1,23 +1,29 @@
-// relief FOLDER --need SIZE
+// relief FOLDER --need SIZE [--spare FOLDER] [--dry-run] [--anyway]
 import cli
 import io
 import system
 import ./disk { FullDisk }
-import ./ladder { Goal }
+import ./ladder { Event, Goal }
 import ./loggers { Loggers }
 import ./plan { Plan }
+import ./rehearsal { Rehearsal }
 import ./report { Report, size }
-import ./site { Site }
-import ./survey
+import ./site { Site, measure }
+import ./spare { Spare, Unsuitable }
+import ./survey { Survey }
 
 // Frees space on FOLDER's disk, by the plan in FOLDER/relief.plan.
 data Options {
   folder: cli.File,
-  need: Text,    // how much space the disk has to end up with, such as 500MB
-  anyway: Bool,  // go on to more painful steps even if a milder one fails
+  need: Text,        // how much space the disk has to end up with, such as 500MB
+  spare: cli.File?,  // a folder on another drive, to move files to
+  dry_run: Bool,     // print what would be done, and change nothing
+  anyway: Bool,      // go on even if the target is out of reach, or a milder step has failed
 }
 
-Options is cli.Cli { folder as "FOLDER", need as "--need SIZE" }
+Options is cli.Cli {
+  folder as "FOLDER", need as "--need SIZE", spare as "--spare FOLDER"
+}
 
 const enough_space: u8 = 0
 const not_enough_space: u8 = 1
@@ -34,8 +40,8 @@ fn read_plan(folder: io.Folder) -> Plan {
 }
 
 // The lock is on the folder itself, since there's no room to make a file.
-fn lock(folder: io.Folder) -> io.Lock {
-  folder.lock(wait: 0s) catch io.Error { reason: :busy, .. } {
+fn lock(folder: io.Folder, shared: Bool) -> io.Lock {
+  folder.lock(wait: 0s, shared: shared) catch io.Error { reason: :busy, .. } {
     fail Refusal { message: "another run is already at work on {folder.name}" }
   }
 }
@@ -59,35 +65,84 @@ fn check_loggers(names: [Text], device: Int, edit report: Report) -> Loggers {
   loggers
 }
 
+fn check_spare(place: Path, device: Int) {
+  spare.check(place, device) catch Unsuitable(why) {
+    fail Refusal { message: "{place} isn't a spare drive: {why.message}. Is the drive plugged in?" }
+  }
+}
+
+fn open_spare(place: Path?) -> Spare? { Spare.open(try place) }
+
 fn relieve(options: Options, edit report: Report) -> u8 {
   need = plan.parse_size(options.need)
     else fail Refusal { message: "--need has to be a size, such as 500MB" }
 
-  goal = Goal { need, anyway: options.anyway }
+  // In a dry run, the folder is opened so that nothing can be changed through it.
   root = options.folder.path()
-  folder = io.Folder.open_to_edit(root)
-  _lock = lock(folder)
+  folder = if options.dry_run { io.Folder.open_to_read(root) } else { io.Folder.open_to_edit(root) }
+  _lock = lock(folder, shared: options.dry_run)
   ranking = read_plan(folder)
 
-  report.line("The disk has {size(site.measure(root).available)}, and needs {size(need)}.")
+  if options.dry_run {
+    report.line("Dry run: this is a forecast, and nothing is changed.")
+  }
+
+  report.line("The disk has {size(measure(root).available)}, and needs {size(need)}.")
   found = survey.survey(root, ranking)
   for warning in found.warnings { report.line("Note: {warning}") }
   loggers = check_loggers(ranking.loggers, found.device, edit report)
 
-  with Site = FullDisk { root, folder, survey: found, loggers } {
-    outcome = ladder.climb(found.steps, goal, event => report.tell(event)) catch e {
-      report.line("STOPPED: can't measure the disk: {e.unquoted()}")
-      return not_enough_space
-    }
+  spare_root = options.spare?.path()
+  if spare_root is some(place) { check_spare(place, found.device) }
+  drive = if options.dry_run { none } else { open_spare(spare_root) }
+  rehearsal = Rehearsal.new(measure(root), spare_root.map(place => Int(measure(place).available)))
 
-    report.conclude(outcome, goal)
-    if outcome.ending is :met { enough_space } else { not_enough_space }
+  goal = Goal { need, anyway: options.anyway }
+  is_met = with Site = FullDisk { root, folder, survey: found, loggers, spare: drive } {
+    if options.dry_run {
+      with Site = take rehearsal { climb_and_report(found, goal, edit report) }
+    } else {
+      (goal.anyway or is_within_reach(found, goal, rehearsal, edit report))
+        and climb_and_report(found, goal, edit report)
+    }
   }
+
+  if is_met { enough_space } else { not_enough_space }
+}
+
+// Nothing is sacrificed for a target that can't be met, which may well have been mistyped.
+fn is_within_reach(
+  found: Survey,
+  goal: Goal,
+  take rehearsal: Rehearsal,
+  edit report: Report,
+) -> Bool {
+  var obstacles = List<Event>()
+  forecast = with Site = take rehearsal {
+    ladder.climb(found.steps, goal, event => {
+      if event is :left(_, _, _) | :failed(_, _) { obstacles.push(event) }
+    })
+  }
+
+  if forecast.ending is :met { return true }
+  for event in obstacles { report.tell(event) }
+  report.decline(forecast, goal)
+  false
+}
+
+fn climb_and_report(found: Survey, goal: Goal, edit report: Report) -> Bool {
+  outcome = ladder.climb(found.steps, goal, event => report.tell(event)) catch e {
+    report.abandon("can't measure the disk: {e.unquoted()}")
+    return false
+  }
+
+  report.conclude(outcome, goal)
+  outcome.ending is :met
 }
 
 fn main() -> u8 {
   options = cli.read<Options>("relief") catch e { return cli.report(e) }
-  var report = Report.new()
+  var report = Report.new(is_forecast: options.dry_run)
   code = relieve(options, edit report) catch e {
     message = match e {
       Refusal(refusal) => refusal.message

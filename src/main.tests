@@ -1,6 +1,8 @@
 // These tests run the real main on a simulated machine.
+import exec { Exec, Script }
 import file_details
 import sim
+import tasks
 import server/scenarios {
   CommandResult, check_concurrent, main_host, power_loss, read_file, read_file_bytes, run_command,
   start_command, write_file,
@@ -139,5 +141,132 @@ test "whatever fails, a shortened log keeps its newest lines" with scenarios {
     main_host().edit_disk(machine => machine.free_bytes = 0)
     _ = run_command("plant --need 10kB")
     expect read_file("plant/a.log") == newest
+  })
+}
+
+// The simulated drives share one pool of free space, so here a move needs some, and gains none.
+fn plug_in_spare() {
+  main_host().edit_disk(machine => machine.free_bytes = 100_000)
+  write_file("/proc/self/mountinfo", "")
+  on_machine(() => io.make_folders("usb"))
+  main_host().edit_disk(machine => machine.mount("usb"))
+}
+
+const move_all = "plant --need 1GB --spare usb --anyway"
+
+test "a spare drive that's forgotten or unplugged doesn't lead to a deletion" with scenarios {
+  with_full_disk("move *.pdf\ndelete *.pdf", [("a.pdf", 512)], () => {
+    result = run_command("plant --need 1")
+    expect result.exit_code == 1 and result.stdout.contains("FAILED: no spare drive was named")
+
+    on_machine(() => io.make_folders("usb"))
+    expect run_command("plant --need 1 --spare usb").stderr
+      == "relief: usb isn't a spare drive: it's on the full disk itself. Is the drive plugged in?\n"
+    expect exists("a.pdf")
+
+    expect run_command("plant --need 1 --anyway").exit_code == 0 and not exists("a.pdf")
+  })
+}
+
+test "whatever fails, a moved file is whole on one drive or the other" with scenarios {
+  with_full_disk("move *.pdf", [], () => {
+    contents = numbered_lines(0, 500)
+    write_file("plant/2026/a.pdf", contents)
+    Exec.register("/bin/dd", Script {})
+    plug_in_spare()
+    simulate(() => _ = run_command(move_all))
+    power_loss()
+    expect (read_file("plant/2026/a.pdf") else read_file("usb/moved/2026/a.pdf")) == contents
+
+    _ = run_command(move_all)
+    power_loss()
+    expect not exists("2026/a.pdf") and read_file("usb/moved/2026/a.pdf") == contents
+    expect read_file("usb/moved/2026/a.pdf.1") is none
+  })
+}
+
+test "a file that's written to during its move isn't lost" with scenarios {
+  with_full_disk("move *.pdf", [("a.pdf", 5)], () => {
+    Exec.register("/bin/dd", Script {})
+    plug_in_spare()
+    operation = each(1..=200)
+    (_, rewrite) = sim.pause_at_file_operation(
+      operation,
+      1m,
+      () => run_command(move_all),
+      _ => { write_file("plant/a.pdf", "newer") },
+    )
+
+    if operation == 200 { expect rewrite is none }  // So no operation was left out.
+    if rewrite is not none {
+      latest_copy = read_file("usb/moved/a.pdf.1") else read_file("usb/moved/a.pdf")
+      expect (read_file("plant/a.pdf") else latest_copy) == "newer"
+    }
+  })
+}
+
+test "a copy that the drive damages leaves the original, and stops the climb" with scenarios {
+  with_full_disk("move *.pdf\ndelete *.pdf", [("a.pdf", 512)], () => {
+    // It runs just before the comparison.
+    Exec.register("/bin/dd", Script { steps: [:sleep(10s)] })
+    plug_in_spare()
+    process = start_command("plant --need 100001 --spare usb")
+    _ = tasks.sleep(5s)
+    write_file("usb/moved/a.pdf", "x".repeat(511) + "!")
+
+    expect process.wait_for_exit(1m) == 1
+    expect process.stdout().contains("FAILED: usb/moved/a.pdf didn't read back correctly")
+    expect exists("a.pdf") and read_file("usb/moved/a.pdf") is none
+  })
+}
+
+test "a copy that may have been read from memory is said to be" with scenarios {
+  with_full_disk("move *.pdf", [("a.pdf", 512)], () => {
+    Exec.register("/bin/dd", Script { code: 1 })
+    plug_in_spare()
+    expect run_command(move_all).stdout.contains("verified (perhaps from memory, as dd failed)")
+  })
+}
+
+test "a target that's out of reach costs nothing, and the obstacles are named" with scenarios {
+  with_full_disk("delete *.tmp", [("a.tmp", 1024), ("b.tmp", 2048)], () => {
+    logger_opens("b.tmp")
+    expect run_command("plant --need 3kB") == CommandResult {
+      exit_code: 1,
+      stdout: """
+        The disk has 0 B, and needs 3.0 kB.
+        leave b.tmp, 2.0 kB: the logger holds it open
+        NOTHING WAS CHANGED, since there would only be 1.0 kB, which is 2.0 kB short. The plan allows nothing more.
+        Ask for less, or add --anyway to free what it can.
+
+        """,
+    }
+
+    expect exists("a.tmp")
+  })
+}
+
+test "a dry run changes nothing, and counts no file's space twice" with scenarios {
+  rungs = "shorten 4096 *.log\nmove *.pdf\ndelete *"
+  with_full_disk(rungs, [("a.log", 20_480), ("b.pdf", 1024), ("c.pdf", 1024)], () => {
+    plug_in_spare()
+    main_host().edit_disk(machine => machine.free_bytes = 2000)
+    changes = main_host().edit_disk(machine => machine.changes_tried)
+    expect run_command("plant --need 24kB --spare usb --dry-run") == CommandResult {
+      stdout: """
+        Dry run: this is a forecast, and nothing is changed.
+        The disk has 2.0 kB, and needs 24.0 kB.
+        shorten a.log to 4.1 kB (was 20.5 kB): would gain 16.4 kB, now 18.4 kB
+        move b.pdf (was 1.0 kB): would gain 1.0 kB, now 19.4 kB
+        move c.pdf (was 1.0 kB): left alone: the spare drive has no room for it
+        delete a.log (was 4.1 kB): would gain 4.1 kB, now 23.5 kB
+        delete c.pdf (was 1.0 kB): would gain 1.0 kB, now 24.5 kB
+        Files to sacrifice: 2 deleted, 1 moved, 1 shortened.
+        There would be enough space: 24.5 kB.
+
+        """,
+    }
+
+    expect main_host().edit_disk(machine => machine.changes_tried) == changes
   })
 }

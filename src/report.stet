@@ -6,6 +6,7 @@ import ./ladder { Event, Goal, Outcome }
 import ./steps { Step }
 
 pub type Report {
+  is_forecast: Bool,
   deleted: Int = 0,
   moved: Int = 0,
   shortened: Int = 0,
@@ -13,7 +14,7 @@ pub type Report {
   unwritten: Text = "",
 }
 
-pub fn Report.new() -> Report { Report {} }
+pub fn Report.new(is_forecast: Bool) -> Report { Report { is_forecast } }
 
 pub fn size(bytes: Int) -> Text { printf.format_size(bytes, :decimal) }
 
@@ -47,7 +48,8 @@ pub fn Report.tell(edit self, event: Event) {
     }
     :done(step, gain, note) => {
       @count(step)
-      @line("{note}gained {size(gain.measured)}, now {size(gain.available)}")
+      verb = if @is_forecast { "would gain" } else { "gained" }
+      @line("{note}{verb} {size(gain.measured)}, now {size(gain.available)}")
     }
     :left(_, :protected | :too_small, _) => {}  // These are as planned, and there may be very many.
     :left(step, reason, allocated) => {
@@ -77,15 +79,30 @@ fn Report.count(edit self, step: Step) {
 }
 
 pub fn Report.conclude(edit self, outcome: Outcome, goal: Goal) {
-  if @is_line_open { @line("") }
-  @line("Files sacrificed: {@deleted} deleted, {@moved} moved, {@shortened} shortened.")
+  @sum_up()
   @line(
     if outcome.ending is :met {
-      "There is enough space: {size(outcome.available)}."
+      "There {if @is_forecast { "would be" } else { "is" }} enough space: {size(outcome.available)}."
     } else {
       "NOT ENOUGH SPACE: {shortfall(outcome, goal)}"
     }
   )
+}
+
+pub fn Report.abandon(edit self, why: Str) {
+  @sum_up()
+  @line("STOPPED: {why}")
+}
+
+pub fn Report.decline(edit self, forecast: Outcome, goal: Goal) {
+  @line("NOTHING WAS CHANGED, since there would only be {shortfall(forecast, goal)}")
+  if forecast.ending is :exhausted { @line("Ask for less, or add --anyway to free what it can.") }
+}
+
+fn Report.sum_up(edit self) {
+  if @is_line_open { @line("") }
+  heading = if @is_forecast { "Files to sacrifice" } else { "Files sacrificed" }
+  @line("{heading}: {@deleted} deleted, {@moved} moved, {@shortened} shortened.")
 }
 
 fn shortfall(outcome: Outcome, goal: Goal) -> Text {

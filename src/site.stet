@@ -7,11 +7,14 @@ import ./steps { Facts, Reason, Step }
 // gain even while `available` is still 0.
 pub data Space { available: Size, free: Size }
 
+// A move with no spare drive is a failure, so that forgetting one doesn't lead to a worse step.
+pub const no_spare = "no spare drive was named with --spare"
+
 pub port Site {
   space() readonly -> Space fails io.Error
   look(step: Step) within forever -> found(Facts) | gone | failed(Text)
 
-  // It leaves the file alone unless that's still as `file` describes it. `note` is for the report.
+  // It fails unless the file is still as `file` describes it. `note` is for the report.
   carry_out(step: Step, file: Facts) keeps within forever
     -> done(note: Text) | left(Reason) | failed(Text)
 }

@@ -7,7 +7,7 @@ with Fs, Disk, FileInfo, FileControl = FakeDisk.new(),
   Net = FakeStreams.new()
 
 fn prepare() -> Spare {
-  Exec.register("dd", Script {})
+  Exec.register("/bin/dd", Script {})
   io.make_folders("usb")
   Fs.mount("usb")
   io.save("original", "a report")

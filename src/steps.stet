@@ -29,7 +29,6 @@ pub table Reason | message: Str {
   held           | "the logger holds it open"
   being_written  | "a program is writing to it"
   too_small      | "it's too small to release anything"
-  changed        | "it has just been changed or removed"
   no_room        | "the spare drive has no room for it"
 }
 

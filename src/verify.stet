@@ -44,7 +44,7 @@ pub fn have_same_bytes(original: io.File, duplicate: io.File) -> Bool {
 pub fn evict_from_memory(file: io.File) -> Bool {
   :ok(input) = Exec.from_file(file.handle, 0) else return false
   start = exec.Start { input: :conn(input.id()), input_permit: exec.any_input() }
-  run = exec.run("dd iflag=nocache count=0 status=none", start, timeout: 1m) catch _ {
+  run = exec.run("/bin/dd iflag=nocache count=0 status=none", start, timeout: 1m) catch _ {
     return false
   }
 

@@ -46,11 +46,11 @@ class RealDisk(unittest.TestCase):
         self.addCleanup(process.communicate)
         self.assertEqual(process.stdout.readline(), b"\n")
 
-    def relieve(self, rungs, more, *options, code=0, stdout=subprocess.PIPE, env=None):
+    def relieve(self, rungs, more, *options, code=0, stdout=subprocess.PIPE):
         self.add("relief.plan", f"logger {LOGGER}\nprotect readings\n{rungs}\n".encode())
         result = subprocess.run(
             [os.environ["PROGRAM"], self.plant, "--need", str(available() + more), *options],
-            stdout=stdout, stderr=subprocess.PIPE, text=True, timeout=50, env=env)
+            stdout=stdout, stderr=subprocess.PIPE, text=True, timeout=50)
         self.assertEqual(result.returncode, code, f"{result.stdout}\n{result.stderr}")
         return result
 
@@ -88,6 +88,22 @@ with open("a-mapped.tmp") as file:
         log = self.add("a.log", b"".join(lines))
         self.relieve("shorten 3000005 *.log", 10 * MB)
         self.assertTrue(log.read_bytes() == b"".join(lines[-300_000:]))
+
+    def spare(self):
+        folder = tempfile.TemporaryDirectory(dir=".")
+        self.addCleanup(folder.cleanup)
+        kind = subprocess.check_output(["stat", "-f", "-c", "%T", folder.name], text=True)
+        if kind.strip() in ("tmpfs", "ramfs"):
+            self.skipTest("the working folder is in memory")
+        return Path(folder.name)
+
+    def test_a_moved_file_arrives_whole(self):
+        contents, spare = os.urandom(5 * MB + 1), self.spare()
+        file = self.add("reports/" + "a" * 251 + ".pdf", contents)
+        output = self.relieve("move reports/*", 4 * MB, "--spare", spare).stdout
+        self.assertFalse(file.exists())
+        self.assertTrue((spare / "moved/reports" / file.name).read_bytes() == contents)
+        self.assertIn("verified at", output)
 
     def test_odd_names_and_pipes(self):
         odd = self.add(os.fsdecode(b"-\xff\n\x1b[2J.tmp"))

@@ -1,0 +1,40 @@
+// A Site that changes nothing. It looks at the real files through the Site outside it, and works
+// out what each step would do to them.
+import ./site { Site, Space, no_spare }
+import ./steps { Facts, Step, assess }
+
+pub type Rehearsal {
+  space: Space,
+  spare_room: Int?,            // none if there's no spare drive
+  changed: Map<Text, Facts?>,  // what has become of each file so far, which is none if it's gone
+}
+
+pub fn Rehearsal.new(space: Space, spare_room: Int?) -> Rehearsal {
+  Rehearsal { space, spare_room, changed: Map() }
+}
+
+pub Rehearsal is Site {
+  fn space(self) -> Space { @space }
+
+  fn look(self, step: Step) -> Site.look {
+    rehearsed = @changed.get(step.path) else return Site.look(step)
+    if rehearsed is some(file) { :found(file) } else { :gone }
+  }
+
+  fn carry_out(edit self, step: Step, file: Facts) -> Site.carry_out {
+    :releases(bytes) = assess(step.action, file) else panic("the ladder took a useless step")
+    if step.action is :move {
+      room = @spare_room else return :failed(no_spare)
+      if file.size > room { return :left(:no_room) }
+      @spare_room = room - file.size.round_up(file.block_size)
+    }
+
+    @changed[step.path] = match step.action {
+      :delete | :move => none
+      :shorten(keep) => Facts { ..file, size: keep, allocated: file.allocated - bytes }
+    }
+
+    @space = Space { available: @space.available + bytes, free: @space.free + bytes }
+    :done("")
+  }
+}
