@@ -1,6 +1,8 @@
 // The real disk. Every change that's made to it is made here.
 import file_details
 import io
+import tasks
+import unix { FileControl }
 import ./loggers { Loggers }
 import ./shorten
 import ./site { Site, Space, measure, no_spare }
@@ -14,6 +16,13 @@ pub data FullDisk { root: Path, folder: io.Folder, survey: Survey, loggers: Logg
 
 pub FullDisk is Site {
   fn space(self) -> Space { measure(@root) }
+
+  // Not every file system can be synced as a whole, and then the pause has to do.
+  fn settle(self) -> Site.settle {
+    _ = FileControl.sync_filesystem(@folder.handle)
+    _ = tasks.sleep(200ms)
+    :done
+  }
 
   fn look(edit self, step: Step) -> Site.look {
     facts = @facts(step.path) catch e { return :failed(e.unquoted()) }

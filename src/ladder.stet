@@ -1,18 +1,19 @@
 // Takes the steps from the mildest up, until the disk has enough space.
+import ./gauge { Gain, Gauge }
 import ./site { Site }
 import ./steps { Facts, Reason, Step, assess, is_expendable }
 
-// With `anyway`, it goes on to a more painful rung even though a milder step has failed.
+// With `anyway`, it goes on to a more painful rung even though a milder step has failed, and it
+// goes on when steps gain nothing.
 pub data Goal { need: Size, anyway: Bool = false }
 
 pub type Ending =
   | met
   | exhausted  // no step is left
   | blocked    // a step failed, and only more painful ones are left
+  | fruitless  // several steps in a row gained far less than they should have
 
 pub data Outcome { ending: Ending, available: Size }
-
-pub data Gain { expected: Size, measured: Int, available: Size }
 
 pub type Event =
   | starting(Step, Facts)  // This is followed by one of the others, for the same step.
@@ -81,7 +82,7 @@ pub fn climb(steps: [Step], goal: Goal, tell: fn(Event)) -> Outcome {
     every step in steps { Site.look(step) called }
   }
 
-  var failed_rank: Int? = none
+  var gauge = Gauge.new(), failed_rank: Int? = none
   for step in steps {
     invariant every Site.carry_out(other, _) returned answer {
       if answer is :failed(_) { failed_rank is some(rank) and rank <= other.rank }
@@ -90,11 +91,25 @@ pub fn climb(steps: [Step], goal: Goal, tell: fn(Event)) -> Outcome {
     space = Site.space()
     if space.available >= goal.need { return Outcome { ending: :met, available: space.available } }
 
-    is_blocked = not goal.anyway and failed_rank is some(rank) and rank < step.rank
-    match try_step(step, space, is_blocked, tell) {
-      :finished => {}
-      :failed => failed_rank = min(failed_rank else step.rank, step.rank)
-      :blocked => return Outcome { ending: :blocked, available: space.available }
+    is_blocked = failed_rank is some(rank) and rank < step.rank
+    halt: Ending? = if goal.anyway {
+      none
+    } else if is_blocked {
+      :blocked
+    } else if gauge.has_lost_hope() {
+      :fruitless
+    } else {
+      none
+    }
+
+    match try_step(step, halt, tell) {
+      :skipped => {}
+      :done(expected, note) => tell(:done(step, gauge.check(space, expected, goal.need), note))
+      :failed(message) => {
+        failed_rank = min(failed_rank else step.rank, step.rank)
+        tell(:failed(step, message))
+      }
+      :halted(ending) => return Outcome { ending, available: space.available }
     }
   }
 
@@ -102,42 +117,35 @@ pub fn climb(steps: [Step], goal: Goal, tell: fn(Event)) -> Outcome {
   Outcome { ending: if available >= goal.need { :met } else { :exhausted }, available }
 }
 
-type Attempt = finished | failed | blocked
+type Attempt = skipped | done(expected: Size, note: Text) | failed(Text) | halted(Ending)
 
-fn try_step(step: Step, space: site.Space, is_blocked: Bool, tell: fn(Event)) -> Attempt {
+// A reason to halt only ends the climb at a step that would sacrifice something.
+fn try_step(step: Step, halt: Ending?, tell: fn(Event)) -> Attempt {
   file = match Site.look(step) {
     :found(facts) => facts
-    :gone => return :finished
-    :failed(message) => return fail_step(step, message, tell)
-    :timed_out | :canceled | :malformed => return fail_step(step, no_answer, tell)
+    :gone => return :skipped
+    :failed(message) => return :failed(message)
+    :timed_out | :canceled | :malformed => return :failed(no_answer)
   }
 
   expected = match assess(step.action, file) {
     :releases(bytes) => bytes
     :leave(reason) => {
       tell(:left(step, reason, file.allocated))
-      return :finished
+      return :skipped
     }
   }
 
-  if is_blocked { return :blocked }
+  if halt is some(ending) { return :halted(ending) }
 
   tell(:starting(step, file))
   match Site.carry_out(step, file) {
-    :done(note) => {
-      now = Site.space()
-      gain = Gain { expected, measured: Int(now.free) - space.free, available: now.available }
-      tell(:done(step, gain, note))
+    :done(note) => :done(expected, note)
+    :left(reason) => {
+      tell(:left(step, reason, file.allocated))
+      :skipped
     }
-    :left(reason) => tell(:left(step, reason, file.allocated))
-    :failed(message) => return fail_step(step, message, tell)
-    :timed_out | :canceled | :malformed => return fail_step(step, no_answer, tell)
+    :failed(message) => :failed(message)
+    :timed_out | :canceled | :malformed => :failed(no_answer)
   }
-
-  :finished
-}
-
-fn fail_step(step: Step, message: Str, tell: fn(Event)) -> Attempt {
-  tell(:failed(step, message))
-  :failed
 }

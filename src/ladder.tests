@@ -1,19 +1,24 @@
 import ./site { Space }
 import ./steps { FileId }
 
-type Kind = plain | protected | linked | held | gone | unreadable | stuck | snapshotted
+type Kind = plain | protected | linked | held | gone | unreadable | stuck | snapshotted | slow
 
 data FakeFile { rank: Rank, kind: Kind = :plain, blocks: Blocks = 1 }
 type Rank = Int where 0 <= it <= 3
 type Blocks = Int where 0 <= it <= 4
 
 // A step's path is its file's position in `files`.
-type FakeSite { files: List<FakeFile>, free: Size = 0, deleted: List<Int> = [] }
+type FakeSite { files: List<FakeFile>, free: Size = 0, late: Size = 0, deleted: List<Int> = [] }
 
 fn position(step: Step) -> Int { step.path.to_int() else panic("the path isn't a number") }
 
 FakeSite is Site {
   fn space(self) -> Space { Space { available: @free, free: @free } }
+
+  fn settle(edit self) -> Site.settle {
+    @free += replace(edit @late, 0)
+    :done
+  }
 
   fn look(self, step: Step) -> Site.look {
     file = @files[position(step)]
@@ -32,7 +37,8 @@ FakeSite is Site {
   fn carry_out(edit self, step: Step, file: Facts) -> Site.carry_out {
     kind = @files[position(step)].kind
     if kind is :stuck { return :failed("can't delete") }
-    if kind is not :snapshotted { @free += file.allocated }
+    if kind is :slow { @late += file.allocated }
+    if kind is :plain { @free += file.allocated }
     @deleted.push(position(step))
     :done("")
   }
@@ -69,6 +75,23 @@ test "it goes by what the disk gained, and not by what it expected" {
   expect run(files, Goal { need: 4096 }) == Run { ending: :met, deleted: [0, 1] }
 }
 
+test "a disk that releases space late costs no extra file" {
+  files = List.filled(3, FakeFile { rank: 0, kind: :slow }) + [FakeFile { rank: 1 }]
+  expect run(files, Goal { need: 8192 }) == Run { ending: :met, deleted: [0, 1] }
+}
+
+test "it gives up on a disk that releases nothing, unless it's told not to" {
+  files = List.filled(5, FakeFile { rank: 0, kind: :snapshotted })
+  expect run(files, Goal { need: 1 }) == Run { ending: :fruitless, deleted: [0, 1, 2] }
+  expect run(files, Goal { need: 1, anyway: true }).deleted.size == 5
+}
+
+test "a step that gains something restores its hope" {
+  kept = FakeFile { rank: 0, kind: :snapshotted, blocks: 4 }
+  files = [kept, kept, FakeFile { rank: 0 }, kept, kept, FakeFile { rank: 0 }]
+  expect run(files, Goal { need: 8192 }).ending == :met
+}
+
 test "after a failure it finishes the rung, and goes higher only if it's told to" {
   broken = FakeFile { rank: 0, kind: each(Kind.stuck, Kind.unreadable) }
   files = [broken, FakeFile { rank: 0 }, FakeFile { rank: 1 }]
@@ -83,9 +106,9 @@ test "it takes the shortest run of useful steps that reaches the target" (
   files = unsorted.sorted_by(file => file.rank)
   var deleted = List<Int>(), gained = 0
   for at, file in files {
-    if gained < need and file.blocks > 0 and file.kind is :plain | :snapshotted {
+    if gained < need and file.blocks > 0 and file.kind is :plain | :snapshotted | :slow {
       deleted.push(at)
-      if file.kind is :plain { gained += file.blocks * 4096 }
+      if file.kind is not :snapshotted { gained += file.blocks * 4096 }
     }
   }
 

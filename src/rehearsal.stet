@@ -16,6 +16,8 @@ pub fn Rehearsal.new(space: Space, spare_room: Int?) -> Rehearsal {
 pub Rehearsal is Site {
   fn space(self) -> Space { @space }
 
+  fn settle(self) -> Site.settle { :done }
+
   fn look(self, step: Step) -> Site.look {
     rehearsed = @changed.get(step.path) else return Site.look(step)
     if rehearsed is some(file) { :found(file) } else { :gone }

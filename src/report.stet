@@ -49,7 +49,8 @@ pub fn Report.tell(edit self, event: Event) {
     :done(step, gain, note) => {
       @count(step)
       verb = if @is_forecast { "would gain" } else { "gained" }
-      @line("{note}{verb} {size(gain.measured)}, now {size(gain.available)}")
+      doubt = if gain.is_poor() { " of an expected {size(gain.expected)}" } else { "" }
+      @line("{note}{verb} {size(gain.measured)}{doubt}, now {size(gain.available)}")
     }
     :left(_, :protected | :too_small, _) => {}  // These are as planned, and there may be very many.
     :left(step, reason, allocated) => {
@@ -110,6 +111,7 @@ fn shortfall(outcome: Outcome, goal: Goal) -> Text {
     :met => panic("there's no shortfall")
     :exhausted => "The plan allows nothing more."
     :blocked => "Mend what FAILED, or add --anyway to go on to more painful steps."
+    :fruitless => "A snapshot or another program is keeping the space. Add --anyway to go on."
   }
 
   "{size(outcome.available)}, which is {size(goal.need - outcome.available)} short. {why}"

@@ -12,6 +12,10 @@ pub const no_spare = "no spare drive was named with --spare"
 
 pub port Site {
   space() readonly -> Space fails io.Error
+
+  // Has the disk catch up with the changes so far, and gives it a moment to.
+  settle() within forever -> done
+
   look(step: Step) within forever -> found(Facts) | gone | failed(Text)
 
   // It fails unless the file is still as `file` describes it. `note` is for the report.

@@ -83,6 +83,13 @@ with open("a-mapped.tmp") as file:
         ]:
             self.assertIn(line, output)
 
+    def test_a_gain_that_never_comes_is_not_counted(self):
+        files = [self.add(name) for name in ["a.tmp", "b.tmp", "c.tmp"]]
+        self.start("viewer.py", "file = open('a.tmp')")
+        output = self.relieve("delete *.tmp", MB).stdout
+        self.assertEqual([file.exists() for file in files], [False, False, True])
+        self.assertIn("of an expected 2.1 MB", output)
+
     def test_a_large_log_keeps_its_newest_lines(self):
         lines = [b"%09d\n" % number for number in range(2_000_000)]
         log = self.add("a.log", b"".join(lines))
