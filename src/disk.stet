@@ -12,10 +12,17 @@ import ./survey { Survey }
 import ./verify
 
 // A Folder follows no link, so one that's swapped in can't lead a step to another file.
-pub data FullDisk { root: Path, folder: io.Folder, survey: Survey, loggers: Loggers, spare: Spare? }
+pub data FullDisk {
+  root: Path,
+  counts_reserve: Bool,
+  folder: io.Folder,
+  survey: Survey,
+  loggers: Loggers,
+  spare: Spare?,
+}
 
 pub FullDisk is Site {
-  fn space(self) -> Space { measure(@root) }
+  fn space(self) -> Space { measure(@root, @counts_reserve) }
 
   // Not every file system can be synced as a whole, and then the pause has to do.
   fn settle(self) -> Site.settle {

@@ -87,7 +87,10 @@ fn relieve(options: Options, edit report: Report) -> u8 {
     report.line("Dry run: this is a forecast, and nothing is changed.")
   }
 
-  report.line("The disk has {size(measure(root).available)}, and needs {size(need)}.")
+  counts_reserve = ranking.counts_reserve
+  report.line(
+    "The disk has {size(measure(root, counts_reserve).available)}, and needs {size(need)}."
+  )
   found = survey.survey(root, ranking)
   for warning in found.warnings { report.line("Note: {warning}") }
   loggers = check_loggers(ranking.loggers, found.device, edit report)
@@ -95,10 +98,18 @@ fn relieve(options: Options, edit report: Report) -> u8 {
   spare_root = options.spare?.path()
   if spare_root is some(place) { check_spare(place, found.device) }
   drive = if options.dry_run { none } else { open_spare(spare_root) }
-  rehearsal = Rehearsal.new(measure(root), spare_root.map(place => Int(measure(place).available)))
+  spare_room = spare_root.map(place => Int(measure(place).available))
+  rehearsal = Rehearsal.new(measure(root, counts_reserve), spare_room)
 
   goal = Goal { need, anyway: options.anyway }
-  is_met = with Site = FullDisk { root, folder, survey: found, loggers, spare: drive } {
+  is_met = with Site = FullDisk {
+    root,
+    counts_reserve,
+    folder,
+    survey: found,
+    loggers,
+    spare: drive,
+  } {
     if options.dry_run {
       with Site = take rehearsal { climb_and_report(found, goal, edit report) }
     } else {

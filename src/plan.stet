@@ -14,12 +14,13 @@ pub data Rung { action: Action, files: Files }
 
 pub data Plan {
   loggers: List<Text> = [],
+  counts_reserve: Bool = false,  // The logger runs as root, so it can write in root's reserve.
   protected: List<Files> = [],
   rungs: List<Rung> = [],  // The mildest is first.
 }
 
 pub table Problem | message: Str {
-  unknown_word    | "a line has to begin with logger, protect, delete, move or shorten"
+  unknown_word    | "a line has to begin with logger, count-reserve, protect, delete, move or shorten"
   bad_logger      | "expected the name of the logger's program, without its folder"
   bad_size        | "expected the size to keep and then a pattern, as in: shorten 1MB logs/*.log"
   no_pattern      | "expected a pattern"
@@ -71,6 +72,7 @@ fn Plan.add_line(edit self, line: Str) {
       if rest.is_empty() or rest.has('/') { fail Problem.bad_logger }
       @loggers.push(rest)
     }
+    "count-reserve" if rest.is_empty() => @counts_reserve = true
     "protect" => @protected.push(parse_files(rest, ignore_case: true))
     "delete" => @rungs.push(Rung { action: :delete, files: parse_files(rest) })
     "move" => @rungs.push(Rung { action: :move, files: parse_files(rest) })

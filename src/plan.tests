@@ -40,6 +40,8 @@ test "a bad line fails the whole plan" {
 }
 
 expect parse("logger oxylog\nprotect readings/") fails :bad_line(2, _)
+expect parse("logger oxylog\ncount-reserve\ndelete *.tmp").counts_reserve
+expect parse("count-reserve no") fails :bad_line(1, _)
 expect parse("delete *.tmp") fails :no_logger
 expect parse("logger oxylog") fails :no_rungs
 

@@ -3,7 +3,7 @@ import io
 import unix { FileInfo }
 import ./steps { Facts, Reason, Step }
 
-// `available` is what an ordinary user can write. `free` includes root's reserve, so it shows a
+// `available` is what the logger can write. `free` includes root's reserve, so it shows a
 // gain even while `available` is still 0.
 pub data Space { available: Size, free: Size }
 
@@ -23,7 +23,7 @@ pub port Site {
     -> done(note: Text) | left(Reason) | failed(Text)
 }
 
-pub fn measure(place: Path) -> Space {
+pub fn measure(place: Path, counts_reserve: Bool = false) -> Space {
   space = match FileInfo.disk_space(place) {
     :ok(answer) => answer
     :failed(reason) => fail io.error(place, reason)
@@ -31,7 +31,8 @@ pub fn measure(place: Path) -> Space {
 
   if space.total == 0 { fail io.error(place, :unsupported) }
   Space {
-    available: Size.of(space.available) else fail io.error(place, :too_large),
+    available: Size.of(if counts_reserve { space.free } else { space.available })
+      else fail io.error(place, :too_large),
     free: Size.of(space.free) else fail io.error(place, :too_large),
   }
 }
