@@ -54,6 +54,10 @@ pub FullDisk is Site {
 }
 
 fn FullDisk.facts(edit self, path: Str) -> Facts? {
+  claim if succeeds and result is some(found) {
+    found.is_protected == @survey.is_protected(path, found.id)
+  }
+
   held = @loggers.holdings().files
   file = try file_details.metadata_in(@folder, path)
   if file.kind is not :file or file.device != @survey.device { return none }
@@ -83,6 +87,17 @@ fn FullDisk.confirm(edit self, path: Str, file: Facts) {
 }
 
 fn FullDisk.act(edit self, step: Step, file: Facts) -> Text {
+  // Only the step's own file is touched, and only once it's been seen to be as it was described.
+  claim before FullDisk.delete(_, path, seen) {
+    path == step.path
+      and seen == file
+      and (step.action is :delete or (step.action is :move and Spare.store(path: path) returned _))
+  }
+
+  claim before FullDisk.shorten(_, path, seen, keep) {
+    path == step.path and seen == file and step.action == :shorten(keep)
+  }
+
   match step.action {
     :delete => @delete(step.path, file)
     :shorten(keep) => @shorten(step.path, file, keep)

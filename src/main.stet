@@ -2,6 +2,7 @@
 import cli
 import io
 import system
+import unix { FileControl }
 import ./disk { FullDisk }
 import ./ladder { Event, Goal }
 import ./loggers { Loggers }
@@ -11,6 +12,22 @@ import ./report { Report, size }
 import ./site { Site, measure }
 import ./spare { Spare, Unsuitable }
 import ./survey { Survey }
+
+// Files are changed only by the ladder's steps, and on the full disk only by these two functions.
+claim never uses disk.FullDisk.act except [ladder.climb]
+claim never uses disk.FullDisk.delete except [disk.FullDisk.act]
+claim never uses disk.FullDisk.shorten except [disk.FullDisk.act]
+
+claim never uses files except [
+  files.read,
+  io.Folder.open_to_edit,
+  io.Folder.lock,
+  FileControl.sync_filesystem,
+  Spare.open,
+  Spare.store,
+  disk.FullDisk.delete,
+  disk.FullDisk.shorten,
+]
 
 // Frees space on FOLDER's disk, by the plan in FOLDER/relief.plan.
 data Options {

@@ -270,3 +270,27 @@ test "a dry run changes nothing, and counts no file's space twice" with scenario
     expect main_host().edit_disk(machine => machine.changes_tried) == changes
   })
 }
+
+test "the spare drive may be mounted inside the folder, and isn't searched" with scenarios {
+  with_full_disk("move *.pdf\ndelete *.pdf", [("a.pdf", 512), ("usb/b.pdf", 512)], () => {
+    Exec.register("/bin/dd", Script {})
+    plug_in_spare()
+    main_host().edit_disk(machine => machine.mount("plant/usb"))
+    _ = run_command("plant --need 1GB --spare plant/usb --anyway")
+    expect not exists("a.pdf") and exists("usb/moved/a.pdf") and exists("usb/b.pdf")
+  })
+}
+
+test "a file that the logger opens during the run is left alone" with scenarios {
+  with_full_disk("move *.pdf\ndelete *.log", [("a.pdf", 512), ("b.log", 512)], () => {
+    Exec.register("/bin/dd", Script { steps: [:sleep(10s)] })
+    plug_in_spare()
+    process = start_command(move_all)
+    _ = tasks.sleep(5s)
+    opened = each("a.pdf", "b.log")
+    logger_opens(opened)
+
+    expect process.wait_for_exit(1m) == 1
+    expect ["a.pdf", "b.log"].filter(name => exists(name)) == [opened]
+  })
+}

@@ -105,7 +105,11 @@ fn if_allowed(change: fn() fails io.Error) {
 
 // Returns none if the file called `name` differs from the original.
 fn Spare.verified(self, original: io.File, name: Str) -> Stored? {
-  claim before verify.have_same_bytes(_, _) { io.Folder.sync(path: name) returned _ }
+  claim before verify.have_same_bytes(_, compared) {
+    io.Folder.sync(path: name) returned _ and any io.Folder.open(_, path) returned opened {
+      path == name and opened.name == compared.name
+    }
+  }
 
   @folder.sync(name)
   @folder.sync(name.cut_last('/').0)
