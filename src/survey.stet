@@ -23,6 +23,19 @@ pub fn Survey.is_protected(self, path: Str, id: FileId) -> Bool {
 
 pub fn survey(root: Path, plan: Plan) -> Survey {
   var tree = walk(root)
+  for rule in plan.protected {
+    if not tree.files.any(file => is_covered_by(rule, file.path)) {
+      tree.warnings.push("no file matches the line: protect {rule.spelling}")
+    }
+  }
+
+  protection = Protection.new(plan.protected, tree.links)
+  protected_ids = Set.of(tree.files.filter_map(file => {
+    if protection.covers(file.path) { file.id } else { none }
+  }))
+
+  // The ladder would refuse these too, but only after a slow look at each.
+  tree.files.retain(file => not protected_ids.has(file.id))
   tree.files.sort_by(file => (file.modified.seconds, file.modified.subsecond_nanos))
 
   var steps = List<Step>()
@@ -37,17 +50,6 @@ pub fn survey(root: Path, plan: Plan) -> Survey {
       }
     }
   }
-
-  for rule in plan.protected {
-    if not tree.files.any(file => is_covered_by(rule, file.path)) {
-      tree.warnings.push("no file matches the line: protect {rule.spelling}")
-    }
-  }
-
-  protection = Protection.new(plan.protected, tree.links)
-  protected_ids = Set.of(tree.files.filter_map(file => {
-    if protection.covers(file.path) { file.id } else { none }
-  }))
 
   Survey { steps, device: tree.device, warnings: tree.warnings, protection, protected_ids }
 }

@@ -56,6 +56,7 @@ test "a protected file is protected by any path" {
   file_details.make_symlink("../spool/b.tmp", "plant/readings/b.csv")
 
   found = survey_with("protect readings\ndelete *")
+  expect paths(found) == ["spool/c.tmp"]
   expect found.is_protected("mounted/a.csv", reading)
   expect found.is_protected("spool/b.tmp", linked)
   expect not found.is_protected("spool/c.tmp", other)
