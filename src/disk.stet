@@ -6,8 +6,8 @@ import unix { FileControl }
 import ./loggers { Loggers }
 import ./shorten
 import ./site { Site, Space, measure, no_spare }
-import ./spare { Mismatch, Spare, Stored }
-import ./steps { BlockSize, Facts, FileId, Reason, Step }
+import ./spare { Mismatch, NoRoom, Spare, Stored }
+import ./steps { BlockSize, Facts, FileId, Step }
 import ./survey { Survey }
 import ./verify
 
@@ -39,7 +39,7 @@ pub FullDisk is Site {
   fn carry_out(edit self, step: Step, file: Facts) -> Site.carry_out {
     note = @act(step, file) catch e {
       return match e {
-        Reason(reason) => :left(reason)
+        NoRoom(_) => :no_room
         io.Error(error) => :failed(error.unquoted())
         NoSpare(_) => :failed(no_spare)
         Mismatch(bad) => :failed("{bad.name} didn't read back correctly, so the original stays")

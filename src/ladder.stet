@@ -141,8 +141,8 @@ fn try_step(step: Step, halt: Ending?, tell: fn(Event)) -> Attempt {
   tell(:starting(step, file))
   match Site.carry_out(step, file) {
     :done(note) => :done(expected, note)
-    :left(reason) => {
-      tell(:left(step, reason, file.allocated))
+    :no_room => {
+      tell(:left(step, :no_room, file.allocated))
       :skipped
     }
     :failed(message) => :failed(message)

@@ -27,7 +27,7 @@ pub Rehearsal is Site {
     :releases(bytes) = assess(step.action, file) else panic("the ladder took a useless step")
     if step.action is :move {
       room = @spare_room else return :failed(no_spare)
-      if file.size > room { return :left(:no_room) }
+      if file.size > room { return :no_room }
       @spare_room = room - file.size.round_up(file.block_size)
     }
 

@@ -1,7 +1,7 @@
 // The full disk as the ladder sees it. It's either the real one or a rehearsal.
 import io
 import unix { FileInfo }
-import ./steps { Facts, Reason, Step }
+import ./steps { Facts, Step }
 
 // `available` is what the logger can write. `free` includes root's reserve, so it shows a
 // gain even while `available` is still 0.
@@ -20,7 +20,7 @@ pub port Site {
 
   // It fails unless the file is still as `file` describes it. `note` is for the report.
   carry_out(step: Step, file: Facts) keeps within forever
-    -> done(note: Text) | left(Reason) | failed(Text)
+    -> done(note: Text) | no_room | failed(Text)
 }
 
 pub fn measure(place: Path, counts_reserve: Bool = false) -> Space {

@@ -4,7 +4,6 @@ import io
 import system
 import ./loggers { parse_device }
 import ./site { measure }
-import ./steps { Reason }
 import ./verify
 
 const moved_folder = "moved"
@@ -42,6 +41,8 @@ pub fn Spare.open(root: Path) -> Spare {
 
 pub data Stored { name: Text, was_read_from_drive: Bool }
 
+pub data NoRoom {}
+
 // The failure for a new copy that didn't read back as it was written.
 pub data Mismatch { name: Text }
 
@@ -65,10 +66,10 @@ pub fn Spare.store(self, original: io.File, path: Str) -> Stored {
     name = "{moved_folder}/{path}.{number}"
   }
 
-  if original.size() > measure(@root).available { fail Reason.no_room }
+  if original.size() > measure(@root).available { fail NoRoom {} }
   @write_copy(original, name) catch e {
     @folder.remove(partial_file)
-    if e.reason is :full { fail Reason.no_room }
+    if e.reason is :full { fail NoRoom {} }
     fail e
   }
 

@@ -42,7 +42,7 @@ test "another file of that name is kept, and an earlier copy is used again with 
 test "a drive with no room is left as it was" {
   spare = prepare()
   if each(true, false) { Fs.free_bytes = 7 } else { Disk.write_at.answer_next(:failed(:full)) }
-  expect spare.store(io.open("original"), "a") fails Reason.no_room
+  expect spare.store(io.open("original"), "a") fails NoRoom {}
   expect io.list_names("usb") == ["moved"] and io.list_names("usb/moved").is_empty()
 }
 
