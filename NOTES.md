@@ -5,8 +5,11 @@
   deleted, moved or shortened, so a plan that moves old readings leaves those out of `protect`.
 - **Is the required amount extra space, or the space to end up with?** On a full disk they're the
   same. Here it's the space to end up with, so a second run sacrifices nothing more.
-- **Does space that only root may use count?** Here it doesn't, as in the Avail column of `df`. If
-  root has filled that reserve too, more is sacrificed than a logger that runs as root would need.
+- **Does space that only root may use count?** Only if the plan says `count-reserve`, and then it
+  includes some 16 MB that ext4 keeps even from root. Otherwise it's the Avail column of `df`. If root
+  has then filled its reserve, that has to be emptied first, and the forecast can't see how much it is.
+- **May a log be shortened while the logger holds it open?** That would release space, but could lose
+  the line that's being written. Here it's left alone and named, so stop the logger and run again.
 - **What if the whole ladder can't reach the target?** Here nothing is changed, since a mistyped
   amount would cost every file. The operator can overrule that.
 
@@ -20,3 +23,30 @@
    compared with it. A shortened file keeps its newest part, even if the power fails.
 6. It works with no free space at all.
 7. Every file that's sacrificed is named.
+
+## Other rules
+- Only regular files on the folder's own disk are touched. Folders and symbolic links stay, and no
+  link is followed. A folder that can't be read, or is on another disk, is passed over with a note.
+- A file with several hard links is left alone even if the plan names all of them.
+- A file that any program is writing to is left alone too, where Linux can tell.
+- `protect` ignores case, and also covers whatever a protected link leads to. A link that a pattern
+  with a slash could pass through protects all of its target. A `relief.plan` is always protected.
+- A `protect` line that matches nothing, or a logger that isn't running, gets a note and no more.
+  If the logger is running and its files can't be seen, nothing is done.
+- One wrong line refuses the whole plan. A comment needs a line of its own.
+- kB, MB and GB are powers of 1,000, and KiB, MiB and GiB are powers of 1,024.
+- Only bytes are counted, so it doesn't help a disk that has run out of inodes.
+- A spare folder that's on the full disk, or in memory, is refused.
+- Nothing on the spare drive is replaced. If another file has the name, the copy gets `.1`, `.2` and
+  so on. It keeps its time, owner and mode where the drive allows.
+- A copy is read back from the drive itself, with help from GNU `/bin/dd`. Without that it may be
+  read from memory, and the report says so.
+- A file that doesn't fit on the spare drive is passed over, and that isn't a failure.
+- A shortened file starts at a whole line, if that costs at most 4 KiB and half of what's kept.
+- An interrupted shortening may leave the file's start overwritten. On a full copy-on-write disk,
+  such as Btrfs, shortening to anything but 0 may fail for lack of room.
+- When a gain is late, it waits up to five seconds for it. It gives up after three such waits that
+  each brought under half of what was expected, with no good gain between them.
+- A second run on the same folder or spare drive is refused while the first is at work.
+- If the report can't be printed, the work goes on. The report goes to standard error, and is tried
+  on standard output again at the end.

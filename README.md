@@ -1,4 +1,83 @@
 # relief
 
-Frees a required amount of space on a full Linux disk, by a prepared ladder of increasingly painful
-actions. SPEC.md describes it.
+Frees a required amount of space on a completely full Linux disk. It follows a prepared ladder of
+what may be deleted, moved to a spare drive or shortened, from the mildest step up. It counts only
+the space that a step would really release, checks the gain after each, stops as soon as there's
+enough, and prints what was sacrificed. It needs no free space to begin.
+
+Build it with `stet release -o out/relief`, and install it before the disk fills.
+
+## Preparing the plan
+
+The plan is a file called `relief.plan`, in the folder that it governs, such as `/var/oxygen`:
+
+    # The program that writes the readings, as ps shows it.
+    logger oxylog
+
+    # Never deleted, moved or shortened.
+    protect readings
+
+    # The ladder, mildest first.
+    delete *.tmp
+    move reports/**
+    shorten 1MB logs/*.log
+    delete logs/*.log
+
+| Line | Meaning |
+|-|-|
+| `logger NAME` | Files that this program or script holds open are left alone. There may be several. |
+| `count-reserve` | Add this if the logger runs as root, so that the space reserved for root counts. |
+| `protect PATTERN` | These files, and everything in these folders, are never touched. |
+| `delete PATTERN` | Deletes each file. |
+| `move PATTERN` | Copies each file to `moved/` on the spare drive, verifies it, and removes the original. |
+| `shorten SIZE PATTERN` | Keeps just the last SIZE of each file that's over twice that long. |
+
+Patterns are the shell's, relative to the folder. `**` matches any number of folders, and a pattern
+with no slash matches that name in every folder. Within a line, the oldest file goes first. Check a
+new plan with `--dry-run`.
+
+## When the disk is full
+
+    sudo relief /var/oxygen --need 20MB --spare /media/usb
+
+`--need` is the free space to end up with. It prints something like this:
+
+    The disk has 0 B, and needs 20.0 MB.
+    leave cache/open.tmp, 4.0 MB: the logger holds it open
+    delete cache/old.tmp (was 3.0 MB): gained 3.0 MB, now 3.0 MB
+    move reports/2025.pdf (was 9.0 MB): verified at /media/usb/moved/reports/2025.pdf, gained 9.0 MB, now 12.0 MB
+    shorten logs/debug.log to 1.0 MB (was 14.9 MB): gained 13.9 MB, now 25.9 MB
+    Files sacrificed: 1 deleted, 1 moved, 1 shortened.
+    There is enough space: 25.9 MB.
+
+It changes nothing if the plan can't reach the target. It stops short of a more painful line if a
+milder step has failed, as a move does with no `--spare`. It also stops if several steps in a row
+gain almost nothing. Each time it says why, and `--anyway` overrules it. It's safe to run again.
+
+It exits with 0 if there's enough space, 1 if there isn't, 2 if it couldn't start, and 3 if there's
+enough but the report couldn't be printed. NOTES.md has the finer rules.
+
+## What's proved, and what's only tested
+
+Proved:
+- No step is taken on a file that has just been found to be protected, hard-linked, held by the
+  logger or open for writing. Finding those things out is only tested.
+- Before a step is taken, every milder step on the list has been considered, and tried if it would
+  release anything. Without `--anyway`, no step follows a milder one that was tried and failed. That
+  the list has every file that the plan names is only tested.
+- The disk is measured anew before each step, and no step is taken once that shows enough space. The
+  climb ends in success exactly when its last measure does.
+- A moved file's original is removed only after a file on the spare drive has been synced and
+  compared with it. If neither changes meanwhile, the comparison passes only for equal bytes.
+- Shortening never writes over the part that it keeps, and cuts the file only after a sync. That the
+  right bytes end up in it is only tested.
+
+Only tested:
+- On a simulated disk with no free space: deleting, shortening, the forecast, the report and two runs
+  at once. Moves and shortenings are also tried with kills, power cuts and disk errors throughout.
+- On real files and processes: all three actions, open and mapped files, and a gain that never comes.
+  Those disks aren't really full. slow/large.py, which deletes 100,000 of 400,000 files, moves 2 GiB
+  and shortens 2 GiB, takes about two minutes.
+
+Each file is checked again at run time, just before it's deleted or shortened. Linux can't make the
+check and the change one step, so what another program writes in that instant can be lost.
