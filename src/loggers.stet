@@ -13,10 +13,16 @@ pub data Holdings {
 
 // Reading every process's name before every step would take far longer than the steps do. So one
 // that isn't a logger is passed over until `forget_at`, though it could still turn into one.
-pub type Loggers { names: List<Text>, others: Set<Text>, forget_at: MonotonicTime }
+pub type Loggers {
+  names: List<Text>,
+  own_command: Text,
+  others: Set<Text>,
+  forget_at: MonotonicTime,
+}
 
 pub fn Loggers.new(take names: List<Text>) -> Loggers {
-  Loggers { names, others: Set(), forget_at: Clock.monotonic() }
+  own_command = read_process_file("{Process.pid()}", "cmdline")
+  Loggers { names, own_command, others: Set(), forget_at: Clock.monotonic() }
 }
 
 // Fails if a logger is running and this user may not see its files.
@@ -30,7 +36,7 @@ pub fn Loggers.holdings(edit self) -> Holdings {
   for pid in io.list_names("/proc") {
     if pid.to_u64() is none or @others.has(pid) { continue }
 
-    programs = program_names(pid)
+    programs = program_names(pid, @own_command)
     found = @names.filter(name => programs.has(name))
     if found.is_empty() {
       @others.add(pid)
@@ -59,14 +65,17 @@ fn read_process_file(pid: Str, name: Str) -> Text {
   system.decode_file_name(bytes)
 }
 
-// The names that a process goes by: its own, its program's, and its script's if it's an
-// interpreter, as in `python3 -u /opt/oxylog.py`.
-fn program_names(pid: Str) -> List<Text> {
+// The names that a process goes by: its own, and every word of its command line. Only an
+// interpreter knows which word is its script, as in `python3 -W ignore oxylog.py` or
+// `deno run oxylog.ts`, and to take a process for the logger does far less harm than to miss the
+// logger.
+fn program_names(pid: Str, own_command: Str) -> List<Text> {
   command = read_process_file(pid, "cmdline")
   if command.is_empty() { return [] }
 
-  operands = command.split(0).filter(word => not word.starts_with("-"))
-  var names = operands.first_items(2).map(word => copy base_name(word))
+  // What started this run, as in `sudo relief /var/oxylog`, isn't named by this run's arguments.
+  words = command.trim_suffix("\0{own_command}").split(0)
+  var names = words.map(word => copy base_name(word))
   names.push(read_process_file(pid, "comm").trim_suffix("\n"))
   names
 }

@@ -33,6 +33,33 @@ test "a logger is known by its program, its script or its own name" {
   expect holdings() == Holdings { running: Set.of(["oxylog"]), files: Set.of(files) }
 }
 
+test "a script is known whatever its interpreter is told first" {
+  interpreter = each(
+    "python3 -W ignore",
+    "python3 -X utf8",
+    "python3 -u -W ignore -X utf8 -m",
+    "bash +o history",
+    "java -cp /opt/relief -jar",
+    "deno run --allow-read",
+  )
+
+  _ = start(Process.pid(), "relief /var/oxygen")
+  file = start(10, "{interpreter} oxylog --port 3")
+  expect holdings() == Holdings { running: Set.of(["oxylog"]), files: Set.of([file]) }
+}
+
+test "no other words on its command line hide a logger" (before: List<Text>, after: List<Text>) {
+  _ = start(Process.pid(), "relief /var/oxygen")
+  file = start(10, (before + ["/opt/oxylog"] + after).join(" "))
+  expect holdings().files.has(file)
+}
+
+test "a logger that starts this run is still a logger" {
+  _ = start(Process.pid(), "relief /var/oxygen")
+  file = start(10, "sh oxylog relief /var/oxygen")
+  expect holdings().files.has(file)
+}
+
 test "a logger that has exited holds nothing" {
   _ = start(10, "oxylog", own_name: "oxylog")
   io.save("/proc/10/cmdline", "")

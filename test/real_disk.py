@@ -37,11 +37,11 @@ class RealDisk(unittest.TestCase):
         path.write_bytes(contents)
         return path
 
-    def start(self, name, code):
+    def start(self, name, code, options=()):
         """Runs a script that opens files in the plant's folder, until the test ends."""
         Path(name).write_text(f"{code}\nprint(flush=True)\nimport sys\nsys.stdin.read()\n")
         process = subprocess.Popen(
-            [sys.executable, Path(name).resolve()],
+            [sys.executable, *options, Path(name).resolve()],
             cwd=self.plant, stdin=subprocess.PIPE, stdout=subprocess.PIPE)
         self.addCleanup(process.communicate)
         self.assertEqual(process.stdout.readline(), b"\n")
@@ -82,6 +82,14 @@ with open("a-mapped.tmp") as file:
             "a-linked.tmp, 2.1 MB: it has other hard links",
         ]:
             self.assertIn(line, output)
+
+    def test_a_logger_is_found_behind_its_interpreters_options(self):
+        files = [self.add(name) for name in ["a.tmp", "b.tmp", "c.tmp"]]
+        self.start(LOGGER, "held = open('a.tmp')", ["-W", "ignore"])
+        self.start(LOGGER, "held = open('b.tmp')", ["-X", "utf8"])
+        output = self.relieve("delete *.tmp", MB).stdout
+        self.assertEqual([file.exists() for file in files], [True, True, False])
+        self.assertNotIn("isn't running", output)
 
     def test_a_gain_that_never_comes_is_not_counted(self):
         files = [self.add(name) for name in ["a.tmp", "b.tmp", "c.tmp"]]
