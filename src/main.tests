@@ -2,11 +2,14 @@
 import exec { Exec, Script }
 import file_details
 import sim
+import system { Disk }
 import tasks
+import unix { FileInfo }
 import server/scenarios {
   CommandResult, check_concurrent, main_host, power_loss, read_file, read_file_bytes, run_command,
   start_command, write_file,
 }
+import ./machine { Drives, fill_disk, on_machine, released }
 
 // Runs a test on a machine whose logger is running, and whose disk has no free space at all.
 fn with_full_disk(rungs: Str, files: [(Str, Int)], scene: fn()) {
@@ -24,10 +27,6 @@ fn with_full_disk(rungs: Str, files: [(Str, Int)], scene: fn()) {
 }
 
 const reading = "93.1% oxygen\n"
-
-fn on_machine(change: fn() fails io.Error) {
-  main_host().run_function(() => change() catch e { panic("{e}") })
-}
 
 fn logger_opens(name: Str) {
   on_machine(() => file_details.make_symlink(system.any_path("/here/plant/{name}"), "/proc/7/fd/3"))
@@ -292,5 +291,66 @@ test "a file that the logger opens during the run is left alone" with scenarios 
 
     expect process.wait_for_exit(1m) == 1
     expect ["a.pdf", "b.log"].filter(name => exists(name)) == [opened]
+  })
+}
+
+// The same, with a spare drive at usb that has its own free space.
+fn with_two_drives(rungs: Str, files: [(Str, Int)], spare_size: Int, scene: fn()) {
+  drives = Drives { spare_size }
+  scenarios.run(() => main_on(drives), autostart: false, () => {
+    machine.set_up()
+    write_file("plant/relief.plan", "logger oxylog\nprotect readings\n{rungs}")
+    write_file("plant/readings/today.tmp", reading)
+    for (name, bytes) in files { write_file("plant/{name}", "x".repeat(bytes)) }
+    fill_disk()
+
+    scene()
+    expect read_file("plant/readings/today.tmp") == reading
+  })
+}
+
+fn main_on(drives: Drives) -> u8 {
+  with Disk = drives, FileInfo = drives { main() }
+}
+
+test "moves meet the target on a disk with no free space, and nothing is deleted" with scenarios {
+  files = [("a.pdf", 4096), ("b.pdf", 8192), ("c.pdf", 4096), ("d.pdf", 4096)]
+  with_two_drives("move *.pdf\ndelete *.pdf", files, spare_size: 12_000, () => {
+    Exec.register("/bin/dd", Script {})
+    expect run_command("plant --need 8kB --spare usb") == CommandResult {
+      stdout: """
+        The disk has 0 B, and needs 8.0 kB.
+        move a.pdf (was 4.1 kB): verified at usb/moved/a.pdf, gained 4.1 kB, now 4.1 kB
+        move b.pdf (was 8.2 kB): left alone: the spare drive has no room for it
+        move c.pdf (was 4.1 kB): verified at usb/moved/c.pdf, gained 4.1 kB, now 8.2 kB
+        Files sacrificed: 0 deleted, 2 moved, 0 shortened.
+        There is enough space: 8.2 kB.
+
+        """,
+    }
+
+    power_loss()
+    for (name, bytes) in files {
+      is_moved = name is "a.pdf" | "c.pdf"
+      expect exists(name) != is_moved
+      expect read_file(if is_moved { "usb/moved/{name}" } else { "plant/{name}" })
+        == "x".repeat(bytes)
+    }
+  })
+}
+
+test "whatever fails, a move from a full disk loses nothing, and a second run finishes it"
+    with scenarios {
+  with_two_drives("move *.pdf", [], spare_size: 12_000, () => {
+    Exec.register("/bin/dd", Script {})
+    contents = numbered_lines(0, 500)
+    write_file("plant/a.pdf", contents)
+    fill_disk()
+    simulate(() => _ = run_command("plant --need 5kB --spare usb"))
+    power_loss()
+    expect (read_file("plant/a.pdf") else read_file("usb/moved/a.pdf")) == contents
+
+    expect run_command("plant --need 5kB --spare usb").exit_code == 0
+    expect released() == 5000 and read_file("usb/moved/a.pdf") == contents
   })
 }

@@ -1,0 +1,108 @@
+// A simulated machine with two drives: the full disk, which has the folder plant, and a spare one
+// at usb.
+//
+// A FakeDisk has one pool of free space for all of its drives, so there a move needs some and gains
+// none. `Drives` keeps separate books for each, and fails the test if the full disk is asked for any.
+import io
+import system { At, Disk, OpenFile }
+import unix { DiskSpace, FileInfo }
+import server/scenarios { main_host, write_file }
+
+// The FakeDisk's pool is so large that it's never what runs out.
+const pool = 100_000_000
+
+pub data Drives { spare_size: Int }
+
+fn used_on_spare() -> Int {
+  main_host().edit_disk(disk => {
+    disk.files.map((path, bytes) => if path.starts_with("usb/") { bytes.size } else { 0 }).sum()
+  })
+}
+
+fn free_in_pool() -> Int { main_host().edit_disk(disk => disk.free_bytes) }
+
+// The free space on the full disk.
+pub fn released() -> Int { free_in_pool() + used_on_spare() - pool }
+
+pub Drives is FileInfo {
+  fn disk_space(self, path: Path) -> FileInfo.disk_space {
+    answer = FileInfo.disk_space(path)
+    :ok(space) = answer else return answer
+    free = if path.display() == "usb" { @spare_size - used_on_spare() } else { released() }
+    :ok(DiskSpace { ..space, free, available: free })
+  }
+
+  forward stat,
+    stat_of,
+    id_of,
+    open_parent,
+    read_folder,
+    read_names,
+    read_link_in,
+    get_attribute,
+    read_attributes,
+    check_access,
+    has_writer_in,
+    real_path_of,
+    take_cause,
+    forget_causes,
+    are_new_files_private
+}
+
+pub Drives is Disk {
+  // Even what an earlier step released isn't there to be used, since the logger may have taken it.
+  fn write_at(self, f: OpenFile, at: Int, data: [u8]) -> Disk.write_at {
+    before = released()
+    answer = Disk.write_at(f, at, data)
+    if released() < before { panic("a write took new space on the full disk") }
+    answer
+  }
+
+  forward open,
+    open_like,
+    open_to_change,
+    open_above,
+    save_target,
+    draft,
+    draft_in_turn,
+    draft_like,
+    create_to_replace,
+    publish,
+    copy_range,
+    read_at,
+    read_at_yielding,
+    sync,
+    sync_yielding,
+    resize,
+    reserve,
+    truncate_and_reopen,
+    size,
+    stat_file,
+    lock,
+    is_locked,
+    sync_parent,
+    unlink,
+    keep_open,
+    free_space,
+    close,
+    real_path
+}
+
+pub fn on_machine(change: fn() fails io.Error) {
+  main_host().run_function(() => change() catch e { panic("{e}") })
+}
+
+// Starts the logger, oxylog, and plugs in the spare drive.
+pub fn set_up() {
+  write_file("/proc/7/cmdline", "/usr/bin/oxylog\0")
+  write_file("/proc/self/mountinfo", "")
+  on_machine(() => io.make_folders("/proc/7/fd"))
+  on_machine(() => io.make_folders("usb"))
+  main_host().edit_disk(disk => disk.mount("usb"))
+}
+
+// Leaves the full disk with no free space. Call it once the scene's files are in place.
+pub fn fill_disk() {
+  free = pool - used_on_spare()
+  main_host().edit_disk(disk => disk.free_bytes = free)
+}
