@@ -46,6 +46,12 @@
   read from memory, and the report says so.
 - A file that doesn't fit on the spare drive is passed over, and that isn't a failure.
 - A shortened file starts at a whole line, if that costs at most 4 KiB and half of what's kept.
+- A shortening never writes to a hole, such as the one that logrotate's copytruncate leaves, since
+  that would take space. The part that's kept goes to the first stretch of data that's long enough,
+  and what's before that stays, so the file may still look long. With no such stretch, the file is
+  named and left alone. With several holes, it may gain less than was forecast.
+- A whole block of zeros is taken for a hole, unless that would leave no stretch and the file has as
+  many blocks as its length needs.
 - An interrupted shortening may leave the file's start overwritten. On a full copy-on-write disk,
   such as Btrfs, shortening to anything but 0 may fail for lack of room.
 - When a gain is late, it waits up to five seconds for it. It gives up after three such waits that

@@ -3,11 +3,13 @@ import file_details
 import io
 import tasks
 import unix { FileControl }
+import ./landing
 import ./loggers { Loggers }
+import ./report { size }
 import ./shorten
 import ./site { Site, Space, measure, no_spare }
 import ./spare { Mismatch, NoRoom, Spare, Stored }
-import ./steps { BlockSize, Facts, FileId, Step }
+import ./steps { BlockSize, Facts, FileId, Step, assess }
 import ./survey { Survey }
 import ./verify
 
@@ -32,7 +34,7 @@ pub FullDisk is Site {
   }
 
   fn look(edit self, step: Step) -> Site.look {
-    facts = @facts(step.path) catch e { return :failed(e.unquoted()) }
+    facts = @facts_for(step) catch e { return :failed(e.unquoted()) }
     if facts is some(file) { :found(file) } else { :gone }
   }
 
@@ -51,6 +53,14 @@ pub FullDisk is Site {
 
     :done(note)
   }
+}
+
+// A file is read only if it's to be shortened, and nothing else is in the way.
+fn FullDisk.facts_for(edit self, step: Step) -> Facts? {
+  file = try @facts(step.path)
+  :shorten(keep) = step.action else return file
+  if assess(step.action, file) != :leave(:holes) { return file }
+  Facts { ..file, landing: landing.find(@folder.open(step.path), file, keep) }
 }
 
 fn FullDisk.facts(edit self, path: Str) -> Facts? {
@@ -81,9 +91,12 @@ fn FullDisk.facts(edit self, path: Str) -> Facts? {
 
 // Time has passed since the ladder looked, if only while a slow terminal took its report.
 fn FullDisk.confirm(edit self, path: Str, file: Facts) {
-  claim if succeeds { last FullDisk.facts(path: path) returned now and now == file }
+  claim if succeeds {
+    last FullDisk.facts(path: path) returned now and now == Facts { ..file, landing: none }
+  }
 
-  if @facts(path) != file { fail @folder.error(path, :changed) }
+  // The landing needn't be found again, since a write would have changed the file's time.
+  if @facts(path) != Facts { ..file, landing: none } { fail @folder.error(path, :changed) }
 }
 
 fn FullDisk.act(edit self, step: Step, file: Facts) -> Text {
@@ -99,12 +112,13 @@ fn FullDisk.act(edit self, step: Step, file: Facts) -> Text {
   }
 
   match step.action {
-    :delete => @delete(step.path, file)
+    :delete => {
+      @delete(step.path, file)
+      ""
+    }
     :shorten(keep) => @shorten(step.path, file, keep)
-    :move => return @move(step.path, file)
+    :move => @move(step.path, file)
   }
-
-  ""
 }
 
 fn FullDisk.delete(edit self, path: Str, file: Facts) {
@@ -148,7 +162,8 @@ fn FullDisk.store(self, original: io.File, path: Str) -> Stored {
 
 type PartlyShortened { cause: io.Error }
 
-fn FullDisk.shorten(edit self, path: Str, file: Facts, keep: Size) {
+// Returns a note if the start of the file had to stay.
+fn FullDisk.shorten(edit self, path: Str, file: Facts, keep: Size) -> Text {
   claim before io.Folder.open_to_write(_, opened, _, _, _) {
     opened == path and FullDisk.confirm(path: path, file: file) returned _
   }
@@ -156,8 +171,10 @@ fn FullDisk.shorten(edit self, path: Str, file: Facts, keep: Size) {
   @confirm(path, file)
   log = @folder.open_to_write(path, create: false)
   if not is_file(log, file) { fail @folder.error(path, :changed) }
-  size = Size.of(file.size) else fail log.error(:too_large)
-  shorten.keep_end(log, size, keep) catch cause { fail PartlyShortened { cause } }
+  length = Size.of(file.size) else fail log.error(:too_large)
+  place = file.landing else panic("the ladder took a step with no landing")
+  shorten.keep_end(log, length, keep, place) catch cause { fail PartlyShortened { cause } }
+  if place == 0 { "" } else { "kept after a hole, at {size(place)}, " }
 }
 
 // Whether what was opened by name is the file that was looked at.

@@ -2,16 +2,35 @@
 // at usb.
 //
 // A FakeDisk has one pool of free space for all of its drives, so there a move needs some and gains
-// none. `Drives` keeps separate books for each, and fails the test if the full disk is asked for any.
+// none. `Drives` keeps separate books for each, and fails the test if the full disk is asked for
+// any.
 import io
 import system { At, Disk, OpenFile }
-import unix { DiskSpace, FileInfo }
-import server/scenarios { main_host, write_file }
+import unix { DiskSpace, FileInfo, Metadata }
+import server/scenarios { main_host, read_file, write_file }
 
 // The FakeDisk's pool is so large that it's never what runs out.
 const pool = 100_000_000
 
 pub data Drives { spare_size: Int }
+
+// Makes a file in plant that begins with a hole, as a log does after logrotate's copytruncate.
+pub fn add_holed_file(name: Str, hole: Size, contents: [u8]) {
+  on_machine(() => {
+    folder = io.Folder.open_or_create("plant")
+    if name.cut_last('/') is (parent, some(_)) { folder.make_folders(parent) }
+    file = folder.open_to_write(name)
+    file.resize(hole)
+    file.write_at(hole, contents)
+    file.sync()
+
+    // A FakeDisk counts a hole among a file's blocks, so its length is noted for `stat`.
+    io.make_folders("holes")
+    io.save("holes/{file.stat().inode}", "{hole}")
+  })
+}
+
+fn hole_in(inode: Int) -> Int { read_file("holes/{inode}")?.to_int() else 0 }
 
 fn used_on_spare() -> Int {
   main_host().edit_disk(disk => {
@@ -32,8 +51,13 @@ pub Drives is FileInfo {
     :ok(DiskSpace { ..space, free, available: free })
   }
 
-  forward stat,
-    stat_of,
+  fn stat(self, at: At, follow: Bool) -> FileInfo.stat {
+    answer = FileInfo.stat(at, follow)
+    :ok(file) = answer else return answer
+    :ok(Metadata { ..file, blocks: max(file.blocks - hole_in(file.inode) / 512, 0) })
+  }
+
+  forward stat_of,
     id_of,
     open_parent,
     read_folder,

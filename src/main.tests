@@ -9,7 +9,7 @@ import server/scenarios {
   CommandResult, check_concurrent, main_host, power_loss, read_file, read_file_bytes, run_command,
   start_command, write_file,
 }
-import ./machine { Drives, fill_disk, on_machine, released }
+import ./machine { Drives, add_holed_file, fill_disk, on_machine, released }
 
 // Runs a test on a machine whose logger is running, and whose disk has no free space at all.
 fn with_full_disk(rungs: Str, files: [(Str, Int)], scene: fn()) {
@@ -352,5 +352,43 @@ test "whatever fails, a move from a full disk loses nothing, and a second run fi
 
     expect run_command("plant --need 5kB --spare usb").exit_code == 0
     expect released() == 5000 and read_file("usb/moved/a.pdf") == contents
+  })
+}
+
+test "a log that begins with a hole is shortened with no free space, as was forecast"
+    with scenarios {
+  with_two_drives("shorten 5000 *.log\ndelete *.log", [], spare_size: 0, () => {
+    add_holed_file("a.log", 40_960, numbered_lines(0, 2048))
+    fill_disk()
+    expect run_command("plant --need 12kB --dry-run").stdout.contains("would gain 12.3 kB")
+    expect run_command("plant --need 12kB").stdout.contains(
+      "shorten a.log to 5.0 kB (was 61.4 kB): kept after a hole, at 41.0 kB, gained 15.5 kB"
+    )
+    expect read_file("plant/a.log") == "\0".repeat(40_960) + numbered_lines(1548, 2048)
+  })
+}
+
+test "a log that's nearly all hole is named, and left alone" with scenarios {
+  with_two_drives("shorten 5000 *.log", [], spare_size: 0, () => {
+    add_holed_file("a.log", 40_960, numbered_lines(0, 1000))
+    fill_disk()
+    expect run_command("plant --need 1 --anyway").stdout
+      .contains("leave a.log, 10.2 kB: its holes leave no room to shorten it")
+    expect read_file("plant/a.log") == "\0".repeat(40_960) + numbered_lines(0, 1000)
+  })
+}
+
+test "whatever fails, a log with a hole keeps its newest lines" with scenarios {
+  with_two_drives("shorten 5000 *.log", [], spare_size: 0, () => {
+    add_holed_file("a.log", 8192, numbered_lines(0, 2048))
+    fill_disk()
+    simulate(() => _ = run_command("plant --need 10kB"))
+    power_loss()
+    newest = numbered_lines(1548, 2048)
+    expect read_file_bytes("plant/a.log") is some(log) and log.ends_with(newest)
+
+    fill_disk()
+    _ = run_command("plant --need 10kB")
+    expect read_file("plant/a.log") == "\0".repeat(8192) + newest
   })
 }

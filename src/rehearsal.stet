@@ -33,7 +33,11 @@ pub Rehearsal is Site {
 
     @changed[step.path] = match step.action {
       :delete | :move => none
-      :shorten(keep) => Facts { ..file, size: keep, allocated: file.allocated - bytes }
+      :shorten(keep) => Facts {
+        ..file,
+        size: (file.landing else panic("it can't be shortened")) + keep,
+        allocated: file.allocated - bytes,
+      }
     }
 
     @space = Space { available: @space.available + bytes, free: @space.free + bytes }

@@ -7,10 +7,10 @@ const chunk_size = 1 << 20
 // The first line is dropped if it's been cut, unless that would cost more than this.
 const longest_partial_line = 4096
 
-// The end is copied over the start, and only then is the file cut. So after a crash or a failure
-// the file still ends as it did, and running this again finishes the job.
-pub fn keep_end(file: io.File, size: Size, keep: Size) {
-  require can_shorten(size, keep)
+// The end is copied to `landing`, and only then is the file cut. So after a crash or a failure the
+// file still ends as it did, and running this again finishes the job.
+pub fn keep_end(file: io.File, size: Size, keep: Size, landing: Size = 0) {
+  require can_shorten(size - landing, keep)
 
   // Nothing is written over the part that's kept, and the cut waits until its copy is durable.
   claim before io.File.write_at(_, at, bytes) { at + bytes.size < size - keep }
@@ -21,12 +21,12 @@ pub fn keep_end(file: io.File, size: Size, keep: Size) {
   start = first_kept_byte(file, size, keep)
   for from in start..size by chunk_size {
     chunk = file.read_exact(from, min(chunk_size, size - from)) else fail file.error(:changed)
-    file.write_at(from - start, chunk)
+    file.write_at(landing + from - start, chunk)
   }
 
   file.sync()
   if file.size() != size { fail file.error(:changed) }  // The cut would lose what was added.
-  file.resize(size - start)
+  file.resize(landing + size - start)
   file.sync()
 }
 

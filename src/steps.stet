@@ -18,6 +18,7 @@ pub data Facts {
   is_protected: Bool = false,
   is_held_by_logger: Bool = false,
   is_being_written: Bool = false,  // by any program, as far as the system can tell
+  landing: Size? = none,  // for a shortening, where the part that's kept can go without new blocks
 }
 
 pub type BlockSize = Size where it > 0
@@ -29,6 +30,7 @@ pub table Reason | message: Str {
   held           | "the logger holds it open"
   being_written  | "a program is writing to it"
   too_small      | "it's too small to release anything"
+  holes          | "its holes leave no room to shorten it"
   no_room        | "the spare drive has no room for it"
 }
 
@@ -50,7 +52,10 @@ pub fn assess(action: Action, file: Facts) -> Verdict {
   }
 
   claim if action is :shorten(keep) and result is :releases(bytes) {
-    file.size > 2 * keep and bytes + keep <= file.allocated
+    file.size > 2 * keep
+      and bytes + keep <= file.allocated
+      and file.landing is some(landing)
+      and landing + keep < file.size - keep
   }
 
   if file.is_protected { return :leave(:protected) }
@@ -58,15 +63,26 @@ pub fn assess(action: Action, file: Facts) -> Verdict {
   if file.is_held_by_logger { return :leave(:held) }
   if file.is_being_written { return :leave(:being_written) }
 
-  released = match action {
-    :delete | :move => file.allocated
-    :shorten(keep) => if can_shorten(file.size, keep) {
-      file.allocated - Int(keep).round_up(file.block_size)
-    } else {
-      0
-    }
+  match action {
+    :delete | :move => if_any(file.allocated)
+    :shorten(keep) => assess_shortening(file, keep)
   }
+}
 
+fn assess_shortening(file: Facts, keep: Size) -> Verdict {
+  dropped = file.allocated - Int(keep).round_up(file.block_size)
+  if dropped <= 0 or not can_shorten(file.size, keep) { return :leave(:too_small) }
+
+  landing = file.landing else return :leave(:holes)
+  if not can_shorten(file.size - landing, keep) { return :leave(:too_small) }
+  if landing == 0 { return :releases(dropped) }
+
+  // What comes before the landing stays, and it may not all be a hole.
+  cut = file.size.round_up(file.block_size) - Int(landing + keep).round_up(file.block_size)
+  if_any(min(dropped, cut))
+}
+
+fn if_any(released: Int) -> Verdict {
   if released > 0 { :releases(released) } else { :leave(:too_small) }
 }
 

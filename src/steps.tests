@@ -1,4 +1,9 @@
-const log = Facts { id: FileId { device: 1, inode: 7 }, size: 40_000, allocated: 40_960 }
+const log = Facts {
+  id: FileId { device: 1, inode: 7 },
+  size: 40_000,
+  allocated: 40_960,
+  landing: 0,
+}
 
 test "a file counts for its blocks, and not for its length" {
   action = each(Action.delete, Action.move)
@@ -18,6 +23,14 @@ test "a shortened file counts for the whole blocks that it loses" {
 
 test "a file with holes isn't shortened if that would fill them" {
   expect assess(:shorten(10_000), Facts { ..log, allocated: 4096 }) == :leave(:too_small)
+}
+
+test "a file with a hole counts only for what comes after its landing" {
+  holed = Facts { ..log, size: 81_920 + 40_000, landing: 81_920 }
+  expect assess(:shorten(4096), holed) == :releases(36_864)
+  expect assess(:shorten(4096), Facts { ..holed, allocated: 122_880 }) == :releases(36_864)
+  expect assess(:shorten(20_000), holed) == :leave(:too_small)
+  expect assess(:shorten(4096), Facts { ..holed, landing: none }) == :leave(:holes)
 }
 
 test "a file that's protected, linked or open is left alone by every action" {

@@ -104,6 +104,18 @@ with open("a-mapped.tmp") as file:
         self.relieve("shorten 3000005 *.log", 10 * MB)
         self.assertTrue(log.read_bytes() == b"".join(lines[-300_000:]))
 
+    def test_a_log_with_a_hole_takes_no_new_block(self):
+        lines = [b"%09d\n" % number for number in range(2_000_000)]
+        log, hole = self.add("a.log", b""), (1 << 40) + 100
+        with open(log, "r+b") as file:
+            file.seek(hole)
+            file.write(b"".join(lines))
+        self.relieve("shorten 3000005 *.log", 10 * MB)
+        with open(log, "rb", buffering=0) as file:
+            # Nothing has been written to the hole, and the newest lines are all that follows it.
+            self.assertEqual(file.seek(0, os.SEEK_DATA), 1 << 40)
+            self.assertTrue(file.read() == b"".join(lines[-300_000:]))
+
     def spare(self):
         folder = tempfile.TemporaryDirectory(dir=".")
         self.addCleanup(folder.cleanup)
