@@ -57,5 +57,7 @@
 - When a gain is late, it waits up to five seconds for it. It gives up after three such waits that
   each brought under half of what was expected, with no good gain between them.
 - A second run on the same folder or spare drive is refused while the first is at work.
+- A file is named before it's touched, so a run that's killed has named the one it was working on.
+  A step that fails halfway says what it may have cost, and is counted apart from those that ended.
 - If the report can't be printed, the work goes on. The report goes to standard error, and is tried
   on standard output again at the end.

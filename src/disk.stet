@@ -45,9 +45,7 @@ pub FullDisk is Site {
         io.Error(error) => :failed(error.unquoted())
         NoSpare(_) => :failed(no_spare)
         Mismatch(bad) => :failed("{bad.name} didn't read back correctly, so the original stays")
-        LateChangeLost(lost) =>
-          :failed("it's moved, but {lost.copy_name} lacks a last-moment change")
-        PartlyShortened(part) => :failed("{part.cause.unquoted()} (its start may be overwritten)")
+        Halfway(half) => :failed(half.message)
       }
     }
 
@@ -121,17 +119,24 @@ fn FullDisk.act(edit self, step: Step, file: Facts) -> Text {
   }
 }
 
+// The failure of a step that may have cost its file all the same. The message has to say so.
+type Halfway { message: Text }
+
 fn FullDisk.delete(edit self, path: Str, file: Facts) {
   claim before io.Folder.remove(_, removed, _) {
     removed == path and FullDisk.confirm(path: path, file: file) returned _
   }
 
   @confirm(path, file)
-  @folder.remove(path)
+  @folder.remove(path) catch e {
+    // What failed may be the sync that follows the removal.
+    is_still_there = (@folder.stat(path) is not none) catch _ { false }
+    if is_still_there { fail e }
+    fail Halfway { message: "{e.unquoted()}, but it may be gone" }
+  }
 }
 
 type NoSpare {}
-type LateChangeLost { copy_name: Text }
 
 // Returns a note of where the file went.
 fn FullDisk.move(edit self, path: Str, file: Facts) -> Text {
@@ -145,11 +150,15 @@ fn FullDisk.move(edit self, path: Str, file: Facts) -> Text {
   original = @folder.open(path)
   if not is_file(original, file) { fail @folder.error(path, :changed) }
   var stored = @store(original, path)
-  @delete(path, file)
+  @delete(path, file) catch Halfway(half) {
+    fail Halfway { message: "{half.message}, and its copy is {stored.name}" }
+  }
 
   // A write may have come just between the last look and the removal. The open file still has it.
-  if not is_file(original, file) {
-    stored = @store(original, path) catch _ { fail LateChangeLost { copy_name: stored.name } }
+  {
+    if not is_file(original, file) { stored = @store(original, path) }
+  } catch _ {
+    fail Halfway { message: "it's moved, but {stored.name} may lack a last-moment change" }
   }
 
   caveat = if stored.was_read_from_drive { "" } else { " (perhaps from memory, as dd failed)" }
@@ -159,8 +168,6 @@ fn FullDisk.move(edit self, path: Str, file: Facts) -> Text {
 fn FullDisk.store(self, original: io.File, path: Str) -> Stored {
   (@spare else fail NoSpare {}).store(original, path)
 }
-
-type PartlyShortened { cause: io.Error }
 
 // Returns a note if the start of the file had to stay.
 fn FullDisk.shorten(edit self, path: Str, file: Facts, keep: Size) -> Text {
@@ -173,7 +180,10 @@ fn FullDisk.shorten(edit self, path: Str, file: Facts, keep: Size) -> Text {
   if not is_file(log, file) { fail @folder.error(path, :changed) }
   length = Size.of(file.size) else fail log.error(:too_large)
   place = file.landing else panic("the ladder took a step with no landing")
-  shorten.keep_end(log, length, keep, place) catch cause { fail PartlyShortened { cause } }
+  shorten.keep_end(log, length, keep, place) catch e {
+    fail Halfway { message: "{e.unquoted()}, and its older lines may be lost" }
+  }
+
   if place == 0 { "" } else { "kept after a hole, at {size(place)}, " }
 }
 

@@ -16,8 +16,9 @@ pub type Ending =
 pub data Outcome { ending: Ending, available: Size }
 
 pub type Event =
-  | starting(Step, Facts)  // This is followed by one of the others, for the same step.
-  | done(Step, Gain, note: Text)
+  | starting(Step, Facts)  // This is followed by `done`, `left` or `failed`, for the same step.
+  | done(Step, note: Text)
+  | measured(Gain)  // This follows `done`, unless the disk can't be measured.
   | left(Step, Reason, allocated: Size)
   | failed(Step, message: Text)
 
@@ -104,7 +105,7 @@ pub fn climb(steps: [Step], goal: Goal, tell: fn(Event)) -> Outcome {
 
     match try_step(step, halt, tell) {
       :skipped => {}
-      :done(expected, note) => tell(:done(step, gauge.check(space, expected, goal.need), note))
+      :done(expected) => tell(:measured(gauge.check(space, expected, goal.need)))
       :failed(message) => {
         failed_rank = min(failed_rank else step.rank, step.rank)
         tell(:failed(step, message))
@@ -117,7 +118,7 @@ pub fn climb(steps: [Step], goal: Goal, tell: fn(Event)) -> Outcome {
   Outcome { ending: if available >= goal.need { :met } else { :exhausted }, available }
 }
 
-type Attempt = skipped | done(expected: Size, note: Text) | failed(Text) | halted(Ending)
+type Attempt = skipped | done(expected: Size) | failed(Text) | halted(Ending)
 
 // A reason to halt only ends the climb at a step that would sacrifice something.
 fn try_step(step: Step, halt: Ending?, tell: fn(Event)) -> Attempt {
@@ -140,7 +141,10 @@ fn try_step(step: Step, halt: Ending?, tell: fn(Event)) -> Attempt {
 
   tell(:starting(step, file))
   match Site.carry_out(step, file) {
-    :done(note) => :done(expected, note)
+    :done(note) => {
+      tell(:done(step, note))
+      :done(expected)
+    }
     :no_room => {
       tell(:left(step, :no_room, file.allocated))
       :skipped

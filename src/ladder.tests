@@ -53,7 +53,7 @@ fn run(files: [FakeFile], goal: Goal) -> Run {
   })
 
   outcome = with Site = edit fake {
-    climb(steps, goal, event => if event is :done(step, _, _) { reported.push(position(step)) })
+    climb(steps, goal, event => if event is :done(step, _) { reported.push(position(step)) })
   }
 
   expect outcome.available == fake.free

@@ -392,3 +392,78 @@ test "whatever fails, a log with a hole keeps its newest lines" with scenarios {
     expect read_file("plant/a.log") == "\0".repeat(8192) + newest
   })
 }
+
+// What a report has to say of a file that the run has changed, even if a step failed halfway.
+fn expect_named(result: CommandResult, step: Str, where_to: Str = "") {
+  // After a failed write, the report goes on in standard error, and may end up in both.
+  report = "{result.stdout}{result.stderr}"
+  line = report.lines().first_where(each => each.starts_with("{step} ")) else ""
+  expect not line.is_empty()
+  if was_killed(result) { return }
+
+  expect line.contains(where_to)
+  if line.contains("FAILED") {
+    expect line.contains(" may ") and report.contains("Not counted")
+  }
+}
+
+fn was_killed(result: CommandResult) -> Bool { result.exit_code > 128 }
+
+test "whatever fails, each file that's sacrificed is named and counted" with scenarios {
+  rungs = "delete *.tmp\nmove *.pdf\nshorten 5000 *.log"
+  with_two_drives(rungs, [("a.tmp", 512), ("b.pdf", 512)], spare_size: 12_000, () => {
+    Exec.register("/bin/dd", Script {})
+    write_file("plant/c.log", numbered_lines(0, 2000))
+    fill_disk()
+    result = simulate(() => run_command("plant --need 16kB --spare usb --anyway"))
+
+    is_shortened = read_file("plant/c.log") != numbered_lines(0, 2000)
+    if not exists("a.tmp") { expect_named(result, "delete a.tmp") }
+    if not exists("b.pdf") {
+      expect_named(result, "move b.pdf", where_to: "usb/moved/b.pdf")
+    }
+
+    if is_shortened { expect_named(result, "shorten c.log") }
+
+    if result.stdout.contains("Files sacrificed") and not result.stdout.contains("Not counted") {
+      [deleted, moved, shortened] = [not exists("a.tmp"), not exists("b.pdf"), is_shortened].map(
+        is_so => if is_so { 1 } else { 0 }
+      ) else panic("there are three")
+      expect result.stdout.contains("{deleted} deleted, {moved} moved, {shortened} shortened")
+    }
+  })
+}
+
+test "a file is counted, and its copy named, even if the disk can't be measured afterward"
+    with scenarios {
+  with_two_drives("move *.pdf", [("a.pdf", 512)], spare_size: 12_000, () => {
+    Exec.register("/bin/dd", Script { steps: [:sleep(10s)] })
+    process = start_command("plant --need 1 --spare usb")
+    _ = tasks.sleep(5s)
+    FileInfo.disk_space.answer_next(:failed(:denied))
+
+    expect process.wait_for_exit(1m) == 1 and not exists("a.pdf")
+    expect process.stdout().contains("move a.pdf (was 512 B): verified at usb/moved/a.pdf")
+    expect process.stdout().contains("0 deleted, 1 moved, 0 shortened.\nSTOPPED: can't measure")
+  })
+}
+
+test "a run that's killed has named its file on standard error, if its output was closed"
+    with scenarios {
+  with_two_drives("delete *.tmp", [("a.tmp", 512), ("b.tmp", 512)], spare_size: 0, () => {
+    process = start_command("plant --need 1kB")
+    process.close_output()
+    operation = each(1..=150)
+    (_, killed) = sim.pause_at_file_operation(
+      operation,
+      1m,
+      () => process.wait_for_exit(2m),
+      _ => process.signal(:kill),
+    )
+
+    if operation == 150 { expect killed is none }  // So no operation was left out.
+    for name in ["a.tmp", "b.tmp"] {
+      expect exists(name) or process.stderr().contains("delete {name} (was 512 B)")
+    }
+  })
+}

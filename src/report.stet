@@ -10,6 +10,7 @@ pub type Report {
   deleted: Int = 0,
   moved: Int = 0,
   shortened: Int = 0,
+  unfinished: Int = 0,         // steps that were begun and failed
   is_line_open: Bool = false,  // a step has been announced, and its result hasn't
   unwritten: Text = "",
 }
@@ -46,11 +47,14 @@ pub fn Report.tell(edit self, event: Event) {
       @write(printf.replace_control_chars("{describe(step)} (was {size(file.size)}): "))
       @is_line_open = true
     }
-    :done(step, gain, note) => {
+    :done(step, note) => {
       @count(step)
+      @write(printf.replace_control_chars(note))
+    }
+    :measured(gain) => {
       verb = if @is_forecast { "would gain" } else { "gained" }
       doubt = if gain.is_poor() { " of an expected {size(gain.expected)}" } else { "" }
-      @line("{note}{verb} {size(gain.measured)}{doubt}, now {size(gain.available)}")
+      @line("{verb} {size(gain.measured)}{doubt}, now {size(gain.available)}")
     }
     :left(_, :protected | :too_small, _) => {}  // These are as planned, and there may be very many.
     :left(step, reason, allocated) => {
@@ -58,6 +62,7 @@ pub fn Report.tell(edit self, event: Event) {
       @line("{subject}: {reason.message}")
     }
     :failed(step, message) => {
+      if @is_line_open { @unfinished += 1 }
       @line(if @is_line_open { "FAILED: {message}" } else { "{describe(step)}: FAILED: {message}" })
     }
   }
@@ -104,6 +109,9 @@ fn Report.sum_up(edit self) {
   if @is_line_open { @line("") }
   heading = if @is_forecast { "Files to sacrifice" } else { "Files sacrificed" }
   @line("{heading}: {@deleted} deleted, {@moved} moved, {@shortened} shortened.")
+  if @unfinished > 0 {
+    @line("Not counted: {@unfinished.with_noun("step", "steps")} that FAILED.")
+  }
 }
 
 fn shortfall(outcome: Outcome, goal: Goal) -> Text {
