@@ -10,6 +10,7 @@ import server/scenarios {
   start_command, write_file,
 }
 import ./machine { Drives, add_holed_file, fill_disk, on_machine, released }
+import ./model { Scene }
 
 // Runs a test on a machine whose logger is running, and whose disk has no free space at all.
 fn with_full_disk(rungs: Str, files: [(Str, Int)], scene: fn()) {
@@ -465,5 +466,68 @@ test "a run that's killed has named its file on standard error, if its output wa
     for name in ["a.tmp", "b.tmp"] {
       expect exists(name) or process.stderr().contains("delete {name} (was 512 B)")
     }
+  })
+}
+
+fn with_scene(scene: Scene, check: fn()) {
+  with_two_drives(scene.plan(), [], spare_size: (scene.spare else 0) * model.block, () => {
+    for number, file in scene.files() {
+      add_holed_file(file.path(), file.hole(), file.lines())
+      on_machine(() => arrange(file, scene.state(file), number))
+    }
+
+    fill_disk()
+    check()
+  })
+}
+
+fn arrange(file: model.File, state: model.State, number: Int) {
+  place = system.any_path("/here/plant/{file.path()}")
+  modified = system.FileTime.from_seconds(file.day * 86_400)
+  file_details.set_metadata(io.open_to_write(place), modified: modified)
+  match state {
+    :plain => {}
+    :held => file_details.make_symlink(place, "/proc/7/fd/{number}")
+    :linked => file_details.make_hard_link(place, "./link-{number}")
+    :shortcut => file_details.make_symlink(place, "plant/readings/link-{number}")
+  }
+}
+
+fn expect_files(run: model.Run) {
+  for path, contents in run.files { expect read_file(path) == contents }
+
+  others = main_host().edit_disk(machine => machine.files.keys()).filter(path => {
+    (path.starts_with("plant/") or path.starts_with("usb/")) and not run.files.has(path)
+  })
+
+  expect others.sorted() == ["plant/readings/today.tmp", "plant/relief.plan"]
+}
+
+// Each step that gained something, as its first two words and all that follows `verb`.
+fn gains_in(result: CommandResult, verb: Str) -> List<(Text, Text)> {
+  result.stdout.lines().filter_map(line => {
+    (step, gain) = line.cut_text(" {verb} ")
+    (step.words().list().first_items(2).join(" "), copy try gain)
+  })
+}
+
+test "a run on a drawn folder and plan does what the model and its own forecast say" (scene: Scene)
+    with scenarios {
+  with_scene(scene, () => {
+    Exec.register("/bin/dd", Script {})
+    forecast = run_command("{scene.command()} --dry-run")
+    foretold = gains_in(forecast, "would gain")
+    expect foretold.map(((step, _)) => step) == scene.forecast().steps
+    expect_files(scene.untouched())
+
+    result = run_command(scene.command())
+    outcome = scene.outcome()
+    expect result.exit_code == if outcome.free >= scene.need { 0 } else { 1 }
+    expect result.exit_code == forecast.exit_code and result.stderr.is_empty()
+    expect gains_in(result, "gained") == if outcome.steps.is_empty() { [] } else { foretold }
+    expect released() == outcome.free * model.block
+
+    power_loss()
+    expect_files(outcome)
   })
 }

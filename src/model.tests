@@ -1,0 +1,199 @@
+// A plain model of a whole run, written from README.md. It shares no code with the program, and
+// has its own idea of what each pattern matches. Sizes are in blocks.
+
+pub const block = 4096
+
+// With few names, a drawn file is often named by several lines of a drawn plan.
+table Folder | prefix: Str {
+  top        | ""
+  cache      | "cache/"
+  old_cache  | "cache/old/"
+  readings   | "readings/"
+  capitals   | "READINGS/2026/"
+}
+
+type Stem = a | b | c
+type Extension = tmp | log
+pub type State = plain | held | linked | shortcut  // `shortcut`: a link in readings leads to it
+
+type Blocks = Size where it <= 6
+type Day = Size where it <= 2
+
+pub data File {
+  folder: Folder,
+  stem: Stem,
+  extension: Extension,
+  day: Day,
+  blocks: Blocks,
+  has_hole: Bool,
+}
+
+pub fn File.path(self) -> Text { "{@folder.prefix}{@stem.name}.{@extension.name}" }
+
+pub fn File.hole(self) -> Size {
+  if @has_hole { 3 * block } else { 0 }
+}
+
+// What follows the hole. No two lines in the folder are alike, and none spans two blocks.
+pub fn File.lines(self) -> Text {
+  List.filled_by(@blocks * block / 512, line => "{@path()} {line}".pad_end(511) + "\n").join("")
+}
+
+pub fn File.contents(self) -> Text { "\0".repeat(@hole()) + @lines() }
+
+table Pattern | spelling: Str {
+  everything  | "*"
+  logs        | "*.log"
+  temporary   | "*.tmp"
+  in_cache    | "cache/*"
+  below_cache | "cache/**"
+  top_a       | "./a.*"
+}
+
+fn Pattern.names(self, file: File) -> Bool {
+  match self {
+    :everything => true
+    :logs => file.extension is :log
+    :temporary => file.extension is :tmp
+    :in_cache => file.folder is :cache
+    :below_cache => file.folder is :cache | :old_cache
+    :top_a => file.folder is :top and file.stem is :a
+  }
+}
+
+// What a plan may protect, besides the folder readings.
+table Extra | spelling: Str {
+  old       | "OLD"
+  in_cache  | "cache/*"
+  b_files   | "b.*"
+}
+
+fn Extra.covers(self, file: File) -> Bool {
+  match self {
+    :old => file.folder is :old_cache
+    :in_cache => file.folder is :cache | :old_cache
+    :b_files => file.stem is :b
+  }
+}
+
+type Kept = Size where it <= 2
+type Action = delete | move | shorten(Kept)
+data Rung { action: Action, pattern: Pattern }
+
+type Files = List<File> where 4 <= it.size <= 10
+type Rungs = List<Rung> where 2 <= it.size <= 4
+type Oddities = List<(Position, State)> where it.size <= 3
+type Position = Size where it < 10
+type Amount = Size where it <= 16
+
+pub data Scene {
+  drawn_files: Files,
+  oddities: Oddities,  // The other files are plain.
+  extra: Extra?,
+  rungs: Rungs,
+  need: Amount,
+  spare: Amount?,
+  anyway: Bool,
+}
+
+// The oldest is first.
+pub fn Scene.files(self) -> List<File> {
+  Map
+    .of(@drawn_files, file => (file.path(), file))
+    .values()
+    .sorted_by(file => (file.day, file.path()))
+}
+
+pub fn Scene.state(self, file: File) -> State {
+  position = @files().find(file)
+  @oddities.first_where(((at, _)) => position == at).map(((_, state)) => state) else :plain
+}
+
+pub fn Scene.is_untouchable(self, file: File) -> Bool {
+  @state(file) is not :plain
+    or file.folder is :readings | :capitals
+    or (@extra is some(extra) and extra.covers(file))
+}
+
+// The plan's lines, after those for the logger and for readings.
+pub fn Scene.plan(self) -> Text {
+  var lines = @rungs.map(rung => match rung.action {
+    :delete => "delete {rung.pattern.spelling}"
+    :move => "move {rung.pattern.spelling}"
+    :shorten(keep) => "shorten {keep * block} {rung.pattern.spelling}"
+  })
+
+  if @extra is some(extra) { lines.push("protect {extra.spelling}") }
+  lines.join("\n")
+}
+
+pub fn Scene.command(self) -> Text {
+  spare = if @spare is none { "" } else { " --spare usb" }
+  "plant --need {@need * block}{spare}{if @anyway { " --anyway" } else { "" }}"
+}
+
+pub data Run {
+  steps: List<Text> = [],  // such as "delete cache/a.tmp"
+  files: Map<Text, Text>,  // by their paths in plant and usb
+  free: Int = 0,
+}
+
+pub fn Scene.untouched(self) -> Run {
+  Run { files: Map.of(@files(), file => ("plant/{file.path()}", file.contents())) }
+}
+
+// What a dry run foretells.
+pub fn Scene.forecast(self) -> Run {
+  var run = @untouched(), room = @spare.map(blocks => blocks * block), has_failed = false
+  for rung in @rungs {
+    if has_failed and not @anyway { break }
+
+    for file in @files() {
+      if run.free >= @need or @is_untouchable(file) or not rung.pattern.names(file) { continue }
+
+      path = "plant/{file.path()}"
+      contents = copy run.files.get(path) else continue
+      hole = contents.count("\0")
+      var gain = (contents.size - hole) / block
+      if gain == 0 { continue }
+
+      match rung.action {
+        :delete => _ = run.files.swap_remove(path)
+        :move => {
+          if room is none { has_failed = true }
+          if (room else 0) < contents.size { continue }
+          room = room.map(bytes => bytes - contents.size)
+          _ = run.files.swap_remove(path)
+          run.files["usb/moved/{file.path()}"] = contents
+        }
+        :shorten(keep) => {
+          if gain <= 2 * keep { continue }
+          gain -= keep
+          run.files[path] = if keep == 0 {
+            ""
+          } else {
+            contents[..hole] + contents.last_bytes(keep * block)
+          }
+        }
+      }
+
+      run.steps.push("{rung.action.verb()} {file.path()}")
+      run.free += gain
+    }
+  }
+
+  run
+}
+
+fn Action.verb(self) -> Str {
+  match self {
+    :delete => "delete"
+    :move => "move"
+    :shorten(_) => "shorten"
+  }
+}
+
+pub fn Scene.outcome(self) -> Run {
+  run = @forecast()
+  if run.free >= @need or @anyway { run } else { @untouched() }
+}
