@@ -12,6 +12,8 @@
   the line that's being written. Here it's left alone and named, so stop the logger and run again.
 - **What if the whole ladder can't reach the target?** Here nothing is changed, since a mistyped
   amount would cost every file. The operator can overrule that.
+- **What if a folder or link among the readings can't be read?** It may lead to any file, so here
+  nothing is done, even with `--anyway`. A bad sector there then stops all relief until it's mended.
 
 ## Rules that must always hold
 1. A protected reading is never deleted, moved or shortened.
@@ -27,9 +29,11 @@
 ## Other rules
 - Only regular files on the folder's own disk are touched. Folders and symbolic links stay, and no
   link is followed. A folder that can't be read, or is on another disk, is passed over with a note.
+- Links are looked for only below the plan's folder, and on its disk. An unreadable folder stops the
+  run only if it's protected, or a `protect` pattern with a slash could pass through it.
 - A file with several hard links is left alone even if the plan names all of them.
 - A file that any program is writing to is left alone too, where Linux can tell.
-- `protect` ignores case, and also covers whatever a protected link leads to. A link that a pattern
+- `protect` ignores the case of ASCII letters, and also covers whatever a protected link leads to. A link that a pattern
   with a slash could pass through protects all of its target. A `relief.plan` is always protected.
 - A process counts as the logger if that's its own name, or any word of its command line without
   the folders. So `less /var/log/oxylog` counts too, but the `sudo` that started this run doesn't.

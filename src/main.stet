@@ -11,7 +11,7 @@ import ./rehearsal { Rehearsal }
 import ./report { Report, size }
 import ./site { Site, measure }
 import ./spare { Spare, Unsuitable }
-import ./survey { Survey }
+import ./survey { Survey, Unseen }
 
 // Files are changed only by the ladder's steps, and on the full disk only by these two functions.
 claim never uses disk.FullDisk.act except [ladder.climb]
@@ -174,6 +174,7 @@ fn main() -> u8 {
   code = relieve(options, edit report) catch e {
     message = match e {
       Refusal(refusal) => refusal.message
+      Unseen(place) => "can't tell what's protected, so try sudo: {place.cause.unquoted()}"
       io.Error(error) => error.unquoted()
     }
 

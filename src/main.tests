@@ -98,6 +98,16 @@ test "it doesn't start if the logger's files can't be seen" with scenarios {
   })
 }
 
+test "it doesn't start if the readings can't be seen" with scenarios {
+  with_full_disk("delete *.tmp", [("a.tmp", 512)], () => {
+    on_machine(() => file_details.chmod("plant/readings", 0))
+    result = run_command("plant --need 1 --anyway")
+    expect result.exit_code == 2 and exists("a.tmp")
+    expect result.stderr
+      == "relief: can't tell what's protected, so try sudo: readings: access is denied\n"
+  })
+}
+
 test "a report that can't be printed goes to standard error, and the work goes on" with scenarios {
   with_full_disk("delete *.tmp", [("a.tmp", 512)], () => {
     process = start_command("plant --need 1")
@@ -529,5 +539,24 @@ test "a run on a drawn folder and plan does what the model and its own forecast 
 
     power_loss()
     expect_files(outcome)
+  })
+}
+
+test "whatever fails in a drawn run, what it may not touch is whole, and the rest is named" (
+  scene: Scene,
+) with scenarios {
+  with_scene(scene, () => {
+    Exec.register("/bin/dd", Script {})
+    result = simulate(() => run_command(scene.command()))
+
+    for file in scene.files() {
+      path = file.path()
+      if read_file("plant/{path}") == file.contents() { continue }
+
+      expect not scene.is_untouchable(file)
+      expect "{result.stdout}{result.stderr}".lines().any(line => {
+        line.words().list() is ["delete" | "move" | "shorten", named, ..] and named == path
+      })
+    }
   })
 }

@@ -33,7 +33,7 @@ pub fn is_covered_by(rule: Files, path: Str) -> Bool {
 }
 
 // A pattern with no slash goes by a file's own name, which a link to its folder doesn't change.
-fn Protection.may_lead_to_reading(self, link: Str) -> Bool {
+pub fn Protection.may_lead_to_reading(self, link: Str) -> Bool {
   @covers(link)
     or @rules.any(rule => rule.spelling.has('/') and rule.pattern.may_match_inside(link))
 }

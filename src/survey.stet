@@ -21,6 +21,10 @@ pub fn Survey.is_protected(self, path: Str, id: FileId) -> Bool {
   @protected_ids.has(id) or @protection.covers(path)
 }
 
+// The failure for a link or a folder among the readings that couldn't be read. Any file might be
+// what it leads to.
+pub data Unseen { path: Text, cause: io.Error }
+
 pub fn survey(root: Path, plan: Plan) -> Survey {
   var tree = walk(root)
   for rule in plan.protected {
@@ -30,6 +34,10 @@ pub fn survey(root: Path, plan: Plan) -> Survey {
   }
 
   protection = Protection.new(plan.protected, tree.links)
+  for place in tree.unseen {
+    if protection.may_lead_to_reading(place.path) { fail place }
+  }
+
   protected_ids = Set.of(tree.files.filter_map(file => {
     if protection.covers(file.path) { file.id } else { none }
   }))
@@ -56,7 +64,13 @@ pub fn survey(root: Path, plan: Plan) -> Survey {
 
 data File { path: Text, id: FileId, modified: FileTime }
 
-data Tree { device: Int, files: List<File> = [], links: List<Link> = [], warnings: List<Text> = [] }
+data Tree {
+  device: Int,
+  files: List<File> = [],
+  links: List<Link> = [],
+  unseen: List<Unseen> = [],
+  warnings: List<Text> = [],
+}
 
 // It stays on one disk, since nothing on another would help this one.
 fn walk(root: Path) -> Tree {
@@ -64,8 +78,12 @@ fn walk(root: Path) -> Tree {
   top = io.real_path(root)
   var tree = Tree { device: file_details.metadata_of(folder).device }
   file_trees.walk_in(folder, entry => {
-    tree.visit(entry, root, top) catch e {
-      tree.warnings.push("passed over {e.unquoted()}")
+    path = system.decode_file_name(entry.relative_path)
+    tree.visit(entry, path, root, top) catch cause {
+      tree.warnings.push("passed over {cause.unquoted()}")
+
+      // What's gone leads nowhere, and nor do links that form a loop.
+      if cause.reason is not :missing | :invalid { tree.unseen.push(Unseen { path, cause }) }
       :skip
     }
   })
@@ -76,10 +94,10 @@ fn walk(root: Path) -> Tree {
 fn Tree.visit(
   edit self,
   entry: file_trees.WalkEntry,
+  path: Str,
   root: Path,
   top: Str,
 ) -> file_trees.WalkAction {
-  path = system.decode_file_name(entry.relative_path)
   if entry.event is :failed(reason) { fail io.Error { path, reason } }
   if entry.event is not :found(_) { return :skip }
 

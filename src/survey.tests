@@ -49,6 +49,30 @@ test "what it can't search, and a protect line that matches nothing, are warned 
   ]
 }
 
+test "it fails if it can't read a folder that may hold a link to a reading" {
+  for name in ["readings/2026/a.csv", "spool/b.tmp"] { _ = add_file(name) }
+  file_details.make_symlink("../../spool/b.tmp", "plant/readings/2026/b.csv")
+  locked = each("readings", "readings/2026")
+  file_details.chmod(system.any_path("plant/{locked}"), 0)
+
+  rule = each("readings", "readings/*/*.csv")
+  expect survey_with("protect {rule}\ndelete *.tmp") fails Unseen { path: locked, .. }
+}
+
+test "it fails if it can't follow a protected link" {
+  for name in ["readings/a.csv", "spool/b.tmp"] { _ = add_file(name) }
+  file_details.make_symlink("../spool/b.tmp", "plant/readings/b.csv")
+  Disk.real_path.answer_next(:ok("/here/plant"))
+  Disk.real_path.answer_next(:failed(:other))
+  expect survey_with("protect readings\ndelete *.tmp") fails Unseen { path: "readings/b.csv", .. }
+}
+
+test "a protected link that leads nowhere doesn't stop it" {
+  for name in ["readings/a.csv", "b.tmp"] { _ = add_file(name) }
+  file_details.make_symlink(system.any_path(each("nowhere", "link")), "plant/readings/link")
+  expect paths(survey_with("protect readings\ndelete *.tmp")) == ["b.tmp"]
+}
+
 test "a protected file is protected by any path" {
   reading = add_file("readings/a.csv")
   linked = add_file("spool/b.tmp")
