@@ -45,8 +45,14 @@ pub fn parse_size(text: Str) -> Size? { Size.of(try settings.SizeBase.decimal.pa
 
 // Any line that isn't understood fails the whole plan, since it may have been meant to protect.
 pub fn parse(text: Str) -> Plan {
+  // No line is lost, and the rungs are in the order of their lines.
+  claim if succeeds { result.is_read_from(text.lines()) }
+
   var plan = Plan {}
-  for index, line in text.lines() {
+  lines = text.lines()
+  for index, line in lines {
+    invariant plan.is_read_from(lines[..index])
+
     plan.add_line(line.trim()) catch e {
       fail Error.bad_line(index + 1, match e {
         Problem(problem) => problem.message
@@ -58,6 +64,32 @@ pub fn parse(text: Str) -> Plan {
   if plan.loggers.is_empty() { fail Error.no_logger }
   if plan.rungs.is_empty() { fail Error.no_rungs }
   plan
+}
+
+spec fn Plan.is_read_from(self, lines: [Str]) -> Bool {
+  protect_lines = lines.filter(line => cut_word(line.trim()).0 == "protect")
+  rung_lines = lines.filter(line => cut_word(line.trim()).0 is "delete" | "move" | "shorten")
+  @protected.size == protect_lines.size
+    and (every at, rule in @protected {
+      rule.is_spelled(cut_word(protect_lines[at].trim()).1, ignore_case: true)
+    })
+    and @rungs.size == rung_lines.size
+    and every at, rung in @rungs { rung.is_read_from(rung_lines[at].trim()) }
+}
+
+spec fn Rung.is_read_from(self, line: Str) -> Bool {
+  (word, rest) = cut_word(line)
+  match @action {
+    :delete => word == "delete" and @files.is_spelled(rest, ignore_case: false)
+    :move => word == "move" and @files.is_spelled(rest, ignore_case: false)
+    :shorten(keep) => word == "shorten"
+      and parse_size(cut_word(rest).0) == keep
+      and @files.is_spelled(cut_word(rest).1, ignore_case: false)
+  }
+}
+
+spec fn Files.is_spelled(self, spelling: Str, ignore_case: Bool) -> Bool {
+  @spelling == spelling and @pattern.is_compiled_from(spelling, glob.Options { ignore_case })
 }
 
 const blank = ascii_set(" \t")

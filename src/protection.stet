@@ -4,44 +4,115 @@ import ./plan { Files }
 // A symbolic link, and the place in the folder that it leads to. "" is the whole folder.
 pub data Link { path: Text, target: Text }
 
-pub type Protection { rules: List<Files>, link_targets: Set<Text> }
+pub type Protection { pub readonly rules: List<Files>, pub readonly link_targets: Set<Text> }
+
+// Whether `path[..end]` is the path itself, or one of the folders that it's in.
+spec fn ends_a_name(path: [u8], end: Int) -> Bool {
+  end == path.size or (0 <= end < path.size and path[end] == '/')
+}
+
+// Whether a `protect` line names the file, or a folder that it's in.
+pub spec fn is_named_by(rule: Files, path: [u8]) -> Bool {
+  any end in 0..=path.size {
+    ends_a_name(path, end) and rule.pattern.matches_path(path[..end])
+  }
+}
+
+// Whether `path` is `place`, or is somewhere inside it.
+pub spec fn is_within(place: [u8], path: [u8]) -> Bool {
+  place.size == 0 or (ends_a_name(path, place.size) and path[..place.size] == place)
+}
 
 // A reading that's reached through a link is lost when the link's target is, so that's protected
 // too. The target may hold links of its own, hence the repeated passes.
 pub fn Protection.new(take rules: List<Files>, links: [Link]) -> Protection {
+  claim identical(result.rules, old rules)
+
+  // No link is left that may lead to a reading, however long the chain, and no other counts.
+  claim every link in links {
+    if result.may_lead_to_reading(link.path) { result.link_targets.has(link.target) }
+  }
+
+  claim result.has_only_targets_of(links)
+
   var protection = Protection { rules, link_targets: Set() }
   loop {
+    invariant protection.has_only_targets_of(links)
+
     found = links.filter(link => {
       not protection.link_targets.has(link.target) and protection.may_lead_to_reading(link.path)
     })
 
     if found.is_empty() { return protection }
-    for link in found { protection.link_targets.add(link.target) }
+    spec earlier = protection
+    protection.link_targets.extend(found.map(link => link.target))
+    prove every link in links {
+      if earlier.may_lead_to_reading(link.path) { protection.may_lead_to_reading(link.path) }
+    }
+  }
+}
+
+spec fn Protection.has_only_targets_of(self, links: [Link]) -> Bool {
+  every target in @link_targets {
+    any link in links { link.target == target and @may_lead_to_reading(link.path) }
   }
 }
 
 // To protect a folder protects everything in it. A plan is always protected.
 pub fn Protection.covers(self, path: Str) -> Bool {
-  path.split('/').last() == plan.file_name
+  claim result
+    == (is_plan(path)
+      or (any target in @link_targets { is_within(target, path) })
+      or any rule in @rules { is_named_by(rule, path) })
+
+  is_plan(path)
     or @link_targets.has("")
     or with_parents(path).any(place => @link_targets.has(place))
     or @rules.any(rule => is_covered_by(rule, path))
 }
 
+fn is_plan(path: Str) -> Bool {
+  path == plan.file_name or path.ends_with("/{plan.file_name}")
+}
+
 pub fn is_covered_by(rule: Files, path: Str) -> Bool {
+  claim result == is_named_by(rule, path)
+
   with_parents(path).any(place => rule.pattern.matches(place))
 }
 
 // A pattern with no slash goes by a file's own name, which a link to its folder doesn't change.
 pub fn Protection.may_lead_to_reading(self, link: Str) -> Bool {
+  claim if @covers(link) { result }
+
   @covers(link)
     or @rules.any(rule => rule.spelling.has('/') and rule.pattern.may_match_inside(link))
 }
 
 // For a/b/c, it returns a, a/b and a/b/c.
 fn with_parents(path: Str) -> List<Str> {
+  claim every place in result {
+    ends_a_name(path, place.size) and place.bytes == path.bytes[..place.size]
+  }
+
+  claim every end in 0..=path.size {
+    if ends_a_name(path, end) {
+      any place in result { place.size == end }
+    }
+  }
+
   var places = List<Str>()
   for at, byte in path.bytes {
+    invariant every place in places {
+      ends_a_name(path, place.size) and place.bytes == path.bytes[..place.size]
+    }
+
+    invariant every end in 0..at {
+      if path[end] == '/' {
+        any place in places { place.size == end }
+      }
+    }
+
     if byte == '/' { places.push(path[..at]) }
   }
 

@@ -58,6 +58,8 @@ pub fn assess(action: Action, file: Facts) -> Verdict {
       and landing + keep < file.size - keep
   }
 
+  claim never panics
+
   if file.is_protected { return :leave(:protected) }
   if file.links != 1 { return :leave(:linked) }
   if file.is_held_by_logger { return :leave(:held) }
@@ -78,8 +80,8 @@ fn assess_shortening(file: Facts, keep: Size) -> Verdict {
   if landing == 0 { return :releases(dropped) }
 
   // What comes before the landing stays, and it may not all be a hole.
-  cut = file.size.round_up(file.block_size) - Int(landing + keep).round_up(file.block_size)
-  if_any(min(dropped, cut))
+  cut = min(dropped, file.size - Int(landing + keep).round_up(file.block_size))
+  if_any(min(dropped, cut.round_up(file.block_size)))
 }
 
 fn if_any(released: Int) -> Verdict {

@@ -4,8 +4,8 @@ import file_trees
 import io
 import system { FileTime }
 import ./ladder { is_mildest_first }
-import ./plan { Plan }
-import ./protection { Link, Protection, is_covered_by }
+import ./plan { Plan, Rung }
+import ./protection { Link, Protection, is_covered_by, is_named_by }
 import ./steps { FileId, Step }
 
 pub type Survey {
@@ -26,6 +26,36 @@ pub fn Survey.is_protected(self, path: Str, id: FileId) -> Bool {
 pub data Unseen { path: Text, cause: io.Error }
 
 pub fn survey(root: Path, plan: Plan) -> Survey {
+  // Each step is one that the plan asks for, on a file that none of its `protect` lines names.
+  claim if succeeds {
+    every step in result.steps {
+      is_planned(step, plan.rungs)
+        and not result.protection.covers(step.path)
+        and every rule in plan.protected { not is_named_by(rule, step.path) }
+    }
+  }
+
+  // What a protected link leads to is protected, and nothing protected was passed over unread.
+  claim if succeeds {
+    identical(result.protection.rules, plan.protected)
+      and last walk returned tree
+      and (every link in tree.links {
+        if result.protection.covers(link.path) { result.protection.link_targets.has(link.target) }
+      })
+      and every place in tree.unseen { not result.protection.covers(place.path) }
+  }
+
+  // Any other file that was found is on every rung that names it.
+  claim if succeeds {
+    last walk returned tree and every file in tree.files {
+      if tree.files.any(other => other.id == file.id and result.protection.covers(other.path)) {
+        result.protected_ids.has(file.id)
+      } else {
+        is_listed(file.path, plan.rungs, result.steps)
+      }
+    }
+  }
+
   var tree = walk(root)
   for rule in plan.protected {
     if not tree.files.any(file => is_covered_by(rule, file.path)) {
@@ -46,11 +76,39 @@ pub fn survey(root: Path, plan: Plan) -> Survey {
   tree.files.retain(file => not protected_ids.has(file.id))
   tree.files.sort_by(file => (file.modified.seconds, file.modified.subsecond_nanos))
 
+  steps = list_steps(plan.rungs, tree.files)
+  Survey { steps, device: tree.device, warnings: tree.warnings, protection, protected_ids }
+}
+
+// Whether the step is what its rung of the plan says to do with its file.
+pub spec fn is_planned(step: Step, rungs: [Rung]) -> Bool {
+  0 <= step.rank < rungs.size
+    and step.action == rungs[step.rank].action
+    and rungs[step.rank].files.pattern.matches_path(step.path)
+}
+
+// Whether there's a step for the file on each rung that names it.
+spec fn is_listed(path: Str, rungs: [Rung], steps: [Step]) -> Bool {
+  every rank, rung in rungs {
+    if rung.files.pattern.matches_path(path) {
+      any step in steps { step.rank == rank and step.path == path }
+    }
+  }
+}
+
+fn list_steps(rungs: [Rung], files: [File]) -> List<Step> {
+  claim is_mildest_first(result)
+  claim every step in result {
+    is_planned(step, rungs) and any file in files { file.path == step.path }
+  }
+
+  claim every file in files { is_listed(file.path, rungs, result) }
+
   var steps = List<Step>()
-  for rank, rung in plan.rungs {
+  for rank, rung in rungs {
     invariant is_mildest_first(steps) and every step in steps { step.rank < rank }
 
-    for file in tree.files {
+    for file in files {
       invariant is_mildest_first(steps) and every step in steps { step.rank <= rank }
 
       if rung.files.pattern.matches(file.path) {
@@ -59,7 +117,7 @@ pub fn survey(root: Path, plan: Plan) -> Survey {
     }
   }
 
-  Survey { steps, device: tree.device, warnings: tree.warnings, protection, protected_ids }
+  steps
 }
 
 data File { path: Text, id: FileId, modified: FileTime }
