@@ -38,6 +38,8 @@ pub fn climb(steps: [Step], goal: Goal, tell: fn(Event)) -> Outcome {
     last Site.look(step) returned :found(seen) and seen == file and is_expendable(file)
   }
 
+  claim before Site.carry_out(step, _) { steps.has(step) }
+
   // Work stops as soon as the target is met, and the disk is measured anew before each step.
   claim before Site.carry_out(_, _) {
     last Site.space returned space and space.available < goal.need

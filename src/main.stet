@@ -7,6 +7,7 @@ import ./disk { FullDisk }
 import ./ladder { Event, Goal }
 import ./loggers { Loggers }
 import ./plan { Plan }
+import ./protection
 import ./rehearsal { Rehearsal }
 import ./report { Report, size }
 import ./site { Site, measure }
@@ -17,6 +18,22 @@ import ./survey { Survey, Unseen }
 claim never uses disk.FullDisk.act except [ladder.climb]
 claim never uses disk.FullDisk.delete except [disk.FullDisk.act]
 claim never uses disk.FullDisk.shorten except [disk.FullDisk.act]
+
+// Whatever is changed is a step that the plan asks for, on a file that it doesn't protect.
+claim before disk.FullDisk.act(_, step, _) {
+  last plan.parse returned ranking
+    and survey.is_planned(step, ranking.rungs)
+    and every rule in ranking.protected { not protection.is_named_by(rule, step.path) }
+}
+
+// Each step is announced just before it's taken, so even a run that's killed has named it.
+claim before disk.FullDisk.act(_, step, _) {
+  last Report.announce(_, named, _) returned _ and named == step
+}
+
+claim before disk.FullDisk.act(_, _, _) {
+  last cli.read<Options> returned options and not options.dry_run
+}
 
 claim never uses files except [
   files.read,

@@ -27,6 +27,9 @@ pub fn Report.line(edit self, text: Str) {
 // Standard output may be a file on the full disk, which is no reason to stop. From the first
 // failure on, the report goes to standard error, and is kept for `finish` to try again.
 fn Report.write(edit self, text: Str) {
+  // Nothing is held back in a buffer, where a kill would lose it.
+  claim io.write_stdout(text) returned _ or Stderr.write(text) called
+
   if @unwritten.is_empty() and try_to_print(text) { return }
   @unwritten.add(text)
   _ = Stderr.write(text)
@@ -42,11 +45,7 @@ fn try_to_print(text: Str) -> Bool {
 
 pub fn Report.tell(edit self, event: Event) {
   match event {
-    // The file is named first, so that even a run that's killed has said what it may have cost.
-    :starting(step, file) => {
-      @write(printf.replace_control_chars("{describe(step)} (was {size(file.size)}): "))
-      @is_line_open = true
-    }
+    :starting(step, file) => @announce(step, file.size)
     :done(step, note) => {
       @count(step)
       @write(printf.replace_control_chars(note))
@@ -68,7 +67,18 @@ pub fn Report.tell(edit self, event: Event) {
   }
 }
 
+// The file is named first, so that even a run that's killed has said what it may have cost.
+fn Report.announce(edit self, step: Step, bytes: Int) {
+  claim last Report.write(_, text) returned _
+    and text == printf.replace_control_chars("{describe(step)} (was {size(bytes)}): ")
+
+  @write(printf.replace_control_chars("{describe(step)} (was {size(bytes)}): "))
+  @is_line_open = true
+}
+
 fn describe(step: Step) -> Text {
+  claim result.contains(step.path)
+
   match step.action {
     :delete => "delete {step.path}"
     :move => "move {step.path}"
