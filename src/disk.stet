@@ -66,6 +66,12 @@ fn FullDisk.facts(edit self, path: Str) -> Facts? {
     found.is_protected == @survey.is_protected(path, found.id)
   }
 
+  // What the logger holds is found out anew for each look.
+  claim if succeeds and result is some(found) {
+    last Loggers.holdings returned holdings
+      and found.is_held_by_logger == holdings.files.has(found.id)
+  }
+
   held = @loggers.holdings().files
   file = try file_details.metadata_in(@folder, path)
   if file.kind is not :file or file.device != @survey.device { return none }
@@ -127,6 +133,8 @@ fn FullDisk.delete(edit self, path: Str, file: Facts) {
     removed == path and FullDisk.confirm(path: path, file: file) returned _
   }
 
+  claim never uses files except [files.read, io.Folder.remove]
+
   @confirm(path, file)
   @folder.remove(path) catch e {
     // What failed may be the sync that follows the removal.
@@ -171,9 +179,11 @@ fn FullDisk.store(self, original: io.File, path: Str) -> Stored {
 
 // Returns a note if the start of the file had to stay.
 fn FullDisk.shorten(edit self, path: Str, file: Facts, keep: Size) -> Text {
-  claim before io.Folder.open_to_write(_, opened, _, _, _) {
-    opened == path and FullDisk.confirm(path: path, file: file) returned _
+  claim before io.Folder.open_to_write(_, opened, create, _, _) {
+    opened == path and not create and FullDisk.confirm(path: path, file: file) returned _
   }
+
+  claim never uses files except [files.read, io.Folder.open_to_write, shorten.keep_end]
 
   @confirm(path, file)
   log = @folder.open_to_write(path, create: false)

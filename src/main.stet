@@ -5,13 +5,16 @@ import system
 import unix { FileControl }
 import ./disk { FullDisk }
 import ./ladder { Event, Goal }
+import ./landing
 import ./loggers { Loggers }
 import ./plan { Plan }
 import ./protection
 import ./rehearsal { Rehearsal }
 import ./report { Report, size }
+import ./shorten
 import ./site { Site, measure }
 import ./spare { Spare, Unsuitable }
+import ./steps { Facts }
 import ./survey { Survey, Unseen }
 
 // Files are changed only by the ladder's steps, and on the full disk only by these two functions.
@@ -24,6 +27,15 @@ claim before disk.FullDisk.act(_, step, _) {
   last plan.parse returned ranking
     and survey.is_planned(step, ranking.rungs)
     and every rule in ranking.protected { not protection.is_named_by(rule, step.path) }
+}
+
+// A shortening writes only where its own file was found to have blocks for what it keeps.
+claim before shorten.keep_end(_, _, keep, place) {
+  last landing.find(_, file, wanted) returned some(found)
+    and found == place
+    and wanted == keep
+    and last disk.FullDisk.confirm(_, _, confirmed) returned _
+    and confirmed == Facts { ..file, landing: place }
 }
 
 // Each step is announced just before it's taken, so even a run that's killed has named it.

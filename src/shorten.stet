@@ -18,8 +18,36 @@ pub fn keep_end(file: io.File, size: Size, keep: Size, landing: Size = 0) {
     after io.File.write_at returned _ { io.File.sync returned _ }
   }
 
+  // It writes only to the landing, and never makes the file longer.
+  claim before io.File.write_at(_, at, bytes) {
+    landing <= at and at + bytes.size <= landing + keep
+  }
+
+  claim before io.File.resize(_, length) { landing + keep / 2 <= length <= landing + keep }
+  claim never uses files except [files.read, io.File.write_at, io.File.sync, io.File.resize]
+
+  // Each byte before the cut has been written, with the one that was as far from the old end.
+  claim before io.File.write_at(_, at, bytes) {
+    last first_kept_byte returned start
+      and last io.File.read_exact(_, from, _) returned some(chunk)
+      and chunk == bytes
+      and from - start == at - landing
+  }
+
+  claim before io.File.resize(_, length) {
+    last first_kept_byte returned start
+      and length - landing == size - start
+      and every place in landing..length {
+        any io.File.write_at(_, at, bytes) returned _ { at <= place < at + bytes.size }
+      }
+  }
+
   start = first_kept_byte(file, size, keep)
   for from in start..size by chunk_size {
+    invariant every place in landing..landing + min(from, size) - start {
+      any io.File.write_at(_, at, bytes) returned _ { at <= place < at + bytes.size }
+    }
+
     chunk = file.read_exact(from, min(chunk_size, size - from)) else fail file.error(:changed)
     file.write_at(landing + from - start, chunk)
   }
