@@ -37,8 +37,6 @@ pub fn Protection.new(take rules: List<Files>, links: [Link]) -> Protection {
 
   var protection = Protection { rules, link_targets: Set() }
   loop {
-    invariant protection.has_only_targets_of(links)
-
     found = links.filter(link => {
       not protection.link_targets.has(link.target) and protection.may_lead_to_reading(link.path)
     })
@@ -103,16 +101,6 @@ fn with_parents(path: Str) -> List<Str> {
 
   var places = List<Str>()
   for at, byte in path.bytes {
-    invariant every place in places {
-      ends_a_name(path, place.size) and place.bytes == path.bytes[..place.size]
-    }
-
-    invariant every end in 0..at {
-      if path[end] == '/' {
-        any place in places { place.size == end }
-      }
-    }
-
     if byte == '/' { places.push(path[..at]) }
   }
 

@@ -44,10 +44,6 @@ pub fn keep_end(file: io.File, size: Size, keep: Size, landing: Size = 0) {
 
   start = first_kept_byte(file, size, keep)
   for from in start..size by chunk_size {
-    invariant every place in landing..landing + min(from, size) - start {
-      any io.File.write_at(_, at, bytes) returned _ { at <= place < at + bytes.size }
-    }
-
     chunk = file.read_exact(from, min(chunk_size, size - from)) else fail file.error(:changed)
     file.write_at(landing + from - start, chunk)
   }

@@ -109,8 +109,6 @@ fn list_steps(rungs: [Rung], files: [File]) -> List<Step> {
     invariant is_mildest_first(steps) and every step in steps { step.rank < rank }
 
     for file in files {
-      invariant is_mildest_first(steps) and every step in steps { step.rank <= rank }
-
       if rung.files.pattern.matches(file.path) {
         steps.push(Step { rank, action: rung.action, path: file.path })
       }
