@@ -154,6 +154,31 @@ test "whatever fails, a shortened log keeps its newest lines" with scenarios {
   })
 }
 
+test "a log that's rotated at any moment doesn't have its successor cut" with scenarios {
+  with_full_disk("shorten 5000 *.log", [], () => {
+    write_file("plant/a.log", numbered_lines(0, 2000))
+    write_file("plant/next", "a new log\n")
+    operation = each(1..=150)
+    (_, rotation) = sim.pause_at_file_operation(
+      operation,
+      1m,
+      () => run_command("plant --need 10kB"),
+      _ => on_machine(() => io.rename("plant/next", "plant/a.log")),
+    )
+
+    if operation == 150 { expect rotation is none }  // So no operation was left out.
+    if rotation is not none { expect read_file("plant/a.log") == "a new log\n" }
+  })
+}
+
+test "a logger that isn't running is noted" with scenarios {
+  with_full_disk("logger backup\ndelete *.tmp", [("a.tmp", 512)], () => {
+    result = run_command("plant --need 1")
+    expect result.stdout.lines().filter(line => line.starts_with("Note"))
+      == ["Note: the logger backup isn't running."]
+  })
+}
+
 // The simulated drives share one pool of free space, so here a move needs some, and gains none.
 fn plug_in_spare() {
   main_host().edit_disk(machine => machine.free_bytes = 100_000)

@@ -67,6 +67,12 @@ test "it fails if it can't follow a protected link" {
   expect survey_with("protect readings\ndelete *.tmp") fails Unseen { path: "readings/b.csv", .. }
 }
 
+test "a protected link to the plan's folder, or to one above it, protects everything" {
+  for name in ["readings/a.csv", "b.tmp"] { _ = add_file(name) }
+  file_details.make_symlink(system.any_path(each("/here/plant", "/here")), "plant/readings/link")
+  expect survey_with("protect readings\ndelete *.tmp").steps.is_empty()
+}
+
 test "a protected link that leads nowhere doesn't stop it" {
   for name in ["readings/a.csv", "b.tmp"] { _ = add_file(name) }
   file_details.make_symlink(system.any_path(each("nowhere", "link")), "plant/readings/link")
