@@ -48,7 +48,8 @@
   so on. It keeps its time, owner and mode where the drive allows.
 - A copy is read back from the drive itself, with help from GNU `/bin/dd`. Without that it may be
   read from memory, and the report says so.
-- A file that doesn't fit on the spare drive is passed over, and that isn't a failure.
+- A file that doesn't fit on the spare drive is passed over, and that isn't a failure. The forecast
+  doesn't know of a copy that an interrupted run left there, so finishing may take `--anyway`.
 - A shortened file starts at a whole line, if that costs at most 4 KiB and half of what's kept.
 - A shortening never writes to a hole, such as the one that logrotate's copytruncate leaves, since
   that would take space. The part that's kept goes to the first stretch of data that's long enough,

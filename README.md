@@ -30,7 +30,7 @@ The plan is a file called `relief.plan`, in the folder that it governs, such as 
 | `protect PATTERN` | These files, and everything in these folders, are never touched. |
 | `delete PATTERN` | Deletes each file. |
 | `move PATTERN` | Copies each file to `moved/` on the spare drive, verifies it, and removes the original. |
-| `shorten SIZE PATTERN` | Keeps just the last SIZE of each file that's over twice that long. |
+| `shorten SIZE PATTERN` | Keeps just the last SIZE of each file that's over twice that long. A hole at its start stays. |
 
 Patterns are the shell's, relative to the folder. `**` matches any number of folders, and a pattern
 with no slash matches that name in every folder. Within a line, the oldest file goes first. Check a
@@ -60,24 +60,45 @@ enough but the report couldn't be printed. NOTES.md has the finer rules.
 ## What's proved, and what's only tested
 
 Proved:
-- No step is taken on a file that has just been found to be protected, hard-linked, held by the
-  logger or open for writing. Finding those things out is only tested.
+- A plan that's accepted has a rule for each `protect` line, and a rung for each line of the ladder,
+  in order. Splitting a line into words and reading a size are only tested.
+- Every step on the disk is one that the plan asks for, and a dry run takes none. None is on a file
+  that a `protect` line names, or in a folder that one names.
+- No step is listed for what a protected link leads to, through any chain of links, and nothing is
+  done if a protected link or folder was found unreadable. Walking the folder, and finding where
+  each link leads, are only tested.
+- Every unprotected file that the walk found is listed on each rung that names it. That the oldest
+  goes first is only tested.
+- No step is taken on a file that has just been found to be hard-linked, held by the logger or open
+  for writing. Finding those things out, and which processes are the logger, is only tested.
 - Before a step is taken, every milder step on the list has been considered, and tried if it would
-  release anything. Without `--anyway`, no step follows a milder one that was tried and failed. That
-  the list has every file that the plan names is only tested.
+  release anything. Without `--anyway`, no step follows a milder one that was tried and failed. How
+  much a shortening would release, and so whether it's worth trying, is only tested.
 - The disk is measured anew before each step, and no step is taken once that shows enough space. The
   climb ends in success exactly when its last measure does.
 - A moved file's original is removed only after a file on the spare drive has been synced and
   compared with it. If neither changes meanwhile, the comparison passes only for equal bytes.
-- Shortening never writes over the part that it keeps, and cuts the file only after a sync. That the
-  right bytes end up in it is only tested.
+- Shortening never writes over the part that it keeps, and cuts the file only after all of that part
+  has been copied to its place and synced. That it starts at a whole line is only tested.
+- A deletion only removes its file. A shortening makes no file, never lengthens one, and writes only
+  to blocks in which it has read data, so it fills no hole. The one exception is a file with no such
+  stretch whose block count shows no hole, where that count is trusted. That a move writes only to
+  the spare drive is only tested.
+- Before each step on the disk, a line that names its file has been written to standard output, or
+  else tried on standard error. The rest of the report, with its gains and counts, is only tested.
 
 Only tested:
-- On a simulated disk with no free space: deleting, shortening, the forecast, the report and two runs
-  at once. Moves and shortenings are also tried with kills, power cuts and disk errors throughout.
-- On real files and processes: all three actions, open and mapped files, and a gain that never comes.
-  Those disks aren't really full. slow/large.py, which deletes 100,000 of 400,000 files, moves 2 GiB
-  and shortens 2 GiB, takes about two minutes.
+- On a simulated disk with no free space: all three actions, logs with holes, the forecast, the
+  report and two runs at once. The tests with two drives fail if a write takes any of the full one.
+- On drawn folders and plans: the forecast, the steps, the free space and every file's bytes agree
+  with a plain model (src/model.tests).
+- With kills, power cuts and disk errors throughout: no moved file or newest line is lost, nothing
+  protected, linked or held is changed, and every file that's changed is named.
+- On real files and processes: all three actions, a log with a hole, open and mapped files, a logger
+  behind an interpreter's options, and a gain that never comes. Those disks aren't really full.
+  slow/large.py, which deletes 100,000 of 400,000 files, moves 2 GiB and shortens 2 GiB, takes one
+  to two minutes.
 
 Each file is checked again at run time, just before it's deleted or shortened. Linux can't make the
-check and the change one step, so what another program writes in that instant can be lost.
+check and the change one step, so what another program writes in that instant can be lost. The
+proofs take the folder as it was when the run walked it, so a link that's made later protects nothing.
