@@ -81,9 +81,9 @@ Proved:
 - Shortening never writes over the part that it keeps, and cuts the file only after all of that part
   has been copied to its place and synced. That it starts at a whole line is only tested.
 - A deletion only removes its file. A shortening makes no file, never lengthens one, and writes only
-  to blocks in which it has read data, so it fills no hole. The one exception is a file with no such
-  stretch whose block count shows no hole, where that count is trusted. That a move writes only to
-  the spare drive is only tested.
+  to blocks in which it has read data, so it fills no hole if nothing changes the file meanwhile. The
+  one exception is a file whose block count shows no hole, where that count may be trusted. That a
+  move writes only to the spare drive is only tested.
 - Before each step on the disk, a line that names its file has been written to standard output, or
   else tried on standard error. The rest of the report, with its gains and counts, is only tested.
 

@@ -570,6 +570,7 @@ test "a run on a drawn folder and plan does what the model and its own forecast 
 test "whatever fails in a drawn run, what it may not touch is whole, and the rest is named" (
   scene: Scene,
 ) with scenarios {
+  set_time_limit(120s)
   with_scene(scene, () => {
     Exec.register("/bin/dd", Script {})
     result = simulate(() => run_command(scene.command()))
