@@ -91,3 +91,18 @@ test "a protected file is protected by any path" {
   expect found.is_protected("spool/b.tmp", linked)
   expect not found.is_protected("spool/c.tmp", other)
 }
+
+test "a link among readings that are kept outside the folder protects what it leads to" {
+  for name in ["spool/now.tmp", "b.tmp"] { _ = add_file(name) }
+  io.make_folders("store")
+  file_details.make_symlink(system.any_path("/here/store"), "plant/readings")
+  file_details.make_symlink(system.any_path("/here/plant/spool/now.tmp"), "store/now.csv")
+  expect paths(survey_with("protect readings\ndelete *.tmp")) == ["b.tmp"]
+}
+
+test "a link among readings that are on another disk protects what it leads to" {
+  for name in ["readings/a.csv", "spool/now.tmp", "b.tmp"] { _ = add_file(name) }
+  Fs.mount("plant/readings")
+  file_details.make_symlink("../spool/now.tmp", "plant/readings/now.csv")
+  expect paths(survey_with("protect readings\ndelete *.tmp")) == ["b.tmp"]
+}
