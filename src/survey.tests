@@ -106,3 +106,60 @@ test "a link among readings that are on another disk protects what it leads to" 
   file_details.make_symlink("../spool/now.tmp", "plant/readings/now.csv")
   expect paths(survey_with("protect readings\ndelete *.tmp")) == ["b.tmp"]
 }
+
+// The folders that a drawn link may be in, or lead to. Each has the file a.tmp.
+table Place | path: Str {
+  readings  | "/here/plant/readings"
+  spool     | "/here/plant/spool"
+  cache     | "/here/plant/cache"
+  mounted   | "/here/plant/disk/2026"
+  outside   | "/here/store"
+  further   | "/here/archive/2026"
+}
+
+data Shortcut { from: Place, to: Place, leads_to_folder: Bool }
+type Shortcuts = List<Shortcut> where it.size <= 4
+type Route = List<Place> where it.size <= 3
+
+// The places whose file someone could open by a path that begins with readings.
+fn reachable(shortcuts: [Shortcut]) -> Set<Place> {
+  var folders = Set.of([Place.readings]), files = Set.of([Place.readings])
+  for _ in Place.all {
+    for shortcut in shortcuts {
+      if not folders.has(shortcut.from) { continue }
+      files.add(shortcut.to)
+      if shortcut.leads_to_folder { folders.add(shortcut.to) }
+    }
+  }
+
+  files
+}
+
+test "wherever links lead, the steps have just the files that can't be reached from the readings" (
+  route: Route,
+  others: Shortcuts,
+) {
+  // Links that are drawn one by one seldom form a chain.
+  stops = [Place.readings] + route
+  shortcuts = others + List.filled_by(route.size, at => {
+    Shortcut { from: stops[at], to: route[at], leads_to_folder: true }
+  })
+
+  for place in Place.all {
+    io.make_folders(system.any_path(place.path))
+    io.save(system.any_path("{place.path}/a.tmp"), "contents")
+  }
+
+  Fs.mount("plant/disk")
+  for number, shortcut in shortcuts {
+    target = if shortcut.leads_to_folder { "" } else { "/a.tmp" }
+    file_details.make_symlink(
+      system.any_path("{shortcut.to.path}{target}"),
+      system.any_path("{shortcut.from.path}/link-{number}"),
+    )
+  }
+
+  expendable = [Place.cache, Place.spool].filter(place => not reachable(shortcuts).has(place))
+  expect paths(survey_with("protect readings\ndelete *.tmp")).sorted()
+    == expendable.map(place => "{place.name}/a.tmp")
+}
