@@ -29,8 +29,9 @@
 ## Other rules
 - Only regular files on the folder's own disk are touched. Folders and symbolic links stay, and no
   link is followed. A folder that can't be read, or is on another disk, is passed over with a note.
-- Links are looked for only below the plan's folder, and on its disk. An unreadable folder stops the
-  run only if it's protected, or a `protect` pattern with a slash could pass through it.
+- Links are looked for below the plan's folder, and wherever a protected link leads. An unreadable
+  folder stops the run, and another disk is searched for links, only if it's protected or a `protect`
+  pattern with a slash could pass through it.
 - A file with several hard links is left alone even if the plan names all of them.
 - A file that any program is writing to is left alone too, where Linux can tell.
 - `protect` ignores the case of ASCII letters, and also covers whatever a protected link leads to. A link that a pattern

@@ -1,7 +1,8 @@
-// Decides which files are protected readings. Paths are relative to the plan's folder.
+// Decides which files are protected readings. Paths are relative to the plan's folder, but for
+// those outside it, which begin with a slash.
 import ./plan { Files }
 
-// A symbolic link, and the place in the folder that it leads to. "" is the whole folder.
+// A symbolic link, and the place that it leads to. "" is the whole folder.
 pub data Link { path: Text, target: Text }
 
 pub type Protection { pub readonly rules: List<Files>, pub readonly link_targets: Set<Text> }

@@ -3,8 +3,9 @@ import file_details
 import file_trees
 import io
 import system { FileTime }
+import unix { Metadata }
 import ./ladder { is_mildest_first }
-import ./plan { Plan, Rung }
+import ./plan { Files, Plan, Rung }
 import ./protection { Link, Protection, is_covered_by, is_named_by }
 import ./steps { FileId, Step }
 
@@ -56,7 +57,7 @@ pub fn survey(root: Path, plan: Plan) -> Survey {
     }
   }
 
-  var tree = walk(root)
+  var tree = walk(root, plan.protected)
   for rule in plan.protected {
     if not tree.files.any(file => is_covered_by(rule, file.path)) {
       tree.warnings.push("no file matches the line: protect {rule.spelling}")
@@ -121,6 +122,7 @@ fn list_steps(rungs: [Rung], files: [File]) -> List<Step> {
 data File { path: Text, id: FileId, modified: FileTime }
 
 data Tree {
+  top: Text,  // the folder's real path, with a slash at the end
   device: Int,
   files: List<File> = [],
   links: List<Link> = [],
@@ -128,59 +130,93 @@ data Tree {
   warnings: List<Text> = [],
 }
 
-// It stays on one disk, since nothing on another would help this one.
-fn walk(root: Path) -> Tree {
+// It lists the files of one disk, since nothing on another would help this one.
+fn walk(root: Path, protected: [Files]) -> Tree {
   folder = io.Folder.open_to_read(root)
-  top = io.real_path(root)
-  var tree = Tree { device: file_details.metadata_of(folder).device }
+  var tree = Tree {
+    top: "{io.real_path(root).trim_suffix("/")}/",
+    device: file_details.metadata_of(folder).device,
+  }
+
   file_trees.walk_in(folder, entry => {
     path = system.decode_file_name(entry.relative_path)
-    tree.visit(entry, path, root, top) catch cause {
+    tree.visit(entry, path) catch cause {
       tree.warnings.push("passed over {cause.unquoted()}")
-
-      // What's gone leads nowhere, and nor do links that form a loop.
-      if cause.reason is not :missing | :invalid { tree.unseen.push(Unseen { path, cause }) }
+      tree.pass_over(path, cause)
       :skip
     }
   })
 
+  tree.follow_links(Protection.new(protected, tree.links).link_targets.keys())
   tree
 }
 
-fn Tree.visit(
-  edit self,
-  entry: file_trees.WalkEntry,
-  path: Str,
-  root: Path,
-  top: Str,
-) -> file_trees.WalkAction {
-  if entry.event is :failed(reason) { fail io.Error { path, reason } }
-  if entry.event is not :found(_) { return :skip }
-
-  found = file_trees.metadata_of(entry) else return :skip
+fn Tree.visit(edit self, entry: file_trees.WalkEntry, path: Str) -> file_trees.WalkAction {
+  found = details_of(entry, path) else return :skip
   if found.device != @device {
     @warnings.push("passed over {path}: it's on another disk")
+    @links.push(Link { path, target: path })  // Like a link, it may lead to readings.
     return :skip
   }
 
   if found.kind is :file {
     id = FileId { device: found.device, inode: found.inode }
     @files.push(File { path, id, modified: found.modified })
-  } else if found.kind is :link and link_target(root, top, path) is some(target) {
-    @links.push(Link { path, target })
   }
 
+  if found.kind is :link { @add_link(path) }
   :enter
 }
 
-// Returns none if the link leads nowhere, or away from the folder whose real path is `top`.
-fn link_target(root: Path, top: Str, path: Str) -> Text? {
-  link = root.inside(path) else fail io.Error { path, reason: :invalid }
-  target = io.real_path(link.any_links()) catch io.Error { reason: :missing | :not_folder, .. } {
-    return none
+fn details_of(entry: file_trees.WalkEntry, path: Str) -> Metadata? {
+  if entry.event is :failed(reason) { fail io.Error { path, reason } }
+  if entry.event is :found(_) { file_trees.metadata_of(entry) } else { none }
+}
+
+// What's gone leads nowhere, and nor do links that form a loop.
+fn Tree.pass_over(edit self, path: Str, cause: io.Error) {
+  if cause.reason is not :missing | :invalid { @unseen.push(Unseen { path, cause }) }
+}
+
+// Readings may be kept outside the folder or on another disk, with links that lead back to it. So
+// each of these protected places is searched for links, and so is wherever those lead.
+fn Tree.follow_links(edit self, take places: List<Text>) {
+  var known = Set.of(places)
+  while not known.has("") and places.pop() is some(place) {
+    earlier = @links.size
+    @search(place) catch cause { @pass_over(place, cause) }
+    for link in @links[earlier..] {
+      if not known.has(link.target) { places.push(link.target) }
+      known.add(link.target)
+    }
+  }
+}
+
+fn Tree.search(edit self, place: Str) {
+  if io.stat(@path_to(place))?.kind != :folder { return }
+  file_trees.walk_in(io.Folder.open_to_read(@path_to(place)), entry => {
+    path = "{place}/{system.decode_file_name(entry.relative_path)}"
+    {
+      if details_of(entry, path)?.kind == :link { @add_link(path) }
+    } catch cause {
+      @pass_over(path, cause)
+    }
+
+    :enter
+  })
+}
+
+// A link that leads nowhere is left out.
+fn Tree.add_link(edit self, path: Str) {
+  real = io.real_path(@path_to(path)) catch io.Error { reason: :missing | :not_folder, .. } {
+    return
   }
 
-  inside = "{top.trim_suffix("/")}/"
-  if inside.starts_with("{target.trim_suffix("/")}/") { return "" }
-  copy target.strip_prefix(inside)
+  holds_folder = @top.starts_with("{real.trim_suffix("/")}/")
+  @links.push(Link { path, target: if holds_folder { "" } else { real.trim_prefix(@top) } })
+}
+
+// A link may lead anywhere, and what's there is only looked at.
+fn Tree.path_to(self, place: Str) -> Path {
+  system.any_path(if place.starts_with("/") { place } else { @top + place })
 }
