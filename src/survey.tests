@@ -163,3 +163,17 @@ test "wherever links lead, the steps have just the files that can't be reached f
   expect paths(survey_with("protect readings\ndelete *.tmp")).sorted()
     == expendable.map(place => "{place.name}/a.tmp")
 }
+
+// Twice this is longer than the longest path that Linux takes.
+fn long_path() -> Text { List.filled(10, "d".repeat(250)).join("/") }
+
+test "it fails if a protected link's path is too long to follow" {
+  for name in ["b.tmp", "readings/{long_path()}/a.csv"] { _ = add_file(name) }
+  io.Folder.open_to_edit("plant").subfolder("readings/{long_path()}").make_folders(long_path())
+  file_details.make_symlink(system.any_path("readings/{long_path()}"), "plant/halfway")
+  file_details.make_symlink(
+    system.any_path("/here/plant/b.tmp"),
+    system.any_path("plant/halfway/{long_path()}/b.csv"),
+  )
+  expect survey_with("protect readings\ndelete *.tmp") fails Unseen { .. }
+}
