@@ -177,3 +177,14 @@ test "it fails if a protected link's path is too long to follow" {
   )
   expect survey_with("protect readings\ndelete *.tmp") fails Unseen { .. }
 }
+
+test "whatever stops a sound link from being resolved, its reading isn't put at risk" (
+  reason: system.FsError,
+) {
+  for name in ["readings/a.csv", "spool/b.tmp"] { _ = add_file(name) }
+  file_details.make_symlink("../spool/b.tmp", "plant/readings/b.csv")
+  Disk.real_path.answer_next(:ok("/here/plant"))
+  Disk.real_path.answer_next(:failed(reason))
+  found = survey_with("protect readings\ndelete *.tmp") catch Unseen(_) { return }
+  expect found.steps.is_empty()
+}
