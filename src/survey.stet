@@ -142,7 +142,7 @@ fn walk(root: Path, protected: [Files]) -> Tree {
     path = system.decode_file_name(entry.relative_path)
     tree.visit(entry, path) catch cause {
       tree.warnings.push("passed over {cause.unquoted()}")
-      tree.pass_over(path, cause)
+      tree.unseen.push(Unseen { path, cause })
       :skip
     }
   })
@@ -168,14 +168,13 @@ fn Tree.visit(edit self, entry: file_trees.WalkEntry, path: Str) -> file_trees.W
   :enter
 }
 
+// Returns none for an entry that's gone, or that the walk is leaving.
 fn details_of(entry: file_trees.WalkEntry, path: Str) -> Metadata? {
-  if entry.event is :failed(reason) { fail io.Error { path, reason } }
-  if entry.event is :found(_) { file_trees.metadata_of(entry) } else { none }
-}
-
-// What's gone leads nowhere, and nor do links that form a loop.
-fn Tree.pass_over(edit self, path: Str, cause: io.Error) {
-  if cause.reason is not :missing | :invalid { @unseen.push(Unseen { path, cause }) }
+  match entry.event {
+    :found(_) => file_trees.metadata_of(entry)
+    :failed(reason) if reason is not :missing => fail io.Error { path, reason }
+    else => none
+  }
 }
 
 // Readings may be kept outside the folder or on another disk, with links that lead back to it. So
@@ -184,7 +183,7 @@ fn Tree.follow_links(edit self, take places: List<Text>) {
   var known = Set.of(places)
   while not known.has("") and places.pop() is some(place) {
     earlier = @links.size
-    @search(place) catch cause { @pass_over(place, cause) }
+    @search(place) catch cause { @unseen.push(Unseen { path: place, cause }) }
     for link in @links[earlier..] {
       if not known.has(link.target) { places.push(link.target) }
       known.add(link.target)
@@ -199,7 +198,7 @@ fn Tree.search(edit self, place: Str) {
     {
       if details_of(entry, path)?.kind == :link { @add_link(path) }
     } catch cause {
-      @pass_over(path, cause)
+      @unseen.push(Unseen { path, cause })
     }
 
     :enter
@@ -208,15 +207,33 @@ fn Tree.search(edit self, place: Str) {
 
 // A link that leads nowhere is left out.
 fn Tree.add_link(edit self, path: Str) {
-  real = io.real_path(@path_to(path)) catch io.Error { reason: :missing | :not_folder, .. } {
-    return
+  link = @path_to(path)
+  real = io.real_path(link) catch e {
+    if is_loop(@absolute(path)) or file_details.metadata(link, follow: true) is none { return }
+    fail e
   }
 
   holds_folder = @top.starts_with("{real.trim_suffix("/")}/")
   @links.push(Link { path, target: if holds_folder { "" } else { real.trim_prefix(@top) } })
 }
 
-// A link may lead anywhere, and what's there is only looked at.
-fn Tree.path_to(self, place: Str) -> Path {
-  system.any_path(if place.starts_with("/") { place } else { @top + place })
+const most_links_followed = 40  // by Linux
+
+// A loop of links fails in the same way as a path that's too long, which may still lead to a file.
+fn is_loop(link: Str) -> Bool {
+  var at = copy link
+  for _ in 0..=most_links_followed {
+    if file_details.metadata(system.any_path(at), follow: false)?.kind != :link { return false }
+    target = system.decode_file_name(file_details.link_target(system.any_path(at)))
+    at = if target.starts_with("/") { target } else { "{at.cut_last('/').0}/{target}" }
+  }
+
+  true
 }
+
+fn Tree.absolute(self, place: Str) -> Text {
+  if place.starts_with("/") { place } else { @top + place }
+}
+
+// A link may lead anywhere, and what's there is only looked at.
+fn Tree.path_to(self, place: Str) -> Path { system.any_path(@absolute(place)) }

@@ -185,6 +185,5 @@ test "whatever stops a sound link from being resolved, its reading isn't put at 
   file_details.make_symlink("../spool/b.tmp", "plant/readings/b.csv")
   Disk.real_path.answer_next(:ok("/here/plant"))
   Disk.real_path.answer_next(:failed(reason))
-  found = survey_with("protect readings\ndelete *.tmp") catch Unseen(_) { return }
-  expect found.steps.is_empty()
+  expect survey_with("protect readings\ndelete *.tmp") fails Unseen { path: "readings/b.csv", .. }
 }

@@ -139,6 +139,20 @@ with open("a-mapped.tmp") as file:
         self.assertFalse(odd.exists())
         self.assertIn("delete -\ufffd\ufffd\ufffd[2J.tmp", output)
 
+    def test_a_link_that_is_too_long_to_resolve_is_not_taken_for_a_loop(self):
+        (self.plant / "readings/loop").symlink_to("../readings/loop")
+        self.add("a.tmp")
+        self.relieve("delete *.tmp", MB)
+
+        long_path = "/".join(["d" * 250] * 10)
+        (self.plant / long_path).mkdir(parents=True)
+        (self.plant / "halfway").symlink_to(long_path)
+        reading = self.add(f"halfway/{long_path}/b.tmp")
+        (self.plant / "readings/b.csv").symlink_to(reading)
+        result = self.relieve("delete *.tmp", MB, code=2)
+        self.assertIn("can't tell what's protected", result.stderr)
+        self.assertTrue(reading.exists())
+
     def test_no_room_for_the_report(self):
         file = self.add("a.tmp")
         with open("/dev/full", "w") as full:
