@@ -49,3 +49,11 @@ test "no line makes it panic" (line: Text) {
   plan = parse("logger oxylog\ndelete *.tmp\n{line}") catch _ { return }
   expect plan.rungs[0].action == :delete
 }
+
+test "a pattern that could never match is refused between braces too" {
+  never_matches = each("/var/readings", "../readings", "readings/.")
+  text = "logger oxylog\nprotect \{archive,{never_matches}}\ndelete *.tmp"
+  expect parse(text) fails :bad_line(2, Problem.outside_folder.message)
+}
+
+expect parse("logger oxylog\ndelete \{./a,old/*.log\{,.1}}").rungs.size == 1
