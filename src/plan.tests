@@ -57,3 +57,8 @@ test "a pattern that could never match is refused between braces too" {
 }
 
 expect parse("logger oxylog\ndelete \{./a,old/*.log\{,.1}}").rungs.size == 1
+
+test "a size with a space before its unit isn't taken for bytes" {
+  rung = parse("logger oxylog\nshorten 1 MB logs/*.log").rungs[0]
+  expect rung.action == :shorten(1_000_000) and rung.files.spelling == "logs/*.log"
+}
