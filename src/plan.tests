@@ -62,3 +62,15 @@ test "a size with a space before its unit isn't taken for bytes" {
   rung = parse("logger oxylog\nshorten 1 MB logs/*.log").rungs[0]
   expect rung.action == :shorten(1_000_000) and rung.files.spelling == "logs/*.log"
 }
+
+test "a shorten line reads a size as --need does, or is refused if that would be" {
+  unit = each("", "B", "kB", "MB", "mb", "M", "m", "GiB", "megabytes", "lines")
+  size = "{each("0", "100", "1.5")}{each("", " ")}{unit}".trim()
+  text = "logger oxylog\nshorten {size} logs/*.log"
+  if parse_size(size) is some(keep) {
+    rung = parse(text).rungs[0]
+    expect rung.action == :shorten(keep) and rung.files.spelling == "logs/*.log"
+  } else {
+    expect parse(text) fails :bad_line(2, Problem.bad_size.message)
+  }
+}
