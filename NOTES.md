@@ -43,6 +43,8 @@
   If the logger is running and its files can't be seen, nothing is done.
 - One wrong line refuses the whole plan. A comment needs a line of its own.
 - kB, MB and GB are powers of 1,000, and KiB, MiB and GiB are powers of 1,024.
+- In a `shorten` line, the word after a bare number is its unit, unless it's the last word. So before
+  a pattern that has a space, write `0B` and not `0`.
 - Only bytes are counted, so it doesn't help a disk that has run out of inodes.
 - A spare folder that's on the full disk, or in memory, is refused.
 - Nothing on the spare drive is replaced. If another file has the name, the copy gets `.1`, `.2` and

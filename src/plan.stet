@@ -83,8 +83,8 @@ spec fn Rung.is_read_from(self, line: Str) -> Bool {
     :delete => word == "delete" and @files.is_spelled(rest, ignore_case: false)
     :move => word == "move" and @files.is_spelled(rest, ignore_case: false)
     :shorten(keep) => word == "shorten"
-      and parse_size(cut_word(rest).0) == keep
-      and @files.is_spelled(cut_word(rest).1, ignore_case: false)
+      and parse_size(cut_size(rest).0) == keep
+      and @files.is_spelled(cut_size(rest).1, ignore_case: false)
   }
 }
 
@@ -109,7 +109,7 @@ fn Plan.add_line(edit self, line: Str) {
     "delete" => @rungs.push(Rung { action: :delete, files: parse_files(rest) })
     "move" => @rungs.push(Rung { action: :move, files: parse_files(rest) })
     "shorten" => {
-      (size, pattern) = cut_word(rest)
+      (size, pattern) = cut_size(rest)
       keep = parse_size(size) else fail Problem.bad_size
       @rungs.push(Rung { action: :shorten(keep), files: parse_files(pattern) })
     }
@@ -120,6 +120,15 @@ fn Plan.add_line(edit self, line: Str) {
 fn cut_word(text: Str) -> (Str, Str) {
   end = text.find_in(blank) else text.size
   (text[..end], text[end..].trim())
+}
+
+// The word after a bare number is its unit, as in `1 MB logs/*`, unless that would leave no
+// pattern.
+fn cut_size(text: Str) -> (Str, Str) {
+  (number, rest) = cut_word(text)
+  pattern = cut_word(rest).1
+  if number.to_float() is none or pattern.is_empty() { return (number, rest) }
+  (text.trim_suffix(pattern).trim(), pattern)
 }
 
 // A pattern that could never match is refused, since a `protect` line with one protects nothing.

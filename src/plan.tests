@@ -74,3 +74,5 @@ test "a shorten line reads a size as --need does, or is refused if that would be
     expect parse(text) fails :bad_line(2, Problem.bad_size.message)
   }
 }
+
+expect parse("logger oxylog\nshorten 0B old logs/*").rungs[0].files.spelling == "old logs/*"
