@@ -586,3 +586,19 @@ test "whatever fails in a drawn run, what it may not touch is whole, and the res
     }
   })
 }
+
+test "a log that the logger closes during the run is shortened, and not deleted" with scenarios {
+  rungs = "shorten 5000 *.log\nmove *.pdf\ndelete *.log"
+  with_two_drives(rungs, [("b.pdf", 512)], spare_size: 12_000, () => {
+    Exec.register("/bin/dd", Script { steps: [:sleep(10s)] })
+    write_file("plant/a.log", numbered_lines(0, 2000))
+    fill_disk()
+    logger_opens("a.log")
+    process = start_command("plant --need 10kB --spare usb --anyway")
+    _ = tasks.sleep(5s)
+    on_machine(() => io.remove("/proc/7/fd/3"))
+
+    expect process.wait_for_exit(1m) == 0
+    expect read_file("plant/a.log") == numbered_lines(1500, 2000)
+  })
+}
