@@ -28,6 +28,13 @@ pub spec fn is_mildest_first(steps: [Step]) -> Bool {
   }
 }
 
+// Whether the step has been considered at a moment when its file wasn't in use.
+spec fn has_had_its_turn(step: Step) -> Bool {
+  any Site.look(seen) returned answer {
+    seen == step and not (answer is :found(file) and file.is_in_use())
+  }
+}
+
 const no_answer = "the system gave no answer"
 
 pub fn climb(steps: [Step], goal: Goal, tell: fn(Event)) -> Outcome {
@@ -69,6 +76,13 @@ pub fn climb(steps: [Step], goal: Goal, tell: fn(Event)) -> Outcome {
           and assess(other.action, file) is :releases(_) {
         Site.carry_out(other, file) called
       }
+    }
+  }
+
+  // No file suffers a more painful step just because it was in use when a milder one came.
+  claim before Site.carry_out(step, _) {
+    every other in steps {
+      if other.rank < step.rank and other.path == step.path { has_had_its_turn(other) }
     }
   }
 

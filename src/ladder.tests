@@ -1,7 +1,17 @@
 import ./site { Space }
 import ./steps { FileId }
 
-type Kind = plain | protected | linked | held | gone | unreadable | stuck | snapshotted | slow
+type Kind =
+  | plain
+  | protected
+  | linked
+  | held
+  | gone
+  | unreadable
+  | stuck
+  | snapshotted
+  | slow
+  | briefly_held
 
 data FakeFile { rank: Rank, kind: Kind = :plain, blocks: Blocks = 1 }
 type Rank = Int where 0 <= it <= 3
@@ -30,7 +40,7 @@ FakeSite is Site {
       allocated: file.blocks * 4096,
       links: if file.kind is :linked { 2 } else { 1 },
       is_protected: file.kind is :protected,
-      is_held_by_logger: file.kind is :held,
+      is_held_by_logger: file.kind is :held or (file.kind is :briefly_held and @deleted.is_empty()),
     })
   }
 
@@ -38,7 +48,7 @@ FakeSite is Site {
     kind = @files[position(step)].kind
     if kind is :stuck { return :failed("can't delete") }
     if kind is :slow { @late += file.allocated }
-    if kind is :plain { @free += file.allocated }
+    if kind is :plain | :briefly_held { @free += file.allocated }
     @deleted.push(position(step))
     :done("")
   }
@@ -99,16 +109,29 @@ test "after a failure it finishes the rung, and goes higher only if it's told to
   expect run(files, Goal { need: 8192, anyway: true }) == Run { ending: :met, deleted: [1, 2] }
 }
 
+test "a file that has been closed goes before the next rung does" {
+  files = [FakeFile { rank: 0, kind: :briefly_held }, FakeFile { rank: 1 }, FakeFile { rank: 2 }]
+  expect run(files, Goal { need: 8192 }) == Run { ending: :met, deleted: [1, 0] }
+}
+
 test "it takes the shortest run of useful steps that reaches the target" (
   unsorted: List<FakeFile>,
   need: u16,
 ) {
   files = unsorted.sorted_by(file => file.rank)
   var deleted = List<Int>(), gained = 0
-  for at, file in files {
-    if gained < need and file.blocks > 0 and file.kind is :plain | :snapshotted | :slow {
-      deleted.push(at)
-      if file.kind is not :snapshotted { gained += file.blocks * 4096 }
+  for rung in Set.of(files.map(file => file.rank)) {
+    for at, file in files {
+      is_free = file.kind is :plain | :snapshotted | :slow
+        or (file.kind is :briefly_held and not deleted.is_empty())
+      if gained < need
+          and file.rank <= rung
+          and file.blocks > 0
+          and is_free
+          and not deleted.has(at) {
+        deleted.push(at)
+        if file.kind is not :snapshotted { gained += file.blocks * 4096 }
+      }
     }
   }
 

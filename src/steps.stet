@@ -21,6 +21,8 @@ pub data Facts {
   landing: Size? = none,  // for a shortening, where the part that's kept can go without new blocks
 }
 
+pub fn Facts.is_in_use(self) -> Bool { @is_held_by_logger or @is_being_written }
+
 pub type BlockSize = Size where it > 0
 
 // Why a file is left alone.
