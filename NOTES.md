@@ -34,6 +34,8 @@
   pattern with a slash could pass through it.
 - A file with several hard links is left alone even if the plan names all of them.
 - A file that any program is writing to is left alone too, where Linux can tell.
+- A step on a file that's in use is put off, and tried again before each later line begins. Until it
+  has had its turn, no later line touches that file.
 - `protect` ignores the case of ASCII letters, and also covers whatever a protected link leads to. A link that a pattern
   with a slash could pass through protects all of its target. A `relief.plan` is always protected.
 - A process counts as the logger if that's its own name, or any word of its command line without

@@ -35,6 +35,15 @@ spec fn has_had_its_turn(step: Step) -> Bool {
   }
 }
 
+// Whether the step has had its turn, or has been put off because its file was in use.
+spec fn is_considered(step: Step) -> Bool { has_had_its_turn(step) or was_in_use(step.path) }
+
+spec fn was_in_use(path: Str) -> Bool {
+  any Site.look(seen) returned answer {
+    seen.path == path and answer is :found(file) and file.is_in_use()
+  }
+}
+
 const no_answer = "the system gave no answer"
 
 pub fn climb(steps: [Step], goal: Goal, tell: fn(Event)) -> Outcome {
@@ -65,7 +74,7 @@ pub fn climb(steps: [Step], goal: Goal, tell: fn(Event)) -> Outcome {
   // Every milder step has been considered first, and taken if it would release anything.
   claim before Site.carry_out(step, _) {
     every other in steps {
-      if other.rank < step.rank { Site.look(other) called }
+      if other.rank < step.rank { is_considered(other) }
     }
   }
 
@@ -96,13 +105,36 @@ pub fn climb(steps: [Step], goal: Goal, tell: fn(Event)) -> Outcome {
 
   // It doesn't say that nothing is left until it has considered everything.
   claim if succeeds and result.ending is :exhausted {
-    every step in steps { Site.look(step) called }
+    every step in steps { is_considered(step) }
   }
 
   var gauge = Gauge.new(), failed_rank: Int? = none
-  for step in steps {
+  var at = 0, highest_rank = 0
+  var is_over = List.filled(steps.size, false), in_use = Set<Text>()
+  while at < steps.size {
     invariant every Site.carry_out(other, _) returned answer {
       if answer is :failed(_) { failed_rank is some(rank) and rank <= other.rank }
+    }
+
+    invariant every index in 0..steps.size {
+      if is_over[index] { has_had_its_turn(steps[index]) }
+    }
+
+    invariant every index in 0..at { is_over[index] or in_use.has(steps[index].path) }
+    invariant every path in in_use { was_in_use(path) }
+
+    // Each new rung begins with the milder steps that were put off, whose files may now be closed.
+    step = steps[at]
+    if step.rank > highest_rank {
+      highest_rank = step.rank
+      at = 0
+      in_use = Set()
+      continue
+    }
+
+    if is_over[at] or in_use.has(step.path) {
+      at += 1
+      continue
     }
 
     space = Site.space()
@@ -119,8 +151,12 @@ pub fn climb(steps: [Step], goal: Goal, tell: fn(Event)) -> Outcome {
       none
     }
 
-    match try_step(step, halt, tell) {
+    attempt = try_step(step, halt, tell)
+    is_over[at] = attempt is not :put_off
+    at += 1
+    match attempt {
       :skipped => {}
+      :put_off => in_use.add(step.path)
       :done(expected) => tell(:measured(gauge.check(space, expected, goal.need)))
       :failed(message) => {
         failed_rank = min(failed_rank else step.rank, step.rank)
@@ -134,7 +170,7 @@ pub fn climb(steps: [Step], goal: Goal, tell: fn(Event)) -> Outcome {
   Outcome { ending: if available >= goal.need { :met } else { :exhausted }, available }
 }
 
-type Attempt = skipped | done(expected: Size) | failed(Text) | halted(Ending)
+type Attempt = skipped | put_off | done(expected: Size) | failed(Text) | halted(Ending)
 
 // A reason to halt only ends the climb at a step that would sacrifice something.
 fn try_step(step: Step, halt: Ending?, tell: fn(Event)) -> Attempt {
@@ -149,7 +185,7 @@ fn try_step(step: Step, halt: Ending?, tell: fn(Event)) -> Attempt {
     :releases(bytes) => bytes
     :leave(reason) => {
       tell(:left(step, reason, file.allocated))
-      return :skipped
+      return if file.is_in_use() { :put_off } else { :skipped }
     }
   }
 

@@ -602,3 +602,12 @@ test "a log that the logger closes during the run is shortened, and not deleted"
     expect read_file("plant/a.log") == numbered_lines(1500, 2000)
   })
 }
+
+test "a file that stays open is named once, however many lines come after its own" with scenarios {
+  files = [("a.log", 512), ("b.tmp", 512)]
+  with_full_disk("delete *.log\ndelete *.tmp\ndelete *", files, () => {
+    logger_opens("a.log")
+    expect run_command("plant --need 1kB").stdout.count("a.log") == 1
+    expect run_command("plant --need 1kB --anyway").stdout.count("a.log") == 1
+  })
+}

@@ -13,6 +13,7 @@ pub type Report {
   unfinished: Int = 0,         // steps that were begun and failed
   is_line_open: Bool = false,  // a step has been announced, and its result hasn't
   unwritten: Text = "",
+  left_alone: Set<Text> = Set(),  // The ladder may come back to a file, but it's named just once.
 }
 
 pub fn Report.new(is_forecast: Bool) -> Report { Report { is_forecast } }
@@ -56,9 +57,13 @@ pub fn Report.tell(edit self, event: Event) {
       @line("{verb} {size(gain.measured)}{doubt}, now {size(gain.available)}")
     }
     :left(_, :protected | :too_small, _) => {}  // These are as planned, and there may be very many.
+    :left(_, reason, _) if @is_line_open => @line("left alone: {reason.message}")
     :left(step, reason, allocated) => {
-      subject = if @is_line_open { "left alone" } else { "leave {step.path}, {size(allocated)}" }
-      @line("{subject}: {reason.message}")
+      if not @left_alone.has(step.path) {
+        @line("leave {step.path}, {size(allocated)}: {reason.message}")
+      }
+
+      @left_alone.add(step.path)
     }
     :failed(step, message) => {
       if @is_line_open { @unfinished += 1 }
