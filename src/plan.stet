@@ -95,6 +95,16 @@ spec fn Files.is_spelled(self, spelling: Str, ignore_case: Bool) -> Bool {
 const blank = ascii_set(" \t")
 
 fn Plan.add_line(edit self, line: Str) {
+  claim if succeeds {
+    if cut_word(line).0 is "delete" | "move" | "shorten" {
+      @rungs.size == old @rungs.size + 1
+        and identical(@rungs[..old @rungs.size], (old @rungs)[..])
+        and @rungs[old @rungs.size].is_read_from(line)
+    } else {
+      identical(@rungs, old @rungs)
+    }
+  }
+
   if line.is_empty() or line.starts_with("#") { return }
   if line.contains(" #") or line.contains("\t#") { fail Problem.comment }
 
