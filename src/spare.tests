@@ -64,3 +64,12 @@ test "a place that isn't a drive of its own is refused" {
   Fs.files["/proc/self/mountinfo"] = copy "31 25 0:{device} / /usb rw - vfat /dev/sdb rw\n".bytes
   check("usb", device + 1)
 }
+
+test "a file isn't taken for its own copy, where the full disk is mounted at moved" {
+  spare = prepare()
+  io.make_folders("usb/moved")
+  Fs.mount("usb/moved")
+  io.save("usb/moved/a", "a report")
+  expect spare.store(io.open("usb/moved/a"), "a") fails io.Error { reason: :cross_device, .. }
+  expect io.list_names("usb/moved") == ["a"]
+}
