@@ -53,6 +53,15 @@ pub fn Spare.store(self, original: io.File, path: Str) -> Stored {
     last verify.have_same_bytes(original: original) returned true
   }
 
+  // Only a file on another disk counts as a copy, so the original never does.
+  claim before verify.have_same_bytes(_, compared) {
+    any io.File.stat(first) returned source {
+      first.name == original.name and any io.File.stat(second) returned duplicate {
+        second.name == compared.name and duplicate.device != source.device
+      }
+    }
+  }
+
   @make_parents("{moved_folder}/{path}")
   var name = "{moved_folder}/{path}", number = 0
   while @folder.stat(name) is some(taken) {
