@@ -113,7 +113,7 @@ fn if_allowed(change: fn() fails io.Error) {
   change() catch io.Error { reason: :denied | :unsupported, .. } {}
 }
 
-// Returns none if the file called `name` differs from the original.
+// Returns none if the file called `name` differs from the original, or is on the same disk.
 fn Spare.verified(self, original: io.File, name: Str) -> Stored? {
   claim before verify.have_same_bytes(_, compared) {
     io.Folder.sync(path: name) returned _ and any io.Folder.open(_, path) returned opened {
@@ -124,6 +124,8 @@ fn Spare.verified(self, original: io.File, name: Str) -> Stored? {
   @folder.sync(name)
   @folder.sync(name.cut_last('/').0)
   duplicate = @folder.open(name)
+  if duplicate.stat().device == original.stat().device { return none }
+
   was_read_from_drive = verify.evict_from_memory(duplicate)
   if not verify.have_same_bytes(original, duplicate) { return none }
   Stored { name: @folder.name_of(name), was_read_from_drive }
