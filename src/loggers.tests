@@ -90,3 +90,15 @@ test "a new logger is seen at once, and a process that turns into one within a s
   _ = tasks.sleep(1s)
   expect loggers.holdings().files.has(first)
 }
+
+test "a descriptor that's reused while it's looked at is looked at again" {
+  file = start(10, "oxylog")
+  FileInfo.stat.answer_next(:failed(:denied))
+  expect holdings().files.has(file)
+}
+
+test "a descriptor that stays hidden is a failure" {
+  _ = start(10, "oxylog")
+  for _ in 0..100 { FileInfo.stat.answer_next(:failed(:denied)) }
+  expect holdings() fails io.Error { reason: :denied, .. }
+}
