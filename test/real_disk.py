@@ -91,6 +91,25 @@ with open("a-mapped.tmp") as file:
         self.assertEqual([file.exists() for file in files], [True, True, False])
         self.assertNotIn("isn't running", output)
 
+    def test_a_busy_logger_fails_no_step_and_keeps_its_file(self):
+        held = self.add("a.tmp")
+        files = [self.add(f"b/{number}.tmp", b"x") for number in range(1000)]
+        self.start(LOGGER, """
+import mmap, socket, subprocess, threading
+held = open("a.tmp")
+def repeat(work):
+    def forever():
+        while True:
+            work()
+    threading.Thread(target=forever, daemon=True).start()
+repeat(lambda: [open("readings/today.tmp") for _ in range(5)])
+repeat(lambda: (socket.socket(), mmap.mmap(-1, 4096)))
+repeat(lambda: subprocess.run(["sh", "-c", "true", __file__]))
+""")
+        output = self.relieve("delete *.tmp", 1000 * MB, "--anyway", code=1).stdout
+        self.assertEqual([line for line in output.splitlines() if "FAILED" in line], [])
+        self.assertEqual([path for path in [held, *files] if path.exists()], [held])
+
     def test_a_gain_that_never_comes_is_not_counted(self):
         files = [self.add(name) for name in ["a.tmp", "b.tmp", "c.tmp"]]
         self.start("viewer.py", "file = open('a.tmp')")
