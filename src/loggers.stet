@@ -2,7 +2,7 @@
 import file_details
 import io
 import system
-import unix { Process }
+import unix { Metadata, Process }
 import ./steps { FileId }
 
 pub data Holdings {
@@ -86,9 +86,7 @@ fn base_name(path: Str) -> Str {
 
 fn Holdings.add_files_of(edit self, pid: Str) {
   for descriptor in io.list_names("/proc/{pid}/fd") {
-    // Following the link reaches the open file itself, whatever has become of its name.
-    link: Path = "/proc/{pid}/fd/{descriptor}"
-    file = file_details.metadata(link.any_links(), follow: true) else continue
+    file = file_behind("/proc/{pid}/fd/{descriptor}") else continue
     id = FileId { device: file.device, inode: file.inode }
     @files.add(id)
     if file.kind is :file and file.links == 0 { @deleted[id] = file.blocks * 512 }
@@ -96,6 +94,21 @@ fn Holdings.add_files_of(edit self, pid: Str) {
 
   // A file that's mapped into memory keeps its blocks too, even once it has been closed.
   @files.extend(read_process_file(pid, "maps").lines().filter_map(mapped_file))
+}
+
+const most_looks = 20
+
+// Following the link reaches the open file itself, whatever has become of its name. A look is also
+// denied if the descriptor is closed halfway through it, so only a denial that lasts is a failure.
+fn file_behind(descriptor: Path) -> Metadata? {
+  link = descriptor.any_links()
+  for _ in 1..most_looks {
+    return file_details.metadata(link, follow: true) catch io.Error { reason: :denied, .. } {
+      continue
+    }
+  }
+
+  file_details.metadata(link, follow: true)
 }
 
 // Reads a line such as `7f00-7f01 rw-s 00000000 fe:01 1234 /var/oxygen/ring`.

@@ -99,6 +99,6 @@ test "a descriptor that's reused while it's looked at is looked at again" {
 
 test "a descriptor that stays hidden is a failure" {
   _ = start(10, "oxylog")
-  for _ in 0..100 { FileInfo.stat.answer_next(:failed(:denied)) }
+  for _ in 0..most_looks { FileInfo.stat.answer_next(:failed(:denied)) }
   expect holdings() fails io.Error { reason: :denied, .. }
 }
