@@ -102,3 +102,30 @@ test "a descriptor that stays hidden is a failure" {
   for _ in 0..most_looks { FileInfo.stat.answer_next(:failed(:denied)) }
   expect holdings() fails io.Error { reason: :denied, .. }
 }
+
+test "a logger that has rewritten its command line as one string is known" {
+  file = start(10, "perl")
+  io.save("/proc/10/cmdline", "perl /opt/oxylog --port 3\0")
+  expect holdings().files.has(file)
+}
+
+test "a logger can be named by several of the words that ps shows" {
+  file = start(10, "/usr/bin/python3 -u /opt/oxylog.py")
+  _ = start(11, "/usr/bin/python3 backup.py")
+  var loggers = Loggers.new(["python3 oxylog.py"])
+  expect loggers.holdings().files == Set.of([file])
+}
+
+// Linux then shows nothing of the process but its name, except in its other threads' folders.
+fn end_main_thread(pid: Int) {
+  for thread in [pid, pid + 1] { io.make_folders("/proc/{pid}/task/{thread}") }
+  for name in ["cmdline", "fd"] {
+    io.rename("/proc/{pid}/{name}", "/proc/{pid}/task/{pid + 1}/{name}")
+  }
+}
+
+test "a logger whose main thread has ended is known by its other threads" {
+  file = start(10, "oxylog")
+  end_main_thread(10)
+  expect holdings().files.has(file)
+}
