@@ -129,3 +129,15 @@ test "a logger whose main thread has ended is known by its other threads" {
   end_main_thread(10)
   expect holdings().files.has(file)
 }
+
+test "any run of the words that ps shows names the logger, however the process holds them" {
+  shown = ["/usr/bin/python3", "-u", "/opt/oxylog.py", "--port", "3"]
+  file = start(10, "python3")
+  io.save("/proc/10/cmdline", shown.join(each("\0", " ")) + each("\0", "", "\0\0\0"))
+  if each(false, true) { end_main_thread(10) }
+
+  from = each(0..5)
+  name = ["python3", "-u", "oxylog.py", "--port", "3"][from..].first_items(each(1..=3)).join(" ")
+  var loggers = Loggers.new([name])
+  expect loggers.holdings() == Holdings { running: Set.of([name]), files: Set.of([file]) }
+}
