@@ -38,9 +38,9 @@
   has had its turn, no later line touches that file.
 - `protect` ignores the case of ASCII letters, and also covers whatever a protected link leads to. A link that a pattern
   with a slash could pass through protects all of its target. A `relief.plan` is always protected.
-- A process counts as the logger if that's its own name, or any word of its command line without
-  the folders. So `less /var/log/oxylog` counts too, but the `sudo` that started this run doesn't.
-  One that turns into the logger during a run may be missed for up to a second.
+- A process counts as the logger if each word of NAME is its own name, or a word of its command line
+  without the folders. So `less /var/log/oxylog` counts too, but the `sudo` that started this run
+  doesn't. One that turns into the logger during a run may be missed for up to a second.
 - A `protect` line that matches nothing, or a logger that isn't running, gets a note and no more.
   If the logger is running and its files can't be seen, nothing is done.
 - One wrong line refuses the whole plan. A comment needs a line of its own.

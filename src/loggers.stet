@@ -21,7 +21,7 @@ pub type Loggers {
 }
 
 pub fn Loggers.new(take names: List<Text>) -> Loggers {
-  own_command = read_process_file("{Process.pid()}", "cmdline")
+  own_command = read_process_file("/proc/{Process.pid()}", "cmdline")
   Loggers { names, own_command, others: Set(), forget_at: Clock.monotonic() }
 }
 
@@ -36,29 +36,46 @@ pub fn Loggers.holdings(edit self) -> Holdings {
   for pid in io.list_names("/proc") {
     if pid.to_u64() is none or @others.has(pid) { continue }
 
-    programs = program_names(pid, @own_command)
-    found = @names.filter(name => programs.has(name))
+    thread = live_thread(pid)
+    programs = program_names(pid, thread, @own_command)
+    found = @names.filter(name => name.words().all(word => programs.has(word)))
     if found.is_empty() {
       @others.add(pid)
       continue
     }
 
     holdings.running.extend(found)
-    holdings.add_files_of(pid) catch e {
-      if not has_exited(pid) { fail e }
+    holdings.add_files_of(thread) catch e {
+      if not has_exited(thread) { fail e }
     }
   }
 
   holdings
 }
 
-// A process that has exited has no command line, even before its parent has collected it.
-fn has_exited(pid: Str) -> Bool { read_process_file(pid, "cmdline").is_empty() }
+// The folder that shows the process's command line and files. Once its main thread has ended, only
+// another thread's does.
+fn live_thread(pid: Str) -> Path {
+  process: Path = "/proc/{pid}"
+  if not has_exited(process) { return process }
+
+  threads = io.list_names("{process}/task") catch e {
+    if io.exists("{process}/task") { fail e }
+    []
+  }
+
+  live =
+    threads.first_where(thread => not has_exited("{process}/task/{thread}")) else return process
+  "{process}/task/{live}"
+}
+
+// A thread that has exited has no command line, even before its parent has collected it.
+fn has_exited(thread: Path) -> Bool { read_process_file(thread, "cmdline").is_empty() }
 
 // It's empty if the process is gone, which Linux reports in more than one way.
-fn read_process_file(pid: Str, name: Str) -> Text {
-  bytes = io.read("/proc/{pid}/{name}") catch e {
-    if e.reason is not :missing and io.exists("/proc/{pid}/{name}") { fail e }
+fn read_process_file(thread: Path, name: Str) -> Text {
+  bytes = io.read("{thread}/{name}") catch e {
+    if e.reason is not :missing and io.exists("{thread}/{name}") { fail e }
     []
   }
 
@@ -69,31 +86,30 @@ fn read_process_file(pid: Str, name: Str) -> Text {
 // interpreter knows which word is its script, as in `python3 -W ignore oxylog.py` or
 // `deno run oxylog.ts`, and to take a process for the logger does far less harm than to miss the
 // logger.
-fn program_names(pid: Str, own_command: Str) -> List<Text> {
-  command = read_process_file(pid, "cmdline")
+fn program_names(pid: Str, thread: Path, own_command: Str) -> List<Text> {
+  command = read_process_file(thread, "cmdline")
   if command.is_empty() { return [] }
 
   // What started this run, as in `sudo relief /var/oxylog`, isn't named by this run's arguments.
-  words = command.trim_suffix("\0{own_command}").split(0)
-  var names = words.map(word => copy base_name(word))
-  names.push(read_process_file(pid, "comm").trim_suffix("\n"))
-  names
+  shown = command.trim_suffix("\0{own_command}").replace("\0", " ")
+  own_name = read_process_file("/proc/{pid}", "comm")
+  "{shown} {own_name}".words().map(word => copy base_name(word))
 }
 
 fn base_name(path: Str) -> Str {
   if path.find_last('/') is some(slash) { path[slash + 1..] } else { path }
 }
 
-fn Holdings.add_files_of(edit self, pid: Str) {
-  for descriptor in io.list_names("/proc/{pid}/fd") {
-    file = file_behind("/proc/{pid}/fd/{descriptor}") else continue
+fn Holdings.add_files_of(edit self, thread: Path) {
+  for descriptor in io.list_names("{thread}/fd") {
+    file = file_behind("{thread}/fd/{descriptor}") else continue
     id = FileId { device: file.device, inode: file.inode }
     @files.add(id)
     if file.kind is :file and file.links == 0 { @deleted[id] = file.blocks * 512 }
   }
 
   // A file that's mapped into memory keeps its blocks too, even once it has been closed.
-  @files.extend(read_process_file(pid, "maps").lines().filter_map(mapped_file))
+  @files.extend(read_process_file(thread, "maps").lines().filter_map(mapped_file))
 }
 
 const most_looks = 20
