@@ -611,3 +611,20 @@ test "a file that stays open is named once, however many lines come after its ow
     expect run_command("plant --need 1kB --anyway").stdout.count("a.log") == 1
   })
 }
+
+test "with count-reserve, a disk that even root can't write to hasn't enough space" with scenarios {
+  with_full_disk("count-reserve\ndelete *.tmp", [], () => {
+    // This is what a full ext4 disk reports.
+    space = unix.DiskSpace {
+      total: 100 << 30,
+      free: 16 << 20,
+      available: 0,
+      files: 9,
+      files_free: 9,
+    }
+
+    for _ in 0..3 { FileInfo.disk_space.answer_next(:ok(space)) }
+    result = run_command("plant --need 10MB")
+    expect result.exit_code == 1 and result.stdout.starts_with("The disk has 0 B")
+  })
+}
