@@ -5,9 +5,9 @@
   deleted, moved or shortened, so a plan that moves old readings leaves those out of `protect`.
 - **Is the required amount extra space, or the space to end up with?** On a full disk they're the
   same. Here it's the space to end up with, so a second run sacrifices nothing more.
-- **Does space that only root may use count?** Only if the plan says `count-reserve`, and then it
-  includes some 16 MB that ext4 keeps even from root. Otherwise it's the Avail column of `df`. If root
-  has then filled its reserve, that has to be emptied first, and the forecast can't see how much it is.
+- **Does space that only root may use count?** Only if the plan says `count-reserve`, and never the
+  16 MiB or so that ext4 keeps even from root. Otherwise it's the Avail column of `df`. If root has
+  then filled its reserve, that has to be emptied first, and the forecast can't see how much it is.
 - **May a log be shortened while the logger holds it open?** That would release space, but could lose
   the line that's being written. Here it's left alone and named, so stop the logger and run again.
 - **What if the whole ladder can't reach the target?** Here nothing is changed, since a mistyped

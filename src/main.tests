@@ -623,7 +623,7 @@ test "with count-reserve, a disk that even root can't write to hasn't enough spa
       files_free: 9,
     }
 
-    for _ in 0..3 { FileInfo.disk_space.answer_next(:ok(space)) }
+    for _ in 0..2 { FileInfo.disk_space.answer_next(:ok(space)) }
     result = run_command("plant --need 10MB")
     expect result.exit_code == 1 and result.stdout.starts_with("The disk has 0 B")
   })

@@ -1,6 +1,6 @@
 // The full disk as the ladder sees it. It's either the real one or a rehearsal.
 import io
-import unix { FileInfo }
+import unix { DiskSpace, FileInfo }
 import ./steps { Facts, Step }
 
 // `available` is what the logger can write. `free` includes root's reserve, so it shows a
@@ -31,8 +31,14 @@ pub fn measure(place: Path, counts_reserve: Bool = false) -> Space {
 
   if space.total == 0 { fail io.error(place, :unsupported) }
   Space {
-    available: Size.of(if counts_reserve { space.free } else { space.available })
+    available: Size.of(if counts_reserve { available_to_root(space) } else { space.available })
       else fail io.error(place, :too_large),
     free: Size.of(space.free) else fail io.error(place, :too_large),
   }
+}
+
+// Ext4 reports some space as free that even root can't write to. It's 2% of the disk, which is a
+// little larger than `total`, and at most 16 MiB.
+fn available_to_root(space: DiskSpace) -> Int {
+  max(space.available, space.free - min(space.total / 40, 16 << 20))
 }

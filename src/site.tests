@@ -9,7 +9,7 @@ test "root's reserve counts only if the plan says so" {
   counts_reserve = each(false, true)
   FileInfo.disk_space.answer_next(:ok(nearly_full))
   expect measure(".", counts_reserve)
-    == Space { available: if counts_reserve { 30 } else { 0 }, free: 30 }
+    == Space { available: if counts_reserve { 5 } else { 0 }, free: 30 }
 }
 
 test "a disk that doesn't report its space isn't taken to be full" {
