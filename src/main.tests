@@ -628,3 +628,22 @@ test "with count-reserve, a disk that even root can't write to hasn't enough spa
     expect result.exit_code == 1 and result.stdout.starts_with("The disk has 0 B")
   })
 }
+
+test "a log that an earlier run shortened is still the oldest" with scenarios {
+  with_full_disk(
+    "shorten 5000 *.log\ndelete *.log",
+    [("new.log", 5000), ("old.log", 20_000)],
+    () => {
+      for (name, day) in [("old.log", 1), ("new.log", 2)] {
+        modified = system.FileTime.from_seconds(day * 86_400)
+        on_machine(
+          () => file_details.set_metadata(io.open_to_write("plant/{name}"), modified: modified)
+        )
+      }
+
+      expect run_command("plant --need 15kB").exit_code == 0
+      expect run_command("plant --need 20kB").exit_code == 0
+      expect exists("new.log") and not exists("old.log")
+    },
+  )
+}
