@@ -538,6 +538,16 @@ fn expect_files(run: model.Run) {
   expect others.sorted() == ["plant/readings/today.tmp", "plant/relief.plan"]
 }
 
+// The next run goes by the files' ages.
+fn expect_same_ages(scene: Scene) {
+  on_machine(() => {
+    for file in scene.files() {
+      stat = io.Folder.open_to_read("plant").stat(file.path()) else continue
+      expect stat.modified.seconds == file.day * 86_400
+    }
+  })
+}
+
 // Each step that gained something, as its first two words and all that follows `verb`.
 fn gains_in(result: CommandResult, verb: Str) -> List<(Text, Text)> {
   result.stdout.lines().filter_map(line => {
@@ -561,6 +571,7 @@ test "a run on a drawn folder and plan does what the model and its own forecast 
     expect result.exit_code == forecast.exit_code and result.stderr.is_empty()
     expect gains_in(result, "gained") == if outcome.steps.is_empty() { [] } else { foretold }
     expect released() == outcome.free * model.block
+    expect_same_ages(scene)
 
     power_loss()
     expect_files(outcome)
