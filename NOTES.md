@@ -56,6 +56,7 @@
 - A file that doesn't fit on the spare drive is passed over, and that isn't a failure. The forecast
   doesn't know of a copy that an interrupted run left there, so finishing may take `--anyway`.
 - A shortened file starts at a whole line, if that costs at most 4 KiB and half of what's kept.
+  It keeps its time where that's allowed, so a later run still knows its age.
 - A shortening never writes to a hole, such as the one that logrotate's copytruncate leaves, since
   that would take space. The part that's kept goes to the first stretch of data that's long enough,
   and what's before that stays, so the file may still look long. With no such stretch, the file is

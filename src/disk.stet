@@ -183,7 +183,12 @@ fn FullDisk.shorten(edit self, path: Str, file: Facts, keep: Size) -> Text {
     opened == path and not create and FullDisk.confirm(path: path, file: file) returned _
   }
 
-  claim never uses files except [files.read, io.Folder.open_to_write, shorten.keep_end]
+  claim never uses files except [
+    files.read,
+    io.Folder.open_to_write,
+    shorten.keep_end,
+    file_details.set_metadata,
+  ]
 
   @confirm(path, file)
   log = @folder.open_to_write(path, create: false)
@@ -193,6 +198,9 @@ fn FullDisk.shorten(edit self, path: Str, file: Facts, keep: Size) -> Text {
   shorten.keep_end(log, length, keep, place) catch e {
     fail Halfway { message: "{e.unquoted()}, and its older lines may be lost" }
   }
+
+  // A later run goes by the file's age. Only its owner or root may set that, and the step is done.
+  file_details.set_metadata(log, modified: file.modified) catch _ {}
 
   if place == 0 { "" } else { "kept after a hole, at {size(place)}, " }
 }
