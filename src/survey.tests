@@ -187,3 +187,11 @@ test "whatever stops a sound link from being resolved, its reading isn't put at 
   Disk.real_path.answer_next(:failed(reason))
   expect survey_with("protect readings\ndelete *.tmp") fails Unseen { path: "readings/b.csv", .. }
 }
+
+test "a protect line that names a link or another disk isn't said to match nothing" {
+  for name in ["store/a.csv", "disk/b.csv"] { _ = add_file(name) }
+  Fs.mount("plant/disk")
+  file_details.make_symlink("store", "plant/readings")
+  expect survey_with("protect readings\nprotect disk\ndelete *.tmp").warnings
+    == ["passed over disk: it's on another disk"]
+}
