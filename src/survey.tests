@@ -195,3 +195,25 @@ test "a protect line that names a link or another disk isn't said to match nothi
   expect survey_with("protect readings\nprotect disk\ndelete *.tmp").warnings
     == ["passed over disk: it's on another disk"]
 }
+
+test "however the readings are kept, a protect line gets a note only if it's misspelled" {
+  _ = add_file("store/a.csv")
+  io.make_folders("elsewhere")
+  io.save("elsewhere/a.csv", "contents")
+  match each("folder", "disk", "links", "link inside", "link outside") {
+    "link inside" => file_details.make_symlink("store", "plant/readings")
+    "link outside" => file_details.make_symlink("../elsewhere", "plant/readings")
+    "links" => {
+      io.make_folders("plant/readings")
+      file_details.make_symlink("../store/a.csv", "plant/readings/a.csv")
+    }
+    kept => {
+      _ = add_file("readings/a.csv")
+      if kept == "disk" { Fs.mount("plant/readings") }
+    }
+  }
+
+  notes = survey_with("protect readings\nprotect raedings\ndelete *.tmp").warnings
+  expect notes.filter(note => note.starts_with("no file"))
+    == ["no file matches the line: protect raedings"]
+}
