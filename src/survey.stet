@@ -59,7 +59,8 @@ pub fn survey(root: Path, plan: Plan) -> Survey {
 
   var tree = walk(root, plan.protected)
   for rule in plan.protected {
-    if not tree.files.any(file => is_covered_by(rule, file.path)) {
+    if not tree.files.any(file => is_covered_by(rule, file.path))
+        and not tree.links.any(link => is_covered_by(rule, link.path)) {
       tree.warnings.push("no file matches the line: protect {rule.spelling}")
     }
   }
