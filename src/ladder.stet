@@ -103,6 +103,14 @@ pub fn climb(steps: [Step], goal: Goal, tell: fn(Event)) -> Outcome {
       }
   }
 
+  // Nor does a file that couldn't be looked at.
+  claim before Site.carry_out(step, _) {
+    goal.anyway
+      or every Site.look(other) returned answer {
+        if answer is not :found(_) | :gone { step.rank <= other.rank }
+      }
+  }
+
   // It doesn't say that nothing is left until it has considered everything.
   claim if succeeds and result.ending is :exhausted {
     every step in steps { is_considered(step) }
@@ -114,6 +122,10 @@ pub fn climb(steps: [Step], goal: Goal, tell: fn(Event)) -> Outcome {
   while at < steps.size {
     invariant every Site.carry_out(other, _) returned answer {
       if answer is :failed(_) { failed_rank is some(rank) and rank <= other.rank }
+    }
+
+    invariant every Site.look(other) returned answer {
+      if answer is not :found(_) | :gone { failed_rank is some(rank) and rank <= other.rank }
     }
 
     invariant every index in 0..steps.size {
