@@ -1,6 +1,19 @@
 # Notes
 
 ## Open questions
+- **Should a `protect` line that matches nothing stop the run?** Here it gets a note, since the folder
+  may just be empty. But then `protect raedings`, or `protect readings archive` meant as two names,
+  lets the ladder delete readings.
+- **Should a plan in a subfolder count?** Here only the plan of the folder that's named does, so a run
+  on `/var` can delete what `/var/oxygen/relief.plan` protects.
+- **What's the newest part of a log that ends in zeros,** as one does whose logger sets its length in
+  advance? Here it's the last bytes, so a shortening may keep only zeros and lose every line. It could
+  keep what's before them instead, which might cut the last record of a binary file.
+- **Is a block of zeros in a log a hole?** Here it's taken for one, so that a shortening needs no space.
+  A log with many gains little or nothing, and a later `delete` line may then take all of it. Trusting
+  the file's block count would save such a log, but may need free space if the count hides a hole.
+- **Should a disk that has run out of inodes count as full?** Here only bytes are counted, so it says
+  that there's enough space while the logger can't make a file.
 - **May a protected reading be moved?** The spec only says that it's never deleted. Here it's never
   deleted, moved or shortened, so a plan that moves old readings leaves those out of `protect`.
 - **Is the required amount extra space, or the space to end up with?** On a full disk they're the
@@ -8,6 +21,7 @@
 - **Does space that only root may use count?** Only if the plan says `count-reserve`, and never the
   16 MiB or so that ext4 keeps even from root. Otherwise it's the Avail column of `df`. If root has
   then filled its reserve, that has to be emptied first, and the forecast can't see how much it is.
+  So the run goes on, and may sacrifice everything in vain. It could stop and ask for `--anyway`.
 - **May a log be shortened while the logger holds it open?** That would release space, but could lose
   the line that's being written. Here it's left alone and named, so stop the logger and run again.
 - **What if the whole ladder can't reach the target?** Here nothing is changed, since a mistyped
@@ -31,7 +45,8 @@
   link is followed. A folder that can't be read, or is on another disk, is passed over with a note.
 - Links are looked for below the plan's folder, and wherever a protected link leads. An unreadable
   folder stops the run, and another disk is searched for links, only if it's protected or a `protect`
-  pattern with a slash could pass through it.
+  pattern with a slash could pass through it. A link's path counts as unreadable if it's too long to
+  resolve, and a link that reaches a file only through a bind mount of its folder doesn't protect it.
 - A file with several hard links is left alone even if the plan names all of them.
 - A file that any program is writing to is left alone too, where Linux can tell.
 - A step on a file that's in use is put off, and tried again before each later line begins. Until it
@@ -41,13 +56,12 @@
 - A process counts as the logger if each word of NAME is its own name, or a word of its command line
   without the folders. So `less /var/log/oxylog` counts too, but the `sudo` that started this run
   doesn't. One that turns into the logger during a run may be missed for up to a second.
-- A `protect` line that matches nothing, or a logger that isn't running, gets a note and no more.
-  If the logger is running and its files can't be seen, nothing is done.
+- A logger that isn't running gets a note and no more. If it's running and its files can't be seen,
+  nothing is done. A line of the ladder that matches nothing is passed over in silence.
 - One wrong line refuses the whole plan. A comment needs a line of its own.
 - kB, MB and GB are powers of 1,000, and KiB, MiB and GiB are powers of 1,024.
 - In a `shorten` line, the word after a bare number is its unit, unless it's the last word. So before
   a pattern that has a space, write `0B` and not `0`.
-- Only bytes are counted, so it doesn't help a disk that has run out of inodes.
 - A spare folder that's on the full disk, or in memory, is refused.
 - Nothing on the spare drive is replaced. If another file has the name, the copy gets `.1`, `.2` and
   so on. It keeps its time, owner and mode where the drive allows.

@@ -32,9 +32,12 @@ The plan is a file called `relief.plan`, in the folder that it governs, such as 
 | `move PATTERN` | Copies each file to `moved/` on the spare drive, verifies it, and removes the original. |
 | `shorten SIZE PATTERN` | Keeps just the last SIZE of each file that's over twice that long. A hole at its start stays. |
 
-Patterns are the shell's, relative to the folder. `**` matches any number of folders, and a pattern
-with no slash matches that name in every folder. Within a line, the oldest file goes first. Check a
-new plan with `--dry-run`.
+Each line has one pattern, relative to the folder, and any spaces or quotes in it are part of the
+name. `*`, `?`, `[a-z]` and `{a,b}` work as in the shell, but match hidden files too. `**` matches any
+number of folders, and a pattern with no slash matches that name in every folder. Only `protect`
+takes a folder's name for its contents, so elsewhere write `reports/**`. Within a line, the oldest
+file goes first. Check a new plan with `--dry-run`, and read its notes: a misspelled `protect` line
+protects nothing.
 
 ## When the disk is full
 
@@ -50,9 +53,13 @@ new plan with `--dry-run`.
     Files sacrificed: 1 deleted, 1 moved, 1 shortened.
     There is enough space: 25.9 MB.
 
-It changes nothing if the plan can't reach the target. It stops short of a more painful line if a
-milder step has failed, as a move does with no `--spare`. It also stops if several steps in a row
-gain almost nothing. Each time it says why, and `--anyway` overrules it. It's safe to run again.
+It changes nothing if its forecast says that the plan can't reach the target. It stops short of a
+more painful line if a milder step has failed, as a move does with no `--spare`. It also stops if
+several steps in a row gain almost nothing. Each time it says why, and `--anyway` overrules it. It's
+safe to run again.
+
+If root has filled the space that's reserved for it, the forecast is too hopeful, since that space
+is won back first. A run may then use up the whole plan and still fall short.
 
 It exits with 0 if there's enough space, 1 if there isn't, 2 if it couldn't start, and 3 if there's
 enough but the report couldn't be printed. NOTES.md has the finer rules.
@@ -65,19 +72,21 @@ Proved:
 - Every step on the disk is one that the plan asks for, and a dry run takes none. None is on a file
   that a `protect` line names, or in a folder that one names.
 - No step is listed for what a protected link leads to, through any chain of links, and nothing is
-  done if a protected link or folder was found unreadable. Walking the folder, and finding where
-  each link leads, are only tested.
+  done if a protected link or folder was found unreadable. Finding the links, in the folder and
+  wherever the readings are kept, and where each leads, is only tested.
 - Every unprotected file that the walk found is listed on each rung that names it. That the oldest
   goes first is only tested.
 - No step is taken on a file that has just been found to be hard-linked, held by the logger or open
   for writing. Finding those things out, and which processes are the logger, is only tested.
-- Before a step is taken, every milder step on the list has been considered, and tried if it would
-  release anything. Without `--anyway`, no step follows a milder one that was tried and failed. How
-  much a shortening would release, and so whether it's worth trying, is only tested.
+- Before a step is taken, every milder step on the list has been tried if it would release anything,
+  or put off because its file was in use. A file gets no step while a milder one of its own is put
+  off. Without `--anyway`, no step follows a milder one that failed, or whose file couldn't be looked
+  at. Coming back to a step that was put off, and how much a shortening would release, are only tested.
 - The disk is measured anew before each step, and no step is taken once that shows enough space. The
-  climb ends in success exactly when its last measure does.
-- A moved file's original is removed only after a file on the spare drive has been synced and
-  compared with it. If neither changes meanwhile, the comparison passes only for equal bytes.
+  climb ends in success exactly when its last measure does. Which space counts is only tested.
+- A moved file's original is removed only after a file in the spare folder, and on another disk, has
+  been synced and compared with it. If neither changes meanwhile, the comparison passes only for
+  equal bytes.
 - Shortening never writes over the part that it keeps, and cuts the file only after all of that part
   has been copied to its place and synced. That it starts at a whole line is only tested.
 - A deletion only removes its file. A shortening makes no file, never lengthens one, and writes only
@@ -94,8 +103,8 @@ Only tested:
   with a plain model (src/model.tests).
 - With kills, power cuts and disk errors throughout: no moved file or newest line is lost, nothing
   protected, linked or held is changed, and every file that's changed is named.
-- On real files and processes: all three actions, a log with a hole, open and mapped files, a logger
-  behind an interpreter's options, and a gain that never comes. Those disks aren't really full.
+- On real files and processes: all three actions, a log with a hole, open and mapped files, a busy
+  logger, one behind an interpreter's options, and a gain that never comes. Those disks aren't really full.
   slow/large.py, which deletes 100,000 of 400,000 files, moves 2 GiB and shortens 2 GiB, takes one
   to two minutes.
 
