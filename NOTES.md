@@ -4,6 +4,8 @@
 - **Should a `protect` line that matches nothing stop the run?** Here it gets a note, since the folder
   may just be empty. But then `protect raedings`, or `protect readings archive` meant as two names,
   lets the ladder delete readings.
+- **Should a link protect a file that it reaches through a bind mount?** Here links are followed by
+  path, so one to a second mount of the plan's folder doesn't protect the file that it leads to.
 - **Should a plan in a subfolder count?** Here only the plan of the folder that's named does, so a run
   on `/var` can delete what `/var/oxygen/relief.plan` protects.
 - **What's the newest part of a log that ends in zeros,** as one does whose logger sets its length in
@@ -45,8 +47,8 @@
   link is followed. A folder that can't be read, or is on another disk, is passed over with a note.
 - Links are looked for below the plan's folder, and wherever a protected link leads. An unreadable
   folder stops the run, and another disk is searched for links, only if it's protected or a `protect`
-  pattern with a slash could pass through it. A link's path counts as unreadable if it's too long to
-  resolve, and a link that reaches a file only through a bind mount of its folder doesn't protect it.
+  pattern with a slash could pass through it. A link counts as unreadable if its path is too long to
+  resolve, or passes through itself as a folder.
 - A file with several hard links is left alone even if the plan names all of them.
 - A file that any program is writing to is left alone too, where Linux can tell.
 - A step on a file that's in use is put off, and tried again before each later line begins. Until it

@@ -210,12 +210,19 @@ fn Tree.search(edit self, place: Str) {
 fn Tree.add_link(edit self, path: Str) {
   link = @path_to(path)
   real = io.real_path(link) catch e {
-    if is_loop(@absolute(path)) or file_details.metadata(link, follow: true) is none { return }
+    if e.reason is :invalid and is_loop(@absolute(path)) { return }
+    if e.reason is :missing | :not_folder and not leads_to_file(link) { return }
     fail e
   }
 
   holds_folder = @top.starts_with("{real.trim_suffix("/")}/")
   @links.push(Link { path, target: if holds_folder { "" } else { real.trim_prefix(@top) } })
+}
+
+// A link such as /dev/stdout may lead to a pipe, which has no path and can't be looked at.
+fn leads_to_file(link: Path) -> Bool {
+  found = io.stat(link) catch io.Error { reason: :denied | :not_folder, .. } { none }
+  found is some(target) and target.kind is :file | :folder
 }
 
 const most_links_followed = 40  // by Linux

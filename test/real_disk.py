@@ -172,6 +172,13 @@ repeat(lambda: subprocess.run(["sh", "-c", "true", __file__]))
         self.assertIn("can't tell what's protected", result.stderr)
         self.assertTrue(reading.exists())
 
+    def test_a_protected_link_to_no_file_does_not_stop_it(self):
+        for number, target in enumerate(["/dev/stdout", "/dev/null", "nowhere", "today.tmp/x"]):
+            (self.plant / f"readings/{number}").symlink_to(target)
+        file = self.add("a.tmp")
+        self.relieve("delete *.tmp", MB)
+        self.assertFalse(file.exists())
+
     def test_no_room_for_the_report(self):
         file = self.add("a.tmp")
         with open("/dev/full", "w") as full:
