@@ -658,3 +658,23 @@ test "a log that an earlier run shortened is still the oldest" with scenarios {
     },
   )
 }
+
+table Slip   | lines: Str                               | options: Str               | quoted: Str {
+  misspelled | "protect raedings"                       | "--need 1"                 | "raedings"
+  two_names  | "protect readings archive"               | "--need 900000GB --anyway" | "readings archive"
+  in_braces  | `protect {readings,archve}`              | "--need 1 --dry-run"       | `{readings,archve}`
+  second     | "protect READINGS\nprotect alarms/*.cvs" | "--need 900000GB --anyway" | "alarms/*.cvs"
+  both       | "protect raedings\nprotect archve"       | "--need 0"                 | "raedings"
+}
+
+test "a slip in a protect line refuses the plan" with scenarios {
+  files = [("readings/jan.csv", 16), ("archive/2026.csv", 16), ("alarms/jan.csv", 22)]
+  with_full_disk("", files, () => {
+    slip = each(Slip.all)
+    write_file("plant/relief.plan", "logger oxylog\n{slip.lines}\ndelete *.csv\n")
+    result = run_command("plant {slip.options}")
+    expect files.all(((name, _)) => exists(name))
+    expect result.exit_code == 2 and result.stdout.is_empty()
+    expect result.stderr.ends_with("protect {slip.quoted}\n") and result.stderr.lines().size == 1
+  })
+}
