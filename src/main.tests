@@ -556,8 +556,22 @@ fn gains_in(result: CommandResult, verb: Str) -> List<(Text, Text)> {
   })
 }
 
-test "a run on a drawn folder and plan does what the model and its own forecast say" (scene: Scene)
+test "a drawn plan is refused just when a protect line lacks a match" (scene: Scene, is_dry: Bool)
     with scenarios {
+  with_scene(scene, () => {
+    Exec.register("/bin/dd", Script {})
+    result = run_command("{scene.command()}{if is_dry { " --dry-run" } else { "" }}")
+    expect (result.exit_code == 2) == scene.is_refused()
+    if scene.is_refused() {
+      expect result.stdout.is_empty()
+      expect_files(scene.untouched())
+    }
+  })
+}
+
+test "a run on a drawn folder and plan does what the model and its own forecast say" (drawn: Scene)
+    with scenarios {
+  scene = drawn.mended()
   with_scene(scene, () => {
     Exec.register("/bin/dd", Script {})
     forecast = run_command("{scene.command()} --dry-run")
@@ -579,9 +593,10 @@ test "a run on a drawn folder and plan does what the model and its own forecast 
 }
 
 test "whatever fails in a drawn run, what it may not touch is whole, and the rest is named" (
-  scene: Scene,
+  drawn: Scene,
 ) with scenarios {
   set_time_limit(120s)
+  scene = drawn.mended()
   with_scene(scene, () => {
     Exec.register("/bin/dd", Script {})
     result = simulate(() => run_command(scene.command()))

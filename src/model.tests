@@ -66,6 +66,7 @@ table Extra | spelling: Str {
   old       | "OLD"
   in_cache  | "cache/*"
   b_files   | "b.*"
+  either    | `{old,b.*}`
 }
 
 fn Extra.covers(self, file: File) -> Bool {
@@ -73,7 +74,14 @@ fn Extra.covers(self, file: File) -> Bool {
     :old => file.folder is :old_cache
     :in_cache => file.folder is :cache | :old_cache
     :b_files => file.stem is :b
+    :either => Extra.old.covers(file) or Extra.b_files.covers(file)
   }
+}
+
+// A drawn folder is only there if it holds a file.
+fn Extra.has_match(self, files: [File]) -> Bool {
+  alternatives: List<Extra> = if self is :either { [:old, :b_files] } else { [self] }
+  alternatives.all(alternative => files.any(file => alternative.covers(file)))
 }
 
 type Kept = Size where it <= 2
@@ -113,6 +121,13 @@ pub fn Scene.is_untouchable(self, file: File) -> Bool {
   @state(file) is not :plain
     or file.folder is :readings | :capitals
     or (@extra is some(extra) and extra.covers(file))
+}
+
+pub fn Scene.is_refused(self) -> Bool { @extra is some(extra) and not extra.has_match(@files()) }
+
+// The scene without any line that would refuse its plan.
+pub fn Scene.mended(self) -> Scene {
+  if @is_refused() { Scene { ..self, extra: none } } else { self }
 }
 
 // The plan's lines, after those for the logger and for readings.

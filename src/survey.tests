@@ -135,16 +135,15 @@ fn reachable(shortcuts: [Shortcut]) -> Set<Place> {
   files
 }
 
-test "wherever links lead, the steps have just the files that can't be reached from the readings" (
-  route: Route,
-  others: Shortcuts,
-) {
-  // Links that are drawn one by one seldom form a chain.
+// Links that are drawn one by one seldom form a chain.
+fn chain(route: Route) -> List<Shortcut> {
   stops = [Place.readings] + route
-  shortcuts = others + List.filled_by(route.size, at => {
+  List.filled_by(route.size, at => {
     Shortcut { from: stops[at], to: route[at], leads_to_folder: true }
   })
+}
 
+fn lay_out(shortcuts: [Shortcut]) {
   for place in Place.all {
     io.make_folders(system.any_path(place.path))
     io.save(system.any_path("{place.path}/a.tmp"), "contents")
@@ -158,10 +157,39 @@ test "wherever links lead, the steps have just the files that can't be reached f
       system.any_path("{shortcut.from.path}/link-{number}"),
     )
   }
+}
 
+test "wherever links lead, the steps have just the files that can't be reached from the readings" (
+  route: Route,
+  others: Shortcuts,
+) {
+  shortcuts = chain(route) + others
+  lay_out(shortcuts)
   expendable = [Place.cache, Place.spool].filter(place => not reachable(shortcuts).has(place))
   expect paths(survey_with("protect readings\ndelete *.tmp")).sorted()
     == expendable.map(place => "{place.name}/a.tmp")
+}
+
+test "wherever links lead, a protect line is accepted just when its path is there" (
+  route: Route,
+  others: Shortcuts,
+) {
+  lay_out(chain(route) + others)
+  last = route.last() else Place.readings
+  io.make_folders(system.any_path("{last.path}/empty"))
+  file_details.make_symlink("nowhere", system.any_path("{last.path}/dangling"))
+
+  names = List.filled_by(route.size + 1, at => if at == 0 { "readings" } else { "link-{at - 1}" })
+  way = each(names.join("/"), "**/{names[route.size]}")
+  name = each("a.tmp", "*.TMP", "empty", "dangling", "*.tpm", "empty/*", `{a.tmp,b.tmp}`)
+  is_accepted = {
+    _ = survey_with("protect {way}/{name}\ndelete *.tmp")
+    true
+  } catch _ {
+    false
+  }
+
+  expect is_accepted == (name is "a.tmp" | "*.TMP" | "empty" | "dangling")
 }
 
 // Twice this is longer than the longest path that Linux takes.
