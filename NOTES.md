@@ -1,9 +1,6 @@
 # Notes
 
 ## Open questions
-- **Should a `protect` line that matches nothing stop the run?** Here it gets a note, since the folder
-  may just be empty. But then `protect raedings`, or `protect readings archive` meant as two names,
-  lets the ladder delete readings.
 - **Should a link protect a file that it reaches through a bind mount?** Here links are followed by
   path, so one to a second mount of the plan's folder doesn't protect the file that it leads to.
 - **Should a plan in a subfolder count?** Here only the plan of the folder that's named does, so a run
@@ -41,6 +38,7 @@
    compared with it. A shortened file keeps its newest part, even if the power fails.
 6. It works with no free space at all.
 7. Every file that's sacrificed is named.
+8. Nothing is changed under a plan with a `protect` line that matches nothing.
 
 ## Other rules
 - Only regular files on the folder's own disk are touched. Folders and symbolic links stay, and no
@@ -55,6 +53,10 @@
   has had its turn, no later line touches that file.
 - `protect` ignores the case of ASCII letters, and also covers whatever a protected link leads to. A link that a pattern
   with a slash could pass through protects all of its target. A `relief.plan` is always protected.
+- A `protect` line's match may be a link that leads nowhere, or lie beyond a link or on another disk
+  that's searched for links. It can't be in a folder that's unreadable, or beyond a link back up to the
+  plan's folder. A link that several paths reach is followed from just one. `readings/**` has no match
+  while readings is empty.
 - A process counts as the logger if each word of NAME is its own name, or a word of its command line
   without the folders. So `less /var/log/oxylog` counts too, but the `sudo` that started this run
   doesn't. One that turns into the logger during a run may be missed for up to a second.

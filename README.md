@@ -36,8 +36,11 @@ Each line has one pattern, relative to the folder, and any spaces or quotes in i
 name. `*`, `?`, `[a-z]` and `{a,b}` work as in the shell, but match hidden files too. `**` matches any
 number of folders, and a pattern with no slash matches that name in every folder. Only `protect`
 takes a folder's name for its contents, so elsewhere write `reports/**`. Within a line, the oldest
-file goes first. Check a new plan with `--dry-run`, and read its notes: a misspelled `protect` line
-protects nothing.
+file goes first.
+
+A `protect` line that matches no file, link or folder refuses the plan, even with `--anyway`, and each
+alternative between braces needs a match of its own. So name something that's always there, such as
+the readings' folder, which may be empty. Check a new plan with `--dry-run`.
 
 ## When the disk is full
 
@@ -71,6 +74,8 @@ Proved:
   in order. Splitting a line into words and reading a size are only tested.
 - Every step on the disk is one that the plan asks for, and a dry run takes none. None is on a file
   that a `protect` line names, or in a folder that one names.
+- No step is taken until the search for a match has succeeded for each alternative of each `protect`
+  line. The search itself, and the message that refuses the plan, are only tested.
 - No step is listed for what a protected link leads to, through any chain of links, and nothing is
   done if a protected link or folder was found unreadable. Finding the links, in the folder and
   wherever the readings are kept, and where each leads, is only tested.

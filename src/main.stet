@@ -15,7 +15,7 @@ import ./shorten
 import ./site { Site, measure }
 import ./spare { Spare, Unsuitable }
 import ./steps { Facts }
-import ./survey { Survey, Unseen }
+import ./survey { Survey, Unmatched, Unseen }
 
 // Files are changed only by the ladder's steps, and on the full disk only by these two functions.
 claim never uses disk.FullDisk.act except [ladder.climb]
@@ -27,6 +27,11 @@ claim before disk.FullDisk.act(_, step, _) {
   last plan.parse returned ranking
     and survey.is_planned(step, ranking.rungs)
     and every rule in ranking.protected { not protection.is_named_by(rule, step.path) }
+}
+
+// Nothing is changed until a match has been found for each alternative of each `protect` line.
+claim before disk.FullDisk.act(_, _, _) {
+  last plan.parse returned ranking and survey.has_matched(ranking.protected)
 }
 
 // A shortening writes only where its own file was found to have blocks for what it keeps.
@@ -128,6 +133,7 @@ fn relieve(options: Options, edit report: Report) -> u8 {
   folder = if options.dry_run { io.Folder.open_to_read(root) } else { io.Folder.open_to_edit(root) }
   _lock = lock(folder, shared: options.dry_run)
   ranking = read_plan(folder)
+  found = survey.survey(root, ranking)  // It may refuse the plan, so nothing is printed before it.
 
   if options.dry_run {
     report.line("Dry run: this is a forecast, and nothing is changed.")
@@ -137,7 +143,6 @@ fn relieve(options: Options, edit report: Report) -> u8 {
   report.line(
     "The disk has {size(measure(root, counts_reserve).available)}, and needs {size(need)}."
   )
-  found = survey.survey(root, ranking)
   for warning in found.warnings { report.line("Note: {warning}") }
   loggers = check_loggers(ranking.loggers, found.device, edit report)
 
@@ -203,6 +208,8 @@ fn main() -> u8 {
   code = relieve(options, edit report) catch e {
     message = match e {
       Refusal(refusal) => refusal.message
+      Unmatched(slip) =>
+        "{plan.file_name}: nothing matches {slip.alternative} in the line: protect {slip.rule}"
       Unseen(place) => "can't tell what's protected, so try sudo: {place.cause.unquoted()}"
       io.Error(error) => error.unquoted()
     }

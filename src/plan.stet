@@ -144,15 +144,18 @@ fn cut_size(text: Str) -> (Str, Str) {
 // A pattern that could never match is refused, since a `protect` line with one protects nothing.
 fn parse_files(spelling: Str, ignore_case: Bool = false) -> Files {
   if spelling.is_empty() { fail Problem.no_pattern }
-  options = glob.Options { ignore_case }
-  pattern = glob.Pattern.read(spelling, options)
-  alternatives = glob.expand_braces(spelling, options.max_expanded_bytes)
-    else panic("a pattern that was read has few enough alternatives")
-  for alternative in alternatives {
+  files = Files { spelling, pattern: glob.Pattern.read(spelling, glob.Options { ignore_case }) }
+  for alternative in files.alternatives() {
     if alternative.trim_prefix("./").split('/').any(name => name is "" | "." | "..") {
       fail Problem.outside_folder
     }
   }
 
-  Files { spelling, pattern }
+  files
+}
+
+// For `{a,b}/c`, it returns a/c and b/c.
+pub fn Files.alternatives(self) -> List<Text> {
+  glob.expand_braces(@spelling, glob.Options {}.max_expanded_bytes)
+    else panic("a pattern that was read has few enough alternatives")
 }

@@ -74,7 +74,7 @@ fn is_plan(path: Str) -> Bool {
   path == plan.file_name or path.ends_with("/{plan.file_name}")
 }
 
-pub fn is_covered_by(rule: Files, path: Str) -> Bool {
+fn is_covered_by(rule: Files, path: Str) -> Bool {
   claim result == is_named_by(rule, path)
 
   with_parents(path).any(place => rule.pattern.matches(place))

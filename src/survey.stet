@@ -1,12 +1,13 @@
 // Walks the plan's folder once, and lists the steps that the plan allows.
 import file_details
 import file_trees
+import glob
 import io
 import system { FileTime }
 import unix { Metadata }
 import ./ladder { is_mildest_first }
 import ./plan { Files, Plan, Rung }
-import ./protection { Link, Protection, is_covered_by, is_named_by }
+import ./protection { Link, Protection, is_named_by }
 import ./steps { FileId, Step }
 
 pub type Survey {
@@ -26,6 +27,10 @@ pub fn Survey.is_protected(self, path: Str, id: FileId) -> Bool {
 // what it leads to.
 pub data Unseen { path: Text, cause: io.Error }
 
+// The failure for a `protect` line with an alternative that matches nothing. It may be a slip that
+// leaves the readings unprotected.
+pub data Unmatched { rule: Text, alternative: Text }
+
 pub fn survey(root: Path, plan: Plan) -> Survey {
   // Each step is one that the plan asks for, on a file that none of its `protect` lines names.
   claim if succeeds {
@@ -35,6 +40,8 @@ pub fn survey(root: Path, plan: Plan) -> Survey {
         and every rule in plan.protected { not is_named_by(rule, step.path) }
     }
   }
+
+  claim if succeeds { has_matched(plan.protected) }
 
   // What a protected link leads to is protected, and nothing protected was passed over unread.
   claim if succeeds {
@@ -58,16 +65,17 @@ pub fn survey(root: Path, plan: Plan) -> Survey {
   }
 
   var tree = walk(root, plan.protected)
-  for rule in plan.protected {
-    if not tree.files.any(file => is_covered_by(rule, file.path))
-        and not tree.links.any(link => is_covered_by(rule, link.path)) {
-      tree.warnings.push("no file matches the line: protect {rule.spelling}")
-    }
-  }
-
   protection = Protection.new(plan.protected, tree.links)
   for place in tree.unseen {
     if protection.may_lead_to_reading(place.path) { fail place }
+  }
+
+  for rule in plan.protected {
+    for alternative in rule.alternatives() {
+      if not tree.has_match(alternative, protection) {
+        fail Unmatched { rule: rule.spelling, alternative }
+      }
+    }
   }
 
   protected_ids = Set.of(tree.files.filter_map(file => {
@@ -87,6 +95,12 @@ pub spec fn is_planned(step: Step, rungs: [Rung]) -> Bool {
   0 <= step.rank < rungs.size
     and step.action == rungs[step.rank].action
     and rungs[step.rank].files.pattern.matches_path(step.path)
+}
+
+pub spec fn has_matched(rules: [Files]) -> Bool {
+  every rule in rules {
+    every wanted in rule.alternatives() { Tree.has_match(alternative: wanted) returned true }
+  }
 }
 
 // Whether there's a step for the file on each rung that names it.
@@ -126,6 +140,7 @@ data Tree {
   top: Text,  // the folder's real path, with a slash at the end
   device: Int,
   files: List<File> = [],
+  others: List<Text> = [],  // the path of each entry that isn't in `files`, such as a folder
   links: List<Link> = [],
   unseen: List<Unseen> = [],
   warnings: List<Text> = [],
@@ -154,6 +169,7 @@ fn walk(root: Path, protected: [Files]) -> Tree {
 
 fn Tree.visit(edit self, entry: file_trees.WalkEntry, path: Str) -> file_trees.WalkAction {
   found = details_of(entry, path) else return :skip
+  if found.kind is not :file or found.device != @device { @others.push(path) }
   if found.device != @device {
     @warnings.push("passed over {path}: it's on another disk")
     @links.push(Link { path, target: path })  // Like a link, it may lead to readings.
@@ -204,6 +220,47 @@ fn Tree.search(edit self, place: Str) {
 
     :enter
   })
+}
+
+fn Tree.has_match(self, alternative: Str, protection: Protection) -> Bool {
+  // A few spellings, such as !a, are only read between braces, and are taken for slips.
+  options = glob.Options { ignore_case: true }
+  pattern = glob.Pattern.read(alternative, options) catch _ { return false }
+  @others.any(path => pattern.matches(path))
+    or @files.any(file => pattern.matches(file.path))
+    or @has_match_beyond_links(pattern, protection)
+}
+
+// `readings/*.csv` also has a match if readings is a link or another disk, where the walk stopped.
+fn Tree.has_match_beyond_links(self, pattern: glob.Pattern, protection: Protection) -> Bool {
+  var ways = @links.filter(link => {
+    not link.path.starts_with("/") and protection.may_lead_to_reading(link.path)
+  })
+
+  // Links may form a loop, so each leads on from just one of the paths that reach it.
+  var unfollowed = Map.of(@links, link => (link.path, link.target)), is_found = false
+  while not is_found and ways.pop() is some(way) {
+    if way.target.is_empty() or not pattern.may_match_inside(way.path) { continue }
+    if io.stat(@path_to(way.target))?.kind != :folder { continue }
+
+    file_trees.walk_in(io.Folder.open_to_read(@path_to(way.target)), entry => {
+      name = system.decode_file_name(entry.relative_path)
+      path = "{way.path}/{name}"
+      if pattern.matches(path) {
+        is_found = true
+        return :stop
+      }
+
+      if not pattern.may_match_inside(path) { return :skip }
+      if unfollowed.swap_remove("{way.target}/{name}") is some(target) {
+        ways.push(Link { path, target })
+      }
+
+      :enter
+    })
+  }
+
+  is_found
 }
 
 // A link that leads nowhere is left out.

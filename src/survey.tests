@@ -35,18 +35,15 @@ test "links aren't steps, and aren't followed" {
   expect found.steps.is_empty() and found.warnings.is_empty()
 }
 
-test "what it can't search, and a protect line that matches nothing, are warned of" {
+test "what it can't search is warned of" {
   for name in ["locked/a.tmp", "usb/b.tmp", "c.tmp"] { _ = add_file(name) }
   file_details.chmod("plant/locked", 0)
   Fs.mount("plant/usb")
 
-  found = survey_with("protect raedings\ndelete *.tmp")
+  found = survey_with("delete *.tmp")
   expect paths(found) == ["c.tmp"]
-  expect found.warnings == [
-    "passed over locked: access is denied",
-    "passed over usb: it's on another disk",
-    "no file matches the line: protect raedings",
-  ]
+  expect found.warnings
+    == ["passed over locked: access is denied", "passed over usb: it's on another disk"]
 }
 
 test "it fails if it can't read a folder that may hold a link to a reading" {
@@ -224,7 +221,7 @@ test "a protect line that names a link or another disk isn't said to match nothi
     == ["passed over disk: it's on another disk"]
 }
 
-test "however the readings are kept, a protect line gets a note only if it's misspelled" {
+test "however the readings are kept, a protect line is refused only if it's misspelled" {
   _ = add_file("store/a.csv")
   io.make_folders("elsewhere")
   io.save("elsewhere/a.csv", "contents")
@@ -241,7 +238,29 @@ test "however the readings are kept, a protect line gets a note only if it's mis
     }
   }
 
-  notes = survey_with("protect readings\nprotect raedings\ndelete *.tmp").warnings
-  expect notes.filter(note => note.starts_with("no file"))
-    == ["no file matches the line: protect raedings"]
+  rule = each("readings", "readings/*.csv", "readings\nprotect a.csv")
+  expect survey_with("protect {rule}\nprotect raedings\ndelete *.tmp") fails Unmatched {
+    rule: "raedings",
+    ..,
+  }
+}
+
+test "an empty folder is a match, but not for what would be in it" {
+  io.make_folders("plant/readings")
+  expect survey_with("protect readings\ndelete *.tmp").warnings.is_empty()
+  expect survey_with("protect readings/**\ndelete *.tmp") fails Unmatched { .. }
+}
+
+test "each alternative needs a match of its own, and the first without one is named" {
+  for name in ["readings/2025/a.csv", "readings/2026/b.txt"] { _ = add_file(name) }
+  expect survey_with(
+    `protect readings/{2025,2026}/*.{csv,txt}` + "\ndelete *.tmp"
+  ) fails Unmatched { alternative: "readings/2025/*.txt", .. }
+}
+
+test "a link that protects nothing gives a line no match" {
+  _ = add_file("a.tmp")
+  io.make_folders("elsewhere/readings")
+  file_details.make_symlink("../elsewhere", "plant/shortcut")
+  expect survey_with("protect readings\ndelete *.tmp") fails Unmatched { .. }
 }

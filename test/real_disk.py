@@ -179,6 +179,18 @@ repeat(lambda: subprocess.run(["sh", "-c", "true", __file__]))
         self.relieve("delete *.tmp", MB)
         self.assertFalse(file.exists())
 
+    def test_a_protect_line_needs_a_match_which_may_be_beyond_a_link(self):
+        file, store = self.add("a.tmp"), self.spare()
+        (store / "jan.csv").write_text("93.1")
+        (store / "loop").symlink_to(".")
+        (self.plant / "archive").symlink_to(store.resolve())
+        for slip in ["archive/*.cvs", "**/*.cvs", "{readings,archve}"]:
+            result = self.relieve(f"protect {slip}\ndelete *.tmp", MB, "--anyway", code=2)
+            self.assertEqual(result.stdout, "")
+            self.assertIn(f"protect {slip}", result.stderr)
+        self.assertTrue(file.exists())
+        self.relieve("protect archive/*.csv\ndelete *.tmp", MB)
+
     def test_no_room_for_the_report(self):
         file = self.add("a.tmp")
         with open("/dev/full", "w") as full:
