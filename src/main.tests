@@ -693,3 +693,22 @@ test "a slip in a protect line refuses the plan" with scenarios {
     expect result.stderr.ends_with("protect {slip.quoted}\n") and result.stderr.lines().size == 1
   })
 }
+
+test "a folder below that has its own plan is named, and left whole" with scenarios {
+  names = ["old.csv", "oxygen/readings/jan.csv", "oxygen/a.tmp", "b.tmp"]
+  with_full_disk(
+    "protect keep\ndelete *.csv\ndelete *.tmp",
+    names.map(name => (name, 4096)),
+    () => {
+      on_machine(() => io.make_folders("plant/keep"))
+      write_file("plant/oxygen/relief.plan", each("nonsense", "protect readings"))
+      expect run_command("plant --need 8193").exit_code == 1 and names.all(name => exists(name))
+
+      result = run_command("plant --need 8192")
+      expect result.exit_code == 0
+      expect names.filter(name => exists(name)) == ["oxygen/readings/jan.csv", "oxygen/a.tmp"]
+      expect result.stdout.lines().filter(line => line.starts_with("Note"))
+        == ["Note: oxygen has its own relief.plan, so all of it is protected"]
+    },
+  )
+}
