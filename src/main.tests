@@ -511,6 +511,7 @@ fn with_scene(scene: Scene, check: fn()) {
       on_machine(() => arrange(file, scene.state(file), number))
     }
 
+    for path in scene.inner_plans() { write_file(path, model.inner_plan) }
     fill_disk()
     check()
   })
@@ -521,7 +522,7 @@ fn arrange(file: model.File, state: model.State, number: Int) {
   modified = system.FileTime.from_seconds(file.day * 86_400)
   file_details.set_metadata(io.open_to_write(place), modified: modified)
   match state {
-    :plain => {}
+    :plain | :beside_plan => {}
     :held => file_details.make_symlink(place, "/proc/7/fd/{number}")
     :linked => file_details.make_hard_link(place, "./link-{number}")
     :shortcut => file_details.make_symlink(place, "plant/readings/link-{number}")

@@ -2,6 +2,7 @@
 // has its own idea of what each pattern matches. Sizes are in blocks.
 
 pub const block = 4096
+pub const inner_plan = "logger oxylog\ndelete *\n"
 
 // With few names, a drawn file is often named by several lines of a drawn plan.
 table Folder | prefix: Str {
@@ -14,7 +15,13 @@ table Folder | prefix: Str {
 
 type Stem = a | b | c
 type Extension = tmp | log
-pub type State = plain | held | linked | shortcut  // `shortcut`: a link in readings leads to it
+
+pub type State =
+  | plain
+  | held
+  | linked
+  | shortcut     // a link in readings leads to it
+  | beside_plan  // its folder holds a relief.plan, as the top one always does
 
 type Blocks = Size where it <= 6
 type Day = Size where it <= 2
@@ -117,8 +124,21 @@ pub fn Scene.state(self, file: File) -> State {
   @oddities.first_where(((at, _)) => position == at).map(((_, state)) => state) else :plain
 }
 
+// The folders below the top that have a plan of their own.
+fn Scene.planned_folders(self) -> List<Folder> {
+  Folder.all.filter(folder => {
+    folder is not :top
+      and @files().any(file => file.folder == folder and @state(file) is :beside_plan)
+  })
+}
+
+pub fn Scene.inner_plans(self) -> List<Text> {
+  @planned_folders().map(folder => "plant/{folder.prefix}relief.plan")
+}
+
 pub fn Scene.is_untouchable(self, file: File) -> Bool {
-  @state(file) is not :plain
+  @state(file) is :held | :linked | :shortcut
+    or @planned_folders().any(folder => file.path().starts_with(folder.prefix))
     or file.folder is :readings | :capitals
     or (@extra is some(extra) and extra.covers(file))
 }
@@ -154,7 +174,9 @@ pub data Run {
 }
 
 pub fn Scene.untouched(self) -> Run {
-  Run { files: Map.of(@files(), file => ("plant/{file.path()}", file.contents())) }
+  var files = Map.of(@files(), file => ("plant/{file.path()}", file.contents()))
+  for path in @inner_plans() { files[path] = inner_plan }
+  Run { files }
 }
 
 // What a dry run foretells.

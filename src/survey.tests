@@ -118,9 +118,9 @@ data Shortcut { from: Place, to: Place, leads_to_folder: Bool }
 type Shortcuts = List<Shortcut> where it.size <= 4
 type Route = List<Place> where it.size <= 3
 
-// The places whose file someone could open by a path that begins with readings.
-fn reachable(shortcuts: [Shortcut]) -> Set<Place> {
-  var folders = Set.of([Place.readings]), files = Set.of([Place.readings])
+// The places whose file someone could open by a path that begins with one of `starts`.
+fn reachable(shortcuts: [Shortcut], starts: [Place] = [:readings]) -> Set<Place> {
+  var folders = Set.of(starts), files = Set.of(starts)
   for _ in Place.all {
     for shortcut in shortcuts {
       if not folders.has(shortcut.from) { continue }
@@ -164,6 +164,24 @@ test "wherever links lead, the steps have just the files that can't be reached f
   lay_out(shortcuts)
   expendable = [Place.cache, Place.spool].filter(place => not reachable(shortcuts).has(place))
   expect paths(survey_with("protect readings\ndelete *.tmp")).sorted()
+    == expendable.map(place => "{place.name}/a.tmp")
+}
+
+test "wherever links lead, a folder with its own plan keeps all that can be reached from it" (
+  shortcuts: Shortcuts,
+) {
+  lay_out(shortcuts)
+  (start, folder) = each((Place.spool, "spool"), (Place.mounted, "disk"))
+  inner_plan = system.any_path("plant/{folder}/relief.plan")
+  if each(true, false) {
+    io.save(inner_plan, "")
+  } else {
+    file_details.make_symlink("nowhere", inner_plan)
+  }
+
+  kept = reachable(shortcuts, [start])
+  expendable = [Place.cache, Place.readings, Place.spool].filter(place => not kept.has(place))
+  expect paths(survey_with("delete *.tmp")).sorted()
     == expendable.map(place => "{place.name}/a.tmp")
 }
 
