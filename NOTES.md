@@ -3,8 +3,6 @@
 ## Open questions
 - **Should a link protect a file that it reaches through a bind mount?** Here links are followed by
   path, so one to a second mount of the plan's folder doesn't protect the file that it leads to.
-- **Should a plan in a subfolder count?** Here only the plan of the folder that's named does, so a run
-  on `/var` can delete what `/var/oxygen/relief.plan` protects.
 - **What's the newest part of a log that ends in zeros,** as one does whose logger sets its length in
   advance? Here it's the last bytes, so a shortening may keep only zeros and lose every line. It could
   keep what's before them instead, which might cut the last record of a binary file.
@@ -38,7 +36,8 @@
    compared with it. A shortened file keeps its newest part, even if the power fails.
 6. It works with no free space at all.
 7. Every file that's sacrificed is named.
-8. Nothing is changed under a plan with a `protect` line that matches nothing.
+8. Nothing is changed under a plan with a `protect` line that matches nothing, or inside a folder below
+   that has its own plan.
 
 ## Other rules
 - Only regular files on the folder's own disk are touched. Folders and symbolic links stay, and no
@@ -57,6 +56,8 @@
   that's searched for links. It can't be in a folder that's unreadable, or beyond a link back up to the
   plan's folder. A link that several paths reach is followed from just one. `readings/**` has no match
   while readings is empty.
+- A folder's own plan may be a file or a link, but not a folder. It protects just that folder, and what
+  the links in it lead to. A plan isn't looked for beyond a link, or below the top of another disk.
 - A process counts as the logger if each word of NAME is its own name, or a word of its command line
   without the folders. So `less /var/log/oxylog` counts too, but the `sudo` that started this run
   doesn't. One that turns into the logger during a run may be missed for up to a second.

@@ -42,6 +42,9 @@ A `protect` line that matches no file, link or folder refuses the plan, even wit
 alternative between braces needs a match of its own. So name something that's always there, such as
 the readings' folder, which may be empty. Check a new plan with `--dry-run`.
 
+A folder below that has its own `relief.plan` is protected whole, whatever that plan says, and a note
+names it. Plans above the run's folder aren't read, so what they protect isn't safe from this one.
+
 ## When the disk is full
 
     sudo relief /var/oxygen --need 20MB --spare /media/usb
@@ -76,6 +79,8 @@ Proved:
   that a `protect` line names, or in a folder that one names.
 - No step is taken until the search for a match has succeeded for each alternative of each `protect`
   line. The search itself, and the message that refuses the plan, are only tested.
+- No step is listed inside a folder that was found to have its own plan. Finding those folders is
+  only tested.
 - No step is listed for what a protected link leads to, through any chain of links, and nothing is
   done if a protected link or folder was found unreadable. Finding the links, in the folder and
   wherever the readings are kept, and where each leads, is only tested.

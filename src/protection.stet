@@ -5,7 +5,11 @@ import ./plan { Files }
 // A symbolic link, and the place that it leads to. "" is the whole folder.
 pub data Link { path: Text, target: Text }
 
-pub type Protection { pub readonly rules: List<Files>, pub readonly link_targets: Set<Text> }
+pub type Protection {
+  pub readonly rules: List<Files>,
+  pub readonly planned_folders: Set<Text>,  // the folders below that have a plan of their own
+  pub readonly link_targets: Set<Text>,
+}
 
 // Whether `path[..end]` is the path itself, or one of the folders that it's in.
 spec fn ends_a_name(path: [u8], end: Int) -> Bool {
@@ -26,8 +30,13 @@ pub spec fn is_within(place: [u8], path: [u8]) -> Bool {
 
 // A reading that's reached through a link is lost when the link's target is, so that's protected
 // too. The target may hold links of its own, hence the repeated passes.
-pub fn Protection.new(take rules: List<Files>, links: [Link]) -> Protection {
+pub fn Protection.new(
+  take rules: List<Files>,
+  take planned_folders: Set<Text>,
+  links: [Link],
+) -> Protection {
   claim identical(result.rules, old rules)
+  claim identical(result.planned_folders, old planned_folders)
 
   // No link is left that may lead to a reading, however long the chain, and no other counts.
   claim every link in links {
@@ -36,7 +45,7 @@ pub fn Protection.new(take rules: List<Files>, links: [Link]) -> Protection {
 
   claim result.has_only_targets_of(links)
 
-  var protection = Protection { rules, link_targets: Set() }
+  var protection = Protection { rules, planned_folders, link_targets: Set() }
   loop {
     found = links.filter(link => {
       not protection.link_targets.has(link.target) and protection.may_lead_to_reading(link.path)
@@ -61,13 +70,20 @@ spec fn Protection.has_only_targets_of(self, links: [Link]) -> Bool {
 pub fn Protection.covers(self, path: Str) -> Bool {
   claim result
     == (is_plan(path)
+      or (any folder in @planned_folders { is_within(folder, path) })
       or (any target in @link_targets { is_within(target, path) })
       or any rule in @rules { is_named_by(rule, path) })
 
   is_plan(path)
-    or @link_targets.has("")
-    or with_parents(path).any(place => @link_targets.has(place))
+    or is_within_any(@planned_folders, path)
+    or is_within_any(@link_targets, path)
     or @rules.any(rule => is_covered_by(rule, path))
+}
+
+fn is_within_any(places: Set<Text>, path: Str) -> Bool {
+  claim result == any place in places { is_within(place, path) }
+
+  not places.is_empty() and (places.has("") or with_parents(path).any(place => places.has(place)))
 }
 
 fn is_plan(path: Str) -> Bool {

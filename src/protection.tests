@@ -1,5 +1,5 @@
 fn protecting(pattern: Str, links: [Link] = []) -> Protection {
-  Protection.new(plan.parse("logger oxylog\ndelete *\nprotect {pattern}").protected, links)
+  Protection.new(plan.parse("logger oxylog\ndelete *\nprotect {pattern}").protected, Set(), links)
 }
 
 test "a protected folder covers everything in it, in any case" {

@@ -6,8 +6,8 @@ import io
 import system { FileTime }
 import unix { Metadata }
 import ./ladder { is_mildest_first }
-import ./plan { Files, Plan, Rung }
-import ./protection { Link, Protection, is_named_by }
+import ./plan { Files, Plan, Rung, file_name }
+import ./protection { Link, Protection, is_named_by, is_within }
 import ./steps { FileId, Step }
 
 pub type Survey {
@@ -43,6 +43,15 @@ pub fn survey(root: Path, plan: Plan) -> Survey {
 
   claim if succeeds { has_matched(plan.protected) }
 
+  // A folder that was found to have its own plan is protected whole.
+  claim if succeeds {
+    last walk returned tree
+      and identical(result.protection.planned_folders, tree.planned_folders)
+      and every step in result.steps {
+        every folder in tree.planned_folders { not is_within(folder, step.path) }
+      }
+  }
+
   // What a protected link leads to is protected, and nothing protected was passed over unread.
   claim if succeeds {
     identical(result.protection.rules, plan.protected)
@@ -65,7 +74,7 @@ pub fn survey(root: Path, plan: Plan) -> Survey {
   }
 
   var tree = walk(root, plan.protected)
-  protection = Protection.new(plan.protected, tree.links)
+  protection = Protection.new(plan.protected, tree.planned_folders, tree.links)
   for place in tree.unseen {
     if protection.may_lead_to_reading(place.path) { fail place }
   }
@@ -141,6 +150,7 @@ data Tree {
   device: Int,
   files: List<File> = [],
   others: List<Text> = [],  // the path of each entry that isn't in `files`, such as a folder
+  planned_folders: Set<Text> = Set(),
   links: List<Link> = [],
   unseen: List<Unseen> = [],
   warnings: List<Text> = [],
@@ -159,20 +169,23 @@ fn walk(root: Path, protected: [Files]) -> Tree {
     tree.visit(entry, path) catch cause {
       tree.warnings.push("passed over {cause.unquoted()}")
       tree.unseen.push(Unseen { path, cause })
+      tree.look_for_plan(path)
       :skip
     }
   })
 
-  tree.follow_links(Protection.new(protected, tree.links).link_targets.keys())
+  tree.follow_links(Protection.new(protected, tree.planned_folders, tree.links).link_targets.keys())
   tree
 }
 
 fn Tree.visit(edit self, entry: file_trees.WalkEntry, path: Str) -> file_trees.WalkAction {
   found = details_of(entry, path) else return :skip
+  @note_if_plan(path, found)
   if found.kind is not :file or found.device != @device { @others.push(path) }
   if found.device != @device {
     @warnings.push("passed over {path}: it's on another disk")
     @links.push(Link { path, target: path })  // Like a link, it may lead to readings.
+    @look_for_plan(path)
     return :skip
   }
 
@@ -183,6 +196,22 @@ fn Tree.visit(edit self, entry: file_trees.WalkEntry, path: Str) -> file_trees.W
 
   if found.kind is :link { @add_link(path) }
   :enter
+}
+
+// The plan isn't read, so even one that's wrong, or a link that leads nowhere, protects its folder.
+fn Tree.note_if_plan(edit self, path: Str, found: Metadata) {
+  (folder, some(name)) = path.cut_last('/') else return
+  if name == file_name and found.kind is not :folder and @planned_folders.add(folder) {
+    @warnings.push("{folder} has its own {file_name}, so all of it is protected")
+  }
+}
+
+// For a folder that the walk passes over. Its files are safe anyway, but its links may lead to
+// others.
+fn Tree.look_for_plan(edit self, folder: Str) {
+  path = "{folder}/{file_name}"
+  found = file_details.metadata(@path_to(path), follow: false) catch _ { return }
+  if found is some(details) { @note_if_plan(path, details) }
 }
 
 // Returns none for an entry that's gone, or that the walk is leaving.

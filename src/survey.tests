@@ -282,3 +282,21 @@ test "a link that protects nothing gives a line no match" {
   file_details.make_symlink("../elsewhere", "plant/shortcut")
   expect survey_with("protect readings\ndelete *.tmp") fails Unmatched { .. }
 }
+
+test "each folder with its own plan gets one note, and its name is no pattern" {
+  for folder in ["[ab]", "[ab]/inner", "c/d"] { _ = add_file("{folder}/relief.plan") }
+  for folder in ["[ab]", "[ab]/inner", "[ab]x", "a", "c", "c/d", "d", "e/relief.plan"] {
+    _ = add_file("{folder}/a.tmp")
+  }
+
+  found = survey_with("delete *.tmp")
+  expect paths(found) == ["[ab]x", "a", "c", "d", "e/relief.plan"].map(folder => "{folder}/a.tmp")
+  expect found.warnings.map(note => copy note.cut(' ').0) == ["[ab]/inner", "[ab]", "c/d"]
+}
+
+test "it fails if it can't read all of a folder that has its own plan" {
+  for name in ["oxygen/relief.plan", "oxygen/readings/a.csv", "b.tmp"] { _ = add_file(name) }
+  (locked, mode) = each(("oxygen/readings", 0), ("oxygen", 0o100))
+  file_details.chmod(system.any_path("plant/{locked}"), mode)
+  expect survey_with("delete *.tmp") fails Unseen { path: locked, .. }
+}
