@@ -713,3 +713,19 @@ test "a folder below that has its own plan is named, and left whole" with scenar
     },
   )
 }
+
+fn zeros(bytes: Size) -> Text { "\0".repeat(bytes) }
+
+test "a log that ends in zeros is named, and keeps its lines" with scenarios {
+  with_full_disk("shorten 8192 *.log", [], () => {
+    lines = List.filled_by(2560, at => "{at.zero_pad(15)}\n").join("")
+    write_file("plant/a.log", lines + zeros(8192))
+    write_file("plant/b.log", lines + zeros(4096))
+    result = run_command("plant --need 4096")
+    expect read_file("plant/a.log")?.size == 49_152
+    expect result.exit_code == 0
+      and result.stdout.contains("leave a.log, 49.2 kB: it ends in zeros")
+    expect read_file("plant/a.log") == lines + zeros(8192)
+    expect read_file("plant/b.log") == lines.last_bytes(4096) + zeros(4096)
+  })
+}
