@@ -507,7 +507,7 @@ test "a run that's killed has named its file on standard error, if its output wa
 fn with_scene(scene: Scene, check: fn()) {
   with_two_drives(scene.plan(), [], spare_size: (scene.spare else 0) * model.block, () => {
     for number, file in scene.files() {
-      add_holed_file(file.path(), file.hole(), file.lines())
+      add_holed_file(file.path(), file.hole(), file.written())
       on_machine(() => arrange(file, scene.state(file), number))
     }
 
@@ -727,5 +727,32 @@ test "a log that ends in zeros is named, and keeps its lines" with scenarios {
       and result.stdout.contains("leave a.log, 49.2 kB: it ends in zeros")
     expect read_file("plant/a.log") == lines + zeros(8192)
     expect read_file("plant/b.log") == lines.last_bytes(4096) + zeros(4096)
+  })
+}
+
+// With these, the zeros often begin within a line or two of a cut.
+type Cut = Int where 0 <= it <= 3
+type Nudge = Int where -25 <= it <= 5
+
+test "wherever a log's zeros begin, no shortening keeps only those, and the forecast knows" (
+  cut: Cut,
+  nudge: Nudge,
+) with scenarios {
+  with_full_disk("shorten 20000 *.log\nshorten 8000 *.log\nshorten 1000 *.log", [], () => {
+    tail = zeros(max([0, 1000, 8000, 20_000][cut] + nudge, 0))
+    log = numbered_lines(0, 5000) + tail
+    write_file("plant/a.log", log)
+    forecast = run_command("plant --need 1GB --anyway --dry-run")
+    result = run_command("plant --need 1GB --anyway")
+
+    kept = read_file("plant/a.log") else panic("it's never deleted")
+    expect log.ends_with(kept) and kept.size > tail.size
+
+    // A cut is made if it leaves a whole line, which has 10 bytes.
+    cuts = [20_000, 8000, 1000].count(keep => tail.size + 10 <= keep)
+    for (report, verb) in [(forecast, "would gain"), (result, "gained")] {
+      expect gains_in(report, verb).size == cuts
+      expect report.stdout.count("it ends in zeros") == Int(cuts < 3)
+    }
   })
 }

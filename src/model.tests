@@ -25,6 +25,7 @@ pub type State =
 
 type Blocks = Size where it <= 6
 type Day = Size where it <= 2
+type Zeros = Size where it <= 2
 
 pub data File {
   folder: Folder,
@@ -33,6 +34,7 @@ pub data File {
   day: Day,
   blocks: Blocks,
   has_hole: Bool,
+  zeros: Zeros,  // written after its lines
 }
 
 pub fn File.path(self) -> Text { "{@folder.prefix}{@stem.name}.{@extension.name}" }
@@ -42,11 +44,12 @@ pub fn File.hole(self) -> Size {
 }
 
 // What follows the hole. No two lines in the folder are alike, and none spans two blocks.
-pub fn File.lines(self) -> Text {
+pub fn File.written(self) -> Text {
   List.filled_by(@blocks * block / 512, line => "{@path()} {line}".pad_end(511) + "\n").join("")
+    + "\0".repeat(@zeros * block)
 }
 
-pub fn File.contents(self) -> Text { "\0".repeat(@hole()) + @lines() }
+pub fn File.contents(self) -> Text { "\0".repeat(@hole()) + @written() }
 
 table Pattern | spelling: Str {
   everything  | "*"
@@ -190,7 +193,7 @@ pub fn Scene.forecast(self) -> Run {
 
       path = "plant/{file.path()}"
       contents = copy run.files.get(path) else continue
-      hole = contents.count("\0")
+      hole = if contents.is_empty() { 0 } else { file.hole() }
       var gain = (contents.size - hole) / block
       if gain == 0 { continue }
 
@@ -204,7 +207,7 @@ pub fn Scene.forecast(self) -> Run {
           run.files["usb/moved/{file.path()}"] = contents
         }
         :shorten(keep) => {
-          if gain <= 2 * keep { continue }
+          if gain <= 2 * keep or 0 < keep <= file.zeros { continue }
           gain -= keep
           run.files[path] = if keep == 0 {
             ""
