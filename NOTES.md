@@ -3,9 +3,6 @@
 ## Open questions
 - **Should a link protect a file that it reaches through a bind mount?** Here links are followed by
   path, so one to a second mount of the plan's folder doesn't protect the file that it leads to.
-- **What's the newest part of a log that ends in zeros,** as one does whose logger sets its length in
-  advance? Here it's the last bytes, so a shortening may keep only zeros and lose every line. It could
-  keep what's before them instead, which might cut the last record of a binary file.
 - **Is a block of zeros in a log a hole?** Here it's taken for one, so that a shortening needs no space.
   A log with many gains little or nothing, and a later `delete` line may then take all of it. Trusting
   the file's block count would save such a log, but may need free space if the count hides a hole.
@@ -38,6 +35,7 @@
 7. Every file that's sacrificed is named.
 8. Nothing is changed under a plan with a `protect` line that matches nothing, or inside a folder below
    that has its own plan.
+9. A shortening to more than 0 never keeps only zeros.
 
 ## Other rules
 - Only regular files on the folder's own disk are touched. Folders and symbolic links stay, and no
@@ -76,6 +74,8 @@
   doesn't know of a copy that an interrupted run left there, so finishing may take `--anyway`.
 - A shortened file starts at a whole line, if that costs at most 4 KiB and half of what's kept.
   It keeps its time where that's allowed, so a later run still knows its age.
+- A file also "ends in zeros" if they're all that would follow the partial line that's dropped. One
+  that's too small for a shortening to release anything is passed over in silence, however it ends.
 - A shortening never writes to a hole, such as the one that logrotate's copytruncate leaves, since
   that would take space. The part that's kept goes to the first stretch of data that's long enough,
   and what's before that stays, so the file may still look long. With no such stretch, the file is

@@ -38,6 +38,10 @@ number of folders, and a pattern with no slash matches that name in every folder
 takes a folder's name for its contents, so elsewhere write `reports/**`. Within a line, the oldest
 file goes first.
 
+If SIZE is above 0 and only zeros would be kept, as in a log whose logger sets its length in advance,
+`shorten` names the file and leaves it alone. It counts for no space, and a later line may still take
+all of it. Zeros at the end otherwise count toward SIZE.
+
 A `protect` line that matches no file, link or folder refuses the plan, even with `--anyway`, and each
 alternative between braces needs a match of its own. So name something that's always there, such as
 the readings' folder, which may be empty. Check a new plan with `--dry-run`.
@@ -99,6 +103,8 @@ Proved:
   equal bytes.
 - Shortening never writes over the part that it keeps, and cuts the file only after all of that part
   has been copied to its place and synced. That it starts at a whole line is only tested.
+- A shortening to more than 0 begins only after the part to keep was read, and found to hold a byte
+  that isn't zero. That it's the same part of the same file that's then kept is only tested.
 - A deletion only removes its file. A shortening makes no file, never lengthens one, and writes only
   to blocks in which it has read data, so it fills no hole if nothing changes the file meanwhile. The
   one exception is a file whose block count shows no hole, where that count may be trusted. That a

@@ -58,7 +58,14 @@ fn FullDisk.facts_for(edit self, step: Step) -> Facts? {
   file = try @facts(step.path)
   :shorten(keep) = step.action else return file
   if assess(step.action, file) != :leave(:holes) { return file }
-  Facts { ..file, landing: landing.find(@folder.open(step.path), file, keep) }
+
+  log = @folder.open(step.path)
+  length = Size.of(file.size) else fail log.error(:too_large)
+  if shorten.would_keep_only_zeros(log, length, keep) {
+    return Facts { ..file, ends_in_zeros: true }
+  }
+
+  Facts { ..file, landing: landing.find(log, file, keep) }
 }
 
 fn FullDisk.facts(edit self, path: Str) -> Facts? {

@@ -43,6 +43,13 @@ claim before shorten.keep_end(_, _, keep, place) {
     and confirmed == Facts { ..file, landing: place }
 }
 
+// Nor is a file shortened unless what it would keep was found to be more than zeros.
+claim before shorten.keep_end(_, size, keep, _) {
+  last shorten.would_keep_only_zeros(_, length, wanted) returned false
+    and length == size
+    and wanted == keep
+}
+
 // Each step is announced just before it's taken, so even a run that's killed has named it.
 claim before disk.FullDisk.act(_, step, _) {
   last Report.announce(_, named, _) returned _ and named == step

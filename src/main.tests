@@ -756,3 +756,38 @@ test "wherever a log's zeros begin, no shortening keeps only those, and the fore
     }
   })
 }
+
+test "a log that ends in zeros counts for nothing, and a later line may still take it"
+    with scenarios {
+  with_full_disk("shorten 100kB *.log", [], () => {
+    write_file("plant/a.log", numbered_lines(0, 9999).repeat(10) + zeros(1_000_000))
+    result = run_command("plant --need 1")
+    expect result.exit_code == 1 and result.stdout.contains("it ends in zeros\nNOTHING WAS CHANGED")
+
+    write_file(
+      "plant/relief.plan",
+      "logger oxylog\nshorten 100kB *.log\n{each("delete", "shorten 0")} *.log",
+    )
+    expect run_command("plant --need 1").exit_code == 0
+    expect (read_file("plant/a.log") else "").is_empty()
+  })
+}
+
+test "a log that was in use is named again if it turns out to end in zeros" with scenarios {
+  rungs = "shorten 5000 *.log\nmove *.pdf\ndelete *.tmp"
+  with_two_drives(rungs, [("b.pdf", 512), ("c.tmp", 512)], spare_size: 12_000, () => {
+    Exec.register("/bin/dd", Script { steps: [:sleep(10s)] })
+    write_file("plant/a.log", numbered_lines(0, 2000) + zeros(5000))
+    fill_disk()
+    logger_opens("a.log")
+    process = start_command("plant --need 1kB --spare usb")
+    _ = tasks.sleep(5s)
+    on_machine(() => io.remove("/proc/7/fd/3"))
+
+    expect process.wait_for_exit(1m) == 0
+    expect process.stdout().lines().filter(line => line.starts_with("leave")) == [
+      "leave a.log, 25.1 kB: the logger holds it open",
+      "leave a.log, 25.1 kB: it ends in zeros",
+    ]
+  })
+}

@@ -20,7 +20,13 @@ pub Rehearsal is Site {
 
   fn look(self, step: Step) -> Site.look {
     rehearsed = @changed.get(step.path) else return Site.look(step)
-    if rehearsed is some(file) { :found(file) } else { :gone }
+    file = rehearsed else return :gone
+    if step.action is not :shorten(_) { return :found(file) }
+
+    // A file that's been shortened still ends as the real one does.
+    answer = Site.look(step)
+    :found(real) = answer else return answer
+    :found(Facts { ..file, ends_in_zeros: real.ends_in_zeros })
   }
 
   fn carry_out(edit self, step: Step, file: Facts) -> Site.carry_out {

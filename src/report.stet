@@ -13,7 +13,10 @@ pub type Report {
   unfinished: Int = 0,         // steps that were begun and failed
   is_line_open: Bool = false,  // a step has been announced, and its result hasn't
   unwritten: Text = "",
-  left_alone: Set<Text> = Set(),  // The ladder may come back to a file, but it's named just once.
+
+  // The ladder may come back to a file, but it's named just once for ending in zeros, and once for
+  // any other reason.
+  left_alone: Set<(Text, Bool)> = Set(),
 }
 
 pub fn Report.new(is_forecast: Bool) -> Report { Report { is_forecast } }
@@ -59,11 +62,9 @@ pub fn Report.tell(edit self, event: Event) {
     :left(_, :protected | :too_small, _) => {}  // These are as planned, and there may be very many.
     :left(_, reason, _) if @is_line_open => @line("left alone: {reason.message}")
     :left(step, reason, allocated) => {
-      if not @left_alone.has(step.path) {
+      if @left_alone.add((step.path, reason is :zeros)) {
         @line("leave {step.path}, {size(allocated)}: {reason.message}")
       }
-
-      @left_alone.add(step.path)
     }
     :failed(step, message) => {
       if @is_line_open { @unfinished += 1 }

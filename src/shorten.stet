@@ -54,6 +54,29 @@ pub fn keep_end(file: io.File, size: Size, keep: Size, landing: Size = 0) {
   file.sync()
 }
 
+// Whether `keep_end` would keep something, and all of it zeros. A log ends that way if its logger
+// sets its length in advance.
+pub fn would_keep_only_zeros(file: io.File, size: Size, keep: Size) -> Bool {
+  require keep < size
+  claim never uses files except [files.read]
+  claim if succeeds and keep == 0 { not result }
+  claim every contents: List<u8> {
+    if succeeds and keep > 0 and io.holds(file.name, contents) {
+      last first_kept_byte returned start
+        and result == every at in start..size { contents.get(at) == 0 }
+    }
+  }
+
+  if keep == 0 { return false }
+  start = first_kept_byte(file, size, keep)
+  for from in start..size by chunk_size {
+    chunk = file.read_exact(from, min(chunk_size, size - from)) else fail file.error(:changed)
+    if chunk.any(byte => byte != 0) { return false }
+  }
+
+  true
+}
+
 fn first_kept_byte(file: io.File, size: Size, keep: Size) -> Int {
   require keep < size
   claim if succeeds {

@@ -19,6 +19,7 @@ pub data Facts {
   is_held_by_logger: Bool = false,
   is_being_written: Bool = false,  // by any program, as far as the system can tell
   landing: Size? = none,  // for a shortening, where the part that's kept can go without new blocks
+  ends_in_zeros: Bool = false,  // for a shortening, whether zeros are all that it would keep
 }
 
 pub fn Facts.is_in_use(self) -> Bool { @is_held_by_logger or @is_being_written }
@@ -33,6 +34,7 @@ pub table Reason | message: Str {
   being_written  | "a program is writing to it"
   too_small      | "it's too small to release anything"
   holes          | "its holes leave no room to shorten it"
+  zeros          | "it ends in zeros"
   no_room        | "the spare drive has no room for it"
 }
 
@@ -55,6 +57,7 @@ pub fn assess(action: Action, file: Facts) -> Verdict {
 
   claim if action is :shorten(keep) and result is :releases(bytes) {
     file.size > 2 * keep
+      and not file.ends_in_zeros
       and bytes + keep <= file.allocated
       and file.landing is some(landing)
       and landing + keep < file.size - keep
@@ -76,6 +79,7 @@ pub fn assess(action: Action, file: Facts) -> Verdict {
 fn assess_shortening(file: Facts, keep: Size) -> Verdict {
   dropped = file.allocated - Int(keep).round_up(file.block_size)
   if dropped <= 0 or not can_shorten(file.size, keep) { return :leave(:too_small) }
+  if file.ends_in_zeros { return :leave(:zeros) }
 
   landing = file.landing else return :leave(:holes)
   if not can_shorten(file.size - landing, keep) { return :leave(:too_small) }

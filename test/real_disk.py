@@ -135,6 +135,17 @@ repeat(lambda: subprocess.run(["sh", "-c", "true", __file__]))
             self.assertEqual(file.seek(0, os.SEEK_DATA), 1 << 40)
             self.assertTrue(file.read() == b"".join(lines[-300_000:]))
 
+    def test_a_log_whose_length_was_set_in_advance_keeps_its_lines(self):
+        lines = b"".join(b"%09d\n" % number for number in range(1_000_000))
+        written, holed = self.add("a.log", lines + bytes(4 * MB)), self.add("b.log", lines)
+        os.truncate(holed, 1 << 40)
+        shortened = self.add("c.log", lines + bytes(2_000_000))
+        output = self.relieve("shorten 3MB *.log", MB).stdout
+        self.assertEqual(output.count("it ends in zeros"), 2)
+        self.assertTrue(written.read_bytes() == lines + bytes(4 * MB))
+        self.assertEqual(holed.stat().st_size, 1 << 40)
+        self.assertTrue(shortened.read_bytes() == lines[-1_000_000:] + bytes(2_000_000))
+
     def spare(self):
         folder = tempfile.TemporaryDirectory(dir=".")
         self.addCleanup(folder.cleanup)
