@@ -12,7 +12,10 @@ import server/scenarios { main_host, read_file, write_file }
 // The FakeDisk's pool is so large that it's never what runs out.
 const pool = 100_000_000
 
-pub data Drives { spare_size: Int }
+pub data Drives {
+  spare_size: Int = 0,
+  overdrawn: Int = 0,  // how much of its reserve root has used, which is refilled first
+}
 
 // Makes a file in plant that begins with a hole, as a log does after logrotate's copytruncate.
 pub fn add_holed_file(name: Str, hole: Size, contents: [u8]) {
@@ -47,8 +50,12 @@ pub Drives is FileInfo {
   fn disk_space(self, path: Path) -> FileInfo.disk_space {
     answer = FileInfo.disk_space(path)
     :ok(space) = answer else return answer
-    free = if path.display() == "usb" { @spare_size - used_on_spare() } else { released() }
-    :ok(DiskSpace { ..space, free, available: free })
+    if path.display() == "usb" {
+      room = @spare_size - used_on_spare()
+      return :ok(DiskSpace { ..space, free: room, available: room })
+    }
+
+    :ok(DiskSpace { ..space, free: released(), available: max(released() - @overdrawn, 0) })
   }
 
   fn stat(self, at: At, follow: Bool) -> FileInfo.stat {

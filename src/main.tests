@@ -332,7 +332,10 @@ test "a file that the logger opens during the run is left alone" with scenarios 
 
 // The same, with a spare drive at usb that has its own free space.
 fn with_two_drives(rungs: Str, files: [(Str, Int)], spare_size: Int, scene: fn()) {
-  drives = Drives { spare_size }
+  with_drives(Drives { spare_size }, rungs, files, scene)
+}
+
+fn with_drives(drives: Drives, rungs: Str, files: [(Str, Int)], scene: fn()) {
   scenarios.run(() => main_on(drives), autostart: false, () => {
     machine.set_up()
     write_file("plant/relief.plan", "logger oxylog\nprotect readings\n{rungs}")
@@ -789,5 +792,24 @@ test "a log that was in use is named again if it turns out to end in zeros" with
       "leave a.log, 25.1 kB: the logger holds it open",
       "leave a.log, 25.1 kB: it ends in zeros",
     ]
+  })
+}
+
+fn last_line(result: CommandResult) -> Text { result.stdout.lines().last() else "" }
+
+test "it stops when what it frees goes to root's reserve, unless it's told not to" with scenarios {
+  names = List.filled_by(12, number => "{number.zero_pad(2)}.tmp")
+  files = names.map(name => (name[..], 40_960))
+  with_drives(Drives { overdrawn: 409_600 }, "delete *.tmp", files, () => {
+    if each(false, true) {
+      expect run_command("plant --need 81920 --anyway").exit_code == 0
+      expect not names.any(name => exists(name))
+    } else {
+      result = run_command("plant --need 81920")
+      expect names.filter(name => not exists(name)) == ["00.tmp", "01.tmp"]
+      expect result.exit_code == 1
+      expect last_line(result)
+        == "NOT ENOUGH SPACE: 0 B, which is 81.9 kB short. The space went to root's reserve. Add --anyway to go on."
+    }
   })
 }
