@@ -507,17 +507,24 @@ test "a run that's killed has named its file on standard error, if its output wa
   })
 }
 
-fn with_scene(scene: Scene, check: fn()) {
-  with_two_drives(scene.plan(), [], spare_size: (scene.spare else 0) * model.block, () => {
-    for number, file in scene.files() {
-      add_holed_file(file.path(), file.hole(), file.written())
-      on_machine(() => arrange(file, scene.state(file), number))
-    }
+fn with_scene(scene: Scene, check: fn()) { with_scene_on(Drives {}, scene, check) }
 
-    for path in scene.inner_plans() { write_file(path, model.inner_plan) }
-    fill_disk()
-    check()
-  })
+fn with_scene_on(drives: Drives, scene: Scene, check: fn()) {
+  with_drives(
+    Drives { ..drives, spare_size: (scene.spare else 0) * model.block },
+    scene.plan(),
+    [],
+    () => {
+      for number, file in scene.files() {
+        add_holed_file(file.path(), file.hole(), file.written())
+        on_machine(() => arrange(file, scene.state(file), number))
+      }
+
+      for path in scene.inner_plans() { write_file(path, model.inner_plan) }
+      fill_disk()
+      check()
+    },
+  )
 }
 
 fn arrange(file: model.File, state: model.State, number: Int) {
@@ -811,5 +818,21 @@ test "it stops when what it frees goes to root's reserve, unless it's told not t
       expect last_line(result)
         == "NOT ENOUGH SPACE: 0 B, which is 81.9 kB short. The space went to root's reserve. Add --anyway to go on."
     }
+  })
+}
+
+test "however much root has overdrawn, a drawn run loses no more than the model does" (
+  drawn: Scene,
+  overdrawn: model.Amount,
+) with scenarios {
+  scene = drawn.mended()
+  with_scene_on(Drives { overdrawn: overdrawn * model.block }, scene, () => {
+    Exec.register("/bin/dd", Script {})
+    result = run_command(scene.command())
+    outcome = scene.outcome(overdrawn)
+    expect_files(outcome)
+    expect result.exit_code == if max(outcome.free - overdrawn, 0) >= scene.need { 0 } else { 1 }
+    expect last_line(result).contains("root's reserve")
+      == (0 < scene.need <= outcome.free <= overdrawn)
   })
 }

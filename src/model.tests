@@ -102,7 +102,7 @@ type Files = List<File> where 4 <= it.size <= 10
 type Rungs = List<Rung> where 2 <= it.size <= 4
 type Oddities = List<(Position, State)> where it.size <= 3
 type Position = Size where it < 10
-type Amount = Size where it <= 16
+pub type Amount = Size where it <= 16
 
 pub data Scene {
   drawn_files: Files,
@@ -183,13 +183,18 @@ pub fn Scene.untouched(self) -> Run {
 }
 
 // What a dry run foretells.
-pub fn Scene.forecast(self) -> Run {
+pub fn Scene.forecast(self) -> Run { @climb(overdrawn: 0) }
+
+// The first `overdrawn` blocks that are freed go to root's reserve.
+fn Scene.climb(self, overdrawn: Amount) -> Run {
   var run = @untouched(), room = @spare.map(blocks => blocks * block), has_failed = false
   for rung in @rungs {
     if has_failed and not @anyway { break }
 
     for file in @files() {
-      if run.free >= @need or @is_untouchable(file) or not rung.pattern.names(file) { continue }
+      if max(run.free - overdrawn, 0) >= @need { return run }
+      if @need <= run.free <= overdrawn and not @anyway { return run }
+      if @is_untouchable(file) or not rung.pattern.names(file) { continue }
 
       path = "plant/{file.path()}"
       contents = copy run.files.get(path) else continue
@@ -233,7 +238,6 @@ fn Action.verb(self) -> Str {
   }
 }
 
-pub fn Scene.outcome(self) -> Run {
-  run = @forecast()
-  if run.free >= @need or @anyway { run } else { @untouched() }
+pub fn Scene.outcome(self, overdrawn: Amount = 0) -> Run {
+  if @forecast().free >= @need or @anyway { @climb(overdrawn) } else { @untouched() }
 }
