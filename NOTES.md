@@ -13,9 +13,7 @@
 - **Is the required amount extra space, or the space to end up with?** On a full disk they're the
   same. Here it's the space to end up with, so a second run sacrifices nothing more.
 - **Does space that only root may use count?** Only if the plan says `count-reserve`, and never the
-  16 MiB or so that ext4 keeps even from root. Otherwise it's the Avail column of `df`. If root has
-  then filled its reserve, that has to be emptied first, and the forecast can't see how much it is.
-  So the run goes on, and may sacrifice everything in vain. It could stop and ask for `--anyway`.
+  16 MiB or so that ext4 keeps even from root. Otherwise it's the Avail column of `df`.
 - **May a log be shortened while the logger holds it open?** That would release space, but could lose
   the line that's being written. Here it's left alone and named, so stop the logger and run again.
 - **What if the whole ladder can't reach the target?** Here nothing is changed, since a mistyped
@@ -86,6 +84,8 @@
   such as Btrfs, shortening to anything but 0 may fail for lack of room.
 - When a gain is late, it waits up to five seconds for it. It gives up after three such waits that
   each brought under half of what was expected, with no good gain between them.
+- Whether the space went to root's reserve goes by the sum of this run's measured gains. The last line
+  says so even with `--anyway`, or if no step is left, and then it doesn't advise `--anyway`.
 - A second run on the same folder or spare drive is refused while the first is at work.
 - A file is named before it's touched, so a run that's killed has named the one it was working on.
   A step that fails halfway says what it may have cost, and is counted apart from those that ended.

@@ -68,8 +68,9 @@ more painful line if a milder step has failed, as a move does with no `--spare`.
 several steps in a row gain almost nothing. Each time it says why, and `--anyway` overrules it. It's
 safe to run again.
 
-If root has filled the space that's reserved for it, the forecast is too hopeful, since that space
-is won back first. A run may then use up the whole plan and still fall short.
+If root has filled the space that's reserved for it, what's freed refills that first. The forecast
+can't foresee this. Once the steps have gained as much as `--need` and the disk still has 0 B, the run
+stops and says so, and `--anyway` goes on.
 
 It exits with 0 if there's enough space, 1 if there isn't, 2 if it couldn't start, and 3 if there's
 enough but the report couldn't be printed. NOTES.md has the finer rules.
@@ -98,6 +99,8 @@ Proved:
   at. Coming back to a step that was put off, and how much a shortening would release, are only tested.
 - The disk is measured anew before each step, and no step is taken once that shows enough space. The
   climb ends in success exactly when its last measure does. Which space counts is only tested.
+- Without `--anyway`, no step is taken while the disk has 0 B and the measured gains add up to the
+  target. Measuring a gain, and the line that names root's reserve, are only tested.
 - A moved file's original is removed only after a file in the spare folder, and on another disk, has
   been synced and compared with it. If neither changes meanwhile, the comparison passes only for
   equal bytes.

@@ -13,12 +13,18 @@ const max_fruitless_steps = 3
 pub type Gauge {
   due: Int = 0,  // the free space that the disk should come to, once it has released everything
   fruitless_steps: Int = 0,
+  pub readonly gained: Int = 0,  // by all of the steps so far
 }
 
 pub fn Gauge.new() -> Gauge { Gauge {} }
 
 // Whether further steps are likely to be sacrifices for nothing.
 pub fn Gauge.has_lost_hope(self) -> Bool { @fruitless_steps >= max_fruitless_steps }
+
+// Whether the steps have gained all that's needed, and none of it has reached the logger.
+pub fn Gauge.is_refilling_reserve(self, now: Space, need: Size) -> Bool {
+  now.available == 0 and 0 < need <= @gained
+}
 
 pub fn Gauge.check(edit self, before: Space, expected: Size, need: Size) -> Gain {
   @due = max(@due, before.free) + expected
@@ -30,6 +36,7 @@ pub fn Gauge.check(edit self, before: Space, expected: Size, need: Size) -> Gain
   }
 
   gain = Gain { expected, measured: Int(now.free) - before.free, available: now.available }
+  @gained += gain.measured
   if not gain.is_poor() { @fruitless_steps = 0 }
   if @should_wait(now, need) {
     @due = 0

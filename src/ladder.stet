@@ -1,10 +1,10 @@
 // Takes the steps from the mildest up, until the disk has enough space.
 import ./gauge { Gain, Gauge }
-import ./site { Site }
+import ./site { Site, Space }
 import ./steps { Facts, Reason, Step, assess, is_expendable }
 
 // With `anyway`, it goes on to a more painful rung even though a milder step has failed, and it
-// goes on when steps gain nothing.
+// goes on when steps gain nothing, or only refill root's reserve.
 pub data Goal { need: Size, anyway: Bool = false }
 
 pub type Ending =
@@ -12,8 +12,18 @@ pub type Ending =
   | exhausted  // no step is left
   | blocked    // a step failed, and only more painful ones are left
   | fruitless  // several steps in a row gained far less than they should have
+  | diverted   // the steps gained all that's needed, and the disk still has nothing
 
-pub data Outcome { ending: Ending, available: Size }
+// `went_to_reserve` explains `diverted`, and may be true of another ending too.
+pub data Outcome { ending: Ending, available: Size, went_to_reserve: Bool }
+
+fn Outcome.new(ending: Ending, space: Space, gauge: Gauge, goal: Goal) -> Outcome {
+  Outcome {
+    ending,
+    available: space.available,
+    went_to_reserve: gauge.is_refilling_reserve(space, goal.need),
+  }
+}
 
 pub type Event =
   | starting(Step, Facts)  // This is followed by `done`, `left` or `failed`, for the same step.
@@ -43,6 +53,8 @@ spec fn was_in_use(path: Str) -> Bool {
     seen.path == path and answer is :found(file) and file.is_in_use()
   }
 }
+
+spec fn gains() -> Int { Gauge.check.calls.sum(call => call.result?.measured else 0) }
 
 const no_answer = "the system gave no answer"
 
@@ -111,6 +123,11 @@ pub fn climb(steps: [Step], goal: Goal, tell: fn(Event)) -> Outcome {
       }
   }
 
+  // Nothing more is sacrificed once the gains add up to the target and the disk still has nothing.
+  claim before Site.carry_out(_, _) {
+    goal.anyway or (last Site.space returned space and space.available > 0) or gains() < goal.need
+  }
+
   // It doesn't say that nothing is left until it has considered everything.
   claim if succeeds and result.ending is :exhausted {
     every step in steps { is_considered(step) }
@@ -134,6 +151,7 @@ pub fn climb(steps: [Step], goal: Goal, tell: fn(Event)) -> Outcome {
 
     invariant every index in 0..at { is_over[index] or in_use.has(steps[index].path) }
     invariant every path in in_use { was_in_use(path) }
+    invariant gauge.gained == gains()
 
     // Each new rung begins with the milder steps that were put off, whose files may now be closed.
     step = steps[at]
@@ -150,13 +168,15 @@ pub fn climb(steps: [Step], goal: Goal, tell: fn(Event)) -> Outcome {
     }
 
     space = Site.space()
-    if space.available >= goal.need { return Outcome { ending: :met, available: space.available } }
+    if space.available >= goal.need { return Outcome(:met, space, gauge, goal) }
 
     is_blocked = failed_rank is some(rank) and rank < step.rank
     halt: Ending? = if goal.anyway {
       none
     } else if is_blocked {
       :blocked
+    } else if gauge.is_refilling_reserve(space, goal.need) {
+      :diverted
     } else if gauge.has_lost_hope() {
       :fruitless
     } else {
@@ -174,12 +194,12 @@ pub fn climb(steps: [Step], goal: Goal, tell: fn(Event)) -> Outcome {
         failed_rank = min(failed_rank else step.rank, step.rank)
         tell(:failed(step, message))
       }
-      :halted(ending) => return Outcome { ending, available: space.available }
+      :halted(ending) => return Outcome(ending, space, gauge, goal)
     }
   }
 
-  available = Site.space().available
-  Outcome { ending: if available >= goal.need { :met } else { :exhausted }, available }
+  space = Site.space()
+  Outcome(if space.available >= goal.need { :met } else { :exhausted }, space, gauge, goal)
 }
 
 type Attempt = skipped | put_off | done(expected: Size) | failed(Text) | halted(Ending)

@@ -836,3 +836,10 @@ test "however much root has overdrawn, a drawn run loses no more than the model 
       == (0 < scene.need <= outcome.free <= overdrawn)
   })
 }
+
+test "root's reserve is named, but not --anyway, if no step is left to go on to" with scenarios {
+  with_drives(Drives { overdrawn: 409_600 }, "delete *.tmp", [("a.tmp", 4096)], () => {
+    expect last_line(run_command("plant --need 4096"))
+      .ends_with("The space went to root's reserve. The plan allows nothing more.")
+  })
+}

@@ -136,7 +136,9 @@ fn shortfall(outcome: Outcome, goal: Goal) -> Text {
     :exhausted => "The plan allows nothing more."
     :blocked => "Mend what FAILED, or add --anyway to go on to more painful steps."
     :fruitless => "A snapshot or another program is keeping the space. Add --anyway to go on."
+    :diverted => "Add --anyway to go on."
   }
 
-  "{size(outcome.available)}, which is {size(goal.need - outcome.available)} short. {why}"
+  reserve = if outcome.went_to_reserve { "The space went to root's reserve. " } else { "" }
+  "{size(outcome.available)}, which is {size(goal.need - outcome.available)} short. {reserve}{why}"
 }
