@@ -15,6 +15,7 @@ const pool = 100_000_000
 pub data Drives {
   spare_size: Int = 0,
   overdrawn: Int = 0,  // how much of its reserve root has used, which is refilled first
+  inodes: Int = 1000,  // how many files plant can hold, or 0 if the disk doesn't count them
 }
 
 // Makes a file in plant that begins with a hole, as a log does after logrotate's copytruncate.
@@ -41,6 +42,10 @@ fn used_on_spare() -> Int {
   })
 }
 
+fn files_in_plant() -> Int {
+  main_host().edit_disk(disk => disk.files.count((path, _) => path.starts_with("plant/")))
+}
+
 fn free_in_pool() -> Int { main_host().edit_disk(disk => disk.free_bytes) }
 
 // The free space on the full disk.
@@ -55,7 +60,13 @@ pub Drives is FileInfo {
       return :ok(DiskSpace { ..space, free: room, available: room })
     }
 
-    :ok(DiskSpace { ..space, free: released(), available: max(released() - @overdrawn, 0) })
+    :ok(DiskSpace {
+      ..space,
+      free: released(),
+      available: max(released() - @overdrawn, 0),
+      files: @inodes,
+      files_free: max(@inodes - files_in_plant(), 0),
+    })
   }
 
   fn stat(self, at: At, follow: Bool) -> FileInfo.stat {

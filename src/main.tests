@@ -843,3 +843,18 @@ test "root's reserve is named, but not --anyway, if no step is left to go on to"
       .ends_with("The space went to root's reserve. The plan allows nothing more.")
   })
 }
+
+test "a disk with no free inode hasn't enough space, but only bytes cost a file" with scenarios {
+  // The plan and a reading take the other two inodes.
+  with_drives(Drives { inodes: 3 }, "delete *.tmp", [("a.tmp", 4096)], () => {
+    main_host().edit_disk(machine => machine.free_bytes += 1_024_000)
+    option = each("", " --dry-run")
+    result = run_command("plant --need 1000{option}")
+    expect last_line(result)
+      == "NOT ENOUGH SPACE: 1.0 MB is free, but the disk can make no more files. It's out of inodes."
+    expect result.exit_code == 1 and exists("a.tmp")
+
+    expect run_command("plant --need 1028096{option}").exit_code == 0
+    expect exists("a.tmp") == not option.is_empty()
+  })
+}
