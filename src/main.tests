@@ -858,3 +858,24 @@ test "a disk with no free inode hasn't enough space, but only bytes cost a file"
     expect exists("a.tmp") == not option.is_empty()
   })
 }
+
+test "a drawn run says that there's enough space just when it has the bytes and an inode" (
+  drawn: Scene,
+  is_dry: Bool,
+) with scenarios {
+  scene = drawn.mended()
+  in_use = scene.untouched().files.size + 2  // The plan and a reading take one each.
+  inodes = each(0, in_use, in_use + 1)
+  with_scene_on(Drives { inodes }, scene, () => {
+    Exec.register("/bin/dd", Script {})
+    result = run_command("{scene.command()}{if is_dry { " --dry-run" } else { "" }}")
+    outcome = scene.outcome()
+    expect_files(if is_dry { scene.untouched() } else { outcome })
+
+    has_bytes = outcome.free >= scene.need
+    has_inode = inodes != in_use or outcome.steps.any(step => not step.starts_with("shorten"))
+    expect result.stdout.contains("enough space") == (has_bytes and has_inode)
+    expect result.exit_code == if has_bytes and has_inode { 0 } else { 1 }
+    expect last_line(result).contains("no more files") == (has_bytes and not has_inode)
+  })
+}
