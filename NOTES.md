@@ -6,8 +6,6 @@
 - **Is a block of zeros in a log a hole?** Here it's taken for one, so that a shortening needs no space.
   A log with many gains little or nothing, and a later `delete` line may then take all of it. Trusting
   the file's block count would save such a log, but may need free space if the count hides a hole.
-- **Should a disk that has run out of inodes count as full?** Here only bytes are counted, so it says
-  that there's enough space while the logger can't make a file.
 - **May a protected reading be moved?** The spec only says that it's never deleted. Here it's never
   deleted, moved or shortened, so a plan that moves old readings leaves those out of `protect`.
 - **Is the required amount extra space, or the space to end up with?** On a full disk they're the
@@ -34,6 +32,7 @@
 8. Nothing is changed under a plan with a `protect` line that matches nothing, or inside a folder below
    that has its own plan.
 9. A shortening to more than 0 never keeps only zeros.
+10. A run never says that there's enough space on a disk that has no free inode.
 
 ## Other rules
 - Only regular files on the folder's own disk are touched. Folders and symbolic links stay, and no

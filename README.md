@@ -72,6 +72,10 @@ If root has filled the space that's reserved for it, what's freed refills that f
 can't foresee this. Once the steps have gained as much as `--need` and the disk still has 0 B, the run
 stops and says so, and `--anyway` goes on.
 
+Bytes alone decide what's sacrificed, so nothing is given up just to free an inode. A run that ends
+with enough bytes and no free inode says that the disk can make no more files, and that isn't enough
+space. A dry run counts an inode freed for each deletion or move.
+
 It exits with 0 if there's enough space, 1 if there isn't, 2 if it couldn't start, and 3 if there's
 enough but the report couldn't be printed. NOTES.md has the finer rules.
 
@@ -97,8 +101,9 @@ Proved:
   or put off because its file was in use. A file gets no step while a milder one of its own is put
   off. Without `--anyway`, no step follows a milder one that failed, or whose file couldn't be looked
   at. Coming back to a step that was put off, and how much a shortening would release, are only tested.
-- The disk is measured anew before each step, and no step is taken once that shows enough space. The
-  climb ends in success exactly when its last measure does. Which space counts is only tested.
+- The disk is measured anew before each step, and no step is taken once that shows enough bytes. The
+  climb ends in success exactly when its last measure shows those, and isn't out of inodes. Which
+  space counts, reading the count of inodes, and the last line and exit code are only tested.
 - Without `--anyway`, no step is taken while the disk has 0 B and the measured gains add up to the
   target. Measuring a gain, and the line that names root's reserve, are only tested.
 - A moved file's original is removed only after a file in the spare folder, and on another disk, has

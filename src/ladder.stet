@@ -8,22 +8,26 @@ import ./steps { Facts, Reason, Step, assess, is_expendable }
 pub data Goal { need: Size, anyway: Bool = false }
 
 pub type Ending =
-  | met
+  | met        // there are enough bytes
   | exhausted  // no step is left
   | blocked    // a step failed, and only more painful ones are left
   | fruitless  // several steps in a row gained far less than they should have
   | diverted   // the steps gained all that's needed, and the disk still has nothing
 
 // `went_to_reserve` explains `diverted`, and may be true of another ending too.
-pub data Outcome { ending: Ending, available: Size, went_to_reserve: Bool }
+pub data Outcome { ending: Ending, available: Size, went_to_reserve: Bool, is_out_of_inodes: Bool }
 
 fn Outcome.new(ending: Ending, space: Space, gauge: Gauge, goal: Goal) -> Outcome {
   Outcome {
     ending,
     available: space.available,
     went_to_reserve: gauge.is_refilling_reserve(space, goal.need),
+    is_out_of_inodes: space.is_out_of_inodes,
   }
 }
+
+// Bytes alone decide what's sacrificed, but the logger also has to be able to make a file.
+pub fn Outcome.is_enough(self) -> Bool { @ending is :met and not @is_out_of_inodes }
 
 pub type Event =
   | starting(Step, Facts)  // This is followed by `done`, `left` or `failed`, for the same step.
@@ -81,6 +85,7 @@ pub fn climb(steps: [Step], goal: Goal, tell: fn(Event)) -> Outcome {
     last Site.space returned space
       and result.available == space.available
       and (result.ending is :met) == (space.available >= goal.need)
+      and result.is_enough() == (space.available >= goal.need and not space.is_out_of_inodes)
   }
 
   // Every milder step has been considered first, and taken if it would release anything.

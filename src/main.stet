@@ -206,7 +206,7 @@ fn climb_and_report(found: Survey, goal: Goal, edit report: Report) -> Bool {
   }
 
   report.conclude(outcome, goal)
-  outcome.ending is :met
+  outcome.is_enough()
 }
 
 fn main() -> u8 {

@@ -46,7 +46,12 @@ pub Rehearsal is Site {
       }
     }
 
-    @space = Space { available: @space.available + bytes, free: @space.free + bytes }
+    @space = Space {
+      available: @space.available + bytes,
+      free: @space.free + bytes,
+      is_out_of_inodes: @space.is_out_of_inodes and step.action is :shorten(_),
+    }
+
     :done("")
   }
 }

@@ -103,8 +103,10 @@ fn Report.count(edit self, step: Step) {
 pub fn Report.conclude(edit self, outcome: Outcome, goal: Goal) {
   @sum_up()
   @line(
-    if outcome.ending is :met {
+    if outcome.is_enough() {
       "There {if @is_forecast { "would be" } else { "is" }} enough space: {size(outcome.available)}."
+    } else if outcome.ending is :met {
+      "NOT ENOUGH SPACE: {size(outcome.available)} is free, but the disk can make no more files. It's out of inodes."
     } else {
       "NOT ENOUGH SPACE: {shortfall(outcome, goal)}"
     }
