@@ -1,26 +1,11 @@
 # Notes
 
 ## Open questions
-- **Should a link protect a file that it reaches through a bind mount?** Here links are followed by
-  path, so one to a second mount of the plan's folder doesn't protect the file that it leads to.
-- **Is a block of zeros in a log a hole?** Here it's taken for one, so that a shortening needs no space.
-  A log with many gains little or nothing, and a later `delete` line may then take all of it. Trusting
-  the file's block count would save such a log, but may need free space if the count hides a hole.
-- **May a protected reading be moved?** The spec only says that it's never deleted. Here it's never
-  deleted, moved or shortened, so a plan that moves old readings leaves those out of `protect`.
-- **Is the required amount extra space, or the space to end up with?** On a full disk they're the
-  same. Here it's the space to end up with, so a second run sacrifices nothing more.
-- **Does space that only root may use count?** Only if the plan says `count-reserve`, and never the
-  16 MiB or so that ext4 keeps even from root. Otherwise it's the Avail column of `df`.
-- **May a log be shortened while the logger holds it open?** That would release space, but could lose
-  the line that's being written. Here it's left alone and named, so stop the logger and run again.
-- **What if the whole ladder can't reach the target?** Here nothing is changed, since a mistyped
-  amount would cost every file. The operator can overrule that.
-- **What if a folder or link among the readings can't be read?** It may lead to any file, so here
-  nothing is done, even with `--anyway`. A bad sector there then stops all relief until it's mended.
+None.
 
 ## Rules that must always hold
-1. A protected reading is never deleted, moved or shortened.
+1. A protected reading is never deleted, moved or shortened. So a plan that moves old readings leaves
+   those out of `protect`.
 2. Nothing more painful is done while something milder could still be done.
 3. Once there's enough space, nothing more is sacrificed, and "enough" is what the disk reports.
 4. No file is sacrificed for nothing: one that has other hard links, or that the logger holds open,
@@ -35,12 +20,18 @@
 10. A run never says that there's enough space on a disk that has no free inode.
 
 ## Other rules
+- Space that only root may use counts only if the plan says `count-reserve`, and the 16 MiB or so that
+  ext4 keeps even from root never does. Otherwise the space is the Avail column of `df`.
 - Only regular files on the folder's own disk are touched. Folders and symbolic links stay, and no
   link is followed. A folder that can't be read, or is on another disk, is passed over with a note.
 - Links are looked for below the plan's folder, and wherever a protected link leads. An unreadable
   folder stops the run, and another disk is searched for links, only if it's protected or a `protect`
   pattern with a slash could pass through it. A link counts as unreadable if its path is too long to
   resolve, or passes through itself as a folder.
+- If a folder or link among the readings can't be read, nothing is done, even with `--anyway`, since it
+  may lead to any file. So a bad sector there stops all relief until it's mended.
+- A log that the logger holds open isn't shortened, since that could lose the line that's being
+  written. It's named, so stop the logger and run again.
 - A file with several hard links is left alone even if the plan names all of them.
 - A file that any program is writing to is left alone too, where Linux can tell.
 - A step on a file that's in use is put off, and tried again before each later line begins. Until it
@@ -58,6 +49,8 @@
   doesn't. One that turns into the logger during a run may be missed for up to a second.
 - A logger that isn't running gets a note and no more. If it's running and its files can't be seen,
   nothing is done. A line of the ladder that matches nothing is passed over in silence.
+- `--need` is the space to end up with, so a second run sacrifices nothing more. If the whole ladder
+  can't reach it, nothing is changed without `--anyway`, since a mistyped amount would cost every file.
 - One wrong line refuses the whole plan. A comment needs a line of its own.
 - kB, MB and GB are powers of 1,000, and KiB, MiB and GiB are powers of 1,024.
 - In a `shorten` line, the word after a bare number is its unit, unless it's the last word. So before
@@ -78,7 +71,8 @@
   and what's before that stays, so the file may still look long. With no such stretch, the file is
   named and left alone. With several holes, it may gain less than was forecast.
 - A whole block of zeros is taken for a hole, unless that would leave no stretch and the file has as
-  many blocks as its length needs.
+  many blocks as its length needs. So a log with many such blocks gains little or nothing, and a later
+  `delete` line may take all of it.
 - An interrupted shortening may leave the file's start overwritten. On a full copy-on-write disk,
   such as Btrfs, shortening to anything but 0 may fail for lack of room.
 - When a gain is late, it waits up to five seconds for it. It gives up after three such waits that

@@ -49,6 +49,9 @@ the readings' folder, which may be empty. Check a new plan with `--dry-run`.
 A folder below that has its own `relief.plan` is protected whole, whatever that plan says, and a note
 names it. Plans above the run's folder aren't read, so what they protect isn't safe from this one.
 
+A protected link also protects what it leads to. But links are followed by path, so one that reaches
+a file through a bind mount, such as a second mount of the plan's folder, doesn't protect that file.
+
 ## When the disk is full
 
     sudo relief /var/oxygen --need 20MB --spare /media/usb
@@ -124,11 +127,13 @@ Only tested:
 - On a simulated disk with no free space: all three actions, logs with holes, the forecast, the
   report and two runs at once. The tests with two drives fail if a write takes any of the full one.
 - On drawn folders and plans: the forecast, the steps, the free space and every file's bytes agree
-  with a plain model (src/model.tests).
+  with a plain model (src/model.tests). They include slips in `protect` lines, folders with their own
+  plans, logs that end in zeros, an overdrawn reserve and disks with no free inode.
 - With kills, power cuts and disk errors throughout: no moved file or newest line is lost, nothing
   protected, linked or held is changed, and every file that's changed is named.
-- On real files and processes: all three actions, a log with a hole, open and mapped files, a busy
-  logger, one behind an interpreter's options, and a gain that never comes. Those disks aren't really full.
+- On real files and processes: all three actions, logs with holes or zeros, open and mapped files, a
+  busy logger, one behind an interpreter's options, and a gain that never comes. Those disks aren't
+  really full, or out of inodes.
   slow/large.py, which deletes 100,000 of 400,000 files, moves 2 GiB and shortens 2 GiB, takes one
   to two minutes.
 
