@@ -1,23 +1,31 @@
 # Notes
 
 ## Open questions
-None.
+- Should `archive` trust a single new file? If the clock jumps ahead and one file that the line matches
+  is then written, every earlier reading looks old. As the ticket words it, that file sets the starting
+  point, even if it's one that the line can't take, such as a plan. So that's what it does.
 
 ## Rules that must always hold
-1. A protected reading is never deleted, moved or shortened. So a plan that moves old readings leaves
-   those out of `protect`.
+1. A protected reading is never deleted or shortened. It leaves the disk only by `archive`, only if
+   it's old enough, and only once its verified copy and its line are safely on the spare drive.
 2. Nothing more painful is done while something milder could still be done.
 3. Once there's enough space, nothing more is sacrificed, and "enough" is what the disk reports.
 4. No file is sacrificed for nothing: one that has other hard links, or that the logger holds open,
    is left alone and counts for no space.
-5. A moved file's original goes only after its copy is safely on the spare drive and has been
-   compared with it. A shortened file keeps its newest part, even if the power fails.
+5. A moved file's original goes only after its copy is safely on the spare drive, has been compared
+   with it, and has its line in `relief.list`. A shortened file keeps its newest part, even if the
+   power fails.
 6. It works with no free space at all.
 7. Every file that's sacrificed is named.
 8. Nothing is changed under a plan with a `protect` line that matches nothing, or inside a folder below
    that has its own plan.
 9. A shortening to more than 0 never keeps only zeros.
 10. A run never says that there's enough space on a disk that has no free inode.
+11. `archive` never takes a plan, anything that a folder's own plan protects, a file that a protected
+    link leads straight to, or the last match left for a `protect` line or alternative.
+12. Lines are only added to `relief.list`, and one that a crash cut short harms no other.
+13. A restore never replaces a file, puts back wrong bytes, takes the disk below `--need` or changes
+    the spare drive. One that's interrupted leaves no partial file under a listed name.
 
 ## Other rules
 - Space that only root may use counts only if the plan says `count-reserve`, and the 16 MiB or so that
@@ -80,7 +88,26 @@ None.
 - Whether the space went to root's reserve goes by the sum of this run's measured gains. The last line
   says so even with `--anyway`, or if no step is left, and then it doesn't advise `--anyway`.
 - A second run on the same folder or spare drive is refused while the first is at work.
-- A file is named before it's touched, so a run that's killed has named the one it was working on.
+- A file is named before it's sacrificed, so a run that's killed has named the one it was working on.
   A step that fails halfway says what it may have cost, and is counted apart from those that ended.
 - If the report can't be printed, the work goes on. The report goes to standard error, and is tried
   on standard output again at the end.
+- `archive` also takes unprotected files that it matches. Its starting point goes by the regular files
+  on the folder's own disk. A file that's written to during the run is young again.
+- A link leads straight to a file if it ends at that file, through any number of links. One that ends
+  at the file's folder doesn't keep it from `archive`.
+- A match beyond a link counts toward the last match too. Since the oldest file goes first, the one
+  that's left is the newest, unless another had to stay anyway.
+- If the spare drive has room for a copy and not for its line, the step fails, and the copy stays for
+  the next run. The forecast counts the room that lines take, but doesn't foresee that failure.
+- A restore knows its folder by the full path, with links resolved. A path's latest line is the last
+  readable one in the list, whatever its date. An unreadable line isn't counted as still away.
+- A restore counts whole blocks for a file and its missing folders, and measures the disk again once
+  the file is written. If that shows less than `--need`, it takes the file away again, and names it.
+  It also leaves a file if the disk has no free inode.
+- A restore reads a copy only if its file is to come back, so a damaged one may first be named as left.
+  A path that leads onto another disk, or through a file, is FAILED.
+- A restore writes each file as `.relief-restoring` at the top of the folder, and then renames it. The
+  next restore removes what has that name, and passes over a line for it.
+- A folder that a restore makes belongs to whoever ran it. A restored file that can't have its listed
+  owner gets no set-user-ID or set-group-ID bit.
