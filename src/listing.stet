@@ -1,0 +1,86 @@
+// The lines of relief.list, which say what's on the spare drive and where it came from.
+import arrays
+import codec
+import system { FileTime }
+import time
+
+pub const file_name = "relief.list"
+
+pub type Checksum = [u8; 32]
+pub type OwnerId = Int where 0 <= it < 0xffff_ffff
+pub type Mode = Int where 0 <= it <= 0o7777
+
+pub data Entry {
+  date: Moment,     // when it was moved
+  folder: Text,     // the plan's folder, as a full path
+  path: Text,       // in that folder
+  copy_name: Text,  // on the spare drive
+  size: Size,
+  checksum: Checksum,
+  modified: FileTime,
+  user: OwnerId,
+  group: OwnerId,
+  mode: Mode,
+}
+
+// The mode is last and has a fixed width, so a line that's cut short can't pass for a whole one.
+const mode_digits = 4
+
+pub fn Entry.line(self) -> Text {
+  fields: List<Text> = [
+    time.format(@date),
+    escape(@folder),
+    escape(@path),
+    escape(@copy_name),
+    "{@size}",
+    codec.hex(@checksum),
+    @modified.text(),
+    "{@user}:{@group}",
+    @mode.to_radix(8, mode_digits),
+  ]
+
+  "{fields.join("\t")}\n"
+}
+
+// Reads a line without its line ending. Whether its names are safe to use isn't decided here.
+pub fn parse(line: [u8]) -> Entry? {
+  text = try line.utf8()
+  [date, folder, path, copy_name, size, checksum, modified, owner, mode] =
+    text.split('\t').list() else return none
+  (user, some(group)) = owner.cut(':') else return none
+  digest = try codec.from_hex(checksum)
+  if digest.size != 32 or mode.size != mode_digits { return none }
+
+  Entry {
+    date: try time.parse(date),
+    folder: try unescape(folder),
+    path: try unescape(path),
+    copy_name: try unescape(copy_name),
+    size: try Size.of(try size.to_u64()),
+    checksum: arrays.filled_by(at => digest[at]),
+    modified: try FileTime.read(modified),
+    user: try OwnerId.of(try user.to_u64()),
+    group: try OwnerId.of(try group.to_u64()),
+    mode: try Mode.of(try mode.parse_digits(8)),
+  }
+}
+
+// A name in any script stays readable. Tabs, line breaks and bytes that aren't UTF-8 become %XX.
+fn escape(name: Str) -> Text {
+  var escaped = ""
+  for char in name.chars {
+    if char == '%' or char.is_unsafe_to_print() {
+      escaped.add(system.raw_name_bytes("{char}").percent_encode())
+    } else {
+      escaped.push_char(char)
+    }
+  }
+
+  escaped
+}
+
+// A power cut can leave zeros in the middle of a line, and no name has those.
+fn unescape(field: Str) -> Text? {
+  if field.has('\0') { return none }
+  system.decode_file_name(try field.bytes.percent_decode())
+}
