@@ -4,6 +4,7 @@ import io
 import tasks
 import unix { FileControl }
 import ./landing
+import ./listing
 import ./loggers { Loggers }
 import ./report { size }
 import ./shorten
@@ -160,6 +161,15 @@ fn FullDisk.move(edit self, path: Str, file: Facts) -> Text {
     Spare.store(path: path) returned _ and last verify.have_same_bytes returned true
   }
 
+  // And only once the list has a line for that copy.
+  claim before FullDisk.delete(_, _, _) {
+    last Spare.store returned stored
+      and last Spare.add_to_list(_, entry) returned _
+      and entry.path == path
+      and entry.copy_name == stored.copy_name
+      and io.Folder.append_lines(_, listing.file_name, entry.line().bytes) returned _
+  }
+
   claim never uses io.Folder.remove except [FullDisk.delete, Spare.store]
 
   original = @folder.open(path)
@@ -181,7 +191,16 @@ fn FullDisk.move(edit self, path: Str, file: Facts) -> Text {
 }
 
 fn FullDisk.store(self, original: io.File, path: Str) -> Stored {
-  (@spare else fail NoSpare {}).store(original, path)
+  drive = @spare else fail NoSpare {}
+
+  // A change in between would give the line a checksum that isn't its copy's.
+  (stored, entry) = original.fail_if_changed(() => {
+    duplicate = drive.store(original, path)
+    (duplicate, drive.entry_for(original, path, duplicate))
+  })
+
+  drive.add_to_list(entry)
+  stored
 }
 
 // Returns a note if the start of the file had to stay.

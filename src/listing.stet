@@ -42,6 +42,12 @@ pub fn Entry.line(self) -> Text {
   "{fields.join("\t")}\n"
 }
 
+// About how much a file's line will take, for a forecast.
+pub fn line_size(folder: Str, path: Str) -> Int {
+  other_fields = 150
+  other_fields + escape(folder).size + 2 * escape(path).size
+}
+
 // Reads a line without its line ending. Whether its names are safe to use isn't decided here.
 pub fn parse(line: [u8]) -> Entry? {
   text = try line.utf8()

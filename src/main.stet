@@ -66,6 +66,7 @@ claim never uses files except [
   FileControl.sync_filesystem,
   Spare.open,
   Spare.store,
+  Spare.add_to_list,
   disk.FullDisk.delete,
   disk.FullDisk.shorten,
 ]
@@ -129,7 +130,7 @@ fn check_spare(place: Path, device: Int) {
   }
 }
 
-fn open_spare(place: Path?) -> Spare? { Spare.open(try place) }
+fn open_spare(place: Path?, source: Str) -> Spare? { Spare.open(try place, source) }
 
 fn relieve(options: Options, edit report: Report) -> u8 {
   need = plan.parse_size(options.need)
@@ -155,9 +156,9 @@ fn relieve(options: Options, edit report: Report) -> u8 {
 
   spare_root = options.spare?.path()
   if spare_root is some(place) { check_spare(place, found.device) }
-  drive = if options.dry_run { none } else { open_spare(spare_root) }
+  drive = if options.dry_run { none } else { open_spare(spare_root, found.folder) }
   spare_room = spare_root.map(place => Int(measure(place).available))
-  rehearsal = Rehearsal.new(measure(root, counts_reserve), spare_room)
+  rehearsal = Rehearsal.new(found.folder, measure(root, counts_reserve), spare_room)
 
   goal = Goal { need, anyway: options.anyway }
   is_met = with Site = FullDisk {

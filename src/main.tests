@@ -1,14 +1,17 @@
 // These tests run the real main on a simulated machine.
 import exec { Exec, Script }
 import file_details
+import sha256
 import sim
 import system { Disk }
 import tasks
+import time
 import unix { FileInfo }
 import server/scenarios {
   CommandResult, check_concurrent, main_host, power_loss, read_file, read_file_bytes, run_command,
   start_command, write_file,
 }
+import ./listing { Entry }
 import ./machine { Drives, add_holed_file, fill_disk, on_machine, released }
 import ./model { Scene }
 
@@ -236,6 +239,7 @@ test "a file that's written to during its move isn't lost" with scenarios {
     if rewrite is not none {
       latest_copy = read_file("usb/moved/a.pdf.1") else read_file("usb/moved/a.pdf")
       expect (read_file("plant/a.pdf") else latest_copy) == "newer"
+      expect exists("a.pdf") or listed_copy("a.pdf") == "newer"
     }
   })
 }
@@ -387,9 +391,10 @@ test "whatever fails, a move from a full disk loses nothing, and a second run fi
     fill_disk()
     simulate(() => _ = run_command("plant --need 5kB --spare usb"))
     power_loss()
-    expect (read_file("plant/a.pdf") else read_file("usb/moved/a.pdf")) == contents
+    expect (read_file("plant/a.pdf") else listed_copy("a.pdf")) == contents
 
     expect run_command("plant --need 5kB --spare usb").exit_code == 0
+    expect listed_copy("a.pdf") == contents
     expect released() == 5000 and read_file("usb/moved/a.pdf") == contents
   })
 }
@@ -507,11 +512,14 @@ test "a run that's killed has named its file on standard error, if its output wa
   })
 }
 
+// This holds a line for every drawn file, and is too little for one more of them.
+const room_for_list = model.block - 1
+
 fn with_scene(scene: Scene, check: fn()) { with_scene_on(Drives {}, scene, check) }
 
 fn with_scene_on(drives: Drives, scene: Scene, check: fn()) {
   with_drives(
-    Drives { ..drives, spare_size: (scene.spare else 0) * model.block },
+    Drives { ..drives, spare_size: (scene.spare else 0) * model.block + room_for_list },
     scene.plan(),
     [],
     () => {
@@ -546,7 +554,9 @@ fn expect_files(run: model.Run) {
     (path.starts_with("plant/") or path.starts_with("usb/")) and not run.files.has(path)
   })
 
-  expect others.sorted() == ["plant/readings/today.tmp", "plant/relief.plan"]
+  list: List<Text> = if run.moved().is_empty() { [] } else { ["usb/relief.list"] }
+  expect others.sorted() == ["plant/readings/today.tmp", "plant/relief.plan"] + list
+  expect listed().map(entry => entry.path) == run.moved()
 }
 
 // The next run goes by the files' ages.
@@ -877,5 +887,79 @@ test "a drawn run says that there's enough space just when it has the bytes and 
     expect result.stdout.contains("enough space") == (has_bytes and has_inode)
     expect result.exit_code == if has_bytes and has_inode { 0 } else { 1 }
     expect last_line(result).contains("no more files") == (has_bytes and not has_inode)
+  })
+}
+
+// The list's readable lines.
+fn listed() -> List<Entry> {
+  list = read_file_bytes("usb/relief.list") else []
+  list.split('\n').filter_map(line => listing.parse(line))
+}
+
+// The contents of the copy that the path's latest line names, if they're as that line says.
+fn listed_copy(path: Str) -> Text? {
+  entry = copy try listed().last_where(line => line.path == path)
+  contents = try read_file("usb/{entry.copy_name}")
+  if contents.size == entry.size and sha256.sha256(contents) == entry.checksum {
+    contents
+  } else {
+    none
+  }
+}
+
+test "a moved file's line describes the original, and names its copy" with scenarios {
+  with_two_drives("move *.pdf", [("old/a.pdf", 3)], spare_size: 12_000, () => {
+    Exec.register("/bin/dd", Script {})
+    write_file("usb/moved/old/a.pdf", "another")
+    on_machine(
+      () => file_details.set_metadata(
+        io.open_to_write("plant/old/a.pdf"),
+        mode: 0o2644,
+        modified: system.FileTime.from_seconds(9, 7),
+        user: 1000,
+        group: 100,
+      )
+    )
+
+    fill_disk()
+    expect run_command("./plant/ --need 3 --spare usb").exit_code == 0
+    expect read_file("usb/relief.list")?.cut('\t').1
+      == "/here/plant\told/a.pdf\tmoved/old/a.pdf.1\t3\t"
+        + "cd2eb0837c9b4c962c22d2ff8b5441b7b45805887f051d39bf133b583baf6860\t9000000007\t1000:100\t2644\n"
+    expect listed().map(entry => time.date(entry.date)) == [time.date(Clock.now())]
+  })
+}
+
+test "a line that a crash cut short stays, and harms no other" with scenarios {
+  with_two_drives("move *.pdf", [("a.pdf", 512), ("b.pdf", 512)], spare_size: 12_000, () => {
+    Exec.register("/bin/dd", Script {})
+    _ = run_command("plant --need 512 --spare usb")
+    whole = read_file("usb/relief.list") else ""
+    torn = whole + whole[..each(1, 60, whole.size - 2)]
+    write_file("usb/relief.list", torn)
+
+    _ = run_command("plant --need 1024 --spare usb")
+    expect read_file("usb/relief.list") is some(list) and list.starts_with(torn)
+    expect listed().map(entry => entry.path) == ["a.pdf", "b.pdf"]
+  })
+}
+
+test "a line that can't be saved fails its step, and the original stays" with scenarios {
+  with_full_disk("move *.pdf\ndelete *.pdf", [("a.pdf", 512)], () => {
+    Exec.register("/bin/dd", Script {})
+    plug_in_spare()
+    main_host().edit_disk(machine => machine.free_bytes = 600)
+    if each(false, true) { on_machine(() => io.make_folders("usb/relief.list")) }
+
+    result = run_command("plant --need 1000 --spare usb")
+    expect result.stdout.contains("move a.pdf (was 512 B): FAILED: usb/relief.list: ")
+    expect result.exit_code == 1 and exists("a.pdf") and listed().is_empty()
+  })
+}
+
+test "the forecast counts the room that the list takes" with scenarios {
+  with_two_drives("move *.pdf", [("a.pdf", 4096), ("b.pdf", 4096)], spare_size: 8192, () => {
+    result = run_command("plant --need 8192 --spare usb")
+    expect result.stdout.contains("the spare drive has no room for it\nNOTHING WAS CHANGED")
   })
 }

@@ -176,6 +176,11 @@ pub data Run {
   free: Int = 0,
 }
 
+// The paths that the spare drive's list has, in order.
+pub fn Run.moved(self) -> List<Text> {
+  @steps.filter_map(step => copy try step.strip_prefix("move "))
+}
+
 pub fn Scene.untouched(self) -> Run {
   var files = Map.of(@files(), file => ("plant/{file.path()}", file.contents()))
   for path in @inner_plans() { files[path] = inner_plan }

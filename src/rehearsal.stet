@@ -1,16 +1,18 @@
 // A Site that changes nothing. It looks at the real files through the Site outside it, and works
 // out what each step would do to them.
+import ./listing
 import ./site { Site, Space, no_spare }
 import ./steps { Facts, Step, assess }
 
 pub type Rehearsal {
+  folder: Text,
   space: Space,
   spare_room: Int?,            // none if there's no spare drive
   changed: Map<Text, Facts?>,  // what has become of each file so far, which is none if it's gone
 }
 
-pub fn Rehearsal.new(space: Space, spare_room: Int?) -> Rehearsal {
-  Rehearsal { space, spare_room, changed: Map() }
+pub fn Rehearsal.new(folder: Str, space: Space, spare_room: Int?) -> Rehearsal {
+  Rehearsal { folder, space, spare_room, changed: Map() }
 }
 
 pub Rehearsal is Site {
@@ -34,7 +36,8 @@ pub Rehearsal is Site {
     if step.action is :move {
       room = @spare_room else return :failed(no_spare)
       if file.size > room { return :no_room }
-      @spare_room = room - file.size.round_up(file.block_size)
+      @spare_room =
+        room - file.size.round_up(file.block_size) - listing.line_size(@folder, step.path)
     }
 
     @changed[step.path] = match step.action {

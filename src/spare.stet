@@ -2,6 +2,7 @@
 import file_details
 import io
 import system
+import ./listing { Entry, Mode, OwnerId }
 import ./loggers { parse_device }
 import ./site { measure }
 import ./verify
@@ -30,16 +31,18 @@ fn memory_device(mount: Str) -> Int? {
   parse_device(try place.words().get(2), radix: 10)
 }
 
-pub type Spare { root: Path, folder: io.Folder, lock: io.Lock }
+// `source` is the full path of the plan's folder, since several folders may share a drive.
+pub type Spare { root: Path, folder: io.Folder, lock: io.Lock, source: Text }
 
-pub fn Spare.open(root: Path) -> Spare {
+pub fn Spare.open(root: Path, source: Str) -> Spare {
   folder = io.Folder.open_to_edit(root)
   lock = folder.lock(wait: 0s)
   folder.remove(partial_file)  // A run that was killed may have left it.
-  Spare { root, folder, lock }
+  Spare { root, folder, lock, source }
 }
 
-pub data Stored { name: Text, was_read_from_drive: Bool }
+// `name` is for the report, and `copy_name` is its path from the top of the drive.
+pub data Stored { name: Text, copy_name: Text, was_read_from_drive: Bool }
 
 pub data NoRoom {}
 
@@ -128,5 +131,29 @@ fn Spare.verified(self, original: io.File, name: Str) -> Stored? {
 
   was_read_from_drive = verify.evict_from_memory(duplicate)
   if not verify.have_same_bytes(original, duplicate) { return none }
-  Stored { name: @folder.name_of(name), was_read_from_drive }
+  Stored { name: @folder.name_of(name), copy_name: name, was_read_from_drive }
+}
+
+// It describes the original, since the drive may not have kept the copy's time, owner or mode.
+pub fn Spare.entry_for(self, original: io.File, path: Str, stored: Stored) -> Entry {
+  details = file_details.metadata_of(original)
+  Entry {
+    date: Clock.now(),
+    folder: @source,
+    path,
+    copy_name: stored.copy_name,
+    size: original.size(),
+    checksum: verify.checksum(original),
+    modified: details.modified,
+    user: OwnerId.of(details.user) else fail original.error(:invalid),
+    group: OwnerId.of(details.group) else fail original.error(:invalid),
+    mode: Mode.of(details.mode) else fail original.error(:invalid),
+  }
+}
+
+// The line is durable once this returns. If a crash cut the last one short, this begins a new one.
+pub fn Spare.add_to_list(self, entry: Entry) {
+  claim never uses files except [io.Folder.append_lines]
+
+  @folder.append_lines(listing.file_name, entry.line())
 }

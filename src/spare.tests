@@ -11,7 +11,7 @@ fn prepare() -> Spare {
   io.make_folders("usb")
   Fs.mount("usb")
   io.save("original", "a report")
-  Spare.open("usb")
+  Spare.open("usb", "/plant")
 }
 
 test "a copy keeps its folders, its mode and its time" {

@@ -12,6 +12,7 @@ import ./steps { FileId, Step }
 
 pub type Survey {
   pub readonly steps: List<Step>,  // Within a rung, the file that was changed longest ago is first.
+  pub readonly folder: Text,       // its full path, with no links
   pub readonly device: Int,
   pub readonly warnings: List<Text>,
   protection: Protection,
@@ -96,7 +97,14 @@ pub fn survey(root: Path, plan: Plan) -> Survey {
   tree.files.sort_by(file => (file.modified.seconds, file.modified.subsecond_nanos))
 
   steps = list_steps(plan.rungs, tree.files)
-  Survey { steps, device: tree.device, warnings: tree.warnings, protection, protected_ids }
+  Survey {
+    steps,
+    folder: tree.folder(),
+    device: tree.device,
+    warnings: tree.warnings,
+    protection,
+    protected_ids,
+  }
 }
 
 // Whether the step is what its rung of the plan says to do with its file.
@@ -323,6 +331,10 @@ fn is_loop(link: Str) -> Bool {
   }
 
   true
+}
+
+fn Tree.folder(self) -> Str {
+  if @top == "/" { @top } else { @top.trim_suffix("/") }
 }
 
 fn Tree.absolute(self, place: Str) -> Text {

@@ -1,6 +1,8 @@
 // Compares a copy with its original.
 import exec { Exec }
 import io
+import sha256 { Sha256 }
+import ./listing { Checksum }
 
 const chunk_size = 1 << 20
 
@@ -36,6 +38,12 @@ pub fn have_same_bytes(original: io.File, duplicate: io.File) -> Bool {
   }
 
   true
+}
+
+pub fn checksum(file: io.File) -> Checksum {
+  var hash = Sha256.new()
+  file.read_with(chunk => hash.add(chunk))
+  hash.digest()
 }
 
 // Linux would answer a read of a new file from memory, which says nothing about the drive. This has
