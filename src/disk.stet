@@ -58,7 +58,7 @@ pub FullDisk is Site {
 fn FullDisk.facts_for(edit self, step: Step) -> Facts? {
   file = try @facts(step.path)
   :shorten(keep) = step.action else return file
-  if assess(step.action, file) != :leave(:holes) { return file }
+  if assess(step, file) != :leave(:holes) { return file }
 
   log = @folder.open(step.path)
   length = Size.of(file.size) else fail log.error(:too_large)
@@ -72,6 +72,7 @@ fn FullDisk.facts_for(edit self, step: Step) -> Facts? {
 fn FullDisk.facts(edit self, path: Str) -> Facts? {
   claim if succeeds and result is some(found) {
     found.is_protected == @survey.is_protected(path, found.id)
+      and found.is_off_limits == @survey.is_off_limits(path, found.id)
   }
 
   // What the logger holds is found out anew for each look.
@@ -85,7 +86,7 @@ fn FullDisk.facts(edit self, path: Str) -> Facts? {
   if file.kind is not :file or file.device != @survey.device { return none }
 
   id = FileId { device: file.device, inode: file.inode }
-  is_protected = @survey.is_protected(path, id)
+  is_off_limits = @survey.is_off_limits(path, id)
   Facts {
     id,
     size: file.size,
@@ -93,11 +94,12 @@ fn FullDisk.facts(edit self, path: Str) -> Facts? {
     block_size: BlockSize.of(file.block_size) else fail @folder.error(path, :invalid),
     links: file.links,
     modified: file.modified,
-    is_protected,
+    is_protected: @survey.is_protected(path, id),
+    is_off_limits,
     is_held_by_logger: held.has(id),
 
-    // To ask opens the file, and a protected one isn't even opened.
-    is_being_written: not is_protected and @folder.is_open_for_writing(path) == true,
+    // To ask opens the file, and one that no line may take isn't even opened.
+    is_being_written: not is_off_limits and @folder.is_open_for_writing(path) == true,
   }
 }
 
@@ -116,7 +118,8 @@ fn FullDisk.act(edit self, step: Step, file: Facts) -> Text {
   claim before FullDisk.delete(_, path, seen) {
     path == step.path
       and seen == file
-      and (step.action is :delete or (step.action is :move and Spare.store(path: path) returned _))
+      and (step.action is :delete
+        or (step.action is :move | :archive(_) and Spare.store(path: path) returned _))
   }
 
   claim before FullDisk.shorten(_, path, seen, keep) {
@@ -129,7 +132,7 @@ fn FullDisk.act(edit self, step: Step, file: Facts) -> Text {
       ""
     }
     :shorten(keep) => @shorten(step.path, file, keep)
-    :move => @move(step.path, file)
+    :move | :archive(_) => @move(step.path, file)
   }
 }
 

@@ -65,9 +65,10 @@ const no_answer = "the system gave no answer"
 pub fn climb(steps: [Step], goal: Goal, tell: fn(Event)) -> Outcome {
   proved require is_mildest_first(steps)
 
-  // Only a file that has just been seen to be unprotected, unlinked and closed is touched.
+  // Only a file that has just been seen to be unlinked and closed is touched, and only `archive`
+  // touches a protected one, if it's old enough.
   claim before Site.carry_out(step, file) {
-    last Site.look(step) returned :found(seen) and seen == file and is_expendable(file)
+    last Site.look(step) returned :found(seen) and seen == file and is_expendable(step, file)
   }
 
   claim before Site.carry_out(step, _) { steps.has(step) }
@@ -97,9 +98,7 @@ pub fn climb(steps: [Step], goal: Goal, tell: fn(Event)) -> Outcome {
 
   claim before Site.carry_out(step, _) {
     every Site.look(other) returned answer {
-      if other.rank < step.rank
-          and answer is :found(file)
-          and assess(other.action, file) is :releases(_) {
+      if other.rank < step.rank and answer is :found(file) and assess(other, file) is :releases(_) {
         Site.carry_out(other, file) called
       }
     }
@@ -218,7 +217,7 @@ fn try_step(step: Step, halt: Ending?, tell: fn(Event)) -> Attempt {
     :timed_out | :canceled | :malformed => return :failed(no_answer)
   }
 
-  expected = match assess(step.action, file) {
+  expected = match assess(step, file) {
     :releases(bytes) => bytes
     :leave(reason) => {
       tell(:left(step, reason, file.allocated))

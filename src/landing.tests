@@ -1,6 +1,6 @@
 import system { FakeDisk }
 import ./shorten
-import ./steps { FileId, assess }
+import ./steps { FileId, Step, assess }
 
 with Fs, Disk, FileInfo, FileControl = FakeDisk.new()
 
@@ -70,7 +70,7 @@ test "wherever the holes are, shortening needs no space and keeps the end" (
 ) {
   found = make(blocks)
   file = Facts { ..found, landing: find(io.open("log"), found, keep) }
-  if assess(:shorten(keep), file) is :leave(_) {
+  if assess(Step { rank: 0, action: :shorten(keep), path: "log" }, file) is :leave(_) {
     expect blocks.has(:hole) or blocks.has(:zeros) or file.size <= 2 * keep + block
     return
   }

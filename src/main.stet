@@ -22,11 +22,12 @@ claim never uses disk.FullDisk.act except [ladder.climb]
 claim never uses disk.FullDisk.delete except [disk.FullDisk.act]
 claim never uses disk.FullDisk.shorten except [disk.FullDisk.act]
 
-// Whatever is changed is a step that the plan asks for, on a file that it doesn't protect.
+// Whatever is changed is a step that the plan asks for, and only `archive` takes a protected file.
 claim before disk.FullDisk.act(_, step, _) {
   last plan.parse returned ranking
     and survey.is_planned(step, ranking.rungs)
-    and every rule in ranking.protected { not protection.is_named_by(rule, step.path) }
+    and (step.action is :archive(_)
+      or every rule in ranking.protected { not protection.is_named_by(rule, step.path) })
 }
 
 // Nothing is changed until a match has been found for each alternative of each `protect` line.

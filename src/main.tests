@@ -963,3 +963,126 @@ test "the forecast counts the room that the list takes" with scenarios {
     expect result.stdout.contains("the spare drive has no room for it\nNOTHING WAS CHANGED")
   })
 }
+
+fn days_ago(days: Int) -> system.FileTime {
+  system.FileTime.of(time.date(Clock.now()).start_of_day() - 24h * days)
+}
+
+// Makes a file of one block in plant, with contents of its own.
+fn add_aged_file(name: Str, days: Int) {
+  write_file("plant/{name}", block_of(name))
+  set_age(name, days)
+  fill_disk()
+}
+
+fn set_age(name: Str, days: Int) {
+  modified = days_ago(days)
+  on_machine(() => {
+    folder = io.Folder.open_to_edit("plant")
+    file_details.set_metadata(folder, name, modified: modified)
+    folder.sync(name)  // A power cut would make the file new again.
+  })
+}
+
+fn block_of(name: Str) -> Text { name.pad_end(4096) }
+
+// The ticket's fifth case.
+fn with_old_readings(scene: fn()) {
+  rungs = "delete *.tmp\narchive 30d readings/**\nshorten 0 *.log"
+  with_two_drives(rungs, [("a.tmp", 4096), ("b.log", 40_960)], spare_size: 100_000, () => {
+    set_age("readings/today.tmp", 100)
+    for (name, days) in [("a", 200), ("b", 131), ("c", 130), ("d", 100)] {
+      add_aged_file("readings/{name}.csv", days)
+    }
+
+    scene()
+  })
+}
+
+fn readings_left() -> List<Str> {
+  ["a", "b", "c", "d"].filter(name => exists("readings/{name}.csv"))
+}
+
+test "the oldest reading is archived, and counted as moved" with scenarios {
+  with_old_readings(() => {
+    Exec.register("/bin/dd", Script {})
+    expect run_command("plant --need 8192 --spare usb") == CommandResult {
+      stdout: """
+        The disk has 0 B, and needs 8.2 kB.
+        delete a.tmp (was 4.1 kB): gained 4.1 kB, now 4.1 kB
+        archive readings/a.csv (was 4.1 kB): verified at usb/moved/readings/a.csv, gained 4.1 kB, now 8.2 kB
+        Files sacrificed: 1 deleted, 1 moved, 0 shortened.
+        There is enough space: 8.2 kB.
+
+        """,
+    }
+
+    expect readings_left() == ["b", "c", "d"] and listed().size == 1
+    expect listed_copy("readings/a.csv") == block_of("readings/a.csv")
+  })
+}
+
+test "young readings are passed over in silence, and the climb goes on" with scenarios {
+  with_old_readings(() => {
+    Exec.register("/bin/dd", Script {})
+    result = run_command("plant --need 16384 --spare usb")
+    expect result.exit_code == 0
+      and readings_left() == ["c", "d"]
+      and read_file("plant/b.log") == ""
+    expect not result.stdout.contains("c.csv") and not result.stdout.contains("d.csv")
+  })
+}
+
+test "with no spare drive, nothing is archived or given up in its place" with scenarios {
+  with_old_readings(() => {
+    expect run_command("plant --need 8192").exit_code == 1
+    expect readings_left().size == 4
+      and exists("a.tmp")
+      and read_file("plant/b.log")?.size == 40_960
+  })
+}
+
+test "a reading that's written to during the run is too young" with scenarios {
+  with_old_readings(() => {
+    Exec.register("/bin/dd", Script { steps: [:sleep(10s)] })
+    process = start_command("plant --need 16384 --spare usb")
+    _ = tasks.sleep(5s)
+    write_file("plant/readings/b.csv", block_of("corrected"))
+
+    expect process.wait_for_exit(1m) == 0 and readings_left() == ["b", "c", "d"]
+    expect not process.stdout().contains("b.csv")
+  })
+}
+
+test "whatever fails, an archived reading has its copy and its line" with scenarios {
+  with_old_readings(() => {
+    Exec.register("/bin/dd", Script {})
+    simulate(() => _ = run_command("plant --need 12288 --spare usb"))
+    if each(false, true) {
+      expect run_command("plant --need 12288 --spare usb").exit_code == 0
+    }
+
+    power_loss()
+    for path in ["readings/a.csv", "readings/b.csv"] {
+      expect (read_file("plant/{path}") else listed_copy(path)) == block_of(path)
+    }
+
+    expect readings_left().ends_with(["c", "d"])
+  })
+}
+
+test "an archive line with no days, or under a wrong protect line, refuses the plan"
+    with scenarios {
+  with_full_disk("", [("readings/jan.csv", 16)], () => {
+    (lines, options, named) = each(
+      ("protect readings\narchive readings/**", "--need 1", "line 3"),
+      ("protect readings\narchive 0d readings/**", "--need 900000GB --anyway", "line 3"),
+      ("protect raedings\narchive 90d readings/**", "--need 900000GB --anyway", "raedings"),
+    )
+
+    write_file("plant/relief.plan", "logger oxylog\n{lines}\n")
+    result = run_command("plant {options}")
+    expect result.exit_code == 2 and result.stdout.is_empty() and result.stderr.contains(named)
+    expect exists("readings/jan.csv")
+  })
+}

@@ -5,7 +5,8 @@ import settings
 // The plan is kept in the folder that it governs, so that it can't be applied to the wrong one.
 pub const file_name = "relief.plan"
 
-pub type Action = delete | move | shorten(keep: Size)
+pub type Days = Int where it >= 1
+pub type Action = delete | move | archive(Days) | shorten(keep: Size)
 
 // A pattern for paths below the plan's folder, and the way that the plan spells it.
 pub data Files { spelling: Text, pattern: glob.Pattern }
@@ -20,9 +21,10 @@ pub data Plan {
 }
 
 pub table Problem | message: Str {
-  unknown_word    | "a line has to begin with logger, count-reserve, protect, delete, move or shorten"
+  unknown_word    | "a line has to begin with logger, count-reserve, protect, delete, move, archive or shorten"
   bad_logger      | "expected the name of the logger's program, without its folder"
   bad_size        | "expected the size to keep and then a pattern, as in: shorten 1MB logs/*.log"
+  bad_days        | "expected a whole number of days from 1 up and then a pattern, as in: archive 90d readings/**"
   no_pattern      | "expected a pattern"
   outside_folder  | "a pattern is relative to the plan's folder, with no .., // or leading /"
   comment         | "a comment needs a line of its own"
@@ -35,13 +37,16 @@ Error is Shown {
     match self {
       :bad_line(number, message) => "line {number}: {message}"
       :no_logger => "it needs a logger line, which names the logger's program"
-      :no_rungs => "it needs at least one delete, move or shorten line"
+      :no_rungs => "it needs at least one delete, move, archive or shorten line"
     }
   }
 }
 
 // Reads a size such as 4096, 500MB or 2GiB.
 pub fn parse_size(text: Str) -> Size? { Size.of(try settings.SizeBase.decimal.parse_size(text)) }
+
+// Reads an age such as 90d.
+fn parse_days(text: Str) -> Days? { Days.of(try (try text.strip_suffix("d")).to_u64()) }
 
 // Any line that isn't understood fails the whole plan, since it may have been meant to protect.
 pub fn parse(text: Str) -> Plan {
@@ -68,7 +73,8 @@ pub fn parse(text: Str) -> Plan {
 
 spec fn Plan.is_read_from(self, lines: [Str]) -> Bool {
   protect_lines = lines.filter(line => cut_word(line.trim()).0 == "protect")
-  rung_lines = lines.filter(line => cut_word(line.trim()).0 is "delete" | "move" | "shorten")
+  rung_lines =
+    lines.filter(line => cut_word(line.trim()).0 is "delete" | "move" | "archive" | "shorten")
   @protected.size == protect_lines.size
     and (every at, rule in @protected {
       rule.is_spelled(cut_word(protect_lines[at].trim()).1, ignore_case: true)
@@ -82,6 +88,9 @@ spec fn Rung.is_read_from(self, line: Str) -> Bool {
   match @action {
     :delete => word == "delete" and @files.is_spelled(rest, ignore_case: false)
     :move => word == "move" and @files.is_spelled(rest, ignore_case: false)
+    :archive(days) => word == "archive"
+      and parse_days(cut_word(rest).0) == days
+      and @files.is_spelled(cut_word(rest).1, ignore_case: false)
     :shorten(keep) => word == "shorten"
       and parse_size(cut_size(rest).0) == keep
       and @files.is_spelled(cut_size(rest).1, ignore_case: false)
@@ -96,7 +105,7 @@ const blank = ascii_set(" \t")
 
 fn Plan.add_line(edit self, line: Str) {
   claim if succeeds {
-    if cut_word(line).0 is "delete" | "move" | "shorten" {
+    if cut_word(line).0 is "delete" | "move" | "archive" | "shorten" {
       @rungs.size == old @rungs.size + 1
         and identical(@rungs[..old @rungs.size], (old @rungs)[..])
         and @rungs[old @rungs.size].is_read_from(line)
@@ -118,6 +127,11 @@ fn Plan.add_line(edit self, line: Str) {
     "protect" => @protected.push(parse_files(rest, ignore_case: true))
     "delete" => @rungs.push(Rung { action: :delete, files: parse_files(rest) })
     "move" => @rungs.push(Rung { action: :move, files: parse_files(rest) })
+    "archive" => {
+      (age, pattern) = cut_word(rest)
+      days = parse_days(age) else fail Problem.bad_days
+      @rungs.push(Rung { action: :archive(days), files: parse_files(pattern) })
+    }
     "shorten" => {
       (size, pattern) = cut_size(rest)
       keep = parse_size(size) else fail Problem.bad_size

@@ -26,6 +26,12 @@ table BadLine     | line: Str                 | problem: Problem {
   logger_path     | "logger /bin/oxylog"      | :bad_logger
   no_size         | "shorten logs/*.log"      | :bad_size
   negative_size   | "shorten -1 a"            | :bad_size
+  no_days         | "archive readings/**"     | :bad_days
+  zero_days       | "archive 0d readings/**"  | :bad_days
+  no_unit         | "archive 90 readings/**"  | :bad_days
+  part_of_a_day   | "archive 1.5d a"          | :bad_days
+  signed_days     | "archive +1d a"           | :bad_days
+  only_days       | "archive 90d"             | :no_pattern
   only_size       | "shorten 1MB"             | :no_pattern
   only_word       | "protect"                 | :no_pattern
   absolute        | "protect /var/readings"   | :outside_folder
@@ -76,3 +82,9 @@ test "a shorten line reads a size as --need does, or is refused if that would be
 }
 
 expect parse("logger oxylog\nshorten 0B old logs/*").rungs[0].files.spelling == "old logs/*"
+
+test "an archive line has a number of days, however large" {
+  days = each(1, 90, Int.max_value())
+  rung = parse("logger oxylog\narchive {days}d old readings/**").rungs[0]
+  expect rung.action == :archive(days) and rung.files.spelling == "old readings/**"
+}

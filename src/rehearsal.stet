@@ -32,8 +32,8 @@ pub Rehearsal is Site {
   }
 
   fn carry_out(edit self, step: Step, file: Facts) -> Site.carry_out {
-    :releases(bytes) = assess(step.action, file) else panic("the ladder took a useless step")
-    if step.action is :move {
+    :releases(bytes) = assess(step, file) else panic("the ladder took a useless step")
+    if step.action is :move | :archive(_) {
       room = @spare_room else return :failed(no_spare)
       if file.size > room { return :no_room }
       @spare_room =
@@ -41,7 +41,7 @@ pub Rehearsal is Site {
     }
 
     @changed[step.path] = match step.action {
-      :delete | :move => none
+      :delete | :move | :archive(_) => none
       :shorten(keep) => Facts {
         ..file,
         size: (file.landing else panic("it can't be shortened")) + keep,

@@ -59,7 +59,9 @@ pub fn Report.tell(edit self, event: Event) {
       doubt = if gain.is_poor() { " of an expected {size(gain.expected)}" } else { "" }
       @line("{verb} {size(gain.measured)}{doubt}, now {size(gain.available)}")
     }
-    :left(_, :protected | :too_small, _) => {}  // These are as planned, and there may be very many.
+
+    // These are as planned, and there may be very many.
+    :left(_, :protected | :too_young | :too_small, _) => {}
     :left(_, reason, _) if @is_line_open => @line("left alone: {reason.message}")
     :left(step, reason, allocated) => {
       if @left_alone.add((step.path, reason is :zeros)) {
@@ -88,6 +90,7 @@ fn describe(step: Step) -> Text {
   match step.action {
     :delete => "delete {step.path}"
     :move => "move {step.path}"
+    :archive(_) => "archive {step.path}"
     :shorten(keep) => "shorten {step.path} to {size(keep)}"
   }
 }
@@ -95,7 +98,7 @@ fn describe(step: Step) -> Text {
 fn Report.count(edit self, step: Step) {
   match step.action {
     :delete => @deleted += 1
-    :move => @moved += 1
+    :move | :archive(_) => @moved += 1
     :shorten(_) => @shortened += 1
   }
 }

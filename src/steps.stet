@@ -1,9 +1,30 @@
 // One action on one file, and the rule for how much space it would really release.
 import system { FileTime }
-import ./plan { Action }
+import ./plan { Action, Days }
 
 // `rank` is the position of its rung in the plan, so a higher one is more painful.
-pub data Step { rank: Int, action: Action, path: Text }
+pub data Step {
+  rank: Int,
+  action: Action,
+  path: Text,
+  starting_point: FileTime = FileTime.from_seconds(0),  // what `archive` counts its days back from
+}
+
+pub fn Step.is_old_enough(self, modified: FileTime) -> Bool {
+  claim result
+    == if @action is :archive(days) { is_older(modified, days, @starting_point) } else { true }
+
+  :archive(days) = @action else return true
+  nanoseconds(modified) + i128(days) * 86_400_000_000_000 < nanoseconds(@starting_point)
+}
+
+fn nanoseconds(time: FileTime) -> i128 { i128(time.seconds) * 1_000_000_000 + time.subsecond_nanos }
+
+// Whether `modified` is more than that many times 24 hours before `start`.
+pub spec fn is_older(modified: FileTime, days: Days, start: FileTime) -> Bool {
+  (start.seconds - modified.seconds - days * 24 * 60 * 60) * 1_000_000_000
+    > modified.subsecond_nanos - start.subsecond_nanos
+}
 
 pub data FileId { device: Int, inode: Int }
 
@@ -16,6 +37,8 @@ pub data Facts {
   links: Int = 1,
   modified: FileTime = FileTime.from_seconds(0),
   is_protected: Bool = false,
+  // even to `archive`, as it's a plan or a folder's own plan protects it
+  is_off_limits: Bool = false,
   is_held_by_logger: Bool = false,
   is_being_written: Bool = false,  // by any program, as far as the system can tell
   landing: Size? = none,  // for a shortening, where the part that's kept can go without new blocks
@@ -29,6 +52,7 @@ pub type BlockSize = Size where it > 0
 // Why a file is left alone.
 pub table Reason | message: Str {
   protected      | "it's protected"
+  too_young      | "it's too young to archive"
   linked         | "it has other hard links"
   held           | "the logger holds it open"
   being_written  | "a program is writing to it"
@@ -41,21 +65,26 @@ pub table Reason | message: Str {
 pub type Verdict = releases(Size) | leave(Reason)
 
 // Whether the file is the ladder's to touch at all.
-pub spec fn is_expendable(file: Facts) -> Bool {
-  not file.is_protected
-    and file.links == 1
-    and not file.is_held_by_logger
-    and not file.is_being_written
+pub spec fn is_expendable(step: Step, file: Facts) -> Bool {
+  is_allowed = if step.action is :archive(days) {
+    is_older(file.modified, days, step.starting_point) and not file.is_off_limits
+  } else {
+    not file.is_protected
+  }
+
+  is_allowed and file.links == 1 and not file.is_held_by_logger and not file.is_being_written
 }
 
-pub fn assess(action: Action, file: Facts) -> Verdict {
+pub fn assess(step: Step, file: Facts) -> Verdict {
   // Nothing is sacrificed for nothing, and no file is counted for more than it takes.
-  claim if result is :releases(bytes) { is_expendable(file) and 0 < bytes <= file.allocated }
-  claim if action is :delete | :move and is_expendable(file) and file.allocated > 0 {
+  claim if result is :releases(bytes) { is_expendable(step, file) and 0 < bytes <= file.allocated }
+  claim if step.action is :delete | :move | :archive(_)
+      and is_expendable(step, file)
+      and file.allocated > 0 {
     result == :releases(file.allocated)
   }
 
-  claim if action is :shorten(keep) and result is :releases(bytes) {
+  claim if step.action is :shorten(keep) and result is :releases(bytes) {
     file.size > 2 * keep
       and not file.ends_in_zeros
       and bytes + keep <= file.allocated
@@ -65,13 +94,15 @@ pub fn assess(action: Action, file: Facts) -> Verdict {
 
   claim never panics
 
-  if file.is_protected { return :leave(:protected) }
+  is_barred = if step.action is :archive(_) { file.is_off_limits } else { file.is_protected }
+  if is_barred { return :leave(:protected) }
+  if not step.is_old_enough(file.modified) { return :leave(:too_young) }
   if file.links != 1 { return :leave(:linked) }
   if file.is_held_by_logger { return :leave(:held) }
   if file.is_being_written { return :leave(:being_written) }
 
-  match action {
-    :delete | :move => if_any(file.allocated)
+  match step.action {
+    :delete | :move | :archive(_) => if_any(file.allocated)
     :shorten(keep) => assess_shortening(file, keep)
   }
 }

@@ -8,7 +8,7 @@ import unix { Metadata }
 import ./ladder { is_mildest_first }
 import ./plan { Files, Plan, Rung, file_name }
 import ./protection { Link, Protection, is_named_by, is_within }
-import ./steps { FileId, Step }
+import ./steps { FileId, Step, is_older }
 
 pub type Survey {
   pub readonly steps: List<Step>,  // Within a rung, the file that was changed longest ago is first.
@@ -17,11 +17,18 @@ pub type Survey {
   pub readonly warnings: List<Text>,
   protection: Protection,
   protected_ids: Set<FileId>,  // A bind mount can give a protected file a second path.
+  off_limits: Protection,      // the plans, and what the folders' own plans protect
+  off_limit_ids: Set<FileId>,
 }
   claim is_mildest_first(@steps)
 
 pub fn Survey.is_protected(self, path: Str, id: FileId) -> Bool {
   @protected_ids.has(id) or @protection.covers(path)
+}
+
+// Whether even `archive` has to leave it.
+pub fn Survey.is_off_limits(self, path: Str, id: FileId) -> Bool {
+  @off_limit_ids.has(id) or @off_limits.covers(path)
 }
 
 // The failure for a link or a folder among the readings that couldn't be read. Any file might be
@@ -33,12 +40,25 @@ pub data Unseen { path: Text, cause: io.Error }
 pub data Unmatched { rule: Text, alternative: Text }
 
 pub fn survey(root: Path, plan: Plan) -> Survey {
-  // Each step is one that the plan asks for, on a file that none of its `protect` lines names.
+  // Each step is one that the plan asks for. Only `archive` has a file that a `protect` line names.
   claim if succeeds {
     every step in result.steps {
       is_planned(step, plan.rungs)
-        and not result.protection.covers(step.path)
-        and every rule in plan.protected { not is_named_by(rule, step.path) }
+        and if step.action is :archive(_) {
+          not result.off_limits.covers(step.path)
+        } else {
+          not result.protection.covers(step.path)
+            and every rule in plan.protected { not is_named_by(rule, step.path) }
+        }
+    }
+  }
+
+  // A file's age is counted neither from the future, nor from after its line's newest file.
+  claim if succeeds {
+    last Clock.now returned now and last walk returned tree and every step in result.steps {
+      if step.action is :archive(_) {
+        is_starting_point(step.starting_point, plan.rungs[step.rank], tree.files, FileTime.of(now))
+      }
     }
   }
 
@@ -63,7 +83,16 @@ pub fn survey(root: Path, plan: Plan) -> Survey {
       and every place in tree.unseen { not result.protection.covers(place.path) }
   }
 
-  // Any other file that was found is on every rung that names it.
+  // So is what a link in a folder with its own plan leads to, even from `archive`.
+  claim if succeeds {
+    last walk returned tree
+      and identical(result.off_limits.planned_folders, tree.planned_folders)
+      and every link in tree.links {
+        if result.off_limits.covers(link.path) { result.off_limits.link_targets.has(link.target) }
+      }
+  }
+
+  // Any other file that was found is on every rung that names it, but for those of `archive`.
   claim if succeeds {
     last walk returned tree and every file in tree.files {
       if tree.files.any(other => other.id == file.id and result.protection.covers(other.path)) {
@@ -74,7 +103,8 @@ pub fn survey(root: Path, plan: Plan) -> Survey {
     }
   }
 
-  var tree = walk(root, plan.protected)
+  now = FileTime.of(Clock.now())
+  var tree = walk(root, plan)
   protection = Protection.new(plan.protected, tree.planned_folders, tree.links)
   for place in tree.unseen {
     if protection.may_lead_to_reading(place.path) { fail place }
@@ -88,15 +118,12 @@ pub fn survey(root: Path, plan: Plan) -> Survey {
     }
   }
 
-  protected_ids = Set.of(tree.files.filter_map(file => {
-    if protection.covers(file.path) { file.id } else { none }
-  }))
-
-  // The ladder would refuse these too, but only after a slow look at each.
-  tree.files.retain(file => not protected_ids.has(file.id))
+  off_limits = Protection.new([], tree.planned_folders, tree.links)
+  protected_ids = ids_covered_by(protection, tree.files)
+  off_limit_ids = ids_covered_by(off_limits, tree.files)
   tree.files.sort_by(file => (file.modified.seconds, file.modified.subsecond_nanos))
 
-  steps = list_steps(plan.rungs, tree.files)
+  steps = list_steps(plan.rungs, tree.files, protected_ids, off_limit_ids, now)
   Survey {
     steps,
     folder: tree.folder(),
@@ -104,7 +131,13 @@ pub fn survey(root: Path, plan: Plan) -> Survey {
     warnings: tree.warnings,
     protection,
     protected_ids,
+    off_limits,
+    off_limit_ids,
   }
+}
+
+fn ids_covered_by(protection: Protection, files: [File]) -> Set<FileId> {
+  Set.of(files.filter_map(file => if protection.covers(file.path) { file.id } else { none }))
 }
 
 // Whether the step is what its rung of the plan says to do with its file.
@@ -120,35 +153,72 @@ pub spec fn has_matched(rules: [Files]) -> Bool {
   }
 }
 
-// Whether there's a step for the file on each rung that names it.
+// Whether there's a step for the file on each rung that names it, and that doesn't go by age.
 spec fn is_listed(path: Str, rungs: [Rung], steps: [Step]) -> Bool {
   every rank, rung in rungs {
-    if rung.files.pattern.matches_path(path) {
+    if rung.action is not :archive(_) and rung.files.pattern.matches_path(path) {
       any step in steps { step.rank == rank and step.path == path }
     }
   }
 }
 
-fn list_steps(rungs: [Rung], files: [File]) -> List<Step> {
+spec fn is_starting_point(start: FileTime, rung: Rung, files: [File], now: FileTime) -> Bool {
+  start <= now and any file in files {
+    rung.files.pattern.matches_path(file.path) and start <= file.modified
+  }
+}
+
+// The ladder would refuse the protected and young files too, but only after a slow look at each.
+fn list_steps(
+  rungs: [Rung],
+  files: [File],
+  protected_ids: Set<FileId>,
+  off_limit_ids: Set<FileId>,
+  now: FileTime,
+) -> List<Step> {
   claim is_mildest_first(result)
   claim every step in result {
-    is_planned(step, rungs) and any file in files { file.path == step.path }
+    is_planned(step, rungs) and any file in files {
+      file.path == step.path
+        and if step.action is :archive(_) {
+          not off_limit_ids.has(file.id)
+        } else {
+          not protected_ids.has(file.id)
+        }
+    }
   }
 
-  claim every file in files { is_listed(file.path, rungs, result) }
+  claim every step in result {
+    if step.action is :archive(_) {
+      is_starting_point(step.starting_point, rungs[step.rank], files, now)
+    }
+  }
+
+  claim every file in files {
+    protected_ids.has(file.id) or is_listed(file.path, rungs, result)
+  }
 
   var steps = List<Step>()
   for rank, rung in rungs {
     invariant is_mildest_first(steps) and every step in steps { step.rank < rank }
 
+    barred = if rung.action is :archive(_) { off_limit_ids } else { protected_ids }
+    starting_point = starting_point_of(rung, files, now)
     for file in files {
-      if rung.files.pattern.matches(file.path) {
-        steps.push(Step { rank, action: rung.action, path: file.path })
-      }
+      if barred.has(file.id) or not rung.files.pattern.matches(file.path) { continue }
+      step = Step { rank, action: rung.action, path: file.path, starting_point }
+      if step.is_old_enough(file.modified) { steps.push(step) }
     }
   }
 
   steps
+}
+
+// The clock may be ahead, which would make every reading look old. `files` has the newest last.
+fn starting_point_of(rung: Rung, files: [File], now: FileTime) -> FileTime {
+  if rung.action is not :archive(_) { return now }
+  newest = files.last_where(file => rung.files.pattern.matches(file.path)) else return now
+  min(now, newest.modified)
 }
 
 data File { path: Text, id: FileId, modified: FileTime }
@@ -165,7 +235,7 @@ data Tree {
 }
 
 // It lists the files of one disk, since nothing on another would help this one.
-fn walk(root: Path, protected: [Files]) -> Tree {
+fn walk(root: Path, plan: Plan) -> Tree {
   folder = io.Folder.open_to_read(root)
   var tree = Tree {
     top: "{io.real_path(root).trim_suffix("/")}/",
@@ -182,7 +252,8 @@ fn walk(root: Path, protected: [Files]) -> Tree {
     }
   })
 
-  tree.follow_links(Protection.new(protected, tree.planned_folders, tree.links).link_targets.keys())
+  places = Protection.new(plan.protected, tree.planned_folders, tree.links).link_targets.keys()
+  tree.follow_links(places, may_archive: plan.rungs.any(rung => rung.action is :archive(_)))
   tree
 }
 
@@ -232,10 +303,12 @@ fn details_of(entry: file_trees.WalkEntry, path: Str) -> Metadata? {
 }
 
 // Readings may be kept outside the folder or on another disk, with links that lead back to it. So
-// each of these protected places is searched for links, and so is wherever those lead.
-fn Tree.follow_links(edit self, take places: List<Text>) {
+// each of these protected places is searched for links, and so is wherever those lead. Once
+// one protects the whole folder, the rest matter only to `archive`.
+fn Tree.follow_links(edit self, take places: List<Text>, may_archive: Bool) {
   var known = Set.of(places)
-  while not known.has("") and places.pop() is some(place) {
+  while (may_archive or not known.has("")) and places.pop() is some(place) {
+    if place.is_empty() { continue }
     earlier = @links.size
     @search(place) catch cause { @unseen.push(Unseen { path: place, cause }) }
     for link in @links[earlier..] {

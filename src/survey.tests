@@ -300,3 +300,49 @@ test "it fails if it can't read all of a folder that has its own plan" {
   file_details.chmod(system.any_path("plant/{locked}"), mode)
   expect survey_with("delete *.tmp") fails Unseen { path: locked, .. }
 }
+
+fn today() -> Int { Clock.now().seconds() / 86_400 }
+
+test "archive counts its days from now, or from its own newest file if that's earlier" {
+  for age in [31, 29, 400, 131, 130] { _ = add_file("readings/{age}.csv", today() - age) }
+  _ = add_file("readings/100.txt", today() - 100)
+  _ = add_file("readings/future.dat", today() + 9000)
+  for (pattern, ages) in [
+    ("*.csv", "400 131 130"),
+    ("1*", "131"),
+    ("readings/*", "400 131 130 100 31"),
+  ] {
+    found = survey_with("protect readings\narchive 30d {pattern}")
+    expect paths(found).map(path => copy path.trim_prefix("readings/").cut('.').0).join(" ") == ages
+  }
+}
+
+test "only archive has steps for protected files, and none has one for a plan" {
+  for name in ["readings/a.csv", "relief.plan", "tank/relief.plan", "tank/b.csv", "c.csv"] {
+    _ = add_file(name)
+  }
+
+  _ = add_file("readings/new.csv", today())
+  found = survey_with("protect readings\nmove *\narchive 1d *\nshorten 0 *\ndelete *")
+  expect found.steps.map(step => "{step.rank} {step.path}")
+    == ["0 c.csv", "1 c.csv", "1 readings/a.csv", "2 c.csv", "3 c.csv"]
+}
+
+test "wherever links lead, archive leaves all that can be reached from a folder with its own plan" (
+  shortcuts: Shortcuts,
+) {
+  lay_out(shortcuts)
+  for place in [Place.cache, Place.readings, Place.spool] { _ = add_file("{place.name}/a.tmp") }
+  _ = add_file("new.tmp", today())
+  _ = add_file("spool/relief.plan")
+  if each(false, true) {
+    file_details.make_symlink(system.any_path("/here/plant"), "plant/readings/top")
+  }
+
+  kept = reachable(shortcuts, [:spool])
+  old = [Place.cache, Place.readings].filter(place => not kept.has(place))
+  leads_to_top = io.Folder.open_to_read("plant").exists("readings/top")
+    and reachable(shortcuts.filter(shortcut => shortcut.leads_to_folder), [:spool]).has(:readings)
+  expect paths(survey_with("protect readings\narchive 1d *.tmp")).sorted()
+    == if leads_to_top { [] } else { old.map(place => "{place.name}/a.tmp") }
+}
