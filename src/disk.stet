@@ -57,6 +57,11 @@ pub FullDisk is Site {
 // A file is read only if it's to be shortened, and nothing else is in the way.
 fn FullDisk.facts_for(edit self, step: Step) -> Facts? {
   file = try @facts(step.path)
+  if step.action is :archive(_) and assess(step, file) is :releases(_) {
+    is_last_match = @survey.matches.is_last(file.id, other => @folder.exists(other))
+    return Facts { ..file, is_last_match }
+  }
+
   :shorten(keep) = step.action else return file
   if assess(step, file) != :leave(:holes) { return file }
 
@@ -73,6 +78,7 @@ fn FullDisk.facts(edit self, path: Str) -> Facts? {
   claim if succeeds and result is some(found) {
     found.is_protected == @survey.is_protected(path, found.id)
       and found.is_off_limits == @survey.is_off_limits(path, found.id)
+      and found.is_link_target == @survey.link_targets.has(found.id)
   }
 
   // What the logger holds is found out anew for each look.
@@ -96,6 +102,7 @@ fn FullDisk.facts(edit self, path: Str) -> Facts? {
     modified: file.modified,
     is_protected: @survey.is_protected(path, id),
     is_off_limits,
+    is_link_target: @survey.link_targets.has(id),
     is_held_by_logger: held.has(id),
 
     // To ask opens the file, and one that no line may take isn't even opened.

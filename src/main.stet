@@ -159,7 +159,7 @@ fn relieve(options: Options, edit report: Report) -> u8 {
   if spare_root is some(place) { check_spare(place, found.device) }
   drive = if options.dry_run { none } else { open_spare(spare_root, found.folder) }
   spare_room = spare_root.map(place => Int(measure(place).available))
-  rehearsal = Rehearsal.new(found.folder, measure(root, counts_reserve), spare_room)
+  rehearsal = Rehearsal.new(found, measure(root, counts_reserve), spare_room)
 
   goal = Goal { need, anyway: options.anyway }
   is_met = with Site = FullDisk {

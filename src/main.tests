@@ -1086,3 +1086,97 @@ test "an archive line with no days, or under a wrong protect line, refuses the p
     expect exists("readings/jan.csv")
   })
 }
+
+fn link(at: Str, to: Str) {
+  on_machine(() => file_details.make_symlink(system.any_path(to), system.any_path("plant/{at}")))
+}
+
+fn lines_that_begin(result: CommandResult, word: Str) -> List<Text> {
+  result.stdout.lines().filter_map(line => copy try line.strip_prefix("{word} "))
+}
+
+test "archive leaves what a link or a protect line needs, and another plan's files" with scenarios {
+  with_two_drives("protect alarms/*.csv\narchive 1d *.csv", [], spare_size: 100_000, () => {
+    Exec.register("/bin/dd", Script {})
+    write_file("plant/tank/relief.plan", "logger oxylog\ndelete *.tmp\n")
+    oldest = ["alarms/1.csv", "readings/a.csv", "readings/b.csv", "readings/c.csv", "tank/x.csv"]
+    for name in oldest { add_aged_file(name, 400) }
+    add_aged_file("alarms/2.csv", 300)
+    add_aged_file("readings/new.csv", 0)
+    link("readings/first", to: "b.csv")
+    on_machine(() => file_details.make_hard_link("plant/readings/c.csv", "elsewhere"))
+
+    command = "plant --need 1GB --anyway --spare usb"
+    for (option, archived) in [(" --dry-run", 2), ("", 2), ("", 0)] {
+      result = run_command("{command}{option}")
+      expect result.exit_code == 1 and lines_that_begin(result, "archive").size == archived
+      expect lines_that_begin(result, "leave") == [
+        "readings/b.csv, 4.1 kB: a protected link leads to it",
+        "readings/c.csv, 4.1 kB: it has other hard links",
+        "alarms/2.csv, 4.1 kB: it's the last match for a protect line",
+      ]
+    }
+
+    expect listed().map(entry => entry.path) == ["alarms/1.csv", "readings/a.csv"]
+    expect not exists("alarms/1.csv") and not exists("readings/a.csv")
+    expect ["readings/b.csv", "tank/x.csv", "alarms/2.csv"].all(name => exists(name))
+  })
+}
+
+// Two old alarms in `folder`, and a new file that sets the starting point.
+fn with_old_alarms(rule: Str, folder: Str, scene: fn()) {
+  with_two_drives("protect {rule}\narchive 1d *.csv", [], spare_size: 100_000, () => {
+    for (name, days) in [("1.csv", 400), ("2.csv", 300)] { add_aged_file("{folder}/{name}", days) }
+    add_aged_file("new.csv", 0)
+    scene()
+  })
+}
+
+test "a last match is kept for each alternative, even beyond a link, and the forecast knows"
+    with scenarios {
+  (rule, folder) =
+    each(("alarms/*.csv", "alarms"), (`{readings,[12].CSV}`, "alarms"), ("alarms/*.csv", "store"))
+
+  with_old_alarms(rule, folder, () => {
+    Exec.register("/bin/dd", Script {})
+    if folder == "store" { link("alarms", to: "store") }
+    expect run_command("plant --need 8192 --spare usb").stdout.contains("NOTHING WAS CHANGED")
+    for _ in 0..2 {
+      expect run_command("plant --need 8192 --spare usb --anyway").exit_code == 1
+    }
+
+    expect listed().map(entry => entry.path) == ["{folder}/1.csv"] and exists("{folder}/2.csv")
+  })
+}
+
+test "the newest match is archived if another stays" with scenarios {
+  with_old_alarms("alarms/*.csv", "alarms", () => {
+    Exec.register("/bin/dd", Script {})
+    match each("held", "too large", "young", "a folder") {
+      "held" => logger_opens("alarms/1.csv")
+      "too large" => {
+        write_file("plant/alarms/1.csv", "x".repeat(200_000))
+        set_age("alarms/1.csv", 400)
+      }
+      "young" => set_age("alarms/1.csv", 0)
+      else => on_machine(() => io.make_folders("plant/alarms/3.csv"))
+    }
+
+    fill_disk()
+    command = "plant --need 1GB --spare usb --anyway"
+    forecast = gains_in(run_command("{command} --dry-run"), "would gain")
+    expect gains_in(run_command(command), "gained") == forecast and not exists("alarms/2.csv")
+    expect run_command(command).exit_code == 1
+  })
+}
+
+test "a match is the last one if the others are removed during the run" with scenarios {
+  with_old_alarms("alarms/*.csv", "alarms", () => {
+    Exec.register("/bin/dd", Script { steps: [:sleep(10s)] })
+    add_aged_file("readings/a.csv", 500)
+    process = start_command("plant --need 1GB --spare usb --anyway")
+    _ = tasks.sleep(5s)
+    on_machine(() => io.remove("plant/alarms/2.csv"))
+    expect process.wait_for_exit(1m) == 1 and exists("alarms/1.csv")
+  })
+}

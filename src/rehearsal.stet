@@ -1,18 +1,21 @@
 // A Site that changes nothing. It looks at the real files through the Site outside it, and works
 // out what each step would do to them.
 import ./listing
+import ./matches { Matches }
 import ./site { Site, Space, no_spare }
 import ./steps { Facts, Step, assess }
+import ./survey { Survey }
 
 pub type Rehearsal {
   folder: Text,
+  matches: Matches,
   space: Space,
   spare_room: Int?,            // none if there's no spare drive
   changed: Map<Text, Facts?>,  // what has become of each file so far, which is none if it's gone
 }
 
-pub fn Rehearsal.new(folder: Str, space: Space, spare_room: Int?) -> Rehearsal {
-  Rehearsal { folder, space, spare_room, changed: Map() }
+pub fn Rehearsal.new(found: Survey, space: Space, spare_room: Int?) -> Rehearsal {
+  Rehearsal { folder: found.folder, matches: found.matches, space, spare_room, changed: Map() }
 }
 
 pub Rehearsal is Site {
@@ -21,7 +24,7 @@ pub Rehearsal is Site {
   fn settle(self) -> Site.settle { :done }
 
   fn look(self, step: Step) -> Site.look {
-    rehearsed = @changed.get(step.path) else return Site.look(step)
+    rehearsed = @changed.get(step.path) else return @look_at_unchanged(step)
     file = rehearsed else return :gone
     if step.action is not :shorten(_) { return :found(file) }
 
@@ -57,4 +60,15 @@ pub Rehearsal is Site {
 
     :done("")
   }
+}
+
+// A file that a `protect` line matches is either archived or untouched, so a changed one is gone.
+fn Rehearsal.look_at_unchanged(self, step: Step) -> Site.look {
+  answer = Site.look(step)
+  :found(file) = answer else return answer
+  if assess(step, file) is :leave(_) { return answer }
+  :found(Facts {
+    ..file,
+    is_last_match: @matches.is_last(file.id, other => not @changed.has(other)),
+  })
 }

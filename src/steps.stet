@@ -39,10 +39,12 @@ pub data Facts {
   is_protected: Bool = false,
   // even to `archive`, as it's a plan or a folder's own plan protects it
   is_off_limits: Bool = false,
+  is_link_target: Bool = false,  // a protected link leads straight to it
   is_held_by_logger: Bool = false,
   is_being_written: Bool = false,  // by any program, as far as the system can tell
   landing: Size? = none,  // for a shortening, where the part that's kept can go without new blocks
   ends_in_zeros: Bool = false,  // for a shortening, whether zeros are all that it would keep
+  is_last_match: Bool = false,  // for archiving, whether a `protect` line would have no match left
 }
 
 pub fn Facts.is_in_use(self) -> Bool { @is_held_by_logger or @is_being_written }
@@ -56,6 +58,8 @@ pub table Reason | message: Str {
   linked         | "it has other hard links"
   held           | "the logger holds it open"
   being_written  | "a program is writing to it"
+  link_target    | "a protected link leads to it"
+  last_match     | "it's the last match for a protect line"
   too_small      | "it's too small to release anything"
   holes          | "its holes leave no room to shorten it"
   zeros          | "it ends in zeros"
@@ -72,7 +76,12 @@ pub spec fn is_expendable(step: Step, file: Facts) -> Bool {
     not file.is_protected
   }
 
-  is_allowed and file.links == 1 and not file.is_held_by_logger and not file.is_being_written
+  is_allowed
+    and file.links == 1
+    and not file.is_held_by_logger
+    and not file.is_being_written
+    and not file.is_link_target
+    and not file.is_last_match
 }
 
 pub fn assess(step: Step, file: Facts) -> Verdict {
@@ -97,6 +106,8 @@ pub fn assess(step: Step, file: Facts) -> Verdict {
   is_barred = if step.action is :archive(_) { file.is_off_limits } else { file.is_protected }
   if is_barred { return :leave(:protected) }
   if not step.is_old_enough(file.modified) { return :leave(:too_young) }
+  if file.is_link_target { return :leave(:link_target) }
+  if file.is_last_match { return :leave(:last_match) }
   if file.links != 1 { return :leave(:linked) }
   if file.is_held_by_logger { return :leave(:held) }
   if file.is_being_written { return :leave(:being_written) }

@@ -53,6 +53,8 @@ test "archive takes a protected file, but no other that a move would leave" {
   reading = Facts { ..log, is_protected: true }
   expect assess(step, reading) == :releases(40_960)
   expect assess(step, Facts { ..reading, is_off_limits: true }) == :leave(:protected)
+  expect assess(step, Facts { ..reading, is_link_target: true }) == :leave(:link_target)
+  expect assess(step, Facts { ..reading, is_last_match: true }) == :leave(:last_match)
   expect assess(step, Facts { ..reading, links: 2 }) == :leave(:linked)
   expect assess(step, Facts { ..reading, is_held_by_logger: true }) == :leave(:held)
   expect assess(step, Facts { ..reading, is_being_written: true }) == :leave(:being_written)

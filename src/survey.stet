@@ -6,6 +6,7 @@ import io
 import system { FileTime }
 import unix { Metadata }
 import ./ladder { is_mildest_first }
+import ./matches { Matches }
 import ./plan { Files, Plan, Rung, file_name }
 import ./protection { Link, Protection, is_named_by, is_within }
 import ./steps { FileId, Step, is_older }
@@ -15,6 +16,8 @@ pub type Survey {
   pub readonly folder: Text,       // its full path, with no links
   pub readonly device: Int,
   pub readonly warnings: List<Text>,
+  pub readonly link_targets: Set<FileId>,  // the files that a protected link leads straight to
+  pub readonly matches: Matches,
   protection: Protection,
   protected_ids: Set<FileId>,  // A bind mount can give a protected file a second path.
   off_limits: Protection,      // the plans, and what the folders' own plans protect
@@ -112,7 +115,7 @@ pub fn survey(root: Path, plan: Plan) -> Survey {
 
   for rule in plan.protected {
     for alternative in rule.alternatives() {
-      if not tree.has_match(alternative, protection) {
+      if not tree.has_match(alternative, protection, _ => true) {
         fail Unmatched { rule: rule.spelling, alternative }
       }
     }
@@ -124,11 +127,14 @@ pub fn survey(root: Path, plan: Plan) -> Survey {
   tree.files.sort_by(file => (file.modified.seconds, file.modified.subsecond_nanos))
 
   steps = list_steps(plan.rungs, tree.files, protected_ids, off_limit_ids, now)
+  matches = tree.matches_at_risk(protection, steps)
   Survey {
     steps,
     folder: tree.folder(),
     device: tree.device,
     warnings: tree.warnings,
+    link_targets: ids_of_link_targets(protection, tree.links, tree.files),
+    matches,
     protection,
     protected_ids,
     off_limits,
@@ -138,6 +144,18 @@ pub fn survey(root: Path, plan: Plan) -> Survey {
 
 fn ids_covered_by(protection: Protection, files: [File]) -> Set<FileId> {
   Set.of(files.filter_map(file => if protection.covers(file.path) { file.id } else { none }))
+}
+
+fn ids_of_link_targets(protection: Protection, links: [Link], files: [File]) -> Set<FileId> {
+  claim every file in files {
+    every link in links {
+      if link.target == file.path and protection.covers(link.path) { result.has(file.id) }
+    }
+  }
+
+  targets =
+    Set.of(links.filter_map(link => if protection.covers(link.path) { link.target } else { none }))
+  Set.of(files.filter_map(file => if targets.has(file.path) { file.id } else { none }))
 }
 
 // Whether the step is what its rung of the plan says to do with its file.
@@ -332,17 +350,54 @@ fn Tree.search(edit self, place: Str) {
   })
 }
 
-fn Tree.has_match(self, alternative: Str, protection: Protection) -> Bool {
+// An alternative is at risk if each of its matches has an `archive` step.
+fn Tree.matches_at_risk(self, protection: Protection, steps: [Step]) -> Matches {
+  var matches = Matches {}
+  archived = steps.filter(step => step.action is :archive(_))
+  if archived.is_empty() { return matches }
+
+  ids = Map.of(@files, file => (file.path, file.id))
+  paths = Map.of(archived.reversed(), step => (ids[step.path], step.path))
+  for rule in protection.rules {
+    for alternative in rule.alternatives() {
+      var found = Set<FileId>()
+      is_safe = @has_match(alternative, protection, id => {
+        found.add(id)
+        not paths.has(id)
+      })
+
+      if is_safe { continue }
+      var files = copy paths
+      files.retain((id, _) => found.has(id))
+      matches.by_alternative.push(files)
+    }
+  }
+
+  matches
+}
+
+// The search goes on past a file that `counts` turns down.
+fn Tree.has_match(
+  self,
+  alternative: Str,
+  protection: Protection,
+  counts: fn(FileId) -> Bool,
+) -> Bool {
   // A few spellings, such as !a, are only read between braces, and are taken for slips.
   options = glob.Options { ignore_case: true }
   pattern = glob.Pattern.read(alternative, options) catch _ { return false }
   @others.any(path => pattern.matches(path))
-    or @files.any(file => pattern.matches(file.path))
-    or @has_match_beyond_links(pattern, protection)
+    or @files.any(file => pattern.matches(file.path) and counts(file.id))
+    or @has_match_beyond_links(pattern, protection, counts)
 }
 
 // `readings/*.csv` also has a match if readings is a link or another disk, where the walk stopped.
-fn Tree.has_match_beyond_links(self, pattern: glob.Pattern, protection: Protection) -> Bool {
+fn Tree.has_match_beyond_links(
+  self,
+  pattern: glob.Pattern,
+  protection: Protection,
+  counts: fn(FileId) -> Bool,
+) -> Bool {
   var ways = @links.filter(link => {
     not link.path.starts_with("/") and protection.may_lead_to_reading(link.path)
   })
@@ -356,7 +411,7 @@ fn Tree.has_match_beyond_links(self, pattern: glob.Pattern, protection: Protecti
     file_trees.walk_in(io.Folder.open_to_read(@path_to(way.target)), entry => {
       name = system.decode_file_name(entry.relative_path)
       path = "{way.path}/{name}"
-      if pattern.matches(path) {
+      if pattern.matches(path) and (file_id(entry).map(counts) else true) {
         is_found = true
         return :stop
       }
@@ -371,6 +426,13 @@ fn Tree.has_match_beyond_links(self, pattern: glob.Pattern, protection: Protecti
   }
 
   is_found
+}
+
+// Returns none for anything but a regular file.
+fn file_id(entry: file_trees.WalkEntry) -> FileId? {
+  if entry.event is not :found(:file) { return none }
+  found = try file_trees.metadata_of(entry)
+  FileId { device: found.device, inode: found.inode }
 }
 
 // A link that leads nowhere is left out.
