@@ -610,6 +610,7 @@ test "a run on a drawn folder and plan does what the model and its own forecast 
 
     power_loss()
     expect_files(outcome)
+    expect run_command("plant --need 0").exit_code == 0  // The plan is still accepted.
   })
 }
 
@@ -627,8 +628,10 @@ test "whatever fails in a drawn run, what it may not touch is whole, and the res
       if read_file("plant/{path}") == file.contents() { continue }
 
       expect not scene.is_untouchable(file)
+      if scene.is_protected(file) { expect listed_copy(path) == file.contents() }
       expect "{result.stdout}{result.stderr}".lines().any(line => {
-        line.words().list() is ["delete" | "move" | "shorten", named, ..] and named == path
+        line.words().list() is ["delete" | "move" | "archive" | "shorten", named, ..]
+          and named == path
       })
     }
   })

@@ -24,7 +24,7 @@ pub type State =
   | beside_plan  // its folder holds a relief.plan, as the top one always does
 
 type Blocks = Size where it <= 6
-type Day = Size where it <= 2
+type Day = Size where it <= 4
 type Zeros = Size where it <= 2
 
 pub data File {
@@ -58,6 +58,7 @@ table Pattern | spelling: Str {
   in_cache    | "cache/*"
   below_cache | "cache/**"
   top_a       | "./a.*"
+  capitals    | "READINGS/**"
 }
 
 fn Pattern.names(self, file: File) -> Bool {
@@ -68,6 +69,7 @@ fn Pattern.names(self, file: File) -> Bool {
     :in_cache => file.folder is :cache
     :below_cache => file.folder is :cache | :old_cache
     :top_a => file.folder is :top and file.stem is :a
+    :capitals => file.folder is :capitals
   }
 }
 
@@ -94,8 +96,21 @@ fn Extra.has_match(self, files: [File]) -> Bool {
   alternatives.all(alternative => files.any(file => alternative.covers(file)))
 }
 
+// Whether the file is all that's left of `files` to match one of the line's alternatives.
+fn Extra.depends_on(self, file: File, files: [File], left: [File]) -> Bool {
+  matches = match self {
+    :old => return false  // A folder stays.
+    :in_cache if files.any(other => other.folder is :old_cache) => return false
+    :in_cache => left.filter(other => other.folder is :cache)
+    :b_files | :either => left.filter(other => other.stem is :b)
+  }
+
+  matches == [file]
+}
+
+type Days = Int where 1 <= it <= 2
 type Kept = Size where it <= 2
-type Action = delete | move | shorten(Kept)
+type Action = delete | move | archive(Days) | shorten(Kept)
 data Rung { action: Action, pattern: Pattern }
 
 type Files = List<File> where 4 <= it.size <= 10
@@ -140,10 +155,34 @@ pub fn Scene.inner_plans(self) -> List<Text> {
 }
 
 pub fn Scene.is_untouchable(self, file: File) -> Bool {
-  @state(file) is :held | :linked | :shortcut
-    or @planned_folders().any(folder => file.path().starts_with(folder.prefix))
-    or file.folder is :readings | :capitals
-    or (@extra is some(extra) and extra.covers(file))
+  not @rungs.any(rung => @may_take(rung, file))
+}
+
+pub fn Scene.is_protected(self, file: File) -> Bool {
+  file.folder is :readings | :capitals or (@extra is some(extra) and extra.covers(file))
+}
+
+fn Scene.may_take(self, rung: Rung, file: File) -> Bool {
+  if not rung.pattern.names(file)
+      or @state(file) is :held | :linked | :shortcut
+      or @planned_folders().any(folder => file.path().starts_with(folder.prefix)) {
+    return false
+  }
+
+  :archive(days) = rung.action else return not @is_protected(file)
+  @names_new_file(rung.pattern)
+    or @files().any(other => rung.pattern.names(other) and other.day - file.day > days)
+}
+
+// The drawn files are from 1970, but the plans and readings/today.tmp are from today.
+fn Scene.names_new_file(self, pattern: Pattern) -> Bool {
+  match pattern {
+    :everything | :temporary => true
+    :in_cache => @planned_folders().has(:cache)
+    :below_cache => @planned_folders().any(folder => folder is :cache | :old_cache)
+    :capitals => @planned_folders().has(:capitals)
+    :logs | :top_a => false
+  }
 }
 
 pub fn Scene.is_refused(self) -> Bool { @extra is some(extra) and not extra.has_match(@files()) }
@@ -158,6 +197,7 @@ pub fn Scene.plan(self) -> Text {
   var lines = @rungs.map(rung => match rung.action {
     :delete => "delete {rung.pattern.spelling}"
     :move => "move {rung.pattern.spelling}"
+    :archive(days) => "archive {days}d {rung.pattern.spelling}"
     :shorten(keep) => "shorten {keep * block} {rung.pattern.spelling}"
   })
 
@@ -178,7 +218,9 @@ pub data Run {
 
 // The paths that the spare drive's list has, in order.
 pub fn Run.moved(self) -> List<Text> {
-  @steps.filter_map(step => copy try step.strip_prefix("move "))
+  @steps.filter_map(
+    step => copy try (step.strip_prefix("move ") else step.strip_prefix("archive "))
+  )
 }
 
 pub fn Scene.untouched(self) -> Run {
@@ -199,7 +241,9 @@ fn Scene.climb(self, overdrawn: Amount) -> Run {
     for file in @files() {
       if max(run.free - overdrawn, 0) >= @need { return run }
       if @need <= run.free <= overdrawn and not @anyway { return run }
-      if @is_untouchable(file) or not rung.pattern.names(file) { continue }
+      if not @may_take(rung, file) { continue }
+      left = @files().filter(other => run.files.has("plant/{other.path()}"))
+      if @extra is some(extra) and extra.depends_on(file, @files(), left) { continue }
 
       path = "plant/{file.path()}"
       contents = copy run.files.get(path) else continue
@@ -209,7 +253,7 @@ fn Scene.climb(self, overdrawn: Amount) -> Run {
 
       match rung.action {
         :delete => _ = run.files.swap_remove(path)
-        :move => {
+        :move | :archive(_) => {
           if room is none { has_failed = true }
           if (room else 0) < contents.size { continue }
           room = room.map(bytes => bytes - contents.size)
@@ -239,6 +283,7 @@ fn Action.verb(self) -> Str {
   match self {
     :delete => "delete"
     :move => "move"
+    :archive(_) => "archive"
     :shorten(_) => "shorten"
   }
 }
