@@ -1,6 +1,7 @@
 // The lines of relief.list, which say what's on the spare drive and where it came from.
 import arrays
 import codec
+import io
 import system { FileTime }
 import time
 
@@ -69,6 +70,27 @@ pub fn parse(line: [u8]) -> Entry? {
     group: try OwnerId.of(try group.to_u64()),
     mode: try Mode.of(try mode.parse_digits(8)),
   }
+}
+
+// `unreadable` has the numbers of lines.
+pub data Listed { entries: List<Entry>, unreadable: List<Int> }
+
+// Finds the latest line for each of one folder's paths, and puts the newest file first. The order
+// of the lines says which is latest, since the clock may have been wrong.
+pub fn read(list: io.File, folder: Str) -> Listed {
+  var latest = Map<Text, Entry>(), unreadable = List<Int>(), number = 0
+  list.each_line(line => {
+    number += 1
+    if parse(line) is some(entry) {
+      if entry.folder == folder { latest[entry.path] = entry }
+    } else if not line.is_empty() {
+      unreadable.push(number)
+    }
+  })
+
+  var entries = latest.values()
+  entries.sort_with((first, second) => first.modified > second.modified)
+  Listed { entries, unreadable }
 }
 
 // A name in any script stays readable. Tabs, line breaks and bytes that aren't UTF-8 become %XX.

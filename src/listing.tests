@@ -1,3 +1,7 @@
+import system { FakeDisk }
+
+with Fs, Disk, FileInfo, FileControl = FakeDisk.new()
+
 fn sample() -> Entry {
   Entry {
     date: Moment.from_seconds(1_799_452_800),
@@ -58,4 +62,18 @@ test "no field makes it panic" (field: Text) {
   var fields = sample().line().trim_suffix("\n").split('\t').map(part => copy part)
   fields[each(0..9)] = field
   _ = parse(fields.join("\t"))
+}
+
+test "a folder's latest lines are read, newest file first, and the unreadable ones are numbered" {
+  lines = [("a", 5, "/a"), ("b", 2, "/a"), ("a", 1, "/a"), ("c", 3, "/a"), ("b", 9, "/a/b")].map(
+    ((path, seconds, folder)) => {
+      Entry { ..sample(), folder, path, modified: FileTime.from_seconds(seconds) }.line()
+    }
+  )
+
+  io.save("list", concat([lines[0], [0xff], "\n\n", lines[1..].join(""), lines[0][..90]]))
+  listed = read(io.open("list"), "/a")
+  expect listed.entries.map(entry => "{entry.path} {entry.modified.seconds}")
+    == ["c 3", "b 2", "a 1"]
+  expect listed.unreadable == [2, 8]
 }
