@@ -16,6 +16,7 @@ pub data Drives {
   spare_size: Int = 0,
   overdrawn: Int = 0,  // how much of its reserve root has used, which is refilled first
   inodes: Int = 1000,  // how many files plant can hold, or 0 if the disk doesn't count them
+  floor: Int? = none,  // for a restore, which may take the full disk's space down to this
 }
 
 // Makes a file in plant that begins with a hole, as a log does after logrotate's copytruncate.
@@ -96,7 +97,10 @@ pub Drives is Disk {
   fn write_at(self, f: OpenFile, at: Int, data: [u8]) -> Disk.write_at {
     before = released()
     answer = Disk.write_at(f, at, data)
-    if released() < before { panic("a write took new space on the full disk") }
+    if released() < min(before, @floor else before) {
+      panic("a write took new space on the full disk")
+    }
+
     answer
   }
 

@@ -1,4 +1,4 @@
-// relief FOLDER --need SIZE [--spare FOLDER] [--dry-run] [--anyway]
+// relief FOLDER --need SIZE [--spare FOLDER] [--restore] [--dry-run] [--anyway]
 import cli
 import io
 import system
@@ -6,18 +6,20 @@ import unix { FileControl }
 import ./disk { FullDisk }
 import ./ladder { Event, Goal }
 import ./landing
+import ./listing
 import ./loggers { Loggers }
 import ./plan { Plan }
 import ./protection
 import ./rehearsal { Rehearsal }
 import ./report { Report, size }
+import ./restore { Restorer }
 import ./shorten
 import ./site { Site, measure }
 import ./spare { Spare, Unsuitable }
 import ./steps { Facts }
 import ./survey { Survey, Unmatched, Unseen }
 
-// Files are changed only by the ladder's steps, and on the full disk only by these two functions.
+// Files are sacrificed only by the ladder's steps, and only through these two functions.
 claim never uses disk.FullDisk.act except [ladder.climb]
 claim never uses disk.FullDisk.delete except [disk.FullDisk.act]
 claim never uses disk.FullDisk.shorten except [disk.FullDisk.act]
@@ -70,13 +72,17 @@ claim never uses files except [
   Spare.add_to_list,
   disk.FullDisk.delete,
   disk.FullDisk.shorten,
+  Restorer.tidy,
+  Restorer.put_back,
+  Restorer.clear_away,
 ]
 
-// Frees space on FOLDER's disk, by the plan in FOLDER/relief.plan.
+// Frees space on FOLDER's disk, by the plan in FOLDER/relief.plan, or brings moved files back.
 data Options {
   folder: cli.File,
   need: Text,        // how much space the disk has to end up with, such as 500MB
   spare: cli.File?,  // a folder on another drive, to move files to
+  restore: Bool,     // bring back the files that the spare drive lists, as far as --need allows
   dry_run: Bool,     // print what would be done, and change nothing
   anyway: Bool,      // go on even if the target is out of reach, or a milder step has failed
 }
@@ -87,6 +93,8 @@ Options is cli.Cli {
 
 const enough_space: u8 = 0
 const not_enough_space: u8 = 1
+const all_back: u8 = 0
+const some_still_away: u8 = 1
 const could_not_start: u8 = 2
 const report_lost: u8 = 3
 
@@ -143,15 +151,21 @@ fn relieve(options: Options, edit report: Report) -> u8 {
   _lock = lock(folder, shared: options.dry_run)
   ranking = read_plan(folder)
   found = survey.survey(root, ranking)  // It may refuse the plan, so nothing is printed before it.
+  counts_reserve = ranking.counts_reserve
 
-  if options.dry_run {
-    report.line("Dry run: this is a forecast, and nothing is changed.")
+  if options.restore {
+    place = options.spare?.path()
+      else fail Refusal { message: "--restore needs the drive, as --spare FOLDER" }
+    check_spare(place, found.device)
+
+    // Nothing on the drive can be changed through the folder that the restorer gets.
+    _spare_lock = lock(io.Folder.open_to_edit(place), shared: false)
+    drive = io.Folder.open_to_read(place)
+    restorer = Restorer { root, counts_reserve, need, folder, device: found.device, drive }
+    return restore_listed(restorer, found.folder, edit report)
   }
 
-  counts_reserve = ranking.counts_reserve
-  report.line(
-    "The disk has {size(measure(root, counts_reserve).available)}, and needs {size(need)}."
-  )
+  report.begin(measure(root, counts_reserve).available, need)
   for warning in found.warnings { report.line("Note: {warning}") }
   loggers = check_loggers(ranking.loggers, found.device, edit report)
 
@@ -211,6 +225,28 @@ fn climb_and_report(found: Survey, goal: Goal, edit report: Report) -> Bool {
   outcome.is_enough()
 }
 
+fn restore_listed(restorer: Restorer, folder: Str, edit report: Report) -> u8 {
+  list = restorer.drive.open(listing.file_name)
+  listed = listing.read(list, folder)
+  for number in listed.unreadable {
+    report.line("Note: line {number} of {list.name} can't be read.")
+  }
+
+  if listed.entries.is_empty() {
+    fail Refusal { message: "{list.name} has no line for {folder}" }
+  }
+
+  restorer.tidy()
+  report.begin(restorer.space().available, restorer.need)
+  for entry in listed.entries {
+    // A `move` may have taken what an interrupted restore left.
+    if entry.path != restore.partial_file { report.tell_of_listed(entry, restorer.restore(entry)) }
+  }
+
+  report.conclude_restore()
+  if report.still_away == 0 { all_back } else { some_still_away }
+}
+
 fn main() -> u8 {
   options = cli.read<Options>("relief") catch e { return cli.report(e) }
   var report = Report.new(is_forecast: options.dry_run)
@@ -226,5 +262,5 @@ fn main() -> u8 {
     return io.report(could_not_start, "relief: {system.unquoted_line(message)}")
   }
 
-  if not report.finish() and code == enough_space { report_lost } else { code }
+  if not report.finish() and code == 0 { report_lost } else { code }
 }

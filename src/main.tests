@@ -353,7 +353,13 @@ fn with_drives(drives: Drives, rungs: Str, files: [(Str, Int)], scene: fn()) {
 }
 
 fn main_on(drives: Drives) -> u8 {
-  with Disk = drives, FileInfo = drives { main() }
+  options = cli.read<Options>("relief") catch _ { panic("the test's command is wrong") }
+  limited = Drives {
+    ..drives,
+    floor: if options.restore { plan.parse_size(options.need) } else { none },
+  }
+
+  with Disk = limited, FileInfo = limited { main() }
 }
 
 test "moves meet the target on a disk with no free space, and nothing is deleted" with scenarios {
@@ -1181,5 +1187,124 @@ test "a match is the last one if the others are removed during the run" with sce
     _ = tasks.sleep(5s)
     on_machine(() => io.remove("plant/alarms/2.csv"))
     expect process.wait_for_exit(1m) == 1 and exists("alarms/1.csv")
+  })
+}
+
+fn give_room(bytes: Int) {
+  fill_disk()
+  main_host().edit_disk(machine => machine.free_bytes += bytes)
+}
+
+// Each file, folder and link below `top`, with its time, owner and mode, and a file's contents.
+fn state_of(top: Path) -> List<Text> {
+  var state = List<Text>()
+  on_machine(() => {
+    folder = io.Folder.open_to_read(top)
+    for entry in folder.walk("", _ => true) { state.push(details_of(folder, entry.name)) }
+  })
+
+  state
+}
+
+fn details_of(folder: io.Folder, path: Str) -> Text {
+  found = file_details.metadata_in(folder, path) else return "{path} is missing"
+  if found.kind is not :file { return path }
+  "{path} {found.modified} {found.user}:{found.group} {found.mode} {folder.read_text(path)}"
+}
+
+fn set_owner(name: Str, user: u16, mode: listing.Mode) {
+  on_machine(() => {
+    file_details.set_metadata(
+      io.Folder.open_to_edit("plant"),
+      name,
+      mode: mode,
+      user: user,
+      group: 7,
+    )
+  })
+}
+
+test "the newest file comes back first, as it was, and only as far as --need allows"
+    with scenarios {
+  with_old_readings(() => {
+    Exec.register("/bin/dd", Script {})
+    set_owner("readings/a.csv", user: 1000, mode: 0o640)
+    set_owner("readings/b.csv", user: 1001, mode: 0o4750)
+    readings = state_of("plant/readings")
+    for _ in 0..2 {
+      FileControl.chown_in.answer_next(:failed(:unsupported))
+      FileControl.chmod_in.answer_next(:failed(:unsupported))
+    }
+
+    expect run_command("plant --need 16384 --spare usb").exit_code == 0
+    drive = state_of("usb")
+    give_room(12_288)
+    expect run_restore("8192") == CommandResult {
+      exit_code: 1,
+      stdout: """
+        The disk has 12.3 kB, and needs 8.2 kB.
+        restore readings/b.csv (4.1 kB): now 8.2 kB
+        leave readings/a.csv, 4.1 kB: it would leave the disk less than --need
+        Listed files: 1 restored, 1 still away.
+
+        """,
+    }
+
+    expect run_restore("4096") == CommandResult {
+      stdout: """
+        The disk has 8.2 kB, and needs 4.1 kB.
+        restore readings/a.csv (4.1 kB): now 4.1 kB
+        Listed files: 1 restored, 0 still away.
+
+        """,
+    }
+
+    power_loss()
+    expect state_of("plant/readings") == readings and state_of("usb") == drive
+  })
+}
+
+fn run_restore(need: Str) -> CommandResult {
+  run_command("plant --restore --need {need} --spare usb")
+}
+
+fn with_reports(scene: fn()) {
+  with_two_drives("move reports/**", [], spare_size: 100_000, scene)
+}
+
+// Makes the reports, of which the first is the oldest, and moves them. The disk then has 1 GB.
+fn move_reports(names: [Str]) {
+  for at, name in names { add_aged_file("reports/{name}", 100 - at) }
+  expect run_command("plant --need {names.size * 4096} --spare usb").exit_code == 0
+  give_room(1_000_000_000)
+}
+
+fn edit_list(from: Str, to: Str) {
+  write_file("usb/relief.list", (read_file("usb/relief.list") else "").replace(from, to))
+}
+
+test "a damaged copy, a taken name and a path that leads out stop no other file" with scenarios {
+  with_reports(() => {
+    Exec.register("/bin/dd", Script {})
+    move_reports(["old/d.pdf", "c.pdf", "b.pdf", "a.pdf"])
+    write_file("usb/moved/reports/a.pdf", block_of("reports/A.pdf"))
+    write_file("plant/reports/b.pdf", block_of("a new one"))
+    edit_list("\treports/c.pdf", "\t../c.pdf")
+    on_machine(() => io.remove("plant/reports/old"))
+
+    result = run_restore("1MB")
+    expect result.exit_code == 1
+      and result.stdout.lines()[1..] == [
+        "FAILED reports/a.pdf: its copy is damaged",
+        "leave reports/b.pdf, 4.1 kB: something else has its name",
+        "FAILED ../c.pdf: its path leads out of the folder",
+        "restore reports/old/d.pdf (4.1 kB): now 1.0 GB",
+        "Listed files: 1 restored, 3 still away.",
+      ]
+
+    expect read_file("plant/reports/old/d.pdf") == block_of("reports/old/d.pdf")
+    expect read_file("plant/reports/b.pdf") == block_of("a new one")
+    expect not ["reports/a.pdf", "reports/c.pdf", restore.partial_file].any(name => exists(name))
+    expect read_file("c.pdf") is none
   })
 }

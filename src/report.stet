@@ -3,6 +3,8 @@ import io
 import printf
 import unix { Stderr }
 import ./ladder { Event, Goal, Outcome }
+import ./listing { Entry }
+import ./restore
 import ./steps { Step }
 
 pub type Report {
@@ -10,7 +12,9 @@ pub type Report {
   deleted: Int = 0,
   moved: Int = 0,
   shortened: Int = 0,
-  unfinished: Int = 0,         // steps that were begun and failed
+  unfinished: Int = 0,  // steps that were begun and failed
+  restored: Int = 0,
+  pub readonly still_away: Int = 0,
   is_line_open: Bool = false,  // a step has been announced, and its result hasn't
   unwritten: Text = "",
 
@@ -45,6 +49,14 @@ pub fn Report.finish(take self) -> Bool { @unwritten.is_empty() or try_to_print(
 fn try_to_print(text: Str) -> Bool {
   io.write_stdout(text) catch _ { return false }
   true
+}
+
+pub fn Report.begin(edit self, available: Size, need: Size) {
+  if @is_forecast {
+    @line("Dry run: this is a forecast, and nothing is changed.")
+  }
+
+  @line("The disk has {size(available)}, and needs {size(need)}.")
 }
 
 pub fn Report.tell(edit self, event: Event) {
@@ -146,4 +158,27 @@ fn shortfall(outcome: Outcome, goal: Goal) -> Text {
 
   reserve = if outcome.went_to_reserve { "The space went to root's reserve. " } else { "" }
   "{size(outcome.available)}, which is {size(goal.need - outcome.available)} short. {reserve}{why}"
+}
+
+// Only a file that has come back has a line that begins with `restore`.
+pub fn Report.tell_of_listed(edit self, entry: Entry, outcome: restore.Outcome) {
+  match outcome {
+    :already_back => {}
+    :restored(available) => {
+      @restored += 1
+      @line("restore {entry.path} ({size(entry.size)}): now {size(available)}")
+    }
+    :left(obstacle) => {
+      @still_away += 1
+      @line("leave {entry.path}, {size(entry.size)}: {obstacle.message}")
+    }
+    :failed(message) => {
+      @still_away += 1
+      @line("FAILED {entry.path}: {message}")
+    }
+  }
+}
+
+pub fn Report.conclude_restore(edit self) {
+  @line("Listed files: {@restored} restored, {@still_away} still away.")
 }

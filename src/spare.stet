@@ -112,7 +112,7 @@ fn Spare.write_copy(self, original: io.File, name: Str) {
   @folder.rename_new(partial_file, name)
 }
 
-fn if_allowed(change: fn() fails io.Error) {
+pub fn if_allowed(change: fn() fails io.Error) {
   change() catch io.Error { reason: :denied | :unsupported, .. } {}
 }
 

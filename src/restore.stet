@@ -1,0 +1,168 @@
+// Brings listed files back from the spare drive. Anyone may have edited the list, so nothing in it
+// is trusted.
+import file_details
+import io
+import unix { FileControl, Metadata }
+import ./listing { Entry }
+import ./plan
+import ./site { Space, measure }
+import ./spare { if_allowed }
+import ./verify
+
+// Each file is written here first, at the top of the folder, where the next restore can find it.
+pub const partial_file = ".relief-restoring"
+
+// Why a file is left on the spare drive.
+pub table Obstacle | message: Str {
+  taken            | "something else has its name"
+  no_room          | "it would leave the disk less than --need"
+  no_inode         | "the disk can make no more files"
+}
+
+table Fault  | message: Str {
+  outside    | "its path leads out of the folder"
+  own_plan   | "it's in a folder that has its own plan"
+  other_disk | "its folder is on another disk"
+  damaged    | "its copy is damaged"
+}
+
+pub type Outcome = restored(available: Size) | already_back | left(Obstacle) | failed(Text)
+
+// Neither Folder follows a link, or lets a path lead out of it.
+pub data Restorer {
+  root: Path,
+  counts_reserve: Bool,
+  need: Size,
+  folder: io.Folder,
+  device: Int,
+  drive: io.Folder,
+}
+
+// An interrupted restore may have left a partial file, or a name that isn't durable yet. Not every
+// file system can be synced as a whole.
+pub fn Restorer.tidy(self) {
+  claim before io.Folder.remove(_, removed, _) { removed == partial_file }
+  claim never uses files except [io.Folder.remove, FileControl.sync_filesystem]
+
+  @folder.remove(partial_file)
+  _ = FileControl.sync_filesystem(@folder.handle)
+}
+
+pub fn Restorer.space(self) -> Space { measure(@root, @counts_reserve) }
+
+pub fn Restorer.restore(self, entry: Entry) -> Outcome {
+  @bring_back(entry) catch e {
+    match e {
+      Obstacle(obstacle) => :left(obstacle)
+      Fault(fault) => :failed(fault.message)
+      io.Error(error) => :failed(error.unquoted())
+    }
+  }
+}
+
+fn Restorer.bring_back(self, entry: Entry) -> Outcome {
+  if entry.path.split('/').any(name => name is "" | "." | "..") { fail Fault.outside }
+  if @is_back(entry) { return :already_back }
+  way = @way_to(entry.path)
+  if @folder.exists(entry.path) { fail Obstacle.taken }
+
+  duplicate = @drive.open(entry.copy_name)
+  if duplicate.size() != entry.size { fail Fault.damaged }
+
+  space = @space()
+  if space.available - way.cost(entry.size) < @need { fail Obstacle.no_room }
+  if space.is_out_of_inodes { fail Obstacle.no_inode }
+
+  available = @put_back(entry, duplicate, way) catch e {
+    @clear_away(way)
+    fail e
+  }
+
+  :restored(available)
+}
+
+fn Restorer.is_back(self, entry: Entry) -> Bool {
+  @folder.stat(entry.path) is some(found)
+    and found.kind is :file
+    and found.size == entry.size
+    and verify.checksum(@folder.open(entry.path)) == entry.checksum
+}
+
+// The folders above a file: the nearest that's there, and those to be made, from the top down.
+data Way { nearest: Metadata, missing: List<Text> = [] }
+
+fn Restorer.way_to(self, path: Str) -> Way {
+  var way = Way { nearest: file_details.metadata_of(@folder) }
+  for at, byte in path.bytes {
+    if byte != '/' { continue }
+    parent = path[..at]
+    found = file_details.metadata_in(@folder, parent) else {
+      way.missing.push(parent)
+      continue
+    }
+
+    if found.kind is not :folder { fail @folder.error(parent, :not_folder) }
+    if found.device != @device { fail Fault.other_disk }
+    if @folder.stat("{parent}/{plan.file_name}") is some(own) and own.kind is not :folder {
+      fail Fault.own_plan
+    }
+
+    way.nearest = found
+  }
+
+  way
+}
+
+// A new folder takes a block on some disks and none on others, which the nearest one shows.
+fn Way.cost(self, size: Size) -> Int {
+  block = @nearest.block_size
+  Int(size).round_up(block) + @missing.size * min(@nearest.blocks * 512, block)
+}
+
+// Returns the space that's left.
+fn Restorer.put_back(self, entry: Entry, duplicate: io.File, way: Way) -> Size {
+  partial = @folder.create_new(partial_file, replacing: none, mode: 0o600)
+  duplicate.read_with(max_bytes: entry.size, chunk => partial.add(chunk))
+  if verify.checksum(@folder.open(partial_file)) != entry.checksum { fail Fault.damaged }
+  set_details(partial, entry)
+  partial.sync()
+  written = partial.stat()
+  partial.close()
+
+  // The logger may have been writing too, and the cost was only an estimate.
+  for parent in way.missing { @folder.make_folders(parent) }
+  if @space().available < @need { fail Obstacle.no_room }
+  @folder.rename_new(partial_file, entry.path) catch io.Error { reason: :exists, .. } {
+    fail Obstacle.taken
+  }
+
+  // Even its name may have taken a block. But once something has changed the file, it has to stay.
+  available = @space().available
+  if available < @need and @folder.stat(entry.path) == written {
+    @folder.remove(entry.path)
+    fail Obstacle.no_room
+  }
+
+  available
+}
+
+fn set_details(file: io.File, entry: Entry) {
+  if_allowed(() => file_details.set_metadata(file, modified: entry.modified))
+  if_allowed(() => file_details.set_metadata(file, group: entry.group))
+  if_allowed(() => file_details.set_metadata(file, user: entry.user))
+
+  // With another owner, set-user-ID would run the file with rights that it never had.
+  details = file_details.metadata_of(file)
+  has_owner = details.user == entry.user and details.group == entry.group
+  mode = if has_owner { entry.mode } else { entry.mode & 0o1777 }
+  if_allowed(() => file_details.set_metadata(file, mode: mode))
+}
+
+// Removes what was made for a file that isn't coming back.
+fn Restorer.clear_away(self, way: Way) {
+  claim before io.Folder.remove(_, removed, _) { removed == partial_file }
+  claim never uses files except [io.Folder.remove, io.Folder.remove_folder_if_empty]
+
+  @folder.remove(partial_file)
+  for _, parent in reverse way.missing { _ = @folder.remove_folder_if_empty(parent) }
+}
