@@ -159,10 +159,15 @@ fn relieve(options: Options, edit report: Report) -> u8 {
     check_spare(place, found.device)
 
     // Nothing on the drive can be changed through the folder that the restorer gets.
-    _spare_lock = lock(io.Folder.open_to_edit(place), shared: false)
+    _spare_lock: io.Lock? = if options.dry_run {
+      none
+    } else {
+      lock(io.Folder.open_to_edit(place), shared: false)
+    }
+
     drive = io.Folder.open_to_read(place)
     restorer = Restorer { root, counts_reserve, need, folder, device: found.device, drive }
-    return restore_listed(restorer, found.folder, edit report)
+    return restore_listed(restorer, found.folder, options.dry_run, edit report)
   }
 
   report.begin(measure(root, counts_reserve).available, need)
@@ -225,7 +230,12 @@ fn climb_and_report(found: Survey, goal: Goal, edit report: Report) -> Bool {
   outcome.is_enough()
 }
 
-fn restore_listed(restorer: Restorer, folder: Str, edit report: Report) -> u8 {
+fn restore_listed(
+  take restorer: Restorer,
+  folder: Str,
+  is_dry_run: Bool,
+  edit report: Report,
+) -> u8 {
   list = restorer.drive.open(listing.file_name)
   listed = listing.read(list, folder)
   for number in listed.unreadable {
@@ -236,7 +246,7 @@ fn restore_listed(restorer: Restorer, folder: Str, edit report: Report) -> u8 {
     fail Refusal { message: "{list.name} has no line for {folder}" }
   }
 
-  restorer.tidy()
+  if is_dry_run { restorer.rehearse() } else { restorer.tidy() }
   report.begin(restorer.space().available, restorer.need)
   for entry in listed.entries {
     // A `move` may have taken what an interrupted restore left.

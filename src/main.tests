@@ -1264,8 +1264,20 @@ test "the newest file comes back first, as it was, and only as far as --need all
   })
 }
 
+// A dry run comes first. It has to change nothing, and to foretell the whole report.
 fn run_restore(need: Str) -> CommandResult {
-  run_command("plant --restore --need {need} --spare usb")
+  command = "plant --restore --need {need} --spare usb"
+  changes = main_host().edit_disk(machine => machine.changes_tried)
+  forecast = run_command("{command} --dry-run")
+  expect main_host().edit_disk(machine => machine.changes_tried) == changes
+
+  result = run_command(command)
+  foretold = forecast.stdout
+    .replace("Dry run: this is a forecast, and nothing is changed.\n", "")
+    .replace("): would leave ", "): now ")
+    .replace("There would be", "Listed files:")
+  expect CommandResult { ..forecast, stdout: foretold } == result
+  result
 }
 
 fn with_reports(scene: fn()) {
@@ -1306,5 +1318,25 @@ test "a damaged copy, a taken name and a path that leads out stop no other file"
     expect read_file("plant/reports/b.pdf") == block_of("a new one")
     expect not ["reports/a.pdf", "reports/c.pdf", restore.partial_file].any(name => exists(name))
     expect read_file("c.pdf") is none
+  })
+}
+
+test "a forecast knows when one listed file is in the way of another" with scenarios {
+  with_reports(() => {
+    Exec.register("/bin/dd", Script {})
+    move_reports(["a", "b"])
+    (edited, under) = each(("a", "b"), ("b", "a"))
+    edit_list("\treports/{edited}\t", "\treports/{under}/{edited}\t")
+    expect last_line(run_restore("1MB")) == "Listed files: 1 restored, 1 still away."
+  })
+}
+
+test "what an interrupted restore left is removed, and its space counts" with scenarios {
+  with_reports(() => {
+    Exec.register("/bin/dd", Script {})
+    move_reports(["a.pdf"])
+    write_file("plant/{restore.partial_file}", block_of("half"))
+    give_room(1000)
+    expect run_restore("1000").exit_code == 0 and not exists(restore.partial_file)
   })
 }

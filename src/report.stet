@@ -166,7 +166,8 @@ pub fn Report.tell_of_listed(edit self, entry: Entry, outcome: restore.Outcome) 
     :already_back => {}
     :restored(available) => {
       @restored += 1
-      @line("restore {entry.path} ({size(entry.size)}): now {size(available)}")
+      verb = if @is_forecast { "would leave" } else { "now" }
+      @line("restore {entry.path} ({size(entry.size)}): {verb} {size(available)}")
     }
     :left(obstacle) => {
       @still_away += 1
@@ -180,5 +181,6 @@ pub fn Report.tell_of_listed(edit self, entry: Entry, outcome: restore.Outcome) 
 }
 
 pub fn Report.conclude_restore(edit self) {
-  @line("Listed files: {@restored} restored, {@still_away} still away.")
+  heading = if @is_forecast { "There would be" } else { "Listed files:" }
+  @line("{heading} {@restored} restored, {@still_away} still away.")
 }

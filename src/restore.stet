@@ -36,6 +36,24 @@ pub data Restorer {
   folder: io.Folder,
   device: Int,
   drive: io.Folder,
+  forecast: Forecast? = none,  // for a dry run
+}
+
+// What the disk would have by now.
+data Forecast { space: Space, files: Set<Text> = Set(), folders: Set<Text> = Set() }
+
+// Makes this a dry run, which starts from the space that `tidy` would leave.
+pub fn Restorer.rehearse(edit self) {
+  var space = @space()
+  if file_details.metadata_in(@folder, partial_file) is some(stray) and stray.links == 1 {
+    space = Space {
+      ..space,
+      available: space.available + stray.blocks * 512,
+      is_out_of_inodes: false,
+    }
+  }
+
+  @forecast = Forecast { space }
 }
 
 // An interrupted restore may have left a partial file, or a name that isn't durable yet. Not every
@@ -48,9 +66,9 @@ pub fn Restorer.tidy(self) {
   _ = FileControl.sync_filesystem(@folder.handle)
 }
 
-pub fn Restorer.space(self) -> Space { measure(@root, @counts_reserve) }
+pub fn Restorer.space(self) -> Space { @forecast?.space else measure(@root, @counts_reserve) }
 
-pub fn Restorer.restore(self, entry: Entry) -> Outcome {
+pub fn Restorer.restore(edit self, entry: Entry) -> Outcome {
   @bring_back(entry) catch e {
     match e {
       Obstacle(obstacle) => :left(obstacle)
@@ -60,18 +78,29 @@ pub fn Restorer.restore(self, entry: Entry) -> Outcome {
   }
 }
 
-fn Restorer.bring_back(self, entry: Entry) -> Outcome {
+fn Restorer.bring_back(edit self, entry: Entry) -> Outcome {
   if entry.path.split('/').any(name => name is "" | "." | "..") { fail Fault.outside }
   if @is_back(entry) { return :already_back }
   way = @way_to(entry.path)
-  if @folder.exists(entry.path) { fail Obstacle.taken }
+  if @folder.exists(entry.path) or @forecast?.folders.has(entry.path) == true {
+    fail Obstacle.taken
+  }
 
   duplicate = @drive.open(entry.copy_name)
   if duplicate.size() != entry.size { fail Fault.damaged }
 
   space = @space()
-  if space.available - way.cost(entry.size) < @need { fail Obstacle.no_room }
+  left = space.available - way.cost(entry.size)
+  if left < @need { fail Obstacle.no_room }
   if space.is_out_of_inodes { fail Obstacle.no_inode }
+
+  if edit @forecast is some(forecast) {
+    if verify.checksum(duplicate) != entry.checksum { fail Fault.damaged }
+    forecast.space.available = left
+    forecast.files.add(entry.path)
+    forecast.folders.extend(way.missing)
+    return :restored(left)
+  }
 
   available = @put_back(entry, duplicate, way) catch e {
     @clear_away(way)
@@ -96,6 +125,11 @@ fn Restorer.way_to(self, path: Str) -> Way {
   for at, byte in path.bytes {
     if byte != '/' { continue }
     parent = path[..at]
+    if @forecast is some(forecast) {
+      if forecast.files.has(parent) { fail @folder.error(parent, :not_folder) }
+      if forecast.folders.has(parent) { continue }
+    }
+
     found = file_details.metadata_in(@folder, parent) else {
       way.missing.push(parent)
       continue
