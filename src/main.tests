@@ -1340,3 +1340,131 @@ test "what an interrupted restore left is removed, and its space counts" with sc
     expect run_restore("1000").exit_code == 0 and not exists(restore.partial_file)
   })
 }
+
+table Mishap      | line: Str {
+  missing_copy    | "FAILED reports/old/a.pdf: usb/moved/reports/old/a.pdf: no such file or folder"
+  short_copy      | "FAILED reports/old/a.pdf: its copy is damaged"
+  full_path       | "FAILED /here/a.pdf: its path leads out of the folder"
+  linked_folder   | "FAILED reports/old/a.pdf: plant/reports/old: "
+  file_for_folder | "FAILED reports/old/a.pdf: plant/reports/old: "
+  own_plan        | "FAILED reports/old/a.pdf: it's in a folder that has its own plan"
+  other_disk      | "FAILED reports/old/a.pdf: its folder is on another disk"
+  link_for_file   | "leave reports/old/a.pdf, 4.1 kB: something else has its name"
+}
+
+fn bring_about(mishap: Mishap) {
+  if mishap is :linked_folder | :file_for_folder {
+    on_machine(() => io.remove("plant/reports/old"))
+  }
+
+  match mishap {
+    :missing_copy => on_machine(() => io.remove("usb/moved/reports/old/a.pdf"))
+    :short_copy => write_file("usb/moved/reports/old/a.pdf", "")
+    :full_path => edit_list("\treports/old/a.pdf", "\t/here/a.pdf")
+    :linked_folder => link("reports/old", to: "../readings")
+    :file_for_folder => write_file("plant/reports/old", "")
+    :own_plan => write_file("plant/reports/old/relief.plan", "")
+    :other_disk => main_host().edit_disk(machine => machine.mount("plant/reports/old"))
+    :link_for_file => link("reports/old/a.pdf", to: "nowhere")
+  }
+}
+
+test "a file that can't come back is named, nothing is made for it, and the run goes on"
+    with scenarios {
+  with_reports(() => {
+    Exec.register("/bin/dd", Script {})
+    move_reports(["b.pdf", "old/a.pdf"])
+    mishap = each(Mishap.all)
+    bring_about(mishap)
+    before = state_of("plant")
+
+    result = run_restore(each("1MB", "1MB --anyway"))
+    expect result.exit_code == 1 and result.stdout.lines()[1].starts_with(mishap.line)
+    expect last_line(result) == "Listed files: 1 restored, 1 still away."
+    expect state_of("plant").filter(file => not file.starts_with("reports/b.pdf ")) == before
+  })
+}
+
+test "only this folder's latest lines count, and an unreadable one gets a note" with scenarios {
+  with_reports(() => {
+    Exec.register("/bin/dd", Script {})
+    move_reports(["a.pdf", "b.pdf", "c.pdf"])
+    edit_list("/here/plant\treports/b.pdf", "/here/plant/other\treports/b.pdf")
+    edit_list("\treports/c.pdf", "\treports\tc.pdf")
+    write_file("plant/reports/a.pdf", block_of("the second"))
+    set_age("reports/a.pdf", 900)
+    fill_disk()
+    expect run_command("plant --need 4096 --spare usb").exit_code == 0
+
+    give_room(1_000_000)
+    result = run_restore("0")
+    expect result.exit_code == 0 and last_line(result) == "Listed files: 1 restored, 0 still away."
+    expect lines_that_begin(result, "Note:") == ["line 3 of usb/relief.list can't be read."]
+    expect read_file("plant/reports/a.pdf") == block_of("the second")
+      and not exists("reports/b.pdf")
+  })
+}
+
+test "a restore is refused without a spare drive, a line for its folder or a sound plan"
+    with scenarios {
+  with_reports(() => {
+    Exec.register("/bin/dd", Script {})
+    move_reports(["a.pdf"])
+    expect run_command("plant --restore --need 1MB")
+      == refusal("--restore needs the drive, as --spare FOLDER")
+    expect run_command("plant --restore --need 1MB --spare plant").stderr
+      .contains("isn't a spare drive")
+
+    edit_list("/here/plant", "/here/other")
+    expect run_restore("1MB") == refusal("usb/relief.list has no line for /here/plant")
+    on_machine(() => io.remove("usb/relief.list"))
+    expect run_restore("1MB") == refusal("usb/relief.list: no such file or folder")
+    write_file("plant/relief.plan", "logger oxylog\nprotect raedings\ndelete *.tmp")
+    expect run_restore("1MB")
+      == refusal("relief.plan: nothing matches raedings in the line: protect raedings")
+    expect not exists("reports/a.pdf")
+  })
+}
+
+test "a restore's report that can't be printed goes to standard error" with scenarios {
+  with_reports(() => {
+    Exec.register("/bin/dd", Script {})
+    move_reports(["a.pdf"])
+    process = start_command(restore_all)
+    process.close_output()
+    expect process.wait_for_exit(1m) == 3 and exists("reports/a.pdf")
+    expect process.stderr().contains("restore reports/a.pdf")
+  })
+}
+
+const restore_all = "plant --restore --need 1MB --spare usb"
+
+test "a restore leaves a file if the disk has no free inode" with scenarios {
+  with_drives(Drives { spare_size: 100_000, inodes: 3 }, "move reports/**", [], () => {
+    Exec.register("/bin/dd", Script {})
+    move_reports(["a.pdf"])
+    write_file("plant/new", "")
+    expect run_restore("1MB").stdout.contains("4.1 kB: the disk can make no more files")
+  })
+}
+
+test "a restored file that can't have its owner doesn't get its set-user-ID bit" with scenarios {
+  with_reports(() => {
+    Exec.register("/bin/dd", Script {})
+    move_reports(["a.pdf"])
+    edit_list("\t0:0\t0644", "\t1000:0\t6755")
+    for _ in 0..2 { FileControl.chown_in.answer_next(:failed(:denied)) }
+    expect run_restore("1MB").exit_code == 0
+    on_machine(() => expect file_details.metadata("plant/reports/a.pdf", false)?.mode == 0o755)
+  })
+}
+
+test "a partial file that a move took isn't brought back" with scenarios {
+  files = [(restore.partial_file, 4096), ("a.pdf", 4096)]
+  with_two_drives("move *", files, spare_size: 9000, () => {
+    Exec.register("/bin/dd", Script {})
+    expect run_command("plant --need 8192 --spare usb").exit_code == 0
+    give_room(1_000_000)
+    expect run_restore("0").exit_code == 0 and exists("a.pdf") and not exists(restore.partial_file)
+  })
+}
