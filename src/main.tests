@@ -1468,3 +1468,144 @@ test "a partial file that a move took isn't brought back" with scenarios {
     expect run_restore("0").exit_code == 0 and exists("a.pdf") and not exists(restore.partial_file)
   })
 }
+
+test "whatever fails, a restore leaves no partial file under a listed name, and a second one ends it"
+    with scenarios {
+  with_reports(() => {
+    Exec.register("/bin/dd", Script {})
+    add_aged_file("reports/old/b.pdf", 200)
+    add_aged_file("reports/a.pdf", 100)
+    whole = state_of("plant/reports")
+    expect run_command("plant --need 8192 --spare usb").exit_code == 0
+    on_machine(() => io.remove("plant/reports/old"))
+    give_room(2_000_000)
+    drive = state_of("usb")
+
+    simulate(() => _ = run_command(restore_all))
+    if each(false, true) { power_loss() }
+    expect state_of("plant/reports").all(file => whole.has(file))
+
+    expect run_command(restore_all).exit_code == 0
+    power_loss()
+    expect state_of("plant/reports") == whole and state_of("usb") == drive
+    on_machine(() => expect io.list_names("plant") == ["readings", "relief.plan", "reports"])
+  })
+}
+
+test "a file that takes the name at any moment of a restore isn't replaced" with scenarios {
+  with_reports(() => {
+    Exec.register("/bin/dd", Script {})
+    move_reports(["a.pdf"])
+    operation = each(1..=200)
+    (_, written) = sim.pause_at_file_operation(
+      operation,
+      1m,
+      () => run_command(restore_all),
+      _ => { write_file("plant/reports/a.pdf", "newer") },
+    )
+
+    if operation == 200 { expect written is none }  // So no operation was left out.
+    if written is not none { expect read_file("plant/reports/a.pdf") == "newer" }
+    expect not exists(restore.partial_file)
+  })
+}
+
+test "a copy that's damaged at any moment of a restore doesn't come back wrong" with scenarios {
+  with_reports(() => {
+    Exec.register("/bin/dd", Script {})
+    move_reports(["a.pdf"])
+    operation = each(1..=200)
+    (result, damaged) = sim.pause_at_file_operation(
+      operation,
+      1m,
+      () => run_command(restore_all),
+      _ => { write_file("usb/moved/reports/a.pdf", block_of("damaged")) },
+    )
+
+    if operation == 200 { expect damaged is none }  // So no operation was left out.
+    expect read_file("plant/reports/a.pdf")
+      == if result.exit_code == 0 { block_of("reports/a.pdf") } else { none }
+  })
+}
+
+test "a file that takes more than was reckoned is taken away again, with its folder"
+    with scenarios {
+  with_full_disk("move reports/**", [("reports/old/a.pdf", 512)], () => {
+    Exec.register("/bin/dd", Script {})
+    plug_in_spare()
+    _ = run_command(move_all)
+    on_machine(() => io.remove("plant/reports/old"))
+    before = state_of("plant")
+
+    // The disk is measured for the first line, before the copy, and on each side of the rename.
+    ample = unix.DiskSpace {
+      total: 1 << 30,
+      free: 1 << 29,
+      available: 1 << 29,
+      files: 0,
+      files_free: 0,
+    }
+
+    for _ in 0..each(2, 3) { FileInfo.disk_space.answer_next(:ok(ample)) }
+    FileInfo.disk_space.answer_next(:ok(unix.DiskSpace { ..ample, available: 999_999 }))
+    result = run_command(restore_all)
+    expect result.exit_code == 1 and result.stdout.contains("would leave the disk less than --need")
+    expect state_of("plant") == before
+  })
+}
+
+test "a restore and another run don't work at the same time" with scenarios {
+  with_reports(() => {
+    Exec.register("/bin/dd", Script {})
+    move_reports(["a.pdf"])
+    write_file("other/relief.plan", "logger oxylog\nmove *.pdf")
+    second = each(restore_all, "plant --need 1", "other --need 1 --spare usb")
+    check_concurrent(restore_all, second, busy: ["already at work", "busy"])
+  })
+}
+
+test "a restore is refused while a run on another folder has the spare drive" with scenarios {
+  with_reports(() => {
+    Exec.register("/bin/dd", Script {})
+    move_reports(["a.pdf"])
+    write_file("other/relief.plan", "logger oxylog\nmove *.pdf")
+    write_file("other/b.pdf", "a report")
+    Exec.register("/bin/dd", Script { steps: [:sleep(10s)] })
+    process = start_command("other --need 2GB --spare usb --anyway")
+    _ = tasks.sleep(5s)
+    expect run_command(restore_all) == refusal("another run is already at work on usb")
+    expect process.wait_for_exit(1m) == 1
+  })
+}
+
+test "after a drawn run, a restore brings back the newest files that fit, as the model does" (
+  drawn: Scene,
+  room: model.Amount,
+) with scenarios {
+  scene = Scene { ..drawn.mended(), spare: 16, anyway: true }
+  with_scene(scene, () => {
+    Exec.register("/bin/dd", Script {})
+    _ = run_command(scene.command())
+    give_room((1 + room) * model.block)
+    result = run_restore("{model.block}")
+
+    moved = scene.outcome()
+    restored = scene.restore(moved, room)
+    expect_files(restored)
+    expect_same_ages(scene)
+    is_all_back = moved.moved().all(path => restored.files.has("plant/{path}"))
+    expect result.exit_code
+      == if moved.moved().is_empty() { 2 } else if is_all_back { 0 } else { 1 }
+  })
+}
+
+test "a missing folder counts for a block" with scenarios {
+  with_reports(() => {
+    Exec.register("/bin/dd", Script {})
+    move_reports(["old/a.pdf"])
+    on_machine(() => io.remove("plant/reports/old"))
+    give_room(8192)
+    expect run_restore("1").exit_code == 1
+    expect run_command("plant --restore --need 0 --spare usb").exit_code == 0
+  })
+}

@@ -291,3 +291,18 @@ fn Action.verb(self) -> Str {
 pub fn Scene.outcome(self, overdrawn: Amount = 0) -> Run {
   if @forecast().free >= @need or @anyway { @climb(overdrawn) } else { @untouched() }
 }
+
+// A restore after `run`, with `room` blocks more than it has to leave. Files of the same day come
+// back in the order that they went.
+pub fn Scene.restore(self, take run: Run, room: Amount) -> Run {
+  away = run.moved().filter_map(path => copy try @files().first_where(file => file.path() == path))
+  var left: Int = room * block
+  for file in away.sorted_by(each => -each.day) {
+    contents = copy run.files["usb/moved/{file.path()}"]
+    if contents.size > left { continue }
+    left -= contents.size
+    run.files["plant/{file.path()}"] = contents
+  }
+
+  run
+}
