@@ -59,7 +59,21 @@ claim before disk.FullDisk.act(_, step, _) {
 }
 
 claim before disk.FullDisk.act(_, _, _) {
-  last cli.read<Options> returned options and not options.dry_run
+  last cli.read<Options> returned options and not options.dry_run and not options.restore
+}
+
+// A restore changes nothing in a dry run.
+claim before Restorer.tidy(_) { is_real_restore() }
+claim before Restorer.put_back(_, _, _, _) { is_real_restore() }
+claim before Restorer.clear_away(_, _) { is_real_restore() }
+
+// Nor does it open the spare drive for moves, which would tidy that.
+claim before Spare.open(_, _) {
+  last cli.read<Options> returned options and not options.restore
+}
+
+spec fn is_real_restore() -> Bool {
+  last cli.read<Options> returned options and options.restore and not options.dry_run
 }
 
 claim never uses files except [
@@ -249,6 +263,8 @@ fn restore_listed(
   if is_dry_run { restorer.rehearse() } else { restorer.tidy() }
   report.begin(restorer.space().available, restorer.need)
   for entry in listed.entries {
+    invariant if is_dry_run { restorer.forecast is not none }
+
     // A `move` may have taken what an interrupted restore left.
     if entry.path != restore.partial_file { report.tell_of_listed(entry, restorer.restore(entry)) }
   }

@@ -2,11 +2,12 @@
 // is trusted.
 import file_details
 import io
-import unix { FileControl, Metadata }
+import unix { FileControl }
 import ./listing { Entry }
 import ./plan
 import ./site { Space, measure }
 import ./spare { if_allowed }
+import ./steps { BlockSize }
 import ./verify
 
 // Each file is written here first, at the top of the folder, where the next restore can find it.
@@ -69,6 +70,8 @@ pub fn Restorer.tidy(self) {
 pub fn Restorer.space(self) -> Space { @forecast?.space else measure(@root, @counts_reserve) }
 
 pub fn Restorer.restore(edit self, entry: Entry) -> Outcome {
+  claim if old @forecast is not none { @forecast is not none and Restorer.put_back never called }
+
   @bring_back(entry) catch e {
     match e {
       Obstacle(obstacle) => :left(obstacle)
@@ -79,6 +82,11 @@ pub fn Restorer.restore(edit self, entry: Entry) -> Outcome {
 }
 
 fn Restorer.bring_back(edit self, entry: Entry) -> Outcome {
+  // Nothing is written unless the disk has just been seen to have room for it, on top of `need`.
+  claim before Restorer.put_back(_, listed, _, _) {
+    listed == entry and last measure returned space and space.available - entry.size >= old @need
+  }
+
   if entry.path.split('/').any(name => name is "" | "." | "..") { fail Fault.outside }
   if @is_back(entry) { return :already_back }
   way = @way_to(entry.path)
@@ -117,11 +125,12 @@ fn Restorer.is_back(self, entry: Entry) -> Bool {
     and verify.checksum(@folder.open(entry.path)) == entry.checksum
 }
 
-// The folders above a file: the nearest that's there, and those to be made, from the top down.
-data Way { nearest: Metadata, missing: List<Text> = [] }
+// `missing` has the folders to make above a file, from the top down. Each takes a block on some
+// disks and none on others, which the nearest one that's there shows.
+data Way { missing: List<Text>, block_size: BlockSize, do_folders_take_space: Bool }
 
 fn Restorer.way_to(self, path: Str) -> Way {
-  var way = Way { nearest: file_details.metadata_of(@folder) }
+  var nearest = file_details.metadata_of(@folder), missing = List<Text>()
   for at, byte in path.bytes {
     if byte != '/' { continue }
     parent = path[..at]
@@ -131,7 +140,7 @@ fn Restorer.way_to(self, path: Str) -> Way {
     }
 
     found = file_details.metadata_in(@folder, parent) else {
-      way.missing.push(parent)
+      missing.push(parent)
       continue
     }
 
@@ -141,20 +150,58 @@ fn Restorer.way_to(self, path: Str) -> Way {
       fail Fault.own_plan
     }
 
-    way.nearest = found
+    nearest = found
   }
 
-  way
+  Way {
+    missing,
+    block_size: BlockSize.of(nearest.block_size) else fail @folder.error(path, :invalid),
+    do_folders_take_space: nearest.blocks > 0,
+  }
 }
 
-// A new folder takes a block on some disks and none on others, which the nearest one shows.
 fn Way.cost(self, size: Size) -> Int {
-  block = @nearest.block_size
-  Int(size).round_up(block) + @missing.size * min(@nearest.blocks * 512, block)
+  per_folder = if @do_folders_take_space { @block_size } else { 0 }
+  Int(size).round_up(@block_size) + @missing.size * per_folder
 }
 
 // Returns the space that's left.
 fn Restorer.put_back(self, entry: Entry, duplicate: io.File, way: Way) -> Size {
+  // A file gets its name only when it's whole and durable, and the disk still has enough.
+  claim before io.Folder.rename_new(_, from, to, _, _) {
+    from == partial_file
+      and to == entry.path
+      and (last verify.checksum(file) returned checksum
+        and checksum == entry.checksum
+        and file.name == @folder.name_of(partial_file))
+      and (after io.File.add returned _ { verify.checksum returned _ and io.File.sync returned _ })
+      and last measure returned space
+      and space.available >= @need
+  }
+
+  // No file is replaced or opened to be written over, and only this one is ever taken away.
+  claim before io.Folder.create_new(_, name, _, _, _) { name == partial_file }
+  claim before io.Folder.remove(_, removed, _) {
+    removed == entry.path
+      and io.Folder.rename_new returned _
+      and last io.File.stat returned written
+      and last io.Folder.stat(_, looked_at) returned found
+      and looked_at == entry.path
+      and found == written
+  }
+
+  claim never uses files except [
+    files.read,
+    io.Folder.create_new,
+    io.File.add,
+    file_details.set_metadata,
+    io.File.sync,
+    io.File.close,
+    io.Folder.make_folders,
+    io.Folder.rename_new,
+    io.Folder.remove,
+  ]
+
   partial = @folder.create_new(partial_file, replacing: none, mode: 0o600)
   duplicate.read_with(max_bytes: entry.size, chunk => partial.add(chunk))
   if verify.checksum(@folder.open(partial_file)) != entry.checksum { fail Fault.damaged }
@@ -165,13 +212,13 @@ fn Restorer.put_back(self, entry: Entry, duplicate: io.File, way: Way) -> Size {
 
   // The logger may have been writing too, and the cost was only an estimate.
   for parent in way.missing { @folder.make_folders(parent) }
-  if @space().available < @need { fail Obstacle.no_room }
+  if measure(@root, @counts_reserve).available < @need { fail Obstacle.no_room }
   @folder.rename_new(partial_file, entry.path) catch io.Error { reason: :exists, .. } {
     fail Obstacle.taken
   }
 
   // Even its name may have taken a block. But once something has changed the file, it has to stay.
-  available = @space().available
+  available = measure(@root, @counts_reserve).available
   if available < @need and @folder.stat(entry.path) == written {
     @folder.remove(entry.path)
     fail Obstacle.no_room

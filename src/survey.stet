@@ -95,6 +95,17 @@ pub fn survey(root: Path, plan: Plan) -> Survey {
       }
   }
 
+  // Each file that a protected link leads straight to is known, so that `archive` leaves it.
+  claim if succeeds {
+    last walk returned tree and every file in tree.files {
+      every link in tree.links {
+        if link.target == file.path and result.protection.covers(link.path) {
+          result.link_targets.has(file.id)
+        }
+      }
+    }
+  }
+
   // Any other file that was found is on every rung that names it, but for those of `archive`.
   claim if succeeds {
     last walk returned tree and every file in tree.files {

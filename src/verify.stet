@@ -41,8 +41,24 @@ pub fn have_same_bytes(original: io.File, duplicate: io.File) -> Bool {
 }
 
 pub fn checksum(file: io.File) -> Checksum {
-  var hash = Sha256.new()
-  file.read_with(chunk => hash.add(chunk))
+  claim never uses files except [files.read]
+  claim every contents: List<u8> {
+    if succeeds and io.holds(file.name, contents) { result == sha256.sha256(contents) }
+  }
+
+  size = file.size()
+  var hash = Sha256.new(), at = 0
+  while at < size {
+    invariant 0 <= at <= size
+    invariant every contents: List<u8> {
+      if io.holds(file.name, contents) { hash.has_input(contents[..at]) }
+    }
+
+    count = min(chunk_size, size - at)
+    hash.add(file.read_exact(at, count) else fail file.error(:changed))
+    at += count
+  }
+
   hash.digest()
 }
 
