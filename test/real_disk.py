@@ -4,11 +4,14 @@
 /dev/shm stands in for the full disk, since little else changes its free space. It isn't filled:
 each run asks for so much more than it has.
 """
+import hashlib
 import os
 import subprocess
 import sys
 import tempfile
+import time
 import unittest
+import urllib.parse
 from pathlib import Path
 
 MB = 1 << 20
@@ -161,6 +164,62 @@ repeat(lambda: subprocess.run(["sh", "-c", "true", __file__]))
         self.assertFalse(file.exists())
         self.assertTrue((spare / "moved/reports" / file.name).read_bytes() == contents)
         self.assertIn("verified at", output)
+
+    def add_old(self, name, contents, days):
+        path = self.add(name, contents)
+        modified = time.time_ns() - days * 86_400 * 10**9
+        os.utime(path, ns=(modified, modified))
+        return path
+
+    def test_readings_of_any_name_are_archived_and_come_back_as_they_were(self):
+        def details(path):
+            stat = path.stat()
+            return path.read_bytes(), stat.st_mtime_ns, stat.st_uid, stat.st_gid, stat.st_mode
+
+        spare, plan = self.spare(), "archive 30d readings/**"
+        names = [b"-\xff\n\t%41\r", "ऑक्सीजन 1.csv".encode(), b"2025/" + b"a" * 255]
+        files = [self.add_old("readings/" + os.fsdecode(name), os.urandom(2 * MB + 1), 400 - at)
+                 for at, name in enumerate(names)]
+        if os.geteuid() == 0:
+            os.chown(files[0], 1234, 567)
+        files[0].chmod(0o4750)
+        before = [details(file) for file in files]
+        written = self.add_old("readings/open.csv", READING, 500)
+        self.start("editor.py", "file = open('readings/open.csv', 'a')")
+
+        output = self.relieve(plan, 5 * MB, "--spare", spare).stdout
+        self.assertIn("open.csv, 1.3 MB: a program is writing to it", output)
+        self.assertEqual([path for path in [written, *files] if path.exists()], [written])
+
+        # This reads the list as README.md describes it.
+        lines = (spare / "relief.list").read_text("utf-8").splitlines()
+        self.assertEqual(len(lines), 3)
+        for line, name, (contents, modified, user, group, mode) in zip(lines, names, before):
+            self.assertEqual([urllib.parse.unquote_to_bytes(field) for field in line.split("\t")[1:]], [
+                bytes(self.plant.resolve()), b"readings/" + name, b"moved/readings/" + name,
+                b"%d" % len(contents), hashlib.sha256(contents).hexdigest().encode(),
+                b"%d" % modified, b"%d:%d" % (user, group), b"%04o" % (mode & 0o7777)])
+
+        (self.plant / "readings/2025").rmdir()
+        self.relieve(plan, -5 * MB, "--restore", "--spare", spare, code=1)
+        self.assertEqual([file.exists() for file in files], [False, True, True])
+        self.relieve(plan, -5 * MB, "--restore", "--spare", spare)
+        self.assertTrue([details(file) for file in files] == before)
+
+    def test_a_restore_that_is_killed_is_finished_by_the_next(self):
+        contents, spare = os.urandom(MB) * 200, self.spare()
+        file = self.add("big", contents)
+        self.relieve("move big", 100 * MB, "--spare", spare)
+        command = [os.environ["PROGRAM"], self.plant, "--restore", "--need", "0", "--spare", spare]
+        with subprocess.Popen(command, stdout=subprocess.DEVNULL) as process:
+            while process.poll() is None and not (self.plant / ".relief-restoring").exists():
+                pass
+            process.kill()
+        self.assertTrue(not file.exists() or file.read_bytes() == contents)
+
+        self.relieve("move big", -300 * MB, "--restore", "--spare", spare)
+        self.assertTrue(file.read_bytes() == contents)
+        self.assertEqual(sorted(os.listdir(self.plant)), ["big", "readings", "relief.plan"])
 
     def test_odd_names_and_pipes(self):
         odd = self.add(os.fsdecode(b"-\xff\n\x1b[2J.tmp"))
