@@ -368,7 +368,8 @@ fn Tree.matches_at_risk(self, protection: Protection, steps: [Step]) -> Matches 
   if archived.is_empty() { return matches }
 
   ids = Map.of(@files, file => (file.path, file.id))
-  paths = Map.of(archived.reversed(), step => (ids[step.path], step.path))
+  paths = Map.of(archived, step => (ids[step.path], step.path))
+  last_first = paths.keys().reversed()
   for rule in protection.rules {
     for alternative in rule.alternatives() {
       var found = Set<FileId>()
@@ -378,9 +379,8 @@ fn Tree.matches_at_risk(self, protection: Protection, steps: [Step]) -> Matches 
       })
 
       if is_safe { continue }
-      var files = copy paths
-      files.retain((id, _) => found.has(id))
-      matches.by_alternative.push(files)
+      files = last_first.filter(id => found.has(id))
+      matches.by_alternative.push(Map.of(files, id => (id, paths[id])))
     }
   }
 

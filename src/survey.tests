@@ -346,3 +346,10 @@ test "wherever links lead, archive leaves all that can be reached from a folder 
   expect paths(survey_with("protect readings\narchive 1d *.tmp")).sorted()
     == if leads_to_top { [] } else { old.map(place => "{place.name}/a.tmp") }
 }
+
+test "a last match is looked for from the last file to go, even if two lines name the others" {
+  ids = [1, 2, 3].map(day => add_file("alarms/{day}.csv", day))
+  _ = add_file("new.csv", 9)
+  found = survey_with("protect alarms/*\narchive 1d *.csv\narchive 6d *.csv")
+  expect found.matches.by_alternative.map(files => files.keys()) == [ids.reversed()]
+}
