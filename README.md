@@ -3,7 +3,8 @@
 Frees a required amount of space on a completely full Linux disk. It follows a prepared ladder of
 what may be deleted, moved to a spare drive or shortened, from the mildest step up. It counts only
 the space that a step would really release, checks the gain after each, stops as soon as there's
-enough, and prints what was sacrificed. It needs no free space to begin.
+enough, and prints what was sacrificed. It needs no free space to begin. Once there's room again, it
+brings back the files that it moved.
 
 Build it with `stet release -o out/relief`, and install it before the disk fills.
 
@@ -14,12 +15,13 @@ The plan is a file called `relief.plan`, in the folder that it governs, such as 
     # The program that writes the readings, as ps shows it.
     logger oxylog
 
-    # Never deleted, moved or shortened.
+    # Never deleted or shortened, and moved only by an archive line.
     protect readings
 
     # The ladder, mildest first.
     delete *.tmp
     move reports/**
+    archive 90d readings/**
     shorten 1MB logs/*.log
     delete logs/*.log
 
@@ -27,9 +29,10 @@ The plan is a file called `relief.plan`, in the folder that it governs, such as 
 |-|-|
 | `logger NAME` | Files that this program or script holds open are left alone. There may be several. |
 | `count-reserve` | Add this if the logger runs as root, so that the space reserved for root counts. |
-| `protect PATTERN` | These files, and everything in these folders, are never touched. |
+| `protect PATTERN` | These files, and everything in these folders, are never touched, except by `archive`. |
 | `delete PATTERN` | Deletes each file. |
-| `move PATTERN` | Copies each file to `moved/` on the spare drive, verifies it, and removes the original. |
+| `move PATTERN` | Copies each file to `moved/` on the spare drive, verifies it, lists it, and removes the original. |
+| `archive 90d PATTERN` | Moves each file that's over that many days old, even a protected one. The days are a whole number from 1 up. |
 | `shorten SIZE PATTERN` | Keeps just the last SIZE of each file that's over twice that long. A hole at its start stays. |
 
 Each line has one pattern, relative to the folder, and any spaces or quotes in it are part of the
@@ -52,6 +55,19 @@ names it. Plans above the run's folder aren't read, so what they protect isn't s
 A protected link also protects what it leads to. But links are followed by path, so one that reaches
 a file through a bind mount, such as a second mount of the plan's folder, doesn't protect that file.
 
+## Archiving old readings
+
+**An archived reading's only copy is on the spare drive,** so look after that drive, or copy it.
+
+`archive` takes a file only if it was last changed more than that many times 24 hours before a starting
+point. The clock may be wrong, so that point is now, or the time of the newest file that the line
+matches when the run begins, whichever is earlier. Younger files are passed over in silence.
+
+It never takes a plan, or anything that a folder's own plan protects. It names and leaves a file that a
+protected link leads straight to, and one that's the last match left for a `protect` line or
+alternative, since the next run would be refused. Otherwise it works as `move` does, and its files are
+counted as moved.
+
 ## When the disk is full
 
     sudo relief /var/oxygen --need 20MB --spare /media/usb
@@ -62,9 +78,10 @@ a file through a bind mount, such as a second mount of the plan's folder, doesn'
     leave cache/open.tmp, 4.0 MB: the logger holds it open
     delete cache/old.tmp (was 3.0 MB): gained 3.0 MB, now 3.0 MB
     move reports/2025.pdf (was 9.0 MB): verified at /media/usb/moved/reports/2025.pdf, gained 9.0 MB, now 12.0 MB
-    shorten logs/debug.log to 1.0 MB (was 14.9 MB): gained 13.9 MB, now 25.9 MB
-    Files sacrificed: 1 deleted, 1 moved, 1 shortened.
-    There is enough space: 25.9 MB.
+    archive readings/jan.csv (was 2.0 MB): verified at /media/usb/moved/readings/jan.csv, gained 2.0 MB, now 14.0 MB
+    shorten logs/debug.log to 1.0 MB (was 14.9 MB): gained 13.9 MB, now 27.9 MB
+    Files sacrificed: 1 deleted, 2 moved, 1 shortened.
+    There is enough space: 27.9 MB.
 
 It changes nothing if its forecast says that the plan can't reach the target. It stops short of a
 more painful line if a milder step has failed, as a move does with no `--spare`. It also stops if
@@ -82,22 +99,73 @@ space. A dry run counts an inode freed for each deletion or move.
 It exits with 0 if there's enough space, 1 if there isn't, 2 if it couldn't start, and 3 if there's
 enough but the report couldn't be printed. NOTES.md has the finer rules.
 
+## Bringing files back
+
+    sudo relief /var/oxygen --restore --need 20MB --spare /media/usb
+
+This brings back the folder's listed files, newest first, and leaves the disk at least `--need`. It
+sacrifices nothing, replaces nothing and doesn't change the spare drive. **Files that were moved before
+there was a list aren't restored,** so copy those from `moved/` by hand.
+
+    The disk has 27.9 MB, and needs 20.0 MB.
+    restore readings/jan.csv (2.0 MB): now 25.9 MB
+    leave reports/2025.pdf, 9.0 MB: it would leave the disk less than --need
+    Listed files: 1 restored, 1 still away.
+
+Each file is checked against its checksum, and gets its listed time, owner and mode where that's
+allowed. So as root, restore only from a drive that you trust. Missing folders are made. A file that's
+already back with the same contents is passed over in silence, and one whose name something else has is
+named and left. A missing or damaged copy is named as FAILED. So is a path that leads out of the folder,
+through a link, or into a folder with its own plan. The run goes on after each of these.
+
+`--dry-run` forecasts it, and `--anyway` makes no difference. If it's interrupted, run it again. It exits
+with 0 if no file is still away, 1 if one is, 2 if it couldn't start, as when the list has no line for
+this folder, and 3 if all are back but the report couldn't be printed.
+
+## The list
+
+Each file that's moved or archived gets a line in `relief.list`, at the top of the spare drive, before
+its original goes. Lines are only added, and a path's latest one counts. A line is UTF-8 text, and has
+nine fields with a tab between them:
+
+| Field | Example |
+|-|-|
+| When it was moved, in UTC | `2027-01-09T02:02:22.794149Z` |
+| The plan's folder | `/var/oxygen` |
+| The file's path in that folder | `readings/jan.csv` |
+| The copy's path on the drive | `moved/readings/jan.csv` |
+| Its size, in bytes | `2000000` |
+| Its SHA-256 | 64 hex digits, as `sha256sum` prints them |
+| When it was last changed, in nanoseconds since 1970 | `1769904000000000000` |
+| Its owner and group, by number | `1000:1000` |
+| Its mode, always as four octal digits | `0644` |
+
+In the three names, `%` and two hex digits stand for one byte. That's how `%` itself is written, and any
+tab, line break, other character that's unsafe to print, or byte that isn't UTF-8. A line that a crash
+cut short can't be read. A restore gives it a note, and it harms no other.
+
 ## What's proved, and what's only tested
 
 Proved:
 - A plan that's accepted has a rule for each `protect` line, and a rung for each line of the ladder,
-  in order. Splitting a line into words and reading a size are only tested.
-- Every step on the disk is one that the plan asks for, and a dry run takes none. None is on a file
-  that a `protect` line names, or in a folder that one names.
+  in order. Splitting a line into words and reading a size or a number of days are only tested.
+- Every step on the disk is one that the plan asks for, and a dry run or a restore takes none. Only an
+  `archive` step is on a file that a `protect` line names, or in a folder that one names.
+- A file is archived only if it has just been found to be more than its line's days older than a
+  starting point. That point is no later than the clock, or than a file that the line matches.
+- No file is archived that has just been found to be a plan, protected by a folder's own plan, a
+  protected link's own target or a `protect` line's last match. Finding last matches is only tested.
 - No step is taken until the search for a match has succeeded for each alternative of each `protect`
   line. The search itself, and the message that refuses the plan, are only tested.
 - No step is listed inside a folder that was found to have its own plan. Finding those folders is
   only tested.
-- No step is listed for what a protected link leads to, through any chain of links, and nothing is
-  done if a protected link or folder was found unreadable. Finding the links, in the folder and
-  wherever the readings are kept, and where each leads, is only tested.
-- Every unprotected file that the walk found is listed on each rung that names it. That the oldest
-  goes first is only tested.
+- No step but `archive` is listed for what a protected link leads to, through any chain of links, and
+  none at all if the chain starts in a folder with its own plan. Nothing is sacrificed if a protected
+  link or folder was found unreadable. Finding the links, in the folder and wherever the readings are
+  kept, and where each leads, is only tested.
+- Every unprotected file that the walk found is listed on each `delete`, `move` or `shorten` rung that
+  names it. That `archive` lists every file that it may take, and that the oldest goes first, are only
+  tested.
 - No step is taken on a file that has just been found to be hard-linked, held by the logger or open
   for writing. Finding those things out, and which processes are the logger, is only tested.
 - Before a step is taken, every milder step on the list has been tried if it would release anything,
@@ -109,9 +177,18 @@ Proved:
   space counts, reading the count of inodes, and the last line and exit code are only tested.
 - Without `--anyway`, no step is taken while the disk has 0 B and the measured gains add up to the
   target. Measuring a gain, and the line that names root's reserve, are only tested.
-- A moved file's original is removed only after a file in the spare folder, and on another disk, has
-  been synced and compared with it. If neither changes meanwhile, the comparison passes only for
-  equal bytes.
+- A moved or archived file's original is removed only after a file in the spare folder, and on another
+  disk, has been synced and compared with it, and a line with its path and that copy's name has been
+  saved in the list. If neither changes meanwhile, the comparison passes only for equal bytes. The
+  line's other fields, and that it reads back, are only tested.
+- A restore writes a file only after a measure has shown room for its bytes on top of `--need`. The file
+  gets its name only once it has been synced and found to have the listed SHA-256, and a further measure
+  still shows `--need`. Counting whole blocks and folders, and taking the file away again if its name
+  used up the rest, are only tested.
+- A restore writes only to a file that it has newly made, and names it by a rename that replaces
+  nothing. It removes only its partial file, empty folders, and a file that it has just put back and
+  found unchanged. In a dry run it changes nothing. Which files come back and in what order, their
+  times, owners and modes, and that the spare drive isn't changed, are only tested.
 - Shortening never writes over the part that it keeps, and cuts the file only after all of that part
   has been copied to its place and synced. That it starts at a whole line is only tested.
 - A shortening to more than 0 begins only after the part to keep was read, and found to hold a byte
@@ -124,19 +201,26 @@ Proved:
   else tried on standard error. The rest of the report, with its gains and counts, is only tested.
 
 Only tested:
-- On a simulated disk with no free space: all three actions, logs with holes, the forecast, the
-  report and two runs at once. The tests with two drives fail if a write takes any of the full one.
+- On a simulated disk with no free space: all four actions, logs with holes, restoring, the forecasts,
+  the report and two runs at once. The tests with two drives fail if a write takes any of the full one,
+  or if a restore's takes it below `--need`.
 - On drawn folders and plans: the forecast, the steps, the free space and every file's bytes agree
   with a plain model (src/model.tests). They include slips in `protect` lines, folders with their own
-  plans, logs that end in zeros, an overdrawn reserve and disks with no free inode.
+  plans, logs that end in zeros, an overdrawn reserve, disks with no free inode, and a restore after
+  the run.
 - With kills, power cuts and disk errors throughout: no moved file or newest line is lost, nothing
-  protected, linked or held is changed, and every file that's changed is named.
-- On real files and processes: all three actions, logs with holes or zeros, open and mapped files, a
+  linked or held is changed, a protected file leaves only with its copy and its line, and every file
+  that's sacrificed is named. A restore leaves no partial file under a listed name, and the next one
+  finishes it.
+- On real files and processes: all four actions, restoring, logs with holes or zeros, open and mapped files, a
   busy logger, one behind an interpreter's options, and a gain that never comes. Those disks aren't
   really full, or out of inodes.
-  slow/large.py, which deletes 100,000 of 400,000 files, moves 2 GiB and shortens 2 GiB, takes one
-  to two minutes.
+  slow/large.py, which deletes 100,000 of 400,000 files, archives 4,999, moves 2 GiB, shortens 2 GiB
+  and then restores, takes one to two minutes.
 
 Each file is checked again at run time, just before it's deleted or shortened. Linux can't make the
 check and the change one step, so what another program writes in that instant can be lost. The
 proofs take the folder as it was when the run walked it, so a link that's made later protects nothing.
+Nor can a restore reserve space. If the logger writes meanwhile, or a file takes more than was reckoned,
+the disk is below `--need` until that file has been taken away again, and a folder that grew may keep
+its new block.

@@ -1,5 +1,5 @@
-// Brings listed files back from the spare drive. Anyone may have edited the list, so nothing in it
-// is trusted.
+// Brings listed files back from the spare drive. The list may have been edited, so its paths are
+// checked like any other input.
 import file_details
 import io
 import unix { FileControl }
