@@ -100,6 +100,8 @@
   that's left is the newest, unless another had to stay anyway.
 - If the spare drive has room for a copy and not for its line, the step fails, and the copy stays for
   the next run. The forecast counts the room that lines take, but doesn't foresee that failure.
+- A restore doesn't look at the logger, and gives no notes on folders that are passed over or have
+  their own plan.
 - A restore knows its folder by the full path, with links resolved. A path's latest line is the last
   readable one in the list, whatever its date. An unreadable line isn't counted as still away.
 - A restore counts whole blocks for a file and its missing folders, and measures the disk again once

@@ -152,7 +152,7 @@ Proved:
 - Every step on the disk is one that the plan asks for, and a dry run or a restore takes none. Only an
   `archive` step is on a file that a `protect` line names, or in a folder that one names.
 - A file is archived only if it has just been found to be more than its line's days older than a
-  starting point. That point is no later than the clock, or than a file that the line matches.
+  starting point. That point is neither after the clock's time nor after the line's newest file.
 - No file is archived that has just been found to be a plan, protected by a folder's own plan, a
   protected link's own target or a `protect` line's last match. Finding last matches is only tested.
 - No step is taken until the search for a match has succeeded for each alternative of each `protect`
