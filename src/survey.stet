@@ -229,6 +229,7 @@ fn list_steps(
 
   var steps = List<Step>()
   for rank, rung in rungs {
+    // Each rung's steps are added after all of the milder ones.
     invariant is_mildest_first(steps) and every step in steps { step.rank < rank }
 
     barred = if rung.action is :archive(_) { off_limit_ids } else { protected_ids }

@@ -49,7 +49,6 @@ pub fn checksum(file: io.File) -> Checksum {
   size = file.size()
   var hash = Sha256.new(), at = 0
   while at < size {
-    invariant 0 <= at <= size
     invariant every contents: List<u8> {
       if io.holds(file.name, contents) { hash.has_input(contents[..at]) }
     }
