@@ -1,5 +1,4 @@
 // The lines of relief.list, which say what's on the spare drive and where it came from.
-import arrays
 import codec
 import io
 import system { FileTime }
@@ -55,8 +54,7 @@ pub fn parse(line: [u8]) -> Entry? {
   [date, folder, path, copy_name, size, checksum, modified, owner, mode] =
     text.split('\t').list() else return none
   (user, some(group)) = owner.cut(':') else return none
-  digest = try codec.from_hex(checksum)
-  if digest.size != 32 or mode.size != mode_digits { return none }
+  if mode.size != mode_digits { return none }
 
   Entry {
     date: try time.parse(date),
@@ -64,12 +62,20 @@ pub fn parse(line: [u8]) -> Entry? {
     path: try unescape(path),
     copy_name: try unescape(copy_name),
     size: try Size.of(try size.to_u64()),
-    checksum: arrays.filled_by(at => digest[at]),
+    checksum: try parse_checksum(checksum),
     modified: try FileTime.read(modified),
     user: try OwnerId.of(try user.to_u64()),
     group: try OwnerId.of(try group.to_u64()),
     mode: try Mode.of(try mode.parse_digits(8)),
   }
+}
+
+fn parse_checksum(hex: Str) -> Checksum? {
+  bytes = try codec.from_hex(hex)
+  var checksum: Checksum = [0; 32]
+  if bytes.size != checksum.size { return none }
+  for at, byte in bytes { checksum[at] = byte }
+  checksum
 }
 
 // `unreadable` has the numbers of lines.
