@@ -1,9 +1,10 @@
 # Notes
 
 ## Open questions
-- Should `archive` trust a single new file? If the clock jumps ahead and one file that the line matches
-  is then written, every earlier reading looks old. As the ticket words it, that file sets the starting
-  point, even if it's one that the line can't take, such as a plan. So that's what it does.
+- May the record cost a file? An entry takes room on the very disk that's being relieved, about 200 kB
+  for 3,000 files, and the ticket doesn't say who pays. Since `--need` is the space to end up with, the
+  ladder frees that room too, even if that takes it on to a more painful line. Otherwise a run would
+  either end below `--need` or, if it took many small files, nearly always lose its entry.
 
 ## Rules that must always hold
 1. A protected reading is never deleted or shortened. It leaves the disk only by `archive`, only if
@@ -26,6 +27,8 @@
 12. Lines are only added to `relief.list`, and one that a crash cut short harms no other.
 13. A restore never replaces a file, puts back wrong bytes, takes the disk below `--need` or changes
     the spare drive. One that's interrupted leaves no partial file under a listed name.
+14. Earlier entries in `relief.log` are never changed or lost.
+15. An entry says nothing that the run didn't do.
 
 ## Other rules
 - Space that only root may use counts only if the plan says `count-reserve`, and the 16 MiB or so that
@@ -113,3 +116,20 @@
   next restore removes what has that name, and passes over a line for it.
 - A folder that a restore makes belongs to whoever ran it. A restored file that can't have its listed
   owner gets no set-user-ID or set-group-ID bit.
+- Under `keep-record`, `relief.log` doesn't set `archive`'s starting point. It can still be a `protect`
+  line's match, and gets its entries even if it's protected.
+- A step or a restore that FAILED, and may have changed its file all the same, gets its run an entry.
+- No entry is saved if `relief.log` is a link or anything else but a regular file, or stays locked by
+  another program.
+- An entry is brought up to date after each step, before the disk is measured. So a line's `gained` is
+  what the step released, and its `now` is what the entry has left. The rule on root's reserve goes by
+  the gains less the entry's room. A killed run's entry may end in spaces, which held room for its end.
+- If the forecast can't reach the target with room for the entry too, nothing is sacrificed for that
+  room, and the entry is only written at the end. So is a restore's.
+- A restore, or a run that has said that there's enough space, gives up its entry rather than take the
+  disk below `--need` or take its last inode. Any other run's entry takes what it needs.
+- A restore leaves a file away if the disk wouldn't have `--need` after both the file and the entry.
+- Forecasts and restores reckon an entry's size a little high, so a dry run may name a few files more
+  than the run takes.
+- A `relief.log` that was moved before the plan had `keep-record` is restored like any other file, so
+  it's named and left once the folder's own has other contents.

@@ -63,6 +63,9 @@ a file through a bind mount, such as a second mount of the plan's folder, doesn'
 point. The clock may be wrong, so that point is now, or the time of the newest file that the line
 matches when the run begins, whichever is earlier. Younger files are passed over in silence.
 
+**One new file is enough to set that point,** even one that the line can't take, such as a plan. So if
+the clock jumps ahead and a file that the line matches is then written, every earlier reading looks old.
+
 It never takes a plan, or anything that a folder's own plan protects. It names and leaves a file that a
 protected link leads straight to, and one that's the last match left for a `protect` line or
 alternative, since the next run would be refused. Otherwise it works as `move` does, and its files are
