@@ -1609,3 +1609,29 @@ test "a missing folder counts for a block" with scenarios {
     expect run_command("plant --restore --need 0 --spare usb").exit_code == 0
   })
 }
+
+test "a refusal under keep-record makes no file" with scenarios {
+  with_full_disk("", [("readings/jan.csv", 16), ("a.tmp", 8)], () => {
+    any_cost = "--need 900000GB --anyway"
+    (lines, options, named) = each(
+      ("logger oxylog\nkeep-record runs.txt\ndelete *.tmp", any_cost, "line 2"),
+      ("logger oxylog\nkeep-record\nprotect raedings\ndelete *.tmp", any_cost, "raedings"),
+      (
+        "keep-record\nlogger oxylog\nkeep-record\ndelete *.tmp\narchive 0d readings/**",
+        any_cost,
+        "line 5",
+      ),
+      (
+        "logger oxylog\nprotect readings\ndelete *.tmp\nkeep-record",
+        "--restore --need 1MB",
+        "spare",
+      ),
+    )
+
+    write_file("plant/relief.plan", "{lines}\n")
+    before = state_of("plant")
+    result = run_command("plant {options}")
+    expect result.exit_code == 2 and result.stdout.is_empty() and result.stderr.contains(named)
+    expect state_of("plant") == before
+  })
+}

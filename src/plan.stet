@@ -5,6 +5,9 @@ import settings
 // The plan is kept in the folder that it governs, so that it can't be applied to the wrong one.
 pub const file_name = "relief.plan"
 
+// The record of runs is kept beside it.
+pub const record_name = "relief.log"
+
 pub type Days = Int where it >= 1
 pub type Action = delete | move | archive(Days) | shorten(keep: Size)
 
@@ -16,12 +19,13 @@ pub data Rung { action: Action, files: Files }
 pub data Plan {
   loggers: List<Text> = [],
   counts_reserve: Bool = false,  // The logger runs as root, so it can write in root's reserve.
+  keeps_record: Bool = false,
   protected: List<Files> = [],
   rungs: List<Rung> = [],  // The mildest is first.
 }
 
 pub table Problem | message: Str {
-  unknown_word    | "a line has to begin with logger, count-reserve, protect, delete, move, archive or shorten"
+  unknown_word    | "a line has to begin with logger, count-reserve, keep-record, protect, delete, move, archive or shorten"
   bad_logger      | "expected the name of the logger's program, without its folder"
   bad_size        | "expected the size to keep and then a pattern, as in: shorten 1MB logs/*.log"
   bad_days        | "expected a whole number of days from 1 up and then a pattern, as in: archive 90d readings/**"
@@ -124,6 +128,7 @@ fn Plan.add_line(edit self, line: Str) {
       @loggers.push(rest)
     }
     "count-reserve" if rest.is_empty() => @counts_reserve = true
+    "keep-record" if rest.is_empty() => @keeps_record = true
     "protect" => @protected.push(parse_files(rest, ignore_case: true))
     "delete" => @rungs.push(Rung { action: :delete, files: parse_files(rest) })
     "move" => @rungs.push(Rung { action: :move, files: parse_files(rest) })

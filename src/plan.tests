@@ -22,6 +22,7 @@ test "a plan that was saved on Windows reads the same" {
 
 table BadLine     | line: Str                 | problem: Problem {
   misspelled      | "protetc readings"        | :unknown_word
+  named_record    | "keep-record runs.txt"    | :unknown_word
   nameless_logger | "logger"                  | :bad_logger
   logger_path     | "logger /bin/oxylog"      | :bad_logger
   no_size         | "shorten logs/*.log"      | :bad_size
@@ -48,6 +49,9 @@ test "a bad line fails the whole plan" {
 expect parse("logger oxylog\nprotect readings/") fails :bad_line(2, _)
 expect parse("logger oxylog\ncount-reserve\ndelete *.tmp").counts_reserve
 expect parse("count-reserve no") fails :bad_line(1, _)
+expect parse("keep-record\nlogger oxylog\ndelete *.tmp\nkeep-record").keeps_record
+expect not parse("logger oxylog\n# keep-record\ndelete keep-record").keeps_record
+expect parse("logger oxylog\nkeep-record") fails :no_rungs
 expect parse("delete *.tmp") fails :no_logger
 expect parse("logger oxylog") fails :no_rungs
 

@@ -7,7 +7,7 @@ import system { FileTime }
 import unix { Metadata }
 import ./ladder { is_mildest_first }
 import ./matches { Matches }
-import ./plan { Files, Plan, Rung, file_name }
+import ./plan { Files, Plan, Rung, file_name, record_name }
 import ./protection { Link, Protection, is_named_by, is_within }
 import ./steps { FileId, Step, is_older }
 
@@ -256,6 +256,7 @@ data File { path: Text, id: FileId, modified: FileTime }
 data Tree {
   top: Text,  // the folder's real path, with a slash at the end
   device: Int,
+  keeps_record: Bool,
   files: List<File> = [],
   others: List<Text> = [],  // the path of each entry that isn't in `files`, such as a folder
   planned_folders: Set<Text> = Set(),
@@ -270,6 +271,7 @@ fn walk(root: Path, plan: Plan) -> Tree {
   var tree = Tree {
     top: "{io.real_path(root).trim_suffix("/")}/",
     device: file_details.metadata_of(folder).device,
+    keeps_record: plan.keeps_record,
   }
 
   file_trees.walk_in(folder, entry => {
@@ -290,7 +292,10 @@ fn walk(root: Path, plan: Plan) -> Tree {
 fn Tree.visit(edit self, entry: file_trees.WalkEntry, path: Str) -> file_trees.WalkAction {
   found = details_of(entry, path) else return :skip
   @note_if_plan(path, found)
-  if found.kind is not :file or found.device != @device { @others.push(path) }
+
+  // No line of the ladder matches the record, so it can't set `archive`'s starting point either.
+  is_for_ladder = found.kind is :file and not (@keeps_record and path == record_name)
+  if not is_for_ladder or found.device != @device { @others.push(path) }
   if found.device != @device {
     @warnings.push("passed over {path}: it's on another disk")
     @links.push(Link { path, target: path })  // Like a link, it may lead to readings.
@@ -298,7 +303,7 @@ fn Tree.visit(edit self, entry: file_trees.WalkEntry, path: Str) -> file_trees.W
     return :skip
   }
 
-  if found.kind is :file {
+  if is_for_ladder {
     id = FileId { device: found.device, inode: found.inode }
     @files.push(File { path, id, modified: found.modified })
   }

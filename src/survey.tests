@@ -353,3 +353,23 @@ test "a last match is looked for from the last file to go, even if two lines nam
   found = survey_with("protect alarms/*\narchive 1d *.csv\narchive 6d *.csv")
   expect found.matches.by_alternative.map(files => files.keys()) == [ids.reversed()]
 }
+
+test "under keep-record, no line matches the folder's own relief.log" {
+  for name in ["relief.log", "old/relief.log"] { _ = add_file(name) }
+  _ = add_file("new.log", day: 9)
+  rung = "{each("delete", "move", "shorten 0", "archive 1d")} {each("*", "**/*.log")}"
+  expect paths(survey_with(rung)).has("relief.log")
+  expect paths(survey_with("{rung}\nkeep-record"))
+    == paths(survey_with(rung)).filter(path => path != "relief.log")
+}
+
+test "the record doesn't make the readings look old" {
+  for (name, day) in [("a.log", 1), ("b.log", 2), ("relief.log", 99)] { _ = add_file(name, day) }
+  expect paths(survey_with("archive 30d *.log")) == ["a.log", "b.log"]
+  expect survey_with("keep-record\narchive 30d *.log").steps.is_empty()
+}
+
+test "the record may be a protect line's match" {
+  _ = add_file("relief.log")
+  expect survey_with("keep-record\nprotect relief.log\ndelete *").steps.is_empty()
+}
