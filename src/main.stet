@@ -10,6 +10,7 @@ import ./listing
 import ./loggers { Loggers }
 import ./plan { Plan }
 import ./protection
+import ./record { Record }
 import ./rehearsal { Rehearsal }
 import ./report { Report, size }
 import ./restore { Restorer }
@@ -89,6 +90,7 @@ claim never uses files except [
   Restorer.tidy,
   Restorer.put_back,
   Restorer.clear_away,
+  Record.finish,
 ]
 
 // Frees space on FOLDER's disk, by the plan in FOLDER/relief.plan, or brings moved files back.
@@ -156,6 +158,7 @@ fn check_spare(place: Path, device: Int) {
 fn open_spare(place: Path?, source: Str) -> Spare? { Spare.open(try place, source) }
 
 fn relieve(options: Options, edit report: Report) -> u8 {
+  began = Clock.now()
   need = plan.parse_size(options.need)
     else fail Refusal { message: "--need has to be a size, such as 500MB" }
 
@@ -166,6 +169,7 @@ fn relieve(options: Options, edit report: Report) -> u8 {
   ranking = read_plan(folder)
   found = survey.survey(root, ranking)  // It may refuse the plan, so nothing is printed before it.
   counts_reserve = ranking.counts_reserve
+  if ranking.keeps_record and not options.dry_run { report.keep(Record.new(root, began)) }
 
   if options.restore {
     place = options.spare?.path()
@@ -211,6 +215,7 @@ fn relieve(options: Options, edit report: Report) -> u8 {
     }
   }
 
+  report.finish_record()
   if is_met { enough_space } else { not_enough_space }
 }
 
@@ -270,6 +275,7 @@ fn restore_listed(
   }
 
   report.conclude_restore()
+  report.finish_record()
   if report.still_away == 0 { all_back } else { some_still_away }
 }
 

@@ -1635,3 +1635,109 @@ test "a refusal under keep-record makes no file" with scenarios {
     expect state_of("plant") == before
   })
 }
+
+fn record() -> Text? { read_file("plant/relief.log") }
+
+fn entry_of(began: Moment, report: Str) -> Text { "{time.format_ms(began)[..19]}Z\n{report}\n" }
+
+// Runs a command that has to add its entry to the record, and change nothing else in it.
+fn run_recorded(command: Str) -> CommandResult {
+  earlier = record() else ""
+  began = Clock.now()
+  result = run_command(command)
+  line_break = if earlier.is_empty() or earlier.ends_with("\n") { "" } else { "\n" }
+  expect record() == earlier + line_break + entry_of(began, result.stdout)
+  expect result.stderr.is_empty()
+  result
+}
+
+// The ticket's cases on the record have a disk with 1,000 MB.
+fn with_ample_disk(rungs: Str, files: [(Str, Int)], scene: fn()) {
+  with_two_drives(rungs, files, spare_size: 10_000_000, () => {
+    give_room(1_000_000_000)
+    scene()
+  })
+}
+
+const two_files: List<(Str, Int)> = [("a.tmp", 5_000_000), ("b.tmp", 5_000_000)]
+
+test "each run that changes a file adds its entry, and no other does" with scenarios {
+  with_ample_disk("keep-record\ndelete *.tmp", two_files, () => {
+    expect run_command("plant --need 1001MB --dry-run").exit_code == 0 and record() is none
+    expect run_recorded("plant --need 1001MB").exit_code == 0
+    expect not exists("a.tmp") and exists("b.tmp")
+
+    before = state_of("plant")
+    expect run_command("plant --need 1001MB").exit_code == 0 and state_of("plant") == before
+
+    _ = tasks.sleep(25h)
+    expect run_recorded("plant --need 1007MB").exit_code == 0 and not exists("b.tmp")
+    whole = record()
+    power_loss()
+    expect record() == whole
+  })
+}
+
+test "a run that fails has its entry too, on a new line, and the record isn't a step"
+    with scenarios {
+  files = [("relief.log", 2_000_000), ("old/relief.log", 5_000_000), ("x.log", 5_000_000)]
+  keeps_record = each(true, false)
+  with_ample_disk("delete *.log\n{if keeps_record { "keep-record" } else { "" }}", files, () => {
+    expect run_command("plant --need 2GB").exit_code == 1
+    expect files.all(((name, bytes)) => read_file("plant/{name}")?.size == bytes)
+
+    command = "plant --need 2GB --anyway"
+    result = if keeps_record { run_recorded(command) } else { run_command(command) }
+    expect result.exit_code == 1 and not exists("old/relief.log") and not exists("x.log")
+    expect exists("relief.log") == keeps_record
+    expect result.stdout.contains(" relief.log") != keeps_record
+  })
+}
+
+test "a report that can't be printed is recorded, and so is a restore" with scenarios {
+  with_ample_disk("keep-record\nmove reports/**", [("reports/a.pdf", 5_000_000)], () => {
+    Exec.register("/bin/dd", Script {})
+    began = Clock.now()
+    process = start_command("plant --need 1001MB --spare usb")
+    process.close_output()
+    expect process.wait_for_exit(1m) == 3 and record() == entry_of(began, process.stderr())
+    expect process.stderr()
+      .contains("move reports/a.pdf (was 5.0 MB): verified at usb/moved/reports/a.pdf")
+
+    result = run_recorded(restore_all)
+    expect result.exit_code == 0 and exists("reports/a.pdf")
+    expect result.stdout.contains("\nrestore reports/a.pdf")
+
+    before = record()
+    expect run_command(restore_all).exit_code == 0 and record() == before
+  })
+}
+
+const unsaved_note = "Note: this run's entry in relief.log couldn't be saved whole: "
+
+test "a record that can't be written gets a note, and changes nothing else" with scenarios {
+  with_ample_disk("keep-record\ndelete *.tmp", two_files, () => {
+    match each("a folder", "a link", "a link to nowhere", "read-only") {
+      "a folder" => write_file("plant/relief.log/kept", "kept")
+      "a link" => link("relief.log", to: "readings/today.tmp")
+      "a link to nowhere" => link("relief.log", to: "readings/new")
+      else => {
+        write_file("plant/relief.log", "earlier\n")
+        on_machine(() => file_details.chmod("plant/relief.log", 0o444))
+      }
+    }
+
+    before = state_of("plant")
+    result = run_command("plant --need 1001MB")
+    expect result.exit_code == 0 and result.stderr.starts_with(unsaved_note)
+    expect result.stderr.lines().size == 1
+    expect state_of("plant") == before.filter(file => not file.starts_with("a.tmp "))
+  })
+}
+
+test "an entry has the time at which its run began" with scenarios {
+  with_ample_disk("keep-record\nmove *.pdf", [("a.pdf", 4096)], () => {
+    Exec.register("/bin/dd", Script { steps: [:sleep(10s)] })
+    expect run_recorded("plant --need 2GB --spare usb --anyway").exit_code == 1
+  })
+}

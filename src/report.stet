@@ -4,6 +4,8 @@ import printf
 import unix { Stderr }
 import ./ladder { Event, Goal, Outcome }
 import ./listing { Entry }
+import ./plan { record_name }
+import ./record { Record }
 import ./restore
 import ./steps { Step }
 
@@ -17,6 +19,7 @@ pub type Report {
   pub readonly still_away: Int = 0,
   is_line_open: Bool = false,  // a step has been announced, and its result hasn't
   unwritten: Text = "",
+  record: Record? = none,
 
   // The ladder may come back to a file, but it's named just once for ending in zeros, and once for
   // any other reason.
@@ -38,6 +41,7 @@ fn Report.write(edit self, text: Str) {
   // Nothing is held back in a buffer, where a kill would lose it.
   claim io.write_stdout(text) returned _ or Stderr.write(text) called
 
+  if edit @record is some(record) { record.add(text) }
   if @unwritten.is_empty() and try_to_print(text) { return }
   @unwritten.add(text)
   _ = Stderr.write(text)
@@ -45,6 +49,23 @@ fn Report.write(edit self, text: Str) {
 
 // Returns false if part of the report never reached standard output.
 pub fn Report.finish(take self) -> Bool { @unwritten.is_empty() or try_to_print(@unwritten) }
+
+// Call this before anything is printed.
+pub fn Report.keep(edit self, take record: Record) { @record = record }
+
+fn Report.note_change(edit self) {
+  if edit @record is some(record) { record.note_change() }
+}
+
+// Call this once everything has been printed.
+pub fn Report.finish_record(edit self) {
+  var record = @record.take() else return
+  record.finish() catch e {
+    io.print_error(
+      "Note: this run's entry in {record_name} couldn't be saved whole: {e.unquoted()}"
+    )
+  }
+}
 
 fn try_to_print(text: Str) -> Bool {
   io.write_stdout(text) catch _ { return false }
@@ -64,6 +85,7 @@ pub fn Report.tell(edit self, event: Event) {
     :starting(step, file) => @announce(step, file.size)
     :done(step, note) => {
       @count(step)
+      @note_change()
       @write(printf.replace_control_chars(note))
     }
     :measured(gain) => {
@@ -166,6 +188,7 @@ pub fn Report.tell_of_listed(edit self, entry: Entry, outcome: restore.Outcome) 
     :already_back => {}
     :restored(available) => {
       @restored += 1
+      @note_change()
       verb = if @is_forecast { "would leave" } else { "now" }
       @line("restore {entry.path} ({size(entry.size)}): {verb} {size(available)}")
     }
