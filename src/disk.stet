@@ -8,7 +8,7 @@ import ./listing
 import ./loggers { Loggers }
 import ./report { size }
 import ./shorten
-import ./site { Site, Space, measure, no_spare }
+import ./site { Failure, Site, Space, measure, no_spare }
 import ./spare { Mismatch, NoRoom, Spare, Stored }
 import ./steps { BlockSize, Facts, FileId, Step, assess }
 import ./survey { Survey }
@@ -43,10 +43,12 @@ pub FullDisk is Site {
     note = @act(step, file) catch e {
       return match e {
         NoRoom(_) => :no_room
-        io.Error(error) => :failed(error.unquoted())
-        NoSpare(_) => :failed(no_spare)
-        Mismatch(bad) => :failed("{bad.name} didn't read back correctly, so the original stays")
-        Halfway(half) => :failed(half.message)
+        io.Error(error) => :failed(Failure { message: error.unquoted() })
+        NoSpare(_) => :failed(Failure { message: no_spare })
+        Mismatch(bad) => :failed(Failure {
+          message: "{bad.name} didn't read back correctly, so the original stays",
+        })
+        Halfway(half) => :failed(Failure { message: half.message, is_halfway: true })
       }
     }
 

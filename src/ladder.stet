@@ -1,6 +1,6 @@
 // Takes the steps from the mildest up, until the disk has enough space.
 import ./gauge { Gain, Gauge }
-import ./site { Site, Space }
+import ./site { Failure, Site, Space }
 import ./steps { Facts, Reason, Step, assess, is_expendable }
 
 // With `anyway`, it goes on to a more painful rung even though a milder step has failed, and it
@@ -34,7 +34,7 @@ pub type Event =
   | done(Step, note: Text)
   | measured(Gain)  // This follows `done`, unless the disk can't be measured.
   | left(Step, Reason, allocated: Size)
-  | failed(Step, message: Text)
+  | failed(Step, Failure)
 
 pub spec fn is_mildest_first(steps: [Step]) -> Bool {
   every later in 0..steps.size {
@@ -194,9 +194,9 @@ pub fn climb(steps: [Step], goal: Goal, tell: fn(Event)) -> Outcome {
       :skipped => {}
       :put_off => in_use.add(step.path)
       :done(expected) => tell(:measured(gauge.check(space, expected, goal.need)))
-      :failed(message) => {
+      :failed(failure) => {
         failed_rank = min(failed_rank else step.rank, step.rank)
-        tell(:failed(step, message))
+        tell(:failed(step, failure))
       }
       :halted(ending) => return Outcome(ending, space, gauge, goal)
     }
@@ -206,15 +206,15 @@ pub fn climb(steps: [Step], goal: Goal, tell: fn(Event)) -> Outcome {
   Outcome(if space.available >= goal.need { :met } else { :exhausted }, space, gauge, goal)
 }
 
-type Attempt = skipped | put_off | done(expected: Size) | failed(Text) | halted(Ending)
+type Attempt = skipped | put_off | done(expected: Size) | failed(Failure) | halted(Ending)
 
 // A reason to halt only ends the climb at a step that would sacrifice something.
 fn try_step(step: Step, halt: Ending?, tell: fn(Event)) -> Attempt {
   file = match Site.look(step) {
     :found(facts) => facts
     :gone => return :skipped
-    :failed(message) => return :failed(message)
-    :timed_out | :canceled | :malformed => return :failed(no_answer)
+    :failed(message) => return :failed(Failure { message })
+    :timed_out | :canceled | :malformed => return :failed(Failure { message: no_answer })
   }
 
   expected = match assess(step, file) {
@@ -237,7 +237,7 @@ fn try_step(step: Step, halt: Ending?, tell: fn(Event)) -> Attempt {
       tell(:left(step, :no_room, file.allocated))
       :skipped
     }
-    :failed(message) => :failed(message)
-    :timed_out | :canceled | :malformed => :failed(no_answer)
+    :failed(failure) => :failed(failure)
+    :timed_out | :canceled | :malformed => :failed(Failure { message: no_answer, is_halfway: true })
   }
 }

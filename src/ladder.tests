@@ -46,7 +46,7 @@ FakeSite is Site {
 
   fn carry_out(edit self, step: Step, file: Facts) -> Site.carry_out {
     kind = @files[position(step)].kind
-    if kind is :stuck { return :failed("can't delete") }
+    if kind is :stuck { return :failed(Failure { message: "can't delete" }) }
     if kind is :slow { @late += file.allocated }
     if kind is :plain | :briefly_held { @free += file.allocated }
     @deleted.push(position(step))

@@ -6,7 +6,7 @@ import sim
 import system { Disk }
 import tasks
 import time
-import unix { FileInfo }
+import unix { FileInfo, Stderr }
 import server/scenarios {
   CommandResult, check_concurrent, main_host, power_loss, read_file, read_file_bytes, run_command,
   start_command, write_file,
@@ -1740,4 +1740,60 @@ test "an entry has the time at which its run began" with scenarios {
     Exec.register("/bin/dd", Script { steps: [:sleep(10s)] })
     expect run_recorded("plant --need 2GB --spare usb --anyway").exit_code == 1
   })
+}
+
+test "a run whose steps all fail and change nothing has no entry" with scenarios {
+  with_ample_disk("keep-record\nmove *.pdf\ndelete old/*", [("a.pdf", 512), ("old/b", 512)], () => {
+    on_machine(() => file_details.chmod("plant/old", 0o555))
+    result = run_command("plant --need 2GB --anyway")
+    expect result.stdout.count("FAILED: ") == 2 and exists("old/b") and record() is none
+  })
+}
+
+const earlier_entry = "2026-12-31T23:59:59Z\nThe disk has 0 B, and needs 1 B.\n\n"
+
+// The earlier entry stays, and the new one has only what the run has printed. If a file has
+// changed, it has all of that, unless the run was killed or has tried to say otherwise.
+fn expect_true_record(result: CommandResult, has_changed: Bool) {
+  entry = copy record()?.strip_prefix(earlier_entry) else panic("the earlier entry has changed")
+  recorded = entry.cut('\n').1 else ""
+
+  // After a failed write, the report goes on in standard error, and may end up in both.
+  printed = "{result.stdout}{result.stderr}"
+  expect recorded.lines().all(line => printed.contains(line.trim_end()))
+  if not has_changed {
+    expect entry.is_empty() or recorded.contains("FAILED")
+    return
+  }
+
+  is_noted = Stderr.write.calls.any(call => call.args.bytes.contains(unsaved_note))
+  if was_killed(result) or is_noted { return }
+  expect recorded.ends_with("\n\n")
+  if result.stderr.is_empty() { expect recorded == "{result.stdout}\n" }
+}
+
+test "whatever fails, a run that has changed a file has its entry or a note" with scenarios {
+  rung = each("delete", "move", "shorten 1000")
+  with_ample_disk("keep-record\n{rung} a.log", [("a.log", 20_000)], () => {
+    Exec.register("/bin/dd", Script {})
+    write_file("plant/relief.log", earlier_entry)
+    result = simulate(() => run_command("plant --need 1000010000 --spare usb"))
+    expect_true_record(result, has_changed: read_file("plant/a.log")?.size != 20_000)
+  })
+}
+
+test "whatever fails, a restore that has brought a file back has its entry or a note"
+    with scenarios {
+  with_reports(() => {
+    Exec.register("/bin/dd", Script {})
+    move_reports(["a.pdf"])
+    start_keeping_record()
+    write_file("plant/relief.log", earlier_entry)
+    result = simulate(() => run_command(restore_all))
+    expect_true_record(result, has_changed: exists("reports/a.pdf"))
+  })
+}
+
+fn start_keeping_record() {
+  write_file("plant/relief.plan", "keep-record\n{read_file("plant/relief.plan") else ""}")
 }

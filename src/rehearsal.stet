@@ -2,7 +2,7 @@
 // out what each step would do to them.
 import ./listing
 import ./matches { Matches }
-import ./site { Site, Space, no_spare }
+import ./site { Failure, Site, Space, no_spare }
 import ./steps { Facts, Step, assess }
 import ./survey { Survey }
 
@@ -37,7 +37,7 @@ pub Rehearsal is Site {
   fn carry_out(edit self, step: Step, file: Facts) -> Site.carry_out {
     :releases(bytes) = assess(step, file) else panic("the ladder took a useless step")
     if step.action is :move | :archive(_) {
-      room = @spare_room else return :failed(no_spare)
+      room = @spare_room else return :failed(Failure { message: no_spare })
       if file.size > room { return :no_room }
       @spare_room =
         room - file.size.round_up(file.block_size) - listing.line_size(@folder, step.path)

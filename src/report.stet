@@ -7,6 +7,7 @@ import ./listing { Entry }
 import ./plan { record_name }
 import ./record { Record }
 import ./restore
+import ./site { Failure }
 import ./steps { Step }
 
 pub type Report {
@@ -102,7 +103,8 @@ pub fn Report.tell(edit self, event: Event) {
         @line("leave {step.path}, {size(allocated)}: {reason.message}")
       }
     }
-    :failed(step, message) => {
+    :failed(step, Failure { message, is_halfway }) => {
+      if is_halfway { @note_change() }
       if @is_line_open { @unfinished += 1 }
       @line(if @is_line_open { "FAILED: {message}" } else { "{describe(step)}: FAILED: {message}" })
     }
@@ -196,7 +198,8 @@ pub fn Report.tell_of_listed(edit self, entry: Entry, outcome: restore.Outcome) 
       @still_away += 1
       @line("leave {entry.path}, {size(entry.size)}: {obstacle.message}")
     }
-    :failed(message) => {
+    :failed(Failure { message, is_halfway }) => {
+      if is_halfway { @note_change() }
       @still_away += 1
       @line("FAILED {entry.path}: {message}")
     }

@@ -5,7 +5,7 @@ import io
 import unix { FileControl }
 import ./listing { Entry }
 import ./plan
-import ./site { Space, measure }
+import ./site { Failure, Space, measure }
 import ./spare { if_allowed }
 import ./steps { BlockSize }
 import ./verify
@@ -27,7 +27,7 @@ table Fault  | message: Str {
   damaged    | "its copy is damaged"
 }
 
-pub type Outcome = restored(available: Size) | already_back | left(Obstacle) | failed(Text)
+pub type Outcome = restored(available: Size) | already_back | left(Obstacle) | failed(Failure)
 
 // Neither Folder follows a link, or lets a path lead out of it.
 pub data Restorer {
@@ -75,8 +75,8 @@ pub fn Restorer.restore(edit self, entry: Entry) -> Outcome {
   @bring_back(entry) catch e {
     match e {
       Obstacle(obstacle) => :left(obstacle)
-      Fault(fault) => :failed(fault.message)
-      io.Error(error) => :failed(error.unquoted())
+      Fault(fault) => :failed(Failure { message: fault.message })
+      io.Error(error) => :failed(Failure { message: error.unquoted() })
     }
   }
 }
@@ -110,9 +110,15 @@ fn Restorer.bring_back(edit self, entry: Entry) -> Outcome {
     return :restored(left)
   }
 
-  available = @put_back(entry, duplicate, way) catch e {
-    @clear_away(way)
-    fail e
+  available = {
+    @put_back(entry, duplicate, way) catch e {
+      @clear_away(way)
+      fail e
+    }
+  } catch io.Error(error) {
+    // What failed may have come after the file got its name.
+    is_halfway = @folder.exists(entry.path) catch _ { true }
+    return :failed(Failure { message: error.unquoted(), is_halfway })
   }
 
   :restored(available)

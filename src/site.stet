@@ -10,6 +10,9 @@ pub data Space { available: Size, free: Size, is_out_of_inodes: Bool = false }
 // A move with no spare drive is a failure, so that forgetting one doesn't lead to a worse step.
 pub const no_spare = "no spare drive was named with --spare"
 
+// `is_halfway` means that the file may have been changed all the same.
+pub data Failure { message: Text, is_halfway: Bool = false }
+
 pub port Site {
   space() readonly -> Space fails io.Error
 
@@ -20,7 +23,7 @@ pub port Site {
 
   // It fails unless the file is still as `file` describes it. `note` is for the report.
   carry_out(step: Step, file: Facts) keeps within forever
-    -> done(note: Text) | no_room | failed(Text)
+    -> done(note: Text) | no_room | failed(Failure)
 }
 
 pub fn measure(place: Path, counts_reserve: Bool = false) -> Space {
