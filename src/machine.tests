@@ -43,6 +43,13 @@ fn used_on_spare() -> Int {
   })
 }
 
+// The record takes whole blocks, as it would on a real disk, and this is what it leaves of its
+// last.
+fn unused_by_record() -> Int {
+  size = main_host().edit_disk(disk => disk.files.get("plant/relief.log")?.size else 0)
+  size.round_up(4096) - size
+}
+
 fn files_in_plant() -> Int {
   main_host().edit_disk(disk => disk.files.count((path, _) => path.starts_with("plant/")))
 }
@@ -50,7 +57,7 @@ fn files_in_plant() -> Int {
 fn free_in_pool() -> Int { main_host().edit_disk(disk => disk.free_bytes) }
 
 // The free space on the full disk.
-pub fn released() -> Int { free_in_pool() + used_on_spare() - pool }
+pub fn released() -> Int { free_in_pool() + used_on_spare() - unused_by_record() - pool }
 
 pub Drives is FileInfo {
   fn disk_space(self, path: Path) -> FileInfo.disk_space {
@@ -149,6 +156,6 @@ pub fn set_up() {
 
 // Leaves the full disk with no free space. Call it once the scene's files are in place.
 pub fn fill_disk() {
-  free = pool - used_on_spare()
+  free = pool - used_on_spare() + unused_by_record()
   main_host().edit_disk(disk => disk.free_bytes = free)
 }

@@ -6,7 +6,7 @@ import unix { FileControl }
 import ./disk { FullDisk }
 import ./ladder { Event, Goal }
 import ./landing
-import ./listing
+import ./listing { Entry }
 import ./loggers { Loggers }
 import ./plan { Plan }
 import ./protection
@@ -169,7 +169,16 @@ fn relieve(options: Options, edit report: Report) -> u8 {
   ranking = read_plan(folder)
   found = survey.survey(root, ranking)  // It may refuse the plan, so nothing is printed before it.
   counts_reserve = ranking.counts_reserve
-  if ranking.keeps_record and not options.dry_run { report.keep(Record.new(root, began)) }
+  if ranking.keeps_record and not options.dry_run {
+    report.keep(Record.new(root, counts_reserve, began))
+  }
+
+  // A record that can't be looked at is given no room, and gets its note at the end.
+  record_end: record.End? = if ranking.keeps_record {
+    record.End.find(root) catch _ { none }
+  } else {
+    none
+  }
 
   if options.restore {
     place = options.spare?.path()
@@ -185,7 +194,7 @@ fn relieve(options: Options, edit report: Report) -> u8 {
 
     drive = io.Folder.open_to_read(place)
     restorer = Restorer { root, counts_reserve, need, folder, device: found.device, drive }
-    return restore_listed(restorer, found.folder, options.dry_run, edit report)
+    return restore_listed(restorer, found.folder, record_end, options.dry_run, edit report)
   }
 
   report.begin(measure(root, counts_reserve).available, need)
@@ -215,7 +224,7 @@ fn relieve(options: Options, edit report: Report) -> u8 {
     }
   }
 
-  report.finish_record()
+  report.finish_record(floor: if is_met { need } else { none })
   if is_met { enough_space } else { not_enough_space }
 }
 
@@ -252,6 +261,7 @@ fn climb_and_report(found: Survey, goal: Goal, edit report: Report) -> Bool {
 fn restore_listed(
   take restorer: Restorer,
   folder: Str,
+  record_end: record.End?,
   is_dry_run: Bool,
   edit report: Report,
 ) -> u8 {
@@ -267,16 +277,31 @@ fn restore_listed(
 
   if is_dry_run { restorer.rehearse() } else { restorer.tidy() }
   report.begin(restorer.space().available, restorer.need)
+  var untold = listed.entries.sum(line_size), set_aside: Size = 0
   for entry in listed.entries {
     invariant if is_dry_run { restorer.forecast is not none }
 
+    // The reckoning falls as lines are told. Once a file has been left, that mustn't let an older
+    // one take its place.
+    if record_end is some(end) and report.still_away == 0 {
+      set_aside = end.room_for(record.frame_size + report.length + untold)
+      untold -= line_size(entry)
+    }
+
     // A `move` may have taken what an interrupted restore left.
-    if entry.path != restore.partial_file { report.tell_of_listed(entry, restorer.restore(entry)) }
+    if entry.path != restore.partial_file {
+      report.tell_of_listed(entry, restorer.restore(entry, set_aside))
+    }
   }
 
   report.conclude_restore()
-  report.finish_record()
+  report.finish_record(floor: restorer.need)
   if report.still_away == 0 { all_back } else { some_still_away }
+}
+
+// A FAILED line may name the copy too.
+fn line_size(entry: Entry) -> Size {
+  record.line_size(entry.path) + record.line_size(entry.copy_name)
 }
 
 fn main() -> u8 {

@@ -1797,3 +1797,60 @@ test "whatever fails, a restore that has brought a file back has its entry or a 
 fn start_keeping_record() {
   write_file("plant/relief.plan", "keep-record\n{read_file("plant/relief.plan") else ""}")
 }
+
+test "a restore leaves room for its entry, however many files it goes on to name" with scenarios {
+  with_reports(() => {
+    Exec.register("/bin/dd", Script {})
+    move_reports(List.filled_by(20, number => "{number}".pad_end(200, '-')).map(name => name[..]))
+    start_keeping_record()
+
+    // The entry takes two blocks, and is reckoned at three.
+    blocks = each(3, 4, 6)
+    give_room(blocks * 4096 + 1000)
+    forecast = run_command("plant --restore --need 1000 --spare usb --dry-run")
+    expect lines_that_begin(forecast, "restore").size == blocks - 3 and record() is none
+
+    command = "plant --restore --need 1000 --spare usb"
+    result = if blocks == 3 { run_command(command) } else { run_recorded(command) }
+    expect result.exit_code == 1 and lines_that_begin(result, "restore").size == blocks - 3
+    expect result.stdout.lines()[1].starts_with("restore reports/19-") == (blocks > 3)
+    expect released() >= 1000 and exists("relief.log") == (blocks > 3)
+  })
+}
+
+test "a restore gives up its entry if the logger has taken the room" with scenarios {
+  with_full_disk("move reports/**", [("reports/a.pdf", 512)], () => {
+    Exec.register("/bin/dd", Script {})
+    plug_in_spare()
+    _ = run_command(move_all)
+    start_keeping_record()
+
+    // The disk is measured four times for a file, and then for the entry.
+    ample = unix.DiskSpace {
+      total: 1 << 30,
+      free: 1 << 29,
+      available: 1 << 29,
+      files: 0,
+      files_free: 0,
+    }
+
+    for _ in 0..4 { FileInfo.disk_space.answer_next(:ok(ample)) }
+    FileInfo.disk_space.answer_next(:ok(unix.DiskSpace { ..ample, available: 1_004_095 }))
+    result = run_command(restore_all)
+    expect result.exit_code == 0 and exists("reports/a.pdf") and record() is none
+    expect result.stderr == "{unsaved_note}it would leave the disk less than --need\n"
+  })
+}
+
+test "a run that has just enough space gives up its entry, and not that space" with scenarios {
+  (inodes, need, why) = each(
+    (1000, 4097, "it would leave the disk less than --need"),
+    (3, 4096, "it would take the disk's last inode"),
+  )
+
+  with_drives(Drives { inodes }, "keep-record\ndelete *.tmp", [("a.tmp", 8192)], () => {
+    result = run_command("plant --need {need}")
+    expect result.exit_code == 0 and result.stderr == "{unsaved_note}{why}\n"
+    expect released() == 8192 and record() is none
+  })
+}

@@ -5,7 +5,7 @@ import unix { Stderr }
 import ./ladder { Event, Goal, Outcome }
 import ./listing { Entry }
 import ./plan { record_name }
-import ./record { Record }
+import ./record { Record, Shortage }
 import ./restore
 import ./site { Failure }
 import ./steps { Step }
@@ -18,7 +18,8 @@ pub type Report {
   unfinished: Int = 0,  // steps that were begun and failed
   restored: Int = 0,
   pub readonly still_away: Int = 0,
-  is_line_open: Bool = false,  // a step has been announced, and its result hasn't
+  pub readonly length: Size = 0,  // in bytes, so far
+  is_line_open: Bool = false,     // a step has been announced, and its result hasn't
   unwritten: Text = "",
   record: Record? = none,
 
@@ -42,6 +43,7 @@ fn Report.write(edit self, text: Str) {
   // Nothing is held back in a buffer, where a kill would lose it.
   claim io.write_stdout(text) returned _ or Stderr.write(text) called
 
+  @length += text.size
   if edit @record is some(record) { record.add(text) }
   if @unwritten.is_empty() and try_to_print(text) { return }
   @unwritten.add(text)
@@ -58,13 +60,16 @@ fn Report.note_change(edit self) {
   if edit @record is some(record) { record.note_change() }
 }
 
-// Call this once everything has been printed.
-pub fn Report.finish_record(edit self) {
+// Call this once everything has been printed. `floor` is the space that the entry has to leave.
+pub fn Report.finish_record(edit self, floor: Size?) {
   var record = @record.take() else return
-  record.finish() catch e {
-    io.print_error(
-      "Note: this run's entry in {record_name} couldn't be saved whole: {e.unquoted()}"
-    )
+  record.finish(floor) catch e {
+    why = match e {
+      Shortage(shortage) => shortage.message
+      io.Error(error) => error.unquoted()
+    }
+
+    io.print_error("Note: this run's entry in {record_name} couldn't be saved whole: {why}")
   }
 }
 

@@ -69,10 +69,11 @@ pub fn Restorer.tidy(self) {
 
 pub fn Restorer.space(self) -> Space { @forecast?.space else measure(@root, @counts_reserve) }
 
-pub fn Restorer.restore(edit self, entry: Entry) -> Outcome {
+// `set_aside` is the room that the run's record will take.
+pub fn Restorer.restore(edit self, entry: Entry, set_aside: Size) -> Outcome {
   claim if old @forecast is not none { @forecast is not none and Restorer.put_back never called }
 
-  @bring_back(entry) catch e {
+  @bring_back(entry, set_aside) catch e {
     match e {
       Obstacle(obstacle) => :left(obstacle)
       Fault(fault) => :failed(Failure { message: fault.message })
@@ -81,7 +82,7 @@ pub fn Restorer.restore(edit self, entry: Entry) -> Outcome {
   }
 }
 
-fn Restorer.bring_back(edit self, entry: Entry) -> Outcome {
+fn Restorer.bring_back(edit self, entry: Entry, set_aside: Size) -> Outcome {
   // Nothing is written unless the disk has just been seen to have room for it, on top of `need`.
   claim before Restorer.put_back(_, listed, _, _) {
     listed == entry and last measure returned space and space.available - entry.size >= old @need
@@ -99,7 +100,7 @@ fn Restorer.bring_back(edit self, entry: Entry) -> Outcome {
 
   space = @space()
   left = space.available - way.cost(entry.size)
-  if left < @need { fail Obstacle.no_room }
+  if left - set_aside < @need { fail Obstacle.no_room }
   if space.is_out_of_inodes { fail Obstacle.no_inode }
 
   if edit @forecast is some(forecast) {

@@ -5,7 +5,12 @@ import ./steps { Facts, Step }
 
 // `available` is what the logger can write. `free` includes root's reserve, so it shows a
 // gain even while `available` is still 0.
-pub data Space { available: Size, free: Size, is_out_of_inodes: Bool = false }
+pub data Space {
+  available: Size,
+  free: Size,
+  is_out_of_inodes: Bool = false,
+  has_one_inode: Bool = false,
+}
 
 // A move with no spare drive is a failure, so that forgetting one doesn't lead to a worse step.
 pub const no_spare = "no spare drive was named with --spare"
@@ -38,6 +43,7 @@ pub fn measure(place: Path, counts_reserve: Bool = false) -> Space {
       else fail io.error(place, :too_large),
     free: Size.of(space.free) else fail io.error(place, :too_large),
     is_out_of_inodes: space.files != 0 and space.files_free == 0,  // Some disks don't count them.
+    has_one_inode: space.files != 0 and space.files_free == 1,
   }
 }
 
