@@ -6,6 +6,7 @@ import unix { FileControl }
 import ./landing
 import ./listing
 import ./loggers { Loggers }
+import ./record
 import ./report { size }
 import ./shorten
 import ./site { Failure, Site, Space, measure, no_spare }
@@ -18,6 +19,7 @@ import ./verify
 pub data FullDisk {
   root: Path,
   counts_reserve: Bool,
+  keeps_record: Bool,
   folder: io.Folder,
   survey: Survey,
   loggers: Loggers,
@@ -25,7 +27,14 @@ pub data FullDisk {
 }
 
 pub FullDisk is Site {
-  fn space(self) -> Space { measure(@root, @counts_reserve) }
+  fn space(self) -> Space {
+    space = measure(@root, @counts_reserve)
+    if not @keeps_record { return space }
+
+    // A record that can't be looked at is no reason to stop.
+    end = record.End.find(@folder) catch _ { return space }
+    Space { ..space, record_room: end.room() }
+  }
 
   // Not every file system can be synced as a whole, and then the pause has to do.
   fn settle(self) -> Site.settle {

@@ -2,9 +2,12 @@
 // never do, as when a snapshot or a program other than the logger still has the file.
 import ./site { Site, Space }
 
-pub data Gain { expected: Size, measured: Int, available: Size }
+// `measured` is what's left once the run's record has taken `recorded`.
+pub data Gain { expected: Size, measured: Int, recorded: Int, available: Size }
 
-pub fn Gain.is_poor(self) -> Bool { 2 * @measured < @expected }
+pub fn Gain.released(self) -> Int { @measured + @recorded }
+
+pub fn Gain.is_poor(self) -> Bool { 2 * @released() < @expected }
 
 const max_waits = 25  // about five seconds
 const worth_a_wait = 1 << 20
@@ -27,15 +30,27 @@ pub fn Gauge.is_refilling_reserve(self, now: Space, need: Size) -> Bool {
 }
 
 pub fn Gauge.check(edit self, before: Space, expected: Size, need: Size) -> Gain {
-  @due = max(@due, before.free) + expected
   var now = Site.space()
+  recorded = if (before.record_room, now.record_room) is (some(had), some(has)) {
+    has - had
+  } else {
+    0
+  }
+
+  @due = max(@due, before.free) + expected - recorded
   for _ in 0..max_waits {
     if not @should_wait(now, need) { break }
     _ = Site.settle()  // However it ends, the measure that follows decides.
     now = Site.space()
   }
 
-  gain = Gain { expected, measured: Int(now.free) - before.free, available: now.available }
+  gain = Gain {
+    expected,
+    measured: Int(now.free) - before.free,
+    recorded,
+    available: now.available,
+  }
+
   @gained += gain.measured
   if not gain.is_poor() { @fruitless_steps = 0 }
   if @should_wait(now, need) {

@@ -90,7 +90,7 @@ claim never uses files except [
   Restorer.tidy,
   Restorer.put_back,
   Restorer.clear_away,
-  Record.finish,
+  Record.save,
 ]
 
 // Frees space on FOLDER's disk, by the plan in FOLDER/relief.plan, or brings moved files back.
@@ -175,7 +175,7 @@ fn relieve(options: Options, edit report: Report) -> u8 {
 
   // A record that can't be looked at is given no room, and gets its note at the end.
   record_end: record.End? = if ranking.keeps_record {
-    record.End.find(root) catch _ { none }
+    record.End.find(folder) catch _ { none }
   } else {
     none
   }
@@ -211,21 +211,34 @@ fn relieve(options: Options, edit report: Report) -> u8 {
   is_met = with Site = FullDisk {
     root,
     counts_reserve,
+    keeps_record: ranking.keeps_record,
     folder,
     survey: found,
     loggers,
     spare: drive,
   } {
+    // The entry's room is freed too, unless that would put the target out of reach.
+    recorded = record_end.map(end => rehearsal.with_record(end, report.length))
+    holds_room = recorded is some(longer) and would_meet(found, goal, longer)
+    if holds_room { report.hold_room_for_record() }
+
     if options.dry_run {
-      with Site = take rehearsal { climb_and_report(found, goal, edit report) }
+      chosen = (if holds_room { recorded } else { none }) else rehearsal
+      with Site = take chosen { climb_and_report(found, goal, edit report) }
     } else {
-      (goal.anyway or is_within_reach(found, goal, rehearsal, edit report))
+      (goal.anyway or holds_room or is_within_reach(found, goal, rehearsal, edit report))
         and climb_and_report(found, goal, edit report)
     }
   }
 
   report.finish_record(floor: if is_met { need } else { none })
   if is_met { enough_space } else { not_enough_space }
+}
+
+fn would_meet(found: Survey, goal: Goal, take rehearsal: Rehearsal) -> Bool {
+  with Site = take rehearsal {
+    ladder.climb(found.steps, goal, _ => {}).ending is :met
+  }
 }
 
 // Nothing is sacrificed for a target that can't be met, which may well have been mistyped.

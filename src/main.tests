@@ -1842,7 +1842,8 @@ test "a restore gives up its entry if the logger has taken the room" with scenar
   })
 }
 
-test "a run that has just enough space gives up its entry, and not that space" with scenarios {
+test "a plan that can only just reach the target gives up its entry, and not that space"
+    with scenarios {
   (inodes, need, why) = each(
     (1000, 4097, "it would leave the disk less than --need"),
     (3, 4096, "it would take the disk's last inode"),
@@ -1852,5 +1853,69 @@ test "a run that has just enough space gives up its entry, and not that space" w
     result = run_command("plant --need {need}")
     expect result.exit_code == 0 and result.stderr == "{unsaved_note}{why}\n"
     expect released() == 8192 and record() is none
+  })
+}
+
+test "the ladder frees the entry's room too, so a second run has nothing to do" with scenarios {
+  // With long names, the last lines fall on either side of a block's end.
+  names = List.filled_by(40, number => "{number.zero_pad(2).pad_end(200, '-')}.tmp")
+  with_two_drives(
+    "keep-record\ndelete *.tmp",
+    names.map(name => (name[..], 4096)),
+    spare_size: 0,
+    () => {
+      blocks = each(1..=32)
+      command = "plant --need {blocks * 4096}"
+      forecast = run_command("{command} --dry-run")
+      result = run_recorded(command)
+
+      // It hasn't waited for the room that the entry took.
+      expect FileControl.sync_filesystem never called
+      expect result.exit_code == 0 and released() >= blocks * 4096
+
+      // At most one file goes for a block that the last lines then didn't need.
+      deleted = names.count(name => not exists(name))
+      expect released() <= (blocks + 1) * 4096
+      expect result.stdout.count("gained 4.1 kB, now") == deleted
+      expect deleted <= forecast.stdout.count("would gain 4.1 kB, now") <= deleted + 1
+
+      before = state_of("plant")
+      expect run_command(command).exit_code == 0 and state_of("plant") == before
+    },
+  )
+}
+
+test "an entry that doesn't fit at first is saved once there's room" with scenarios {
+  held = List.filled_by(40, number => "{number.zero_pad(2).pad_end(200, '-')}.old")
+  files = held.map(name => (name[..], 512)) + [("a.tmp", 512), ("b.tmp", 100_000)]
+  with_full_disk("keep-record\ndelete *.old\ndelete *.tmp", files, () => {
+    for name in held {
+      on_machine(() => file_details.make_hard_link("plant/{name}", "./{name}"))
+    }
+
+    expect run_recorded("plant --need 50kB").stdout.count("other hard links") == 40
+  })
+}
+
+test "a run that's killed at any moment has recorded only what it did" with scenarios {
+  files = [("a.tmp", 8192), ("b.tmp", 8192), ("c.tmp", 8192)]
+  with_two_drives("keep-record\ndelete *.tmp", files, spare_size: 0, () => {
+    earlier = "x".repeat(3900)  // So the entry is padded.
+    write_file("plant/relief.log", earlier)
+    fill_disk()
+    process = start_command("plant --need 12kB")
+    operation = each(1..=300)
+    (_, killed) = sim.pause_at_file_operation(
+      operation,
+      1m,
+      () => process.wait_for_exit(2m),
+      _ => process.signal(:kill),
+    )
+
+    if operation == 300 { expect killed is none }  // So no operation was left out.
+    entry = copy record()?.strip_prefix(earlier) else panic("the earlier text has changed")
+    for (name, _) in files { expect not (entry.contains(name) and exists(name)) }
+    if not exists("b.tmp") { expect entry.contains("delete a.tmp") }
+    expect run_recorded("plant --need 1GB --anyway").exit_code == 1
   })
 }

@@ -14,10 +14,9 @@ pub const frame_size = 256
 pub fn line_size(name: Str) -> Size { 70 + printf.replace_control_chars(name).size }
 
 // Where relief.log ends.
-pub data End { size: Size, block_size: BlockSize, is_missing: Bool = false }
+pub data End { size: Size, block_size: BlockSize }
 
-pub fn End.find(root: Path) -> End {
-  folder = io.Folder.open_to_read(root)
+pub fn End.find(folder: io.Folder) -> End {
   found = file_details.metadata_in(folder, record_name)
   if found is some(log) and log.kind is not :file { fail folder.error(record_name, :not_file) }
 
@@ -25,13 +24,14 @@ pub fn End.find(root: Path) -> End {
   End {
     size: Size.of(found?.size else 0) else fail folder.error(record_name, :too_large),
     block_size: BlockSize.of(block_size) else fail folder.error(record_name, :invalid),
-    is_missing: found is none,
   }
 }
 
+pub fn End.room(self) -> Size { Int(@size).round_up(@block_size) }
+
 // What the disk would lose to that many more bytes.
 pub fn End.room_for(self, bytes: Size) -> Size {
-  Int(@size + bytes).round_up(@block_size) - Int(@size).round_up(@block_size)
+  Int(@size + bytes).round_up(@block_size) - @room()
 }
 
 // Why an entry has to give way to the logger.
@@ -44,7 +44,10 @@ pub type Record {
   root: Path,
   counts_reserve: Bool,
   unsaved: Text,
-  is_due: Bool = false,  // the run has changed a file
+  is_due: Bool = false,      // the run has changed a file
+  holds_room: Bool = false,  // it's saved after each step, and not just at the end
+  log: OpenLog? = none,
+  failure: io.Error? = none,  // one that leaves in doubt what the log now holds
 }
 
 pub fn Record.new(root: Path, counts_reserve: Bool, began: Moment) -> Record {
@@ -53,31 +56,80 @@ pub fn Record.new(root: Path, counts_reserve: Bool, began: Moment) -> Record {
 
 pub fn Record.add(edit self, text: Str) { @unsaved.add(text) }
 
-pub fn Record.note_change(edit self) { @is_due = true }
+pub fn Record.hold_room(edit self) { @holds_room = true }
+
+// What's saved now shows in the disk's next measure, so the ladder frees the entry's room too. What
+// doesn't fit yet is kept for the next time.
+pub fn Record.note_change(edit self) {
+  @is_due = true
+  if not @holds_room or @failure is not none { return }
+  {
+    if @log is none { @check_inodes() }
+    @save(is_last: false)
+  } catch e {
+    if @log is not none and e is io.Error(error) and error.reason is not :full | :busy {
+      @failure = error
+    }
+  }
+}
 
 // The entry is whole and durable if this succeeds. `floor` is the space that it has to leave.
 pub fn Record.finish(edit self, floor: Size?) {
   if not @is_due { return }
+  if @failure is some(error) { fail error }
   @add("\n")
-  if floor is some(need) { @check_room(need) }
-  var log = open_log(@root)
-  log.add(@unsaved)
-  log.sync()
+  if floor is some(need) {
+    @check_inodes()
+    @check_room(need)
+  }
+
+  @save(is_last: true)
+}
+
+fn Record.check_inodes(self) {
+  if io.Folder.open_to_read(@root).exists(record_name) { return }
+  if measure(@root).has_one_inode { fail Shortage.inode }
 }
 
 fn Record.check_room(self, need: Size) {
-  end = End.find(@root)
-  room = end.room_for(1 + @unsaved.size)  // A line break may have to come first.
-  if room == 0 { return }
-
-  space = measure(@root, @counts_reserve)
-  if space.available - room < need { fail Shortage.bytes }
-  if end.is_missing and space.has_one_inode { fail Shortage.inode }
+  bytes = 1 + @unsaved.size - (@log?.padding() else 0)  // A line break may have to come first.
+  room = End.find(io.Folder.open_to_read(@root)).room_for(max(bytes, 0))
+  if room > 0 and measure(@root, @counts_reserve).available - room < need { fail Shortage.bytes }
 }
 
+fn Record.save(edit self, is_last: Bool) {
+  if @log is none { @log = OpenLog.new(@root) }
+  edit log = @log else panic("it has just been opened")
+  log.add(@unsaved)
+  @unsaved.clear()
+  if is_last { log.appender.sync() } else { log.pad() }
+}
+
+// The entry's text ends at `end`, and any padding follows.
+type OpenLog { appender: io.Appender, end: End }
+
 // A Folder follows no link, so an entry can't end up in a reading. Nor does relief wait for a lock.
-fn open_log(root: Path) -> io.Appender {
-  var log = io.Folder.open_to_edit(root).open_appender(record_name, wait: 0s)
-  if log.size > 0 and log.file.read_exact(log.size - 1, 1) != ['\n'] { log.add("\n") }
-  log
+fn OpenLog.new(root: Path) -> OpenLog {
+  folder = io.Folder.open_to_edit(root)
+  block_size = End.find(folder).block_size
+  var appender = folder.open_appender(record_name, wait: 0s)
+  if appender.size > 0 and appender.file.read_exact(appender.size - 1, 1) != ['\n'] {
+    appender.add("\n")
+  }
+
+  end = End { size: appender.size, block_size }
+  OpenLog { appender, end }
+}
+
+fn OpenLog.padding(self) -> Int { @appender.size - @end.size }
+
+fn OpenLog.add(edit self, text: Str) {
+  if @padding() > 0 { @appender.cut_to(@end.size) }
+  @appender.add(text)
+  @end.size = @appender.size
+}
+
+// The report's last lines come after the last measure, so any block that they need is taken now.
+fn OpenLog.pad(edit self) {
+  if @end.room_for(frame_size) > 0 { @appender.add(" ".repeat(frame_size)) }
 }

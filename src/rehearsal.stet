@@ -2,6 +2,7 @@
 // out what each step would do to them.
 import ./listing
 import ./matches { Matches }
+import ./record
 import ./site { Failure, Site, Space, no_spare }
 import ./steps { Facts, Step, assess }
 import ./survey { Survey }
@@ -12,10 +13,27 @@ pub type Rehearsal {
   space: Space,
   spare_room: Int?,            // none if there's no spare drive
   changed: Map<Text, Facts?>,  // what has become of each file so far, which is none if it's gone
+  entry: Entry? = none,
+}
+
+// The run's entry in the record, with about as many bytes as it would have by now.
+type Entry { start: record.End, size: Size }
+
+fn Entry.count_line(edit self, step: Step, file: Facts) {
+  if assess(step, file) is :leave(reason) and reason.is_silent() { return }
+  names = if step.action is :move | :archive(_) { 2 } else { 1 }
+  @size += names * record.line_size(step.path)
 }
 
 pub fn Rehearsal.new(found: Survey, space: Space, spare_room: Int?) -> Rehearsal {
   Rehearsal { folder: found.folder, matches: found.matches, space, spare_room, changed: Map() }
+}
+
+// The same for a run that holds room for its entry, and has printed that many bytes already.
+pub fn Rehearsal.with_record(take self, start: record.End, printed: Size) -> Rehearsal {
+  @entry = Entry { start, size: record.frame_size + printed }
+  @space.record_room = 0
+  self
 }
 
 pub Rehearsal is Site {
@@ -23,15 +41,10 @@ pub Rehearsal is Site {
 
   fn settle(self) -> Site.settle { :done }
 
-  fn look(self, step: Step) -> Site.look {
-    rehearsed = @changed.get(step.path) else return @look_at_unchanged(step)
-    file = rehearsed else return :gone
-    if step.action is not :shorten(_) { return :found(file) }
-
-    // A file that's been shortened still ends as the real one does.
-    answer = Site.look(step)
-    :found(real) = answer else return answer
-    :found(Facts { ..file, ends_in_zeros: real.ends_in_zeros })
+  fn look(edit self, step: Step) -> Site.look {
+    answer = @look_at(step)
+    if edit @entry is some(entry) and answer is :found(file) { entry.count_line(step, file) }
+    answer
   }
 
   fn carry_out(edit self, step: Step, file: Facts) -> Site.carry_out {
@@ -52,14 +65,30 @@ pub Rehearsal is Site {
       }
     }
 
+    // The entry takes as much of its room as there is.
+    had = @space.record_room else 0
+    wanted = @entry.map(entry => entry.start.room_for(entry.size)) else 0
+    recorded = min(wanted - had, @space.available + bytes)
     @space = Space {
-      available: @space.available + bytes,
-      free: @space.free + bytes,
+      available: @space.available + bytes - recorded,
+      free: @space.free + bytes - recorded,
+      record_room: had + recorded,
       is_out_of_inodes: @space.is_out_of_inodes and step.action is :shorten(_),
     }
 
     :done("")
   }
+}
+
+fn Rehearsal.look_at(self, step: Step) -> Site.look {
+  rehearsed = @changed.get(step.path) else return @look_at_unchanged(step)
+  file = rehearsed else return :gone
+  if step.action is not :shorten(_) { return :found(file) }
+
+  // A file that's been shortened still ends as the real one does.
+  answer = Site.look(step)
+  :found(real) = answer else return answer
+  :found(Facts { ..file, ends_in_zeros: real.ends_in_zeros })
 }
 
 // A file that a `protect` line matches is either archived or untouched, so a changed one is gone.

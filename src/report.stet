@@ -56,6 +56,10 @@ pub fn Report.finish(take self) -> Bool { @unwritten.is_empty() or try_to_print(
 // Call this before anything is printed.
 pub fn Report.keep(edit self, take record: Record) { @record = record }
 
+pub fn Report.hold_room_for_record(edit self) {
+  if edit @record is some(record) { record.hold_room() }
+}
+
 fn Report.note_change(edit self) {
   if edit @record is some(record) { record.note_change() }
 }
@@ -91,17 +95,15 @@ pub fn Report.tell(edit self, event: Event) {
     :starting(step, file) => @announce(step, file.size)
     :done(step, note) => {
       @count(step)
-      @note_change()
       @write(printf.replace_control_chars(note))
+      @note_change()
     }
     :measured(gain) => {
       verb = if @is_forecast { "would gain" } else { "gained" }
       doubt = if gain.is_poor() { " of an expected {size(gain.expected)}" } else { "" }
-      @line("{verb} {size(gain.measured)}{doubt}, now {size(gain.available)}")
+      @line("{verb} {size(gain.released())}{doubt}, now {size(gain.available)}")
     }
-
-    // These are as planned, and there may be very many.
-    :left(_, :protected | :too_young | :too_small, _) => {}
+    :left(_, reason, _) if reason.is_silent() => {}
     :left(_, reason, _) if @is_line_open => @line("left alone: {reason.message}")
     :left(step, reason, allocated) => {
       if @left_alone.add((step.path, reason is :zeros)) {

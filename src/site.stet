@@ -10,6 +10,7 @@ pub data Space {
   free: Size,
   is_out_of_inodes: Bool = false,
   has_one_inode: Bool = false,
+  record_room: Size? = none,  // what relief.log takes, if that's known
 }
 
 // A move with no spare drive is a failure, so that forgetting one doesn't lead to a worse step.

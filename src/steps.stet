@@ -66,6 +66,9 @@ pub table Reason | message: Str {
   no_room        | "the spare drive has no room for it"
 }
 
+// These are as planned, and there may be very many.
+pub fn Reason.is_silent(self) -> Bool { self is :protected | :too_young | :too_small }
+
 pub type Verdict = releases(Size) | leave(Reason)
 
 // Whether the file is the ladder's to touch at all.
