@@ -27,7 +27,7 @@ with tempfile.TemporaryDirectory(dir="/dev/shm") as top, tempfile.TemporaryDirec
     for reading in plant.glob("readings/[0-4]/*"):
         os.utime(reading, (0, 0))
     (plant / "relief.plan").write_text(
-        "logger large.py\nprotect readings\nprotect readings/[0-4]/*\n"
+        "logger large.py\nkeep-record\nprotect readings\nprotect readings/[0-4]/*\n"
         "delete *.tmp\nmove big\narchive 90d readings/**\nshorten 400MB *.log\n")
 
     need = shutil.disk_usage(plant).free + 4 * 10**9
@@ -39,6 +39,8 @@ with tempfile.TemporaryDirectory(dir="/dev/shm") as top, tempfile.TemporaryDirec
     assert "100000 deleted, 5000 moved, 1 shortened" in output
     assert filecmp.cmp(plant / "readings/big", Path(spare) / "moved/big", shallow=False)
     assert sum(1 for _ in plant.glob("readings/*/*.tmp")) == 295_001
+    first = (plant / "relief.log").read_text()
+    assert first.split("\n", 1)[1] == output + "\n"
 
     start = time.monotonic()
     output = subprocess.check_output(
@@ -48,3 +50,4 @@ with tempfile.TemporaryDirectory(dir="/dev/shm") as top, tempfile.TemporaryDirec
     assert "5000 restored, 0 still away" in output
     assert filecmp.cmp(plant / "readings/big", plant / "big", shallow=False)
     assert sum(1 for _ in plant.glob("readings/*/*.tmp")) == 300_000
+    assert (plant / "relief.log").read_text().removeprefix(first).split("\n", 1)[1] == output + "\n"

@@ -1919,3 +1919,71 @@ test "a run that's killed at any moment has recorded only what it did" with scen
     expect run_recorded("plant --need 1GB --anyway").exit_code == 1
   })
 }
+
+test "a drawn run under keep-record ends as it would without, and has its entry" (
+  drawn: Scene,
+  has_earlier: Bool,
+) with scenarios {
+  // With two lines, an entry takes one block, and is reckoned at one.
+  scene = Scene { ..drawn.mended(), rungs: copy drawn.rungs[..2] }
+  with_scene(scene, () => {
+    Exec.register("/bin/dd", Script {})
+    start_keeping_record()
+    earlier = if has_earlier { "x".repeat(model.block - 1) + "\n" } else { "" }
+    if has_earlier { write_file("plant/relief.log", earlier) }
+    fill_disk()
+
+    began = Clock.now()
+    result = run_command(scene.command())
+    var outcome = scene.recorded_outcome(entry: 1)
+    is_met = scene.outcome().free >= scene.need
+    expect result.exit_code == if is_met { 0 } else { 1 }
+    if is_met { expect released() >= scene.need * model.block }
+
+    is_given_up = not outcome.steps.is_empty() and outcome.free == scene.need
+    expect result.stderr.starts_with(unsaved_note) == is_given_up
+    entry = if outcome.steps.is_empty() or is_given_up {
+      ""
+    } else {
+      entry_of(began, result.stdout)
+    }
+
+    if has_earlier or not entry.is_empty() { outcome.files["plant/relief.log"] = earlier + entry }
+    power_loss()
+    expect_files(outcome)
+  })
+}
+
+test "two runs at once record no more than one" with scenarios {
+  with_ample_disk("keep-record\ndelete *.tmp", [("a.tmp", 8192), ("b.tmp", 8192)], () => {
+    command = "plant --need 1000000001"
+    runs = [start_command(command), start_command(command)]
+    expect runs.map(run => run.wait_for_exit(1m)).has(0) and exists("b.tmp")
+    expect record()?.count("The disk has") == 1 and record()?.count("delete a.tmp") == 1
+  })
+}
+
+test "whatever fails on a full disk, a power cut loses no earlier entry" with scenarios {
+  with_two_drives(
+    "keep-record\ndelete *.tmp",
+    [("a.tmp", 8192), ("b.tmp", 8192)],
+    spare_size: 0,
+    () => {
+      // The new entry is padded, and then crosses into a new block.
+      earlier = earlier_entry.repeat(72)
+      write_file("plant/relief.log", earlier)
+      on_machine(() => io.sync("plant/relief.log"))
+      fill_disk()
+      result = simulate(() => run_command("plant --need 12288"))
+
+      // A failed sync is followed by a power cut, which brings that step's file back.
+      has_failed = "{result.stdout}{result.stderr}".contains("FAILED")
+      if result.exit_code == 0 and not has_failed { expect released() >= 12_288 }
+
+      power_loss()
+      entry =
+        copy read_file_bytes("plant/relief.log")?.strip_prefix(earlier) else panic("it has changed")
+      expect entry.utf8_lossy().count("delete a.tmp") <= 1
+    },
+  )
+}

@@ -232,14 +232,16 @@ pub fn Scene.untouched(self) -> Run {
 // What a dry run foretells.
 pub fn Scene.forecast(self) -> Run { @climb(overdrawn: 0) }
 
-// The first `overdrawn` blocks that are freed go to root's reserve.
-fn Scene.climb(self, overdrawn: Amount) -> Run {
+// The first `overdrawn` blocks that are freed go to root's reserve. Once a file has changed, the
+// run's entry takes `entry` blocks.
+fn Scene.climb(self, overdrawn: Amount, entry: Size = 0) -> Run {
   var run = @untouched(), room = @spare.map(blocks => blocks * block), has_failed = false
   for rung in @rungs {
     if has_failed and not @anyway { break }
 
     for file in @files() {
-      if max(run.free - overdrawn, 0) >= @need { return run }
+      taken = overdrawn + if run.steps.is_empty() { 0 } else { entry }
+      if max(run.free - taken, 0) >= @need { return run }
       if @need <= run.free <= overdrawn and not @anyway { return run }
       if not @may_take(rung, file) { continue }
       left = @files().filter(other => run.files.has("plant/{other.path()}"))
@@ -290,6 +292,12 @@ fn Action.verb(self) -> Str {
 
 pub fn Scene.outcome(self, overdrawn: Amount = 0) -> Run {
   if @forecast().free >= @need or @anyway { @climb(overdrawn) } else { @untouched() }
+}
+
+// Under keep-record, the entry's blocks are freed too, unless the ladder can't reach that far.
+pub fn Scene.recorded_outcome(self, entry: Size) -> Run {
+  longer = @climb(overdrawn: 0, entry: entry)
+  if longer.free >= @need + entry { longer } else { @outcome() }
 }
 
 // A restore after `run`, with `room` blocks more than it has to leave. Files of the same day come

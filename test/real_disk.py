@@ -4,6 +4,8 @@
 /dev/shm stands in for the full disk, since little else changes its free space. It isn't filled:
 each run asks for so much more than it has.
 """
+import calendar
+import fcntl
 import hashlib
 import os
 import subprocess
@@ -260,6 +262,40 @@ repeat(lambda: subprocess.run(["sh", "-c", "true", __file__]))
             self.assertIn(f"protect {slip}", result.stderr)
         self.assertTrue(file.exists())
         self.relieve("protect archive/*.csv\ndelete *.tmp", MB)
+
+    def test_a_long_entry_is_whole_and_leaves_the_disk_what_it_needs(self):
+        for number in range(4000):
+            self.add(f"cache/{number}.tmp", b"x")
+        plan, log = "keep-record\ndelete *", self.plant / "relief.log"
+        self.add("relief.plan", b"x")  # So that its block is taken before the disk is measured.
+        need = available() + 3165 * 4096
+        output = self.relieve(plan, 3165 * 4096).stdout
+        self.assertGreaterEqual(available(), need)
+        began, rest = log.read_text().split("\n", 1)
+        self.assertTrue(rest == output + "\n")
+        seconds = calendar.timegm(time.strptime(began, "%Y-%m-%dT%H:%M:%SZ"))
+        self.assertTrue(0 <= time.time() - seconds < 60)
+
+        first = log.read_text()
+        with open("/dev/full", "w") as full:
+            result = self.relieve(plan, 1000 * MB, "--anyway", code=1, stdout=full)
+        self.assertTrue(log.read_text().startswith(first))
+        self.assertTrue(log.read_text()[len(first):].split("\n", 1)[1] == result.stderr + "\n")
+
+    def test_a_record_that_is_a_pipe_or_locked_does_not_hold_the_run_up(self):
+        log = self.plant / "relief.log"
+
+        def check():
+            file = self.add("a.tmp")
+            self.assertIn("relief.log", self.relieve("keep-record\ndelete *.tmp", MB).stderr)
+            self.assertFalse(file.exists())
+
+        os.mkfifo(log)
+        check()
+        log.unlink()
+        with open(log, "w") as locked:
+            fcntl.flock(locked, fcntl.LOCK_EX)
+            check()
 
     def test_no_room_for_the_report(self):
         file = self.add("a.tmp")
