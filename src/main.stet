@@ -33,6 +33,19 @@ claim before disk.FullDisk.act(_, step, _) {
       or every rule in ranking.protected { not protection.is_named_by(rule, step.path) })
 }
 
+// Under `keep-record`, no step is on the record.
+claim before disk.FullDisk.act(_, step, _) {
+  last plan.parse returned ranking and not (ranking.keeps_record and step.path == plan.record_name)
+}
+
+// A record is kept only if the plan asks for it, and never of a dry run.
+claim before Record.new(_, _, _) {
+  last plan.parse returned ranking
+    and ranking.keeps_record
+    and last cli.read<Options> returned options
+    and not options.dry_run
+}
+
 // Nothing is changed until a match has been found for each alternative of each `protect` line.
 claim before disk.FullDisk.act(_, _, _) {
   last plan.parse returned ranking and survey.has_matched(ranking.protected)

@@ -83,6 +83,7 @@ spec fn Plan.is_read_from(self, lines: [Str]) -> Bool {
     and (every at, rule in @protected {
       rule.is_spelled(cut_word(protect_lines[at].trim()).1, ignore_case: true)
     })
+    and @keeps_record == lines.any(line => cut_word(line.trim()).0 == "keep-record")
     and @rungs.size == rung_lines.size
     and every at, rung in @rungs { rung.is_read_from(rung_lines[at].trim()) }
 }

@@ -75,6 +75,9 @@ pub fn Record.note_change(edit self) {
 
 // The entry is whole and durable if this succeeds. `floor` is the space that it has to leave.
 pub fn Record.finish(edit self, floor: Size?) {
+  claim if not old @is_due { Record.save never called }
+  claim if succeeds and old @is_due { io.Appender.sync returned _ }
+
   if not @is_due { return }
   if @failure is some(error) { fail error }
   @add("\n")
@@ -98,6 +101,16 @@ fn Record.check_room(self, need: Size) {
 }
 
 fn Record.save(edit self, is_last: Bool) {
+  // The log is only added to, and no cut reaches what it held before this run.
+  claim never uses files except [
+    files.read,
+    io.Folder.open_to_edit,
+    io.Folder.open_appender,
+    io.Appender.add,
+    io.Appender.sync,
+    OpenLog.drop_padding,
+  ]
+
   if @log is none { @log = OpenLog.new(@root) }
   edit log = @log else panic("it has just been opened")
   log.add(@unsaved)
@@ -105,11 +118,17 @@ fn Record.save(edit self, is_last: Bool) {
   if is_last { log.appender.sync() } else { log.pad() }
 }
 
-// The entry's text ends at `end`, and any padding follows.
-type OpenLog { appender: io.Appender, end: End }
+// The entry's text goes from `start` to `end`, and any padding follows.
+type OpenLog { appender: io.Appender, start: Size, end: End }
+  claim @start <= @end.size
 
 // A Folder follows no link, so an entry can't end up in a reading. Nor does relief wait for a lock.
 fn OpenLog.new(root: Path) -> OpenLog {
+  claim before io.Folder.open_appender(_, name, _, _, _, _) { name == record_name }
+  claim if succeeds {
+    every io.Folder.open_appender returned opened { result.start >= opened.size }
+  }
+
   folder = io.Folder.open_to_edit(root)
   block_size = End.find(folder).block_size
   var appender = folder.open_appender(record_name, wait: 0s)
@@ -118,15 +137,22 @@ fn OpenLog.new(root: Path) -> OpenLog {
   }
 
   end = End { size: appender.size, block_size }
-  OpenLog { appender, end }
+  OpenLog { appender, start: end.size, end }
 }
 
 fn OpenLog.padding(self) -> Int { @appender.size - @end.size }
 
-fn OpenLog.add(edit self, text: Str) {
+fn OpenLog.drop_padding(edit self) {
+  claim before io.Appender.cut_to(_, size) { size >= old @start }
+  claim never uses files except [io.Appender.cut_to]
+
   if @padding() > 0 { @appender.cut_to(@end.size) }
+}
+
+fn OpenLog.add(edit self, text: Str) {
+  @drop_padding()
   @appender.add(text)
-  @end.size = @appender.size
+  @end.size += text.size
 }
 
 // The report's last lines come after the last measure, so any block that they need is taken now.

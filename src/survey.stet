@@ -67,6 +67,10 @@ pub fn survey(root: Path, plan: Plan) -> Survey {
 
   claim if succeeds { has_matched(plan.protected) }
 
+  claim if succeeds and plan.keeps_record {
+    every step in result.steps { step.path != record_name }
+  }
+
   // A folder that was found to have its own plan is protected whole.
   claim if succeeds {
     last walk returned tree
@@ -267,6 +271,10 @@ data Tree {
 
 // It lists the files of one disk, since nothing on another would help this one.
 fn walk(root: Path, plan: Plan) -> Tree {
+  claim if succeeds and plan.keeps_record {
+    every file in result.files { file.path != record_name }
+  }
+
   folder = io.Folder.open_to_read(root)
   var tree = Tree {
     top: "{io.real_path(root).trim_suffix("/")}/",
