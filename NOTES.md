@@ -119,8 +119,8 @@
 - Under `keep-record`, `relief.log` doesn't set `archive`'s starting point. It can still be a `protect`
   line's match, and gets its entries even if it's protected.
 - A step or a restore that FAILED, and may have changed its file all the same, gets its run an entry.
-- No entry is saved if `relief.log` is a link or anything else but a regular file, or stays locked by
-  another program.
+- No entry is saved if `relief.log` isn't a regular file, or stays locked by another program. Nor is one
+  if it's a symbolic link or has other hard links, since it could then be a reading.
 - An entry is brought up to date after each step, before the disk is measured. So a line's `gained` is
   what the step released, and its `now` is what the entry has left. The rule on root's reserve goes by
   the gains less the entry's room. A killed run's entry may end in spaces, which held room for its end.

@@ -1717,10 +1717,13 @@ const unsaved_note = "Note: this run's entry in relief.log couldn't be saved who
 
 test "a record that can't be written gets a note, and changes nothing else" with scenarios {
   with_ample_disk("keep-record\ndelete *.tmp", two_files, () => {
-    match each("a folder", "a link", "a link to nowhere", "read-only") {
+    match each("a folder", "a link", "a link to nowhere", "a hard link", "read-only") {
       "a folder" => write_file("plant/relief.log/kept", "kept")
       "a link" => link("relief.log", to: "readings/today.tmp")
       "a link to nowhere" => link("relief.log", to: "readings/new")
+      "a hard link" => on_machine(
+        () => file_details.make_hard_link("plant/readings/today.tmp", "plant/relief.log")
+      )
       else => {
         write_file("plant/relief.log", "earlier\n")
         on_machine(() => file_details.chmod("plant/relief.log", 0o444))

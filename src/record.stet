@@ -13,12 +13,21 @@ pub const frame_size = 256
 // A little more than a line of the report takes, if it has this name once.
 pub fn line_size(name: Str) -> Size { 70 + printf.replace_control_chars(name).size }
 
+// Why an entry isn't saved.
+pub table Obstacle | message: Str {
+  not_file         | "it isn't a regular file"
+  linked           | "it has other hard links"
+  no_room          | "it would leave the disk less than --need"
+  last_inode       | "it would take the disk's last inode"
+}
+
 // Where relief.log ends.
 pub data End { size: Size, block_size: BlockSize }
 
 pub fn End.find(folder: io.Folder) -> End {
   found = file_details.metadata_in(folder, record_name)
-  if found is some(log) and log.kind is not :file { fail folder.error(record_name, :not_file) }
+  if found is some(log) and log.kind is not :file { fail Obstacle.not_file }
+  if found is some(log) and log.links != 1 { fail Obstacle.linked }  // It may be a reading too.
 
   block_size = (found else file_details.metadata_of(folder)).block_size
   End {
@@ -32,12 +41,6 @@ pub fn End.room(self) -> Size { Int(@size).round_up(@block_size) }
 // What the disk would lose to that many more bytes.
 pub fn End.room_for(self, bytes: Size) -> Size {
   Int(@size + bytes).round_up(@block_size) - @room()
-}
-
-// Why an entry has to give way to the logger.
-pub table Shortage | message: Str {
-  bytes            | "it would leave the disk less than --need"
-  inode            | "it would take the disk's last inode"
 }
 
 pub type Record {
@@ -91,13 +94,13 @@ pub fn Record.finish(edit self, floor: Size?) {
 
 fn Record.check_inodes(self) {
   if io.Folder.open_to_read(@root).exists(record_name) { return }
-  if measure(@root).has_one_inode { fail Shortage.inode }
+  if measure(@root).has_one_inode { fail Obstacle.last_inode }
 }
 
 fn Record.check_room(self, need: Size) {
   bytes = 1 + @unsaved.size - (@log?.padding() else 0)  // A line break may have to come first.
   room = End.find(io.Folder.open_to_read(@root)).room_for(max(bytes, 0))
-  if room > 0 and measure(@root, @counts_reserve).available - room < need { fail Shortage.bytes }
+  if room > 0 and measure(@root, @counts_reserve).available - room < need { fail Obstacle.no_room }
 }
 
 fn Record.save(edit self, is_last: Bool) {
@@ -122,7 +125,7 @@ fn Record.save(edit self, is_last: Bool) {
 type OpenLog { appender: io.Appender, start: Size, end: End }
   claim @start <= @end.size
 
-// A Folder follows no link, so an entry can't end up in a reading. Nor does relief wait for a lock.
+// It doesn't wait for a lock, since that would hold up the relief.
 fn OpenLog.new(root: Path) -> OpenLog {
   claim before io.Folder.open_appender(_, name, _, _, _, _) { name == record_name }
   claim if succeeds {

@@ -5,7 +5,7 @@ import unix { Stderr }
 import ./ladder { Event, Goal, Outcome }
 import ./listing { Entry }
 import ./plan { record_name }
-import ./record { Record, Shortage }
+import ./record { Record, Obstacle }
 import ./restore
 import ./site { Failure }
 import ./steps { Step }
@@ -69,7 +69,7 @@ pub fn Report.finish_record(edit self, floor: Size?) {
   var record = @record.take() else return
   record.finish(floor) catch e {
     why = match e {
-      Shortage(shortage) => shortage.message
+      Obstacle(obstacle) => obstacle.message
       io.Error(error) => error.unquoted()
     }
 
