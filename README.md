@@ -15,6 +15,9 @@ The plan is a file called `relief.plan`, in the folder that it governs, such as 
     # The program that writes the readings, as ps shows it.
     logger oxylog
 
+    # Add each run's report to relief.log, beside this plan.
+    keep-record
+
     # Never deleted or shortened, and moved only by an archive line.
     protect readings
 
@@ -29,6 +32,7 @@ The plan is a file called `relief.plan`, in the folder that it governs, such as 
 |-|-|
 | `logger NAME` | Files that this program or script holds open are left alone. There may be several. |
 | `count-reserve` | Add this if the logger runs as root, so that the space reserved for root counts. |
+| `keep-record` | Keeps a record of each run in `relief.log`. It may stand anywhere in the plan. |
 | `protect PATTERN` | These files, and everything in these folders, are never touched, except by `archive`. |
 | `delete PATTERN` | Deletes each file. |
 | `move PATTERN` | Copies each file to `moved/` on the spare drive, verifies it, lists it, and removes the original. |
@@ -125,6 +129,30 @@ through a link, or into a folder with its own plan. The run goes on after each o
 with 0 if no file is still away, 1 if one is, 2 if it couldn't start, as when the list has no line for
 this folder, and 3 if all are back but the report couldn't be printed.
 
+## The record
+
+Under `keep-record`, a run that sacrifices or restores any file adds an entry to the end of `relief.log`,
+beside the plan, even if it fails or its report can't be printed. An entry is the time at which the run
+began, in UTC, then the whole report, and then an empty line:
+
+    2027-01-09T02:25:58Z
+    The disk has 0 B, and needs 2.0 MB.
+    delete cache/old.tmp (was 3.0 MB): gained 3.0 MB, now 3.0 MB
+    Files sacrificed: 1 deleted, 0 moved, 0 shortened.
+    There is enough space: 3.0 MB.
+
+A dry run, a refusal and a run that changes no file add nothing. No line of the ladder matches that
+`relief.log`, so it only grows. Without `keep-record` it's a file like any other, as one in a folder below
+always is.
+
+**An entry takes room on the same disk,** about 70 bytes for each deletion, and `--need` is what's left
+after it. So a run may sacrifice a little more than it would have, and a restore may bring back a little
+less. If the forecast says that the plan can reach `--need` only without the entry, the entry may be
+given up.
+
+If an entry can't be saved whole, a note on standard error says so, and the run and its exit code are
+otherwise the same. A run that's killed may leave its entry unfinished or missing.
+
 ## The list
 
 Each file that's moved or archived gets a line in `relief.list`, at the top of the spare drive, before
@@ -167,8 +195,8 @@ Proved:
   link or folder was found unreadable. Finding the links, in the folder and wherever the readings are
   kept, and where each leads, is only tested.
 - Every unprotected file that the walk found is listed on each `delete`, `move` or `shorten` rung that
-  names it. That `archive` lists every file that it may take, and that the oldest goes first, are only
-  tested.
+  names it. That the walk leaves out no file but the record, that `archive` lists every file that it
+  may take, and that the oldest goes first, are only tested.
 - No step is taken on a file that has just been found to be hard-linked, held by the logger or open
   for writing. Finding those things out, and which processes are the logger, is only tested.
 - Before a step is taken, every milder step on the list has been tried if it would release anything,
@@ -179,7 +207,8 @@ Proved:
   climb ends in success exactly when its last measure shows those, and isn't out of inodes. Which
   space counts, reading the count of inodes, and the last line and exit code are only tested.
 - Without `--anyway`, no step is taken while the disk has 0 B and the measured gains add up to the
-  target. Measuring a gain, and the line that names root's reserve, are only tested.
+  target. Those are what's left after the record's room. Measuring a gain, and the line that names
+  root's reserve, are only tested.
 - A moved or archived file's original is removed only after a file in the spare folder, and on another
   disk, has been synced and compared with it, and a line with its path and that copy's name has been
   saved in the list. If neither changes meanwhile, the comparison passes only for equal bytes. The
@@ -202,6 +231,11 @@ Proved:
   move writes only to the spare drive is only tested.
 - Before each step on the disk, a line that names its file has been written to standard output, or
   else tried on standard error. The rest of the report, with its gains and counts, is only tested.
+- A record is begun only if the plan has a `keep-record` line, and never in a dry run. Under that line,
+  no step is taken on the path `relief.log`.
+- Saving an entry only adds to `relief.log`, and the only cut that it asks for leaves all that the file
+  held when the run opened it. What a failed write or a power cut leaves, which runs get an entry, what
+  it says and the room that it takes are only tested.
 
 Only tested:
 - On a simulated disk with no free space: all four actions, logs with holes, restoring, the forecasts,
@@ -209,21 +243,23 @@ Only tested:
   or if a restore's takes it below `--need`.
 - On drawn folders and plans: the forecast, the steps, the free space and every file's bytes agree
   with a plain model (src/model.tests). They include slips in `protect` lines, folders with their own
-  plans, logs that end in zeros, an overdrawn reserve, disks with no free inode, and a restore after
-  the run.
+  plans, logs that end in zeros, an overdrawn reserve, disks with no free inode, a restore after
+  the run, and the record, on plans of two rungs.
 - With kills, power cuts and disk errors throughout: no moved file or newest line is lost, nothing
   linked or held is changed, a protected file leaves only with its copy and its line, and every file
   that's sacrificed is named. A restore leaves no partial file under a listed name, and the next one
-  finishes it.
-- On real files and processes: all four actions, restoring, logs with holes or zeros, open and mapped files, a
-  busy logger, one behind an interpreter's options, and a gain that never comes. Those disks aren't
-  really full, or out of inodes.
+  finishes it. Earlier entries in the record stay, a new one has only what its run printed, and a run
+  that changed a file and wasn't killed has its whole entry or a note.
+- On real files and processes: all four actions, restoring, the record, logs with holes or zeros, open
+  and mapped files, a busy logger, one behind an interpreter's options, and a gain that never comes.
+  Those disks aren't really full, or out of inodes.
   slow/large.py, which deletes 100,000 of 400,000 files, archives 4,999, moves 2 GiB, shortens 2 GiB
-  and then restores, takes one to two minutes.
+  and then restores, all under `keep-record`, takes one to two minutes.
 
 Each file is checked again at run time, just before it's deleted or shortened. Linux can't make the
 check and the change one step, so what another program writes in that instant can be lost. The
 proofs take the folder as it was when the run walked it, so a link that's made later protects nothing.
 Nor can a restore reserve space. If the logger writes meanwhile, or a file takes more than was reckoned,
 the disk is below `--need` until that file has been taken away again, and a folder that grew may keep
-its new block.
+its new block. The same goes for the record: the disk can end up a block or so below `--need` if the
+logger writes just as an entry is finished, or if the name `relief.log` makes its folder grow.
