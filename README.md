@@ -177,65 +177,76 @@ cut short can't be read. A restore gives it a note, and it harms no other.
 
 ## What's proved, and what's only tested
 
-Proved:
-- A plan that's accepted has a rule for each `protect` line, and a rung for each line of the ladder,
-  in order. Splitting a line into words and reading a size or a number of days are only tested.
-- Every step on the disk is one that the plan asks for, and a dry run or a restore takes none. Only an
-  `archive` step is on a file that a `protect` line names, or in a folder that one names.
-- A file is archived only if it has just been found to be more than its line's days older than a
-  starting point. That point is neither after the clock's time nor after the line's newest file.
-- No file is archived that has just been found to be a plan, protected by a folder's own plan, a
-  protected link's own target or a `protect` line's last match. Finding last matches is only tested.
-- No step is taken until the search for a match has succeeded for each alternative of each `protect`
-  line. The search itself, and the message that refuses the plan, are only tested.
-- No step is listed inside a folder that was found to have its own plan. Finding those folders is
-  only tested.
-- No step but `archive` is listed for what a protected link leads to, through any chain of links, and
-  none at all if the chain starts in a folder with its own plan. Nothing is sacrificed if a protected
-  link or folder was found unreadable. Finding the links, in the folder and wherever the readings are
-  kept, and where each leads, is only tested.
-- Every unprotected file that the walk found is listed on each `delete`, `move` or `shorten` rung that
-  names it. That the walk leaves out no file but the record, that `archive` lists every file that it
-  may take, and that the oldest goes first, are only tested.
-- No step is taken on a file that has just been found to be hard-linked, held by the logger or open
-  for writing. Finding those things out, and which processes are the logger, is only tested.
-- Before a step is taken, every milder step on the list has been tried if it would release anything,
-  or put off because its file was in use. A file gets no step while a milder one of its own is put
-  off. Without `--anyway`, no step follows a milder one that failed, or whose file couldn't be looked
-  at. Coming back to a step that was put off, and how much a shortening would release, are only tested.
-- The disk is measured anew before each step, and no step is taken once that shows enough bytes. The
-  climb ends in success exactly when its last measure shows those, and isn't out of inodes. Which
-  space counts, reading the count of inodes, and the last line and exit code are only tested.
-- Without `--anyway`, no step is taken while the disk has 0 B and the measured gains add up to the
-  target. Those are what's left after the record's room. Measuring a gain, and the line that names
-  root's reserve, are only tested.
-- A moved or archived file's original is removed only after a file in the spare folder, and on another
-  disk, has been synced and compared with it, and a line with its path and that copy's name has been
-  saved in the list. If neither changes meanwhile, the comparison passes only for equal bytes. The
-  line's other fields, and that it reads back, are only tested.
-- A restore writes a file only after a measure has shown room for its bytes on top of `--need`. The file
-  gets its name only once it has been synced and found to have the listed SHA-256, and a further measure
-  still shows `--need`. Counting whole blocks and folders, and taking the file away again if its name
-  used up the rest, are only tested.
-- A restore writes only to a file that it has newly made, and names it by a rename that replaces
-  nothing. It removes only its partial file, empty folders, and a file that it has just put back and
-  found unchanged. In a dry run it changes nothing. Which files come back and in what order, their
-  times, owners and modes, and that the spare drive isn't changed, are only tested.
-- Shortening never writes over the part that it keeps, and cuts the file only after all of that part
-  has been copied to its place and synced. That it starts at a whole line is only tested.
-- A shortening to more than 0 begins only after the part to keep was read, and found to hold a byte
-  that isn't zero. That it's the same part of the same file that's then kept is only tested.
-- A deletion only removes its file. A shortening makes no file, never lengthens one, and writes only
-  to blocks in which it has read data, so it fills no hole if nothing changes the file meanwhile. The
-  one exception is a file whose block count shows no hole, where that count may be trusted. That a
-  move writes only to the spare drive is only tested.
-- Before each step on the disk, a line that names its file has been written to standard output, or
-  else tried on standard error. The rest of the report, with its gains and counts, is only tested.
-- A record is begun only if the plan has a `keep-record` line, and never in a dry run. Under that line,
-  no step is taken on the path `relief.log`.
-- Saving an entry only adds to `relief.log`, and the only cut that it asks for leaves all that the file
-  held when the run opened it. What a failed write or a power cut leaves, which runs get an entry, what
-  it says and the room that it takes are only tested.
+A *step* is one line of the ladder applied to one file. A run first searches the folder and works out its
+steps, and then looks at each file again when its turn comes.
+
+**The proofs cover what's done with what a run finds. The finding is only tested.** That means finding the
+files, the links and where they lead, the folders with their own plans, each `protect` line's matches, which
+processes are the logger, which files are open, and what the disk has free or has gained.
+
+Proved of the plan, and of what's protected:
+- A plan that's accepted keeps every `protect` line, and every line of the ladder in order. Splitting a line
+  into words, and reading a size or a number of days, are only tested.
+- No step is taken until a match has been found for each alternative of each `protect` line.
+- Every step is one that the plan asks for. A dry run or a restore takes none.
+- Only `archive` takes a file that a `protect` line names, a file in a folder that one names, or what a
+  protected link leads to, through any chain of links.
+- No step touches a folder that has its own plan, or what the links in it lead to.
+- Nothing is sacrificed if a protected link or folder can't be read.
+- A file is archived only if it's more than its line's days older than the starting point. That point is
+  never after the clock's time, or after the line's newest file.
+- `archive` never takes a plan, a file that a protected link leads straight to, or a `protect` line's last
+  match.
+- No step is taken on a file that has other hard links, is held by the logger or is open for writing.
+
+Proved of the order, and of when a run stops:
+- Each file that the run takes to be unprotected has a step for every `delete`, `move` or `shorten` line that
+  names it. **It isn't proved that a run protects no more than the plan asks,** and a file that a link keeps
+  off the ladder is passed over in silence. That `archive` misses no file, and that the oldest goes first,
+  are only tested.
+- Before a step is taken, each milder one that would release anything has been tried, or put off because its
+  file was in use. A file gets no step while a milder one of its own is put off. Coming back to such a step,
+  and how much a shortening would release, are only tested.
+- Without `--anyway`, no step follows a milder one that failed, or whose file couldn't be looked at. A move
+  that doesn't fit on the spare drive hasn't failed, so a later line may delete that file.
+- The disk is measured before each step, and no step is taken once it has `--need`. The ladder succeeds
+  exactly when its last measure shows that much, and the disk isn't out of inodes. The report's last line and
+  the exit code are only tested.
+- Without `--anyway`, no step is taken while the disk still has 0 B although the gains, less the record's
+  room, add up to `--need`.
+
+Proved of deleting, moving and shortening:
+- A deletion only removes its file.
+- A moved or archived file's original goes only after a copy in the spare folder, on another disk, has been
+  synced and compared with it, and a line with its path and the copy's name has been saved in `relief.list`.
+  The comparison passes only for equal bytes, if neither file changes meanwhile. The line's other fields, that
+  it reads back, and that a move writes only to the spare drive, are only tested.
+- A shortening never writes over the part that it keeps, and cuts the file only after all of that part has
+  been copied to its place and synced. That it starts at a whole line is only tested.
+- A shortening to more than 0 begins only after the part to keep was found to be more than zeros. That this
+  same part is then kept is only tested.
+- A shortening makes no file and lengthens none. It fills no hole either, if nothing changes the file
+  meanwhile, since it writes only to blocks in which it has read data. But where a file's block count shows
+  no hole, that count may be trusted instead.
+
+Proved of restoring:
+- A file is written only after a measure has shown room for its bytes on top of `--need`. It gets its name
+  only once it has been synced, it has the listed SHA-256, and the disk still has `--need`. Counting whole
+  blocks and folders, and taking the file away again if its name used up the rest, are only tested.
+- Apart from its entry in the record, a restore writes only to files that it has newly made, and replaces
+  nothing. It removes only its partial file, empty folders, and a file that it has just put back and found
+  unchanged. In a dry run it changes nothing.
+- It isn't proved that every file that fits comes back. That, the order, the files' times, owners and modes,
+  and that the spare drive isn't changed, are only tested.
+
+Proved of the report and the record:
+- Before each step, its file's name has been written to standard output, or else tried on standard error. The
+  rest of the report is only tested.
+- A record is kept only if the plan says `keep-record`, and never of a dry run.
+- Under that line, no step is taken on the path `relief.log`. **If that's a symbolic link, the file that it
+  leads to isn't kept from the ladder.**
+- Saving an entry only adds to `relief.log`, and never cuts what the file held before. Which runs get an entry,
+  what it says, the room that it takes, and what a failed write or a power cut leaves, are only tested.
 
 Only tested:
 - On a simulated disk with no free space: all four actions, logs with holes, restoring, the forecasts,
@@ -244,7 +255,7 @@ Only tested:
 - On drawn folders and plans: the forecast, the steps, the free space and every file's bytes agree
   with a plain model (src/model.tests). They include slips in `protect` lines, folders with their own
   plans, logs that end in zeros, an overdrawn reserve, disks with no free inode, a restore after
-  the run, and the record, on plans of two rungs.
+  the run, and the record, on ladders of two lines.
 - With kills, power cuts and disk errors throughout: no moved file or newest line is lost, nothing
   linked or held is changed, a protected file leaves only with its copy and its line, and every file
   that's sacrificed is named. A restore leaves no partial file under a listed name, and the next one
@@ -254,11 +265,12 @@ Only tested:
   and mapped files, a busy logger, one behind an interpreter's options, and a gain that never comes.
   Those disks aren't really full, or out of inodes.
   slow/large.py, which deletes 100,000 of 400,000 files, archives 4,999, moves 2 GiB, shortens 2 GiB
-  and then restores, all under `keep-record`, takes one to two minutes.
+  and then restores, all under `keep-record`, takes one to two minutes. Its logger has few files open,
+  and one with many makes a run far slower.
 
 Each file is checked again at run time, just before it's deleted or shortened. Linux can't make the
 check and the change one step, so what another program writes in that instant can be lost. The
-proofs take the folder as it was when the run walked it, so a link that's made later protects nothing.
+proofs take the folder as it was when the run searched it, so a link that's made later protects nothing.
 Nor can a restore reserve space. If the logger writes meanwhile, or a file takes more than was reckoned,
 the disk is below `--need` until that file has been taken away again, and a folder that grew may keep
 its new block. The same goes for the record: the disk can end up a block or so below `--need` if the
