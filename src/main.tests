@@ -724,6 +724,47 @@ test "a slip in a protect line refuses the plan" with scenarios {
   })
 }
 
+test "ignoring case doesn't take a reading's protection away" with scenarios {
+  files = [("data/Tank1.csv", 512), ("data/flow.csv", 512), ("data/temp.txt", 512)]
+  with_full_disk("protect data/[!t]*\ndelete data/*", files, () => {
+    expect run_command("plant --need 1GB --anyway").exit_code == 1
+    expect exists("data/Tank1.csv") and exists("data/flow.csv") and not exists("data/temp.txt")
+  })
+}
+
+test "a protect line's match may be as it's written, or in another case" with scenarios {
+  any_cost = "--need 900000GB --anyway"
+  (lines, names, options, named) = each(
+    (
+      "protect data/[!t]*\nprotect raedings\ndelete data/*",
+      "data/Tank1.csv data/temp.txt readings/jan.csv",
+      any_cost,
+      "raedings",
+    ),
+    (
+      "protect \{readings,data/[!A-Z]*}\nprotect alrams\ndelete *.csv",
+      "data/flow.csv readings/jan.csv alarms/jan.csv",
+      "--need 1 --dry-run",
+      "alrams",
+    ),
+    (
+      "protect DATA/[!t]*.CSV\nprotect raedings\ndelete data/*",
+      "data/flow.csv readings/jan.csv",
+      any_cost,
+      "raedings",
+    ),
+    ("protect data/[!t]*\ndelete data/*", "data/temp.txt data/tank1.csv", any_cost, "data/[!t]*"),
+  )
+
+  with_full_disk("", names.words().map(name => (name, 16)), () => {
+    write_file("plant/relief.plan", "logger oxylog\n{lines}\n")
+    before = state_of("plant")
+    expect run_command("plant {options}")
+      == refusal("relief.plan: nothing matches {named} in the line: protect {named}")
+    expect state_of("plant") == before
+  })
+}
+
 test "a folder below that has its own plan is named, and left whole" with scenarios {
   names = ["old.csv", "oxygen/readings/jan.csv", "oxygen/a.tmp", "b.tmp"]
   with_full_disk(
