@@ -76,6 +76,7 @@ fn Pattern.names(self, file: File) -> Bool {
 // What a plan may protect, besides the folder readings.
 table Extra | spelling: Str {
   old       | "OLD"
+  by_case   | "[!C]*/old"  // It matches cache/old only as it's written.
   in_cache  | "cache/*"
   b_files   | "b.*"
   either    | `{old,b.*}`
@@ -83,7 +84,7 @@ table Extra | spelling: Str {
 
 fn Extra.covers(self, file: File) -> Bool {
   match self {
-    :old => file.folder is :old_cache
+    :old | :by_case => file.folder is :old_cache
     :in_cache => file.folder is :cache | :old_cache
     :b_files => file.stem is :b
     :either => Extra.old.covers(file) or Extra.b_files.covers(file)
@@ -99,7 +100,7 @@ fn Extra.has_match(self, files: [File]) -> Bool {
 // Whether the file is all that's left of `files` to match one of the line's alternatives.
 fn Extra.depends_on(self, file: File, files: [File], left: [File]) -> Bool {
   matches = match self {
-    :old => return false  // A folder stays.
+    :old | :by_case => return false  // A folder stays.
     :in_cache if files.any(other => other.folder is :old_cache) => return false
     :in_cache => left.filter(other => other.folder is :cache)
     :b_files | :either => left.filter(other => other.stem is :b)

@@ -276,6 +276,44 @@ test "each alternative needs a match of its own, and the first without one is na
   ) fails Unmatched { alternative: "readings/2025/*.txt", .. }
 }
 
+// The parts of a drawn pattern. Each can match a name of one letter.
+table Part     | spelling: Str {
+  small        | "t"
+  capital      | "T"
+  any_letter   | "?"
+  range        | "[a-z]"
+  not_small    | "[!t]"
+  not_capital  | "[!T]"
+  not_in_range | "[!A-Z]"
+  class        | "[[:upper:]]"
+  not_in_class | "[![:lower:]]"
+}
+
+test "protect matches all that a line of the ladder would, and all that it would in any case" (
+  first: Part,
+  second: Part,
+  is_beyond_link: Bool,
+) {
+  (folder, name) = (each("t", "T", "f"), each("t", "T", "f"))
+  pattern = "{first.spelling}/{second.spelling}"
+  _ = add_file("{folder}/{name}")
+  is_match = not survey_with("delete {pattern}").steps.is_empty()
+    or glob.fnmatch(pattern, "{folder}/{name}", glob.Options { ignore_case: true })
+
+  if is_beyond_link {
+    io.make_folders("plant/old")
+    io.rename("plant/{folder}", "plant/old/store")
+    file_details.make_symlink("old/store", "plant/{folder}")
+  }
+
+  found = survey_with("protect {pattern}\ndelete *") catch Unmatched(_) {
+    expect not is_match
+    return
+  }
+
+  expect is_match and found.steps.is_empty()
+}
+
 test "a link that protects nothing gives a line no match" {
   _ = add_file("a.tmp")
   io.make_folders("elsewhere/readings")
