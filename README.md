@@ -49,6 +49,9 @@ If SIZE is above 0 and only zeros would be kept, as in a log whose logger sets i
 `shorten` names the file and leaves it alone. It counts for no space, and a later line may still take
 all of it. Zeros at the end otherwise count toward SIZE.
 
+A `protect` pattern matches all that it would on a line of the ladder, and also all that it matches if
+the case of ASCII letters is ignored. So `protect data/[!t]*` covers both data/Tank1.csv and DATA/flow.csv.
+
 A `protect` line that matches no file, link or folder refuses the plan, even with `--anyway`, and each
 alternative between braces needs a match of its own. So name something that's always there, such as
 the readings' folder, which may be empty. Check a new plan with `--dry-run`.
@@ -189,8 +192,8 @@ Proved of the plan, and of what's protected:
   into words, and reading a size or a number of days, are only tested.
 - No step is taken until a match has been found for each alternative of each `protect` line.
 - Every step is one that the plan asks for. A dry run or a restore takes none.
-- Only `archive` takes a file that a `protect` line names, a file in a folder that one names, or what a
-  protected link leads to, through any chain of links.
+- Only `archive` takes a file that a `protect` line names, as written or with case ignored, a file in a folder
+  that one names, or what a protected link leads to, through any chain of links.
 - No step touches a folder that has its own plan, or what the links in it lead to.
 - Nothing is sacrificed if a protected link or folder can't be read.
 - A file is archived only if it's more than its line's days older than the starting point. That point is

@@ -14,13 +14,17 @@ pub type Action = delete | move | archive(Days) | shorten(keep: Size)
 // A pattern for paths below the plan's folder, and the way that the plan spells it.
 pub data Files { spelling: Text, pattern: glob.Pattern }
 
+// The pattern of a `protect` line. To ignore case isn't enough by itself, since `[!t]` then turns
+// down a T too.
+pub type Rule { pub readonly spelling: Text, as_written: glob.Pattern, in_any_case: glob.Pattern }
+
 pub data Rung { action: Action, files: Files }
 
 pub data Plan {
   loggers: List<Text> = [],
   counts_reserve: Bool = false,  // The logger runs as root, so it can write in root's reserve.
   keeps_record: Bool = false,
-  protected: List<Files> = [],
+  protected: List<Rule> = [],
   rungs: List<Rung> = [],  // The mildest is first.
 }
 
@@ -80,9 +84,7 @@ spec fn Plan.is_read_from(self, lines: [Str]) -> Bool {
   rung_lines =
     lines.filter(line => cut_word(line.trim()).0 is "delete" | "move" | "archive" | "shorten")
   @protected.size == protect_lines.size
-    and (every at, rule in @protected {
-      rule.is_spelled(cut_word(protect_lines[at].trim()).1, ignore_case: true)
-    })
+    and (every at, rule in @protected { rule.is_spelled(cut_word(protect_lines[at].trim()).1) })
     and @keeps_record == lines.any(line => cut_word(line.trim()).0 == "keep-record")
     and @rungs.size == rung_lines.size
     and every at, rung in @rungs { rung.is_read_from(rung_lines[at].trim()) }
@@ -91,19 +93,25 @@ spec fn Plan.is_read_from(self, lines: [Str]) -> Bool {
 spec fn Rung.is_read_from(self, line: Str) -> Bool {
   (word, rest) = cut_word(line)
   match @action {
-    :delete => word == "delete" and @files.is_spelled(rest, ignore_case: false)
-    :move => word == "move" and @files.is_spelled(rest, ignore_case: false)
+    :delete => word == "delete" and @files.is_spelled(rest)
+    :move => word == "move" and @files.is_spelled(rest)
     :archive(days) => word == "archive"
       and parse_days(cut_word(rest).0) == days
-      and @files.is_spelled(cut_word(rest).1, ignore_case: false)
+      and @files.is_spelled(cut_word(rest).1)
     :shorten(keep) => word == "shorten"
       and parse_size(cut_size(rest).0) == keep
-      and @files.is_spelled(cut_size(rest).1, ignore_case: false)
+      and @files.is_spelled(cut_size(rest).1)
   }
 }
 
-spec fn Files.is_spelled(self, spelling: Str, ignore_case: Bool) -> Bool {
-  @spelling == spelling and @pattern.is_compiled_from(spelling, glob.Options { ignore_case })
+spec fn Files.is_spelled(self, spelling: Str) -> Bool {
+  @spelling == spelling and @pattern.is_compiled_from(spelling, glob.Options {})
+}
+
+spec fn Rule.is_spelled(self, spelling: Str) -> Bool {
+  @spelling == spelling
+    and @as_written.is_compiled_from(spelling, glob.Options {})
+    and @in_any_case.is_compiled_from(spelling, glob.Options { ignore_case: true })
 }
 
 const blank = ascii_set(" \t")
@@ -130,7 +138,7 @@ fn Plan.add_line(edit self, line: Str) {
     }
     "count-reserve" if rest.is_empty() => @counts_reserve = true
     "keep-record" if rest.is_empty() => @keeps_record = true
-    "protect" => @protected.push(parse_files(rest, ignore_case: true))
+    "protect" => @protected.push(parse_rule(rest))
     "delete" => @rungs.push(Rung { action: :delete, files: parse_files(rest) })
     "move" => @rungs.push(Rung { action: :move, files: parse_files(rest) })
     "archive" => {
@@ -162,10 +170,10 @@ fn cut_size(text: Str) -> (Str, Str) {
 }
 
 // A pattern that could never match is refused, since a `protect` line with one protects nothing.
-fn parse_files(spelling: Str, ignore_case: Bool = false) -> Files {
+fn parse_files(spelling: Str) -> Files {
   if spelling.is_empty() { fail Problem.no_pattern }
-  files = Files { spelling, pattern: glob.Pattern.read(spelling, glob.Options { ignore_case }) }
-  for alternative in files.alternatives() {
+  files = Files { spelling, pattern: glob.Pattern.read(spelling, glob.Options {}) }
+  for alternative in alternatives(spelling) {
     if alternative.trim_prefix("./").split('/').any(name => name is "" | "." | "..") {
       fail Problem.outside_folder
     }
@@ -175,7 +183,31 @@ fn parse_files(spelling: Str, ignore_case: Bool = false) -> Files {
 }
 
 // For `{a,b}/c`, it returns a/c and b/c.
-pub fn Files.alternatives(self) -> List<Text> {
-  glob.expand_braces(@spelling, glob.Options {}.max_expanded_bytes)
+fn alternatives(spelling: Str) -> List<Text> {
+  glob.expand_braces(spelling, glob.Options {}.max_expanded_bytes)
     else panic("a pattern that was read has few enough alternatives")
+}
+
+pub fn parse_rule(spelling: Str) -> Rule {
+  Rule {
+    spelling,
+    as_written: parse_files(spelling).pattern,
+    in_any_case: glob.Pattern.read(spelling, glob.Options { ignore_case: true }),
+  }
+}
+
+pub fn Rule.alternatives(self) -> List<Text> { alternatives(@spelling) }
+
+pub spec fn Rule.matches_path(self, path: [u8]) -> Bool {
+  @as_written.matches_path(path) or @in_any_case.matches_path(path)
+}
+
+pub fn Rule.matches(self, path: Str) -> Bool {
+  claim result == @matches_path(path)
+
+  @in_any_case.matches(path) or @as_written.matches(path)
+}
+
+pub fn Rule.may_match_inside(self, folder: Str) -> Bool {
+  @in_any_case.may_match_inside(folder) or @as_written.may_match_inside(folder)
 }

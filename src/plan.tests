@@ -10,7 +10,7 @@ test "reads each kind of line, and keeps the rungs in order" {
     """)
 
   expect plan.loggers == ["oxylog"]
-  expect plan.protected.map(files => files.spelling) == ["readings"]
+  expect plan.protected.map(rule => rule.spelling) == ["readings"]
   expect plan.rungs.map(rung => rung.action) == [:delete, :move, :shorten(2048)]
   expect plan.rungs.map(rung => rung.files.spelling) == ["*.tmp", "old reports/**", "logs/*.log"]
 }

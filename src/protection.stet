@@ -1,12 +1,12 @@
 // Decides which files are protected readings. Paths are relative to the plan's folder, but for
 // those outside it, which begin with a slash.
-import ./plan { Files }
+import ./plan { Rule }
 
 // A symbolic link, and the place that it leads to. "" is the whole folder.
 pub data Link { path: Text, target: Text }
 
 pub type Protection {
-  pub readonly rules: List<Files>,
+  pub readonly rules: List<Rule>,
   pub readonly planned_folders: Set<Text>,  // the folders below that have a plan of their own
   pub readonly link_targets: Set<Text>,
 }
@@ -17,10 +17,8 @@ spec fn ends_a_name(path: [u8], end: Int) -> Bool {
 }
 
 // Whether a `protect` line names the file, or a folder that it's in.
-pub spec fn is_named_by(rule: Files, path: [u8]) -> Bool {
-  any end in 0..=path.size {
-    ends_a_name(path, end) and rule.pattern.matches_path(path[..end])
-  }
+pub spec fn is_named_by(rule: Rule, path: [u8]) -> Bool {
+  any end in 0..=path.size { ends_a_name(path, end) and rule.matches_path(path[..end]) }
 }
 
 // Whether `path` is `place`, or is somewhere inside it.
@@ -31,7 +29,7 @@ pub spec fn is_within(place: [u8], path: [u8]) -> Bool {
 // A reading that's reached through a link is lost when the link's target is, so that's protected
 // too. The target may hold links of its own, hence the repeated passes.
 pub fn Protection.new(
-  take rules: List<Files>,
+  take rules: List<Rule>,
   take planned_folders: Set<Text>,
   links: [Link],
 ) -> Protection {
@@ -90,18 +88,17 @@ fn is_plan(path: Str) -> Bool {
   path == plan.file_name or path.ends_with("/{plan.file_name}")
 }
 
-fn is_covered_by(rule: Files, path: Str) -> Bool {
+fn is_covered_by(rule: Rule, path: Str) -> Bool {
   claim result == is_named_by(rule, path)
 
-  with_parents(path).any(place => rule.pattern.matches(place))
+  with_parents(path).any(place => rule.matches(place))
 }
 
 // A pattern with no slash goes by a file's own name, which a link to its folder doesn't change.
 pub fn Protection.may_lead_to_reading(self, link: Str) -> Bool {
   claim if @covers(link) { result }
 
-  @covers(link)
-    or @rules.any(rule => rule.spelling.has('/') and rule.pattern.may_match_inside(link))
+  @covers(link) or @rules.any(rule => rule.spelling.has('/') and rule.may_match_inside(link))
 }
 
 // For a/b/c, it returns a, a/b and a/b/c.

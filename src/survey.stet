@@ -1,13 +1,12 @@
 // Walks the plan's folder once, and lists the steps that the plan allows.
 import file_details
 import file_trees
-import glob
 import io
 import system { FileTime }
 import unix { Metadata }
 import ./ladder { is_mildest_first }
 import ./matches { Matches }
-import ./plan { Files, Plan, Rung, file_name, record_name }
+import ./plan { Plan, Rule, Rung, file_name, parse_rule, record_name }
 import ./protection { Link, Protection, is_named_by, is_within }
 import ./steps { FileId, Step, is_older }
 
@@ -180,7 +179,7 @@ pub spec fn is_planned(step: Step, rungs: [Rung]) -> Bool {
     and rungs[step.rank].files.pattern.matches_path(step.path)
 }
 
-pub spec fn has_matched(rules: [Files]) -> Bool {
+pub spec fn has_matched(rules: [Rule]) -> Bool {
   every rule in rules {
     every wanted in rule.alternatives() { Tree.has_match(alternative: wanted) returned true }
   }
@@ -409,8 +408,7 @@ fn Tree.has_match(
   counts: fn(FileId) -> Bool,
 ) -> Bool {
   // A few spellings, such as !a, are only read between braces, and are taken for slips.
-  options = glob.Options { ignore_case: true }
-  pattern = glob.Pattern.read(alternative, options) catch _ { return false }
+  pattern = parse_rule(alternative) catch _ { return false }
   @others.any(path => pattern.matches(path))
     or @files.any(file => pattern.matches(file.path) and counts(file.id))
     or @has_match_beyond_links(pattern, protection, counts)
@@ -419,7 +417,7 @@ fn Tree.has_match(
 // `readings/*.csv` also has a match if readings is a link or another disk, where the walk stopped.
 fn Tree.has_match_beyond_links(
   self,
-  pattern: glob.Pattern,
+  pattern: Rule,
   protection: Protection,
   counts: fn(FileId) -> Bool,
 ) -> Bool {

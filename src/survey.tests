@@ -1,3 +1,4 @@
+import glob
 import system { FakeDisk }
 
 with Fs, Disk, FileInfo, FileControl = FakeDisk.new()
