@@ -1446,6 +1446,60 @@ test "only this folder's latest lines count, and an unreadable one gets a note" 
   })
 }
 
+// Archives one readings/jan.csv after another. The disk then has 1 GB.
+fn with_archived_versions(versions: [Text], scene: fn()) {
+  with_two_drives(
+    "archive 90d readings/**",
+    [("readings/now.csv", 16)],
+    spare_size: 100_000,
+    () => {
+      for contents in versions {
+        write_file("plant/readings/jan.csv", contents)
+        set_age("readings/jan.csv", 300)
+        fill_disk()
+        expect run_command("plant --need 1 --spare usb").exit_code == 0
+      }
+
+      give_room(1_000_000_000)
+      scene()
+    },
+  )
+}
+
+const earlier_version =
+  "leave readings/jan.csv, 5.0 kB: an earlier version is at usb/moved/readings/jan.csv"
+
+test "an earlier version is still away until its copy is taken off the drive" with scenarios {
+  Exec.register("/bin/dd", Script {})
+  with_archived_versions(["1".repeat(5000), "2".repeat(6000)], () => {
+    first = run_restore("1MB")
+    expect first.exit_code == 1
+      and first.stdout.lines()[1..] == [
+        "restore readings/jan.csv (6.0 kB): now 1.0 GB",
+        earlier_version,
+        "Listed files: 1 restored, 1 still away.",
+      ]
+
+    second = run_restore("1MB")
+    expect second.exit_code == 1
+      and second.stdout.lines()[1..] == [earlier_version, "Listed files: 0 restored, 1 still away."]
+
+    on_machine(() => io.remove("usb/moved/readings/jan.csv"))
+    third = run_restore("1MB")
+    expect third.exit_code == 0
+      and third.stdout.lines()[1..] == ["Listed files: 0 restored, 0 still away."]
+    expect read_file("plant/readings/jan.csv") == "2".repeat(6000)
+  })
+}
+
+test "a file that was archived twice with the same contents is all back" with scenarios {
+  Exec.register("/bin/dd", Script {})
+  with_archived_versions(["1".repeat(5000), "1".repeat(5000)], () => {
+    result = run_restore("1MB")
+    expect result.exit_code == 0 and last_line(result) == "Listed files: 1 restored, 0 still away."
+  })
+}
+
 test "a restore is refused without a spare drive, a line for its folder or a sound plan"
     with scenarios {
   with_reports(() => {
