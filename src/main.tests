@@ -1500,6 +1500,76 @@ test "a file that was archived twice with the same contents is all back" with sc
   })
 }
 
+// With these names, one file's copy often gets the name that another's had.
+table Source | folder: Str | path: Str {
+  report     | "plant"     | "reports/a"
+  numbered   | "plant"     | "reports/a.1"
+  elsewhere  | "other"     | "reports/a"
+}
+
+type Version = Int where 1 <= it <= 3
+type CopyNumber = Size where it <= 2
+type Happening = move(Source, Version) | take_off(CopyNumber) | restore
+type History = List<Happening> where 4 <= it.size <= 10
+
+// A file that was moved from plant, and where the report said that it went.
+data Moved { path: Text, contents: Text, place: Text }
+
+// Returns plant's moves, in order. The first is of reports/a.
+fn live_through(history: History) -> List<Moved> {
+  write_file("other/relief.plan", "logger oxylog\nmove reports/**")
+  var moves = List<Moved>()
+  for happening in [Happening.move(:report, 1)] + history {
+    give_room(1_000_000_000)
+    match happening {
+      :move(source, version) => {
+        for path in ["reports/a", "reports/a.1"] {
+          on_machine(() => io.remove(system.any_path("{source.folder}/{path}")))
+        }
+
+        contents = block_of("version {version}")
+        write_file("{source.folder}/{source.path}", contents)
+        report = run_command("{source.folder} --need 2GB --spare usb --anyway").stdout
+        place = report.cut_text("verified at ").1?.cut(',').0 else panic("it wasn't moved")
+        if source.folder == "plant" { moves.push(Moved { path: source.path, contents, place }) }
+      }
+      :take_off(number) => {
+        suffix = if number == 0 { "" } else { ".{number}" }
+        on_machine(() => io.remove("usb/moved/reports/a{suffix}"))
+      }
+      :restore => _ = run_command(restore_all)
+    }
+  }
+
+  moves
+}
+
+test "whatever was moved or taken off the drive, a restore counts each version that isn't back" (
+  history: History,
+) with scenarios {
+  with_reports(() => {
+    Exec.register("/bin/dd", Script {})
+    moves = live_through(history)
+    result = run_restore("1MB")
+
+    on_drive = moves.filter(moved => read_file(moved.place) == moved.contents)
+    if last_line(result).ends_with(" 0 still away.") {
+      expect on_drive.all(moved => read_file("plant/{moved.path}") == moved.contents)
+    }
+
+    latest = Map.of(moves, moved => (moved.path, moved.contents))
+    earlier = Set.of(
+      on_drive
+        .filter(moved => moved.contents != latest[moved.path])
+        .map(moved => "{moved.path}, 4.1 kB: an earlier version is at {moved.place}")
+    )
+
+    expect lines_that_begin(result, "leave").sorted() == earlier.keys().sorted()
+    away = earlier.size + latest.count((path, contents) => read_file("plant/{path}") != contents)
+    expect last_line(result).ends_with(" {away} still away.") and result.exit_code == min(away, 1)
+  })
+}
+
 test "a restore is refused without a spare drive, a line for its folder or a sound plan"
     with scenarios {
   with_reports(() => {
