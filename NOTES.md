@@ -30,6 +30,8 @@
 14. Earlier entries in `relief.log` are never changed or lost.
 15. An entry says nothing that the run didn't do.
 16. A file that a `protect` pattern matches as written is never deleted or shortened.
+17. A restore never says "0 still away" while the drive holds a listed version of one of the folder's
+    files that isn't back.
 
 ## Other rules
 - Space that only root may use counts only if the plan says `count-reserve`, and the 16 MiB or so that
@@ -108,10 +110,13 @@
   their own plan.
 - A restore knows its folder by the full path, with links resolved. A path's latest line is the last
   readable one in the list, whatever its date. An unreadable line isn't counted as still away.
+- Earlier versions are named after the other files. One whose copy is damaged is still away too, and one
+  that can't be looked for is FAILED. If a later line has given the copy's name to other contents, the
+  version counts only if the file of that name has its checksum.
 - A restore counts whole blocks for a file and its missing folders, and measures the disk again once
   the file is written. If that shows less than `--need`, it takes the file away again, and names it.
   It also leaves a file if the disk has no free inode.
-- A restore reads a copy only if its file is to come back, so a damaged one may first be named as left.
+- A restore reads a latest copy only if its file is to come back, so a damaged one may first be named as left.
   A path that leads onto another disk, or through a file, is FAILED.
 - A restore writes each file as `.relief-restoring` at the top of the folder, and then renames it. The
   next restore removes what has that name, and passes over a line for it.

@@ -128,6 +128,12 @@ already back with the same contents is passed over in silence, and one whose nam
 named and left. A missing or damaged copy is named as FAILED. So is a path that leads out of the folder,
 through a link, or into a folder with its own plan. The run goes on after each of these.
 
+Only a path's latest line is restored. Any other copy that's listed for that path with a different
+checksum, and is still on the drive, is named and counts as still away. **It stays so until someone takes
+that copy off the drive,** and it may be that version's only copy, so keep it somewhere else first.
+
+    leave readings/jan.csv, 5.0 kB: an earlier version is at /media/usb/moved/readings/jan.csv
+
 `--dry-run` forecasts it, and `--anyway` makes no difference. If it's interrupted, run it again. It exits
 with 0 if no file is still away, 1 if one is, 2 if it couldn't start, as when the list has no line for
 this folder, and 3 if all are back but the report couldn't be printed.
@@ -159,7 +165,7 @@ otherwise the same. A run that's killed may leave its entry unfinished or missin
 ## The list
 
 Each file that's moved or archived gets a line in `relief.list`, at the top of the spare drive, before
-its original goes. Lines are only added, and a path's latest one counts. A line is UTF-8 text, and has
+its original goes. Lines are only added, and a path's latest one is restored. A line is UTF-8 text, and has
 nine fields with a tab between them:
 
 | Field | Example |
@@ -240,7 +246,7 @@ Proved of restoring:
   nothing. It removes only its partial file, empty folders, and a file that it has just put back and found
   unchanged. In a dry run it changes nothing.
 - It isn't proved that every file that fits comes back. That, the order, the files' times, owners and modes,
-  and that the spare drive isn't changed, are only tested.
+  what counts as still away, and that the spare drive isn't changed, are only tested.
 
 Proved of the report and the record:
 - Before each step, its file's name has been written to standard output, or else tried on standard error. The
@@ -259,6 +265,8 @@ Only tested:
   with a plain model (src/model.tests). They include slips in `protect` lines, folders with their own
   plans, logs that end in zeros, an overdrawn reserve, disks with no free inode, a restore after
   the run, and the record, on ladders of two lines.
+- On drawn histories of moves, restores and copies taken off the drive: a restore names and counts just
+  the versions that aren't back.
 - With kills, power cuts and disk errors throughout: no moved file or newest line is lost, nothing
   linked or held is changed, a protected file leaves only with its copy and its line, and every file
   that's sacrificed is named. A restore leaves no partial file under a listed name, and the next one

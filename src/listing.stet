@@ -78,25 +78,40 @@ fn parse_checksum(hex: Str) -> Checksum? {
   checksum
 }
 
+// A line whose checksum isn't that of its path's latest one. Once a copy has been taken off the
+// drive, a later line may give its name to other contents, from any path or folder.
+pub data Earlier { entry: Entry, is_name_reused: Bool }
+
 // `unreadable` has the numbers of lines.
-pub data Listed { entries: List<Entry>, unreadable: List<Int> }
+pub data Listed { entries: List<Entry>, earlier: List<Earlier>, unreadable: List<Int> }
 
 // Finds the latest line for each of one folder's paths, and puts the newest file first. The order
 // of the lines says which is latest, since the clock may have been wrong.
 pub fn read(list: io.File, folder: Str) -> Listed {
   var latest = Map<Text, Entry>(), unreadable = List<Int>(), number = 0
+  var superseded = Map<(Text, Text, Checksum), Entry>(), last_copied = Map<Text, Checksum>()
   list.each_line(line => {
     number += 1
     if parse(line) is some(entry) {
-      if entry.folder == folder { latest[entry.path] = entry }
+      last_copied[entry.copy_name] = entry.checksum
+      if entry.folder != folder { return }
+      if latest.get(entry.path) is some(had) {
+        superseded[(had.path, had.copy_name, had.checksum)] = had
+      }
+
+      latest[entry.path] = entry
     } else if not line.is_empty() {
       unreadable.push(number)
     }
   })
 
+  earlier = superseded.values()
+    .filter(entry => entry.checksum != latest[entry.path].checksum)
+    .map(entry => Earlier { entry, is_name_reused: last_copied[entry.copy_name] != entry.checksum })
+
   var entries = latest.values()
   entries.sort_with((first, second) => first.modified > second.modified)
-  Listed { entries, unreadable }
+  Listed { entries, earlier, unreadable }
 }
 
 // A name in any script stays readable. Tabs, line breaks and bytes that aren't UTF-8 become %XX.

@@ -303,7 +303,11 @@ fn restore_listed(
 
   if is_dry_run { restorer.rehearse() } else { restorer.tidy() }
   report.begin(restorer.space().available, restorer.need)
-  var untold = listed.entries.sum(line_size), set_aside: Size = 0
+  earlier = listed.earlier.filter_map(version => (version.entry, try restorer.look_for(version)))
+  var set_aside: Size = 0
+  var untold = listed.entries.sum(line_size) + earlier.sum(
+    ((entry, _)) => record.line_size(entry.path + restorer.drive.name_of(entry.copy_name))
+  )
   for entry in listed.entries {
     invariant if is_dry_run { restorer.forecast is not none }
 
@@ -320,6 +324,7 @@ fn restore_listed(
     }
   }
 
+  for (entry, outcome) in earlier { report.tell_of_listed(entry, outcome) }
   report.conclude_restore()
   report.finish_record(floor: restorer.need)
   if report.still_away == 0 { all_back } else { some_still_away }

@@ -1426,7 +1426,8 @@ test "a file that can't come back is named, nothing is made for it, and the run 
   })
 }
 
-test "only this folder's latest lines count, and an unreadable one gets a note" with scenarios {
+test "only this folder's latest lines are restored, and an unreadable one gets a note"
+    with scenarios {
   with_reports(() => {
     Exec.register("/bin/dd", Script {})
     move_reports(["a.pdf", "b.pdf", "c.pdf"])
@@ -1439,7 +1440,9 @@ test "only this folder's latest lines count, and an unreadable one gets a note" 
 
     give_room(1_000_000)
     result = run_restore("0")
-    expect result.exit_code == 0 and last_line(result) == "Listed files: 1 restored, 0 still away."
+    expect result.exit_code == 1 and last_line(result) == "Listed files: 1 restored, 1 still away."
+    expect lines_that_begin(result, "leave")
+      == ["reports/a.pdf, 4.1 kB: an earlier version is at usb/moved/reports/a.pdf"]
     expect lines_that_begin(result, "Note:") == ["line 3 of usb/relief.list can't be read."]
     expect read_file("plant/reports/a.pdf") == block_of("the second")
       and not exists("reports/b.pdf")
@@ -1497,6 +1500,24 @@ test "a file that was archived twice with the same contents is all back" with sc
   with_archived_versions(["1".repeat(5000), "1".repeat(5000)], () => {
     result = run_restore("1MB")
     expect result.exit_code == 0 and last_line(result) == "Listed files: 1 restored, 0 still away."
+  })
+}
+
+test "an earlier version that's damaged, or can't be looked for, is still away" with scenarios {
+  Exec.register("/bin/dd", Script {})
+  with_archived_versions(["1".repeat(5000), "2".repeat(6000)], () => {
+    expect run_command(restore_all).exit_code == 1
+    line = if each(false, true) {
+      write_file("usb/moved/readings/jan.csv", "1".repeat(4096))
+      earlier_version
+    } else {
+      on_machine(() => file_details.chmod("usb/moved/readings", 0))
+      "FAILED readings/jan.csv: usb/moved/readings/jan.csv: access is denied"
+    }
+
+    result = run_restore("1MB")
+    expect result.exit_code == 1
+      and result.stdout.lines()[1..] == [line, "Listed files: 0 restored, 1 still away."]
   })
 }
 
@@ -1983,6 +2004,19 @@ test "a restore leaves room for its entry, however many files it goes on to name
     expect result.exit_code == 1 and lines_that_begin(result, "restore").size == blocks - 3
     expect result.stdout.lines()[1].starts_with("restore reports/19-") == (blocks > 3)
     expect released() >= 1000 and exists("relief.log") == (blocks > 3)
+  })
+}
+
+test "a restore leaves room in its entry for the earlier versions that it names" with scenarios {
+  Exec.register("/bin/dd", Script {})
+  with_archived_versions(List.filled_by(60, number => "version {number}"), () => {
+    start_keeping_record()
+
+    // The file takes one block, and the entry two.
+    give_room(3 * 4096)
+    expect last_line(run_restore("1")) == "Listed files: 0 restored, 60 still away."
+    expect last_line(run_recorded("plant --restore --need 0 --spare usb"))
+      == "Listed files: 1 restored, 59 still away."
   })
 }
 

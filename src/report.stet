@@ -205,6 +205,10 @@ pub fn Report.tell_of_listed(edit self, entry: Entry, outcome: restore.Outcome) 
       @still_away += 1
       @line("leave {entry.path}, {size(entry.size)}: {obstacle.message}")
     }
+    :earlier_version(place) => {
+      @still_away += 1
+      @line("leave {entry.path}, {size(entry.size)}: an earlier version is at {place}")
+    }
     :failed(Failure { message, is_halfway }) => {
       if is_halfway { @note_change() }
       @still_away += 1

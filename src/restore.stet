@@ -3,7 +3,7 @@
 import file_details
 import io
 import unix { FileControl }
-import ./listing { Entry }
+import ./listing { Earlier, Entry }
 import ./plan
 import ./site { Failure, Space, measure }
 import ./spare { if_allowed }
@@ -27,7 +27,12 @@ table Fault  | message: Str {
   damaged    | "its copy is damaged"
 }
 
-pub type Outcome = restored(available: Size) | already_back | left(Obstacle) | failed(Failure)
+pub type Outcome =
+  | restored(available: Size)
+  | already_back
+  | left(Obstacle)
+  | earlier_version(place: Text)
+  | failed(Failure)
 
 // Neither Folder follows a link, or lets a path lead out of it.
 pub data Restorer {
@@ -89,7 +94,7 @@ fn Restorer.bring_back(edit self, entry: Entry, set_aside: Size) -> Outcome {
   }
 
   if entry.path.split('/').any(name => name is "" | "." | "..") { fail Fault.outside }
-  if @is_back(entry) { return :already_back }
+  if has_listed_contents(@folder, entry.path, entry) { return :already_back }
   way = @way_to(entry.path)
   if @folder.exists(entry.path) or @forecast?.folders.has(entry.path) == true {
     fail Obstacle.taken
@@ -125,11 +130,29 @@ fn Restorer.bring_back(edit self, entry: Entry, set_aside: Size) -> Outcome {
   :restored(available)
 }
 
-fn Restorer.is_back(self, entry: Entry) -> Bool {
-  @folder.stat(entry.path) is some(found)
+fn has_listed_contents(folder: io.Folder, path: Str, entry: Entry) -> Bool {
+  folder.stat(path) is some(found)
     and found.kind is :file
     and found.size == entry.size
-    and verify.checksum(@folder.open(entry.path)) == entry.checksum
+    and verify.checksum(folder.open(path)) == entry.checksum
+}
+
+// Returns none if the version is off the drive. Even a damaged copy may be all that's left of it,
+// so the contents only decide if its name has been reused.
+pub fn Restorer.look_for(self, version: Earlier) -> Outcome? {
+  entry = version.entry
+  if entry.path == partial_file { return none }
+  is_there = {
+    if version.is_name_reused {
+      has_listed_contents(@drive, entry.copy_name, entry)
+    } else {
+      @drive.stat(entry.copy_name)?.kind == :file
+    }
+  } catch e {
+    return :failed(Failure { message: e.unquoted() })
+  }
+
+  if is_there { :earlier_version(@drive.name_of(entry.copy_name)) } else { none }
 }
 
 // `missing` has the folders to make above a file, from the top down. Each takes a block on some
