@@ -1173,6 +1173,44 @@ test "archive leaves what a link or a protect line needs, and another plan's fil
   })
 }
 
+// The ticket's sixth case.
+fn with_log_and_report(lines: Str, scene: fn()) {
+  files = [("readings/jan.csv", 16), ("alarms/a.csv", 16), ("reports/2025.pdf", 9_000_000)]
+  with_full_disk("", files, () => {
+    ladder = "shorten 1MB logs/*.log\ndelete reports/**"
+    write_file("plant/relief.plan", "logger oxylog\n{lines}\n{ladder}")
+    write_file("plant/logs/debug.log", numbered_lines(0, 1000).repeat(1200))
+    scene()
+  })
+}
+
+test "a link to a log keeps it whole only if the link is itself protected" with scenarios {
+  (rule, at, to, is_protected) = each(
+    ("**/*.csv", "logs/latest", "debug.log", false),
+    ("*/*.csv", "latest", "logs/debug.log", false),
+    (`{readings,alarms/*.csv}`, "latest", "logs/debug.log", false),
+    ("**/*.csv", "logs/now.csv", "debug.log", true),
+  )
+
+  with_log_and_report("protect {rule}", () => {
+    link(at, to)
+    expect run_command("plant --need 5MB").exit_code == 0
+    expect exists("reports/2025.pdf") != is_protected
+    expect read_file("plant/logs/debug.log")?.size
+      == if is_protected { 12_000_000 } else { 1_000_000 }
+  })
+}
+
+test "an alternative with no slash passes through no link, though another has one" with scenarios {
+  with_log_and_report("protect \{readings,alarms/*.csv}\ndelete *.tmp", () => {
+    write_file("plant/cache/a.tmp", "x".repeat(6_000_000))
+    link("tmp", to: "cache")
+    result = run_command("plant --need 5MB")
+    expect result.exit_code == 0 and not exists("cache/a.tmp")
+    expect result.stdout.contains("1 deleted, 0 moved, 0 shortened")
+  })
+}
+
 // Two old alarms in `folder`, and a new file that sets the starting point.
 fn with_old_alarms(rule: Str, folder: Str, scene: fn()) {
   with_two_drives("protect {rule}\narchive 1d *.csv", [], spare_size: 100_000, () => {
