@@ -550,6 +550,7 @@ fn arrange(file: model.File, state: model.State, number: Int) {
     :held => file_details.make_symlink(place, "/proc/7/fd/{number}")
     :linked => file_details.make_hard_link(place, "./link-{number}")
     :shortcut => file_details.make_symlink(place, "plant/readings/link-{number}")
+    :aliased => file_details.make_symlink(place, "plant/link-{number}")
   }
 }
 

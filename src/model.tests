@@ -21,6 +21,7 @@ pub type State =
   | held
   | linked
   | shortcut     // a link in readings leads to it
+  | aliased      // a link at the top, which nothing protects, leads to it
   | beside_plan  // its folder holds a relief.plan, as the top one always does
 
 type Blocks = Size where it <= 6
@@ -79,6 +80,7 @@ table Extra | spelling: Str {
   by_case   | "[!C]*/old"  // It matches cache/old only as it's written.
   in_cache  | "cache/*"
   b_files   | "b.*"
+  b_paths   | "**/b.*"
   either    | `{old,b.*}`
 }
 
@@ -86,7 +88,7 @@ fn Extra.covers(self, file: File) -> Bool {
   match self {
     :old | :by_case => file.folder is :old_cache
     :in_cache => file.folder is :cache | :old_cache
-    :b_files => file.stem is :b
+    :b_files | :b_paths => file.stem is :b
     :either => Extra.old.covers(file) or Extra.b_files.covers(file)
   }
 }
@@ -103,7 +105,7 @@ fn Extra.depends_on(self, file: File, files: [File], left: [File]) -> Bool {
     :old | :by_case => return false  // A folder stays.
     :in_cache if files.any(other => other.folder is :old_cache) => return false
     :in_cache => left.filter(other => other.folder is :cache)
-    :b_files | :either => left.filter(other => other.stem is :b)
+    :b_files | :b_paths | :either => left.filter(other => other.stem is :b)
   }
 
   matches == [file]

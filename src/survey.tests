@@ -208,6 +208,47 @@ test "wherever links lead, a protect line is accepted just when its path is ther
   expect is_accepted == (name is "a.tmp" | "*.TMP" | "empty" | "dangling")
 }
 
+// Each has a match, once there's a readings/jan.csv.
+table Alternative | spelling: Str {
+  folder          | "readings"
+  top_folder      | "./readings"
+  by_name         | "*.csv"
+  in_readings     | "readings/*.csv"
+  one_down        | "*/*.csv"
+  anywhere        | "**/*.csv"
+  in_cache        | "cache/*.tmp"
+}
+
+type Alternatives = List<Alternative> where 2 <= it.size <= 3
+
+fn deletable(lines: Str) -> List<Text> { paths(survey_with("{lines}\ndelete *")).sorted() }
+
+test "a link to a file protects it just if a file in the link's place would be protected" {
+  lay_out(chain(each([], [Place.spool])))
+  rule = each(Alternative.all)
+  path = "{each("", "readings/", "cache/", "spool/")}{each("latest", "now.csv")}"
+  for name in ["readings/jan.csv", "logs/a.log", path] { _ = add_file(name) }
+  before = deletable("protect {rule.spelling}")
+
+  place = system.any_path("plant/{path}")
+  io.remove(place)
+  file_details.make_symlink("plant/logs/a.log", "halfway")
+  file_details.make_symlink(system.any_path(each("/here/plant/logs/a.log", "/here/halfway")), place)
+  kept = if before.has(path) { path } else { "logs/a.log" }
+  expect deletable("protect {rule.spelling}") == before.filter(other => other != kept)
+}
+
+test "wherever links lead, alternatives protect what they would on lines of their own" (
+  alternatives: Alternatives,
+  shortcuts: Shortcuts,
+) {
+  lay_out(shortcuts)
+  _ = add_file("readings/jan.csv")
+  spellings = alternatives.map(alternative => alternative.spelling)
+  expect deletable("protect \{{spellings.join(",")}}")
+    == deletable(spellings.map(spelling => "protect {spelling}").join("\n"))
+}
+
 // Twice this is longer than the longest path that Linux takes.
 fn long_path() -> Text { List.filled(10, "d".repeat(250)).join("/") }
 
