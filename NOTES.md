@@ -50,8 +50,8 @@
 - A file that any program is writing to is left alone too, where Linux can tell.
 - A step on a file that's in use is put off, and tried again before each later line begins. Until it
   has had its turn, no later line touches that file.
-- `protect` also covers whatever a protected link leads to. A link that a pattern with a slash could
-  pass through protects all of its target. A `relief.plan` is always protected.
+- `protect` also covers whatever a protected link leads to. A link to a folder protects all of that folder
+  if a pattern with a slash could pass through it. A `relief.plan` is always protected.
 - A `protect` line's match may be a link that leads nowhere, or lie beyond a link or on another disk
   that's searched for links. It can't be in a folder that's unreadable, or beyond a link back up to the
   plan's folder. A link that several paths reach is followed from just one. `readings/**` has no match

@@ -59,8 +59,11 @@ the readings' folder, which may be empty. Check a new plan with `--dry-run`.
 A folder below that has its own `relief.plan` is protected whole, whatever that plan says, and a note
 names it. Plans above the run's folder aren't read, so what they protect isn't safe from this one.
 
-A protected link also protects what it leads to. But links are followed by path, so one that reaches
-a file through a bind mount, such as a second mount of the plan's folder, doesn't protect that file.
+A protected link also protects what it leads to, and so does a link to a folder that a pattern with a
+slash could pass through. A link that ends at a regular file protects it only if the link is itself
+protected. Alternatives between braces protect just what they would on lines of their own. Links are
+followed by path, so one that reaches a file through a bind mount, such as a second mount of the plan's
+folder, doesn't protect that file.
 
 ## Archiving old readings
 
@@ -200,6 +203,8 @@ Proved of the plan, and of what's protected:
 - Every step is one that the plan asks for. A dry run or a restore takes none.
 - Only `archive` takes a file that a `protect` line names, as written or with case ignored, a file in a folder
   that one names, or what a protected link leads to, through any chain of links.
+- A link that was found to end at a regular file protects it only if the link is itself protected. That
+  braces protect no more than separate lines is only tested.
 - No step touches a folder that has its own plan, or what the links in it lead to.
 - Nothing is sacrificed if a protected link or folder can't be read.
 - A file is archived only if it's more than its line's days older than the starting point. That point is

@@ -3,12 +3,13 @@
 import ./plan { Rule }
 
 // A symbolic link, and the place that it leads to. "" is the whole folder.
-pub data Link { path: Text, target: Text }
+pub data Link { path: Text, target: Text, ends_at_file: Bool = false }
 
 pub type Protection {
   pub readonly rules: List<Rule>,
   pub readonly planned_folders: Set<Text>,  // the folders below that have a plan of their own
   pub readonly link_targets: Set<Text>,
+  routes: List<Rule>,  // the alternatives that could pass through a link
 }
 
 // Whether `path[..end]` is the path itself, or one of the folders that it's in.
@@ -38,29 +39,51 @@ pub fn Protection.new(
 
   // No link is left that may lead to a reading, however long the chain, and no other counts.
   claim every link in links {
-    if result.may_lead_to_reading(link.path) { result.link_targets.has(link.target) }
+    if result.extends_through(link) { result.link_targets.has(link.target) }
   }
 
   claim result.has_only_targets_of(links)
 
-  var protection = Protection { rules, planned_folders, link_targets: Set() }
+  // A link to a file protects it only if the link is itself protected.
+  claim every target in result.link_targets {
+    any link in links {
+      link.target == target and (not link.ends_at_file or result.covers(link.path))
+    }
+  }
+
+  routes = routes_of(rules)
+  var protection = Protection { rules, planned_folders, link_targets: Set(), routes }
   loop {
     found = links.filter(link => {
-      not protection.link_targets.has(link.target) and protection.may_lead_to_reading(link.path)
+      not protection.link_targets.has(link.target) and protection.extends_through(link)
     })
 
     if found.is_empty() { return protection }
     spec earlier = protection
     protection.link_targets.extend(found.map(link => link.target))
+    prove identical(protection.routes, earlier.routes)
     prove every link in links {
-      if earlier.may_lead_to_reading(link.path) { protection.may_lead_to_reading(link.path) }
+      if earlier.covers(link.path) { protection.covers(link.path) }
+    }
+
+    prove every link in links {
+      if earlier.extends_through(link) { protection.extends_through(link) }
     }
   }
 }
 
+// An alternative with no slash goes by a file's own name, which a link to its folder doesn't
+// change. One that can't be read by itself has no match, so its plan is refused.
+fn routes_of(rules: [Rule]) -> List<Rule> {
+  rules
+    .flat_map(rule => rule.alternatives())
+    .filter(alternative => alternative.has('/'))
+    .filter_map(alternative => plan.parse_rule(alternative) catch _ { none })
+}
+
 spec fn Protection.has_only_targets_of(self, links: [Link]) -> Bool {
   every target in @link_targets {
-    any link in links { link.target == target and @may_lead_to_reading(link.path) }
+    any link in links { link.target == target and @extends_through(link) }
   }
 }
 
@@ -94,11 +117,16 @@ fn is_covered_by(rule: Rule, path: Str) -> Bool {
   with_parents(path).any(place => rule.matches(place))
 }
 
-// A pattern with no slash goes by a file's own name, which a link to its folder doesn't change.
-pub fn Protection.may_lead_to_reading(self, link: Str) -> Bool {
-  claim if @covers(link) { result }
+// No path passes through a link that ends at a regular file.
+fn Protection.extends_through(self, link: Link) -> Bool {
+  if link.ends_at_file { @covers(link.path) } else { @may_lead_to_reading(link.path) }
+}
 
-  @covers(link) or @rules.any(rule => rule.spelling.has('/') and rule.may_match_inside(link))
+// For a place that may be a folder, or lead to one.
+pub fn Protection.may_lead_to_reading(self, place: Str) -> Bool {
+  claim if @covers(place) { result }
+
+  @covers(place) or @routes.any(route => route.may_match_inside(place))
 }
 
 // For a/b/c, it returns a, a/b and a/b/c.

@@ -468,7 +468,11 @@ fn Tree.add_link(edit self, path: Str) {
   }
 
   holds_folder = @top.starts_with("{real.trim_suffix("/")}/")
-  @links.push(Link { path, target: if holds_folder { "" } else { real.trim_prefix(@top) } })
+  @links.push(Link {
+    path,
+    target: if holds_folder { "" } else { real.trim_prefix(@top) },
+    ends_at_file: io.stat(@path_to(real))?.kind == :file,
+  })
 }
 
 // A link such as /dev/stdout may lead to a pipe, which has no path and can't be looked at.
