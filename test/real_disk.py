@@ -122,6 +122,42 @@ repeat(lambda: subprocess.run(["sh", "-c", "true", __file__]))
         self.assertEqual([file.exists() for file in files], [False, False, True])
         self.assertIn("of an expected 2.1 MB", output)
 
+    def start_writing_logger(self, size):
+        """It adds that many bytes to a reading, ten times a second."""
+        self.start(LOGGER, f"""
+import threading, time
+def write():
+    with open("readings/now.csv", "ab", buffering=0) as reading:
+        while True:
+            reading.write(b"x" * {size})
+            time.sleep(0.1)
+threading.Thread(target=write, daemon=True).start()
+""")
+
+    def test_a_wait_does_not_let_the_logger_use_up_what_was_freed(self):
+        files = [self.add(f"{number}.tmp", bytes(4000)) for number in range(4000)]
+        report = self.add("reports/2025.pdf", bytes(9_000_000))
+        self.start_writing_logger(40_000)
+        self.relieve("delete *.tmp\ndelete reports/**", 10_000_000)
+        self.assertTrue(report.exists())
+        self.assertGreater(sum(file.exists() for file in files), 1000)
+
+    def test_a_late_gain_is_waited_for_while_the_logger_writes_a_little(self):
+        files = [self.add(name, bytes(5_000_000)) for name in ["a.tmp", "b.tmp"]]
+        self.start_writing_logger(400)
+        self.start("viewer.py", """
+import os, threading, time
+file = open("a.tmp")
+def close_late():
+    while os.path.exists("a.tmp"):
+        time.sleep(0.01)
+    time.sleep(2)
+    file.close()
+threading.Thread(target=close_late, daemon=True).start()
+""")
+        self.relieve("delete *.tmp", 1_000_000)
+        self.assertEqual([file.exists() for file in files], [False, True])
+
     def test_a_large_log_keeps_its_newest_lines(self):
         lines = [b"%09d\n" % number for number in range(2_000_000)]
         log = self.add("a.log", b"".join(lines))
