@@ -30,6 +30,13 @@ pub fn Gauge.is_refilling_reserve(self, now: Space, need: Size) -> Bool {
 }
 
 pub fn Gauge.check(edit self, before: Space, expected: Size, need: Size) -> Gain {
+  // It doesn't stand still once the logger has been seen to take what the step was worth.
+  claim before Site.settle() {
+    Site.space.calls[0].result is some(first)
+      and last Site.space returned latest
+      and first.free - latest.free < expected
+  }
+
   var now = Site.space()
   recorded = if (before.record_room, now.record_room) is (some(had), some(has)) {
     has - had
