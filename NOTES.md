@@ -89,8 +89,8 @@
   `delete` line may take all of it.
 - An interrupted shortening may leave the file's start overwritten. On a full copy-on-write disk,
   such as Btrfs, shortening to anything but 0 may fail for lack of room.
-- When a gain is late, it waits up to five seconds for it. It gives up after three such waits that
-  each brought under half of what was expected, with no good gain between them.
+- It gives up after three waits for a late gain that each ran out and brought under half of what was
+  expected, with no good gain between them. A wait that ends because the free space fell has run out too.
 - Whether the space went to root's reserve goes by the sum of this run's measured gains. The last line
   says so even with `--anyway`, or if no step is left, and then it doesn't advise `--anyway`.
 - A second run on the same folder or spare drive is refused while the first is at work.

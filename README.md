@@ -101,6 +101,12 @@ more painful line if a milder step has failed, as a move does with no `--spare`.
 several steps in a row gain almost nothing. Each time it says why, and `--anyway` overrules it. It's
 safe to run again.
 
+If a step's gain is late, the run waits up to five seconds for it. The wait ends sooner once the free
+space is seen to have fallen, since the wait began, by as much as that step was expected to gain. **A late
+gain can't always be told from the logger's writing.** So if the logger writes that much before a late gain
+comes, the run goes on, and may sacrifice a file that a longer wait would have spared. And a wait may still
+lose that much to the logger, and what it writes in the fifth of a second between two measures.
+
 If root has filled the space that's reserved for it, what's freed refills that first. The forecast
 can't foresee this. Once the steps have gained as much as `--need` and the disk still has 0 B, the run
 stops and says so, and `--anyway` goes on.
@@ -226,6 +232,8 @@ Proved of the order, and of when a run stops:
 - The disk is measured before each step, and no step is taken once it has `--need`. The ladder succeeds
   exactly when its last measure shows that much, and the disk isn't out of inodes. The report's last line and
   the exit code are only tested.
+- No wait goes on once a measure shows that the free space has fallen, since it began, by what the step was
+  expected to gain. That it waits at all, and for how long otherwise, are only tested.
 - Without `--anyway`, no step is taken while the disk still has 0 B although the gains, less the record's
   room, add up to `--need`.
 
@@ -278,7 +286,7 @@ Only tested:
   finishes it. Earlier entries in the record stay, a new one has only what its run printed, and a run
   that changed a file and wasn't killed has its whole entry or a note.
 - On real files and processes: all four actions, restoring, the record, logs with holes or zeros, open
-  and mapped files, a busy logger, one behind an interpreter's options, and a gain that never comes.
+  and mapped files, a busy logger, one behind an interpreter's options, and a gain that's late or never comes.
   Those disks aren't really full, or out of inodes.
   slow/large.py, which deletes 100,000 of 400,000 files, archives 4,999, moves 2 GiB, shortens 2 GiB
   and then restores, all under `keep-record`, takes one to two minutes. Its logger has few files open,

@@ -45,8 +45,9 @@ pub fn Gauge.check(edit self, before: Space, expected: Size, need: Size) -> Gain
   }
 
   @due = max(@due, before.free) + expected - recorded
+  free_at_first = now.free
   for _ in 0..max_waits {
-    if not @should_wait(now, need) { break }
+    if not @should_wait(now, need) or free_at_first - now.free >= expected { break }
     _ = Site.settle()  // However it ends, the measure that follows decides.
     now = Site.space()
   }
