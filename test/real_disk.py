@@ -318,6 +318,31 @@ threading.Thread(target=close_late, daemon=True).start()
         self.assertTrue(log.read_text().startswith(first))
         self.assertTrue(log.read_text()[len(first):].split("\n", 1)[1] == result.stderr + "\n")
 
+    def test_readings_that_are_back_do_not_keep_a_report_away(self):
+        spare, plan = self.spare(), "keep-record\nmove reports/**\narchive 90d readings/**"
+
+        # To archive and restore these would take too long, so they're given the lines that it leaves.
+        with open(spare / "relief.list", "w") as lines:
+            for number in range(1, 10_001):
+                name = f"readings/2025/oxygen-{number:05}.csv"
+                modified = self.add_old(name, b"93.1\n", 400).stat().st_mtime_ns
+                print("2027-01-09T02:02:22Z", self.plant.resolve(), name, f"moved/{name}", 5,
+                      hashlib.sha256(b"93.1\n").hexdigest(), modified, "0:0", "0644",
+                      sep="\t", file=lines)
+
+        report = self.add("reports/a.pdf", bytes(1_000_000))
+        self.relieve(plan, 500_000, "--spare", spare)
+        restore = ["--restore", "--spare", spare]
+        self.relieve(plan, -900_000, *restore, code=1)
+        self.assertFalse(report.exists())
+
+        forecast = self.relieve(plan, -1_100_000, *restore, "--dry-run").stdout
+        output = self.relieve(plan, -1_100_000, *restore).stdout
+        self.assertTrue(forecast.endswith("There would be 1 restored, 0 still away.\n"))
+        self.assertTrue(output.endswith("Listed files: 1 restored, 0 still away.\n"))
+        self.assertTrue(report.exists())
+        self.assertTrue((self.plant / "relief.log").read_text().endswith(output + "\n"))
+
     def test_a_record_that_is_a_pipe_or_locked_does_not_hold_the_run_up(self):
         log = self.plant / "relief.log"
 
