@@ -2059,6 +2059,49 @@ test "a restore leaves room in its entry for the earlier versions that it names"
   })
 }
 
+// A list's line for a file that was last changed that many days ago.
+fn line_for(path: Str, contents: Str, days: Int) -> Text {
+  Entry {
+    date: Clock.now(),
+    folder: "/here/plant",
+    path,
+    copy_name: "moved/{path}",
+    size: contents.size,
+    checksum: sha256.sha256(contents),
+    modified: days_ago(days),
+    user: 0,
+    group: 0,
+    mode: 0o644,
+  }.line()
+}
+
+test "lines that a restore has nothing to say of make no difference to what comes back"
+    with scenarios {
+  with_reports(() => {
+    Exec.register("/bin/dd", Script {})
+    move_reports(["a.pdf", "b.pdf"])
+    start_keeping_record()
+    room = each(1..=4) * 4096
+    give_room(room)
+    alone = run_command("plant --restore --need 0 --spare usb --dry-run")
+
+    // They may be older or newer than the reports, and may have had a version that's off the drive.
+    days = each(1, 400)
+    versions = each(["new"], ["old", "new"], ["new", "new"])
+    var list = read_file("usb/relief.list") else ""
+    for number in 0..20 {
+      path = "readings/{"{number}".pad_end(200, '-')}"
+      write_file("plant/{path}", "new")
+      for contents in versions { list.add(line_for(path, contents, days)) }
+    }
+
+    write_file("usb/relief.list", list + line_for(restore.partial_file, "half", days))
+    give_room(room)
+    expect run_command("plant --restore --need 0 --spare usb --dry-run") == alone
+    expect lines_that_begin(run_restore("0"), "restore").size == min(room / 4096 - 1, 2)
+  })
+}
+
 test "a restore gives up its entry if the logger has taken the room" with scenarios {
   with_full_disk("move reports/**", [("reports/a.pdf", 512)], () => {
     Exec.register("/bin/dd", Script {})
