@@ -134,7 +134,8 @@
   room, and the entry is only written at the end. So is a restore's.
 - A restore, or a run that has said that there's enough space, gives up its entry rather than take the
   disk below `--need` or take its last inode. Any other run's entry takes what it needs.
-- A restore leaves a file away if the disk wouldn't have `--need` after both the file and the entry.
+- A restore leaves a file away if the disk wouldn't have `--need` after both the file and the entry. Files
+  that are already back get no line in it, and make no difference to that.
 - Forecasts and restores reckon an entry's size a little high, so a dry run may name a few files more
   than the run takes.
 - A `relief.log` that was moved before the plan had `keep-record` is restored like any other file, so

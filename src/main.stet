@@ -303,12 +303,16 @@ fn restore_listed(
 
   if is_dry_run { restorer.rehearse() } else { restorer.tidy() }
   report.begin(restorer.space().available, restorer.need)
+
+  // The entry needs room only for the files that will get a line, so those are found first.
+  away = listed.entries.filter(entry => not restorer.passes_over(entry))
   earlier = listed.earlier.filter_map(version => (version.entry, try restorer.look_for(version)))
-  var set_aside: Size = 0
-  var untold = listed.entries.sum(line_size) + earlier.sum(
-    ((entry, _)) => record.line_size(entry.path + restorer.drive.name_of(entry.copy_name))
-  )
-  for entry in listed.entries {
+  var untold = away.sum(line_size), set_aside: Size = 0
+  for (entry, _) in earlier {
+    untold += record.line_size(entry.path + restorer.drive.name_of(entry.copy_name))
+  }
+
+  for entry in away {
     invariant if is_dry_run { restorer.forecast is not none }
 
     // The reckoning falls as lines are told. Once a file has been left, that mustn't let an older
@@ -318,10 +322,7 @@ fn restore_listed(
       untold -= line_size(entry)
     }
 
-    // A `move` may have taken what an interrupted restore left.
-    if entry.path != restore.partial_file {
-      report.tell_of_listed(entry, restorer.restore(entry, set_aside))
-    }
+    report.tell_of_listed(entry, restorer.restore(entry, set_aside))
   }
 
   for (entry, outcome) in earlier { report.tell_of_listed(entry, outcome) }

@@ -74,6 +74,14 @@ pub fn Restorer.tidy(self) {
 
 pub fn Restorer.space(self) -> Space { @forecast?.space else measure(@root, @counts_reserve) }
 
+// Whether there's nothing to do or say for this line. If its file can't be looked at, there is.
+pub fn Restorer.passes_over(self, entry: Entry) -> Bool {
+  // A `move` may have taken what an interrupted restore left.
+  if entry.path == partial_file { return true }
+  if leads_outside(entry.path) { return false }
+  has_listed_contents(@folder, entry.path, entry) catch _ { false }
+}
+
 // `set_aside` is the room that the run's record will take.
 pub fn Restorer.restore(edit self, entry: Entry, set_aside: Size) -> Outcome {
   claim if old @forecast is not none { @forecast is not none and Restorer.put_back never called }
@@ -93,7 +101,7 @@ fn Restorer.bring_back(edit self, entry: Entry, set_aside: Size) -> Outcome {
     listed == entry and last measure returned space and space.available - entry.size >= old @need
   }
 
-  if entry.path.split('/').any(name => name is "" | "." | "..") { fail Fault.outside }
+  if leads_outside(entry.path) { fail Fault.outside }
   if has_listed_contents(@folder, entry.path, entry) { return :already_back }
   way = @way_to(entry.path)
   if @folder.exists(entry.path) or @forecast?.folders.has(entry.path) == true {
@@ -129,6 +137,8 @@ fn Restorer.bring_back(edit self, entry: Entry, set_aside: Size) -> Outcome {
 
   :restored(available)
 }
+
+fn leads_outside(path: Str) -> Bool { path.split('/').any(name => name is "" | "." | "..") }
 
 fn has_listed_contents(folder: io.Folder, path: Str, entry: Entry) -> Bool {
   folder.stat(path) is some(found)
