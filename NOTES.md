@@ -1,10 +1,7 @@
 # Notes
 
 ## Open questions
-- May the record cost a file? An entry takes room on the very disk that's being relieved, about 200 kB
-  for 3,000 files, and the ticket doesn't say who pays. Since `--need` is the space to end up with, the
-  ladder frees that room too, even if that takes it on to a more painful line. Otherwise a run would
-  either end below `--need` or, if it took many small files, nearly always lose its entry.
+None.
 
 ## Rules that must always hold
 1. A protected reading is never deleted or shortened. It leaves the disk only by `archive`, only if
@@ -130,6 +127,7 @@
 - An entry is brought up to date after each step, before the disk is measured. So a line's `gained` is
   what the step released, and its `now` is what the entry has left. The rule on root's reserve goes by
   the gains less the entry's room. A killed run's entry may end in spaces, which held room for its end.
+- The ladder frees the entry's room too, even if that takes it on to a more painful line.
 - If the forecast can't reach the target with room for the entry too, nothing is sacrificed for that
   room, and the entry is only written at the end. So is a restore's.
 - A restore, or a run that has said that there's enough space, gives up its entry rather than take the

@@ -1,5 +1,8 @@
 # Reviews
 
+Bugs 1, 4 and 6 have since been fixed. So have case 14, and case 1 but for the line that's cut short. The owner
+has settled case 2 as built. The rest are open.
+
 ## 2027-01-09, of 1cc47b7
 
 I ran the built program as root on real files, mostly on a tmpfs with an ext4 spare drive. I tried patterns,
