@@ -96,6 +96,8 @@ pub fn Restorer.restore(edit self, entry: Entry, set_aside: Size) -> Outcome {
 }
 
 fn Restorer.bring_back(edit self, entry: Entry, set_aside: Size) -> Outcome {
+  claim if old @forecast is not none { @forecast is not none }
+
   // Nothing is written unless the disk has just been seen to have room for it, on top of `need`.
   claim before Restorer.put_back(_, listed, _, _) {
     listed == entry and last measure returned space and space.available - entry.size >= old @need
