@@ -98,6 +98,15 @@ pub fn survey(root: Path, plan: Plan) -> Survey {
       }
   }
 
+  // A link to a file keeps it off the ladder only if the link is itself protected.
+  claim if succeeds {
+    last walk returned tree and every target in result.protection.link_targets {
+      any link in tree.links {
+        link.target == target and (not link.ends_at_file or result.protection.covers(link.path))
+      }
+    }
+  }
+
   // Each file that a protected link leads straight to is known, so that `archive` leaves it.
   claim if succeeds {
     last walk returned tree and every file in tree.files {
