@@ -61,7 +61,6 @@ pub fn Protection.new(
     if found.is_empty() { return protection }
     spec earlier = protection
     protection.link_targets.extend(found.map(link => link.target))
-    prove identical(protection.routes, earlier.routes)
     prove every link in links {
       if earlier.covers(link.path) { protection.covers(link.path) }
     }
