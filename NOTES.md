@@ -1,7 +1,9 @@
 # Notes
 
 ## Open questions
-None.
+- Should a line of `relief.list` that can't be read count as still away? It gets a note and doesn't
+  count, since a line that a crash cut short never cost its original, and would count for ever. But if
+  a whole line is damaged later, a restore can say "0 still away" while that file's copy is on the drive.
 
 ## Rules that must always hold
 1. A protected reading is never deleted or shortened. It leaves the disk only by `archive`, only if
