@@ -1,10 +1,5 @@
 # Notes
 
-## Open questions
-- Should a line of `relief.list` that can't be read count as still away? It gets a note and doesn't
-  count, since a line that a crash cut short never cost its original, and would count for ever. But if
-  a whole line is damaged later, a restore can say "0 still away" while that file's copy is on the drive.
-
 ## Rules that must always hold
 1. A protected reading is never deleted or shortened. It leaves the disk only by `archive`, only if
    it's old enough, and only once its verified copy and its line are safely on the spare drive.
@@ -30,7 +25,7 @@
 15. An entry says nothing that the run didn't do.
 16. A file that a `protect` pattern matches as written is never deleted or shortened.
 17. A restore never says "0 still away" while the drive holds a listed version of one of the folder's
-    files that isn't back.
+    files that isn't back. A line that can't be read lists nothing: it gets a note, and doesn't count.
 
 ## Other rules
 - Space that only root may use counts only if the plan says `count-reserve`, and the 16 MiB or so that
@@ -108,7 +103,7 @@
 - A restore doesn't look at the logger, and gives no notes on folders that are passed over or have
   their own plan.
 - A restore knows its folder by the full path, with links resolved. A path's latest line is the last
-  readable one in the list, whatever its date. An unreadable line isn't counted as still away.
+  readable one in the list, whatever its date.
 - Earlier versions are named after the other files. One whose copy is damaged is still away too, and one
   that can't be looked for is FAILED. If a later line has given the copy's name to other contents, the
   version counts only if the file of that name has its checksum.

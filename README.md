@@ -143,6 +143,9 @@ that copy off the drive,** and it may be that version's only copy, so keep it so
 
     leave readings/jan.csv, 5.0 kB: an earlier version is at /media/usb/moved/readings/jan.csv
 
+A line of the list that can't be read gets a note, and doesn't count as still away. **After such a note,
+"0 still away" doesn't mean that the drive can be wiped.**
+
 `--dry-run` forecasts it, and `--anyway` makes no difference. If it's interrupted, run it again. It exits
 with 0 if no file is still away, 1 if one is, 2 if it couldn't start, as when the list has no line for
 this folder, and 3 if all are back but the report couldn't be printed.
