@@ -2271,3 +2271,95 @@ test "whatever fails on a full disk, a power cut loses no earlier entry" with sc
     },
   )
 }
+
+test "of several things that are wrong, the same one is always named, and nothing is changed"
+    with scenarios {
+  any_cost = "--need 900000GB --anyway"
+  (lines, options, named) = each(
+    (
+      "logger oxylog\nprotect raedings\ndelete *.tmp",
+      "--restore --need lots",
+      "--need has to be a size",
+    ),
+    (
+      "logger oxylog\nkeep-record\nprotect raedings\ndelete *.tmp",
+      "--restore --need 1MB",
+      "nothing matches raedings",
+    ),
+    (
+      "logger oxylog\nkeep-record\nprotect readings\nmove *.tmp",
+      "--restore --need 1MB --spare usb",
+      "isn't a spare drive",
+    ),
+    ("protect readings\ndelete *.tmp", any_cost, "it needs a logger line"),
+    ("logger oxylog\nprotect readings\ndelete \{*.tmp,../*.tmp}", any_cost, "line 3"),
+  )
+
+  with_full_disk("", [("readings/jan.csv", 16), ("a.tmp", 8)], () => {
+    write_file("usb/relief.list", "\n")
+    write_file("outside.tmp", "scratch\n")
+    write_file("plant/relief.plan", "{lines}\n")
+    before = state_of(".")
+    result = run_command("plant {options}")
+    expect result.exit_code == 2 and result.stdout.is_empty() and result.stderr.contains(named)
+    expect state_of(".") == before
+  })
+}
+
+test "a line that has lost its end gets a note, and isn't still away" with scenarios {
+  with_reports(() => {
+    Exec.register("/bin/dd", Script {})
+    move_reports(["a.pdf", "b.pdf"])
+    list = read_file("usb/relief.list") else ""
+    write_file("usb/relief.list", list[..list.size - 3])
+    expect run_restore("1MB") == CommandResult {
+      stdout: """
+        Note: line 2 of usb/relief.list can't be read.
+        The disk has 1.0 GB, and needs 1.0 MB.
+        restore reports/a.pdf (4.1 kB): now 1.0 GB
+        Listed files: 1 restored, 0 still away.
+
+        """,
+    }
+
+    expect exists("reports/a.pdf") and not exists("reports/b.pdf")
+  })
+}
+
+test "archive takes what a reading's link leads into, but not what another plan's does"
+    with scenarios {
+  with_two_drives("delete *.csv\narchive 30d *.csv", [], spare_size: 100_000, () => {
+    Exec.register("/bin/dd", Script {})
+    for name in ["loose.csv", "shelf/a.csv", "store/b.csv"] { add_aged_file(name, 400) }
+    add_aged_file("readings/now.csv", 0)
+    write_file("plant/tank/relief.plan", "logger oxylog\ndelete *.tmp\n")
+    link("readings/old", to: "../shelf")
+    link("tank/old", to: "../store")
+
+    for (option, verb) in [(" --dry-run", "would gain"), ("", "gained")] {
+      result = run_command("plant --need 1GB --spare usb --anyway{option}")
+      expect result.exit_code == 1 and not result.stdout.contains("b.csv")
+      expect gains_in(result, verb).map(((step, _)) => step)
+        == ["delete loose.csv", "archive shelf/a.csv"]
+    }
+
+    expect not exists("loose.csv") and not exists("shelf/a.csv") and exists("store/b.csv")
+    expect listed_copy("shelf/a.csv") == block_of("shelf/a.csv")
+  })
+}
+
+test "a restore needs a block for a small file, and exactly one more for its entry" with scenarios {
+  with_reports(() => {
+    Exec.register("/bin/dd", Script {})
+    move_reports(["a.pdf"])
+    start_keeping_record()
+    give_room(1_000_000)
+    expect run_restore("{1_000_000 - 8191}").exit_code == 1
+    expect not exists("reports/a.pdf") and record() is none
+
+    began = Clock.now()
+    result = run_restore("{1_000_000 - 8192}")
+    expect result.exit_code == 0 and exists("reports/a.pdf")
+    expect record() == entry_of(began, result.stdout)
+  })
+}

@@ -453,3 +453,11 @@ test "the record may be a protect line's match" {
   _ = add_file("relief.log")
   expect survey_with("keep-record\nprotect relief.log\ndelete *").steps.is_empty()
 }
+
+test "an alternative that can't be read by itself matches nothing" {
+  for name in ["readings/a.csv", "!old/b.csv"] { _ = add_file(name) }
+  expect survey_with(`protect {readings,!old/b.csv}` + "\ndelete *.tmp") fails Unmatched {
+    alternative: "!old/b.csv",
+    ..,
+  }
+}
