@@ -170,7 +170,18 @@ fn check_spare(place: Path, device: Int) {
 
 fn open_spare(place: Path?, source: Str) -> Spare? { Spare.open(try place, source) }
 
-fn relieve(options: Options, edit report: Report) -> u8 {
+// What a relief and a restore both begin with.
+data Start {
+  need: Size,
+  root: Path,
+  folder: io.Folder,
+  ranking: Plan,
+  found: Survey,
+  record_end: record.End?,  // none if the run's entry is to be given no room
+}
+
+// Keep the lock until the run ends. This prints nothing, since it may still refuse the plan.
+fn start_run(options: Options, edit report: Report) -> (Start, io.Lock) {
   began = Clock.now()
   need = plan.parse_size(options.need)
     else fail Refusal { message: "--need has to be a size, such as 500MB" }
@@ -178,12 +189,11 @@ fn relieve(options: Options, edit report: Report) -> u8 {
   // In a dry run, the folder is opened so that nothing can be changed through it.
   root = options.folder.path()
   folder = if options.dry_run { io.Folder.open_to_read(root) } else { io.Folder.open_to_edit(root) }
-  _lock = lock(folder, shared: options.dry_run)
+  held = lock(folder, shared: options.dry_run)
   ranking = read_plan(folder)
-  found = survey.survey(root, ranking)  // It may refuse the plan, so nothing is printed before it.
-  counts_reserve = ranking.counts_reserve
+  found = survey.survey(root, ranking)
   if ranking.keeps_record and not options.dry_run {
-    report.keep(Record.new(root, counts_reserve, began))
+    report.keep(Record.new(root, ranking.counts_reserve, began))
   }
 
   // A record that can't be looked at is given no room, and gets its note at the end.
@@ -193,23 +203,21 @@ fn relieve(options: Options, edit report: Report) -> u8 {
     none
   }
 
+  (Start { need, root, folder, ranking, found, record_end }, held)
+}
+
+fn run(options: Options, edit report: Report) -> u8 {
+  (start, _lock) = start_run(options, edit report)
   if options.restore {
-    place = options.spare?.path()
-      else fail Refusal { message: "--restore needs the drive, as --spare FOLDER" }
-    check_spare(place, found.device)
-
-    // Nothing on the drive can be changed through the folder that the restorer gets.
-    _spare_lock: io.Lock? = if options.dry_run {
-      none
-    } else {
-      lock(io.Folder.open_to_edit(place), shared: false)
-    }
-
-    drive = io.Folder.open_to_read(place)
-    restorer = Restorer { root, counts_reserve, need, folder, device: found.device, drive }
-    return restore_listed(restorer, found.folder, record_end, options.dry_run, edit report)
+    restore_files(options, start, edit report)
+  } else {
+    relieve(options, start, edit report)
   }
+}
 
+fn relieve(options: Options, take start: Start, edit report: Report) -> u8 {
+  Start { need, root, folder, ranking, found, record_end } = take start
+  counts_reserve = ranking.counts_reserve
   report.begin(measure(root, counts_reserve).available, need)
   for warning in found.warnings { report.line("Note: {warning}") }
   loggers = check_loggers(ranking.loggers, found.device, edit report)
@@ -218,7 +226,7 @@ fn relieve(options: Options, edit report: Report) -> u8 {
   if spare_root is some(place) { check_spare(place, found.device) }
   drive = if options.dry_run { none } else { open_spare(spare_root, found.folder) }
   spare_room = spare_root.map(place => Int(measure(place).available))
-  rehearsal = Rehearsal.new(found, measure(root, counts_reserve), spare_room)
+  plain = Rehearsal.new(found, measure(root, counts_reserve), spare_room)
 
   goal = Goal { need, anyway: options.anyway }
   is_met = with Site = FullDisk {
@@ -230,22 +238,41 @@ fn relieve(options: Options, edit report: Report) -> u8 {
     loggers,
     spare: drive,
   } {
-    // The entry's room is freed too, unless that would put the target out of reach.
-    recorded = record_end.map(end => rehearsal.with_record(end, report.length))
-    holds_room = recorded is some(longer) and would_meet(found, goal, longer)
-    if holds_room { report.hold_room_for_record() }
-
+    rehearsal = choose_rehearsal(found, goal, plain, record_end, report.length)
     if options.dry_run {
-      chosen = (if holds_room { recorded } else { none }) else rehearsal
-      with Site = take chosen { climb_and_report(found, goal, edit report) }
+      with Site = take rehearsal { climb_and_report(found, goal, edit report) }
     } else {
-      (goal.anyway or holds_room or is_within_reach(found, goal, rehearsal, edit report))
-        and climb_and_report(found, goal, edit report)
+      sacrifice(found, goal, rehearsal, edit report)
     }
   }
 
   report.finish_record(floor: if is_met { need } else { none })
   if is_met { enough_space } else { not_enough_space }
+}
+
+// Returns the one forecast that the run goes by. That frees the entry's room too, unless it would
+// then miss the target.
+fn choose_rehearsal(
+  found: Survey,
+  goal: Goal,
+  take plain: Rehearsal,
+  record_end: record.End?,
+  printed: Size,
+) -> Rehearsal {
+  end = record_end else return plain
+  with_entry = plain.with_record(end, printed)
+  if would_meet(found, goal, with_entry) { with_entry } else { plain }
+}
+
+// Returns whether there's now enough space.
+fn sacrifice(found: Survey, goal: Goal, take rehearsal: Rehearsal, edit report: Report) -> Bool {
+  if rehearsal.frees_entry_room() {
+    report.hold_room_for_record()  // This one was chosen because it meets the target.
+  } else if not goal.anyway and not is_within_reach(found, goal, rehearsal, edit report) {
+    return false
+  }
+
+  climb_and_report(found, goal, edit report)
 }
 
 fn would_meet(found: Survey, goal: Goal, take rehearsal: Rehearsal) -> Bool {
@@ -282,6 +309,25 @@ fn climb_and_report(found: Survey, goal: Goal, edit report: Report) -> Bool {
 
   report.conclude(outcome, goal)
   outcome.is_enough()
+}
+
+fn restore_files(options: Options, take start: Start, edit report: Report) -> u8 {
+  Start { need, root, folder, ranking, found, record_end } = take start
+  place = options.spare?.path()
+    else fail Refusal { message: "--restore needs the drive, as --spare FOLDER" }
+  check_spare(place, found.device)
+
+  // Nothing on the drive can be changed through the folder that the restorer gets.
+  _spare_lock: io.Lock? = if options.dry_run {
+    none
+  } else {
+    lock(io.Folder.open_to_edit(place), shared: false)
+  }
+
+  drive = io.Folder.open_to_read(place)
+  counts_reserve = ranking.counts_reserve
+  restorer = Restorer { root, counts_reserve, need, folder, device: found.device, drive }
+  restore_listed(restorer, found.folder, record_end, options.dry_run, edit report)
 }
 
 fn restore_listed(
@@ -339,7 +385,7 @@ fn line_size(entry: Entry) -> Size {
 fn main() -> u8 {
   options = cli.read<Options>("relief") catch e { return cli.report(e) }
   var report = Report.new(is_forecast: options.dry_run)
-  code = relieve(options, edit report) catch e {
+  code = run(options, edit report) catch e {
     message = match e {
       Refusal(refusal) => refusal.message
       Unmatched(slip) =>

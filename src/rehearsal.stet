@@ -36,6 +36,8 @@ pub fn Rehearsal.with_record(take self, start: record.End, printed: Size) -> Reh
   self
 }
 
+pub fn Rehearsal.frees_entry_room(self) -> Bool { @entry is not none }
+
 pub Rehearsal is Site {
   fn space(self) -> Space { @space }
 
