@@ -6,7 +6,7 @@ import unix { FileControl }
 import ./disk { FullDisk }
 import ./ladder { Event, Goal }
 import ./landing
-import ./listing { Entry }
+import ./listing { Listed }
 import ./loggers { Loggers }
 import ./plan { Plan }
 import ./protection
@@ -206,7 +206,8 @@ fn start_run(options: Options, edit report: Report) -> (Start, io.Lock) {
   (Start { need, root, folder, ranking, found, record_end }, held)
 }
 
-fn run(options: Options, edit report: Report) -> u8 {
+// It's inline so that the proofs of the claims above can see what its options were.
+inline fn run(options: Options, edit report: Report) -> u8 {
   (start, _lock) = start_run(options, edit report)
   if options.restore {
     restore_files(options, start, edit report)
@@ -325,19 +326,17 @@ fn restore_files(options: Options, take start: Start, edit report: Report) -> u8
   }
 
   drive = io.Folder.open_to_read(place)
+  listed = read_list(drive, found.folder, edit report)
   counts_reserve = ranking.counts_reserve
-  restorer = Restorer { root, counts_reserve, need, folder, device: found.device, drive }
-  restore_listed(restorer, found.folder, record_end, options.dry_run, edit report)
+  var restorer = Restorer { root, counts_reserve, need, folder, device: found.device, drive }
+  if options.dry_run { restorer.rehearse() } else { restorer.tidy() }
+  restorer.restore_all(listed, record_end, edit report)
+  report.finish_record(floor: need)
+  if report.still_away == 0 { all_back } else { some_still_away }
 }
 
-fn restore_listed(
-  take restorer: Restorer,
-  folder: Str,
-  record_end: record.End?,
-  is_dry_run: Bool,
-  edit report: Report,
-) -> u8 {
-  list = restorer.drive.open(listing.file_name)
+fn read_list(drive: io.Folder, folder: Str, edit report: Report) -> Listed {
+  list = drive.open(listing.file_name)
   listed = listing.read(list, folder)
   for number in listed.unreadable {
     report.line("Note: line {number} of {list.name} can't be read.")
@@ -347,39 +346,7 @@ fn restore_listed(
     fail Refusal { message: "{list.name} has no line for {folder}" }
   }
 
-  if is_dry_run { restorer.rehearse() } else { restorer.tidy() }
-  report.begin(restorer.space().available, restorer.need)
-
-  // The entry needs room only for the files that will get a line, so those are found first.
-  away = listed.entries.filter(entry => not restorer.passes_over(entry))
-  earlier = listed.earlier.filter_map(version => (version.entry, try restorer.look_for(version)))
-  var untold = away.sum(line_size), set_aside: Size = 0
-  for (entry, _) in earlier {
-    untold += record.line_size(entry.path + restorer.drive.name_of(entry.copy_name))
-  }
-
-  for entry in away {
-    invariant if is_dry_run { restorer.forecast is not none }
-
-    // The reckoning falls as lines are told. Once a file has been left, that mustn't let an older
-    // one take its place.
-    if record_end is some(end) and report.still_away == 0 {
-      set_aside = end.room_for(record.frame_size + report.length + untold)
-      untold -= line_size(entry)
-    }
-
-    report.tell_of_listed(entry, restorer.restore(entry, set_aside))
-  }
-
-  for (entry, outcome) in earlier { report.tell_of_listed(entry, outcome) }
-  report.conclude_restore()
-  report.finish_record(floor: restorer.need)
-  if report.still_away == 0 { all_back } else { some_still_away }
-}
-
-// A FAILED line may name the copy too.
-fn line_size(entry: Entry) -> Size {
-  record.line_size(entry.path) + record.line_size(entry.copy_name)
+  listed
 }
 
 fn main() -> u8 {

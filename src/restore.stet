@@ -3,8 +3,10 @@
 import file_details
 import io
 import unix { FileControl }
-import ./listing { Earlier, Entry }
+import ./listing { Earlier, Entry, Listed }
 import ./plan
+import ./record
+import ./report { Report }
 import ./site { Failure, Space, measure }
 import ./spare { if_allowed }
 import ./steps { BlockSize }
@@ -72,10 +74,48 @@ pub fn Restorer.tidy(self) {
   _ = FileControl.sync_filesystem(@folder.handle)
 }
 
-pub fn Restorer.space(self) -> Space { @forecast?.space else measure(@root, @counts_reserve) }
+pub fn Restorer.restore_all(
+  edit self,
+  listed: Listed,
+  record_end: record.End?,
+  edit report: Report,
+) {
+  report.begin(@space().available, @need)
+
+  // The entry needs room only for the files that will get a line, so those are found first.
+  away = listed.entries.filter(entry => not @passes_over(entry))
+  earlier = listed.earlier.filter_map(version => (version.entry, try @look_for(version)))
+  var untold = away.sum(line_size), set_aside: Size = 0
+  for (entry, _) in earlier {
+    untold += record.line_size(entry.path + @drive.name_of(entry.copy_name))
+  }
+
+  for entry in away {
+    invariant if old @forecast is not none { @forecast is not none }
+
+    // The reckoning falls as lines are told. Once a file has been left, that mustn't let an older
+    // one take its place.
+    if record_end is some(end) and report.still_away == 0 {
+      set_aside = end.room_for(record.frame_size + report.length + untold)
+      untold -= line_size(entry)
+    }
+
+    report.tell_of_listed(entry, @restore(entry, set_aside))
+  }
+
+  for (entry, outcome) in earlier { report.tell_of_listed(entry, outcome) }
+  report.conclude_restore()
+}
+
+// A FAILED line may name the copy too.
+fn line_size(entry: Entry) -> Size {
+  record.line_size(entry.path) + record.line_size(entry.copy_name)
+}
+
+fn Restorer.space(self) -> Space { @forecast?.space else measure(@root, @counts_reserve) }
 
 // Whether there's nothing to do or say for this line. If its file can't be looked at, there is.
-pub fn Restorer.passes_over(self, entry: Entry) -> Bool {
+fn Restorer.passes_over(self, entry: Entry) -> Bool {
   // A `move` may have taken what an interrupted restore left.
   if entry.path == partial_file { return true }
   if leads_outside(entry.path) { return false }
@@ -83,7 +123,7 @@ pub fn Restorer.passes_over(self, entry: Entry) -> Bool {
 }
 
 // `set_aside` is the room that the run's record will take.
-pub fn Restorer.restore(edit self, entry: Entry, set_aside: Size) -> Outcome {
+fn Restorer.restore(edit self, entry: Entry, set_aside: Size) -> Outcome {
   claim if old @forecast is not none { @forecast is not none and Restorer.put_back never called }
 
   @bring_back(entry, set_aside) catch e {
@@ -151,7 +191,7 @@ fn has_listed_contents(folder: io.Folder, path: Str, entry: Entry) -> Bool {
 
 // Returns none if the version is off the drive. Even a damaged copy may be all that's left of it,
 // so the contents only decide if its name has been reused.
-pub fn Restorer.look_for(self, version: Earlier) -> Outcome? {
+fn Restorer.look_for(self, version: Earlier) -> Outcome? {
   entry = version.entry
   if entry.path == partial_file { return none }
   is_there = {
