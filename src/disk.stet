@@ -32,7 +32,7 @@ pub FullDisk is Site {
     if not @keeps_record { return space }
 
     // A record that can't be looked at is no reason to stop.
-    end = record.End.find(@folder) catch _ { return space }
+    end = record.find_end(@folder) catch _ { return space }
     Space { ..space, record_room: end.room() }
   }
 

@@ -4,6 +4,7 @@ import io
 import system
 import unix { FileControl }
 import ./disk { FullDisk }
+import ./entry_room { Estimate, LogEnd }
 import ./ladder { Event, Goal }
 import ./landing
 import ./listing { Listed }
@@ -177,7 +178,7 @@ data Start {
   folder: io.Folder,
   ranking: Plan,
   found: Survey,
-  record_end: record.End?,  // none if the run's entry is to be given no room
+  record_end: LogEnd?,  // none if the run's entry is to be given no room
 }
 
 // Keep the lock until the run ends. This prints nothing, since it may still refuse the plan.
@@ -197,8 +198,8 @@ fn start_run(options: Options, edit report: Report) -> (Start, io.Lock) {
   }
 
   // A record that can't be looked at is given no room, and gets its note at the end.
-  record_end: record.End? = if ranking.keeps_record {
-    record.End.find(folder) catch _ { none }
+  record_end: LogEnd? = if ranking.keeps_record {
+    record.find_end(folder) catch _ { none }
   } else {
     none
   }
@@ -257,11 +258,11 @@ fn choose_rehearsal(
   found: Survey,
   goal: Goal,
   take plain: Rehearsal,
-  record_end: record.End?,
+  record_end: LogEnd?,
   printed: Size,
 ) -> Rehearsal {
   end = record_end else return plain
-  with_entry = plain.with_record(end, printed)
+  with_entry = plain.with_entry(Estimate.new(end, printed))
   if would_meet(found, goal, with_entry) { with_entry } else { plain }
 }
 

@@ -1,17 +1,11 @@
 // Adds a run's entry to relief.log: the time, the whole report and an empty line.
 import file_details
 import io
-import printf
 import time
+import ./entry_room { LogEnd, frame_size }
 import ./plan { record_name }
 import ./site { measure }
 import ./steps { BlockSize }
-
-// An entry's time and its last lines take less than this.
-pub const frame_size = 256
-
-// A little more than a line of the report takes, if it has this name once.
-pub fn line_size(name: Str) -> Size { 70 + printf.replace_control_chars(name).size }
 
 // Why an entry isn't saved.
 pub table Obstacle | message: Str {
@@ -21,26 +15,16 @@ pub table Obstacle | message: Str {
   last_inode       | "it would take the disk's last inode"
 }
 
-// Where relief.log ends.
-pub data End { size: Size, block_size: BlockSize }
-
-pub fn End.find(folder: io.Folder) -> End {
+pub fn find_end(folder: io.Folder) -> LogEnd {
   found = file_details.metadata_in(folder, record_name)
   if found is some(log) and log.kind is not :file { fail Obstacle.not_file }
   if found is some(log) and log.links != 1 { fail Obstacle.linked }  // It may be a reading too.
 
   block_size = (found else file_details.metadata_of(folder)).block_size
-  End {
+  LogEnd {
     size: Size.of(found?.size else 0) else fail folder.error(record_name, :too_large),
     block_size: BlockSize.of(block_size) else fail folder.error(record_name, :invalid),
   }
-}
-
-pub fn End.room(self) -> Size { Int(@size).round_up(@block_size) }
-
-// What the disk would lose to that many more bytes.
-pub fn End.room_for(self, bytes: Size) -> Size {
-  Int(@size + bytes).round_up(@block_size) - @room()
 }
 
 pub type Record {
@@ -99,7 +83,7 @@ fn Record.check_inodes(self) {
 
 fn Record.check_room(self, need: Size) {
   bytes = 1 + @unsaved.size - (@log?.padding() else 0)  // A line break may have to come first.
-  room = End.find(io.Folder.open_to_read(@root)).room_for(max(bytes, 0))
+  room = find_end(io.Folder.open_to_read(@root)).room_for(max(bytes, 0))
   if room > 0 and measure(@root, @counts_reserve).available - room < need { fail Obstacle.no_room }
 }
 
@@ -122,7 +106,7 @@ fn Record.save(edit self, is_last: Bool) {
 }
 
 // The entry's text goes from `start` to `end`, and any padding follows.
-type OpenLog { appender: io.Appender, start: Size, end: End }
+type OpenLog { appender: io.Appender, start: Size, end: LogEnd }
   claim @start <= @end.size
 
 // It doesn't wait for a lock, since that would hold up the relief.
@@ -133,13 +117,13 @@ fn OpenLog.new(root: Path) -> OpenLog {
   }
 
   folder = io.Folder.open_to_edit(root)
-  block_size = End.find(folder).block_size
+  block_size = find_end(folder).block_size
   var appender = folder.open_appender(record_name, wait: 0s)
   if appender.size > 0 and appender.file.read_exact(appender.size - 1, 1) != ['\n'] {
     appender.add("\n")
   }
 
-  end = End { size: appender.size, block_size }
+  end = LogEnd { size: appender.size, block_size }
   OpenLog { appender, start: end.size, end }
 }
 

@@ -1,8 +1,8 @@
 // A Site that changes nothing. It looks at the real files through the Site outside it, and works
 // out what each step would do to them.
+import ./entry_room { Estimate }
 import ./listing
 import ./matches { Matches }
-import ./record
 import ./site { Failure, Site, Space, no_spare }
 import ./steps { Facts, Step, assess }
 import ./survey { Survey }
@@ -13,25 +13,16 @@ pub type Rehearsal {
   space: Space,
   spare_room: Int?,            // none if there's no spare drive
   changed: Map<Text, Facts?>,  // what has become of each file so far, which is none if it's gone
-  entry: Entry? = none,
-}
-
-// The run's entry in the record, with about as many bytes as it would have by now.
-type Entry { start: record.End, size: Size }
-
-fn Entry.count_line(edit self, step: Step, file: Facts) {
-  if assess(step, file) is :leave(reason) and reason.is_silent() { return }
-  names = if step.action is :move | :archive(_) { 2 } else { 1 }
-  @size += names * record.line_size(step.path)
+  entry: Estimate? = none,     // of the run's entry by now
 }
 
 pub fn Rehearsal.new(found: Survey, space: Space, spare_room: Int?) -> Rehearsal {
   Rehearsal { folder: found.folder, matches: found.matches, space, spare_room, changed: Map() }
 }
 
-// The same for a run that holds room for its entry, and has printed that many bytes already.
-pub fn Rehearsal.with_record(take self, start: record.End, printed: Size) -> Rehearsal {
-  @entry = Entry { start, size: record.frame_size + printed }
+// The same for a run that holds room for its entry in the record.
+pub fn Rehearsal.with_entry(take self, estimate: Estimate) -> Rehearsal {
+  @entry = estimate
   @space.record_room = 0
   self
 }
@@ -45,7 +36,7 @@ pub Rehearsal is Site {
 
   fn look(edit self, step: Step) -> Site.look {
     answer = @look_at(step)
-    if edit @entry is some(entry) and answer is :found(file) { entry.count_line(step, file) }
+    if edit @entry is some(entry) and answer is :found(file) { entry.add_step(step, file) }
     answer
   }
 
@@ -69,7 +60,7 @@ pub Rehearsal is Site {
 
     // The entry takes as much of its room as there is.
     had = @space.record_room else 0
-    wanted = @entry.map(entry => entry.start.room_for(entry.size)) else 0
+    wanted = @entry?.room() else 0
     recorded = min(wanted - had, @space.available + bytes)
     @space = Space {
       available: @space.available + bytes - recorded,

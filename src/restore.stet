@@ -3,9 +3,9 @@
 import file_details
 import io
 import unix { FileControl }
+import ./entry_room { Estimate, LogEnd }
 import ./listing { Earlier, Entry, Listed }
 import ./plan
-import ./record
 import ./report { Report }
 import ./site { Failure, Space, measure }
 import ./spare { if_allowed }
@@ -74,42 +74,35 @@ pub fn Restorer.tidy(self) {
   _ = FileControl.sync_filesystem(@folder.handle)
 }
 
-pub fn Restorer.restore_all(
-  edit self,
-  listed: Listed,
-  record_end: record.End?,
-  edit report: Report,
-) {
+pub fn Restorer.restore_all(edit self, listed: Listed, record_end: LogEnd?, edit report: Report) {
   report.begin(@space().available, @need)
 
   // The entry needs room only for the files that will get a line, so those are found first.
   away = listed.entries.filter(entry => not @passes_over(entry))
   earlier = listed.earlier.filter_map(version => (version.entry, try @look_for(version)))
-  var untold = away.sum(line_size), set_aside: Size = 0
-  for (entry, _) in earlier {
-    untold += record.line_size(entry.path + @drive.name_of(entry.copy_name))
+  var estimate = record_end.map(end => Estimate.new(end, report.length))
+  if edit estimate is some(room) {
+    for entry in away { room.add_restore(entry) }
+    for (entry, _) in earlier {
+      room.add_earlier_version(entry.path, @drive.name_of(entry.copy_name))
+    }
   }
 
   for entry in away {
     invariant if old @forecast is not none { @forecast is not none }
 
-    // The reckoning falls as lines are told. Once a file has been left, that mustn't let an older
-    // one take its place.
-    if record_end is some(end) and report.still_away == 0 {
-      set_aside = end.room_for(record.frame_size + report.length + untold)
-      untold -= line_size(entry)
-    }
+    length_before = report.length
+    report.tell_of_listed(entry, @restore(entry, set_aside: estimate?.room() else 0))
 
-    report.tell_of_listed(entry, @restore(entry, set_aside))
+    // The estimate falls as lines are told. Once a file has been left, that mustn't let an older
+    // one take its place.
+    if report.still_away == 0 and edit estimate is some(room) {
+      room.correct_restore(entry, printed: report.length - length_before)
+    }
   }
 
   for (entry, outcome) in earlier { report.tell_of_listed(entry, outcome) }
   report.conclude_restore()
-}
-
-// A FAILED line may name the copy too.
-fn line_size(entry: Entry) -> Size {
-  record.line_size(entry.path) + record.line_size(entry.copy_name)
 }
 
 fn Restorer.space(self) -> Space { @forecast?.space else measure(@root, @counts_reserve) }
