@@ -185,10 +185,10 @@ fn FullDisk.move(edit self, path: Str, file: Facts) -> Text {
   // And only once the list has a line for that copy.
   claim before FullDisk.delete(_, _, _) {
     last Spare.store returned stored
-      and last Spare.add_to_list(_, entry) returned _
-      and entry.path == path
-      and entry.copy_name == stored.copy_name
-      and io.Folder.append_lines(_, listing.file_name, entry.line().bytes) returned _
+      and last Spare.add_to_list(_, listed) returned _
+      and listed.path == path
+      and listed.copy_name == stored.copy_name
+      and io.Folder.append_lines(_, listing.file_name, listed.line().bytes) returned _
   }
 
   claim never uses io.Folder.remove except [FullDisk.delete, Spare.store]
@@ -215,12 +215,12 @@ fn FullDisk.store(self, original: io.File, path: Str) -> Stored {
   drive = @spare else fail NoSpare {}
 
   // A change in between would give the line a checksum that isn't its copy's.
-  (stored, entry) = original.fail_if_changed(() => {
+  (stored, listed) = original.fail_if_changed(() => {
     duplicate = drive.store(original, path)
-    (duplicate, drive.entry_for(original, path, duplicate))
+    (duplicate, drive.describe(original, path, duplicate))
   })
 
-  drive.add_to_list(entry)
+  drive.add_to_list(listed)
   stored
 }
 

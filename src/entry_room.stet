@@ -1,6 +1,6 @@
 // Reckons the room that a run's entry will take in relief.log, before all of it has been printed.
 import printf
-import ./listing { Entry }
+import ./listing { ListedFile }
 import ./steps { BlockSize, Facts, Step, assess }
 
 // An entry's time and its last lines take less than this.
@@ -10,8 +10,8 @@ pub const frame_size = 256
 fn size_to_name(name: Str) -> Size { 70 + printf.replace_control_chars(name).size }
 
 // A FAILED line may name the copy too.
-fn size_to_tell_of(entry: Entry) -> Size {
-  size_to_name(entry.path) + size_to_name(entry.copy_name)
+fn size_to_tell_of(listed: ListedFile) -> Size {
+  size_to_name(listed.path) + size_to_name(listed.copy_name)
 }
 
 // Where relief.log ends.
@@ -40,11 +40,11 @@ pub fn Estimate.add_step(edit self, step: Step, file: Facts) {
   @size += names * size_to_name(step.path)
 }
 
-pub fn Estimate.add_restore(edit self, entry: Entry) { @size += size_to_tell_of(entry) }
+pub fn Estimate.add_restore(edit self, listed: ListedFile) { @size += size_to_tell_of(listed) }
 
 // Counts the bytes that were really printed of a file, in place of what `add_restore` allowed.
-pub fn Estimate.correct_restore(edit self, entry: Entry, printed: Size) {
-  @size += printed - size_to_tell_of(entry)
+pub fn Estimate.correct_restore(edit self, listed: ListedFile, printed: Size) {
+  @size += printed - size_to_tell_of(listed)
 }
 
 // `place` is where its copy is.

@@ -10,7 +10,7 @@ pub type Checksum = [u8; 32]
 pub type OwnerId = Int where 0 <= it < 0xffff_ffff
 pub type Mode = Int where 0 <= it <= 0o7777
 
-pub data Entry {
+pub data ListedFile {
   date: Moment,     // when it was moved
   folder: Text,     // the plan's folder, as a full path
   path: Text,       // in that folder
@@ -26,7 +26,7 @@ pub data Entry {
 // The mode is last and has a fixed width, so a line that's cut short can't pass for a whole one.
 const mode_digits = 4
 
-pub fn Entry.line(self) -> Text {
+pub fn ListedFile.line(self) -> Text {
   fields: List<Text> = [
     time.format(@date),
     escape(@folder),
@@ -49,14 +49,14 @@ pub fn line_size(folder: Str, path: Str) -> Int {
 }
 
 // Reads a line without its line ending. Whether its names are safe to use isn't decided here.
-pub fn parse(line: [u8]) -> Entry? {
+pub fn parse(line: [u8]) -> ListedFile? {
   text = try line.utf8()
   [date, folder, path, copy_name, size, checksum, modified, owner, mode] =
     text.split('\t').list() else return none
   (user, some(group)) = owner.cut(':') else return none
   if mode.size != mode_digits { return none }
 
-  Entry {
+  ListedFile {
     date: try time.parse(date),
     folder: try unescape(folder),
     path: try unescape(path),
@@ -80,38 +80,41 @@ fn parse_checksum(hex: Str) -> Checksum? {
 
 // A line whose checksum isn't that of its path's latest one. Once a copy has been taken off the
 // drive, a later line may give its name to other contents, from any path or folder.
-pub data Earlier { entry: Entry, is_name_reused: Bool }
+pub data Earlier { listed: ListedFile, is_name_reused: Bool }
 
 // `unreadable` has the numbers of lines.
-pub data Listed { entries: List<Entry>, earlier: List<Earlier>, unreadable: List<Int> }
+pub data Listing { latest: List<ListedFile>, earlier: List<Earlier>, unreadable: List<Int> }
 
 // Finds the latest line for each of one folder's paths, and puts the newest file first. The order
 // of the lines says which is latest, since the clock may have been wrong.
-pub fn read(list: io.File, folder: Str) -> Listed {
-  var latest = Map<Text, Entry>(), unreadable = List<Int>(), number = 0
-  var superseded = Map<(Text, Text, Checksum), Entry>(), last_copied = Map<Text, Checksum>()
+pub fn read(list: io.File, folder: Str) -> Listing {
+  var latest = Map<Text, ListedFile>(), unreadable = List<Int>(), number = 0
+  var superseded = Map<(Text, Text, Checksum), ListedFile>(), last_copied = Map<Text, Checksum>()
   list.each_line(line => {
     number += 1
-    if parse(line) is some(entry) {
-      last_copied[entry.copy_name] = entry.checksum
-      if entry.folder != folder { return }
-      if latest.get(entry.path) is some(had) {
+    if parse(line) is some(listed) {
+      last_copied[listed.copy_name] = listed.checksum
+      if listed.folder != folder { return }
+      if latest.get(listed.path) is some(had) {
         superseded[(had.path, had.copy_name, had.checksum)] = had
       }
 
-      latest[entry.path] = entry
+      latest[listed.path] = listed
     } else if not line.is_empty() {
       unreadable.push(number)
     }
   })
 
   earlier = superseded.values()
-    .filter(entry => entry.checksum != latest[entry.path].checksum)
-    .map(entry => Earlier { entry, is_name_reused: last_copied[entry.copy_name] != entry.checksum })
+    .filter(listed => listed.checksum != latest[listed.path].checksum)
+    .map(listed => Earlier {
+      listed,
+      is_name_reused: last_copied[listed.copy_name] != listed.checksum,
+    })
 
-  var entries = latest.values()
-  entries.sort_with((first, second) => first.modified > second.modified)
-  Listed { entries, earlier, unreadable }
+  var newest_first = latest.values()
+  newest_first.sort_with((first, second) => first.modified > second.modified)
+  Listing { latest: newest_first, earlier, unreadable }
 }
 
 // A name in any script stays readable. Tabs, line breaks and bytes that aren't UTF-8 become %XX.

@@ -2,8 +2,8 @@ import system { FakeDisk }
 
 with Fs, Disk, FileInfo, FileControl = FakeDisk.new()
 
-fn sample() -> Entry {
-  Entry {
+fn sample() -> ListedFile {
+  ListedFile {
     date: Moment.from_seconds(1_799_452_800),
     folder: "/var/oxygen",
     path: "readings/a.csv",
@@ -17,7 +17,7 @@ fn sample() -> Entry {
   }
 }
 
-fn read_back(entry: Entry) -> Entry? { parse(entry.line().trim_suffix("\n")) }
+fn read_back(listed: ListedFile) -> ListedFile? { parse(listed.line().trim_suffix("\n")) }
 
 test "a line has the form that README.md gives" {
   expect sample().line()
@@ -32,8 +32,8 @@ test "only what would break a line or a terminal is escaped" {
 
 test "any name reads back, from one line" (bytes: List<u8>, text: Text) {
   name = system.decode_file_name(concat([bytes, text, each("", "%41", "\u{10feff}", " \r")]))
-  entry = Entry { ..sample(), folder: name, path: name, copy_name: name }
-  expect read_back(entry) == entry and entry.line().lines().size == 1
+  listed = ListedFile { ..sample(), folder: name, path: name, copy_name: name }
+  expect read_back(listed) == listed and listed.line().lines().size == 1
 }
 
 test "any size, checksum, time, owner and mode read back" (
@@ -45,8 +45,8 @@ test "any size, checksum, time, owner and mode read back" (
   mode: Mode,
 ) {
   modified = FileTime.from_seconds(seconds, each(0, 1, 999_999_999))
-  entry = Entry { ..sample(), size, checksum, modified, user, group, mode }
-  expect read_back(entry) == entry
+  listed = ListedFile { ..sample(), size, checksum, modified, user, group, mode }
+  expect read_back(listed) == listed
 }
 
 test "a line that's cut short, or has lost a byte to a power cut, is unreadable" {
@@ -67,13 +67,13 @@ test "no field makes it panic" (field: Text) {
 test "a folder's latest lines are read, newest file first, and the unreadable ones are numbered" {
   lines = [("a", 5, "/a"), ("b", 2, "/a"), ("a", 1, "/a"), ("c", 3, "/a"), ("b", 9, "/a/b")].map(
     ((path, seconds, folder)) => {
-      Entry { ..sample(), folder, path, modified: FileTime.from_seconds(seconds) }.line()
+      ListedFile { ..sample(), folder, path, modified: FileTime.from_seconds(seconds) }.line()
     }
   )
 
   io.save("list", concat([lines[0], [0xff], "\n\n", lines[1..].join(""), lines[0][..90]]))
-  listed = read(io.open("list"), "/a")
-  expect listed.entries.map(entry => "{entry.path} {entry.modified.seconds}")
+  list = read(io.open("list"), "/a")
+  expect list.latest.map(listed => "{listed.path} {listed.modified.seconds}")
     == ["c 3", "b 2", "a 1"]
-  expect listed.unreadable == [2, 8]
+  expect list.unreadable == [2, 8]
 }

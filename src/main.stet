@@ -7,7 +7,7 @@ import ./disk { FullDisk }
 import ./entry_room { Estimate, LogEnd }
 import ./ladder { Event, Goal }
 import ./landing
-import ./listing { Listed }
+import ./listing { Listing }
 import ./loggers { Loggers }
 import ./plan { Plan }
 import ./protection
@@ -327,27 +327,27 @@ fn restore_files(options: Options, take start: Start, edit report: Report) -> u8
   }
 
   drive = io.Folder.open_to_read(place)
-  listed = read_list(drive, found.folder, edit report)
+  list = read_list(drive, found.folder, edit report)
   counts_reserve = ranking.counts_reserve
   var restorer = Restorer { root, counts_reserve, need, folder, device: found.device, drive }
   if options.dry_run { restorer.rehearse() } else { restorer.tidy() }
-  restorer.restore_all(listed, record_end, edit report)
+  restorer.restore_all(list, record_end, edit report)
   report.finish_record(floor: need)
   if report.still_away == 0 { all_back } else { some_still_away }
 }
 
-fn read_list(drive: io.Folder, folder: Str, edit report: Report) -> Listed {
-  list = drive.open(listing.file_name)
-  listed = listing.read(list, folder)
-  for number in listed.unreadable {
-    report.line("Note: line {number} of {list.name} can't be read.")
+fn read_list(drive: io.Folder, folder: Str, edit report: Report) -> Listing {
+  file = drive.open(listing.file_name)
+  list = listing.read(file, folder)
+  for number in list.unreadable {
+    report.line("Note: line {number} of {file.name} can't be read.")
   }
 
-  if listed.entries.is_empty() {
-    fail Refusal { message: "{list.name} has no line for {folder}" }
+  if list.latest.is_empty() {
+    fail Refusal { message: "{file.name} has no line for {folder}" }
   }
 
-  listed
+  list
 }
 
 fn main() -> u8 {

@@ -11,7 +11,7 @@ import server/scenarios {
   CommandResult, check_concurrent, main_host, power_loss, read_file, read_file_bytes, run_command,
   start_command, write_file,
 }
-import ./listing { Entry }
+import ./listing { ListedFile }
 import ./machine { Drives, add_holed_file, fill_disk, on_machine, released }
 import ./model { Scene }
 
@@ -563,7 +563,7 @@ fn expect_files(run: model.Run) {
 
   list: List<Text> = if run.moved().is_empty() { [] } else { ["usb/relief.list"] }
   expect others.sorted() == ["plant/readings/today.tmp", "plant/relief.plan"] + list
-  expect listed().map(entry => entry.path) == run.moved()
+  expect listed().map(line => line.path) == run.moved()
 }
 
 // The next run goes by the files' ages.
@@ -942,16 +942,16 @@ test "a drawn run says that there's enough space just when it has the bytes and 
 }
 
 // The list's readable lines.
-fn listed() -> List<Entry> {
+fn listed() -> List<ListedFile> {
   list = read_file_bytes("usb/relief.list") else []
   list.split('\n').filter_map(line => listing.parse(line))
 }
 
 // The contents of the copy that the path's latest line names, if they're as that line says.
 fn listed_copy(path: Str) -> Text? {
-  entry = copy try listed().last_where(line => line.path == path)
-  contents = try read_file("usb/{entry.copy_name}")
-  if contents.size == entry.size and sha256.sha256(contents) == entry.checksum {
+  latest = copy try listed().last_where(line => line.path == path)
+  contents = try read_file("usb/{latest.copy_name}")
+  if contents.size == latest.size and sha256.sha256(contents) == latest.checksum {
     contents
   } else {
     none
@@ -977,7 +977,7 @@ test "a moved file's line describes the original, and names its copy" with scena
     expect read_file("usb/relief.list")?.cut('\t').1
       == "/here/plant\told/a.pdf\tmoved/old/a.pdf.1\t3\t"
         + "cd2eb0837c9b4c962c22d2ff8b5441b7b45805887f051d39bf133b583baf6860\t9000000007\t1000:100\t2644\n"
-    expect listed().map(entry => time.date(entry.date)) == [time.date(Clock.now())]
+    expect listed().map(line => time.date(line.date)) == [time.date(Clock.now())]
   })
 }
 
@@ -991,7 +991,7 @@ test "a line that a crash cut short stays, and harms no other" with scenarios {
 
     _ = run_command("plant --need 1024 --spare usb")
     expect read_file("usb/relief.list") is some(list) and list.starts_with(torn)
-    expect listed().map(entry => entry.path) == ["a.pdf", "b.pdf"]
+    expect listed().map(line => line.path) == ["a.pdf", "b.pdf"]
   })
 }
 
@@ -1168,7 +1168,7 @@ test "archive leaves what a link or a protect line needs, and another plan's fil
       ]
     }
 
-    expect listed().map(entry => entry.path) == ["alarms/1.csv", "readings/a.csv"]
+    expect listed().map(line => line.path) == ["alarms/1.csv", "readings/a.csv"]
     expect not exists("alarms/1.csv") and not exists("readings/a.csv")
     expect ["readings/b.csv", "tank/x.csv", "alarms/2.csv"].all(name => exists(name))
   })
@@ -1234,7 +1234,7 @@ test "a last match is kept for each alternative, even beyond a link, and the for
       expect run_command("plant --need 8192 --spare usb --anyway").exit_code == 1
     }
 
-    expect listed().map(entry => entry.path) == ["{folder}/1.csv"] and exists("{folder}/2.csv")
+    expect listed().map(line => line.path) == ["{folder}/1.csv"] and exists("{folder}/2.csv")
   })
 }
 
@@ -2061,7 +2061,7 @@ test "a restore leaves room in its entry for the earlier versions that it names"
 
 // A list's line for a file that was last changed that many days ago.
 fn line_for(path: Str, contents: Str, days: Int) -> Text {
-  Entry {
+  ListedFile {
     date: Clock.now(),
     folder: "/here/plant",
     path,

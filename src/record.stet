@@ -8,7 +8,7 @@ import ./site { measure }
 import ./steps { BlockSize }
 
 // Why an entry isn't saved.
-pub table Obstacle | message: Str {
+pub table NotSaved | message: Str {
   not_file         | "it isn't a regular file"
   linked           | "it has other hard links"
   no_room          | "it would leave the disk less than --need"
@@ -17,8 +17,8 @@ pub table Obstacle | message: Str {
 
 pub fn find_end(folder: io.Folder) -> LogEnd {
   found = file_details.metadata_in(folder, record_name)
-  if found is some(log) and log.kind is not :file { fail Obstacle.not_file }
-  if found is some(log) and log.links != 1 { fail Obstacle.linked }  // It may be a reading too.
+  if found is some(log) and log.kind is not :file { fail NotSaved.not_file }
+  if found is some(log) and log.links != 1 { fail NotSaved.linked }  // It may be a reading too.
 
   block_size = (found else file_details.metadata_of(folder)).block_size
   LogEnd {
@@ -78,13 +78,13 @@ pub fn Record.finish(edit self, floor: Size?) {
 
 fn Record.check_inodes(self) {
   if io.Folder.open_to_read(@root).exists(record_name) { return }
-  if measure(@root).has_one_inode { fail Obstacle.last_inode }
+  if measure(@root).has_one_inode { fail NotSaved.last_inode }
 }
 
 fn Record.check_room(self, need: Size) {
   bytes = 1 + @unsaved.size - (@log?.padding() else 0)  // A line break may have to come first.
   room = find_end(io.Folder.open_to_read(@root)).room_for(max(bytes, 0))
-  if room > 0 and measure(@root, @counts_reserve).available - room < need { fail Obstacle.no_room }
+  if room > 0 and measure(@root, @counts_reserve).available - room < need { fail NotSaved.no_room }
 }
 
 fn Record.save(edit self, is_last: Bool) {

@@ -3,9 +3,9 @@ import io
 import printf
 import unix { Stderr }
 import ./ladder { Event, Goal, Outcome }
-import ./listing { Entry }
+import ./listing { ListedFile }
 import ./plan { record_name }
-import ./record { Record, Obstacle }
+import ./record { Record, NotSaved }
 import ./restore
 import ./site { Failure }
 import ./steps { Step }
@@ -69,7 +69,7 @@ pub fn Report.finish_record(edit self, floor: Size?) {
   var record = @record.take() else return
   record.finish(floor) catch e {
     why = match e {
-      Obstacle(obstacle) => obstacle.message
+      NotSaved(reason) => reason.message
       io.Error(error) => error.unquoted()
     }
 
@@ -192,27 +192,27 @@ fn shortfall(outcome: Outcome, goal: Goal) -> Text {
 }
 
 // Only a file that has come back has a line that begins with `restore`.
-pub fn Report.tell_of_listed(edit self, entry: Entry, outcome: restore.Outcome) {
+pub fn Report.tell_of_listed(edit self, listed: ListedFile, outcome: restore.Outcome) {
   match outcome {
     :already_back => {}
     :restored(available) => {
       @restored += 1
       @note_change()
       verb = if @is_forecast { "would leave" } else { "now" }
-      @line("restore {entry.path} ({size(entry.size)}): {verb} {size(available)}")
+      @line("restore {listed.path} ({size(listed.size)}): {verb} {size(available)}")
     }
     :left(obstacle) => {
       @still_away += 1
-      @line("leave {entry.path}, {size(entry.size)}: {obstacle.message}")
+      @line("leave {listed.path}, {size(listed.size)}: {obstacle.message}")
     }
     :earlier_version(place) => {
       @still_away += 1
-      @line("leave {entry.path}, {size(entry.size)}: an earlier version is at {place}")
+      @line("leave {listed.path}, {size(listed.size)}: an earlier version is at {place}")
     }
     :failed(Failure { message, is_halfway }) => {
       if is_halfway { @note_change() }
       @still_away += 1
-      @line("FAILED {entry.path}: {message}")
+      @line("FAILED {listed.path}: {message}")
     }
   }
 }

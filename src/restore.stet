@@ -4,7 +4,7 @@ import file_details
 import io
 import unix { FileControl }
 import ./entry_room { Estimate, LogEnd }
-import ./listing { Earlier, Entry, Listed }
+import ./listing { Earlier, ListedFile, Listing }
 import ./plan
 import ./report { Report }
 import ./site { Failure, Space, measure }
@@ -74,52 +74,52 @@ pub fn Restorer.tidy(self) {
   _ = FileControl.sync_filesystem(@folder.handle)
 }
 
-pub fn Restorer.restore_all(edit self, listed: Listed, record_end: LogEnd?, edit report: Report) {
+pub fn Restorer.restore_all(edit self, list: Listing, record_end: LogEnd?, edit report: Report) {
   report.begin(@space().available, @need)
 
   // The entry needs room only for the files that will get a line, so those are found first.
-  away = listed.entries.filter(entry => not @passes_over(entry))
-  earlier = listed.earlier.filter_map(version => (version.entry, try @look_for(version)))
+  away = list.latest.filter(listed => not @passes_over(listed))
+  earlier = list.earlier.filter_map(version => (version.listed, try @look_for(version)))
   var estimate = record_end.map(end => Estimate.new(end, report.length))
   if edit estimate is some(room) {
-    for entry in away { room.add_restore(entry) }
-    for (entry, _) in earlier {
-      room.add_earlier_version(entry.path, @drive.name_of(entry.copy_name))
+    for listed in away { room.add_restore(listed) }
+    for (listed, _) in earlier {
+      room.add_earlier_version(listed.path, @drive.name_of(listed.copy_name))
     }
   }
 
-  for entry in away {
+  for listed in away {
     invariant if old @forecast is not none { @forecast is not none }
 
     length_before = report.length
-    report.tell_of_listed(entry, @restore(entry, set_aside: estimate?.room() else 0))
+    report.tell_of_listed(listed, @restore(listed, set_aside: estimate?.room() else 0))
 
     // The estimate falls as lines are told. Once a file has been left, that mustn't let an older
     // one take its place.
     if report.still_away == 0 and edit estimate is some(room) {
-      room.correct_restore(entry, printed: report.length - length_before)
+      room.correct_restore(listed, printed: report.length - length_before)
     }
   }
 
-  for (entry, outcome) in earlier { report.tell_of_listed(entry, outcome) }
+  for (listed, outcome) in earlier { report.tell_of_listed(listed, outcome) }
   report.conclude_restore()
 }
 
 fn Restorer.space(self) -> Space { @forecast?.space else measure(@root, @counts_reserve) }
 
 // Whether there's nothing to do or say for this line. If its file can't be looked at, there is.
-fn Restorer.passes_over(self, entry: Entry) -> Bool {
+fn Restorer.passes_over(self, listed: ListedFile) -> Bool {
   // A `move` may have taken what an interrupted restore left.
-  if entry.path == partial_file { return true }
-  if leads_outside(entry.path) { return false }
-  has_listed_contents(@folder, entry.path, entry) catch _ { false }
+  if listed.path == partial_file { return true }
+  if leads_outside(listed.path) { return false }
+  has_listed_contents(@folder, listed.path, listed) catch _ { false }
 }
 
 // `set_aside` is the room that the run's record will take.
-fn Restorer.restore(edit self, entry: Entry, set_aside: Size) -> Outcome {
+fn Restorer.restore(edit self, listed: ListedFile, set_aside: Size) -> Outcome {
   claim if old @forecast is not none { @forecast is not none and Restorer.put_back never called }
 
-  @bring_back(entry, set_aside) catch e {
+  @bring_back(listed, set_aside) catch e {
     match e {
       Obstacle(obstacle) => :left(obstacle)
       Fault(fault) => :failed(Failure { message: fault.message })
@@ -128,45 +128,45 @@ fn Restorer.restore(edit self, entry: Entry, set_aside: Size) -> Outcome {
   }
 }
 
-fn Restorer.bring_back(edit self, entry: Entry, set_aside: Size) -> Outcome {
+fn Restorer.bring_back(edit self, listed: ListedFile, set_aside: Size) -> Outcome {
   claim if old @forecast is not none { @forecast is not none }
 
   // Nothing is written unless the disk has just been seen to have room for it, on top of `need`.
-  claim before Restorer.put_back(_, listed, _, _) {
-    listed == entry and last measure returned space and space.available - entry.size >= old @need
+  claim before Restorer.put_back(_, written, _, _) {
+    written == listed and last measure returned space and space.available - listed.size >= old @need
   }
 
-  if leads_outside(entry.path) { fail Fault.outside }
-  if has_listed_contents(@folder, entry.path, entry) { return :already_back }
-  way = @way_to(entry.path)
-  if @folder.exists(entry.path) or @forecast?.folders.has(entry.path) == true {
+  if leads_outside(listed.path) { fail Fault.outside }
+  if has_listed_contents(@folder, listed.path, listed) { return :already_back }
+  way = @way_to(listed.path)
+  if @folder.exists(listed.path) or @forecast?.folders.has(listed.path) == true {
     fail Obstacle.taken
   }
 
-  duplicate = @drive.open(entry.copy_name)
-  if duplicate.size() != entry.size { fail Fault.damaged }
+  duplicate = @drive.open(listed.copy_name)
+  if duplicate.size() != listed.size { fail Fault.damaged }
 
   space = @space()
-  left = space.available - way.cost(entry.size)
+  left = space.available - way.cost(listed.size)
   if left - set_aside < @need { fail Obstacle.no_room }
   if space.is_out_of_inodes { fail Obstacle.no_inode }
 
   if edit @forecast is some(forecast) {
-    if verify.checksum(duplicate) != entry.checksum { fail Fault.damaged }
+    if verify.checksum(duplicate) != listed.checksum { fail Fault.damaged }
     forecast.space.available = left
-    forecast.files.add(entry.path)
+    forecast.files.add(listed.path)
     forecast.folders.extend(way.missing)
     return :restored(left)
   }
 
   available = {
-    @put_back(entry, duplicate, way) catch e {
+    @put_back(listed, duplicate, way) catch e {
       @clear_away(way)
       fail e
     }
   } catch io.Error(error) {
     // What failed may have come after the file got its name.
-    is_halfway = @folder.exists(entry.path) catch _ { true }
+    is_halfway = @folder.exists(listed.path) catch _ { true }
     return :failed(Failure { message: error.unquoted(), is_halfway })
   }
 
@@ -175,29 +175,29 @@ fn Restorer.bring_back(edit self, entry: Entry, set_aside: Size) -> Outcome {
 
 fn leads_outside(path: Str) -> Bool { path.split('/').any(name => name is "" | "." | "..") }
 
-fn has_listed_contents(folder: io.Folder, path: Str, entry: Entry) -> Bool {
+fn has_listed_contents(folder: io.Folder, path: Str, listed: ListedFile) -> Bool {
   folder.stat(path) is some(found)
     and found.kind is :file
-    and found.size == entry.size
-    and verify.checksum(folder.open(path)) == entry.checksum
+    and found.size == listed.size
+    and verify.checksum(folder.open(path)) == listed.checksum
 }
 
 // Returns none if the version is off the drive. Even a damaged copy may be all that's left of it,
 // so the contents only decide if its name has been reused.
 fn Restorer.look_for(self, version: Earlier) -> Outcome? {
-  entry = version.entry
-  if entry.path == partial_file { return none }
+  listed = version.listed
+  if listed.path == partial_file { return none }
   is_there = {
     if version.is_name_reused {
-      has_listed_contents(@drive, entry.copy_name, entry)
+      has_listed_contents(@drive, listed.copy_name, listed)
     } else {
-      @drive.stat(entry.copy_name)?.kind == :file
+      @drive.stat(listed.copy_name)?.kind == :file
     }
   } catch e {
     return :failed(Failure { message: e.unquoted() })
   }
 
-  if is_there { :earlier_version(@drive.name_of(entry.copy_name)) } else { none }
+  if is_there { :earlier_version(@drive.name_of(listed.copy_name)) } else { none }
 }
 
 // `missing` has the folders to make above a file, from the top down. Each takes a block on some
@@ -241,13 +241,13 @@ fn Way.cost(self, size: Size) -> Int {
 }
 
 // Returns the space that's left.
-fn Restorer.put_back(self, entry: Entry, duplicate: io.File, way: Way) -> Size {
+fn Restorer.put_back(self, listed: ListedFile, duplicate: io.File, way: Way) -> Size {
   // A file gets its name only when it's whole and durable, and the disk still has enough.
   claim before io.Folder.rename_new(_, from, to, _, _) {
     from == partial_file
-      and to == entry.path
+      and to == listed.path
       and (last verify.checksum(file) returned checksum
-        and checksum == entry.checksum
+        and checksum == listed.checksum
         and file.name == @folder.name_of(partial_file))
       and (after io.File.add returned _ { verify.checksum returned _ and io.File.sync returned _ })
       and last measure returned space
@@ -257,11 +257,11 @@ fn Restorer.put_back(self, entry: Entry, duplicate: io.File, way: Way) -> Size {
   // No file is replaced or opened to be written over, and only this one is ever taken away.
   claim before io.Folder.create_new(_, name, _, _, _) { name == partial_file }
   claim before io.Folder.remove(_, removed, _) {
-    removed == entry.path
+    removed == listed.path
       and io.Folder.rename_new returned _
       and last io.File.stat returned written
       and last io.Folder.stat(_, looked_at) returned found
-      and looked_at == entry.path
+      and looked_at == listed.path
       and found == written
   }
 
@@ -278,9 +278,9 @@ fn Restorer.put_back(self, entry: Entry, duplicate: io.File, way: Way) -> Size {
   ]
 
   partial = @folder.create_new(partial_file, replacing: none, mode: 0o600)
-  duplicate.read_with(max_bytes: entry.size, chunk => partial.add(chunk))
-  if verify.checksum(@folder.open(partial_file)) != entry.checksum { fail Fault.damaged }
-  set_details(partial, entry)
+  duplicate.read_with(max_bytes: listed.size, chunk => partial.add(chunk))
+  if verify.checksum(@folder.open(partial_file)) != listed.checksum { fail Fault.damaged }
+  set_details(partial, listed)
   partial.sync()
   written = partial.stat()
   partial.close()
@@ -288,29 +288,29 @@ fn Restorer.put_back(self, entry: Entry, duplicate: io.File, way: Way) -> Size {
   // The logger may have been writing too, and the cost was only an estimate.
   for parent in way.missing { @folder.make_folders(parent) }
   if measure(@root, @counts_reserve).available < @need { fail Obstacle.no_room }
-  @folder.rename_new(partial_file, entry.path) catch io.Error { reason: :exists, .. } {
+  @folder.rename_new(partial_file, listed.path) catch io.Error { reason: :exists, .. } {
     fail Obstacle.taken
   }
 
   // Even its name may have taken a block. But once something has changed the file, it has to stay.
   available = measure(@root, @counts_reserve).available
-  if available < @need and @folder.stat(entry.path) == written {
-    @folder.remove(entry.path)
+  if available < @need and @folder.stat(listed.path) == written {
+    @folder.remove(listed.path)
     fail Obstacle.no_room
   }
 
   available
 }
 
-fn set_details(file: io.File, entry: Entry) {
-  if_allowed(() => file_details.set_metadata(file, modified: entry.modified))
-  if_allowed(() => file_details.set_metadata(file, group: entry.group))
-  if_allowed(() => file_details.set_metadata(file, user: entry.user))
+fn set_details(file: io.File, listed: ListedFile) {
+  if_allowed(() => file_details.set_metadata(file, modified: listed.modified))
+  if_allowed(() => file_details.set_metadata(file, group: listed.group))
+  if_allowed(() => file_details.set_metadata(file, user: listed.user))
 
   // With another owner, set-user-ID would run the file with rights that it never had.
   details = file_details.metadata_of(file)
-  has_owner = details.user == entry.user and details.group == entry.group
-  mode = if has_owner { entry.mode } else { entry.mode & 0o1777 }
+  has_owner = details.user == listed.user and details.group == listed.group
+  mode = if has_owner { listed.mode } else { listed.mode & 0o1777 }
   if_allowed(() => file_details.set_metadata(file, mode: mode))
 }
 

@@ -2,13 +2,13 @@
 import file_details
 import io
 import system
-import ./listing { Entry, Mode, OwnerId }
+import ./listing { ListedFile, Mode, OwnerId }
 import ./loggers { parse_device }
 import ./site { measure }
 import ./verify
 
 const moved_folder = "moved"
-const partial_file = ".relief-partial"
+const partial_copy = ".relief-partial"
 
 // The likeliest cause of either is a mount point whose drive isn't plugged in.
 pub table Unsuitable | message: Str {
@@ -37,7 +37,7 @@ pub type Spare { root: Path, folder: io.Folder, lock: io.Lock, source: Text }
 pub fn Spare.open(root: Path, source: Str) -> Spare {
   folder = io.Folder.open_to_edit(root)
   lock = folder.lock(wait: 0s)
-  folder.remove(partial_file)  // A run that was killed may have left it.
+  folder.remove(partial_copy)  // A run that was killed may have left it.
   Spare { root, folder, lock, source }
 }
 
@@ -80,7 +80,7 @@ pub fn Spare.store(self, original: io.File, path: Str) -> Stored {
 
   if original.size() > measure(@root).available { fail NoRoom {} }
   @write_copy(original, name) catch e {
-    @folder.remove(partial_file)
+    @folder.remove(partial_copy)
     if e.reason is :full { fail NoRoom {} }
     fail e
   }
@@ -99,7 +99,7 @@ fn Spare.make_parents(self, name: Str) {
 
 fn Spare.write_copy(self, original: io.File, name: Str) {
   details = file_details.metadata_of(original)
-  duplicate = @folder.create_new(partial_file, replacing: none, mode: 0o600)
+  duplicate = @folder.create_new(partial_copy, replacing: none, mode: 0o600)
   original.read_with(chunk => duplicate.add(chunk))
 
   // A USB stick often can't hold an owner or a mode, and only root can give a file away.
@@ -109,7 +109,7 @@ fn Spare.write_copy(self, original: io.File, name: Str) {
 
   duplicate.sync()
   duplicate.close()
-  @folder.rename_new(partial_file, name)
+  @folder.rename_new(partial_copy, name)
 }
 
 pub fn if_allowed(change: fn() fails io.Error) {
@@ -135,9 +135,9 @@ fn Spare.verified(self, original: io.File, name: Str) -> Stored? {
 }
 
 // It describes the original, since the drive may not have kept the copy's time, owner or mode.
-pub fn Spare.entry_for(self, original: io.File, path: Str, stored: Stored) -> Entry {
+pub fn Spare.describe(self, original: io.File, path: Str, stored: Stored) -> ListedFile {
   details = file_details.metadata_of(original)
-  Entry {
+  ListedFile {
     date: Clock.now(),
     folder: @source,
     path,
@@ -152,8 +152,8 @@ pub fn Spare.entry_for(self, original: io.File, path: Str, stored: Stored) -> En
 }
 
 // The line is durable once this returns. If a crash cut the last one short, this begins a new one.
-pub fn Spare.add_to_list(self, entry: Entry) {
+pub fn Spare.add_to_list(self, listed: ListedFile) {
   claim never uses files except [io.Folder.append_lines]
 
-  @folder.append_lines(listing.file_name, entry.line())
+  @folder.append_lines(listing.file_name, listed.line())
 }
