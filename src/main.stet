@@ -9,17 +9,20 @@ import ./ladder { Event, Goal }
 import ./landing
 import ./listing { Listing }
 import ./loggers { Loggers }
+import ./matches { Unmatched }
 import ./plan { Plan }
 import ./protection
 import ./record { Record }
 import ./rehearsal { Rehearsal }
 import ./report { Report, size }
 import ./restore { Restorer }
+import ./schedule
 import ./shorten
 import ./site { Site, measure }
 import ./spare { Spare, Unsuitable }
 import ./steps { Facts }
-import ./survey { Survey, Unmatched, Unseen }
+import ./survey { Survey }
+import ./tree { Unseen }
 
 // Files are sacrificed only by the ladder's steps, and only through these two functions.
 claim never uses disk.FullDisk.act except [ladder.climb]
@@ -29,7 +32,7 @@ claim never uses disk.FullDisk.shorten except [disk.FullDisk.act]
 // Whatever is changed is a step that the plan asks for, and only `archive` takes a protected file.
 claim before disk.FullDisk.act(_, step, _) {
   last plan.parse returned ranking
-    and survey.is_planned(step, ranking.rungs)
+    and schedule.is_planned(step, ranking.rungs)
     and (step.action is :archive(_)
       or every rule in ranking.protected { not protection.is_named_by(rule, step.path) })
 }
@@ -49,7 +52,7 @@ claim before Record.new(_, _, _) {
 
 // Nothing is changed until a match has been found for each alternative of each `protect` line.
 claim before disk.FullDisk.act(_, _, _) {
-  last plan.parse returned ranking and survey.has_matched(ranking.protected)
+  last plan.parse returned ranking and matches.has_matched(ranking.protected)
 }
 
 // A shortening writes only where its own file was found to have blocks for what it keeps.

@@ -1,5 +1,8 @@
+import file_details
 import glob
+import io
 import system { FakeDisk }
+import ./matches { Unmatched }
 
 with Fs, Disk, FileInfo, FileControl = FakeDisk.new()
 
