@@ -87,9 +87,9 @@ fn FullDisk.facts_for(edit self, step: Step) -> Facts? {
 
 fn FullDisk.facts(edit self, path: Str) -> Facts? {
   claim if succeeds and result is some(found) {
-    found.is_protected == @survey.is_protected(path, found.id)
-      and found.is_off_limits == @survey.is_off_limits(path, found.id)
-      and found.is_link_target == @survey.link_targets.has(found.id)
+    found.is_protected == @survey.protected.has(path, found.id)
+      and found.is_off_limits == @survey.off_limits.has(path, found.id)
+      and found.is_link_target == @survey.link_target_ids.has(found.id)
   }
 
   // What the logger holds is found out anew for each look.
@@ -103,7 +103,7 @@ fn FullDisk.facts(edit self, path: Str) -> Facts? {
   if file.kind is not :file or file.device != @survey.device { return none }
 
   id = FileId { device: file.device, inode: file.inode }
-  is_off_limits = @survey.is_off_limits(path, id)
+  is_off_limits = @survey.off_limits.has(path, id)
   Facts {
     id,
     size: file.size,
@@ -111,9 +111,9 @@ fn FullDisk.facts(edit self, path: Str) -> Facts? {
     block_size: BlockSize.of(file.block_size) else fail @folder.error(path, :invalid),
     links: file.links,
     modified: file.modified,
-    is_protected: @survey.is_protected(path, id),
+    is_protected: @survey.protected.has(path, id),
     is_off_limits,
-    is_link_target: @survey.link_targets.has(id),
+    is_link_target: @survey.link_target_ids.has(id),
     is_held_by_logger: held.has(id),
 
     // To ask opens the file, and one that no line may take isn't even opened.

@@ -8,8 +8,8 @@ pub data Link { path: Text, target: Text, ends_at_file: Bool = false }
 pub type Protection {
   pub readonly rules: List<Rule>,
   pub readonly planned_folders: Set<Text>,  // the folders below that have a plan of their own
-  pub readonly link_targets: Set<Text>,
-  routes: List<Rule>,  // the alternatives that could pass through a link
+  pub readonly linked_places: Set<Text>,    // the files and folders that links extend it to
+  routes: List<Rule>,                       // the alternatives that could pass through a link
 }
 
 // Whether `path[..end]` is the path itself, or one of the folders that it's in.
@@ -39,28 +39,28 @@ pub fn Protection.new(
 
   // No link is left that may lead to a reading, however long the chain, and no other counts.
   claim every link in links {
-    if result.extends_through(link) { result.link_targets.has(link.target) }
+    if result.extends_through(link) { result.linked_places.has(link.target) }
   }
 
   claim result.has_only_targets_of(links)
 
   // A link to a file protects it only if the link is itself protected.
-  claim every target in result.link_targets {
+  claim every target in result.linked_places {
     any link in links {
       link.target == target and (not link.ends_at_file or result.covers(link.path))
     }
   }
 
   routes = routes_of(rules)
-  var protection = Protection { rules, planned_folders, link_targets: Set(), routes }
+  var protection = Protection { rules, planned_folders, linked_places: Set(), routes }
   loop {
     found = links.filter(link => {
-      not protection.link_targets.has(link.target) and protection.extends_through(link)
+      not protection.linked_places.has(link.target) and protection.extends_through(link)
     })
 
     if found.is_empty() { return protection }
     spec earlier = protection
-    protection.link_targets.extend(found.map(link => link.target))
+    protection.linked_places.extend(found.map(link => link.target))
     prove every link in links {
       if earlier.covers(link.path) { protection.covers(link.path) }
     }
@@ -81,7 +81,7 @@ fn routes_of(rules: [Rule]) -> List<Rule> {
 }
 
 spec fn Protection.has_only_targets_of(self, links: [Link]) -> Bool {
-  every target in @link_targets {
+  every target in @linked_places {
     any link in links { link.target == target and @extends_through(link) }
   }
 }
@@ -91,12 +91,12 @@ pub fn Protection.covers(self, path: Str) -> Bool {
   claim result
     == (is_plan(path)
       or (any folder in @planned_folders { is_within(folder, path) })
-      or (any target in @link_targets { is_within(target, path) })
+      or (any target in @linked_places { is_within(target, path) })
       or any rule in @rules { is_named_by(rule, path) })
 
   is_plan(path)
     or is_within_any(@planned_folders, path)
-    or is_within_any(@link_targets, path)
+    or is_within_any(@linked_places, path)
     or @rules.any(rule => is_covered_by(rule, path))
 }
 

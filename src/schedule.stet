@@ -1,8 +1,9 @@
 // Lists the steps that the plan's ladder has for the files that were found, from the mildest up.
 import system { FileTime }
+import ./barred { Barred }
 import ./ladder { is_mildest_first }
 import ./plan { Rung }
-import ./steps { FileId, Step }
+import ./steps { Step }
 import ./tree { File }
 
 // Whether the step is what its rung of the plan says to do with its file.
@@ -31,8 +32,8 @@ pub spec fn is_starting_point(start: FileTime, rung: Rung, files: [File], now: F
 pub fn list_steps(
   rungs: [Rung],
   files: [File],
-  protected_ids: Set<FileId>,
-  off_limit_ids: Set<FileId>,
+  protected: Barred,
+  off_limits: Barred,
   now: FileTime,
 ) -> List<Step> {
   claim is_mildest_first(result)
@@ -40,9 +41,9 @@ pub fn list_steps(
     is_planned(step, rungs) and any file in files {
       file.path == step.path
         and if step.action is :archive(_) {
-          not off_limit_ids.has(file.id)
+          not off_limits.ids.has(file.id)
         } else {
-          not protected_ids.has(file.id)
+          not protected.ids.has(file.id)
         }
     }
   }
@@ -54,7 +55,7 @@ pub fn list_steps(
   }
 
   claim every file in files {
-    protected_ids.has(file.id) or is_listed(file.path, rungs, result)
+    protected.ids.has(file.id) or is_listed(file.path, rungs, result)
   }
 
   var steps = List<Step>()
@@ -62,10 +63,10 @@ pub fn list_steps(
     // Each rung's steps are added after all of the milder ones.
     invariant is_mildest_first(steps) and every step in steps { step.rank < rank }
 
-    barred = if rung.action is :archive(_) { off_limit_ids } else { protected_ids }
+    barred = if rung.action is :archive(_) { off_limits } else { protected }
     starting_point = starting_point_of(rung, files, now)
     for file in files {
-      if barred.has(file.id) or not rung.files.pattern.matches(file.path) { continue }
+      if barred.ids.has(file.id) or not rung.files.pattern.matches(file.path) { continue }
       step = Step { rank, action: rung.action, path: file.path, starting_point }
       if step.is_old_enough(file.modified) { steps.push(step) }
     }

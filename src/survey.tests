@@ -88,9 +88,9 @@ test "a protected file is protected by any path" {
 
   found = survey_with("protect readings\ndelete *")
   expect paths(found) == ["spool/c.tmp"]
-  expect found.is_protected("mounted/a.csv", reading)
-  expect found.is_protected("spool/b.tmp", linked)
-  expect not found.is_protected("spool/c.tmp", other)
+  expect found.protected.has("mounted/a.csv", reading)
+  expect found.protected.has("spool/b.tmp", linked)
+  expect not found.protected.has("spool/c.tmp", other)
 }
 
 test "a link among readings that are kept outside the folder protects what it leads to" {

@@ -51,7 +51,7 @@ pub fn walk(root: Path, plan: Plan) -> Tree {
     }
   })
 
-  places = Protection.new(plan.protected, tree.planned_folders, tree.links).link_targets.keys()
+  places = Protection.new(plan.protected, tree.planned_folders, tree.links).linked_places.keys()
   tree.follow_links(places, may_archive: plan.rungs.any(rung => rung.action is :archive(_)))
   tree
 }
