@@ -2,7 +2,7 @@
 import file_trees
 import io
 import system
-import ./plan { Rule, parse_rule }
+import ./plan { Alternative, Rule }
 import ./protection { Link, Protection }
 import ./steps { FileId, Step }
 import ./tree { Tree }
@@ -13,15 +13,15 @@ pub data Unmatched { rule: Text, alternative: Text }
 
 pub spec fn has_matched(rules: [Rule]) -> Bool {
   every rule in rules {
-    every wanted in rule.alternatives() { has_match(alternative: wanted) returned true }
+    every wanted in rule.alternatives { has_match(alternative: wanted) returned true }
   }
 }
 
 pub fn check(tree: Tree, protection: Protection) {
   for rule in protection.rules {
-    for alternative in rule.alternatives() {
+    for alternative in rule.alternatives {
       if not has_match(tree, alternative, protection, _ => true) {
-        fail Unmatched { rule: rule.spelling, alternative }
+        fail Unmatched { rule: rule.spelling, alternative: alternative.spelling }
       }
     }
   }
@@ -30,21 +30,19 @@ pub fn check(tree: Tree, protection: Protection) {
 // The search goes on past a file that `counts` turns down.
 fn has_match(
   tree: Tree,
-  alternative: Str,
+  alternative: Alternative,
   protection: Protection,
   counts: fn(FileId) -> Bool,
 ) -> Bool {
-  // A few spellings, such as !a, are only read between braces, and are taken for slips.
-  pattern = parse_rule(alternative) catch _ { return false }
-  tree.others.any(path => pattern.matches(path))
-    or tree.files.any(file => pattern.matches(file.path) and counts(file.id))
-    or has_match_beyond_links(tree, pattern, protection, counts)
+  tree.others.any(path => alternative.matches(path))
+    or tree.files.any(file => alternative.matches(file.path) and counts(file.id))
+    or has_match_beyond_links(tree, alternative, protection, counts)
 }
 
 // `readings/*.csv` also has a match if readings is a link or another disk, where the walk stopped.
 fn has_match_beyond_links(
   tree: Tree,
-  pattern: Rule,
+  alternative: Alternative,
   protection: Protection,
   counts: fn(FileId) -> Bool,
 ) -> Bool {
@@ -55,18 +53,18 @@ fn has_match_beyond_links(
   // Links may form a loop, so each leads on from just one of the paths that reach it.
   var unfollowed = Map.of(tree.links, link => (link.path, link.target)), is_found = false
   while not is_found and ways.pop() is some(way) {
-    if way.target.is_empty() or not pattern.may_match_inside(way.path) { continue }
+    if way.target.is_empty() or not alternative.may_match_inside(way.path) { continue }
     if io.stat(tree.path_to(way.target))?.kind != :folder { continue }
 
     file_trees.walk_in(io.Folder.open_to_read(tree.path_to(way.target)), entry => {
       name = system.decode_file_name(entry.relative_path)
       path = "{way.path}/{name}"
-      if pattern.matches(path) and (file_id(entry).map(counts) else true) {
+      if alternative.matches(path) and (file_id(entry).map(counts) else true) {
         is_found = true
         return :stop
       }
 
-      if not pattern.may_match_inside(path) { return :skip }
+      if not alternative.may_match_inside(path) { return :skip }
       if unfollowed.swap_remove("{way.target}/{name}") is some(target) {
         ways.push(Link { path, target })
       }
@@ -102,7 +100,7 @@ pub fn Matches.at_risk(tree: Tree, protection: Protection, steps: [Step]) -> Mat
   paths = Map.of(archived, step => (ids[step.path], step.path))
   last_first = paths.keys().reversed()
   for rule in protection.rules {
-    for alternative in rule.alternatives() {
+    for alternative in rule.alternatives {
       var found = Set<FileId>()
       is_safe = has_match(tree, alternative, protection, id => {
         found.add(id)

@@ -14,9 +14,19 @@ pub type Action = delete | move | archive(Days) | shorten(keep: Size)
 // A pattern for paths below the plan's folder, and the way that the plan spells it.
 pub data Files { spelling: Text, pattern: glob.Pattern }
 
-// The pattern of a `protect` line. To ignore case isn't enough by itself, since `[!t]` then turns
-// down a T too.
-pub type Rule { pub readonly spelling: Text, as_written: glob.Pattern, in_any_case: glob.Pattern }
+// A `protect` line. For `{a,b}/c`, its alternatives are a/c and b/c.
+pub type Rule {
+  pub readonly spelling: Text,
+  pub readonly alternatives: List<Alternative>,
+  pattern: EitherCase,
+}
+
+// A few spellings, such as !a, can only be read between braces. Such an alternative has no pattern
+// and matches nothing, so it's taken for a slip.
+pub type Alternative { pub readonly spelling: Text, pattern: EitherCase? }
+
+// To ignore case isn't enough by itself, since `[!t]` then turns down a T too.
+type EitherCase { as_written: glob.Pattern, in_any_case: glob.Pattern }
 
 pub data Rung { action: Action, files: Files }
 
@@ -110,8 +120,9 @@ spec fn Files.is_spelled(self, spelling: Str) -> Bool {
 
 spec fn Rule.is_spelled(self, spelling: Str) -> Bool {
   @spelling == spelling
-    and @as_written.is_compiled_from(spelling, glob.Options {})
-    and @in_any_case.is_compiled_from(spelling, glob.Options { ignore_case: true })
+    and @alternatives.map(alternative => alternative.spelling) == expand(spelling)
+    and @pattern.as_written.is_compiled_from(spelling, glob.Options {})
+    and @pattern.in_any_case.is_compiled_from(spelling, glob.Options { ignore_case: true })
 }
 
 const blank = ascii_set(" \t")
@@ -173,7 +184,7 @@ fn cut_size(text: Str) -> (Str, Str) {
 fn parse_files(spelling: Str) -> Files {
   if spelling.is_empty() { fail Problem.no_pattern }
   files = Files { spelling, pattern: glob.Pattern.read(spelling, glob.Options {}) }
-  for alternative in alternatives(spelling) {
+  for alternative in expand(spelling) {
     if alternative.trim_prefix("./").split('/').any(name => name is "" | "." | "..") {
       fail Problem.outside_folder
     }
@@ -182,32 +193,47 @@ fn parse_files(spelling: Str) -> Files {
   files
 }
 
-// For `{a,b}/c`, it returns a/c and b/c.
-fn alternatives(spelling: Str) -> List<Text> {
+fn expand(spelling: Str) -> List<Text> {
   glob.expand_braces(spelling, glob.Options {}.max_expanded_bytes)
     else panic("a pattern that was read has few enough alternatives")
 }
 
-pub fn parse_rule(spelling: Str) -> Rule {
-  Rule {
-    spelling,
+fn parse_rule(spelling: Str) -> Rule {
+  pattern = EitherCase.parse(spelling)
+  Rule { spelling, alternatives: expand(spelling).map(parse_alternative), pattern }
+}
+
+fn parse_alternative(spelling: Text) -> Alternative {
+  Alternative { spelling, pattern: EitherCase.parse(spelling) catch _ { none } }
+}
+
+fn EitherCase.parse(spelling: Str) -> EitherCase {
+  EitherCase {
     as_written: parse_files(spelling).pattern,
     in_any_case: glob.Pattern.read(spelling, glob.Options { ignore_case: true }),
   }
 }
 
-pub fn Rule.alternatives(self) -> List<Text> { alternatives(@spelling) }
+fn EitherCase.matches(self, path: Str) -> Bool {
+  @in_any_case.matches(path) or @as_written.matches(path)
+}
 
 pub spec fn Rule.matches_path(self, path: [u8]) -> Bool {
-  @as_written.matches_path(path) or @in_any_case.matches_path(path)
+  @pattern.as_written.matches_path(path) or @pattern.in_any_case.matches_path(path)
 }
 
 pub fn Rule.matches(self, path: Str) -> Bool {
   claim result == @matches_path(path)
 
-  @in_any_case.matches(path) or @as_written.matches(path)
+  @pattern.matches(path)
 }
 
-pub fn Rule.may_match_inside(self, folder: Str) -> Bool {
-  @in_any_case.may_match_inside(folder) or @as_written.may_match_inside(folder)
+pub fn Alternative.matches(self, path: Str) -> Bool {
+  @pattern is some(pattern) and pattern.matches(path)
+}
+
+pub fn Alternative.may_match_inside(self, folder: Str) -> Bool {
+  @pattern is some(pattern)
+    and (pattern.in_any_case.may_match_inside(folder)
+      or pattern.as_written.may_match_inside(folder))
 }

@@ -1,6 +1,6 @@
 // Decides which files are protected readings. Paths are relative to the plan's folder, but for
 // those outside it, which begin with a slash.
-import ./plan { Rule }
+import ./plan { Alternative, Rule }
 
 // A symbolic link, and the place that it leads to. "" is the whole folder.
 pub data Link { path: Text, target: Text, ends_at_file: Bool = false }
@@ -9,7 +9,7 @@ pub type Protection {
   pub readonly rules: List<Rule>,
   pub readonly planned_folders: Set<Text>,  // the folders below that have a plan of their own
   pub readonly linked_places: Set<Text>,    // the files and folders that links extend it to
-  routes: List<Rule>,                       // the alternatives that could pass through a link
+  routes: List<Alternative>,                // those that could pass through a link
 }
 
 // Whether `path[..end]` is the path itself, or one of the folders that it's in.
@@ -72,12 +72,9 @@ pub fn Protection.new(
 }
 
 // An alternative with no slash goes by a file's own name, which a link to its folder doesn't
-// change. One that can't be read by itself has no match, so its plan is refused.
-fn routes_of(rules: [Rule]) -> List<Rule> {
-  rules
-    .flat_map(rule => rule.alternatives())
-    .filter(alternative => alternative.has('/'))
-    .filter_map(alternative => plan.parse_rule(alternative) catch _ { none })
+// change.
+fn routes_of(rules: [Rule]) -> List<Alternative> {
+  rules.flat_map(rule => rule.alternatives.filter(alternative => alternative.spelling.has('/')))
 }
 
 spec fn Protection.has_only_targets_of(self, links: [Link]) -> Bool {
