@@ -12,8 +12,10 @@ import ./loggers { Loggers }
 import ./matches { Unmatched }
 import ./plan { Plan }
 import ./protection
+import ./real_folder { RealFolder }
 import ./record { Record }
 import ./rehearsal { Rehearsal }
+import ./rehearsed_folder { RehearsedFolder }
 import ./report { Report, size }
 import ./restore { Restorer }
 import ./schedule
@@ -81,9 +83,9 @@ claim before disk.FullDisk.act(_, _, _) {
 }
 
 // A restore changes nothing in a dry run.
-claim before Restorer.tidy(_) { is_real_restore() }
-claim before Restorer.put_back(_, _, _, _) { is_real_restore() }
-claim before Restorer.clear_away(_, _) { is_real_restore() }
+claim before RealFolder.tidy(_) { is_real_restore() }
+claim before RealFolder.put_back(_, _, _, _, _) { is_real_restore() }
+claim before RealFolder.clear_away(_, _) { is_real_restore() }
 
 // Nor does it open the spare drive for moves, which would tidy that.
 claim before Spare.open(_, _) {
@@ -104,9 +106,9 @@ claim never uses files except [
   Spare.add_to_list,
   disk.FullDisk.delete,
   disk.FullDisk.shorten,
-  Restorer.tidy,
-  Restorer.put_back,
-  Restorer.clear_away,
+  RealFolder.tidy,
+  RealFolder.put_back,
+  RealFolder.clear_away,
   Record.save,
 ]
 
@@ -210,8 +212,7 @@ fn start_run(options: Options, edit report: Report) -> (Start, io.Lock) {
   (Start { need, root, folder, ranking, found, record_end }, held)
 }
 
-// It's inline so that the proofs of the claims above can see what its options were.
-inline fn run(options: Options, edit report: Report) -> u8 {
+fn run(options: Options, edit report: Report) -> u8 {
   (start, _lock) = start_run(options, edit report)
   if options.restore {
     restore_files(options, start, edit report)
@@ -331,10 +332,16 @@ fn restore_files(options: Options, take start: Start, edit report: Report) -> u8
 
   drive = io.Folder.open_to_read(place)
   list = read_list(drive, found.folder, edit report)
-  counts_reserve = ranking.counts_reserve
-  var restorer = Restorer { root, counts_reserve, need, folder, device: found.device, drive }
-  if options.dry_run { restorer.rehearse() } else { restorer.tidy() }
-  restorer.restore_all(list, record_end, edit report)
+  real = RealFolder { root, counts_reserve: ranking.counts_reserve, folder, device: found.device }
+  if options.dry_run {
+    var restorer = Restorer { destination: RehearsedFolder.new(real), drive, need }
+    restorer.restore_all(list, record_end, edit report)
+  } else {
+    real.tidy()
+    var restorer = Restorer { destination: real, drive, need }
+    restorer.restore_all(list, record_end, edit report)
+  }
+
   report.finish_record(floor: need)
   if report.still_away == 0 { all_back } else { some_still_away }
 }

@@ -11,6 +11,7 @@ import server/scenarios {
   CommandResult, check_concurrent, main_host, power_loss, read_file, read_file_bytes, run_command,
   start_command, write_file,
 }
+import ./destination { partial_file }
 import ./listing { ListedFile }
 import ./machine { Drives, add_holed_file, fill_disk, on_machine, released }
 import ./model { Scene }
@@ -1396,7 +1397,7 @@ test "a damaged copy, a taken name and a path that leads out stop no other file"
 
     expect read_file("plant/reports/old/d.pdf") == block_of("reports/old/d.pdf")
     expect read_file("plant/reports/b.pdf") == block_of("a new one")
-    expect not ["reports/a.pdf", "reports/c.pdf", restore.partial_file].any(name => exists(name))
+    expect not ["reports/a.pdf", "reports/c.pdf", partial_file].any(name => exists(name))
     expect read_file("c.pdf") is none
   })
 }
@@ -1415,9 +1416,9 @@ test "what an interrupted restore left is removed, and its space counts" with sc
   with_reports(() => {
     Exec.register("/bin/dd", Script {})
     move_reports(["a.pdf"])
-    write_file("plant/{restore.partial_file}", block_of("half"))
+    write_file("plant/{partial_file}", block_of("half"))
     give_room(1000)
-    expect run_restore("1000").exit_code == 0 and not exists(restore.partial_file)
+    expect run_restore("1000").exit_code == 0 and not exists(partial_file)
   })
 }
 
@@ -1685,12 +1686,12 @@ test "a restored file that can't have its owner doesn't get its set-user-ID bit"
 }
 
 test "a partial file that a move took isn't brought back" with scenarios {
-  files = [(restore.partial_file, 4096), ("a.pdf", 4096)]
+  files = [(partial_file, 4096), ("a.pdf", 4096)]
   with_two_drives("move *", files, spare_size: 9000, () => {
     Exec.register("/bin/dd", Script {})
     expect run_command("plant --need 8192 --spare usb").exit_code == 0
     give_room(1_000_000)
-    expect run_restore("0").exit_code == 0 and exists("a.pdf") and not exists(restore.partial_file)
+    expect run_restore("0").exit_code == 0 and exists("a.pdf") and not exists(partial_file)
   })
 }
 
@@ -1731,7 +1732,7 @@ test "a file that takes the name at any moment of a restore isn't replaced" with
 
     if operation == 200 { expect written is none }  // So no operation was left out.
     if written is not none { expect read_file("plant/reports/a.pdf") == "newer" }
-    expect not exists(restore.partial_file)
+    expect not exists(partial_file)
   })
 }
 
@@ -2095,7 +2096,7 @@ test "lines that a restore has nothing to say of make no difference to what come
       for contents in versions { list.add(line_for(path, contents, days)) }
     }
 
-    write_file("usb/relief.list", list + line_for(restore.partial_file, "half", days))
+    write_file("usb/relief.list", list + line_for(partial_file, "half", days))
     give_room(room)
     expect run_command("plant --restore --need 0 --spare usb --dry-run") == alone
     expect lines_that_begin(run_restore("0"), "restore").size == min(room / 4096 - 1, 2)
@@ -2361,5 +2362,18 @@ test "a restore needs a block for a small file, and exactly one more for its ent
     result = run_restore("{1_000_000 - 8192}")
     expect result.exit_code == 0 and exists("reports/a.pdf")
     expect record() == entry_of(began, result.stdout)
+  })
+}
+
+test "a file that can't be compared with its line is FAILED, and not passed over" with scenarios {
+  with_reports(() => {
+    Exec.register("/bin/dd", Script {})
+    move_reports(["a.pdf"])
+    write_file("plant/reports/a.pdf", block_of("reports/a.pdf"))
+    on_machine(() => file_details.chmod("plant/reports/a.pdf", 0))
+    expect run_restore("1MB").stdout.lines()[1..] == [
+      "FAILED reports/a.pdf: plant/reports/a.pdf: access is denied",
+      "Listed files: 0 restored, 1 still away.",
+    ]
   })
 }

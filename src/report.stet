@@ -2,11 +2,11 @@
 import io
 import printf
 import unix { Stderr }
+import ./destination
 import ./ladder { Event, Goal, Outcome }
 import ./listing { ListedFile }
 import ./plan { record_name }
 import ./record { Record, NotSaved }
-import ./restore
 import ./site { Failure }
 import ./steps { Step }
 
@@ -192,7 +192,7 @@ fn shortfall(outcome: Outcome, goal: Goal) -> Text {
 }
 
 // Only a file that has come back has a line that begins with `restore`.
-pub fn Report.tell_of_listed(edit self, listed: ListedFile, outcome: restore.Outcome) {
+pub fn Report.tell_of_listed(edit self, listed: ListedFile, outcome: destination.Outcome) {
   match outcome {
     :already_back => {}
     :restored(available) => {

@@ -2,7 +2,7 @@
 import exec { Exec }
 import io
 import sha256 { Sha256 }
-import ./listing { Checksum }
+import ./listing { Checksum, ListedFile }
 
 const chunk_size = 1 << 20
 
@@ -59,6 +59,13 @@ pub fn checksum(file: io.File) -> Checksum {
   }
 
   hash.digest()
+}
+
+pub fn has_listed_contents(folder: io.Folder, path: Str, listed: ListedFile) -> Bool {
+  folder.stat(path) is some(found)
+    and found.kind is :file
+    and found.size == listed.size
+    and checksum(folder.open(path)) == listed.checksum
 }
 
 // Linux would answer a read of a new file from memory, which says nothing about the drive. This has
