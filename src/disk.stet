@@ -1,4 +1,5 @@
-// The real disk. Every change that's made to it is made here.
+// The real Site, where the ladder's files are deleted, moved and shortened. The only other changes
+// to the full disk are a restore's, in real_folder.stet, and the record's, in record.stet.
 import file_details
 import io
 import tasks
@@ -11,7 +12,7 @@ import ./report { size }
 import ./shorten
 import ./site { Failure, Site, Space, measure, no_spare }
 import ./spare { Mismatch, NoRoom, Spare, Stored }
-import ./steps { BlockSize, Facts, FileId, Step, assess }
+import ./steps { BlockSize, Facts, FileId, Step, assess, depends_on_contents }
 import ./survey { Survey }
 import ./verify
 
@@ -74,7 +75,7 @@ fn FullDisk.facts_for(edit self, step: Step) -> Facts? {
   }
 
   :shorten(keep) = step.action else return file
-  if assess(step, file) != :leave(:holes) { return file }
+  if not depends_on_contents(step, file) { return file }
 
   log = @folder.open(step.path)
   length = Size.of(file.size) else fail log.error(:too_large)

@@ -106,28 +106,53 @@ pub fn assess(step: Step, file: Facts) -> Verdict {
 
   claim never panics
 
-  is_barred = if step.action is :archive(_) { file.is_off_limits } else { file.is_protected }
-  if is_barred { return :leave(:protected) }
-  if not step.is_old_enough(file.modified) { return :leave(:too_young) }
-  if file.is_link_target { return :leave(:link_target) }
-  if file.is_last_match { return :leave(:last_match) }
-  if file.links != 1 { return :leave(:linked) }
-  if file.is_held_by_logger { return :leave(:held) }
-  if file.is_being_written { return :leave(:being_written) }
-
+  if objection(step, file) is some(reason) { return :leave(reason) }
   match step.action {
     :delete | :move | :archive(_) => if_any(file.allocated)
     :shorten(keep) => assess_shortening(file, keep)
   }
 }
 
+// Whether it's a shortening that nothing rules out so far, so that its file has to be read for
+// `ends_in_zeros` and `landing`.
+pub fn depends_on_contents(step: Step, file: Facts) -> Bool {
+  // A file that isn't read is left for a reason that reading it wouldn't change.
+  claim every place: Size? {
+    every zeros: Bool {
+      result
+        or assess(step, Facts { ..file, landing: place, ends_in_zeros: zeros })
+          == assess(step, file)
+    }
+  }
+
+  step.action is :shorten(keep) and objection(step, file) is none and is_large_enough(file, keep)
+}
+
+// What keeps the step from its file, whatever it would release.
+fn objection(step: Step, file: Facts) -> Reason? {
+  is_barred = if step.action is :archive(_) { file.is_off_limits } else { file.is_protected }
+  if is_barred { return :protected }
+  if not step.is_old_enough(file.modified) { return :too_young }
+  if file.is_link_target { return :link_target }
+  if file.is_last_match { return :last_match }
+  if file.links != 1 { return :linked }
+  if file.is_held_by_logger { return :held }
+  if file.is_being_written { return :being_written }
+  none
+}
+
+fn is_large_enough(file: Facts, keep: Size) -> Bool {
+  file.allocated > Int(keep).round_up(file.block_size) and can_shorten(file.size, keep)
+}
+
 fn assess_shortening(file: Facts, keep: Size) -> Verdict {
-  dropped = file.allocated - Int(keep).round_up(file.block_size)
-  if dropped <= 0 or not can_shorten(file.size, keep) { return :leave(:too_small) }
+  if not is_large_enough(file, keep) { return :leave(:too_small) }
   if file.ends_in_zeros { return :leave(:zeros) }
 
   landing = file.landing else return :leave(:holes)
   if not can_shorten(file.size - landing, keep) { return :leave(:too_small) }
+
+  dropped = file.allocated - Int(keep).round_up(file.block_size)
   if landing == 0 { return :releases(dropped) }
 
   // What comes before the landing stays, and it may not all be a hole.
