@@ -3,6 +3,7 @@ import file_details
 import io
 import system
 import unix { Metadata, Process }
+import ./devices { parse_device }
 import ./steps { FileId }
 
 pub data Holdings {
@@ -131,14 +132,4 @@ fn file_behind(descriptor: Path) -> Metadata? {
 fn mapped_file(line: Str) -> FileId? {
   [_, _, _, device, inode, ..] = line.words().list() else return none
   FileId { device: try parse_device(device, radix: 16), inode: try inode.to_int() }
-}
-
-// Turns MAJOR:MINOR, as /proc writes it, into the number that a file's metadata has.
-pub fn parse_device(text: Str, radix: Int) -> Int? {
-  require radix == 10 or radix == 16
-
-  (major_digits, some(minor_digits)) = text.cut(':') else return none
-  major = Int(try u16.of(try major_digits.parse_digits(radix)))
-  minor = Int(try u32.of(try minor_digits.parse_digits(radix)))
-  (minor & 0xff) | (major << 8) | ((minor >> 8) << 20)
 }

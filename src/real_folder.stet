@@ -3,11 +3,11 @@
 import file_details
 import io
 import unix { FileControl }
+import ./attributes
 import ./destination { Destination, Fault, Obstacle, Outcome, Way, partial_file }
 import ./listing { ListedFile }
 import ./plan
 import ./site { Failure, Space, measure }
-import ./spare { if_allowed }
 import ./steps { BlockSize }
 import ./verify
 
@@ -113,7 +113,7 @@ fn RealFolder.put_back(self, listed: ListedFile, duplicate: io.File, way: Way, n
   partial = @folder.create_new(partial_file, replacing: none, mode: 0o600)
   duplicate.read_with(max_bytes: listed.size, chunk => partial.add(chunk))
   if verify.checksum(@folder.open(partial_file)) != listed.checksum { fail Fault.damaged }
-  set_details(partial, listed)
+  attributes.set_as_listed(partial, listed)
   partial.sync()
   written = partial.stat()
   partial.close()
@@ -133,18 +133,6 @@ fn RealFolder.put_back(self, listed: ListedFile, duplicate: io.File, way: Way, n
   }
 
   available
-}
-
-fn set_details(file: io.File, listed: ListedFile) {
-  if_allowed(() => file_details.set_metadata(file, modified: listed.modified))
-  if_allowed(() => file_details.set_metadata(file, group: listed.group))
-  if_allowed(() => file_details.set_metadata(file, user: listed.user))
-
-  // With another owner, set-user-ID would run the file with rights that it never had.
-  details = file_details.metadata_of(file)
-  has_owner = details.user == listed.user and details.group == listed.group
-  mode = if has_owner { listed.mode } else { listed.mode & 0o1777 }
-  if_allowed(() => file_details.set_metadata(file, mode: mode))
 }
 
 // Removes what was made for a file that isn't coming back.

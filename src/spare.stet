@@ -1,9 +1,9 @@
 // The spare drive, where moved files go. Nothing that's already on it is ever replaced.
 import file_details
 import io
-import system
+import ./attributes
+import ./devices
 import ./listing { ListedFile, Mode, OwnerId }
-import ./loggers { parse_device }
 import ./site { measure }
 import ./verify
 
@@ -19,16 +19,7 @@ pub table Unsuitable | message: Str {
 pub fn check(root: Path, full_device: Int) {
   device = file_details.metadata_of(io.Folder.open_to_read(root)).device
   if device == full_device { fail Unsuitable.same_disk }
-
-  mounts = system.decode_file_name(io.read("/proc/self/mountinfo"))
-  if mounts.lines().any(mount => memory_device(mount) == device) { fail Unsuitable.in_memory }
-}
-
-// Reads a line such as `31 25 0:27 / /dev/shm rw shared:4 - tmpfs tmpfs rw`.
-fn memory_device(mount: Str) -> Int? {
-  (place, file_system) = mount.cut_text(" - ")
-  if try (try file_system).words().first() is not "tmpfs" | "ramfs" | "devtmpfs" { return none }
-  parse_device(try place.words().get(2), radix: 10)
+  if devices.is_in_memory(device) { fail Unsuitable.in_memory }
 }
 
 // `source` is the full path of the plan's folder, since several folders may share a drive.
@@ -101,19 +92,10 @@ fn Spare.write_copy(self, original: io.File, name: Str) {
   details = file_details.metadata_of(original)
   duplicate = @folder.create_new(partial_copy, replacing: none, mode: 0o600)
   original.read_with(chunk => duplicate.add(chunk))
-
-  // A USB stick often can't hold an owner or a mode, and only root can give a file away.
-  if_allowed(() => file_details.set_metadata(duplicate, modified: details.modified))
-  if_allowed(() => file_details.set_metadata(duplicate, user: details.user, group: details.group))
-  if_allowed(() => file_details.set_metadata(duplicate, mode: details.mode & 0o777))
-
+  attributes.set_on_copy(duplicate, details)
   duplicate.sync()
   duplicate.close()
   @folder.rename_new(partial_copy, name)
-}
-
-pub fn if_allowed(change: fn() fails io.Error) {
-  change() catch io.Error { reason: :denied | :unsupported, .. } {}
 }
 
 // Returns none if the file called `name` differs from the original, or is on the same disk.
