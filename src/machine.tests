@@ -4,18 +4,25 @@
 // A FakeDisk has one pool of free space for all of its drives, so there a move needs some and gains
 // none. `Drives` keeps separate books for each, and fails the test if the full disk is asked for
 // any.
+import exec { Exec, Script }
 import io
 import system { At, Disk, OpenFile }
 import unix { DiskSpace, FileInfo, Metadata }
 import server/scenarios { main_host, read_file, write_file }
 
+with scenarios
+
 // The FakeDisk's pool is so large that it's never what runs out.
 const pool = 100_000_000
 
+// Set `has_one_pool` only for a test that needs the FakeDisk itself: to have a write really fail
+// for lack of space, to script its measures, or to have the spare drive elsewhere. No books are
+// kept then, so the disk and the drive share `spare_size`, and `fill_disk` doesn't apply.
 pub data Drives {
   spare_size: Int = 0,
   overdrawn: Int = 0,  // how much of its reserve root has used, which is refilled first
   inodes: Int = 1000,  // how many files plant can hold, or 0 if the disk doesn't count them
+  has_one_pool: Bool = false,
   floor: Int? = none,  // for a restore, which may take the full disk's space down to this
 }
 
@@ -145,16 +152,24 @@ pub fn on_machine(change: fn() fails io.Error) {
   main_host().run_function(() => change() catch e { panic("{e}") })
 }
 
-// Starts the logger, oxylog, and plugs in the spare drive.
-pub fn set_up() {
+// Starts the logger, oxylog, plugs in the spare drive and fills the disk.
+pub fn set_up(drives: Drives) {
   write_file("/proc/7/cmdline", "/usr/bin/oxylog\0")
   write_file("/proc/self/mountinfo", "")
   on_machine(() => io.make_folders("/proc/7/fd"))
   on_machine(() => io.make_folders("usb"))
   main_host().edit_disk(disk => disk.mount("usb"))
+  if drives.has_one_pool {
+    main_host().edit_disk(disk => disk.free_bytes = drives.spare_size)
+  } else {
+    fill_disk()
+  }
+
+  // Only a copy needs dd, so where there's no room for one, to start it fails the test.
+  if drives.spare_size > 0 { Exec.register("/bin/dd", Script {}) }
 }
 
-// Leaves the full disk with no free space. Call it once the scene's files are in place.
+// Leaves the full disk with no free space. Call it again once a scene has added files.
 pub fn fill_disk() {
   free = pool - used_on_spare() + unused_by_record()
   main_host().edit_disk(disk => disk.free_bytes = free)

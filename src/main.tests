@@ -16,19 +16,30 @@ import ./listing { ListedFile }
 import ./machine { Drives, add_holed_file, fill_disk, on_machine, released }
 import ./model { Scene }
 
-// Runs a test on a machine whose logger is running, and whose disk has no free space at all.
-fn with_full_disk(rungs: Str, files: [(Str, Int)], scene: fn()) {
-  scenarios.run(main, autostart: false, () => {
+// Every test runs in this. The logger is running, a spare drive is at usb, and the disk has no free
+// space. The folder plant has files of the given sizes, and a plan that protects readings.
+fn with_plant(rungs: Str, files: [(Str, Int)], drives: Drives = Drives {}, scene: fn()) {
+  scenarios.run(() => main_on(drives), autostart: false, () => {
     write_file("plant/relief.plan", "logger oxylog\nprotect readings\n{rungs}")
     write_file("plant/readings/today.tmp", reading)
     for (name, bytes) in files { write_file("plant/{name}", "x".repeat(bytes)) }
-    write_file("/proc/7/cmdline", "/usr/bin/oxylog\0")
-    on_machine(() => io.make_folders("/proc/7/fd"))
-    main_host().edit_disk(machine => machine.free_bytes = 0)
+    machine.set_up(drives)
 
     scene()
     expect read_file("plant/readings/today.tmp") == reading
   })
+}
+
+fn main_on(drives: Drives) -> u8 {
+  if drives.has_one_pool { return main() }
+
+  options = cli.read<Options>("relief") catch _ { panic("the test's command is wrong") }
+  limited = Drives {
+    ..drives,
+    floor: if options.restore { plan.parse_size(options.need) } else { none },
+  }
+
+  with Disk = limited, FileInfo = limited { main() }
 }
 
 const reading = "93.1% oxygen\n"
@@ -44,7 +55,7 @@ fn refusal(message: Str) -> CommandResult {
 }
 
 test "a wrong plan or amount is refused" with scenarios {
-  with_full_disk("delete *.tmp\nprotect", [("a.tmp", 512)], () => {
+  with_plant("delete *.tmp\nprotect", [("a.tmp", 512)], () => {
     expect run_command("plant --need 1") == refusal("relief.plan: line 4: expected a pattern")
     expect run_command("plant --need lots") == refusal("--need has to be a size, such as 500MB")
     expect run_command("plant/readings --need 1")
@@ -56,7 +67,7 @@ test "a wrong plan or amount is refused" with scenarios {
 test "it deletes the mildest files, stops at the target, and a second run does nothing"
     with scenarios {
   files = [("a.old", 2048), ("b.old", 2048), ("c.tmp", 1024)]
-  with_full_disk("delete *.tmp\ndelete *.old", files, () => {
+  with_plant("delete *.tmp\ndelete *.old", files, Drives { has_one_pool: true }, () => {
     expect run_command("plant --need 3kB") == CommandResult {
       stdout: """
         The disk has 0 B, and needs 3.0 kB.
@@ -74,7 +85,7 @@ test "it deletes the mildest files, stops at the target, and a second run does n
 }
 
 test "linked and held files are left alone, even when the plan runs out" with scenarios {
-  with_full_disk("delete *", [("held", 2048), ("linked", 2048), ("plain", 1024)], () => {
+  with_plant("delete *", [("held", 2048), ("linked", 2048), ("plain", 1024)], () => {
     logger_opens("held")
     on_machine(() => file_details.make_hard_link("plant/linked", "elsewhere"))
     expect run_command("plant --need 3kB --anyway") == CommandResult {
@@ -95,7 +106,7 @@ test "linked and held files are left alone, even when the plan runs out" with sc
 }
 
 test "it doesn't start if the logger's files can't be seen" with scenarios {
-  with_full_disk("delete *.tmp", [("a.tmp", 512)], () => {
+  with_plant("delete *.tmp", [("a.tmp", 512)], () => {
     on_machine(() => file_details.chmod("/proc/7/fd", 0))
     result = run_command("plant --need 1")
     expect result.exit_code == 2 and result.stderr.contains("try sudo") and exists("a.tmp")
@@ -103,7 +114,7 @@ test "it doesn't start if the logger's files can't be seen" with scenarios {
 }
 
 test "it doesn't start if the readings can't be seen" with scenarios {
-  with_full_disk("delete *.tmp", [("a.tmp", 512)], () => {
+  with_plant("delete *.tmp", [("a.tmp", 512)], () => {
     on_machine(() => file_details.chmod("plant/readings", 0))
     result = run_command("plant --need 1 --anyway")
     expect result.exit_code == 2 and exists("a.tmp")
@@ -113,7 +124,7 @@ test "it doesn't start if the readings can't be seen" with scenarios {
 }
 
 test "a report that can't be printed goes to standard error, and the work goes on" with scenarios {
-  with_full_disk("delete *.tmp", [("a.tmp", 512)], () => {
+  with_plant("delete *.tmp", [("a.tmp", 512)], () => {
     process = start_command("plant --need 1")
     process.close_output()
     expect process.wait_for_exit(1m) == 3
@@ -123,7 +134,7 @@ test "a report that can't be printed goes to standard error, and the work goes o
 }
 
 test "two runs at once sacrifice no more than one" with scenarios {
-  with_full_disk("delete *.tmp", [("a.tmp", 512), ("b.tmp", 512)], () => {
+  with_plant("delete *.tmp", [("a.tmp", 512), ("b.tmp", 512)], () => {
     check_concurrent("plant --need 512", "plant --need 512", busy: ["already at work"])
   })
 }
@@ -133,7 +144,7 @@ fn numbered_lines(from: Int, to: Int) -> Text {
 }
 
 test "a log is shortened before it's deleted, and only if that isn't enough" with scenarios {
-  with_full_disk("shorten 1005 *.log\ndelete *.log", [], () => {
+  with_plant("shorten 1005 *.log\ndelete *.log", [], Drives { has_one_pool: true }, () => {
     write_file("plant/a.log", numbered_lines(0, 2000))
     expect run_command("plant --need 10kB").stdout
       .contains("shorten a.log to 1.0 kB (was 20.0 kB): gained 19.0 kB")
@@ -145,7 +156,7 @@ test "a log is shortened before it's deleted, and only if that isn't enough" wit
 }
 
 test "whatever fails, a shortened log keeps its newest lines" with scenarios {
-  with_full_disk("shorten 5000 *.log", [], () => {
+  with_plant("shorten 5000 *.log", [], Drives { has_one_pool: true }, () => {
     write_file("plant/a.log", numbered_lines(0, 2000))
     simulate(() => _ = run_command("plant --need 10kB"))
     power_loss()  // This undoes a cut whose sync failed, so that the next run has it to do again.
@@ -159,7 +170,7 @@ test "whatever fails, a shortened log keeps its newest lines" with scenarios {
 }
 
 test "a log that's rotated at any moment doesn't have its successor cut" with scenarios {
-  with_full_disk("shorten 5000 *.log", [], () => {
+  with_plant("shorten 5000 *.log", [], Drives { has_one_pool: true }, () => {
     write_file("plant/a.log", numbered_lines(0, 2000))
     write_file("plant/next", "a new log\n")
     operation = each(1..=150)
@@ -176,31 +187,23 @@ test "a log that's rotated at any moment doesn't have its successor cut" with sc
 }
 
 test "a logger that isn't running is noted" with scenarios {
-  with_full_disk("logger backup\ndelete *.tmp", [("a.tmp", 512)], () => {
+  with_plant("logger backup\ndelete *.tmp", [("a.tmp", 512)], () => {
     result = run_command("plant --need 1")
     expect result.stdout.lines().filter(line => line.starts_with("Note"))
       == ["Note: the logger backup isn't running."]
   })
 }
 
-// The simulated drives share one pool of free space, so here a move needs some, and gains none.
-fn plug_in_spare() {
-  main_host().edit_disk(machine => machine.free_bytes = 100_000)
-  write_file("/proc/self/mountinfo", "")
-  on_machine(() => io.make_folders("usb"))
-  main_host().edit_disk(machine => machine.mount("usb"))
-}
-
 const move_all = "plant --need 1GB --spare usb --anyway"
 
 test "a spare drive that's forgotten or unplugged doesn't lead to a deletion" with scenarios {
-  with_full_disk("move *.pdf\ndelete *.pdf", [("a.pdf", 512)], () => {
+  with_plant("move *.pdf\ndelete *.pdf", [("a.pdf", 512)], () => {
     result = run_command("plant --need 1")
     expect result.exit_code == 1 and result.stdout.contains("FAILED: no spare drive was named")
 
-    on_machine(() => io.make_folders("usb"))
-    expect run_command("plant --need 1 --spare usb").stderr
-      == "relief: usb isn't a spare drive: it's on the full disk itself. Is the drive plugged in?\n"
+    on_machine(() => io.make_folders("mnt"))
+    expect run_command("plant --need 1 --spare mnt").stderr
+      == "relief: mnt isn't a spare drive: it's on the full disk itself. Is the drive plugged in?\n"
     expect exists("a.pdf")
 
     expect run_command("plant --need 1 --anyway").exit_code == 0 and not exists("a.pdf")
@@ -208,11 +211,9 @@ test "a spare drive that's forgotten or unplugged doesn't lead to a deletion" wi
 }
 
 test "whatever fails, a moved file is whole on one drive or the other" with scenarios {
-  with_full_disk("move *.pdf", [], () => {
+  with_plant("move *.pdf", [], Drives { spare_size: 100_000, has_one_pool: true }, () => {
     contents = numbered_lines(0, 500)
     write_file("plant/2026/a.pdf", contents)
-    Exec.register("/bin/dd", Script {})
-    plug_in_spare()
     simulate(() => _ = run_command(move_all))
     power_loss()
     expect (read_file("plant/2026/a.pdf") else read_file("usb/moved/2026/a.pdf")) == contents
@@ -225,9 +226,7 @@ test "whatever fails, a moved file is whole on one drive or the other" with scen
 }
 
 test "a file that's written to during its move isn't lost" with scenarios {
-  with_full_disk("move *.pdf", [("a.pdf", 5)], () => {
-    Exec.register("/bin/dd", Script {})
-    plug_in_spare()
+  with_plant("move *.pdf", [("a.pdf", 5)], Drives { spare_size: 100_000 }, () => {
     operation = each(1..=200)
     (_, rewrite) = sim.pause_at_file_operation(
       operation,
@@ -246,11 +245,10 @@ test "a file that's written to during its move isn't lost" with scenarios {
 }
 
 test "a copy that the drive damages leaves the original, and stops the climb" with scenarios {
-  with_full_disk("move *.pdf\ndelete *.pdf", [("a.pdf", 512)], () => {
+  with_plant("move *.pdf\ndelete *.pdf", [("a.pdf", 512)], Drives { spare_size: 100_000 }, () => {
     // It runs just before the comparison.
     Exec.register("/bin/dd", Script { steps: [:sleep(10s)] })
-    plug_in_spare()
-    process = start_command("plant --need 100001 --spare usb")
+    process = start_command("plant --need 1 --spare usb")
     _ = tasks.sleep(5s)
     write_file("usb/moved/a.pdf", "x".repeat(511) + "!")
 
@@ -261,15 +259,14 @@ test "a copy that the drive damages leaves the original, and stops the climb" wi
 }
 
 test "a copy that may have been read from memory is said to be" with scenarios {
-  with_full_disk("move *.pdf", [("a.pdf", 512)], () => {
+  with_plant("move *.pdf", [("a.pdf", 512)], Drives { spare_size: 100_000 }, () => {
     Exec.register("/bin/dd", Script { code: 1 })
-    plug_in_spare()
     expect run_command(move_all).stdout.contains("verified (perhaps from memory, as dd failed)")
   })
 }
 
 test "a target that's out of reach costs nothing, and the obstacles are named" with scenarios {
-  with_full_disk("delete *.tmp", [("a.tmp", 1024), ("b.tmp", 2048)], () => {
+  with_plant("delete *.tmp", [("a.tmp", 1024), ("b.tmp", 2048)], () => {
     logger_opens("b.tmp")
     expect run_command("plant --need 3kB") == CommandResult {
       exit_code: 1,
@@ -288,9 +285,9 @@ test "a target that's out of reach costs nothing, and the obstacles are named" w
 
 test "a dry run changes nothing, and counts no file's space twice" with scenarios {
   rungs = "shorten 4096 *.log\nmove *.pdf\ndelete *"
-  with_full_disk(rungs, [("a.log", 20_480), ("b.pdf", 1024), ("c.pdf", 1024)], () => {
-    plug_in_spare()
-    main_host().edit_disk(machine => machine.free_bytes = 2000)
+  files = [("a.log", 20_480), ("b.pdf", 1024), ("c.pdf", 1024)]
+  with_plant(rungs, files, Drives { spare_size: 2000 }, () => {
+    give_room(2000)
     changes = main_host().edit_disk(machine => machine.changes_tried)
     expect run_command("plant --need 24kB --spare usb --dry-run") == CommandResult {
       stdout: """
@@ -308,13 +305,13 @@ test "a dry run changes nothing, and counts no file's space twice" with scenario
     }
 
     expect main_host().edit_disk(machine => machine.changes_tried) == changes
+    expect Exec.calls.is_empty()
   })
 }
 
 test "the spare drive may be mounted inside the folder, and isn't searched" with scenarios {
-  with_full_disk("move *.pdf\ndelete *.pdf", [("a.pdf", 512), ("usb/b.pdf", 512)], () => {
-    Exec.register("/bin/dd", Script {})
-    plug_in_spare()
+  drives = Drives { spare_size: 100_000, has_one_pool: true }
+  with_plant("move *.pdf\ndelete *.pdf", [("a.pdf", 512), ("usb/b.pdf", 512)], drives, () => {
     main_host().edit_disk(machine => machine.mount("plant/usb"))
     _ = run_command("plant --need 1GB --spare plant/usb --anyway")
     expect not exists("a.pdf") and exists("usb/moved/a.pdf") and exists("usb/b.pdf")
@@ -322,9 +319,9 @@ test "the spare drive may be mounted inside the folder, and isn't searched" with
 }
 
 test "a file that the logger opens during the run is left alone" with scenarios {
-  with_full_disk("move *.pdf\ndelete *.log", [("a.pdf", 512), ("b.log", 512)], () => {
+  files = [("a.pdf", 512), ("b.log", 512)]
+  with_plant("move *.pdf\ndelete *.log", files, Drives { spare_size: 100_000 }, () => {
     Exec.register("/bin/dd", Script { steps: [:sleep(10s)] })
-    plug_in_spare()
     process = start_command(move_all)
     _ = tasks.sleep(5s)
     opened = each("a.pdf", "b.log")
@@ -335,38 +332,9 @@ test "a file that the logger opens during the run is left alone" with scenarios 
   })
 }
 
-// The same, with a spare drive at usb that has its own free space.
-fn with_two_drives(rungs: Str, files: [(Str, Int)], spare_size: Int, scene: fn()) {
-  with_drives(Drives { spare_size }, rungs, files, scene)
-}
-
-fn with_drives(drives: Drives, rungs: Str, files: [(Str, Int)], scene: fn()) {
-  scenarios.run(() => main_on(drives), autostart: false, () => {
-    machine.set_up()
-    write_file("plant/relief.plan", "logger oxylog\nprotect readings\n{rungs}")
-    write_file("plant/readings/today.tmp", reading)
-    for (name, bytes) in files { write_file("plant/{name}", "x".repeat(bytes)) }
-    fill_disk()
-
-    scene()
-    expect read_file("plant/readings/today.tmp") == reading
-  })
-}
-
-fn main_on(drives: Drives) -> u8 {
-  options = cli.read<Options>("relief") catch _ { panic("the test's command is wrong") }
-  limited = Drives {
-    ..drives,
-    floor: if options.restore { plan.parse_size(options.need) } else { none },
-  }
-
-  with Disk = limited, FileInfo = limited { main() }
-}
-
 test "moves meet the target on a disk with no free space, and nothing is deleted" with scenarios {
   files = [("a.pdf", 4096), ("b.pdf", 8192), ("c.pdf", 4096), ("d.pdf", 4096)]
-  with_two_drives("move *.pdf\ndelete *.pdf", files, spare_size: 12_000, () => {
-    Exec.register("/bin/dd", Script {})
+  with_plant("move *.pdf\ndelete *.pdf", files, Drives { spare_size: 12_000 }, () => {
     expect run_command("plant --need 8kB --spare usb") == CommandResult {
       stdout: """
         The disk has 0 B, and needs 8.0 kB.
@@ -391,8 +359,7 @@ test "moves meet the target on a disk with no free space, and nothing is deleted
 
 test "whatever fails, a move from a full disk loses nothing, and a second run finishes it"
     with scenarios {
-  with_two_drives("move *.pdf", [], spare_size: 12_000, () => {
-    Exec.register("/bin/dd", Script {})
+  with_plant("move *.pdf", [], Drives { spare_size: 12_000 }, () => {
     contents = numbered_lines(0, 500)
     write_file("plant/a.pdf", contents)
     fill_disk()
@@ -408,7 +375,7 @@ test "whatever fails, a move from a full disk loses nothing, and a second run fi
 
 test "a log that begins with a hole is shortened with no free space, as was forecast"
     with scenarios {
-  with_two_drives("shorten 5000 *.log\ndelete *.log", [], spare_size: 0, () => {
+  with_plant("shorten 5000 *.log\ndelete *.log", [], () => {
     add_holed_file("a.log", 40_960, numbered_lines(0, 2048))
     fill_disk()
     expect run_command("plant --need 12kB --dry-run").stdout.contains("would gain 12.3 kB")
@@ -420,7 +387,7 @@ test "a log that begins with a hole is shortened with no free space, as was fore
 }
 
 test "a log that's nearly all hole is named, and left alone" with scenarios {
-  with_two_drives("shorten 5000 *.log", [], spare_size: 0, () => {
+  with_plant("shorten 5000 *.log", [], () => {
     add_holed_file("a.log", 40_960, numbered_lines(0, 1000))
     fill_disk()
     expect run_command("plant --need 1 --anyway").stdout
@@ -430,7 +397,7 @@ test "a log that's nearly all hole is named, and left alone" with scenarios {
 }
 
 test "whatever fails, a log with a hole keeps its newest lines" with scenarios {
-  with_two_drives("shorten 5000 *.log", [], spare_size: 0, () => {
+  with_plant("shorten 5000 *.log", [], () => {
     add_holed_file("a.log", 8192, numbered_lines(0, 2048))
     fill_disk()
     simulate(() => _ = run_command("plant --need 10kB"))
@@ -462,8 +429,7 @@ fn was_killed(result: CommandResult) -> Bool { result.exit_code > 128 }
 
 test "whatever fails, each file that's sacrificed is named and counted" with scenarios {
   rungs = "delete *.tmp\nmove *.pdf\nshorten 5000 *.log"
-  with_two_drives(rungs, [("a.tmp", 512), ("b.pdf", 512)], spare_size: 12_000, () => {
-    Exec.register("/bin/dd", Script {})
+  with_plant(rungs, [("a.tmp", 512), ("b.pdf", 512)], Drives { spare_size: 12_000 }, () => {
     write_file("plant/c.log", numbered_lines(0, 2000))
     fill_disk()
     result = simulate(() => run_command("plant --need 16kB --spare usb --anyway"))
@@ -487,7 +453,7 @@ test "whatever fails, each file that's sacrificed is named and counted" with sce
 
 test "a file is counted, and its copy named, even if the disk can't be measured afterward"
     with scenarios {
-  with_two_drives("move *.pdf", [("a.pdf", 512)], spare_size: 12_000, () => {
+  with_plant("move *.pdf", [("a.pdf", 512)], Drives { spare_size: 12_000 }, () => {
     Exec.register("/bin/dd", Script { steps: [:sleep(10s)] })
     process = start_command("plant --need 1 --spare usb")
     _ = tasks.sleep(5s)
@@ -501,7 +467,7 @@ test "a file is counted, and its copy named, even if the disk can't be measured 
 
 test "a run that's killed has named its file on standard error, if its output was closed"
     with scenarios {
-  with_two_drives("delete *.tmp", [("a.tmp", 512), ("b.tmp", 512)], spare_size: 0, () => {
+  with_plant("delete *.tmp", [("a.tmp", 512), ("b.tmp", 512)], () => {
     process = start_command("plant --need 1kB")
     process.close_output()
     operation = each(1..=150)
@@ -525,21 +491,17 @@ const room_for_list = model.block - 1
 fn with_scene(scene: Scene, check: fn()) { with_scene_on(Drives {}, scene, check) }
 
 fn with_scene_on(drives: Drives, scene: Scene, check: fn()) {
-  with_drives(
-    Drives { ..drives, spare_size: (scene.spare else 0) * model.block + room_for_list },
-    scene.plan(),
-    [],
-    () => {
-      for number, file in scene.files() {
-        add_holed_file(file.path(), file.hole(), file.written())
-        on_machine(() => arrange(file, scene.state(file), number))
-      }
+  spare_size = (scene.spare else 0) * model.block + room_for_list
+  with_plant(scene.plan(), [], Drives { ..drives, spare_size }, () => {
+    for number, file in scene.files() {
+      add_holed_file(file.path(), file.hole(), file.written())
+      on_machine(() => arrange(file, scene.state(file), number))
+    }
 
-      for path in scene.inner_plans() { write_file(path, model.inner_plan) }
-      fill_disk()
-      check()
-    },
-  )
+    for path in scene.inner_plans() { write_file(path, model.inner_plan) }
+    fill_disk()
+    check()
+  })
 }
 
 fn arrange(file: model.File, state: model.State, number: Int) {
@@ -588,7 +550,6 @@ fn gains_in(result: CommandResult, verb: Str) -> List<(Text, Text)> {
 test "a drawn plan is refused just when a protect line lacks a match" (scene: Scene, is_dry: Bool)
     with scenarios {
   with_scene(scene, () => {
-    Exec.register("/bin/dd", Script {})
     result = run_command("{scene.command()}{if is_dry { " --dry-run" } else { "" }}")
     expect (result.exit_code == 2) == scene.is_refused()
     if scene.is_refused() {
@@ -602,7 +563,6 @@ test "a run on a drawn folder and plan does what the model and its own forecast 
     with scenarios {
   scene = drawn.mended()
   with_scene(scene, () => {
-    Exec.register("/bin/dd", Script {})
     forecast = run_command("{scene.command()} --dry-run")
     foretold = gains_in(forecast, "would gain")
     expect foretold.map(((step, _)) => step) == scene.forecast().steps
@@ -628,7 +588,6 @@ test "whatever fails in a drawn run, what it may not touch is whole, and the res
   set_time_limit(120s)
   scene = drawn.mended()
   with_scene(scene, () => {
-    Exec.register("/bin/dd", Script {})
     result = simulate(() => run_command(scene.command()))
 
     for file in scene.files() {
@@ -647,7 +606,7 @@ test "whatever fails in a drawn run, what it may not touch is whole, and the res
 
 test "a log that the logger closes during the run is shortened, and not deleted" with scenarios {
   rungs = "shorten 5000 *.log\nmove *.pdf\ndelete *.log"
-  with_two_drives(rungs, [("b.pdf", 512)], spare_size: 12_000, () => {
+  with_plant(rungs, [("b.pdf", 512)], Drives { spare_size: 12_000 }, () => {
     Exec.register("/bin/dd", Script { steps: [:sleep(10s)] })
     write_file("plant/a.log", numbered_lines(0, 2000))
     fill_disk()
@@ -663,7 +622,7 @@ test "a log that the logger closes during the run is shortened, and not deleted"
 
 test "a file that stays open is named once, however many lines come after its own" with scenarios {
   files = [("a.log", 512), ("b.tmp", 512)]
-  with_full_disk("delete *.log\ndelete *.tmp\ndelete *", files, () => {
+  with_plant("delete *.log\ndelete *.tmp\ndelete *", files, () => {
     logger_opens("a.log")
     expect run_command("plant --need 1kB").stdout.count("a.log") == 1
     expect run_command("plant --need 1kB --anyway").stdout.count("a.log") == 1
@@ -671,7 +630,7 @@ test "a file that stays open is named once, however many lines come after its ow
 }
 
 test "with count-reserve, a disk that even root can't write to hasn't enough space" with scenarios {
-  with_full_disk("count-reserve\ndelete *.tmp", [], () => {
+  with_plant("count-reserve\ndelete *.tmp", [], Drives { has_one_pool: true }, () => {
     // This is what a full ext4 disk reports.
     space = unix.DiskSpace {
       total: 100 << 30,
@@ -688,22 +647,18 @@ test "with count-reserve, a disk that even root can't write to hasn't enough spa
 }
 
 test "a log that an earlier run shortened is still the oldest" with scenarios {
-  with_full_disk(
-    "shorten 5000 *.log\ndelete *.log",
-    [("new.log", 5000), ("old.log", 20_000)],
-    () => {
-      for (name, day) in [("old.log", 1), ("new.log", 2)] {
-        modified = system.FileTime.from_seconds(day * 86_400)
-        on_machine(
-          () => file_details.set_metadata(io.open_to_write("plant/{name}"), modified: modified)
-        )
-      }
+  with_plant("shorten 5000 *.log\ndelete *.log", [("new.log", 5000), ("old.log", 20_000)], () => {
+    for (name, day) in [("old.log", 1), ("new.log", 2)] {
+      modified = system.FileTime.from_seconds(day * 86_400)
+      on_machine(
+        () => file_details.set_metadata(io.open_to_write("plant/{name}"), modified: modified)
+      )
+    }
 
-      expect run_command("plant --need 15kB").exit_code == 0
-      expect run_command("plant --need 20kB").exit_code == 0
-      expect exists("new.log") and not exists("old.log")
-    },
-  )
+    expect run_command("plant --need 15kB").exit_code == 0
+    expect run_command("plant --need 20kB").exit_code == 0
+    expect exists("new.log") and not exists("old.log")
+  })
 }
 
 table Slip   | lines: Str                               | options: Str               | quoted: Str {
@@ -716,7 +671,7 @@ table Slip   | lines: Str                               | options: Str          
 
 test "a slip in a protect line refuses the plan" with scenarios {
   files = [("readings/jan.csv", 16), ("archive/2026.csv", 16), ("alarms/jan.csv", 22)]
-  with_full_disk("", files, () => {
+  with_plant("", files, () => {
     slip = each(Slip.all)
     write_file("plant/relief.plan", "logger oxylog\n{slip.lines}\ndelete *.csv\n")
     result = run_command("plant {slip.options}")
@@ -728,7 +683,7 @@ test "a slip in a protect line refuses the plan" with scenarios {
 
 test "ignoring case doesn't take a reading's protection away" with scenarios {
   files = [("data/Tank1.csv", 512), ("data/flow.csv", 512), ("data/temp.txt", 512)]
-  with_full_disk("protect data/[!t]*\ndelete data/*", files, () => {
+  with_plant("protect data/[!t]*\ndelete data/*", files, () => {
     expect run_command("plant --need 1GB --anyway").exit_code == 1
     expect exists("data/Tank1.csv") and exists("data/flow.csv") and not exists("data/temp.txt")
   })
@@ -758,7 +713,7 @@ test "a protect line's match may be as it's written, or in another case" with sc
     ("protect data/[!t]*\ndelete data/*", "data/temp.txt data/tank1.csv", any_cost, "data/[!t]*"),
   )
 
-  with_full_disk("", names.words().map(name => (name, 16)), () => {
+  with_plant("", names.words().map(name => (name, 16)), () => {
     write_file("plant/relief.plan", "logger oxylog\n{lines}\n")
     before = state_of("plant")
     expect run_command("plant {options}")
@@ -769,27 +724,23 @@ test "a protect line's match may be as it's written, or in another case" with sc
 
 test "a folder below that has its own plan is named, and left whole" with scenarios {
   names = ["old.csv", "oxygen/readings/jan.csv", "oxygen/a.tmp", "b.tmp"]
-  with_full_disk(
-    "protect keep\ndelete *.csv\ndelete *.tmp",
-    names.map(name => (name, 4096)),
-    () => {
-      on_machine(() => io.make_folders("plant/keep"))
-      write_file("plant/oxygen/relief.plan", each("nonsense", "protect readings"))
-      expect run_command("plant --need 8193").exit_code == 1 and names.all(name => exists(name))
+  with_plant("protect keep\ndelete *.csv\ndelete *.tmp", names.map(name => (name, 4096)), () => {
+    on_machine(() => io.make_folders("plant/keep"))
+    write_file("plant/oxygen/relief.plan", each("nonsense", "protect readings"))
+    expect run_command("plant --need 8193").exit_code == 1 and names.all(name => exists(name))
 
-      result = run_command("plant --need 8192")
-      expect result.exit_code == 0
-      expect names.filter(name => exists(name)) == ["oxygen/readings/jan.csv", "oxygen/a.tmp"]
-      expect result.stdout.lines().filter(line => line.starts_with("Note"))
-        == ["Note: oxygen has its own relief.plan, so all of it is protected"]
-    },
-  )
+    result = run_command("plant --need 8192")
+    expect result.exit_code == 0
+    expect names.filter(name => exists(name)) == ["oxygen/readings/jan.csv", "oxygen/a.tmp"]
+    expect result.stdout.lines().filter(line => line.starts_with("Note"))
+      == ["Note: oxygen has its own relief.plan, so all of it is protected"]
+  })
 }
 
 fn zeros(bytes: Size) -> Text { "\0".repeat(bytes) }
 
 test "a log that ends in zeros is named, and keeps its lines" with scenarios {
-  with_full_disk("shorten 8192 *.log", [], () => {
+  with_plant("shorten 8192 *.log", [], () => {
     lines = List.filled_by(2560, at => "{at.zero_pad(15)}\n").join("")
     write_file("plant/a.log", lines + zeros(8192))
     write_file("plant/b.log", lines + zeros(4096))
@@ -810,7 +761,7 @@ test "wherever a log's zeros begin, no shortening keeps only those, and the fore
   cut: Cut,
   nudge: Nudge,
 ) with scenarios {
-  with_full_disk("shorten 20000 *.log\nshorten 8000 *.log\nshorten 1000 *.log", [], () => {
+  with_plant("shorten 20000 *.log\nshorten 8000 *.log\nshorten 1000 *.log", [], () => {
     tail = zeros(max([0, 1000, 8000, 20_000][cut] + nudge, 0))
     log = numbered_lines(0, 5000) + tail
     write_file("plant/a.log", log)
@@ -831,7 +782,7 @@ test "wherever a log's zeros begin, no shortening keeps only those, and the fore
 
 test "a log that ends in zeros counts for nothing, and a later line may still take it"
     with scenarios {
-  with_full_disk("shorten 100kB *.log", [], () => {
+  with_plant("shorten 100kB *.log", [], () => {
     write_file("plant/a.log", numbered_lines(0, 9999).repeat(10) + zeros(1_000_000))
     result = run_command("plant --need 1")
     expect result.exit_code == 1 and result.stdout.contains("it ends in zeros\nNOTHING WAS CHANGED")
@@ -847,7 +798,7 @@ test "a log that ends in zeros counts for nothing, and a later line may still ta
 
 test "a log that was in use is named again if it turns out to end in zeros" with scenarios {
   rungs = "shorten 5000 *.log\nmove *.pdf\ndelete *.tmp"
-  with_two_drives(rungs, [("b.pdf", 512), ("c.tmp", 512)], spare_size: 12_000, () => {
+  with_plant(rungs, [("b.pdf", 512), ("c.tmp", 512)], Drives { spare_size: 12_000 }, () => {
     Exec.register("/bin/dd", Script { steps: [:sleep(10s)] })
     write_file("plant/a.log", numbered_lines(0, 2000) + zeros(5000))
     fill_disk()
@@ -869,7 +820,7 @@ fn last_line(result: CommandResult) -> Text { result.stdout.lines().last() else 
 test "it stops when what it frees goes to root's reserve, unless it's told not to" with scenarios {
   names = List.filled_by(12, number => "{number.zero_pad(2)}.tmp")
   files = names.map(name => (name[..], 40_960))
-  with_drives(Drives { overdrawn: 409_600 }, "delete *.tmp", files, () => {
+  with_plant("delete *.tmp", files, Drives { overdrawn: 409_600 }, () => {
     if each(false, true) {
       expect run_command("plant --need 81920 --anyway").exit_code == 0
       expect not names.any(name => exists(name))
@@ -889,7 +840,6 @@ test "however much root has overdrawn, a drawn run loses no more than the model 
 ) with scenarios {
   scene = drawn.mended()
   with_scene_on(Drives { overdrawn: overdrawn * model.block }, scene, () => {
-    Exec.register("/bin/dd", Script {})
     result = run_command(scene.command())
     outcome = scene.outcome(overdrawn)
     expect_files(outcome)
@@ -900,7 +850,7 @@ test "however much root has overdrawn, a drawn run loses no more than the model 
 }
 
 test "root's reserve is named, but not --anyway, if no step is left to go on to" with scenarios {
-  with_drives(Drives { overdrawn: 409_600 }, "delete *.tmp", [("a.tmp", 4096)], () => {
+  with_plant("delete *.tmp", [("a.tmp", 4096)], Drives { overdrawn: 409_600 }, () => {
     expect last_line(run_command("plant --need 4096"))
       .ends_with("The space went to root's reserve. The plan allows nothing more.")
   })
@@ -908,7 +858,7 @@ test "root's reserve is named, but not --anyway, if no step is left to go on to"
 
 test "a disk with no free inode hasn't enough space, but only bytes cost a file" with scenarios {
   // The plan and a reading take the other two inodes.
-  with_drives(Drives { inodes: 3 }, "delete *.tmp", [("a.tmp", 4096)], () => {
+  with_plant("delete *.tmp", [("a.tmp", 4096)], Drives { inodes: 3 }, () => {
     main_host().edit_disk(machine => machine.free_bytes += 1_024_000)
     option = each("", " --dry-run")
     result = run_command("plant --need 1000{option}")
@@ -929,7 +879,6 @@ test "a drawn run says that there's enough space just when it has the bytes and 
   in_use = scene.untouched().files.size + 2  // The plan and a reading take one each.
   inodes = each(0, in_use, in_use + 1)
   with_scene_on(Drives { inodes }, scene, () => {
-    Exec.register("/bin/dd", Script {})
     result = run_command("{scene.command()}{if is_dry { " --dry-run" } else { "" }}")
     outcome = scene.outcome()
     expect_files(if is_dry { scene.untouched() } else { outcome })
@@ -960,8 +909,7 @@ fn listed_copy(path: Str) -> Text? {
 }
 
 test "a moved file's line describes the original, and names its copy" with scenarios {
-  with_two_drives("move *.pdf", [("old/a.pdf", 3)], spare_size: 12_000, () => {
-    Exec.register("/bin/dd", Script {})
+  with_plant("move *.pdf", [("old/a.pdf", 3)], Drives { spare_size: 12_000 }, () => {
     write_file("usb/moved/old/a.pdf", "another")
     on_machine(
       () => file_details.set_metadata(
@@ -983,8 +931,7 @@ test "a moved file's line describes the original, and names its copy" with scena
 }
 
 test "a line that a crash cut short stays, and harms no other" with scenarios {
-  with_two_drives("move *.pdf", [("a.pdf", 512), ("b.pdf", 512)], spare_size: 12_000, () => {
-    Exec.register("/bin/dd", Script {})
+  with_plant("move *.pdf", [("a.pdf", 512), ("b.pdf", 512)], Drives { spare_size: 12_000 }, () => {
     _ = run_command("plant --need 512 --spare usb")
     whole = read_file("usb/relief.list") else ""
     torn = whole + whole[..each(1, 60, whole.size - 2)]
@@ -997,10 +944,8 @@ test "a line that a crash cut short stays, and harms no other" with scenarios {
 }
 
 test "a line that can't be saved fails its step, and the original stays" with scenarios {
-  with_full_disk("move *.pdf\ndelete *.pdf", [("a.pdf", 512)], () => {
-    Exec.register("/bin/dd", Script {})
-    plug_in_spare()
-    main_host().edit_disk(machine => machine.free_bytes = 600)
+  drives = Drives { spare_size: 600, has_one_pool: true }
+  with_plant("move *.pdf\ndelete *.pdf", [("a.pdf", 512)], drives, () => {
     if each(false, true) { on_machine(() => io.make_folders("usb/relief.list")) }
 
     result = run_command("plant --need 1000 --spare usb")
@@ -1010,9 +955,10 @@ test "a line that can't be saved fails its step, and the original stays" with sc
 }
 
 test "the forecast counts the room that the list takes" with scenarios {
-  with_two_drives("move *.pdf", [("a.pdf", 4096), ("b.pdf", 4096)], spare_size: 8192, () => {
+  with_plant("move *.pdf", [("a.pdf", 4096), ("b.pdf", 4096)], Drives { spare_size: 8192 }, () => {
     result = run_command("plant --need 8192 --spare usb")
     expect result.stdout.contains("the spare drive has no room for it\nNOTHING WAS CHANGED")
+    expect Exec.calls.is_empty()
   })
 }
 
@@ -1041,7 +987,7 @@ fn block_of(name: Str) -> Text { name.pad_end(4096) }
 // The ticket's fifth case.
 fn with_old_readings(scene: fn()) {
   rungs = "delete *.tmp\narchive 30d readings/**\nshorten 0 *.log"
-  with_two_drives(rungs, [("a.tmp", 4096), ("b.log", 40_960)], spare_size: 100_000, () => {
+  with_plant(rungs, [("a.tmp", 4096), ("b.log", 40_960)], Drives { spare_size: 100_000 }, () => {
     set_age("readings/today.tmp", 100)
     for (name, days) in [("a", 200), ("b", 131), ("c", 130), ("d", 100)] {
       add_aged_file("readings/{name}.csv", days)
@@ -1057,7 +1003,6 @@ fn readings_left() -> List<Str> {
 
 test "the oldest reading is archived, and counted as moved" with scenarios {
   with_old_readings(() => {
-    Exec.register("/bin/dd", Script {})
     expect run_command("plant --need 8192 --spare usb") == CommandResult {
       stdout: """
         The disk has 0 B, and needs 8.2 kB.
@@ -1076,7 +1021,6 @@ test "the oldest reading is archived, and counted as moved" with scenarios {
 
 test "young readings are passed over in silence, and the climb goes on" with scenarios {
   with_old_readings(() => {
-    Exec.register("/bin/dd", Script {})
     result = run_command("plant --need 16384 --spare usb")
     expect result.exit_code == 0
       and readings_left() == ["c", "d"]
@@ -1087,7 +1031,7 @@ test "young readings are passed over in silence, and the climb goes on" with sce
 
 test "with no spare drive, nothing is archived or given up in its place" with scenarios {
   with_old_readings(() => {
-    expect run_command("plant --need 8192").exit_code == 1
+    expect run_command("plant --need 8192").exit_code == 1 and Exec.calls.is_empty()
     expect readings_left().size == 4
       and exists("a.tmp")
       and read_file("plant/b.log")?.size == 40_960
@@ -1108,7 +1052,6 @@ test "a reading that's written to during the run is too young" with scenarios {
 
 test "whatever fails, an archived reading has its copy and its line" with scenarios {
   with_old_readings(() => {
-    Exec.register("/bin/dd", Script {})
     simulate(() => _ = run_command("plant --need 12288 --spare usb"))
     if each(false, true) {
       expect run_command("plant --need 12288 --spare usb").exit_code == 0
@@ -1125,7 +1068,7 @@ test "whatever fails, an archived reading has its copy and its line" with scenar
 
 test "an archive line with no days, or under a wrong protect line, refuses the plan"
     with scenarios {
-  with_full_disk("", [("readings/jan.csv", 16)], () => {
+  with_plant("", [("readings/jan.csv", 16)], () => {
     (lines, options, named) = each(
       ("protect readings\narchive readings/**", "--need 1", "line 3"),
       ("protect readings\narchive 0d readings/**", "--need 900000GB --anyway", "line 3"),
@@ -1148,8 +1091,7 @@ fn lines_that_begin(result: CommandResult, word: Str) -> List<Text> {
 }
 
 test "archive leaves what a link or a protect line needs, and another plan's files" with scenarios {
-  with_two_drives("protect alarms/*.csv\narchive 1d *.csv", [], spare_size: 100_000, () => {
-    Exec.register("/bin/dd", Script {})
+  with_plant("protect alarms/*.csv\narchive 1d *.csv", [], Drives { spare_size: 100_000 }, () => {
     write_file("plant/tank/relief.plan", "logger oxylog\ndelete *.tmp\n")
     oldest = ["alarms/1.csv", "readings/a.csv", "readings/b.csv", "readings/c.csv", "tank/x.csv"]
     for name in oldest { add_aged_file(name, 400) }
@@ -1178,7 +1120,7 @@ test "archive leaves what a link or a protect line needs, and another plan's fil
 // The ticket's sixth case.
 fn with_log_and_report(lines: Str, scene: fn()) {
   files = [("readings/jan.csv", 16), ("alarms/a.csv", 16), ("reports/2025.pdf", 9_000_000)]
-  with_full_disk("", files, () => {
+  with_plant("", files, () => {
     ladder = "shorten 1MB logs/*.log\ndelete reports/**"
     write_file("plant/relief.plan", "logger oxylog\n{lines}\n{ladder}")
     write_file("plant/logs/debug.log", numbered_lines(0, 1000).repeat(1200))
@@ -1215,7 +1157,7 @@ test "an alternative with no slash passes through no link, though another has on
 
 // Two old alarms in `folder`, and a new file that sets the starting point.
 fn with_old_alarms(rule: Str, folder: Str, scene: fn()) {
-  with_two_drives("protect {rule}\narchive 1d *.csv", [], spare_size: 100_000, () => {
+  with_plant("protect {rule}\narchive 1d *.csv", [], Drives { spare_size: 100_000 }, () => {
     for (name, days) in [("1.csv", 400), ("2.csv", 300)] { add_aged_file("{folder}/{name}", days) }
     add_aged_file("new.csv", 0)
     scene()
@@ -1228,7 +1170,6 @@ test "a last match is kept for each alternative, even beyond a link, and the for
     each(("alarms/*.csv", "alarms"), (`{readings,[12].CSV}`, "alarms"), ("alarms/*.csv", "store"))
 
   with_old_alarms(rule, folder, () => {
-    Exec.register("/bin/dd", Script {})
     if folder == "store" { link("alarms", to: "store") }
     expect run_command("plant --need 8192 --spare usb").stdout.contains("NOTHING WAS CHANGED")
     for _ in 0..2 {
@@ -1241,7 +1182,6 @@ test "a last match is kept for each alternative, even beyond a link, and the for
 
 test "the newest match is archived if another stays" with scenarios {
   with_old_alarms("alarms/*.csv", "alarms", () => {
-    Exec.register("/bin/dd", Script {})
     match each("held", "too large", "young", "a folder") {
       "held" => logger_opens("alarms/1.csv")
       "too large" => {
@@ -1308,7 +1248,6 @@ fn set_owner(name: Str, user: u16, mode: listing.Mode) {
 test "the newest file comes back first, as it was, and only as far as --need allows"
     with scenarios {
   with_old_readings(() => {
-    Exec.register("/bin/dd", Script {})
     set_owner("readings/a.csv", user: 1000, mode: 0o640)
     set_owner("readings/b.csv", user: 1001, mode: 0o4750)
     readings = state_of("plant/readings")
@@ -1362,7 +1301,7 @@ fn run_restore(need: Str) -> CommandResult {
 }
 
 fn with_reports(scene: fn()) {
-  with_two_drives("move reports/**", [], spare_size: 100_000, scene)
+  with_plant("move reports/**", [], Drives { spare_size: 100_000 }, scene)
 }
 
 // Makes the reports, of which the first is the oldest, and moves them. The disk then has 1 GB.
@@ -1378,7 +1317,6 @@ fn edit_list(from: Str, to: Str) {
 
 test "a damaged copy, a taken name and a path that leads out stop no other file" with scenarios {
   with_reports(() => {
-    Exec.register("/bin/dd", Script {})
     move_reports(["old/d.pdf", "c.pdf", "b.pdf", "a.pdf"])
     write_file("usb/moved/reports/a.pdf", block_of("reports/A.pdf"))
     write_file("plant/reports/b.pdf", block_of("a new one"))
@@ -1404,7 +1342,6 @@ test "a damaged copy, a taken name and a path that leads out stop no other file"
 
 test "a forecast knows when one listed file is in the way of another" with scenarios {
   with_reports(() => {
-    Exec.register("/bin/dd", Script {})
     move_reports(["a", "b"])
     (edited, under) = each(("a", "b"), ("b", "a"))
     edit_list("\treports/{edited}\t", "\treports/{under}/{edited}\t")
@@ -1414,7 +1351,6 @@ test "a forecast knows when one listed file is in the way of another" with scena
 
 test "what an interrupted restore left is removed, and its space counts" with scenarios {
   with_reports(() => {
-    Exec.register("/bin/dd", Script {})
     move_reports(["a.pdf"])
     write_file("plant/{partial_file}", block_of("half"))
     give_room(1000)
@@ -1453,7 +1389,6 @@ fn bring_about(mishap: Mishap) {
 test "a file that can't come back is named, nothing is made for it, and the run goes on"
     with scenarios {
   with_reports(() => {
-    Exec.register("/bin/dd", Script {})
     move_reports(["b.pdf", "old/a.pdf"])
     mishap = each(Mishap.all)
     bring_about(mishap)
@@ -1469,7 +1404,6 @@ test "a file that can't come back is named, nothing is made for it, and the run 
 test "only this folder's latest lines are restored, and an unreadable one gets a note"
     with scenarios {
   with_reports(() => {
-    Exec.register("/bin/dd", Script {})
     move_reports(["a.pdf", "b.pdf", "c.pdf"])
     edit_list("/here/plant\treports/b.pdf", "/here/plant/other\treports/b.pdf")
     edit_list("\treports/c.pdf", "\treports\tc.pdf")
@@ -1491,29 +1425,24 @@ test "only this folder's latest lines are restored, and an unreadable one gets a
 
 // Archives one readings/jan.csv after another. The disk then has 1 GB.
 fn with_archived_versions(versions: [Text], scene: fn()) {
-  with_two_drives(
-    "archive 90d readings/**",
-    [("readings/now.csv", 16)],
-    spare_size: 100_000,
-    () => {
-      for contents in versions {
-        write_file("plant/readings/jan.csv", contents)
-        set_age("readings/jan.csv", 300)
-        fill_disk()
-        expect run_command("plant --need 1 --spare usb").exit_code == 0
-      }
+  drives = Drives { spare_size: 100_000 }
+  with_plant("archive 90d readings/**", [("readings/now.csv", 16)], drives, () => {
+    for contents in versions {
+      write_file("plant/readings/jan.csv", contents)
+      set_age("readings/jan.csv", 300)
+      fill_disk()
+      expect run_command("plant --need 1 --spare usb").exit_code == 0
+    }
 
-      give_room(1_000_000_000)
-      scene()
-    },
-  )
+    give_room(1_000_000_000)
+    scene()
+  })
 }
 
 const earlier_version =
   "leave readings/jan.csv, 5.0 kB: an earlier version is at usb/moved/readings/jan.csv"
 
 test "an earlier version is still away until its copy is taken off the drive" with scenarios {
-  Exec.register("/bin/dd", Script {})
   with_archived_versions(["1".repeat(5000), "2".repeat(6000)], () => {
     first = run_restore("1MB")
     expect first.exit_code == 1
@@ -1536,7 +1465,6 @@ test "an earlier version is still away until its copy is taken off the drive" wi
 }
 
 test "a file that was archived twice with the same contents is all back" with scenarios {
-  Exec.register("/bin/dd", Script {})
   with_archived_versions(["1".repeat(5000), "1".repeat(5000)], () => {
     result = run_restore("1MB")
     expect result.exit_code == 0 and last_line(result) == "Listed files: 1 restored, 0 still away."
@@ -1544,7 +1472,6 @@ test "a file that was archived twice with the same contents is all back" with sc
 }
 
 test "an earlier version that's damaged, or can't be looked for, is still away" with scenarios {
-  Exec.register("/bin/dd", Script {})
   with_archived_versions(["1".repeat(5000), "2".repeat(6000)], () => {
     expect run_command(restore_all).exit_code == 1
     line = if each(false, true) {
@@ -1609,7 +1536,6 @@ test "whatever was moved or taken off the drive, a restore counts each version t
   history: History,
 ) with scenarios {
   with_reports(() => {
-    Exec.register("/bin/dd", Script {})
     moves = live_through(history)
     result = run_restore("1MB")
 
@@ -1634,7 +1560,6 @@ test "whatever was moved or taken off the drive, a restore counts each version t
 test "a restore is refused without a spare drive, a line for its folder or a sound plan"
     with scenarios {
   with_reports(() => {
-    Exec.register("/bin/dd", Script {})
     move_reports(["a.pdf"])
     expect run_command("plant --restore --need 1MB")
       == refusal("--restore needs the drive, as --spare FOLDER")
@@ -1654,7 +1579,6 @@ test "a restore is refused without a spare drive, a line for its folder or a sou
 
 test "a restore's report that can't be printed goes to standard error" with scenarios {
   with_reports(() => {
-    Exec.register("/bin/dd", Script {})
     move_reports(["a.pdf"])
     process = start_command(restore_all)
     process.close_output()
@@ -1666,8 +1590,7 @@ test "a restore's report that can't be printed goes to standard error" with scen
 const restore_all = "plant --restore --need 1MB --spare usb"
 
 test "a restore leaves a file if the disk has no free inode" with scenarios {
-  with_drives(Drives { spare_size: 100_000, inodes: 3 }, "move reports/**", [], () => {
-    Exec.register("/bin/dd", Script {})
+  with_plant("move reports/**", [], Drives { spare_size: 100_000, inodes: 3 }, () => {
     move_reports(["a.pdf"])
     write_file("plant/new", "")
     expect run_restore("1MB").stdout.contains("4.1 kB: the disk can make no more files")
@@ -1676,7 +1599,6 @@ test "a restore leaves a file if the disk has no free inode" with scenarios {
 
 test "a restored file that can't have its owner doesn't get its set-user-ID bit" with scenarios {
   with_reports(() => {
-    Exec.register("/bin/dd", Script {})
     move_reports(["a.pdf"])
     edit_list("\t0:0\t0644", "\t1000:0\t6755")
     for _ in 0..2 { FileControl.chown_in.answer_next(:failed(:denied)) }
@@ -1687,8 +1609,7 @@ test "a restored file that can't have its owner doesn't get its set-user-ID bit"
 
 test "a partial file that a move took isn't brought back" with scenarios {
   files = [(partial_file, 4096), ("a.pdf", 4096)]
-  with_two_drives("move *", files, spare_size: 9000, () => {
-    Exec.register("/bin/dd", Script {})
+  with_plant("move *", files, Drives { spare_size: 9000 }, () => {
     expect run_command("plant --need 8192 --spare usb").exit_code == 0
     give_room(1_000_000)
     expect run_restore("0").exit_code == 0 and exists("a.pdf") and not exists(partial_file)
@@ -1698,7 +1619,6 @@ test "a partial file that a move took isn't brought back" with scenarios {
 test "whatever fails, a restore leaves no partial file under a listed name, and a second one ends it"
     with scenarios {
   with_reports(() => {
-    Exec.register("/bin/dd", Script {})
     add_aged_file("reports/old/b.pdf", 200)
     add_aged_file("reports/a.pdf", 100)
     whole = state_of("plant/reports")
@@ -1720,7 +1640,6 @@ test "whatever fails, a restore leaves no partial file under a listed name, and 
 
 test "a file that takes the name at any moment of a restore isn't replaced" with scenarios {
   with_reports(() => {
-    Exec.register("/bin/dd", Script {})
     move_reports(["a.pdf"])
     operation = each(1..=200)
     (_, written) = sim.pause_at_file_operation(
@@ -1738,7 +1657,6 @@ test "a file that takes the name at any moment of a restore isn't replaced" with
 
 test "a copy that's damaged at any moment of a restore doesn't come back wrong" with scenarios {
   with_reports(() => {
-    Exec.register("/bin/dd", Script {})
     move_reports(["a.pdf"])
     operation = each(1..=200)
     (result, damaged) = sim.pause_at_file_operation(
@@ -1756,9 +1674,8 @@ test "a copy that's damaged at any moment of a restore doesn't come back wrong" 
 
 test "a file that takes more than was reckoned is taken away again, with its folder"
     with scenarios {
-  with_full_disk("move reports/**", [("reports/old/a.pdf", 512)], () => {
-    Exec.register("/bin/dd", Script {})
-    plug_in_spare()
+  drives = Drives { spare_size: 100_000, has_one_pool: true }
+  with_plant("move reports/**", [("reports/old/a.pdf", 512)], drives, () => {
     _ = run_command(move_all)
     on_machine(() => io.remove("plant/reports/old"))
     before = state_of("plant")
@@ -1782,7 +1699,6 @@ test "a file that takes more than was reckoned is taken away again, with its fol
 
 test "a restore and another run don't work at the same time" with scenarios {
   with_reports(() => {
-    Exec.register("/bin/dd", Script {})
     move_reports(["a.pdf"])
     write_file("other/relief.plan", "logger oxylog\nmove *.pdf")
     second = each(restore_all, "plant --need 1", "other --need 1 --spare usb")
@@ -1792,7 +1708,6 @@ test "a restore and another run don't work at the same time" with scenarios {
 
 test "a restore is refused while a run on another folder has the spare drive" with scenarios {
   with_reports(() => {
-    Exec.register("/bin/dd", Script {})
     move_reports(["a.pdf"])
     write_file("other/relief.plan", "logger oxylog\nmove *.pdf")
     write_file("other/b.pdf", "a report")
@@ -1810,7 +1725,6 @@ test "after a drawn run, a restore brings back the newest files that fit, as the
 ) with scenarios {
   scene = Scene { ..drawn.mended(), spare: 16, anyway: true }
   with_scene(scene, () => {
-    Exec.register("/bin/dd", Script {})
     _ = run_command(scene.command())
     give_room((1 + room) * model.block)
     result = run_restore("{model.block}")
@@ -1827,7 +1741,6 @@ test "after a drawn run, a restore brings back the newest files that fit, as the
 
 test "a missing folder counts for a block" with scenarios {
   with_reports(() => {
-    Exec.register("/bin/dd", Script {})
     move_reports(["old/a.pdf"])
     on_machine(() => io.remove("plant/reports/old"))
     give_room(8192)
@@ -1837,7 +1750,7 @@ test "a missing folder counts for a block" with scenarios {
 }
 
 test "a refusal under keep-record makes no file" with scenarios {
-  with_full_disk("", [("readings/jan.csv", 16), ("a.tmp", 8)], () => {
+  with_plant("", [("readings/jan.csv", 16), ("a.tmp", 8)], () => {
     any_cost = "--need 900000GB --anyway"
     (lines, options, named) = each(
       ("logger oxylog\nkeep-record runs.txt\ndelete *.tmp", any_cost, "line 2"),
@@ -1879,7 +1792,7 @@ fn run_recorded(command: Str) -> CommandResult {
 
 // The ticket's cases on the record have a disk with 1,000 MB.
 fn with_ample_disk(rungs: Str, files: [(Str, Int)], scene: fn()) {
-  with_two_drives(rungs, files, spare_size: 10_000_000, () => {
+  with_plant(rungs, files, Drives { spare_size: 10_000_000 }, () => {
     give_room(1_000_000_000)
     scene()
   })
@@ -1922,7 +1835,6 @@ test "a run that fails has its entry too, on a new line, and the record isn't a 
 
 test "a report that can't be printed is recorded, and so is a restore" with scenarios {
   with_ample_disk("keep-record\nmove reports/**", [("reports/a.pdf", 5_000_000)], () => {
-    Exec.register("/bin/dd", Script {})
     began = Clock.now()
     process = start_command("plant --need 1001MB --spare usb")
     process.close_output()
@@ -2004,7 +1916,6 @@ fn expect_true_record(result: CommandResult, has_changed: Bool) {
 test "whatever fails, a run that has changed a file has its entry or a note" with scenarios {
   rung = each("delete", "move", "shorten 1000")
   with_ample_disk("keep-record\n{rung} a.log", [("a.log", 20_000)], () => {
-    Exec.register("/bin/dd", Script {})
     write_file("plant/relief.log", earlier_entry)
     result = simulate(() => run_command("plant --need 1000010000 --spare usb"))
     expect_true_record(result, has_changed: read_file("plant/a.log")?.size != 20_000)
@@ -2014,7 +1925,6 @@ test "whatever fails, a run that has changed a file has its entry or a note" wit
 test "whatever fails, a restore that has brought a file back has its entry or a note"
     with scenarios {
   with_reports(() => {
-    Exec.register("/bin/dd", Script {})
     move_reports(["a.pdf"])
     start_keeping_record()
     write_file("plant/relief.log", earlier_entry)
@@ -2029,7 +1939,6 @@ fn start_keeping_record() {
 
 test "a restore leaves room for its entry, however many files it goes on to name" with scenarios {
   with_reports(() => {
-    Exec.register("/bin/dd", Script {})
     move_reports(List.filled_by(20, number => "{number}".pad_end(200, '-')).map(name => name[..]))
     start_keeping_record()
 
@@ -2048,7 +1957,6 @@ test "a restore leaves room for its entry, however many files it goes on to name
 }
 
 test "a restore leaves room in its entry for the earlier versions that it names" with scenarios {
-  Exec.register("/bin/dd", Script {})
   with_archived_versions(List.filled_by(60, number => "version {number}"), () => {
     start_keeping_record()
 
@@ -2079,7 +1987,6 @@ fn line_for(path: Str, contents: Str, days: Int) -> Text {
 test "lines that a restore has nothing to say of make no difference to what comes back"
     with scenarios {
   with_reports(() => {
-    Exec.register("/bin/dd", Script {})
     move_reports(["a.pdf", "b.pdf"])
     start_keeping_record()
     room = each(1..=4) * 4096
@@ -2104,9 +2011,8 @@ test "lines that a restore has nothing to say of make no difference to what come
 }
 
 test "a restore gives up its entry if the logger has taken the room" with scenarios {
-  with_full_disk("move reports/**", [("reports/a.pdf", 512)], () => {
-    Exec.register("/bin/dd", Script {})
-    plug_in_spare()
+  drives = Drives { spare_size: 100_000, has_one_pool: true }
+  with_plant("move reports/**", [("reports/a.pdf", 512)], drives, () => {
     _ = run_command(move_all)
     start_keeping_record()
 
@@ -2134,7 +2040,7 @@ test "a plan that can only just reach the target gives up its entry, and not tha
     (3, 4096, "it would take the disk's last inode"),
   )
 
-  with_drives(Drives { inodes }, "keep-record\ndelete *.tmp", [("a.tmp", 8192)], () => {
+  with_plant("keep-record\ndelete *.tmp", [("a.tmp", 8192)], Drives { inodes }, () => {
     result = run_command("plant --need {need}")
     expect result.exit_code == 0 and result.stderr == "{unsaved_note}{why}\n"
     expect released() == 8192 and record() is none
@@ -2144,36 +2050,32 @@ test "a plan that can only just reach the target gives up its entry, and not tha
 test "the ladder frees the entry's room too, so a second run has nothing to do" with scenarios {
   // With long names, the last lines fall on either side of a block's end.
   names = List.filled_by(40, number => "{number.zero_pad(2).pad_end(200, '-')}.tmp")
-  with_two_drives(
-    "keep-record\ndelete *.tmp",
-    names.map(name => (name[..], 4096)),
-    spare_size: 0,
-    () => {
-      blocks = each(1..=32)
-      command = "plant --need {blocks * 4096}"
-      forecast = run_command("{command} --dry-run")
-      result = run_recorded(command)
+  with_plant("keep-record\ndelete *.tmp", names.map(name => (name[..], 4096)), () => {
+    blocks = each(1..=32)
+    command = "plant --need {blocks * 4096}"
+    forecast = run_command("{command} --dry-run")
+    result = run_recorded(command)
 
-      // It hasn't waited for the room that the entry took.
-      expect FileControl.sync_filesystem never called
-      expect result.exit_code == 0 and released() >= blocks * 4096
+    // It hasn't waited for the room that the entry took.
+    expect FileControl.sync_filesystem never called
+    expect result.exit_code == 0 and released() >= blocks * 4096
 
-      // At most one file goes for a block that the last lines then didn't need.
-      deleted = names.count(name => not exists(name))
-      expect released() <= (blocks + 1) * 4096
-      expect result.stdout.count("gained 4.1 kB, now") == deleted
-      expect deleted <= forecast.stdout.count("would gain 4.1 kB, now") <= deleted + 1
+    // At most one file goes for a block that the last lines then didn't need.
+    deleted = names.count(name => not exists(name))
+    expect released() <= (blocks + 1) * 4096
+    expect result.stdout.count("gained 4.1 kB, now") == deleted
+    expect deleted <= forecast.stdout.count("would gain 4.1 kB, now") <= deleted + 1
 
-      before = state_of("plant")
-      expect run_command(command).exit_code == 0 and state_of("plant") == before
-    },
-  )
+    before = state_of("plant")
+    expect run_command(command).exit_code == 0 and state_of("plant") == before
+  })
 }
 
 test "an entry that doesn't fit at first is saved once there's room" with scenarios {
   held = List.filled_by(40, number => "{number.zero_pad(2).pad_end(200, '-')}.old")
   files = held.map(name => (name[..], 512)) + [("a.tmp", 512), ("b.tmp", 100_000)]
-  with_full_disk("keep-record\ndelete *.old\ndelete *.tmp", files, () => {
+  rungs = "keep-record\ndelete *.old\ndelete *.tmp"
+  with_plant(rungs, files, Drives { has_one_pool: true }, () => {
     for name in held {
       on_machine(() => file_details.make_hard_link("plant/{name}", "./{name}"))
     }
@@ -2184,7 +2086,7 @@ test "an entry that doesn't fit at first is saved once there's room" with scenar
 
 test "a run that's killed at any moment has recorded only what it did" with scenarios {
   files = [("a.tmp", 8192), ("b.tmp", 8192), ("c.tmp", 8192)]
-  with_two_drives("keep-record\ndelete *.tmp", files, spare_size: 0, () => {
+  with_plant("keep-record\ndelete *.tmp", files, () => {
     earlier = "x".repeat(3900)  // So the entry is padded.
     write_file("plant/relief.log", earlier)
     fill_disk()
@@ -2212,7 +2114,6 @@ test "a drawn run under keep-record ends as it would without, and has its entry"
   // With two lines, an entry takes one block, and is reckoned at one.
   scene = Scene { ..drawn.mended(), rungs: copy drawn.rungs[..2] }
   with_scene(scene, () => {
-    Exec.register("/bin/dd", Script {})
     start_keeping_record()
     earlier = if has_earlier { "x".repeat(model.block - 1) + "\n" } else { "" }
     if has_earlier { write_file("plant/relief.log", earlier) }
@@ -2249,28 +2150,23 @@ test "two runs at once record no more than one" with scenarios {
 }
 
 test "whatever fails on a full disk, a power cut loses no earlier entry" with scenarios {
-  with_two_drives(
-    "keep-record\ndelete *.tmp",
-    [("a.tmp", 8192), ("b.tmp", 8192)],
-    spare_size: 0,
-    () => {
-      // The new entry is padded, and then crosses into a new block.
-      earlier = earlier_entry.repeat(72)
-      write_file("plant/relief.log", earlier)
-      on_machine(() => io.sync("plant/relief.log"))
-      fill_disk()
-      result = simulate(() => run_command("plant --need 12288"))
+  with_plant("keep-record\ndelete *.tmp", [("a.tmp", 8192), ("b.tmp", 8192)], () => {
+    // The new entry is padded, and then crosses into a new block.
+    earlier = earlier_entry.repeat(72)
+    write_file("plant/relief.log", earlier)
+    on_machine(() => io.sync("plant/relief.log"))
+    fill_disk()
+    result = simulate(() => run_command("plant --need 12288"))
 
-      // A failed sync is followed by a power cut, which brings that step's file back.
-      has_failed = "{result.stdout}{result.stderr}".contains("FAILED")
-      if result.exit_code == 0 and not has_failed { expect released() >= 12_288 }
+    // A failed sync is followed by a power cut, which brings that step's file back.
+    has_failed = "{result.stdout}{result.stderr}".contains("FAILED")
+    if result.exit_code == 0 and not has_failed { expect released() >= 12_288 }
 
-      power_loss()
-      entry =
-        copy read_file_bytes("plant/relief.log")?.strip_prefix(earlier) else panic("it has changed")
-      expect entry.utf8_lossy().count("delete a.tmp") <= 1
-    },
-  )
+    power_loss()
+    entry =
+      copy read_file_bytes("plant/relief.log")?.strip_prefix(earlier) else panic("it has changed")
+    expect entry.utf8_lossy().count("delete a.tmp") <= 1
+  })
 }
 
 test "of several things that are wrong, the same one is always named, and nothing is changed"
@@ -2289,15 +2185,15 @@ test "of several things that are wrong, the same one is always named, and nothin
     ),
     (
       "logger oxylog\nkeep-record\nprotect readings\nmove *.tmp",
-      "--restore --need 1MB --spare usb",
+      "--restore --need 1MB --spare mnt",
       "isn't a spare drive",
     ),
     ("protect readings\ndelete *.tmp", any_cost, "it needs a logger line"),
     ("logger oxylog\nprotect readings\ndelete \{*.tmp,../*.tmp}", any_cost, "line 3"),
   )
 
-  with_full_disk("", [("readings/jan.csv", 16), ("a.tmp", 8)], () => {
-    write_file("usb/relief.list", "\n")
+  with_plant("", [("readings/jan.csv", 16), ("a.tmp", 8)], () => {
+    write_file("mnt/relief.list", "\n")
     write_file("outside.tmp", "scratch\n")
     write_file("plant/relief.plan", "{lines}\n")
     before = state_of(".")
@@ -2309,7 +2205,6 @@ test "of several things that are wrong, the same one is always named, and nothin
 
 test "a line that has lost its end gets a note, and isn't still away" with scenarios {
   with_reports(() => {
-    Exec.register("/bin/dd", Script {})
     move_reports(["a.pdf", "b.pdf"])
     list = read_file("usb/relief.list") else ""
     write_file("usb/relief.list", list[..list.size - 3])
@@ -2329,8 +2224,7 @@ test "a line that has lost its end gets a note, and isn't still away" with scena
 
 test "archive takes what a reading's link leads into, but not what another plan's does"
     with scenarios {
-  with_two_drives("delete *.csv\narchive 30d *.csv", [], spare_size: 100_000, () => {
-    Exec.register("/bin/dd", Script {})
+  with_plant("delete *.csv\narchive 30d *.csv", [], Drives { spare_size: 100_000 }, () => {
     for name in ["loose.csv", "shelf/a.csv", "store/b.csv"] { add_aged_file(name, 400) }
     add_aged_file("readings/now.csv", 0)
     write_file("plant/tank/relief.plan", "logger oxylog\ndelete *.tmp\n")
@@ -2351,7 +2245,6 @@ test "archive takes what a reading's link leads into, but not what another plan'
 
 test "a restore needs a block for a small file, and exactly one more for its entry" with scenarios {
   with_reports(() => {
-    Exec.register("/bin/dd", Script {})
     move_reports(["a.pdf"])
     start_keeping_record()
     give_room(1_000_000)
@@ -2367,7 +2260,6 @@ test "a restore needs a block for a small file, and exactly one more for its ent
 
 test "a file that can't be compared with its line is FAILED, and not passed over" with scenarios {
   with_reports(() => {
-    Exec.register("/bin/dd", Script {})
     move_reports(["a.pdf"])
     write_file("plant/reports/a.pdf", block_of("reports/a.pdf"))
     on_machine(() => file_details.chmod("plant/reports/a.pdf", 0))
