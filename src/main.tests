@@ -16,6 +16,8 @@ import ./listing { ListedFile }
 import ./machine { Drives, add_holed_file, fill_disk, on_machine, released }
 import ./model { Scene }
 
+with scenarios
+
 // Every test runs in this. The logger is running, a spare drive is at usb, and the disk has no free
 // space. The folder plant has files of the given sizes, and a plan that protects readings.
 fn with_plant(rungs: Str, files: [(Str, Int)], drives: Drives = Drives {}, scene: fn()) {
@@ -54,7 +56,40 @@ fn refusal(message: Str) -> CommandResult {
   CommandResult { exit_code: 2, stderr: "relief: {message}\n" }
 }
 
-test "a wrong plan or amount is refused" with scenarios {
+// Runs the test once for each file operation of `work`, with `meanwhile` just before it, and then
+// without. Returns whether `meanwhile` ran. `limit` has to be more than the number of operations.
+fn at_each_file_operation<T>(
+  limit: Int,
+  work: concurrent fn() -> T,
+  meanwhile: concurrent fn(),
+) -> (T, Bool) {
+  operation = each(1..=limit)
+  (result, pause) = sim.pause_at_file_operation(operation, 1m, work, _ => meanwhile())
+  if operation == limit { expect pause is none }  // So no operation was left out.
+  (result, pause is not none)
+}
+
+// Runs the command, and `meanwhile` when its first copy has been written but not yet compared.
+fn during_first_move(command: Str, meanwhile: fn()) -> CommandResult {
+  Exec.register("/bin/dd", Script { steps: [:sleep(10s)] })
+  process = start_command(command)
+  _ = tasks.sleep(5s)
+  meanwhile()
+  exit_code = process.wait_for_exit(1m) else panic("it hasn't ended")
+  CommandResult { exit_code, stdout: process.stdout(), stderr: process.stderr() }
+}
+
+// Runs plant under that plan, which has to be refused with no report and no change to any file.
+// Returns the message.
+fn refusal_of(lines: Str, options: Str) -> Text {
+  write_file("plant/relief.plan", "{lines}\n")
+  before = state_of(".")
+  result = run_command("plant {options}")
+  expect result.exit_code == 2 and result.stdout.is_empty() and state_of(".") == before
+  result.stderr
+}
+
+test "a wrong plan or amount is refused" {
   with_plant("delete *.tmp\nprotect", [("a.tmp", 512)], () => {
     expect run_command("plant --need 1") == refusal("relief.plan: line 4: expected a pattern")
     expect run_command("plant --need lots") == refusal("--need has to be a size, such as 500MB")
@@ -64,8 +99,7 @@ test "a wrong plan or amount is refused" with scenarios {
   })
 }
 
-test "it deletes the mildest files, stops at the target, and a second run does nothing"
-    with scenarios {
+test "it deletes the mildest files, stops at the target, and a second run does nothing" {
   files = [("a.old", 2048), ("b.old", 2048), ("c.tmp", 1024)]
   with_plant("delete *.tmp\ndelete *.old", files, Drives { has_one_pool: true }, () => {
     expect run_command("plant --need 3kB") == CommandResult {
@@ -84,7 +118,7 @@ test "it deletes the mildest files, stops at the target, and a second run does n
   })
 }
 
-test "linked and held files are left alone, even when the plan runs out" with scenarios {
+test "linked and held files are left alone, even when the plan runs out" {
   with_plant("delete *", [("held", 2048), ("linked", 2048), ("plain", 1024)], () => {
     logger_opens("held")
     on_machine(() => file_details.make_hard_link("plant/linked", "elsewhere"))
@@ -105,7 +139,7 @@ test "linked and held files are left alone, even when the plan runs out" with sc
   })
 }
 
-test "it doesn't start if the logger's files can't be seen" with scenarios {
+test "it doesn't start if the logger's files can't be seen" {
   with_plant("delete *.tmp", [("a.tmp", 512)], () => {
     on_machine(() => file_details.chmod("/proc/7/fd", 0))
     result = run_command("plant --need 1")
@@ -113,7 +147,7 @@ test "it doesn't start if the logger's files can't be seen" with scenarios {
   })
 }
 
-test "it doesn't start if the readings can't be seen" with scenarios {
+test "it doesn't start if the readings can't be seen" {
   with_plant("delete *.tmp", [("a.tmp", 512)], () => {
     on_machine(() => file_details.chmod("plant/readings", 0))
     result = run_command("plant --need 1 --anyway")
@@ -123,7 +157,7 @@ test "it doesn't start if the readings can't be seen" with scenarios {
   })
 }
 
-test "a report that can't be printed goes to standard error, and the work goes on" with scenarios {
+test "a report that can't be printed goes to standard error, and the work goes on" {
   with_plant("delete *.tmp", [("a.tmp", 512)], () => {
     process = start_command("plant --need 1")
     process.close_output()
@@ -133,7 +167,7 @@ test "a report that can't be printed goes to standard error, and the work goes o
   })
 }
 
-test "two runs at once sacrifice no more than one" with scenarios {
+test "two runs at once sacrifice no more than one" {
   with_plant("delete *.tmp", [("a.tmp", 512), ("b.tmp", 512)], () => {
     check_concurrent("plant --need 512", "plant --need 512", busy: ["already at work"])
   })
@@ -143,7 +177,7 @@ fn numbered_lines(from: Int, to: Int) -> Text {
   List.filled_by(to - from, at => "line {(from + at).zero_pad(4)}\n").join("")
 }
 
-test "a log is shortened before it's deleted, and only if that isn't enough" with scenarios {
+test "a log is shortened before it's deleted, and only if that isn't enough" {
   with_plant("shorten 1005 *.log\ndelete *.log", [], Drives { has_one_pool: true }, () => {
     write_file("plant/a.log", numbered_lines(0, 2000))
     expect run_command("plant --need 10kB").stdout
@@ -155,7 +189,7 @@ test "a log is shortened before it's deleted, and only if that isn't enough" wit
   })
 }
 
-test "whatever fails, a shortened log keeps its newest lines" with scenarios {
+test "whatever fails, a shortened log keeps its newest lines" {
   with_plant("shorten 5000 *.log", [], Drives { has_one_pool: true }, () => {
     write_file("plant/a.log", numbered_lines(0, 2000))
     simulate(() => _ = run_command("plant --need 10kB"))
@@ -169,24 +203,21 @@ test "whatever fails, a shortened log keeps its newest lines" with scenarios {
   })
 }
 
-test "a log that's rotated at any moment doesn't have its successor cut" with scenarios {
+test "a log that's rotated at any moment doesn't have its successor cut" {
   with_plant("shorten 5000 *.log", [], Drives { has_one_pool: true }, () => {
     write_file("plant/a.log", numbered_lines(0, 2000))
     write_file("plant/next", "a new log\n")
-    operation = each(1..=150)
-    (_, rotation) = sim.pause_at_file_operation(
-      operation,
-      1m,
+    (_, was_rotated) = at_each_file_operation(
+      150,
       () => run_command("plant --need 10kB"),
-      _ => on_machine(() => io.rename("plant/next", "plant/a.log")),
+      () => on_machine(() => io.rename("plant/next", "plant/a.log")),
     )
 
-    if operation == 150 { expect rotation is none }  // So no operation was left out.
-    if rotation is not none { expect read_file("plant/a.log") == "a new log\n" }
+    if was_rotated { expect read_file("plant/a.log") == "a new log\n" }
   })
 }
 
-test "a logger that isn't running is noted" with scenarios {
+test "a logger that isn't running is noted" {
   with_plant("logger backup\ndelete *.tmp", [("a.tmp", 512)], () => {
     result = run_command("plant --need 1")
     expect result.stdout.lines().filter(line => line.starts_with("Note"))
@@ -196,7 +227,7 @@ test "a logger that isn't running is noted" with scenarios {
 
 const move_all = "plant --need 1GB --spare usb --anyway"
 
-test "a spare drive that's forgotten or unplugged doesn't lead to a deletion" with scenarios {
+test "a spare drive that's forgotten or unplugged doesn't lead to a deletion" {
   with_plant("move *.pdf\ndelete *.pdf", [("a.pdf", 512)], () => {
     result = run_command("plant --need 1")
     expect result.exit_code == 1 and result.stdout.contains("FAILED: no spare drive was named")
@@ -210,7 +241,7 @@ test "a spare drive that's forgotten or unplugged doesn't lead to a deletion" wi
   })
 }
 
-test "whatever fails, a moved file is whole on one drive or the other" with scenarios {
+test "whatever fails, a moved file is whole on one drive or the other" {
   with_plant("move *.pdf", [], Drives { spare_size: 100_000, has_one_pool: true }, () => {
     contents = numbered_lines(0, 500)
     write_file("plant/2026/a.pdf", contents)
@@ -225,18 +256,15 @@ test "whatever fails, a moved file is whole on one drive or the other" with scen
   })
 }
 
-test "a file that's written to during its move isn't lost" with scenarios {
+test "a file that's written to during its move isn't lost" {
   with_plant("move *.pdf", [("a.pdf", 5)], Drives { spare_size: 100_000 }, () => {
-    operation = each(1..=200)
-    (_, rewrite) = sim.pause_at_file_operation(
-      operation,
-      1m,
+    (_, was_rewritten) = at_each_file_operation(
+      200,
       () => run_command(move_all),
-      _ => { write_file("plant/a.pdf", "newer") },
+      () => { write_file("plant/a.pdf", "newer") },
     )
 
-    if operation == 200 { expect rewrite is none }  // So no operation was left out.
-    if rewrite is not none {
+    if was_rewritten {
       latest_copy = read_file("usb/moved/a.pdf.1") else read_file("usb/moved/a.pdf")
       expect (read_file("plant/a.pdf") else latest_copy) == "newer"
       expect exists("a.pdf") or listed_copy("a.pdf") == "newer"
@@ -244,28 +272,26 @@ test "a file that's written to during its move isn't lost" with scenarios {
   })
 }
 
-test "a copy that the drive damages leaves the original, and stops the climb" with scenarios {
+test "a copy that the drive damages leaves the original, and stops the climb" {
   with_plant("move *.pdf\ndelete *.pdf", [("a.pdf", 512)], Drives { spare_size: 100_000 }, () => {
-    // It runs just before the comparison.
-    Exec.register("/bin/dd", Script { steps: [:sleep(10s)] })
-    process = start_command("plant --need 1 --spare usb")
-    _ = tasks.sleep(5s)
-    write_file("usb/moved/a.pdf", "x".repeat(511) + "!")
+    result = during_first_move("plant --need 1 --spare usb", () => {
+      write_file("usb/moved/a.pdf", "x".repeat(511) + "!")
+    })
 
-    expect process.wait_for_exit(1m) == 1
-    expect process.stdout().contains("FAILED: usb/moved/a.pdf didn't read back correctly")
+    expect result.exit_code == 1
+    expect result.stdout.contains("FAILED: usb/moved/a.pdf didn't read back correctly")
     expect exists("a.pdf") and read_file("usb/moved/a.pdf") is none
   })
 }
 
-test "a copy that may have been read from memory is said to be" with scenarios {
+test "a copy that may have been read from memory is said to be" {
   with_plant("move *.pdf", [("a.pdf", 512)], Drives { spare_size: 100_000 }, () => {
     Exec.register("/bin/dd", Script { code: 1 })
     expect run_command(move_all).stdout.contains("verified (perhaps from memory, as dd failed)")
   })
 }
 
-test "a target that's out of reach costs nothing, and the obstacles are named" with scenarios {
+test "a target that's out of reach costs nothing, and the obstacles are named" {
   with_plant("delete *.tmp", [("a.tmp", 1024), ("b.tmp", 2048)], () => {
     logger_opens("b.tmp")
     expect run_command("plant --need 3kB") == CommandResult {
@@ -283,7 +309,7 @@ test "a target that's out of reach costs nothing, and the obstacles are named" w
   })
 }
 
-test "a dry run changes nothing, and counts no file's space twice" with scenarios {
+test "a dry run changes nothing, and counts no file's space twice" {
   rungs = "shorten 4096 *.log\nmove *.pdf\ndelete *"
   files = [("a.log", 20_480), ("b.pdf", 1024), ("c.pdf", 1024)]
   with_plant(rungs, files, Drives { spare_size: 2000 }, () => {
@@ -309,7 +335,7 @@ test "a dry run changes nothing, and counts no file's space twice" with scenario
   })
 }
 
-test "the spare drive may be mounted inside the folder, and isn't searched" with scenarios {
+test "the spare drive may be mounted inside the folder, and isn't searched" {
   drives = Drives { spare_size: 100_000, has_one_pool: true }
   with_plant("move *.pdf\ndelete *.pdf", [("a.pdf", 512), ("usb/b.pdf", 512)], drives, () => {
     main_host().edit_disk(machine => machine.mount("plant/usb"))
@@ -318,21 +344,18 @@ test "the spare drive may be mounted inside the folder, and isn't searched" with
   })
 }
 
-test "a file that the logger opens during the run is left alone" with scenarios {
+test "a file that the logger opens during the run is left alone" {
   files = [("a.pdf", 512), ("b.log", 512)]
   with_plant("move *.pdf\ndelete *.log", files, Drives { spare_size: 100_000 }, () => {
-    Exec.register("/bin/dd", Script { steps: [:sleep(10s)] })
-    process = start_command(move_all)
-    _ = tasks.sleep(5s)
     opened = each("a.pdf", "b.log")
-    logger_opens(opened)
+    result = during_first_move(move_all, () => logger_opens(opened))
 
-    expect process.wait_for_exit(1m) == 1
+    expect result.exit_code == 1
     expect ["a.pdf", "b.log"].filter(name => exists(name)) == [opened]
   })
 }
 
-test "moves meet the target on a disk with no free space, and nothing is deleted" with scenarios {
+test "moves meet the target on a disk with no free space, and nothing is deleted" {
   files = [("a.pdf", 4096), ("b.pdf", 8192), ("c.pdf", 4096), ("d.pdf", 4096)]
   with_plant("move *.pdf\ndelete *.pdf", files, Drives { spare_size: 12_000 }, () => {
     expect run_command("plant --need 8kB --spare usb") == CommandResult {
@@ -357,8 +380,7 @@ test "moves meet the target on a disk with no free space, and nothing is deleted
   })
 }
 
-test "whatever fails, a move from a full disk loses nothing, and a second run finishes it"
-    with scenarios {
+test "whatever fails, a move from a full disk loses nothing, and a second run finishes it" {
   with_plant("move *.pdf", [], Drives { spare_size: 12_000 }, () => {
     contents = numbered_lines(0, 500)
     write_file("plant/a.pdf", contents)
@@ -373,8 +395,7 @@ test "whatever fails, a move from a full disk loses nothing, and a second run fi
   })
 }
 
-test "a log that begins with a hole is shortened with no free space, as was forecast"
-    with scenarios {
+test "a log that begins with a hole is shortened with no free space, as was forecast" {
   with_plant("shorten 5000 *.log\ndelete *.log", [], () => {
     add_holed_file("a.log", 40_960, numbered_lines(0, 2048))
     fill_disk()
@@ -386,7 +407,7 @@ test "a log that begins with a hole is shortened with no free space, as was fore
   })
 }
 
-test "a log that's nearly all hole is named, and left alone" with scenarios {
+test "a log that's nearly all hole is named, and left alone" {
   with_plant("shorten 5000 *.log", [], () => {
     add_holed_file("a.log", 40_960, numbered_lines(0, 1000))
     fill_disk()
@@ -396,7 +417,7 @@ test "a log that's nearly all hole is named, and left alone" with scenarios {
   })
 }
 
-test "whatever fails, a log with a hole keeps its newest lines" with scenarios {
+test "whatever fails, a log with a hole keeps its newest lines" {
   with_plant("shorten 5000 *.log", [], () => {
     add_holed_file("a.log", 8192, numbered_lines(0, 2048))
     fill_disk()
@@ -427,7 +448,7 @@ fn expect_named(result: CommandResult, step: Str, where_to: Str = "") {
 
 fn was_killed(result: CommandResult) -> Bool { result.exit_code > 128 }
 
-test "whatever fails, each file that's sacrificed is named and counted" with scenarios {
+test "whatever fails, each file that's sacrificed is named and counted" {
   rungs = "delete *.tmp\nmove *.pdf\nshorten 5000 *.log"
   with_plant(rungs, [("a.tmp", 512), ("b.pdf", 512)], Drives { spare_size: 12_000 }, () => {
     write_file("plant/c.log", numbered_lines(0, 2000))
@@ -451,34 +472,23 @@ test "whatever fails, each file that's sacrificed is named and counted" with sce
   })
 }
 
-test "a file is counted, and its copy named, even if the disk can't be measured afterward"
-    with scenarios {
+test "a file is counted, and its copy named, even if the disk can't be measured afterward" {
   with_plant("move *.pdf", [("a.pdf", 512)], Drives { spare_size: 12_000 }, () => {
-    Exec.register("/bin/dd", Script { steps: [:sleep(10s)] })
-    process = start_command("plant --need 1 --spare usb")
-    _ = tasks.sleep(5s)
-    FileInfo.disk_space.answer_next(:failed(:denied))
+    result = during_first_move("plant --need 1 --spare usb", () => {
+      FileInfo.disk_space.answer_next(:failed(:denied))
+    })
 
-    expect process.wait_for_exit(1m) == 1 and not exists("a.pdf")
-    expect process.stdout().contains("move a.pdf (was 512 B): verified at usb/moved/a.pdf")
-    expect process.stdout().contains("0 deleted, 1 moved, 0 shortened.\nSTOPPED: can't measure")
+    expect result.exit_code == 1 and not exists("a.pdf")
+    expect result.stdout.contains("move a.pdf (was 512 B): verified at usb/moved/a.pdf")
+    expect result.stdout.contains("0 deleted, 1 moved, 0 shortened.\nSTOPPED: can't measure")
   })
 }
 
-test "a run that's killed has named its file on standard error, if its output was closed"
-    with scenarios {
+test "a run that's killed has named its file on standard error, if its output was closed" {
   with_plant("delete *.tmp", [("a.tmp", 512), ("b.tmp", 512)], () => {
     process = start_command("plant --need 1kB")
     process.close_output()
-    operation = each(1..=150)
-    (_, killed) = sim.pause_at_file_operation(
-      operation,
-      1m,
-      () => process.wait_for_exit(2m),
-      _ => process.signal(:kill),
-    )
-
-    if operation == 150 { expect killed is none }  // So no operation was left out.
+    _ = at_each_file_operation(150, () => process.wait_for_exit(2m), () => process.signal(:kill))
     for name in ["a.tmp", "b.tmp"] {
       expect exists(name) or process.stderr().contains("delete {name} (was 512 B)")
     }
@@ -547,8 +557,7 @@ fn gains_in(result: CommandResult, verb: Str) -> List<(Text, Text)> {
   })
 }
 
-test "a drawn plan is refused just when a protect line lacks a match" (scene: Scene, is_dry: Bool)
-    with scenarios {
+test "a drawn plan is refused just when a protect line lacks a match" (scene: Scene, is_dry: Bool) {
   with_scene(scene, () => {
     result = run_command("{scene.command()}{if is_dry { " --dry-run" } else { "" }}")
     expect (result.exit_code == 2) == scene.is_refused()
@@ -559,8 +568,9 @@ test "a drawn plan is refused just when a protect line lacks a match" (scene: Sc
   })
 }
 
-test "a run on a drawn folder and plan does what the model and its own forecast say" (drawn: Scene)
-    with scenarios {
+test "a run on a drawn folder and plan does what the model and its own forecast say" (
+  drawn: Scene,
+) {
   scene = drawn.mended()
   with_scene(scene, () => {
     forecast = run_command("{scene.command()} --dry-run")
@@ -584,7 +594,7 @@ test "a run on a drawn folder and plan does what the model and its own forecast 
 
 test "whatever fails in a drawn run, what it may not touch is whole, and the rest is named" (
   drawn: Scene,
-) with scenarios {
+) {
   set_time_limit(120s)
   scene = drawn.mended()
   with_scene(scene, () => {
@@ -604,23 +614,22 @@ test "whatever fails in a drawn run, what it may not touch is whole, and the res
   })
 }
 
-test "a log that the logger closes during the run is shortened, and not deleted" with scenarios {
+test "a log that the logger closes during the run is shortened, and not deleted" {
   rungs = "shorten 5000 *.log\nmove *.pdf\ndelete *.log"
   with_plant(rungs, [("b.pdf", 512)], Drives { spare_size: 12_000 }, () => {
-    Exec.register("/bin/dd", Script { steps: [:sleep(10s)] })
     write_file("plant/a.log", numbered_lines(0, 2000))
     fill_disk()
     logger_opens("a.log")
-    process = start_command("plant --need 10kB --spare usb --anyway")
-    _ = tasks.sleep(5s)
-    on_machine(() => io.remove("/proc/7/fd/3"))
+    result = during_first_move("plant --need 10kB --spare usb --anyway", () => {
+      on_machine(() => io.remove("/proc/7/fd/3"))
+    })
 
-    expect process.wait_for_exit(1m) == 0
+    expect result.exit_code == 0
     expect read_file("plant/a.log") == numbered_lines(1500, 2000)
   })
 }
 
-test "a file that stays open is named once, however many lines come after its own" with scenarios {
+test "a file that stays open is named once, however many lines come after its own" {
   files = [("a.log", 512), ("b.tmp", 512)]
   with_plant("delete *.log\ndelete *.tmp\ndelete *", files, () => {
     logger_opens("a.log")
@@ -629,7 +638,7 @@ test "a file that stays open is named once, however many lines come after its ow
   })
 }
 
-test "with count-reserve, a disk that even root can't write to hasn't enough space" with scenarios {
+test "with count-reserve, a disk that even root can't write to hasn't enough space" {
   with_plant("count-reserve\ndelete *.tmp", [], Drives { has_one_pool: true }, () => {
     // This is what a full ext4 disk reports.
     space = unix.DiskSpace {
@@ -646,7 +655,7 @@ test "with count-reserve, a disk that even root can't write to hasn't enough spa
   })
 }
 
-test "a log that an earlier run shortened is still the oldest" with scenarios {
+test "a log that an earlier run shortened is still the oldest" {
   with_plant("shorten 5000 *.log\ndelete *.log", [("new.log", 5000), ("old.log", 20_000)], () => {
     for (name, day) in [("old.log", 1), ("new.log", 2)] {
       modified = system.FileTime.from_seconds(day * 86_400)
@@ -669,19 +678,16 @@ table Slip   | lines: Str                               | options: Str          
   both       | "protect raedings\nprotect archve"       | "--need 0"                 | "raedings"
 }
 
-test "a slip in a protect line refuses the plan" with scenarios {
+test "a slip in a protect line refuses the plan" {
   files = [("readings/jan.csv", 16), ("archive/2026.csv", 16), ("alarms/jan.csv", 22)]
   with_plant("", files, () => {
     slip = each(Slip.all)
-    write_file("plant/relief.plan", "logger oxylog\n{slip.lines}\ndelete *.csv\n")
-    result = run_command("plant {slip.options}")
-    expect files.all(((name, _)) => exists(name))
-    expect result.exit_code == 2 and result.stdout.is_empty()
-    expect result.stderr.ends_with("protect {slip.quoted}\n") and result.stderr.lines().size == 1
+    message = refusal_of("logger oxylog\n{slip.lines}\ndelete *.csv", slip.options)
+    expect message.ends_with("protect {slip.quoted}\n") and message.lines().size == 1
   })
 }
 
-test "ignoring case doesn't take a reading's protection away" with scenarios {
+test "ignoring case doesn't take a reading's protection away" {
   files = [("data/Tank1.csv", 512), ("data/flow.csv", 512), ("data/temp.txt", 512)]
   with_plant("protect data/[!t]*\ndelete data/*", files, () => {
     expect run_command("plant --need 1GB --anyway").exit_code == 1
@@ -689,7 +695,7 @@ test "ignoring case doesn't take a reading's protection away" with scenarios {
   })
 }
 
-test "a protect line's match may be as it's written, or in another case" with scenarios {
+test "a protect line's match may be as it's written, or in another case" {
   any_cost = "--need 900000GB --anyway"
   (lines, names, options, named) = each(
     (
@@ -714,15 +720,12 @@ test "a protect line's match may be as it's written, or in another case" with sc
   )
 
   with_plant("", names.words().map(name => (name, 16)), () => {
-    write_file("plant/relief.plan", "logger oxylog\n{lines}\n")
-    before = state_of("plant")
-    expect run_command("plant {options}")
-      == refusal("relief.plan: nothing matches {named} in the line: protect {named}")
-    expect state_of("plant") == before
+    expect refusal_of("logger oxylog\n{lines}", options)
+      == "relief: relief.plan: nothing matches {named} in the line: protect {named}\n"
   })
 }
 
-test "a folder below that has its own plan is named, and left whole" with scenarios {
+test "a folder below that has its own plan is named, and left whole" {
   names = ["old.csv", "oxygen/readings/jan.csv", "oxygen/a.tmp", "b.tmp"]
   with_plant("protect keep\ndelete *.csv\ndelete *.tmp", names.map(name => (name, 4096)), () => {
     on_machine(() => io.make_folders("plant/keep"))
@@ -739,7 +742,7 @@ test "a folder below that has its own plan is named, and left whole" with scenar
 
 fn zeros(bytes: Size) -> Text { "\0".repeat(bytes) }
 
-test "a log that ends in zeros is named, and keeps its lines" with scenarios {
+test "a log that ends in zeros is named, and keeps its lines" {
   with_plant("shorten 8192 *.log", [], () => {
     lines = List.filled_by(2560, at => "{at.zero_pad(15)}\n").join("")
     write_file("plant/a.log", lines + zeros(8192))
@@ -760,7 +763,7 @@ type Nudge = Int where -25 <= it <= 5
 test "wherever a log's zeros begin, no shortening keeps only those, and the forecast knows" (
   cut: Cut,
   nudge: Nudge,
-) with scenarios {
+) {
   with_plant("shorten 20000 *.log\nshorten 8000 *.log\nshorten 1000 *.log", [], () => {
     tail = zeros(max([0, 1000, 8000, 20_000][cut] + nudge, 0))
     log = numbered_lines(0, 5000) + tail
@@ -780,8 +783,7 @@ test "wherever a log's zeros begin, no shortening keeps only those, and the fore
   })
 }
 
-test "a log that ends in zeros counts for nothing, and a later line may still take it"
-    with scenarios {
+test "a log that ends in zeros counts for nothing, and a later line may still take it" {
   with_plant("shorten 100kB *.log", [], () => {
     write_file("plant/a.log", numbered_lines(0, 9999).repeat(10) + zeros(1_000_000))
     result = run_command("plant --need 1")
@@ -796,19 +798,18 @@ test "a log that ends in zeros counts for nothing, and a later line may still ta
   })
 }
 
-test "a log that was in use is named again if it turns out to end in zeros" with scenarios {
+test "a log that was in use is named again if it turns out to end in zeros" {
   rungs = "shorten 5000 *.log\nmove *.pdf\ndelete *.tmp"
   with_plant(rungs, [("b.pdf", 512), ("c.tmp", 512)], Drives { spare_size: 12_000 }, () => {
-    Exec.register("/bin/dd", Script { steps: [:sleep(10s)] })
     write_file("plant/a.log", numbered_lines(0, 2000) + zeros(5000))
     fill_disk()
     logger_opens("a.log")
-    process = start_command("plant --need 1kB --spare usb")
-    _ = tasks.sleep(5s)
-    on_machine(() => io.remove("/proc/7/fd/3"))
+    result = during_first_move("plant --need 1kB --spare usb", () => {
+      on_machine(() => io.remove("/proc/7/fd/3"))
+    })
 
-    expect process.wait_for_exit(1m) == 0
-    expect process.stdout().lines().filter(line => line.starts_with("leave")) == [
+    expect result.exit_code == 0
+    expect result.stdout.lines().filter(line => line.starts_with("leave")) == [
       "leave a.log, 25.1 kB: the logger holds it open",
       "leave a.log, 25.1 kB: it ends in zeros",
     ]
@@ -817,7 +818,7 @@ test "a log that was in use is named again if it turns out to end in zeros" with
 
 fn last_line(result: CommandResult) -> Text { result.stdout.lines().last() else "" }
 
-test "it stops when what it frees goes to root's reserve, unless it's told not to" with scenarios {
+test "it stops when what it frees goes to root's reserve, unless it's told not to" {
   names = List.filled_by(12, number => "{number.zero_pad(2)}.tmp")
   files = names.map(name => (name[..], 40_960))
   with_plant("delete *.tmp", files, Drives { overdrawn: 409_600 }, () => {
@@ -837,7 +838,7 @@ test "it stops when what it frees goes to root's reserve, unless it's told not t
 test "however much root has overdrawn, a drawn run loses no more than the model does" (
   drawn: Scene,
   overdrawn: model.Amount,
-) with scenarios {
+) {
   scene = drawn.mended()
   with_scene_on(Drives { overdrawn: overdrawn * model.block }, scene, () => {
     result = run_command(scene.command())
@@ -849,14 +850,14 @@ test "however much root has overdrawn, a drawn run loses no more than the model 
   })
 }
 
-test "root's reserve is named, but not --anyway, if no step is left to go on to" with scenarios {
+test "root's reserve is named, but not --anyway, if no step is left to go on to" {
   with_plant("delete *.tmp", [("a.tmp", 4096)], Drives { overdrawn: 409_600 }, () => {
     expect last_line(run_command("plant --need 4096"))
       .ends_with("The space went to root's reserve. The plan allows nothing more.")
   })
 }
 
-test "a disk with no free inode hasn't enough space, but only bytes cost a file" with scenarios {
+test "a disk with no free inode hasn't enough space, but only bytes cost a file" {
   // The plan and a reading take the other two inodes.
   with_plant("delete *.tmp", [("a.tmp", 4096)], Drives { inodes: 3 }, () => {
     main_host().edit_disk(machine => machine.free_bytes += 1_024_000)
@@ -874,7 +875,7 @@ test "a disk with no free inode hasn't enough space, but only bytes cost a file"
 test "a drawn run says that there's enough space just when it has the bytes and an inode" (
   drawn: Scene,
   is_dry: Bool,
-) with scenarios {
+) {
   scene = drawn.mended()
   in_use = scene.untouched().files.size + 2  // The plan and a reading take one each.
   inodes = each(0, in_use, in_use + 1)
@@ -908,7 +909,7 @@ fn listed_copy(path: Str) -> Text? {
   }
 }
 
-test "a moved file's line describes the original, and names its copy" with scenarios {
+test "a moved file's line describes the original, and names its copy" {
   with_plant("move *.pdf", [("old/a.pdf", 3)], Drives { spare_size: 12_000 }, () => {
     write_file("usb/moved/old/a.pdf", "another")
     on_machine(
@@ -930,7 +931,7 @@ test "a moved file's line describes the original, and names its copy" with scena
   })
 }
 
-test "a line that a crash cut short stays, and harms no other" with scenarios {
+test "a line that a crash cut short stays, and harms no other" {
   with_plant("move *.pdf", [("a.pdf", 512), ("b.pdf", 512)], Drives { spare_size: 12_000 }, () => {
     _ = run_command("plant --need 512 --spare usb")
     whole = read_file("usb/relief.list") else ""
@@ -943,7 +944,7 @@ test "a line that a crash cut short stays, and harms no other" with scenarios {
   })
 }
 
-test "a line that can't be saved fails its step, and the original stays" with scenarios {
+test "a line that can't be saved fails its step, and the original stays" {
   drives = Drives { spare_size: 600, has_one_pool: true }
   with_plant("move *.pdf\ndelete *.pdf", [("a.pdf", 512)], drives, () => {
     if each(false, true) { on_machine(() => io.make_folders("usb/relief.list")) }
@@ -954,7 +955,7 @@ test "a line that can't be saved fails its step, and the original stays" with sc
   })
 }
 
-test "the forecast counts the room that the list takes" with scenarios {
+test "the forecast counts the room that the list takes" {
   with_plant("move *.pdf", [("a.pdf", 4096), ("b.pdf", 4096)], Drives { spare_size: 8192 }, () => {
     result = run_command("plant --need 8192 --spare usb")
     expect result.stdout.contains("the spare drive has no room for it\nNOTHING WAS CHANGED")
@@ -984,7 +985,7 @@ fn set_age(name: Str, days: Int) {
 
 fn block_of(name: Str) -> Text { name.pad_end(4096) }
 
-// The ticket's fifth case.
+// The newest reading is 100 days old, so a and b are old enough to archive, and c just isn't.
 fn with_old_readings(scene: fn()) {
   rungs = "delete *.tmp\narchive 30d readings/**\nshorten 0 *.log"
   with_plant(rungs, [("a.tmp", 4096), ("b.log", 40_960)], Drives { spare_size: 100_000 }, () => {
@@ -1001,7 +1002,7 @@ fn readings_left() -> List<Str> {
   ["a", "b", "c", "d"].filter(name => exists("readings/{name}.csv"))
 }
 
-test "the oldest reading is archived, and counted as moved" with scenarios {
+test "the oldest reading is archived, and counted as moved" {
   with_old_readings(() => {
     expect run_command("plant --need 8192 --spare usb") == CommandResult {
       stdout: """
@@ -1019,7 +1020,7 @@ test "the oldest reading is archived, and counted as moved" with scenarios {
   })
 }
 
-test "young readings are passed over in silence, and the climb goes on" with scenarios {
+test "young readings are passed over in silence, and the climb goes on" {
   with_old_readings(() => {
     result = run_command("plant --need 16384 --spare usb")
     expect result.exit_code == 0
@@ -1029,7 +1030,7 @@ test "young readings are passed over in silence, and the climb goes on" with sce
   })
 }
 
-test "with no spare drive, nothing is archived or given up in its place" with scenarios {
+test "with no spare drive, nothing is archived or given up in its place" {
   with_old_readings(() => {
     expect run_command("plant --need 8192").exit_code == 1 and Exec.calls.is_empty()
     expect readings_left().size == 4
@@ -1038,19 +1039,18 @@ test "with no spare drive, nothing is archived or given up in its place" with sc
   })
 }
 
-test "a reading that's written to during the run is too young" with scenarios {
+test "a reading that's written to during the run is too young" {
   with_old_readings(() => {
-    Exec.register("/bin/dd", Script { steps: [:sleep(10s)] })
-    process = start_command("plant --need 16384 --spare usb")
-    _ = tasks.sleep(5s)
-    write_file("plant/readings/b.csv", block_of("corrected"))
+    result = during_first_move("plant --need 16384 --spare usb", () => {
+      write_file("plant/readings/b.csv", block_of("corrected"))
+    })
 
-    expect process.wait_for_exit(1m) == 0 and readings_left() == ["b", "c", "d"]
-    expect not process.stdout().contains("b.csv")
+    expect result.exit_code == 0 and readings_left() == ["b", "c", "d"]
+    expect not result.stdout.contains("b.csv")
   })
 }
 
-test "whatever fails, an archived reading has its copy and its line" with scenarios {
+test "whatever fails, an archived reading has its copy and its line" {
   with_old_readings(() => {
     simulate(() => _ = run_command("plant --need 12288 --spare usb"))
     if each(false, true) {
@@ -1066,8 +1066,7 @@ test "whatever fails, an archived reading has its copy and its line" with scenar
   })
 }
 
-test "an archive line with no days, or under a wrong protect line, refuses the plan"
-    with scenarios {
+test "an archive line with no days, or under a wrong protect line, refuses the plan" {
   with_plant("", [("readings/jan.csv", 16)], () => {
     (lines, options, named) = each(
       ("protect readings\narchive readings/**", "--need 1", "line 3"),
@@ -1075,10 +1074,7 @@ test "an archive line with no days, or under a wrong protect line, refuses the p
       ("protect raedings\narchive 90d readings/**", "--need 900000GB --anyway", "raedings"),
     )
 
-    write_file("plant/relief.plan", "logger oxylog\n{lines}\n")
-    result = run_command("plant {options}")
-    expect result.exit_code == 2 and result.stdout.is_empty() and result.stderr.contains(named)
-    expect exists("readings/jan.csv")
+    expect refusal_of("logger oxylog\n{lines}", options).contains(named)
   })
 }
 
@@ -1090,7 +1086,7 @@ fn lines_that_begin(result: CommandResult, word: Str) -> List<Text> {
   result.stdout.lines().filter_map(line => copy try line.strip_prefix("{word} "))
 }
 
-test "archive leaves what a link or a protect line needs, and another plan's files" with scenarios {
+test "archive leaves what a link or a protect line needs, and another plan's files" {
   with_plant("protect alarms/*.csv\narchive 1d *.csv", [], Drives { spare_size: 100_000 }, () => {
     write_file("plant/tank/relief.plan", "logger oxylog\ndelete *.tmp\n")
     oldest = ["alarms/1.csv", "readings/a.csv", "readings/b.csv", "readings/c.csv", "tank/x.csv"]
@@ -1117,7 +1113,7 @@ test "archive leaves what a link or a protect line needs, and another plan's fil
   })
 }
 
-// The ticket's sixth case.
+// To shorten the log frees 11 MB, and so spares the report.
 fn with_log_and_report(lines: Str, scene: fn()) {
   files = [("readings/jan.csv", 16), ("alarms/a.csv", 16), ("reports/2025.pdf", 9_000_000)]
   with_plant("", files, () => {
@@ -1128,7 +1124,7 @@ fn with_log_and_report(lines: Str, scene: fn()) {
   })
 }
 
-test "a link to a log keeps it whole only if the link is itself protected" with scenarios {
+test "a link to a log keeps it whole only if the link is itself protected" {
   (rule, at, to, is_protected) = each(
     ("**/*.csv", "logs/latest", "debug.log", false),
     ("*/*.csv", "latest", "logs/debug.log", false),
@@ -1145,7 +1141,7 @@ test "a link to a log keeps it whole only if the link is itself protected" with 
   })
 }
 
-test "an alternative with no slash passes through no link, though another has one" with scenarios {
+test "an alternative with no slash passes through no link, though another has one" {
   with_log_and_report("protect \{readings,alarms/*.csv}\ndelete *.tmp", () => {
     write_file("plant/cache/a.tmp", "x".repeat(6_000_000))
     link("tmp", to: "cache")
@@ -1164,8 +1160,7 @@ fn with_old_alarms(rule: Str, folder: Str, scene: fn()) {
   })
 }
 
-test "a last match is kept for each alternative, even beyond a link, and the forecast knows"
-    with scenarios {
+test "a last match is kept for each alternative, even beyond a link, and the forecast knows" {
   (rule, folder) =
     each(("alarms/*.csv", "alarms"), (`{readings,[12].CSV}`, "alarms"), ("alarms/*.csv", "store"))
 
@@ -1180,7 +1175,7 @@ test "a last match is kept for each alternative, even beyond a link, and the for
   })
 }
 
-test "the newest match is archived if another stays" with scenarios {
+test "the newest match is archived if another stays" {
   with_old_alarms("alarms/*.csv", "alarms", () => {
     match each("held", "too large", "young", "a folder") {
       "held" => logger_opens("alarms/1.csv")
@@ -1200,14 +1195,14 @@ test "the newest match is archived if another stays" with scenarios {
   })
 }
 
-test "a match is the last one if the others are removed during the run" with scenarios {
+test "a match is the last one if the others are removed during the run" {
   with_old_alarms("alarms/*.csv", "alarms", () => {
-    Exec.register("/bin/dd", Script { steps: [:sleep(10s)] })
     add_aged_file("readings/a.csv", 500)
-    process = start_command("plant --need 1GB --spare usb --anyway")
-    _ = tasks.sleep(5s)
-    on_machine(() => io.remove("plant/alarms/2.csv"))
-    expect process.wait_for_exit(1m) == 1 and exists("alarms/1.csv")
+    result = during_first_move("plant --need 1GB --spare usb --anyway", () => {
+      on_machine(() => io.remove("plant/alarms/2.csv"))
+    })
+
+    expect result.exit_code == 1 and exists("alarms/1.csv")
   })
 }
 
@@ -1245,8 +1240,7 @@ fn set_owner(name: Str, user: u16, mode: listing.Mode) {
   })
 }
 
-test "the newest file comes back first, as it was, and only as far as --need allows"
-    with scenarios {
+test "the newest file comes back first, as it was, and only as far as --need allows" {
   with_old_readings(() => {
     set_owner("readings/a.csv", user: 1000, mode: 0o640)
     set_owner("readings/b.csv", user: 1001, mode: 0o4750)
@@ -1315,7 +1309,7 @@ fn edit_list(from: Str, to: Str) {
   write_file("usb/relief.list", (read_file("usb/relief.list") else "").replace(from, to))
 }
 
-test "a damaged copy, a taken name and a path that leads out stop no other file" with scenarios {
+test "a damaged copy, a taken name and a path that leads out stop no other file" {
   with_reports(() => {
     move_reports(["old/d.pdf", "c.pdf", "b.pdf", "a.pdf"])
     write_file("usb/moved/reports/a.pdf", block_of("reports/A.pdf"))
@@ -1340,7 +1334,7 @@ test "a damaged copy, a taken name and a path that leads out stop no other file"
   })
 }
 
-test "a forecast knows when one listed file is in the way of another" with scenarios {
+test "a forecast knows when one listed file is in the way of another" {
   with_reports(() => {
     move_reports(["a", "b"])
     (edited, under) = each(("a", "b"), ("b", "a"))
@@ -1349,7 +1343,7 @@ test "a forecast knows when one listed file is in the way of another" with scena
   })
 }
 
-test "what an interrupted restore left is removed, and its space counts" with scenarios {
+test "what an interrupted restore left is removed, and its space counts" {
   with_reports(() => {
     move_reports(["a.pdf"])
     write_file("plant/{partial_file}", block_of("half"))
@@ -1386,8 +1380,7 @@ fn bring_about(mishap: Mishap) {
   }
 }
 
-test "a file that can't come back is named, nothing is made for it, and the run goes on"
-    with scenarios {
+test "a file that can't come back is named, nothing is made for it, and the run goes on" {
   with_reports(() => {
     move_reports(["b.pdf", "old/a.pdf"])
     mishap = each(Mishap.all)
@@ -1401,8 +1394,7 @@ test "a file that can't come back is named, nothing is made for it, and the run 
   })
 }
 
-test "only this folder's latest lines are restored, and an unreadable one gets a note"
-    with scenarios {
+test "only this folder's latest lines are restored, and an unreadable one gets a note" {
   with_reports(() => {
     move_reports(["a.pdf", "b.pdf", "c.pdf"])
     edit_list("/here/plant\treports/b.pdf", "/here/plant/other\treports/b.pdf")
@@ -1442,7 +1434,7 @@ fn with_archived_versions(versions: [Text], scene: fn()) {
 const earlier_version =
   "leave readings/jan.csv, 5.0 kB: an earlier version is at usb/moved/readings/jan.csv"
 
-test "an earlier version is still away until its copy is taken off the drive" with scenarios {
+test "an earlier version is still away until its copy is taken off the drive" {
   with_archived_versions(["1".repeat(5000), "2".repeat(6000)], () => {
     first = run_restore("1MB")
     expect first.exit_code == 1
@@ -1464,14 +1456,14 @@ test "an earlier version is still away until its copy is taken off the drive" wi
   })
 }
 
-test "a file that was archived twice with the same contents is all back" with scenarios {
+test "a file that was archived twice with the same contents is all back" {
   with_archived_versions(["1".repeat(5000), "1".repeat(5000)], () => {
     result = run_restore("1MB")
     expect result.exit_code == 0 and last_line(result) == "Listed files: 1 restored, 0 still away."
   })
 }
 
-test "an earlier version that's damaged, or can't be looked for, is still away" with scenarios {
+test "an earlier version that's damaged, or can't be looked for, is still away" {
   with_archived_versions(["1".repeat(5000), "2".repeat(6000)], () => {
     expect run_command(restore_all).exit_code == 1
     line = if each(false, true) {
@@ -1534,7 +1526,7 @@ fn live_through(history: History) -> List<Moved> {
 
 test "whatever was moved or taken off the drive, a restore counts each version that isn't back" (
   history: History,
-) with scenarios {
+) {
   with_reports(() => {
     moves = live_through(history)
     result = run_restore("1MB")
@@ -1557,8 +1549,7 @@ test "whatever was moved or taken off the drive, a restore counts each version t
   })
 }
 
-test "a restore is refused without a spare drive, a line for its folder or a sound plan"
-    with scenarios {
+test "a restore is refused without a spare drive, a line for its folder or a sound plan" {
   with_reports(() => {
     move_reports(["a.pdf"])
     expect run_command("plant --restore --need 1MB")
@@ -1577,7 +1568,7 @@ test "a restore is refused without a spare drive, a line for its folder or a sou
   })
 }
 
-test "a restore's report that can't be printed goes to standard error" with scenarios {
+test "a restore's report that can't be printed goes to standard error" {
   with_reports(() => {
     move_reports(["a.pdf"])
     process = start_command(restore_all)
@@ -1589,7 +1580,7 @@ test "a restore's report that can't be printed goes to standard error" with scen
 
 const restore_all = "plant --restore --need 1MB --spare usb"
 
-test "a restore leaves a file if the disk has no free inode" with scenarios {
+test "a restore leaves a file if the disk has no free inode" {
   with_plant("move reports/**", [], Drives { spare_size: 100_000, inodes: 3 }, () => {
     move_reports(["a.pdf"])
     write_file("plant/new", "")
@@ -1597,7 +1588,7 @@ test "a restore leaves a file if the disk has no free inode" with scenarios {
   })
 }
 
-test "a restored file that can't have its owner doesn't get its set-user-ID bit" with scenarios {
+test "a restored file that can't have its owner doesn't get its set-user-ID bit" {
   with_reports(() => {
     move_reports(["a.pdf"])
     edit_list("\t0:0\t0644", "\t1000:0\t6755")
@@ -1607,7 +1598,7 @@ test "a restored file that can't have its owner doesn't get its set-user-ID bit"
   })
 }
 
-test "a partial file that a move took isn't brought back" with scenarios {
+test "a partial file that a move took isn't brought back" {
   files = [(partial_file, 4096), ("a.pdf", 4096)]
   with_plant("move *", files, Drives { spare_size: 9000 }, () => {
     expect run_command("plant --need 8192 --spare usb").exit_code == 0
@@ -1616,8 +1607,7 @@ test "a partial file that a move took isn't brought back" with scenarios {
   })
 }
 
-test "whatever fails, a restore leaves no partial file under a listed name, and a second one ends it"
-    with scenarios {
+test "whatever fails, a restore leaves no partial file under a listed name, and a second one ends it" {
   with_reports(() => {
     add_aged_file("reports/old/b.pdf", 200)
     add_aged_file("reports/a.pdf", 100)
@@ -1638,42 +1628,35 @@ test "whatever fails, a restore leaves no partial file under a listed name, and 
   })
 }
 
-test "a file that takes the name at any moment of a restore isn't replaced" with scenarios {
+test "a file that takes the name at any moment of a restore isn't replaced" {
   with_reports(() => {
     move_reports(["a.pdf"])
-    operation = each(1..=200)
-    (_, written) = sim.pause_at_file_operation(
-      operation,
-      1m,
+    (_, was_written) = at_each_file_operation(
+      200,
       () => run_command(restore_all),
-      _ => { write_file("plant/reports/a.pdf", "newer") },
+      () => { write_file("plant/reports/a.pdf", "newer") },
     )
 
-    if operation == 200 { expect written is none }  // So no operation was left out.
-    if written is not none { expect read_file("plant/reports/a.pdf") == "newer" }
+    if was_written { expect read_file("plant/reports/a.pdf") == "newer" }
     expect not exists(partial_file)
   })
 }
 
-test "a copy that's damaged at any moment of a restore doesn't come back wrong" with scenarios {
+test "a copy that's damaged at any moment of a restore doesn't come back wrong" {
   with_reports(() => {
     move_reports(["a.pdf"])
-    operation = each(1..=200)
-    (result, damaged) = sim.pause_at_file_operation(
-      operation,
-      1m,
+    (result, _) = at_each_file_operation(
+      200,
       () => run_command(restore_all),
-      _ => { write_file("usb/moved/reports/a.pdf", block_of("damaged")) },
+      () => { write_file("usb/moved/reports/a.pdf", block_of("damaged")) },
     )
 
-    if operation == 200 { expect damaged is none }  // So no operation was left out.
     expect read_file("plant/reports/a.pdf")
       == if result.exit_code == 0 { block_of("reports/a.pdf") } else { none }
   })
 }
 
-test "a file that takes more than was reckoned is taken away again, with its folder"
-    with scenarios {
+test "a file that takes more than was reckoned is taken away again, with its folder" {
   drives = Drives { spare_size: 100_000, has_one_pool: true }
   with_plant("move reports/**", [("reports/old/a.pdf", 512)], drives, () => {
     _ = run_command(move_all)
@@ -1697,7 +1680,7 @@ test "a file that takes more than was reckoned is taken away again, with its fol
   })
 }
 
-test "a restore and another run don't work at the same time" with scenarios {
+test "a restore and another run don't work at the same time" {
   with_reports(() => {
     move_reports(["a.pdf"])
     write_file("other/relief.plan", "logger oxylog\nmove *.pdf")
@@ -1706,23 +1689,23 @@ test "a restore and another run don't work at the same time" with scenarios {
   })
 }
 
-test "a restore is refused while a run on another folder has the spare drive" with scenarios {
+test "a restore is refused while a run on another folder has the spare drive" {
   with_reports(() => {
     move_reports(["a.pdf"])
     write_file("other/relief.plan", "logger oxylog\nmove *.pdf")
     write_file("other/b.pdf", "a report")
-    Exec.register("/bin/dd", Script { steps: [:sleep(10s)] })
-    process = start_command("other --need 2GB --spare usb --anyway")
-    _ = tasks.sleep(5s)
-    expect run_command(restore_all) == refusal("another run is already at work on usb")
-    expect process.wait_for_exit(1m) == 1
+    result = during_first_move("other --need 2GB --spare usb --anyway", () => {
+      expect run_command(restore_all) == refusal("another run is already at work on usb")
+    })
+
+    expect result.exit_code == 1
   })
 }
 
 test "after a drawn run, a restore brings back the newest files that fit, as the model does" (
   drawn: Scene,
   room: model.Amount,
-) with scenarios {
+) {
   scene = Scene { ..drawn.mended(), spare: 16, anyway: true }
   with_scene(scene, () => {
     _ = run_command(scene.command())
@@ -1739,7 +1722,7 @@ test "after a drawn run, a restore brings back the newest files that fit, as the
   })
 }
 
-test "a missing folder counts for a block" with scenarios {
+test "a missing folder counts for a block" {
   with_reports(() => {
     move_reports(["old/a.pdf"])
     on_machine(() => io.remove("plant/reports/old"))
@@ -1749,7 +1732,7 @@ test "a missing folder counts for a block" with scenarios {
   })
 }
 
-test "a refusal under keep-record makes no file" with scenarios {
+test "a refusal under keep-record makes no file" {
   with_plant("", [("readings/jan.csv", 16), ("a.tmp", 8)], () => {
     any_cost = "--need 900000GB --anyway"
     (lines, options, named) = each(
@@ -1767,11 +1750,7 @@ test "a refusal under keep-record makes no file" with scenarios {
       ),
     )
 
-    write_file("plant/relief.plan", "{lines}\n")
-    before = state_of("plant")
-    result = run_command("plant {options}")
-    expect result.exit_code == 2 and result.stdout.is_empty() and result.stderr.contains(named)
-    expect state_of("plant") == before
+    expect refusal_of(lines, options).contains(named)
   })
 }
 
@@ -1790,7 +1769,7 @@ fn run_recorded(command: Str) -> CommandResult {
   result
 }
 
-// The ticket's cases on the record have a disk with 1,000 MB.
+// The disk has 1,000 MB free, so an entry's room hardly matters.
 fn with_ample_disk(rungs: Str, files: [(Str, Int)], scene: fn()) {
   with_plant(rungs, files, Drives { spare_size: 10_000_000 }, () => {
     give_room(1_000_000_000)
@@ -1800,7 +1779,7 @@ fn with_ample_disk(rungs: Str, files: [(Str, Int)], scene: fn()) {
 
 const two_files: List<(Str, Int)> = [("a.tmp", 5_000_000), ("b.tmp", 5_000_000)]
 
-test "each run that changes a file adds its entry, and no other does" with scenarios {
+test "each run that changes a file adds its entry, and no other does" {
   with_ample_disk("keep-record\ndelete *.tmp", two_files, () => {
     expect run_command("plant --need 1001MB --dry-run").exit_code == 0 and record() is none
     expect run_recorded("plant --need 1001MB").exit_code == 0
@@ -1817,8 +1796,7 @@ test "each run that changes a file adds its entry, and no other does" with scena
   })
 }
 
-test "a run that fails has its entry too, on a new line, and the record isn't a step"
-    with scenarios {
+test "a run that fails has its entry too, on a new line, and the record isn't a step" {
   files = [("relief.log", 2_000_000), ("old/relief.log", 5_000_000), ("x.log", 5_000_000)]
   keeps_record = each(true, false)
   with_ample_disk("delete *.log\n{if keeps_record { "keep-record" } else { "" }}", files, () => {
@@ -1833,7 +1811,7 @@ test "a run that fails has its entry too, on a new line, and the record isn't a 
   })
 }
 
-test "a report that can't be printed is recorded, and so is a restore" with scenarios {
+test "a report that can't be printed is recorded, and so is a restore" {
   with_ample_disk("keep-record\nmove reports/**", [("reports/a.pdf", 5_000_000)], () => {
     began = Clock.now()
     process = start_command("plant --need 1001MB --spare usb")
@@ -1853,7 +1831,7 @@ test "a report that can't be printed is recorded, and so is a restore" with scen
 
 const unsaved_note = "Note: this run's entry in relief.log couldn't be saved whole: "
 
-test "a record that can't be written gets a note, and changes nothing else" with scenarios {
+test "a record that can't be written gets a note, and changes nothing else" {
   with_ample_disk("keep-record\ndelete *.tmp", two_files, () => {
     match each("a folder", "a link", "a link to nowhere", "a hard link", "read-only") {
       "a folder" => write_file("plant/relief.log/kept", "kept")
@@ -1876,14 +1854,14 @@ test "a record that can't be written gets a note, and changes nothing else" with
   })
 }
 
-test "an entry has the time at which its run began" with scenarios {
+test "an entry has the time at which its run began" {
   with_ample_disk("keep-record\nmove *.pdf", [("a.pdf", 4096)], () => {
     Exec.register("/bin/dd", Script { steps: [:sleep(10s)] })
     expect run_recorded("plant --need 2GB --spare usb --anyway").exit_code == 1
   })
 }
 
-test "a run whose steps all fail and change nothing has no entry" with scenarios {
+test "a run whose steps all fail and change nothing has no entry" {
   with_ample_disk("keep-record\nmove *.pdf\ndelete old/*", [("a.pdf", 512), ("old/b", 512)], () => {
     on_machine(() => file_details.chmod("plant/old", 0o555))
     result = run_command("plant --need 2GB --anyway")
@@ -1913,7 +1891,7 @@ fn expect_true_record(result: CommandResult, has_changed: Bool) {
   if result.stderr.is_empty() { expect recorded == "{result.stdout}\n" }
 }
 
-test "whatever fails, a run that has changed a file has its entry or a note" with scenarios {
+test "whatever fails, a run that has changed a file has its entry or a note" {
   rung = each("delete", "move", "shorten 1000")
   with_ample_disk("keep-record\n{rung} a.log", [("a.log", 20_000)], () => {
     write_file("plant/relief.log", earlier_entry)
@@ -1922,8 +1900,7 @@ test "whatever fails, a run that has changed a file has its entry or a note" wit
   })
 }
 
-test "whatever fails, a restore that has brought a file back has its entry or a note"
-    with scenarios {
+test "whatever fails, a restore that has brought a file back has its entry or a note" {
   with_reports(() => {
     move_reports(["a.pdf"])
     start_keeping_record()
@@ -1937,7 +1914,7 @@ fn start_keeping_record() {
   write_file("plant/relief.plan", "keep-record\n{read_file("plant/relief.plan") else ""}")
 }
 
-test "a restore leaves room for its entry, however many files it goes on to name" with scenarios {
+test "a restore leaves room for its entry, however many files it goes on to name" {
   with_reports(() => {
     move_reports(List.filled_by(20, number => "{number}".pad_end(200, '-')).map(name => name[..]))
     start_keeping_record()
@@ -1956,7 +1933,7 @@ test "a restore leaves room for its entry, however many files it goes on to name
   })
 }
 
-test "a restore leaves room in its entry for the earlier versions that it names" with scenarios {
+test "a restore leaves room in its entry for the earlier versions that it names" {
   with_archived_versions(List.filled_by(60, number => "version {number}"), () => {
     start_keeping_record()
 
@@ -1984,8 +1961,7 @@ fn line_for(path: Str, contents: Str, days: Int) -> Text {
   }.line()
 }
 
-test "lines that a restore has nothing to say of make no difference to what comes back"
-    with scenarios {
+test "lines that a restore has nothing to say of make no difference to what comes back" {
   with_reports(() => {
     move_reports(["a.pdf", "b.pdf"])
     start_keeping_record()
@@ -2010,7 +1986,7 @@ test "lines that a restore has nothing to say of make no difference to what come
   })
 }
 
-test "a restore gives up its entry if the logger has taken the room" with scenarios {
+test "a restore gives up its entry if the logger has taken the room" {
   drives = Drives { spare_size: 100_000, has_one_pool: true }
   with_plant("move reports/**", [("reports/a.pdf", 512)], drives, () => {
     _ = run_command(move_all)
@@ -2033,8 +2009,7 @@ test "a restore gives up its entry if the logger has taken the room" with scenar
   })
 }
 
-test "a plan that can only just reach the target gives up its entry, and not that space"
-    with scenarios {
+test "a plan that can only just reach the target gives up its entry, and not that space" {
   (inodes, need, why) = each(
     (1000, 4097, "it would leave the disk less than --need"),
     (3, 4096, "it would take the disk's last inode"),
@@ -2047,7 +2022,7 @@ test "a plan that can only just reach the target gives up its entry, and not tha
   })
 }
 
-test "the ladder frees the entry's room too, so a second run has nothing to do" with scenarios {
+test "the ladder frees the entry's room too, so a second run has nothing to do" {
   // With long names, the last lines fall on either side of a block's end.
   names = List.filled_by(40, number => "{number.zero_pad(2).pad_end(200, '-')}.tmp")
   with_plant("keep-record\ndelete *.tmp", names.map(name => (name[..], 4096)), () => {
@@ -2071,7 +2046,7 @@ test "the ladder frees the entry's room too, so a second run has nothing to do" 
   })
 }
 
-test "an entry that doesn't fit at first is saved once there's room" with scenarios {
+test "an entry that doesn't fit at first is saved once there's room" {
   held = List.filled_by(40, number => "{number.zero_pad(2).pad_end(200, '-')}.old")
   files = held.map(name => (name[..], 512)) + [("a.tmp", 512), ("b.tmp", 100_000)]
   rungs = "keep-record\ndelete *.old\ndelete *.tmp"
@@ -2084,22 +2059,14 @@ test "an entry that doesn't fit at first is saved once there's room" with scenar
   })
 }
 
-test "a run that's killed at any moment has recorded only what it did" with scenarios {
+test "a run that's killed at any moment has recorded only what it did" {
   files = [("a.tmp", 8192), ("b.tmp", 8192), ("c.tmp", 8192)]
   with_plant("keep-record\ndelete *.tmp", files, () => {
     earlier = "x".repeat(3900)  // So the entry is padded.
     write_file("plant/relief.log", earlier)
     fill_disk()
     process = start_command("plant --need 12kB")
-    operation = each(1..=300)
-    (_, killed) = sim.pause_at_file_operation(
-      operation,
-      1m,
-      () => process.wait_for_exit(2m),
-      _ => process.signal(:kill),
-    )
-
-    if operation == 300 { expect killed is none }  // So no operation was left out.
+    _ = at_each_file_operation(300, () => process.wait_for_exit(2m), () => process.signal(:kill))
     entry = copy record()?.strip_prefix(earlier) else panic("the earlier text has changed")
     for (name, _) in files { expect not (entry.contains(name) and exists(name)) }
     if not exists("b.tmp") { expect entry.contains("delete a.tmp") }
@@ -2110,7 +2077,7 @@ test "a run that's killed at any moment has recorded only what it did" with scen
 test "a drawn run under keep-record ends as it would without, and has its entry" (
   drawn: Scene,
   has_earlier: Bool,
-) with scenarios {
+) {
   // With two lines, an entry takes one block, and is reckoned at one.
   scene = Scene { ..drawn.mended(), rungs: copy drawn.rungs[..2] }
   with_scene(scene, () => {
@@ -2140,7 +2107,7 @@ test "a drawn run under keep-record ends as it would without, and has its entry"
   })
 }
 
-test "two runs at once record no more than one" with scenarios {
+test "two runs at once record no more than one" {
   with_ample_disk("keep-record\ndelete *.tmp", [("a.tmp", 8192), ("b.tmp", 8192)], () => {
     command = "plant --need 1000000001"
     runs = [start_command(command), start_command(command)]
@@ -2149,7 +2116,7 @@ test "two runs at once record no more than one" with scenarios {
   })
 }
 
-test "whatever fails on a full disk, a power cut loses no earlier entry" with scenarios {
+test "whatever fails on a full disk, a power cut loses no earlier entry" {
   with_plant("keep-record\ndelete *.tmp", [("a.tmp", 8192), ("b.tmp", 8192)], () => {
     // The new entry is padded, and then crosses into a new block.
     earlier = earlier_entry.repeat(72)
@@ -2169,8 +2136,7 @@ test "whatever fails on a full disk, a power cut loses no earlier entry" with sc
   })
 }
 
-test "of several things that are wrong, the same one is always named, and nothing is changed"
-    with scenarios {
+test "of several things that are wrong, the same one is always named, and nothing is changed" {
   any_cost = "--need 900000GB --anyway"
   (lines, options, named) = each(
     (
@@ -2195,15 +2161,11 @@ test "of several things that are wrong, the same one is always named, and nothin
   with_plant("", [("readings/jan.csv", 16), ("a.tmp", 8)], () => {
     write_file("mnt/relief.list", "\n")
     write_file("outside.tmp", "scratch\n")
-    write_file("plant/relief.plan", "{lines}\n")
-    before = state_of(".")
-    result = run_command("plant {options}")
-    expect result.exit_code == 2 and result.stdout.is_empty() and result.stderr.contains(named)
-    expect state_of(".") == before
+    expect refusal_of(lines, options).contains(named)
   })
 }
 
-test "a line that has lost its end gets a note, and isn't still away" with scenarios {
+test "a line that has lost its end gets a note, and isn't still away" {
   with_reports(() => {
     move_reports(["a.pdf", "b.pdf"])
     list = read_file("usb/relief.list") else ""
@@ -2222,8 +2184,7 @@ test "a line that has lost its end gets a note, and isn't still away" with scena
   })
 }
 
-test "archive takes what a reading's link leads into, but not what another plan's does"
-    with scenarios {
+test "archive takes what a reading's link leads into, but not what another plan's does" {
   with_plant("delete *.csv\narchive 30d *.csv", [], Drives { spare_size: 100_000 }, () => {
     for name in ["loose.csv", "shelf/a.csv", "store/b.csv"] { add_aged_file(name, 400) }
     add_aged_file("readings/now.csv", 0)
@@ -2243,7 +2204,7 @@ test "archive takes what a reading's link leads into, but not what another plan'
   })
 }
 
-test "a restore needs a block for a small file, and exactly one more for its entry" with scenarios {
+test "a restore needs a block for a small file, and exactly one more for its entry" {
   with_reports(() => {
     move_reports(["a.pdf"])
     start_keeping_record()
@@ -2258,7 +2219,7 @@ test "a restore needs a block for a small file, and exactly one more for its ent
   })
 }
 
-test "a file that can't be compared with its line is FAILED, and not passed over" with scenarios {
+test "a file that can't be compared with its line is FAILED, and not passed over" {
   with_reports(() => {
     move_reports(["a.pdf"])
     write_file("plant/reports/a.pdf", block_of("reports/a.pdf"))
