@@ -2,7 +2,6 @@
 import exec { Exec, Script }
 import file_details
 import sha256
-import sim
 import system { Disk }
 import tasks
 import time
@@ -15,6 +14,14 @@ import ./destination { partial_file }
 import ./listing { ListedFile }
 import ./machine { Drives, add_holed_file, fill_disk, on_machine, released }
 import ./model { Scene }
+import ./runs/commands {
+  at_each_file_operation, during_first_move, entry_of, gains_in, last_line, lines_that_begin,
+  move_all, refusal, refusal_of, restore_all, run_recorded, run_restore, unsaved_note, was_killed,
+}
+import ./runs/plant {
+  add_aged_file, block_of, days_ago, edit_list, exists, give_room, link, listed, listed_copy,
+  logger_opens, numbered_lines, record, set_age, set_owner, start_keeping_record, state_of, zeros,
+}
 
 with scenarios
 
@@ -45,49 +52,6 @@ fn main_on(drives: Drives) -> u8 {
 }
 
 const reading = "93.1% oxygen\n"
-
-fn logger_opens(name: Str) {
-  on_machine(() => file_details.make_symlink(system.any_path("/here/plant/{name}"), "/proc/7/fd/3"))
-}
-
-fn exists(name: Str) -> Bool { read_file("plant/{name}") is not none }
-
-fn refusal(message: Str) -> CommandResult {
-  CommandResult { exit_code: 2, stderr: "relief: {message}\n" }
-}
-
-// Runs the test once for each file operation of `work`, with `meanwhile` just before it, and then
-// without. Returns whether `meanwhile` ran. `limit` has to be more than the number of operations.
-fn at_each_file_operation<T>(
-  limit: Int,
-  work: concurrent fn() -> T,
-  meanwhile: concurrent fn(),
-) -> (T, Bool) {
-  operation = each(1..=limit)
-  (result, pause) = sim.pause_at_file_operation(operation, 1m, work, _ => meanwhile())
-  if operation == limit { expect pause is none }  // So no operation was left out.
-  (result, pause is not none)
-}
-
-// Runs the command, and `meanwhile` when its first copy has been written but not yet compared.
-fn during_first_move(command: Str, meanwhile: fn()) -> CommandResult {
-  Exec.register("/bin/dd", Script { steps: [:sleep(10s)] })
-  process = start_command(command)
-  _ = tasks.sleep(5s)
-  meanwhile()
-  exit_code = process.wait_for_exit(1m) else panic("it hasn't ended")
-  CommandResult { exit_code, stdout: process.stdout(), stderr: process.stderr() }
-}
-
-// Runs plant under that plan, which has to be refused with no report and no change to any file.
-// Returns the message.
-fn refusal_of(lines: Str, options: Str) -> Text {
-  write_file("plant/relief.plan", "{lines}\n")
-  before = state_of(".")
-  result = run_command("plant {options}")
-  expect result.exit_code == 2 and result.stdout.is_empty() and state_of(".") == before
-  result.stderr
-}
 
 test "a wrong plan or amount is refused" {
   with_plant("delete *.tmp\nprotect", [("a.tmp", 512)], () => {
@@ -173,10 +137,6 @@ test "two runs at once sacrifice no more than one" {
   })
 }
 
-fn numbered_lines(from: Int, to: Int) -> Text {
-  List.filled_by(to - from, at => "line {(from + at).zero_pad(4)}\n").join("")
-}
-
 test "a log is shortened before it's deleted, and only if that isn't enough" {
   with_plant("shorten 1005 *.log\ndelete *.log", [], Drives { has_one_pool: true }, () => {
     write_file("plant/a.log", numbered_lines(0, 2000))
@@ -224,8 +184,6 @@ test "a logger that isn't running is noted" {
       == ["Note: the logger backup isn't running."]
   })
 }
-
-const move_all = "plant --need 1GB --spare usb --anyway"
 
 test "a spare drive that's forgotten or unplugged doesn't lead to a deletion" {
   with_plant("move *.pdf\ndelete *.pdf", [("a.pdf", 512)], () => {
@@ -446,8 +404,6 @@ fn expect_named(result: CommandResult, step: Str, where_to: Str = "") {
   }
 }
 
-fn was_killed(result: CommandResult) -> Bool { result.exit_code > 128 }
-
 test "whatever fails, each file that's sacrificed is named and counted" {
   rungs = "delete *.tmp\nmove *.pdf\nshorten 5000 *.log"
   with_plant(rungs, [("a.tmp", 512), ("b.pdf", 512)], Drives { spare_size: 12_000 }, () => {
@@ -546,14 +502,6 @@ fn expect_same_ages(scene: Scene) {
       stat = io.Folder.open_to_read("plant").stat(file.path()) else continue
       expect stat.modified.seconds == file.day * 86_400
     }
-  })
-}
-
-// Each step that gained something, as its first two words and all that follows `verb`.
-fn gains_in(result: CommandResult, verb: Str) -> List<(Text, Text)> {
-  result.stdout.lines().filter_map(line => {
-    (step, gain) = line.cut_text(" {verb} ")
-    (step.words().list().first_items(2).join(" "), copy try gain)
   })
 }
 
@@ -740,8 +688,6 @@ test "a folder below that has its own plan is named, and left whole" {
   })
 }
 
-fn zeros(bytes: Size) -> Text { "\0".repeat(bytes) }
-
 test "a log that ends in zeros is named, and keeps its lines" {
   with_plant("shorten 8192 *.log", [], () => {
     lines = List.filled_by(2560, at => "{at.zero_pad(15)}\n").join("")
@@ -815,8 +761,6 @@ test "a log that was in use is named again if it turns out to end in zeros" {
     ]
   })
 }
-
-fn last_line(result: CommandResult) -> Text { result.stdout.lines().last() else "" }
 
 test "it stops when what it frees goes to root's reserve, unless it's told not to" {
   names = List.filled_by(12, number => "{number.zero_pad(2)}.tmp")
@@ -892,23 +836,6 @@ test "a drawn run says that there's enough space just when it has the bytes and 
   })
 }
 
-// The list's readable lines.
-fn listed() -> List<ListedFile> {
-  list = read_file_bytes("usb/relief.list") else []
-  list.split('\n').filter_map(line => listing.parse(line))
-}
-
-// The contents of the copy that the path's latest line names, if they're as that line says.
-fn listed_copy(path: Str) -> Text? {
-  latest = copy try listed().last_where(line => line.path == path)
-  contents = try read_file("usb/{latest.copy_name}")
-  if contents.size == latest.size and sha256.sha256(contents) == latest.checksum {
-    contents
-  } else {
-    none
-  }
-}
-
 test "a moved file's line describes the original, and names its copy" {
   with_plant("move *.pdf", [("old/a.pdf", 3)], Drives { spare_size: 12_000 }, () => {
     write_file("usb/moved/old/a.pdf", "another")
@@ -962,28 +889,6 @@ test "the forecast counts the room that the list takes" {
     expect Exec.calls.is_empty()
   })
 }
-
-fn days_ago(days: Int) -> system.FileTime {
-  system.FileTime.of(time.date(Clock.now()).start_of_day() - 24h * days)
-}
-
-// Makes a file of one block in plant, with contents of its own.
-fn add_aged_file(name: Str, days: Int) {
-  write_file("plant/{name}", block_of(name))
-  set_age(name, days)
-  fill_disk()
-}
-
-fn set_age(name: Str, days: Int) {
-  modified = days_ago(days)
-  on_machine(() => {
-    folder = io.Folder.open_to_edit("plant")
-    file_details.set_metadata(folder, name, modified: modified)
-    folder.sync(name)  // A power cut would make the file new again.
-  })
-}
-
-fn block_of(name: Str) -> Text { name.pad_end(4096) }
 
 // The newest reading is 100 days old, so a and b are old enough to archive, and c just isn't.
 fn with_old_readings(scene: fn()) {
@@ -1076,14 +981,6 @@ test "an archive line with no days, or under a wrong protect line, refuses the p
 
     expect refusal_of("logger oxylog\n{lines}", options).contains(named)
   })
-}
-
-fn link(at: Str, to: Str) {
-  on_machine(() => file_details.make_symlink(system.any_path(to), system.any_path("plant/{at}")))
-}
-
-fn lines_that_begin(result: CommandResult, word: Str) -> List<Text> {
-  result.stdout.lines().filter_map(line => copy try line.strip_prefix("{word} "))
 }
 
 test "archive leaves what a link or a protect line needs, and another plan's files" {
@@ -1206,40 +1103,6 @@ test "a match is the last one if the others are removed during the run" {
   })
 }
 
-fn give_room(bytes: Int) {
-  fill_disk()
-  main_host().edit_disk(machine => machine.free_bytes += bytes)
-}
-
-// Each file, folder and link below `top`, with its time, owner and mode, and a file's contents.
-fn state_of(top: Path) -> List<Text> {
-  var state = List<Text>()
-  on_machine(() => {
-    folder = io.Folder.open_to_read(top)
-    for entry in folder.walk("", _ => true) { state.push(details_of(folder, entry.name)) }
-  })
-
-  state
-}
-
-fn details_of(folder: io.Folder, path: Str) -> Text {
-  found = file_details.metadata_in(folder, path) else return "{path} is missing"
-  if found.kind is not :file { return path }
-  "{path} {found.modified} {found.user}:{found.group} {found.mode} {folder.read_text(path)}"
-}
-
-fn set_owner(name: Str, user: u16, mode: listing.Mode) {
-  on_machine(() => {
-    file_details.set_metadata(
-      io.Folder.open_to_edit("plant"),
-      name,
-      mode: mode,
-      user: user,
-      group: 7,
-    )
-  })
-}
-
 test "the newest file comes back first, as it was, and only as far as --need allows" {
   with_old_readings(() => {
     set_owner("readings/a.csv", user: 1000, mode: 0o640)
@@ -1278,22 +1141,6 @@ test "the newest file comes back first, as it was, and only as far as --need all
   })
 }
 
-// A dry run comes first. It has to change nothing, and to foretell the whole report.
-fn run_restore(need: Str) -> CommandResult {
-  command = "plant --restore --need {need} --spare usb"
-  changes = main_host().edit_disk(machine => machine.changes_tried)
-  forecast = run_command("{command} --dry-run")
-  expect main_host().edit_disk(machine => machine.changes_tried) == changes
-
-  result = run_command(command)
-  foretold = forecast.stdout
-    .replace("Dry run: this is a forecast, and nothing is changed.\n", "")
-    .replace("): would leave ", "): now ")
-    .replace("There would be", "Listed files:")
-  expect CommandResult { ..forecast, stdout: foretold } == result
-  result
-}
-
 fn with_reports(scene: fn()) {
   with_plant("move reports/**", [], Drives { spare_size: 100_000 }, scene)
 }
@@ -1303,10 +1150,6 @@ fn move_reports(names: [Str]) {
   for at, name in names { add_aged_file("reports/{name}", 100 - at) }
   expect run_command("plant --need {names.size * 4096} --spare usb").exit_code == 0
   give_room(1_000_000_000)
-}
-
-fn edit_list(from: Str, to: Str) {
-  write_file("usb/relief.list", (read_file("usb/relief.list") else "").replace(from, to))
 }
 
 test "a damaged copy, a taken name and a path that leads out stop no other file" {
@@ -1578,8 +1421,6 @@ test "a restore's report that can't be printed goes to standard error" {
   })
 }
 
-const restore_all = "plant --restore --need 1MB --spare usb"
-
 test "a restore leaves a file if the disk has no free inode" {
   with_plant("move reports/**", [], Drives { spare_size: 100_000, inodes: 3 }, () => {
     move_reports(["a.pdf"])
@@ -1754,21 +1595,6 @@ test "a refusal under keep-record makes no file" {
   })
 }
 
-fn record() -> Text? { read_file("plant/relief.log") }
-
-fn entry_of(began: Moment, report: Str) -> Text { "{time.format_ms(began)[..19]}Z\n{report}\n" }
-
-// Runs a command that has to add its entry to the record, and change nothing else in it.
-fn run_recorded(command: Str) -> CommandResult {
-  earlier = record() else ""
-  began = Clock.now()
-  result = run_command(command)
-  line_break = if earlier.is_empty() or earlier.ends_with("\n") { "" } else { "\n" }
-  expect record() == earlier + line_break + entry_of(began, result.stdout)
-  expect result.stderr.is_empty()
-  result
-}
-
 // The disk has 1,000 MB free, so an entry's room hardly matters.
 fn with_ample_disk(rungs: Str, files: [(Str, Int)], scene: fn()) {
   with_plant(rungs, files, Drives { spare_size: 10_000_000 }, () => {
@@ -1828,8 +1654,6 @@ test "a report that can't be printed is recorded, and so is a restore" {
     expect run_command(restore_all).exit_code == 0 and record() == before
   })
 }
-
-const unsaved_note = "Note: this run's entry in relief.log couldn't be saved whole: "
 
 test "a record that can't be written gets a note, and changes nothing else" {
   with_ample_disk("keep-record\ndelete *.tmp", two_files, () => {
@@ -1908,10 +1732,6 @@ test "whatever fails, a restore that has brought a file back has its entry or a 
     result = simulate(() => run_command(restore_all))
     expect_true_record(result, has_changed: exists("reports/a.pdf"))
   })
-}
-
-fn start_keeping_record() {
-  write_file("plant/relief.plan", "keep-record\n{read_file("plant/relief.plan") else ""}")
 }
 
 test "a restore leaves room for its entry, however many files it goes on to name" {
