@@ -16,18 +16,18 @@ import ./machine { Drives, add_holed_file, fill_disk, on_machine, released }
 import ./model { Scene }
 import ./runs/commands {
   at_each_file_operation, during_first_move, entry_of, gains_in, last_line, lines_that_begin,
-  move_all, refusal, refusal_of, restore_all, run_recorded, run_restore, unsaved_note, was_killed,
+  move_all, refusal, restore_all, run_recorded, run_restore, unsaved_note, was_killed,
 }
 import ./runs/plant {
   add_aged_file, block_of, days_ago, edit_list, exists, give_room, link, listed, listed_copy,
-  logger_opens, numbered_lines, record, set_age, set_owner, start_keeping_record, state_of, zeros,
+  logger_opens, numbered_lines, record, set_age, set_owner, start_keeping_record, state_of,
 }
 
 with scenarios
 
 // Every test runs in this. The logger is running, a spare drive is at usb, and the disk has no free
 // space. The folder plant has files of the given sizes, and a plan that protects readings.
-fn with_plant(rungs: Str, files: [(Str, Int)], drives: Drives = Drives {}, scene: fn()) {
+pub fn with_plant(rungs: Str, files: [(Str, Int)], drives: Drives = Drives {}, scene: fn()) {
   scenarios.run(() => main_on(drives), autostart: false, () => {
     write_file("plant/relief.plan", "logger oxylog\nprotect readings\n{rungs}")
     write_file("plant/readings/today.tmp", reading)
@@ -52,138 +52,6 @@ fn main_on(drives: Drives) -> u8 {
 }
 
 const reading = "93.1% oxygen\n"
-
-test "a wrong plan or amount is refused" {
-  with_plant("delete *.tmp\nprotect", [("a.tmp", 512)], () => {
-    expect run_command("plant --need 1") == refusal("relief.plan: line 4: expected a pattern")
-    expect run_command("plant --need lots") == refusal("--need has to be a size, such as 500MB")
-    expect run_command("plant/readings --need 1")
-      == refusal("plant/readings/relief.plan: no such file or folder")
-    expect exists("a.tmp")
-  })
-}
-
-test "it deletes the mildest files, stops at the target, and a second run does nothing" {
-  files = [("a.old", 2048), ("b.old", 2048), ("c.tmp", 1024)]
-  with_plant("delete *.tmp\ndelete *.old", files, Drives { has_one_pool: true }, () => {
-    expect run_command("plant --need 3kB") == CommandResult {
-      stdout: """
-        The disk has 0 B, and needs 3.0 kB.
-        delete c.tmp (was 1.0 kB): gained 1.0 kB, now 1.0 kB
-        delete a.old (was 2.0 kB): gained 2.0 kB, now 3.1 kB
-        Files sacrificed: 2 deleted, 0 moved, 0 shortened.
-        There is enough space: 3.1 kB.
-
-        """,
-    }
-
-    expect run_command("plant --need 3kB").exit_code == 0
-    expect exists("b.old") and not exists("a.old") and not exists("c.tmp")
-  })
-}
-
-test "linked and held files are left alone, even when the plan runs out" {
-  with_plant("delete *", [("held", 2048), ("linked", 2048), ("plain", 1024)], () => {
-    logger_opens("held")
-    on_machine(() => file_details.make_hard_link("plant/linked", "elsewhere"))
-    expect run_command("plant --need 3kB --anyway") == CommandResult {
-      exit_code: 1,
-      stdout: """
-        The disk has 0 B, and needs 3.0 kB.
-        leave held, 2.0 kB: the logger holds it open
-        leave linked, 2.0 kB: it has other hard links
-        delete plain (was 1.0 kB): gained 1.0 kB, now 1.0 kB
-        Files sacrificed: 1 deleted, 0 moved, 0 shortened.
-        NOT ENOUGH SPACE: 1.0 kB, which is 2.0 kB short. The plan allows nothing more.
-
-        """,
-    }
-
-    expect exists("held") and exists("linked") and exists("relief.plan")
-  })
-}
-
-test "it doesn't start if the logger's files can't be seen" {
-  with_plant("delete *.tmp", [("a.tmp", 512)], () => {
-    on_machine(() => file_details.chmod("/proc/7/fd", 0))
-    result = run_command("plant --need 1")
-    expect result.exit_code == 2 and result.stderr.contains("try sudo") and exists("a.tmp")
-  })
-}
-
-test "it doesn't start if the readings can't be seen" {
-  with_plant("delete *.tmp", [("a.tmp", 512)], () => {
-    on_machine(() => file_details.chmod("plant/readings", 0))
-    result = run_command("plant --need 1 --anyway")
-    expect result.exit_code == 2 and exists("a.tmp")
-    expect result.stderr
-      == "relief: can't tell what's protected, so try sudo: readings: access is denied\n"
-  })
-}
-
-test "a report that can't be printed goes to standard error, and the work goes on" {
-  with_plant("delete *.tmp", [("a.tmp", 512)], () => {
-    process = start_command("plant --need 1")
-    process.close_output()
-    expect process.wait_for_exit(1m) == 3
-    expect process.stderr().contains("delete a.tmp (was 512 B): gained 512 B")
-      and not exists("a.tmp")
-  })
-}
-
-test "two runs at once sacrifice no more than one" {
-  with_plant("delete *.tmp", [("a.tmp", 512), ("b.tmp", 512)], () => {
-    check_concurrent("plant --need 512", "plant --need 512", busy: ["already at work"])
-  })
-}
-
-test "a log is shortened before it's deleted, and only if that isn't enough" {
-  with_plant("shorten 1005 *.log\ndelete *.log", [], Drives { has_one_pool: true }, () => {
-    write_file("plant/a.log", numbered_lines(0, 2000))
-    expect run_command("plant --need 10kB").stdout
-      .contains("shorten a.log to 1.0 kB (was 20.0 kB): gained 19.0 kB")
-    expect read_file("plant/a.log") == numbered_lines(1900, 2000)
-
-    expect run_command("plant --need 20kB").exit_code == 0
-    expect not exists("a.log")
-  })
-}
-
-test "whatever fails, a shortened log keeps its newest lines" {
-  with_plant("shorten 5000 *.log", [], Drives { has_one_pool: true }, () => {
-    write_file("plant/a.log", numbered_lines(0, 2000))
-    simulate(() => _ = run_command("plant --need 10kB"))
-    power_loss()  // This undoes a cut whose sync failed, so that the next run has it to do again.
-    newest = numbered_lines(1500, 2000)
-    expect read_file_bytes("plant/a.log") is some(log) and log.ends_with(newest)
-
-    main_host().edit_disk(machine => machine.free_bytes = 0)
-    _ = run_command("plant --need 10kB")
-    expect read_file("plant/a.log") == newest
-  })
-}
-
-test "a log that's rotated at any moment doesn't have its successor cut" {
-  with_plant("shorten 5000 *.log", [], Drives { has_one_pool: true }, () => {
-    write_file("plant/a.log", numbered_lines(0, 2000))
-    write_file("plant/next", "a new log\n")
-    (_, was_rotated) = at_each_file_operation(
-      150,
-      () => run_command("plant --need 10kB"),
-      () => on_machine(() => io.rename("plant/next", "plant/a.log")),
-    )
-
-    if was_rotated { expect read_file("plant/a.log") == "a new log\n" }
-  })
-}
-
-test "a logger that isn't running is noted" {
-  with_plant("logger backup\ndelete *.tmp", [("a.tmp", 512)], () => {
-    result = run_command("plant --need 1")
-    expect result.stdout.lines().filter(line => line.starts_with("Note"))
-      == ["Note: the logger backup isn't running."]
-  })
-}
 
 test "a spare drive that's forgotten or unplugged doesn't lead to a deletion" {
   with_plant("move *.pdf\ndelete *.pdf", [("a.pdf", 512)], () => {
@@ -249,67 +117,12 @@ test "a copy that may have been read from memory is said to be" {
   })
 }
 
-test "a target that's out of reach costs nothing, and the obstacles are named" {
-  with_plant("delete *.tmp", [("a.tmp", 1024), ("b.tmp", 2048)], () => {
-    logger_opens("b.tmp")
-    expect run_command("plant --need 3kB") == CommandResult {
-      exit_code: 1,
-      stdout: """
-        The disk has 0 B, and needs 3.0 kB.
-        leave b.tmp, 2.0 kB: the logger holds it open
-        NOTHING WAS CHANGED, since there would only be 1.0 kB, which is 2.0 kB short. The plan allows nothing more.
-        Ask for less, or add --anyway to free what it can.
-
-        """,
-    }
-
-    expect exists("a.tmp")
-  })
-}
-
-test "a dry run changes nothing, and counts no file's space twice" {
-  rungs = "shorten 4096 *.log\nmove *.pdf\ndelete *"
-  files = [("a.log", 20_480), ("b.pdf", 1024), ("c.pdf", 1024)]
-  with_plant(rungs, files, Drives { spare_size: 2000 }, () => {
-    give_room(2000)
-    changes = main_host().edit_disk(machine => machine.changes_tried)
-    expect run_command("plant --need 24kB --spare usb --dry-run") == CommandResult {
-      stdout: """
-        Dry run: this is a forecast, and nothing is changed.
-        The disk has 2.0 kB, and needs 24.0 kB.
-        shorten a.log to 4.1 kB (was 20.5 kB): would gain 16.4 kB, now 18.4 kB
-        move b.pdf (was 1.0 kB): would gain 1.0 kB, now 19.4 kB
-        move c.pdf (was 1.0 kB): left alone: the spare drive has no room for it
-        delete a.log (was 4.1 kB): would gain 4.1 kB, now 23.5 kB
-        delete c.pdf (was 1.0 kB): would gain 1.0 kB, now 24.5 kB
-        Files to sacrifice: 2 deleted, 1 moved, 1 shortened.
-        There would be enough space: 24.5 kB.
-
-        """,
-    }
-
-    expect main_host().edit_disk(machine => machine.changes_tried) == changes
-    expect Exec.calls.is_empty()
-  })
-}
-
 test "the spare drive may be mounted inside the folder, and isn't searched" {
   drives = Drives { spare_size: 100_000, has_one_pool: true }
   with_plant("move *.pdf\ndelete *.pdf", [("a.pdf", 512), ("usb/b.pdf", 512)], drives, () => {
     main_host().edit_disk(machine => machine.mount("plant/usb"))
     _ = run_command("plant --need 1GB --spare plant/usb --anyway")
     expect not exists("a.pdf") and exists("usb/moved/a.pdf") and exists("usb/b.pdf")
-  })
-}
-
-test "a file that the logger opens during the run is left alone" {
-  files = [("a.pdf", 512), ("b.log", 512)]
-  with_plant("move *.pdf\ndelete *.log", files, Drives { spare_size: 100_000 }, () => {
-    opened = each("a.pdf", "b.log")
-    result = during_first_move(move_all, () => logger_opens(opened))
-
-    expect result.exit_code == 1
-    expect ["a.pdf", "b.log"].filter(name => exists(name)) == [opened]
   })
 }
 
@@ -350,104 +163,6 @@ test "whatever fails, a move from a full disk loses nothing, and a second run fi
     expect run_command("plant --need 5kB --spare usb").exit_code == 0
     expect listed_copy("a.pdf") == contents
     expect released() == 5000 and read_file("usb/moved/a.pdf") == contents
-  })
-}
-
-test "a log that begins with a hole is shortened with no free space, as was forecast" {
-  with_plant("shorten 5000 *.log\ndelete *.log", [], () => {
-    add_holed_file("a.log", 40_960, numbered_lines(0, 2048))
-    fill_disk()
-    expect run_command("plant --need 12kB --dry-run").stdout.contains("would gain 12.3 kB")
-    expect run_command("plant --need 12kB").stdout.contains(
-      "shorten a.log to 5.0 kB (was 61.4 kB): kept after a hole, at 41.0 kB, gained 15.5 kB"
-    )
-    expect read_file("plant/a.log") == "\0".repeat(40_960) + numbered_lines(1548, 2048)
-  })
-}
-
-test "a log that's nearly all hole is named, and left alone" {
-  with_plant("shorten 5000 *.log", [], () => {
-    add_holed_file("a.log", 40_960, numbered_lines(0, 1000))
-    fill_disk()
-    expect run_command("plant --need 1 --anyway").stdout
-      .contains("leave a.log, 10.2 kB: its holes leave no room to shorten it")
-    expect read_file("plant/a.log") == "\0".repeat(40_960) + numbered_lines(0, 1000)
-  })
-}
-
-test "whatever fails, a log with a hole keeps its newest lines" {
-  with_plant("shorten 5000 *.log", [], () => {
-    add_holed_file("a.log", 8192, numbered_lines(0, 2048))
-    fill_disk()
-    simulate(() => _ = run_command("plant --need 10kB"))
-    power_loss()
-    newest = numbered_lines(1548, 2048)
-    expect read_file_bytes("plant/a.log") is some(log) and log.ends_with(newest)
-
-    fill_disk()
-    _ = run_command("plant --need 10kB")
-    expect read_file("plant/a.log") == "\0".repeat(8192) + newest
-  })
-}
-
-// What a report has to say of a file that the run has changed, even if a step failed halfway.
-fn expect_named(result: CommandResult, step: Str, where_to: Str = "") {
-  // After a failed write, the report goes on in standard error, and may end up in both.
-  report = "{result.stdout}{result.stderr}"
-  line = report.lines().first_where(each => each.starts_with("{step} ")) else ""
-  expect not line.is_empty()
-  if was_killed(result) { return }
-
-  expect line.contains(where_to)
-  if line.contains("FAILED") {
-    expect line.contains(" may ") and report.contains("Not counted")
-  }
-}
-
-test "whatever fails, each file that's sacrificed is named and counted" {
-  rungs = "delete *.tmp\nmove *.pdf\nshorten 5000 *.log"
-  with_plant(rungs, [("a.tmp", 512), ("b.pdf", 512)], Drives { spare_size: 12_000 }, () => {
-    write_file("plant/c.log", numbered_lines(0, 2000))
-    fill_disk()
-    result = simulate(() => run_command("plant --need 16kB --spare usb --anyway"))
-
-    is_shortened = read_file("plant/c.log") != numbered_lines(0, 2000)
-    if not exists("a.tmp") { expect_named(result, "delete a.tmp") }
-    if not exists("b.pdf") {
-      expect_named(result, "move b.pdf", where_to: "usb/moved/b.pdf")
-    }
-
-    if is_shortened { expect_named(result, "shorten c.log") }
-
-    if result.stdout.contains("Files sacrificed") and not result.stdout.contains("Not counted") {
-      [deleted, moved, shortened] = [not exists("a.tmp"), not exists("b.pdf"), is_shortened].map(
-        is_so => if is_so { 1 } else { 0 }
-      ) else panic("there are three")
-      expect result.stdout.contains("{deleted} deleted, {moved} moved, {shortened} shortened")
-    }
-  })
-}
-
-test "a file is counted, and its copy named, even if the disk can't be measured afterward" {
-  with_plant("move *.pdf", [("a.pdf", 512)], Drives { spare_size: 12_000 }, () => {
-    result = during_first_move("plant --need 1 --spare usb", () => {
-      FileInfo.disk_space.answer_next(:failed(:denied))
-    })
-
-    expect result.exit_code == 1 and not exists("a.pdf")
-    expect result.stdout.contains("move a.pdf (was 512 B): verified at usb/moved/a.pdf")
-    expect result.stdout.contains("0 deleted, 1 moved, 0 shortened.\nSTOPPED: can't measure")
-  })
-}
-
-test "a run that's killed has named its file on standard error, if its output was closed" {
-  with_plant("delete *.tmp", [("a.tmp", 512), ("b.tmp", 512)], () => {
-    process = start_command("plant --need 1kB")
-    process.close_output()
-    _ = at_each_file_operation(150, () => process.wait_for_exit(2m), () => process.signal(:kill))
-    for name in ["a.tmp", "b.tmp"] {
-      expect exists(name) or process.stderr().contains("delete {name} (was 512 B)")
-    }
   })
 }
 
@@ -562,223 +277,6 @@ test "whatever fails in a drawn run, what it may not touch is whole, and the res
   })
 }
 
-test "a log that the logger closes during the run is shortened, and not deleted" {
-  rungs = "shorten 5000 *.log\nmove *.pdf\ndelete *.log"
-  with_plant(rungs, [("b.pdf", 512)], Drives { spare_size: 12_000 }, () => {
-    write_file("plant/a.log", numbered_lines(0, 2000))
-    fill_disk()
-    logger_opens("a.log")
-    result = during_first_move("plant --need 10kB --spare usb --anyway", () => {
-      on_machine(() => io.remove("/proc/7/fd/3"))
-    })
-
-    expect result.exit_code == 0
-    expect read_file("plant/a.log") == numbered_lines(1500, 2000)
-  })
-}
-
-test "a file that stays open is named once, however many lines come after its own" {
-  files = [("a.log", 512), ("b.tmp", 512)]
-  with_plant("delete *.log\ndelete *.tmp\ndelete *", files, () => {
-    logger_opens("a.log")
-    expect run_command("plant --need 1kB").stdout.count("a.log") == 1
-    expect run_command("plant --need 1kB --anyway").stdout.count("a.log") == 1
-  })
-}
-
-test "with count-reserve, a disk that even root can't write to hasn't enough space" {
-  with_plant("count-reserve\ndelete *.tmp", [], Drives { has_one_pool: true }, () => {
-    // This is what a full ext4 disk reports.
-    space = unix.DiskSpace {
-      total: 100 << 30,
-      free: 16 << 20,
-      available: 0,
-      files: 9,
-      files_free: 9,
-    }
-
-    for _ in 0..2 { FileInfo.disk_space.answer_next(:ok(space)) }
-    result = run_command("plant --need 10MB")
-    expect result.exit_code == 1 and result.stdout.starts_with("The disk has 0 B")
-  })
-}
-
-test "a log that an earlier run shortened is still the oldest" {
-  with_plant("shorten 5000 *.log\ndelete *.log", [("new.log", 5000), ("old.log", 20_000)], () => {
-    for (name, day) in [("old.log", 1), ("new.log", 2)] {
-      modified = system.FileTime.from_seconds(day * 86_400)
-      on_machine(
-        () => file_details.set_metadata(io.open_to_write("plant/{name}"), modified: modified)
-      )
-    }
-
-    expect run_command("plant --need 15kB").exit_code == 0
-    expect run_command("plant --need 20kB").exit_code == 0
-    expect exists("new.log") and not exists("old.log")
-  })
-}
-
-table Slip   | lines: Str                               | options: Str               | quoted: Str {
-  misspelled | "protect raedings"                       | "--need 1"                 | "raedings"
-  two_names  | "protect readings archive"               | "--need 900000GB --anyway" | "readings archive"
-  in_braces  | `protect {readings,archve}`              | "--need 1 --dry-run"       | `{readings,archve}`
-  second     | "protect READINGS\nprotect alarms/*.cvs" | "--need 900000GB --anyway" | "alarms/*.cvs"
-  both       | "protect raedings\nprotect archve"       | "--need 0"                 | "raedings"
-}
-
-test "a slip in a protect line refuses the plan" {
-  files = [("readings/jan.csv", 16), ("archive/2026.csv", 16), ("alarms/jan.csv", 22)]
-  with_plant("", files, () => {
-    slip = each(Slip.all)
-    message = refusal_of("logger oxylog\n{slip.lines}\ndelete *.csv", slip.options)
-    expect message.ends_with("protect {slip.quoted}\n") and message.lines().size == 1
-  })
-}
-
-test "ignoring case doesn't take a reading's protection away" {
-  files = [("data/Tank1.csv", 512), ("data/flow.csv", 512), ("data/temp.txt", 512)]
-  with_plant("protect data/[!t]*\ndelete data/*", files, () => {
-    expect run_command("plant --need 1GB --anyway").exit_code == 1
-    expect exists("data/Tank1.csv") and exists("data/flow.csv") and not exists("data/temp.txt")
-  })
-}
-
-test "a protect line's match may be as it's written, or in another case" {
-  any_cost = "--need 900000GB --anyway"
-  (lines, names, options, named) = each(
-    (
-      "protect data/[!t]*\nprotect raedings\ndelete data/*",
-      "data/Tank1.csv data/temp.txt readings/jan.csv",
-      any_cost,
-      "raedings",
-    ),
-    (
-      "protect \{readings,data/[!A-Z]*}\nprotect alrams\ndelete *.csv",
-      "data/flow.csv readings/jan.csv alarms/jan.csv",
-      "--need 1 --dry-run",
-      "alrams",
-    ),
-    (
-      "protect DATA/[!t]*.CSV\nprotect raedings\ndelete data/*",
-      "data/flow.csv readings/jan.csv",
-      any_cost,
-      "raedings",
-    ),
-    ("protect data/[!t]*\ndelete data/*", "data/temp.txt data/tank1.csv", any_cost, "data/[!t]*"),
-  )
-
-  with_plant("", names.words().map(name => (name, 16)), () => {
-    expect refusal_of("logger oxylog\n{lines}", options)
-      == "relief: relief.plan: nothing matches {named} in the line: protect {named}\n"
-  })
-}
-
-test "a folder below that has its own plan is named, and left whole" {
-  names = ["old.csv", "oxygen/readings/jan.csv", "oxygen/a.tmp", "b.tmp"]
-  with_plant("protect keep\ndelete *.csv\ndelete *.tmp", names.map(name => (name, 4096)), () => {
-    on_machine(() => io.make_folders("plant/keep"))
-    write_file("plant/oxygen/relief.plan", each("nonsense", "protect readings"))
-    expect run_command("plant --need 8193").exit_code == 1 and names.all(name => exists(name))
-
-    result = run_command("plant --need 8192")
-    expect result.exit_code == 0
-    expect names.filter(name => exists(name)) == ["oxygen/readings/jan.csv", "oxygen/a.tmp"]
-    expect result.stdout.lines().filter(line => line.starts_with("Note"))
-      == ["Note: oxygen has its own relief.plan, so all of it is protected"]
-  })
-}
-
-test "a log that ends in zeros is named, and keeps its lines" {
-  with_plant("shorten 8192 *.log", [], () => {
-    lines = List.filled_by(2560, at => "{at.zero_pad(15)}\n").join("")
-    write_file("plant/a.log", lines + zeros(8192))
-    write_file("plant/b.log", lines + zeros(4096))
-    result = run_command("plant --need 4096")
-    expect read_file("plant/a.log")?.size == 49_152
-    expect result.exit_code == 0
-      and result.stdout.contains("leave a.log, 49.2 kB: it ends in zeros")
-    expect read_file("plant/a.log") == lines + zeros(8192)
-    expect read_file("plant/b.log") == lines.last_bytes(4096) + zeros(4096)
-  })
-}
-
-// With these, the zeros often begin within a line or two of a cut.
-type Cut = Int where 0 <= it <= 3
-type Nudge = Int where -25 <= it <= 5
-
-test "wherever a log's zeros begin, no shortening keeps only those, and the forecast knows" (
-  cut: Cut,
-  nudge: Nudge,
-) {
-  with_plant("shorten 20000 *.log\nshorten 8000 *.log\nshorten 1000 *.log", [], () => {
-    tail = zeros(max([0, 1000, 8000, 20_000][cut] + nudge, 0))
-    log = numbered_lines(0, 5000) + tail
-    write_file("plant/a.log", log)
-    forecast = run_command("plant --need 1GB --anyway --dry-run")
-    result = run_command("plant --need 1GB --anyway")
-
-    kept = read_file("plant/a.log") else panic("it's never deleted")
-    expect log.ends_with(kept) and kept.size > tail.size
-
-    // A cut is made if it leaves a whole line, which has 10 bytes.
-    cuts = [20_000, 8000, 1000].count(keep => tail.size + 10 <= keep)
-    for (report, verb) in [(forecast, "would gain"), (result, "gained")] {
-      expect gains_in(report, verb).size == cuts
-      expect report.stdout.count("it ends in zeros") == Int(cuts < 3)
-    }
-  })
-}
-
-test "a log that ends in zeros counts for nothing, and a later line may still take it" {
-  with_plant("shorten 100kB *.log", [], () => {
-    write_file("plant/a.log", numbered_lines(0, 9999).repeat(10) + zeros(1_000_000))
-    result = run_command("plant --need 1")
-    expect result.exit_code == 1 and result.stdout.contains("it ends in zeros\nNOTHING WAS CHANGED")
-
-    write_file(
-      "plant/relief.plan",
-      "logger oxylog\nshorten 100kB *.log\n{each("delete", "shorten 0")} *.log",
-    )
-    expect run_command("plant --need 1").exit_code == 0
-    expect (read_file("plant/a.log") else "").is_empty()
-  })
-}
-
-test "a log that was in use is named again if it turns out to end in zeros" {
-  rungs = "shorten 5000 *.log\nmove *.pdf\ndelete *.tmp"
-  with_plant(rungs, [("b.pdf", 512), ("c.tmp", 512)], Drives { spare_size: 12_000 }, () => {
-    write_file("plant/a.log", numbered_lines(0, 2000) + zeros(5000))
-    fill_disk()
-    logger_opens("a.log")
-    result = during_first_move("plant --need 1kB --spare usb", () => {
-      on_machine(() => io.remove("/proc/7/fd/3"))
-    })
-
-    expect result.exit_code == 0
-    expect result.stdout.lines().filter(line => line.starts_with("leave")) == [
-      "leave a.log, 25.1 kB: the logger holds it open",
-      "leave a.log, 25.1 kB: it ends in zeros",
-    ]
-  })
-}
-
-test "it stops when what it frees goes to root's reserve, unless it's told not to" {
-  names = List.filled_by(12, number => "{number.zero_pad(2)}.tmp")
-  files = names.map(name => (name[..], 40_960))
-  with_plant("delete *.tmp", files, Drives { overdrawn: 409_600 }, () => {
-    if each(false, true) {
-      expect run_command("plant --need 81920 --anyway").exit_code == 0
-      expect not names.any(name => exists(name))
-    } else {
-      result = run_command("plant --need 81920")
-      expect names.filter(name => not exists(name)) == ["00.tmp", "01.tmp"]
-      expect result.exit_code == 1
-      expect last_line(result)
-        == "NOT ENOUGH SPACE: 0 B, which is 81.9 kB short. The space went to root's reserve. Add --anyway to go on."
-    }
-  })
-}
-
 test "however much root has overdrawn, a drawn run loses no more than the model does" (
   drawn: Scene,
   overdrawn: model.Amount,
@@ -791,28 +289,6 @@ test "however much root has overdrawn, a drawn run loses no more than the model 
     expect result.exit_code == if max(outcome.free - overdrawn, 0) >= scene.need { 0 } else { 1 }
     expect last_line(result).contains("root's reserve")
       == (0 < scene.need <= outcome.free <= overdrawn)
-  })
-}
-
-test "root's reserve is named, but not --anyway, if no step is left to go on to" {
-  with_plant("delete *.tmp", [("a.tmp", 4096)], Drives { overdrawn: 409_600 }, () => {
-    expect last_line(run_command("plant --need 4096"))
-      .ends_with("The space went to root's reserve. The plan allows nothing more.")
-  })
-}
-
-test "a disk with no free inode hasn't enough space, but only bytes cost a file" {
-  // The plan and a reading take the other two inodes.
-  with_plant("delete *.tmp", [("a.tmp", 4096)], Drives { inodes: 3 }, () => {
-    main_host().edit_disk(machine => machine.free_bytes += 1_024_000)
-    option = each("", " --dry-run")
-    result = run_command("plant --need 1000{option}")
-    expect last_line(result)
-      == "NOT ENOUGH SPACE: 1.0 MB is free, but the disk can make no more files. It's out of inodes."
-    expect result.exit_code == 1 and exists("a.tmp")
-
-    expect run_command("plant --need 1028096{option}").exit_code == 0
-    expect exists("a.tmp") == not option.is_empty()
   })
 }
 
@@ -971,18 +447,6 @@ test "whatever fails, an archived reading has its copy and its line" {
   })
 }
 
-test "an archive line with no days, or under a wrong protect line, refuses the plan" {
-  with_plant("", [("readings/jan.csv", 16)], () => {
-    (lines, options, named) = each(
-      ("protect readings\narchive readings/**", "--need 1", "line 3"),
-      ("protect readings\narchive 0d readings/**", "--need 900000GB --anyway", "line 3"),
-      ("protect raedings\narchive 90d readings/**", "--need 900000GB --anyway", "raedings"),
-    )
-
-    expect refusal_of("logger oxylog\n{lines}", options).contains(named)
-  })
-}
-
 test "archive leaves what a link or a protect line needs, and another plan's files" {
   with_plant("protect alarms/*.csv\narchive 1d *.csv", [], Drives { spare_size: 100_000 }, () => {
     write_file("plant/tank/relief.plan", "logger oxylog\ndelete *.tmp\n")
@@ -1007,44 +471,6 @@ test "archive leaves what a link or a protect line needs, and another plan's fil
     expect listed().map(line => line.path) == ["alarms/1.csv", "readings/a.csv"]
     expect not exists("alarms/1.csv") and not exists("readings/a.csv")
     expect ["readings/b.csv", "tank/x.csv", "alarms/2.csv"].all(name => exists(name))
-  })
-}
-
-// To shorten the log frees 11 MB, and so spares the report.
-fn with_log_and_report(lines: Str, scene: fn()) {
-  files = [("readings/jan.csv", 16), ("alarms/a.csv", 16), ("reports/2025.pdf", 9_000_000)]
-  with_plant("", files, () => {
-    ladder = "shorten 1MB logs/*.log\ndelete reports/**"
-    write_file("plant/relief.plan", "logger oxylog\n{lines}\n{ladder}")
-    write_file("plant/logs/debug.log", numbered_lines(0, 1000).repeat(1200))
-    scene()
-  })
-}
-
-test "a link to a log keeps it whole only if the link is itself protected" {
-  (rule, at, to, is_protected) = each(
-    ("**/*.csv", "logs/latest", "debug.log", false),
-    ("*/*.csv", "latest", "logs/debug.log", false),
-    (`{readings,alarms/*.csv}`, "latest", "logs/debug.log", false),
-    ("**/*.csv", "logs/now.csv", "debug.log", true),
-  )
-
-  with_log_and_report("protect {rule}", () => {
-    link(at, to)
-    expect run_command("plant --need 5MB").exit_code == 0
-    expect exists("reports/2025.pdf") != is_protected
-    expect read_file("plant/logs/debug.log")?.size
-      == if is_protected { 12_000_000 } else { 1_000_000 }
-  })
-}
-
-test "an alternative with no slash passes through no link, though another has one" {
-  with_log_and_report("protect \{readings,alarms/*.csv}\ndelete *.tmp", () => {
-    write_file("plant/cache/a.tmp", "x".repeat(6_000_000))
-    link("tmp", to: "cache")
-    result = run_command("plant --need 5MB")
-    expect result.exit_code == 0 and not exists("cache/a.tmp")
-    expect result.stdout.contains("1 deleted, 0 moved, 0 shortened")
   })
 }
 
@@ -1573,28 +999,6 @@ test "a missing folder counts for a block" {
   })
 }
 
-test "a refusal under keep-record makes no file" {
-  with_plant("", [("readings/jan.csv", 16), ("a.tmp", 8)], () => {
-    any_cost = "--need 900000GB --anyway"
-    (lines, options, named) = each(
-      ("logger oxylog\nkeep-record runs.txt\ndelete *.tmp", any_cost, "line 2"),
-      ("logger oxylog\nkeep-record\nprotect raedings\ndelete *.tmp", any_cost, "raedings"),
-      (
-        "keep-record\nlogger oxylog\nkeep-record\ndelete *.tmp\narchive 0d readings/**",
-        any_cost,
-        "line 5",
-      ),
-      (
-        "logger oxylog\nprotect readings\ndelete *.tmp\nkeep-record",
-        "--restore --need 1MB",
-        "spare",
-      ),
-    )
-
-    expect refusal_of(lines, options).contains(named)
-  })
-}
-
 // The disk has 1,000 MB free, so an entry's room hardly matters.
 fn with_ample_disk(rungs: Str, files: [(Str, Int)], scene: fn()) {
   with_plant(rungs, files, Drives { spare_size: 10_000_000 }, () => {
@@ -1953,35 +1357,6 @@ test "whatever fails on a full disk, a power cut loses no earlier entry" {
     entry =
       copy read_file_bytes("plant/relief.log")?.strip_prefix(earlier) else panic("it has changed")
     expect entry.utf8_lossy().count("delete a.tmp") <= 1
-  })
-}
-
-test "of several things that are wrong, the same one is always named, and nothing is changed" {
-  any_cost = "--need 900000GB --anyway"
-  (lines, options, named) = each(
-    (
-      "logger oxylog\nprotect raedings\ndelete *.tmp",
-      "--restore --need lots",
-      "--need has to be a size",
-    ),
-    (
-      "logger oxylog\nkeep-record\nprotect raedings\ndelete *.tmp",
-      "--restore --need 1MB",
-      "nothing matches raedings",
-    ),
-    (
-      "logger oxylog\nkeep-record\nprotect readings\nmove *.tmp",
-      "--restore --need 1MB --spare mnt",
-      "isn't a spare drive",
-    ),
-    ("protect readings\ndelete *.tmp", any_cost, "it needs a logger line"),
-    ("logger oxylog\nprotect readings\ndelete \{*.tmp,../*.tmp}", any_cost, "line 3"),
-  )
-
-  with_plant("", [("readings/jan.csv", 16), ("a.tmp", 8)], () => {
-    write_file("mnt/relief.list", "\n")
-    write_file("outside.tmp", "scratch\n")
-    expect refusal_of(lines, options).contains(named)
   })
 }
 
