@@ -4,7 +4,6 @@ import file_details
 import sha256
 import system { Disk }
 import tasks
-import time
 import unix { FileInfo, Stderr }
 import server/scenarios {
   CommandResult, check_concurrent, main_host, power_loss, read_file, read_file_bytes, run_command,
@@ -12,15 +11,15 @@ import server/scenarios {
 }
 import ./destination { partial_file }
 import ./listing { ListedFile }
-import ./machine { Drives, add_holed_file, fill_disk, on_machine, released }
-import ./model { Scene }
+import ./machine { Drives, fill_disk, on_machine, released }
+import ./runs/archiving { with_old_readings }
 import ./runs/commands {
-  at_each_file_operation, during_first_move, entry_of, gains_in, last_line, lines_that_begin,
-  move_all, refusal, restore_all, run_recorded, run_restore, unsaved_note, was_killed,
+  at_each_file_operation, during_first_move, entry_of, last_line, lines_that_begin, move_all,
+  refusal, restore_all, run_recorded, run_restore, unsaved_note, was_killed,
 }
 import ./runs/plant {
-  add_aged_file, block_of, days_ago, edit_list, exists, give_room, link, listed, listed_copy,
-  logger_opens, numbered_lines, record, set_age, set_owner, start_keeping_record, state_of,
+  add_aged_file, block_of, days_ago, edit_list, exists, give_room, link, record, set_age, set_owner,
+  start_keeping_record, state_of,
 }
 
 with scenarios
@@ -52,482 +51,6 @@ fn main_on(drives: Drives) -> u8 {
 }
 
 const reading = "93.1% oxygen\n"
-
-test "a spare drive that's forgotten or unplugged doesn't lead to a deletion" {
-  with_plant("move *.pdf\ndelete *.pdf", [("a.pdf", 512)], () => {
-    result = run_command("plant --need 1")
-    expect result.exit_code == 1 and result.stdout.contains("FAILED: no spare drive was named")
-
-    on_machine(() => io.make_folders("mnt"))
-    expect run_command("plant --need 1 --spare mnt").stderr
-      == "relief: mnt isn't a spare drive: it's on the full disk itself. Is the drive plugged in?\n"
-    expect exists("a.pdf")
-
-    expect run_command("plant --need 1 --anyway").exit_code == 0 and not exists("a.pdf")
-  })
-}
-
-test "whatever fails, a moved file is whole on one drive or the other" {
-  with_plant("move *.pdf", [], Drives { spare_size: 100_000, has_one_pool: true }, () => {
-    contents = numbered_lines(0, 500)
-    write_file("plant/2026/a.pdf", contents)
-    simulate(() => _ = run_command(move_all))
-    power_loss()
-    expect (read_file("plant/2026/a.pdf") else read_file("usb/moved/2026/a.pdf")) == contents
-
-    _ = run_command(move_all)
-    power_loss()
-    expect not exists("2026/a.pdf") and read_file("usb/moved/2026/a.pdf") == contents
-    expect read_file("usb/moved/2026/a.pdf.1") is none
-  })
-}
-
-test "a file that's written to during its move isn't lost" {
-  with_plant("move *.pdf", [("a.pdf", 5)], Drives { spare_size: 100_000 }, () => {
-    (_, was_rewritten) = at_each_file_operation(
-      200,
-      () => run_command(move_all),
-      () => { write_file("plant/a.pdf", "newer") },
-    )
-
-    if was_rewritten {
-      latest_copy = read_file("usb/moved/a.pdf.1") else read_file("usb/moved/a.pdf")
-      expect (read_file("plant/a.pdf") else latest_copy) == "newer"
-      expect exists("a.pdf") or listed_copy("a.pdf") == "newer"
-    }
-  })
-}
-
-test "a copy that the drive damages leaves the original, and stops the climb" {
-  with_plant("move *.pdf\ndelete *.pdf", [("a.pdf", 512)], Drives { spare_size: 100_000 }, () => {
-    result = during_first_move("plant --need 1 --spare usb", () => {
-      write_file("usb/moved/a.pdf", "x".repeat(511) + "!")
-    })
-
-    expect result.exit_code == 1
-    expect result.stdout.contains("FAILED: usb/moved/a.pdf didn't read back correctly")
-    expect exists("a.pdf") and read_file("usb/moved/a.pdf") is none
-  })
-}
-
-test "a copy that may have been read from memory is said to be" {
-  with_plant("move *.pdf", [("a.pdf", 512)], Drives { spare_size: 100_000 }, () => {
-    Exec.register("/bin/dd", Script { code: 1 })
-    expect run_command(move_all).stdout.contains("verified (perhaps from memory, as dd failed)")
-  })
-}
-
-test "the spare drive may be mounted inside the folder, and isn't searched" {
-  drives = Drives { spare_size: 100_000, has_one_pool: true }
-  with_plant("move *.pdf\ndelete *.pdf", [("a.pdf", 512), ("usb/b.pdf", 512)], drives, () => {
-    main_host().edit_disk(machine => machine.mount("plant/usb"))
-    _ = run_command("plant --need 1GB --spare plant/usb --anyway")
-    expect not exists("a.pdf") and exists("usb/moved/a.pdf") and exists("usb/b.pdf")
-  })
-}
-
-test "moves meet the target on a disk with no free space, and nothing is deleted" {
-  files = [("a.pdf", 4096), ("b.pdf", 8192), ("c.pdf", 4096), ("d.pdf", 4096)]
-  with_plant("move *.pdf\ndelete *.pdf", files, Drives { spare_size: 12_000 }, () => {
-    expect run_command("plant --need 8kB --spare usb") == CommandResult {
-      stdout: """
-        The disk has 0 B, and needs 8.0 kB.
-        move a.pdf (was 4.1 kB): verified at usb/moved/a.pdf, gained 4.1 kB, now 4.1 kB
-        move b.pdf (was 8.2 kB): left alone: the spare drive has no room for it
-        move c.pdf (was 4.1 kB): verified at usb/moved/c.pdf, gained 4.1 kB, now 8.2 kB
-        Files sacrificed: 0 deleted, 2 moved, 0 shortened.
-        There is enough space: 8.2 kB.
-
-        """,
-    }
-
-    power_loss()
-    for (name, bytes) in files {
-      is_moved = name is "a.pdf" | "c.pdf"
-      expect exists(name) != is_moved
-      expect read_file(if is_moved { "usb/moved/{name}" } else { "plant/{name}" })
-        == "x".repeat(bytes)
-    }
-  })
-}
-
-test "whatever fails, a move from a full disk loses nothing, and a second run finishes it" {
-  with_plant("move *.pdf", [], Drives { spare_size: 12_000 }, () => {
-    contents = numbered_lines(0, 500)
-    write_file("plant/a.pdf", contents)
-    fill_disk()
-    simulate(() => _ = run_command("plant --need 5kB --spare usb"))
-    power_loss()
-    expect (read_file("plant/a.pdf") else listed_copy("a.pdf")) == contents
-
-    expect run_command("plant --need 5kB --spare usb").exit_code == 0
-    expect listed_copy("a.pdf") == contents
-    expect released() == 5000 and read_file("usb/moved/a.pdf") == contents
-  })
-}
-
-// This holds a line for every drawn file, and is too little for one more of them.
-const room_for_list = model.block - 1
-
-fn with_scene(scene: Scene, check: fn()) { with_scene_on(Drives {}, scene, check) }
-
-fn with_scene_on(drives: Drives, scene: Scene, check: fn()) {
-  spare_size = (scene.spare else 0) * model.block + room_for_list
-  with_plant(scene.plan(), [], Drives { ..drives, spare_size }, () => {
-    for number, file in scene.files() {
-      add_holed_file(file.path(), file.hole(), file.written())
-      on_machine(() => arrange(file, scene.state(file), number))
-    }
-
-    for path in scene.inner_plans() { write_file(path, model.inner_plan) }
-    fill_disk()
-    check()
-  })
-}
-
-fn arrange(file: model.File, state: model.State, number: Int) {
-  place = system.any_path("/here/plant/{file.path()}")
-  modified = system.FileTime.from_seconds(file.day * 86_400)
-  file_details.set_metadata(io.open_to_write(place), modified: modified)
-  match state {
-    :plain | :beside_plan => {}
-    :held => file_details.make_symlink(place, "/proc/7/fd/{number}")
-    :linked => file_details.make_hard_link(place, "./link-{number}")
-    :shortcut => file_details.make_symlink(place, "plant/readings/link-{number}")
-    :aliased => file_details.make_symlink(place, "plant/link-{number}")
-  }
-}
-
-fn expect_files(run: model.Run) {
-  for path, contents in run.files { expect read_file(path) == contents }
-
-  others = main_host().edit_disk(machine => machine.files.keys()).filter(path => {
-    (path.starts_with("plant/") or path.starts_with("usb/")) and not run.files.has(path)
-  })
-
-  list: List<Text> = if run.moved().is_empty() { [] } else { ["usb/relief.list"] }
-  expect others.sorted() == ["plant/readings/today.tmp", "plant/relief.plan"] + list
-  expect listed().map(line => line.path) == run.moved()
-}
-
-// The next run goes by the files' ages.
-fn expect_same_ages(scene: Scene) {
-  on_machine(() => {
-    for file in scene.files() {
-      stat = io.Folder.open_to_read("plant").stat(file.path()) else continue
-      expect stat.modified.seconds == file.day * 86_400
-    }
-  })
-}
-
-test "a drawn plan is refused just when a protect line lacks a match" (scene: Scene, is_dry: Bool) {
-  with_scene(scene, () => {
-    result = run_command("{scene.command()}{if is_dry { " --dry-run" } else { "" }}")
-    expect (result.exit_code == 2) == scene.is_refused()
-    if scene.is_refused() {
-      expect result.stdout.is_empty()
-      expect_files(scene.untouched())
-    }
-  })
-}
-
-test "a run on a drawn folder and plan does what the model and its own forecast say" (
-  drawn: Scene,
-) {
-  scene = drawn.mended()
-  with_scene(scene, () => {
-    forecast = run_command("{scene.command()} --dry-run")
-    foretold = gains_in(forecast, "would gain")
-    expect foretold.map(((step, _)) => step) == scene.forecast().steps
-    expect_files(scene.untouched())
-
-    result = run_command(scene.command())
-    outcome = scene.outcome()
-    expect result.exit_code == if outcome.free >= scene.need { 0 } else { 1 }
-    expect result.exit_code == forecast.exit_code and result.stderr.is_empty()
-    expect gains_in(result, "gained") == if outcome.steps.is_empty() { [] } else { foretold }
-    expect released() == outcome.free * model.block
-    expect_same_ages(scene)
-
-    power_loss()
-    expect_files(outcome)
-    expect run_command("plant --need 0").exit_code == 0  // The plan is still accepted.
-  })
-}
-
-test "whatever fails in a drawn run, what it may not touch is whole, and the rest is named" (
-  drawn: Scene,
-) {
-  set_time_limit(120s)
-  scene = drawn.mended()
-  with_scene(scene, () => {
-    result = simulate(() => run_command(scene.command()))
-
-    for file in scene.files() {
-      path = file.path()
-      if read_file("plant/{path}") == file.contents() { continue }
-
-      expect not scene.is_untouchable(file)
-      if scene.is_protected(file) { expect listed_copy(path) == file.contents() }
-      expect "{result.stdout}{result.stderr}".lines().any(line => {
-        line.words().list() is ["delete" | "move" | "archive" | "shorten", named, ..]
-          and named == path
-      })
-    }
-  })
-}
-
-test "however much root has overdrawn, a drawn run loses no more than the model does" (
-  drawn: Scene,
-  overdrawn: model.Amount,
-) {
-  scene = drawn.mended()
-  with_scene_on(Drives { overdrawn: overdrawn * model.block }, scene, () => {
-    result = run_command(scene.command())
-    outcome = scene.outcome(overdrawn)
-    expect_files(outcome)
-    expect result.exit_code == if max(outcome.free - overdrawn, 0) >= scene.need { 0 } else { 1 }
-    expect last_line(result).contains("root's reserve")
-      == (0 < scene.need <= outcome.free <= overdrawn)
-  })
-}
-
-test "a drawn run says that there's enough space just when it has the bytes and an inode" (
-  drawn: Scene,
-  is_dry: Bool,
-) {
-  scene = drawn.mended()
-  in_use = scene.untouched().files.size + 2  // The plan and a reading take one each.
-  inodes = each(0, in_use, in_use + 1)
-  with_scene_on(Drives { inodes }, scene, () => {
-    result = run_command("{scene.command()}{if is_dry { " --dry-run" } else { "" }}")
-    outcome = scene.outcome()
-    expect_files(if is_dry { scene.untouched() } else { outcome })
-
-    has_bytes = outcome.free >= scene.need
-    has_inode = inodes != in_use or outcome.steps.any(step => not step.starts_with("shorten"))
-    expect result.stdout.contains("enough space") == (has_bytes and has_inode)
-    expect result.exit_code == if has_bytes and has_inode { 0 } else { 1 }
-    expect last_line(result).contains("no more files") == (has_bytes and not has_inode)
-  })
-}
-
-test "a moved file's line describes the original, and names its copy" {
-  with_plant("move *.pdf", [("old/a.pdf", 3)], Drives { spare_size: 12_000 }, () => {
-    write_file("usb/moved/old/a.pdf", "another")
-    on_machine(
-      () => file_details.set_metadata(
-        io.open_to_write("plant/old/a.pdf"),
-        mode: 0o2644,
-        modified: system.FileTime.from_seconds(9, 7),
-        user: 1000,
-        group: 100,
-      )
-    )
-
-    fill_disk()
-    expect run_command("./plant/ --need 3 --spare usb").exit_code == 0
-    expect read_file("usb/relief.list")?.cut('\t').1
-      == "/here/plant\told/a.pdf\tmoved/old/a.pdf.1\t3\t"
-        + "cd2eb0837c9b4c962c22d2ff8b5441b7b45805887f051d39bf133b583baf6860\t9000000007\t1000:100\t2644\n"
-    expect listed().map(line => time.date(line.date)) == [time.date(Clock.now())]
-  })
-}
-
-test "a line that a crash cut short stays, and harms no other" {
-  with_plant("move *.pdf", [("a.pdf", 512), ("b.pdf", 512)], Drives { spare_size: 12_000 }, () => {
-    _ = run_command("plant --need 512 --spare usb")
-    whole = read_file("usb/relief.list") else ""
-    torn = whole + whole[..each(1, 60, whole.size - 2)]
-    write_file("usb/relief.list", torn)
-
-    _ = run_command("plant --need 1024 --spare usb")
-    expect read_file("usb/relief.list") is some(list) and list.starts_with(torn)
-    expect listed().map(line => line.path) == ["a.pdf", "b.pdf"]
-  })
-}
-
-test "a line that can't be saved fails its step, and the original stays" {
-  drives = Drives { spare_size: 600, has_one_pool: true }
-  with_plant("move *.pdf\ndelete *.pdf", [("a.pdf", 512)], drives, () => {
-    if each(false, true) { on_machine(() => io.make_folders("usb/relief.list")) }
-
-    result = run_command("plant --need 1000 --spare usb")
-    expect result.stdout.contains("move a.pdf (was 512 B): FAILED: usb/relief.list: ")
-    expect result.exit_code == 1 and exists("a.pdf") and listed().is_empty()
-  })
-}
-
-test "the forecast counts the room that the list takes" {
-  with_plant("move *.pdf", [("a.pdf", 4096), ("b.pdf", 4096)], Drives { spare_size: 8192 }, () => {
-    result = run_command("plant --need 8192 --spare usb")
-    expect result.stdout.contains("the spare drive has no room for it\nNOTHING WAS CHANGED")
-    expect Exec.calls.is_empty()
-  })
-}
-
-// The newest reading is 100 days old, so a and b are old enough to archive, and c just isn't.
-fn with_old_readings(scene: fn()) {
-  rungs = "delete *.tmp\narchive 30d readings/**\nshorten 0 *.log"
-  with_plant(rungs, [("a.tmp", 4096), ("b.log", 40_960)], Drives { spare_size: 100_000 }, () => {
-    set_age("readings/today.tmp", 100)
-    for (name, days) in [("a", 200), ("b", 131), ("c", 130), ("d", 100)] {
-      add_aged_file("readings/{name}.csv", days)
-    }
-
-    scene()
-  })
-}
-
-fn readings_left() -> List<Str> {
-  ["a", "b", "c", "d"].filter(name => exists("readings/{name}.csv"))
-}
-
-test "the oldest reading is archived, and counted as moved" {
-  with_old_readings(() => {
-    expect run_command("plant --need 8192 --spare usb") == CommandResult {
-      stdout: """
-        The disk has 0 B, and needs 8.2 kB.
-        delete a.tmp (was 4.1 kB): gained 4.1 kB, now 4.1 kB
-        archive readings/a.csv (was 4.1 kB): verified at usb/moved/readings/a.csv, gained 4.1 kB, now 8.2 kB
-        Files sacrificed: 1 deleted, 1 moved, 0 shortened.
-        There is enough space: 8.2 kB.
-
-        """,
-    }
-
-    expect readings_left() == ["b", "c", "d"] and listed().size == 1
-    expect listed_copy("readings/a.csv") == block_of("readings/a.csv")
-  })
-}
-
-test "young readings are passed over in silence, and the climb goes on" {
-  with_old_readings(() => {
-    result = run_command("plant --need 16384 --spare usb")
-    expect result.exit_code == 0
-      and readings_left() == ["c", "d"]
-      and read_file("plant/b.log") == ""
-    expect not result.stdout.contains("c.csv") and not result.stdout.contains("d.csv")
-  })
-}
-
-test "with no spare drive, nothing is archived or given up in its place" {
-  with_old_readings(() => {
-    expect run_command("plant --need 8192").exit_code == 1 and Exec.calls.is_empty()
-    expect readings_left().size == 4
-      and exists("a.tmp")
-      and read_file("plant/b.log")?.size == 40_960
-  })
-}
-
-test "a reading that's written to during the run is too young" {
-  with_old_readings(() => {
-    result = during_first_move("plant --need 16384 --spare usb", () => {
-      write_file("plant/readings/b.csv", block_of("corrected"))
-    })
-
-    expect result.exit_code == 0 and readings_left() == ["b", "c", "d"]
-    expect not result.stdout.contains("b.csv")
-  })
-}
-
-test "whatever fails, an archived reading has its copy and its line" {
-  with_old_readings(() => {
-    simulate(() => _ = run_command("plant --need 12288 --spare usb"))
-    if each(false, true) {
-      expect run_command("plant --need 12288 --spare usb").exit_code == 0
-    }
-
-    power_loss()
-    for path in ["readings/a.csv", "readings/b.csv"] {
-      expect (read_file("plant/{path}") else listed_copy(path)) == block_of(path)
-    }
-
-    expect readings_left().ends_with(["c", "d"])
-  })
-}
-
-test "archive leaves what a link or a protect line needs, and another plan's files" {
-  with_plant("protect alarms/*.csv\narchive 1d *.csv", [], Drives { spare_size: 100_000 }, () => {
-    write_file("plant/tank/relief.plan", "logger oxylog\ndelete *.tmp\n")
-    oldest = ["alarms/1.csv", "readings/a.csv", "readings/b.csv", "readings/c.csv", "tank/x.csv"]
-    for name in oldest { add_aged_file(name, 400) }
-    add_aged_file("alarms/2.csv", 300)
-    add_aged_file("readings/new.csv", 0)
-    link("readings/first", to: "b.csv")
-    on_machine(() => file_details.make_hard_link("plant/readings/c.csv", "elsewhere"))
-
-    command = "plant --need 1GB --anyway --spare usb"
-    for (option, archived) in [(" --dry-run", 2), ("", 2), ("", 0)] {
-      result = run_command("{command}{option}")
-      expect result.exit_code == 1 and lines_that_begin(result, "archive").size == archived
-      expect lines_that_begin(result, "leave") == [
-        "readings/b.csv, 4.1 kB: a protected link leads to it",
-        "readings/c.csv, 4.1 kB: it has other hard links",
-        "alarms/2.csv, 4.1 kB: it's the last match for a protect line",
-      ]
-    }
-
-    expect listed().map(line => line.path) == ["alarms/1.csv", "readings/a.csv"]
-    expect not exists("alarms/1.csv") and not exists("readings/a.csv")
-    expect ["readings/b.csv", "tank/x.csv", "alarms/2.csv"].all(name => exists(name))
-  })
-}
-
-// Two old alarms in `folder`, and a new file that sets the starting point.
-fn with_old_alarms(rule: Str, folder: Str, scene: fn()) {
-  with_plant("protect {rule}\narchive 1d *.csv", [], Drives { spare_size: 100_000 }, () => {
-    for (name, days) in [("1.csv", 400), ("2.csv", 300)] { add_aged_file("{folder}/{name}", days) }
-    add_aged_file("new.csv", 0)
-    scene()
-  })
-}
-
-test "a last match is kept for each alternative, even beyond a link, and the forecast knows" {
-  (rule, folder) =
-    each(("alarms/*.csv", "alarms"), (`{readings,[12].CSV}`, "alarms"), ("alarms/*.csv", "store"))
-
-  with_old_alarms(rule, folder, () => {
-    if folder == "store" { link("alarms", to: "store") }
-    expect run_command("plant --need 8192 --spare usb").stdout.contains("NOTHING WAS CHANGED")
-    for _ in 0..2 {
-      expect run_command("plant --need 8192 --spare usb --anyway").exit_code == 1
-    }
-
-    expect listed().map(line => line.path) == ["{folder}/1.csv"] and exists("{folder}/2.csv")
-  })
-}
-
-test "the newest match is archived if another stays" {
-  with_old_alarms("alarms/*.csv", "alarms", () => {
-    match each("held", "too large", "young", "a folder") {
-      "held" => logger_opens("alarms/1.csv")
-      "too large" => {
-        write_file("plant/alarms/1.csv", "x".repeat(200_000))
-        set_age("alarms/1.csv", 400)
-      }
-      "young" => set_age("alarms/1.csv", 0)
-      else => on_machine(() => io.make_folders("plant/alarms/3.csv"))
-    }
-
-    fill_disk()
-    command = "plant --need 1GB --spare usb --anyway"
-    forecast = gains_in(run_command("{command} --dry-run"), "would gain")
-    expect gains_in(run_command(command), "gained") == forecast and not exists("alarms/2.csv")
-    expect run_command(command).exit_code == 1
-  })
-}
-
-test "a match is the last one if the others are removed during the run" {
-  with_old_alarms("alarms/*.csv", "alarms", () => {
-    add_aged_file("readings/a.csv", 500)
-    result = during_first_move("plant --need 1GB --spare usb --anyway", () => {
-      on_machine(() => io.remove("plant/alarms/2.csv"))
-    })
-
-    expect result.exit_code == 1 and exists("alarms/1.csv")
-  })
-}
 
 test "the newest file comes back first, as it was, and only as far as --need allows" {
   with_old_readings(() => {
@@ -969,26 +492,6 @@ test "a restore is refused while a run on another folder has the spare drive" {
   })
 }
 
-test "after a drawn run, a restore brings back the newest files that fit, as the model does" (
-  drawn: Scene,
-  room: model.Amount,
-) {
-  scene = Scene { ..drawn.mended(), spare: 16, anyway: true }
-  with_scene(scene, () => {
-    _ = run_command(scene.command())
-    give_room((1 + room) * model.block)
-    result = run_restore("{model.block}")
-
-    moved = scene.outcome()
-    restored = scene.restore(moved, room)
-    expect_files(restored)
-    expect_same_ages(scene)
-    is_all_back = moved.moved().all(path => restored.files.has("plant/{path}"))
-    expect result.exit_code
-      == if moved.moved().is_empty() { 2 } else if is_all_back { 0 } else { 1 }
-  })
-}
-
 test "a missing folder counts for a block" {
   with_reports(() => {
     move_reports(["old/a.pdf"])
@@ -1298,39 +801,6 @@ test "a run that's killed at any moment has recorded only what it did" {
   })
 }
 
-test "a drawn run under keep-record ends as it would without, and has its entry" (
-  drawn: Scene,
-  has_earlier: Bool,
-) {
-  // With two lines, an entry takes one block, and is reckoned at one.
-  scene = Scene { ..drawn.mended(), rungs: copy drawn.rungs[..2] }
-  with_scene(scene, () => {
-    start_keeping_record()
-    earlier = if has_earlier { "x".repeat(model.block - 1) + "\n" } else { "" }
-    if has_earlier { write_file("plant/relief.log", earlier) }
-    fill_disk()
-
-    began = Clock.now()
-    result = run_command(scene.command())
-    var outcome = scene.recorded_outcome(entry: 1)
-    is_met = scene.outcome().free >= scene.need
-    expect result.exit_code == if is_met { 0 } else { 1 }
-    if is_met { expect released() >= scene.need * model.block }
-
-    is_given_up = not outcome.steps.is_empty() and outcome.free == scene.need
-    expect result.stderr.starts_with(unsaved_note) == is_given_up
-    entry = if outcome.steps.is_empty() or is_given_up {
-      ""
-    } else {
-      entry_of(began, result.stdout)
-    }
-
-    if has_earlier or not entry.is_empty() { outcome.files["plant/relief.log"] = earlier + entry }
-    power_loss()
-    expect_files(outcome)
-  })
-}
-
 test "two runs at once record no more than one" {
   with_ample_disk("keep-record\ndelete *.tmp", [("a.tmp", 8192), ("b.tmp", 8192)], () => {
     command = "plant --need 1000000001"
@@ -1376,26 +846,6 @@ test "a line that has lost its end gets a note, and isn't still away" {
     }
 
     expect exists("reports/a.pdf") and not exists("reports/b.pdf")
-  })
-}
-
-test "archive takes what a reading's link leads into, but not what another plan's does" {
-  with_plant("delete *.csv\narchive 30d *.csv", [], Drives { spare_size: 100_000 }, () => {
-    for name in ["loose.csv", "shelf/a.csv", "store/b.csv"] { add_aged_file(name, 400) }
-    add_aged_file("readings/now.csv", 0)
-    write_file("plant/tank/relief.plan", "logger oxylog\ndelete *.tmp\n")
-    link("readings/old", to: "../shelf")
-    link("tank/old", to: "../store")
-
-    for (option, verb) in [(" --dry-run", "would gain"), ("", "gained")] {
-      result = run_command("plant --need 1GB --spare usb --anyway{option}")
-      expect result.exit_code == 1 and not result.stdout.contains("b.csv")
-      expect gains_in(result, verb).map(((step, _)) => step)
-        == ["delete loose.csv", "archive shelf/a.csv"]
-    }
-
-    expect not exists("loose.csv") and not exists("shelf/a.csv") and exists("store/b.csv")
-    expect listed_copy("shelf/a.csv") == block_of("shelf/a.csv")
   })
 }
 
