@@ -113,7 +113,8 @@
 
 - A step that fails halfway says what it may have cost, and is counted apart from those that ended. The
   counts are of steps, so a log that's shortened and then deleted counts twice.
-- A dry run for a target that's out of reach lists the files that `--anyway` would take.
+- A dry run for a target that's out of reach still lists files to sacrifice, though the run itself would
+  change nothing without `--anyway`.
 - A tab, a line break or a byte that isn't UTF-8 is printed as U+FFFD, so two names can look alike.
 - If the report can't be printed, the work goes on. The report goes to standard error, and is tried on
   standard output again at the end.

@@ -232,7 +232,8 @@ A protected link also protects what it leads to, and so does a link to a folder 
 slash could pass through. A link that ends at a regular file protects it only if the link is itself
 protected. Alternatives between braces protect just what they would on lines of their own. Links are
 followed by path, so one that reaches a file through a bind mount, such as a second mount of the plan's
-folder, doesn't protect that file. A file that a link protects is passed over in silence.
+folder, doesn't protect that file. A file that a link keeps off a `delete`, `move` or `shorten` line is
+passed over in silence.
 
 ### Archiving old readings
 
